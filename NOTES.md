@@ -1,0 +1,16 @@
+# Notes
+
+## Open questions about the spec
+- **Who gives a street its identity?** The caller does, as a number from its street register, so that every phone and server agrees on it. Renamings name the street by that number.
+- **What is the "current" name when a renaming is announced ahead?** The name in use today. The package reads no clock, so each lookup is told today's date.
+- **Is a renaming contradictory if it's dated before a later one that's already known?** No. It's slotted into the street's history, since old records turn up late, unless that would break rule 5.
+- **May two streets of a town share a name on the same day?** No, since a dated name has to resolve to one street. Where a city has such twins, give the district as the town.
+- **Do streets close, merge, split or move to another town?** The spec speaks only of renamings, so they don't.
+
+## Rules that must always hold
+1. An address with a date leads to the street that had that name in that town on that day, and never to another.
+2. An address without a date leads to every street of that town that has had the name, each once, and to no other.
+3. A street keeps its identity through every renaming, and the name that I'm shown for it is the one in use today.
+4. A batch that's refused changes nothing.
+5. A batch is refused if it would give a street two names on one day, give two streets of a town one name on the same day, or rename a street before it opened.
+6. A batch that contradicts nothing is accepted in whatever order it's written, so streets can swap names.
