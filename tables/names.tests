@@ -1,0 +1,62 @@
+import unicode
+
+test "case, outer spaces and the way an accent is typed don't count" {
+  (stored, typed) = each(
+    ("Mill Lane", "  MILL lane\t"),
+    ("Mill Lane", "\u{a0}mill lane\u{b}"),
+    ("Rue de l'Église", "rue de l'e\u{301}glise"),
+    ("вулиця Миру", "ВУЛИЦЯ МИРУ"),
+    ("Hauptstraße", "HAUPTSTRASSE"),
+    ("Hauptstrasse", "hauptstraße"),
+    ("中山路", " 中山路"),
+  )
+
+  var names = Names()
+  spelling = names.intern(stored)
+  expect names.find(typed) == names.key(spelling) and names.find(stored) == names.key(spelling)
+  expect names.text(spelling) == stored
+}
+
+test "accents and signs do count" {
+  (stored, typed) = each(("Côte", "Cote"), ("Cote", "Côte"), ("Yard [1]", "Yard \{1}"), ("A", ""))
+  var names = Names()
+  _ = names.intern(stored)
+  expect names.find(typed) is none
+}
+
+test "a name that's interned again takes no more room" {
+  var names = Names()
+  spellings = ["Mill Lane", "MILL LANE", "Église"]
+  first = spellings.map(name => names.intern(name))
+  size = names.size_in_bytes()
+  expect spellings.map(name => names.intern(name)) == first
+  expect names.size_in_bytes() == size and names.key_count() == 2
+}
+
+// `find` takes a match with a key's text for a match with its name, which is only right if so.
+test "the key of a key is itself, in either ASCII case" {
+  set_time_limit(120s)
+  for code in 0..0x2200 {
+    key = unicode.name_key("a{try Char.of(u32(code))}\u{301}")
+    expect unicode.name_key(key.upper_ascii()) == key
+  }
+}
+
+// The last is the Kelvin sign, whose key is an ASCII k.
+const pieces = ["s", "S", "ß", "é", "É", "e", "\u{301}", " ", "k", "\u{212a}"]
+
+type Piece = Int where 0 <= it < 10
+
+test "names share a key exactly when name_key says so" (words: List<(Piece, Piece, Piece)>) {
+  var names = Names(), model = Map<Text, NameKey>(), spellings = List<(Spelling, Text)>()
+  for (a, b, c) in words {
+    name = "{pieces[a]}{pieces[b]}{pieces[c]}"
+    expect names.find(name) == model.get(unicode.name_key(name))
+    spelling = names.intern(name)
+    expect names.key(spelling) == model.get_or_insert(unicode.name_key(name), names.key(spelling))
+    expect names.key_count() == model.size
+    spellings.push((spelling, name))
+  }
+
+  for (spelling, name) in spellings { expect names.text(spelling) == unicode.trim(name) }
+}
