@@ -1,0 +1,34 @@
+// A history is all that one name has meant in one town, oldest first.
+
+import ./days { Day }
+
+// A street's position in the list of streets.
+pub type StreetNumber = distinct u32
+
+// The name meant this street from the day `since` up to, but not including, the day `until`.
+pub data Meaning { street: StreetNumber, since: Day, until: Day }
+
+// Whether each meaning lasts at least a day, and ends before a later one starts.
+pub spec fn is_history(meanings: [Meaning]) -> Bool {
+  every i in 0..meanings.size {
+    meanings[i].since < meanings[i].until
+      and every j in 0..i { meanings[j].until <= meanings[i].since }
+  }
+}
+
+// Returns how many of the meanings had started by `day`.
+pub fn count_started(history: [Meaning], day: Day) -> Int {
+  history.partition_point(meaning => meaning.since <= day)
+}
+
+pub fn meaning_on(history: [Meaning], day: Day) -> Meaning? {
+  claim if result is some(found) { history.has(found) and found.since <= day < found.until }
+  claim if is_history(history) {
+    every meaning in history {
+      if meaning.since <= day < meaning.until { result == meaning }
+    }
+  }
+
+  latest = try history.get(count_started(history, day) - 1)
+  if day < latest.until { latest } else { none }
+}

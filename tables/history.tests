@@ -1,0 +1,15 @@
+import ./days { forever }
+
+test "a meaning holds on its first day, but not on the day that it ends" {
+  first = Meaning { street: StreetNumber(7), since: 10, until: 20 }
+  second = Meaning { street: StreetNumber(8), since: 20, until: 21 }
+  third = Meaning { street: StreetNumber(7), since: 30, until: forever }
+  history = [first, second, third]
+
+  expect meaning_on(history, 9) is none
+  expect meaning_on(history, 10) == first and meaning_on(history, 19) == first
+  expect meaning_on(history, 20) == second
+  expect meaning_on(history, 21) is none and meaning_on(history, 29) is none
+  expect meaning_on(history, 30) == third and meaning_on(history, forever - 1) == third
+  expect meaning_on([], 10) is none
+}

@@ -1,0 +1,22 @@
+type Which = Int where 0 <= it < 3
+
+test "runs behave like separate lists, in under four times the room" (steps: List<(Which, u8)>) {
+  var pool = Runs<Int>.new()
+  var runs = List.filled_by(3, which => pool.start(-which))
+  var model = List.filled_by(3, which => List.filled(1, -which))
+  for item, (which, pick) in steps {
+    at = Int(pick) % (model[which].size + 1)
+    runs[which] = pool.insert(runs[which], at, item)
+    model[which].insert(at, item)
+
+    for other in 0..3 { expect pool.get(runs[other]) == model[other] }
+    expect pool.room() < 4 * model.sum(list => list.size)
+  }
+}
+
+test "the last run grows where it is" {
+  var pool = Runs<Int>.new()
+  var run = pool.start(0)
+  for item in 1..8 { run = pool.insert(run, item, item) }
+  expect pool.room() == 8
+}
