@@ -1,0 +1,22 @@
+import streetnames { Batch, Index, Opening, StreetId }
+import time { Date }
+
+pub const today = Date { year: 2027, month: 1, day: 8 }
+
+pub fn date(text: Str) -> Date { Date.parse(text) else panic("a test's dates are valid") }
+
+pub fn opening(street: StreetId, name: Str, on: Str? = none, town: Str = "Eastwick") -> Opening {
+  Opening { street, town, name, on: on.map(text => date(text)) }
+}
+
+pub fn index_of(take openings: List<Opening>) -> Index {
+  var index = Index.new()
+  index.apply(Batch { openings })
+  index
+}
+
+// Says what a name in Eastwick meant on a date, as "7 High Street" or "nothing".
+pub fn meant(index: Index, name: Str, on: Str) -> Text {
+  street = index.resolve("Eastwick", name, on: date(on), today: today) else return "nothing"
+  "{street.id} {street.current_name}"
+}

@@ -1,0 +1,63 @@
+import streetnames { Batch, Clash, Index, Street }
+import ./helpers { date, index_of, meant, opening, today }
+
+expect meant(Index.new(), "Mill Lane", "2000-01-01") == "nothing"
+
+test "a street is found from the day that it opens" {
+  index = index_of([opening(1, "Mill Lane"), opening(2, "New Road", "1990-05-01")])
+  expect meant(index, "Mill Lane", "0000-01-01") == "1 Mill Lane"
+  expect meant(index, "New Road", "1990-04-30") == "nothing"
+  expect meant(index, "New Road", "1990-05-01") == "2 New Road"
+  expect meant(index, "New Road", "9999-12-31") == "2 New Road"
+}
+
+test "each town has its own street of a name, with its own spelling" {
+  index = index_of([
+    opening(1, "McAdam Way"),
+    opening(2, " Mcadam way ", town: "Łódź"),
+    opening(3, "Quay", town: "Westwick"),
+  ])
+
+  expect index.resolve(" EASTWICK", "mcadam way", today, today)
+    == Street { id: 1, current_name: "McAdam Way" }
+  expect index.resolve("ŁÓDŹ", "MCADAM WAY", today, today)
+    == Street { id: 2, current_name: "Mcadam way" }
+  expect index.resolve("Westwick", "McAdam Way", today, today) is none
+  expect index.resolve("Northwick", "McAdam Way", today, today) is none
+  expect index.resolve("", "", today, today) is none
+}
+
+test "an opening that's repeated is skipped, and one that differs is refused" {
+  first = opening(1, "Mill Lane", "1900-01-01")
+  var index = index_of([first, first])
+  index.apply(Batch { openings: [opening(1, "Mill Lane ", "1900-01-01", town: "EASTWICK")] })
+  expect index.street_count() == 1
+
+  other = each(
+    opening(1, "Mill Lane"),
+    opening(1, "Mill Lane", "1900-01-02"),
+    opening(1, "MILL LANE", "1900-01-01"),
+    opening(1, "Mill Lane", "1900-01-01", town: "Westwick"),
+  )
+
+  expect index.apply(Batch { openings: [other] }) fails :opened_twice(1)
+  expect index_of([first, other]) fails :opened_twice(1)
+}
+
+test "a street can't open with a name that another has, or will have" {
+  var index = index_of([opening(1, "Mill Lane", "1950-01-01")])
+  (opens, clashes) = each(("1940-01-01", "1950-01-01"), ("1960-01-01", "1960-01-01"))
+  expect index.apply(Batch { openings: [opening(2, "mill lane", opens)] }) fails :name_taken(clash)
+    and clash == Clash { street: 2, other: 1, on: date(clashes) }
+  expect index_of([opening(1, "Quay"), opening(2, "QUAY")]) fails :name_taken(Clash {
+    street: 2,
+    other: 1,
+    on: none,
+  })
+}
+
+test "a blank name or town is refused" {
+  blank = each("", " \u{a0}")
+  expect index_of([opening(1, blank)]) fails :blank_name(1)
+  expect index_of([opening(1, "Quay", town: blank)]) fails :blank_name(1)
+}
