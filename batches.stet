@@ -5,20 +5,33 @@ part of streetnames
 // A street's first name. Leave out `on` if it's as old as the records go.
 pub data Opening { street: StreetId, town: Text, name: Text, on: Date? = none }
 
-// The order within a batch doesn't matter.
-pub data Batch { openings: List<Opening> = [] }
+// The street has this name from the date `on` until its next renaming.
+pub data Renaming { street: StreetId, name: Text, on: Date }
+
+// The order within a batch doesn't matter, and it may rename the streets that it opens.
+pub data Batch { openings: List<Opening> = [], renamings: List<Renaming> = [] }
 
 // Two streets would have the same name from this date, which is none if both always had it.
 pub data Clash { street: StreetId, other: StreetId, on: Date? }
 
 // Why a batch was refused. If it has several faults, this is one of them.
-pub type Refusal = blank_name(StreetId) | opened_twice(StreetId) | name_taken(Clash) | full
+pub type Refusal =
+  | blank_name(StreetId)
+  | unknown_street(StreetId)
+  | opened_twice(StreetId)
+  | renamed_before_opening(StreetId, Date)
+  | two_names(StreetId, Date)
+  | name_taken(Clash)
+  | full
 
 Refusal is Shown {
   fn text(self) -> Text {
     match self {
       :blank_name(street) => "street {street} has a blank name or town"
+      :unknown_street(street) => "street {street} is renamed, but has no opening"
       :opened_twice(street) => "street {street} already opened with another town, name or date"
+      :renamed_before_opening(street, on) => "street {street} is renamed on {on}, before it opened"
+      :two_names(street, on) => "street {street} would have two names on {on}"
       :name_taken(clash) => {
         when = if clash.on is some(date) { "on {date}" } else { "from the start" }
         "streets {clash.street} and {clash.other} would have the same name {when}"
@@ -41,13 +54,31 @@ pub fn Index.apply(edit self, batch: Batch) fails Refusal {
 }
 
 fn Index.write(edit self, step: Step, batch: Batch) {
-  name = @names.intern(batch.name(step.source))
-  _ = @streets.open(batch.street(step.source), step.town, Naming { name, since: step.since })
-  @meanings.add(Address { town: step.town, name: @names.key(name) }, step.meaning())
+  Step { source, street, town, since, .. } = step
+  name = @names.intern(batch.name(source))
+
+  if batch.is_opening(source) {
+    _ = @streets.open(batch.street(source), town, Naming { name, since })
+  } else {
+    previous = @streets.around(street, since).0 else panic("a street opens before it's renamed")
+    @meanings.end(Address { town, name: @names.key(previous.name) }, previous.since, since)
+    @streets.rename(street, Naming { name, since })
+  }
+
+  @meanings.add(Address { town, name: @names.key(name) }, step.meaning())
 }
 
-fn Batch.size(self) -> Int { @openings.size }
+fn Batch.size(self) -> Int { @openings.size + @renamings.size }
 
-fn Batch.street(self, source: u32) -> StreetId { @openings[source].street }
+// A source is a position in the batch, which counts its openings and then its renamings.
+fn Batch.is_opening(self, source: u32) -> Bool { source < @openings.size }
 
-fn Batch.name(self, source: u32) -> Str { @openings[source].name }
+fn Batch.renaming(self, source: u32) -> read Renaming { @renamings[source - @openings.size] }
+
+fn Batch.street(self, source: u32) -> StreetId {
+  if @is_opening(source) { @openings[source].street } else { @renaming(source).street }
+}
+
+fn Batch.name(self, source: u32) -> Str {
+  if @is_opening(source) { @openings[source].name } else { @renaming(source).name }
+}

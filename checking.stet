@@ -35,6 +35,10 @@ fn Index.check(self, batch: Batch) -> Plan fails Refusal {
   draft.steps.reserve(batch.size())
   draft.opening_steps.reserve(batch.openings.size)
   for source in 0..batch.openings.size { draft.add_opening(self, batch, u32(source)) }
+  for source in batch.openings.size..batch.size() { draft.add_renaming(self, batch, u32(source)) }
+
+  draft.steps.sort_by_int(step => street_and_day(step.street, step.since))
+  @link_steps(edit draft.steps, batch)
 
   Draft { steps, new_towns, opening_steps, .. } = take draft
   new_address_count = @check_addresses(steps, batch)
@@ -59,6 +63,17 @@ fn Draft.add_opening(edit self, index: Index, batch: Batch, source: u32) fails R
   name = key_after(index.names, edit @names, opening.name)
   @opening_steps[opening.street] = u32(@steps.size)
   @steps.push(Step { source, street, town, name, since, until: forever })
+}
+
+fn Draft.add_renaming(edit self, index: Index, batch: Batch, source: u32) fails Refusal {
+  renaming = batch.renaming(source)
+  if is_blank(renaming.name) { fail :blank_name(renaming.street) }
+  start = @start_of(index, batch, renaming.street) else fail :unknown_street(renaming.street)
+  since = day_of(renaming.on)
+  if since < start.since { fail :renamed_before_opening(renaming.street, renaming.on) }
+
+  name = key_after(index.names, edit @names, renaming.name)
+  @steps.push(Step { source, street: start.street, town: start.town, name, since, until: forever })
 }
 
 // How a street opened.
@@ -88,6 +103,42 @@ fn key_after(known: Names, edit added: Names, name: Str) -> NameKey {
   known.find(name) else NameKey(u32(known.key_count()) + u32(added.intern_key(name)))
 }
 
+// Ends each of the sorted steps at its street's next naming, whether that's in the batch or in the
+// index. It drops repeats, and refuses two names on one day. The sort was stable, so of two steps
+// on one day, the second is always a renaming.
+fn Index.link_steps(self, edit steps: List<Step>, batch: Batch) fails Refusal {
+  var kept = 0
+  for at in 0..steps.size {
+    step = steps[at]
+    follows = kept > 0 and steps[kept - 1].street == step.street
+    is_known = u32(step.street) < @streets.count()
+    (current, next) = if is_known { @streets.around(step.street, step.since) } else { (none, none) }
+
+    same_day_name: Str? = if follows and steps[kept - 1].since == step.since {
+      batch.name(steps[kept - 1].source)
+    } else if current is some(naming) and naming.since == step.since {
+      @names.text(naming.name)
+    } else {
+      none
+    }
+
+    if same_day_name is some(name) {
+      renaming = batch.renaming(step.source)
+      if is_spelled(renaming.name, name) { continue }
+      fail :two_names(renaming.street, renaming.on)
+    }
+
+    if follows {
+      steps[kept - 1].until = min(steps[kept - 1].until, step.since)
+    }
+
+    steps[kept] = Step { ..step, until: next?.since else forever }
+    kept += 1
+  }
+
+  steps.truncate(kept)
+}
+
 // Refuses steps that would give a name two meanings at once, and returns how many addresses are
 // new.
 fn Index.check_addresses(self, steps: [Step], batch: Batch) -> Size fails Refusal {
@@ -105,7 +156,7 @@ fn Index.check_addresses(self, steps: [Step], batch: Batch) -> Size fails Refusa
       new_count += 1
     }
 
-    if @rival(step) is some(rival) {
+    if @rival(step, steps) is some(rival) {
       fail clash(step, batch, @streets.id(rival.street), max(step.since, rival.since))
     }
   }
@@ -115,12 +166,31 @@ fn Index.check_addresses(self, steps: [Step], batch: Batch) -> Size fails Refusa
 
 // Returns a meaning in the index that would overlap a step's. As the index's own meanings don't
 // overlap, only those on either side of the step's start need a look.
-fn Index.rival(self, step: Step) -> Meaning? {
+fn Index.rival(self, step: Step, steps: [Step]) -> Meaning? {
   @meanings.with_history(step.address(), history => {
     next = count_started(history, step.since)
-    if history.get(next - 1) is some(before) and step.since < before.until { return some(before) }
+    if history.get(next - 1) is some(before) and step.since < end_after(steps, before) {
+      return some(before)
+    }
+
     if history.get(next) is some(after) and after.since < step.until { some(after) } else { none }
   })
+}
+
+// Returns when one of the index's meanings will end, once the steps are written. A batch that frees
+// a name can thus give it away too, which is how two streets swap.
+fn end_after(steps: [Step], meaning: Meaning) -> Day {
+  start = street_and_day(meaning.street, meaning.since)
+  next = steps.get(steps.partition_point(step => street_and_day(step.street, step.since) <= start))
+  if next is some(step) and step.street == meaning.street {
+    min(step.since, meaning.until)
+  } else {
+    meaning.until
+  }
+}
+
+fn street_and_day(street: StreetNumber, day: Day) -> Int {
+  (Int(u32(street)) << day_bits) | Int(day)
 }
 
 fn clash(step: Step, batch: Batch, other: StreetId, day: Day) -> Refusal {

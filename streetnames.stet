@@ -11,7 +11,7 @@ part batches, checking
 
 import time { Date }
 import unicode
-import ./tables/days { Day, date_of, day_of, earliest, forever }
+import ./tables/days { Day, date_of, day_bits, day_of, earliest, forever }
 import ./tables/history { Meaning, StreetNumber, count_started }
 import ./tables/meanings { Meanings }
 import ./tables/names { NameKey, Names }

@@ -1,4 +1,4 @@
-import streetnames { Batch, Index, Opening, StreetId }
+import streetnames { Batch, Index, Opening, Renaming, StreetId }
 import time { Date }
 
 pub const today = Date { year: 2027, month: 1, day: 8 }
@@ -9,9 +9,13 @@ pub fn opening(street: StreetId, name: Str, on: Str? = none, town: Str = "Eastwi
   Opening { street, town, name, on: on.map(text => date(text)) }
 }
 
-pub fn index_of(take openings: List<Opening>) -> Index {
+pub fn renaming(street: StreetId, name: Str, on: Str) -> Renaming {
+  Renaming { street, name, on: date(on) }
+}
+
+pub fn index_of(take openings: List<Opening>, take renamings: List<Renaming> = []) -> Index {
   var index = Index.new()
-  index.apply(Batch { openings })
+  index.apply(Batch { openings, renamings })
   index
 }
 
