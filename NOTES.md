@@ -9,7 +9,7 @@
 
 ## Rules that must always hold
 1. An address with a date leads to the street that had that name in that town on that day, and never to another.
-2. An address without a date leads to every street of that town that has had the name, each once, and to no other.
+2. An address without a date leads to every street of that town that has had the name or is due to get it, each once, and to no other.
 3. A street keeps its identity through every renaming, and the name that I'm shown for it is the one in use today.
 4. A batch that's refused changes nothing.
 5. A batch is refused if it would give a street two names on one day, give two streets of a town one name on the same day, or rename a street before it opened.

@@ -26,6 +26,12 @@ pub type Index { towns: Names, names: Names, streets: Streets, meanings: Meaning
 // The name is borrowed from the index.
 pub data Street { id: StreetId, current_name: Str }
 
+// A street that a name may mean, and the periods when it did, oldest first.
+pub data Candidate { id: StreetId, current_name: Str, periods: List<Period> }
+
+// From `since` up to, but not including, `until`. None means that the period has no such end.
+pub data Period { since: Date?, until: Date? }
+
 pub fn Index.new() -> Index {
   Index { towns: Names(), names: Names(), streets: Streets(), meanings: Meanings() }
 }
@@ -39,6 +45,26 @@ pub fn Index.resolve(self, town: Str, name: Str, on: Date, today: Date) -> Stree
   Street { id: @streets.id(meaning.street), current_name: @name_on(meaning.street, day_of(today)) }
 }
 
+// For an address with no date. Returns every street of this town that has had the name or is due to
+// get it, each once, in the order that they first got it.
+pub fn Index.candidates(self, town: Str, name: Str, today: Date) -> List<Candidate> {
+  from self
+
+  address = @address(town, name) else return []
+  var candidates = List<Candidate>()
+  for meanings in @meanings.with_history(address, history => by_street(history)) {
+    street = meanings[0].street
+    current_name = @name_on(street, day_of(today))
+    candidates.push(Candidate {
+      id: @streets.id(street),
+      current_name,
+      periods: periods_of(meanings),
+    })
+  }
+
+  candidates
+}
+
 pub fn Index.street_count(self) -> Size { @streets.count() }
 
 fn Index.address(self, town: Str, name: Str) -> Address? {
@@ -47,4 +73,24 @@ fn Index.address(self, town: Str, name: Str) -> Address? {
 
 fn Index.name_on(self, street: StreetNumber, day: Day) -> Str {
   @names.text(@streets.name_on(street, day))
+}
+
+// Groups a history's meanings, with the streets in the order that they first appear.
+fn by_street(history: [Meaning]) -> List<List<Meaning>> {
+  if history.size == 1 { return [history.list()] }
+  history.group_by(meaning => meaning.street).values()
+}
+
+// Joins one street's meanings where they touch, as they do if a name was only spelled anew.
+fn periods_of(meanings: [Meaning]) -> List<Period> {
+  var periods = List<Period>()
+  for at, meaning in meanings {
+    if at > 0 and meanings[at - 1].until == meaning.since {
+      periods[periods.size - 1].until = date_of(meaning.until)
+    } else {
+      periods.push(Period { since: date_of(meaning.since), until: date_of(meaning.until) })
+    }
+  }
+
+  periods
 }
