@@ -67,6 +67,14 @@ pub fn Index.candidates(self, town: Str, name: Str, today: Date) -> List<Candida
 
 pub fn Index.street_count(self) -> Size { @streets.count() }
 
+// Returns how much memory the index's contents take. Its lists may have reserved more to grow into.
+pub fn Index.size_in_bytes(self) -> Int {
+  @towns.size_in_bytes()
+    + @names.size_in_bytes()
+    + @streets.size_in_bytes()
+    + @meanings.size_in_bytes()
+}
+
 fn Index.address(self, town: Str, name: Str) -> Address? {
   Address { town: u32(try @towns.find(town)), name: try @names.find(name) }
 }
