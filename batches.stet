@@ -53,19 +53,29 @@ pub fn Index.apply(edit self, batch: Batch) fails Refusal {
   for step in plan.steps { @write(step, batch) }
 }
 
+// Only a step's town number is final. Its street and its name get theirs here.
 fn Index.write(edit self, step: Step, batch: Batch) {
-  Step { source, street, town, since, .. } = step
-  name = @names.intern(batch.name(source))
-
-  if batch.is_opening(source) {
-    _ = @streets.open(batch.street(source), town, Naming { name, since })
+  Step { source, town, since, until, .. } = step
+  id = batch.street(source)
+  naming = Naming { name: @names.intern(batch.name(source)), since }
+  street = if batch.is_opening(source) {
+    @streets.open(id, town, naming)
   } else {
-    previous = @streets.around(street, since).0 else panic("a street opens before it's renamed")
-    @meanings.end(Address { town, name: @names.key(previous.name) }, previous.since, since)
-    @streets.rename(street, Naming { name, since })
+    @rename(id, naming)
   }
 
-  @meanings.add(Address { town, name: @names.key(name) }, step.meaning())
+  @meanings.add(Address { town, name: @names.key(naming.name) }, Meaning { street, since, until })
+}
+
+// Adds a naming to a street's timeline, and ends the meaning of the name before it.
+fn Index.rename(edit self, id: StreetId, naming: Naming) -> StreetNumber {
+  street = @streets.find(id) else panic("a renamed street was checked to have an opening")
+  previous =
+    @streets.around(street, naming.since).0 else panic("a street opens before it's renamed")
+  address = Address { town: @streets.town(street), name: @names.key(previous.name) }
+  @meanings.end(address, previous.since, naming.since)
+  @streets.rename(street, naming)
+  street
 }
 
 fn Batch.size(self) -> Int { @openings.size + @renamings.size }

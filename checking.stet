@@ -8,8 +8,8 @@ const max_namings = 1 << 30
 // One naming that the batch adds. `source` is its position in the batch.
 data Step { source: u32, street: StreetNumber, town: Town, name: NameKey, since: Day, until: Day }
 
-// The steps are in order of street and then date. New towns and streets are in the order of the
-// numbers that the steps use for them.
+// The steps are in date order, so that writing them seldom has to shift a history's later meanings.
+// New towns are in the order of the numbers that the steps use for them.
 data Plan {
   steps: List<Step>,
   new_towns: List<Text>,
@@ -39,9 +39,10 @@ fn Index.check(self, batch: Batch) -> Plan fails Refusal {
 
   draft.steps.sort_by_int(step => street_and_day(step.street, step.since))
   @link_steps(edit draft.steps, batch)
+  new_address_count = @check_addresses(draft.steps, batch)
 
+  draft.steps.sort_by_int(step => step.since)
   Draft { steps, new_towns, opening_steps, .. } = take draft
-  new_address_count = @check_addresses(steps, batch)
   Plan { steps, new_towns, new_street_count: opening_steps.size, new_address_count }
 }
 
@@ -198,8 +199,6 @@ fn clash(step: Step, batch: Batch, other: StreetId, day: Day) -> Refusal {
 }
 
 fn Step.address(self) -> Address { Address { town: @town, name: @name } }
-
-fn Step.meaning(self) -> Meaning { Meaning { street: @street, since: @since, until: @until } }
 
 fn is_blank(name: Str) -> Bool { unicode.trim(name).is_empty() }
 
