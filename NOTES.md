@@ -14,3 +14,10 @@
 4. A batch that's refused changes nothing.
 5. A batch is refused if it would give a street two names on one day, give two streets of a town one name on the same day, or rename a street before it opened.
 6. A batch that contradicts nothing is accepted in whatever order it's written, so streets can swap names.
+
+## Other rules
+- A street that hasn't opened yet goes by the name that it will open with.
+- A renaming may change only the spelling. The street is then shown the new way, and the name's period isn't split.
+- A record counts as a repeat only if its name is spelled exactly as before, apart from spaces at its ends. Another spelling on the same day is a second name.
+- Candidates come in the order that the streets first got the name.
+- An accepted record can't be withdrawn. To correct one, build a new index from the corrected records.
