@@ -36,8 +36,11 @@ test "a name that's interned again takes no more room" {
 // `find` takes a match with a key's text for a match with its name, which is only right if so.
 test "the key of a key is itself, in either ASCII case" {
   set_time_limit(120s)
-  for code in 0..0x2200 {
-    key = unicode.name_key("a{try Char.of(u32(code))}\u{301}")
+
+  // No character after these has a case or a composed form.
+  for code in 0..0x30000 {
+    char = Char.of(u32(code)) else continue
+    key = unicode.name_key("a{char}\u{301}")
     expect unicode.name_key(key.upper_ascii()) == key
   }
 }
