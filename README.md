@@ -70,6 +70,7 @@ They load 10,000 streets a batch, since a batch takes more memory than it does o
 Proved:
 - A batch that's refused leaves the index exactly as it was.
 - In a history that's sorted and has no overlaps, the search by date finds the meaning that covers that date, and finds nothing if none does. That batches keep histories so is only tested.
+- Every date from year 0 to 9999 is stored as a day number that gives that date back.
 - A slot gives back the town, the name and the meaning or history that were packed into it, and is never taken for a vacant one.
 
 Everything else is only tested, including which batches are refused, matching names, finding a slot, the candidates and the current name. tests/model.tests compares all of those with a plain version on 6,000 random batches. test/largest.stet checks every answer for a million streets, the most towns, and two streets that swap names daily for 10,000 years. No test reaches the limit of 2^30 records. Indexes and sums that the compiler can't prove safe are checked at run time.

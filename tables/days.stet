@@ -15,6 +15,7 @@ const earliest_day_number = -719_529
 
 pub fn day_of(date: Date) -> Day {
   claim earliest < result < forever
+  claim date_of(result) == date
 
   u32(date.day_number() - earliest_day_number)
 }
