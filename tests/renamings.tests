@@ -124,3 +124,12 @@ test "a batch that's empty or sent twice changes nothing" {
 }
 
 expect "{taken(2, 3, "2001-03-01")}" == "streets 2 and 3 would have the same name on 2001-03-01"
+
+test "a clash on one day is blamed on the street that's later in the index" {
+  var index = index_of([opening(1, "Quay", "1950-01-01"), opening(2, "Pier"), opening(3, "Wharf")])
+  index.apply(Batch { openings: [opening(4, "Dock")] })
+  (earlier, later) = each((u64(2), u64(3)), (u64(3), u64(1)), (u64(1), u64(4)))
+  both = [renaming(earlier, "Marina", "2000-01-01"), renaming(later, "Marina", "2000-01-01")]
+  expect index.apply(Batch { renamings: each(both.list(), both.reversed()) }) fails refusal
+    and refusal == taken(later, earlier, "2000-01-01")
+}
