@@ -1,4 +1,5 @@
-// Dates as 22-bit numbers, so that a slot has room for two.
+// Dates as 22-bit numbers that are in the dates' order. Every month is given 32 numbers, since
+// nothing counts the days between two dates, and so converting one takes no calendar arithmetic.
 
 import time { Date }
 
@@ -10,18 +11,17 @@ pub const forever: Day = (1 << day_bits) - 1
 
 pub type Day = u32 where it < 1 << day_bits
 
-// `Date.day_number` counts from 1970, and this is the day before the first Date, 0000-01-01.
-const earliest_day_number = -719_529
+const per_month = 32
+const per_year = 13 * per_month
 
-pub fn day_of(date: Date) -> Day {
+pub inline fn day_of(date: Date) -> Day {
   claim earliest < result < forever
   claim date_of(result) == date
 
-  u32(date.day_number() - earliest_day_number)
+  u32(date.year * per_year + date.month * per_month + date.day)
 }
 
 // Returns none for `earliest` and `forever`.
-pub fn date_of(day: Day) -> Date? {
-  if day == earliest or day == forever { return none }
-  Date.from_day_number(Int(day) + earliest_day_number)
+pub inline fn date_of(day: Day) -> Date? {
+  Date.of(Int(day / per_year), Int(day % per_year / per_month), Int(day % per_month))
 }
