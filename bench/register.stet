@@ -168,7 +168,7 @@ fn Register.rename(edit self, edit batch: Batch, street: Int, name: Int, day: In
 }
 
 // Takes a neighbor's name, or else renames a street that was never opened.
-fn Register.mistake(edit self) -> Renaming {
+pub fn Register.mistake(edit self) -> Renaming {
   street = @rng.below(@street_count() - 1)
   is_neighbor = @town_of[street] == @town_of[street + 1] and @rng.chance(0.7)
   id = if is_neighbor { id_of(street) } else { id_of(street) + 1 }

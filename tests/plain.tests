@@ -117,7 +117,11 @@ test "a register gets the plain version's answers, in every script" {
     batches.push(source.openings(first, min(first + 500, source.street_count())))
   }
 
-  batches.append(source.renamings(1500))
+  for batch in source.renamings(1500) {
+    batches.push(Batch { renamings: batch.renamings + [source.mistake()] })
+    batches.push(batch)
+  }
+
   var index = Index.new(), plain = PlainIndex {}
   for batch in batches {
     if plain.plus(batch) is some(next) {
