@@ -26,7 +26,7 @@ pub fn hash_text(text: [u8]) -> u64 {
   mix(mix(hash ^ fold_case(text.load_le64(text.size - 8))))
 }
 
-fn mix(word: u64) -> u64 { (word *% golden_ratio) ^ word.mul_high(golden_ratio) }
+pub inline fn mix(word: u64) -> u64 { (word *% golden_ratio) ^ word.mul_high(golden_ratio) }
 
 // Sets the lower-case bit of each ASCII byte. That also merges a few signs, as a hash may.
 fn fold_case(word: u64) -> u64 { word | ((~word & high_bits) >> 2) }

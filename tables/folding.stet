@@ -1,0 +1,96 @@
+// Folds the case of a name and hashes it, eight bytes at a time and without allocating.
+//
+// This stands in for `unicode.name_key` on the names that most registers have. It folds the
+// characters that take two bytes, which cover Latin, Greek, Cyrillic, Armenian, Hebrew and Arabic,
+// and leaves ASCII letters for the comparison. A name always has the same key after folding.
+
+import unicode
+import ./hashing { mix }
+
+const ones: u64 = 0x0101_0101_0101_0101
+const high_bits: u64 = 0x80 * ones
+
+// `is_key` says that the folded name is its own key, apart from ASCII case and spaces at its ends.
+// Otherwise it may or may not be.
+pub data Folded { hash: u64, is_key: Bool }
+
+pub inline fn word_count(size: Size) -> Int { max(size - 1, 0) / 8 + 1 }
+
+// Writes the folded name to `words`, with zeros after its end. It has as many bytes as the name.
+pub inline fn fold(name: [u8], edit words: [u64]) -> Folded {
+  require words.size >= word_count(name.size)
+
+  var folder = Folder { hash: u64(name.size) }
+  last = word_count(name.size) - 1
+  for at in 0..last {
+    words[at] = folder.next(name, 8 * at, name.load_le64(8 * at))
+  }
+
+  tail = if name.size < 8 { name.load_le64_padded() } else { last_word(name, name.size, name.size) }
+  words[last] = folder.next(name, 8 * last, tail)
+  Folded { hash: mix(folder.hash), is_key: folder.doubts == 0 }
+}
+
+// Whether the `size` bytes at `start` are the folded words, apart from ASCII case. It reads up to
+// seven bytes before them.
+pub inline fn has_words(text: [u8], start: Size, size: Size, words: [u64]) -> Bool {
+  last = word_count(size) - 1
+  var differences = difference(words[last], last_word(text, start + size, size))
+  for at in 0..last {
+    differences |= difference(words[at], text.load_le64(start + 8 * at))
+  }
+
+  differences == 0
+}
+
+// Returns the bits in which two words differ, other than the case of ASCII letters.
+inline fn difference(word: u64, other: u64) -> u64 {
+  lower = (word | (0x20 * ones)) & ~high_bits
+  letters = (lower +% (0x80 - 'a') * ones) & ~((lower +% (0x7f - 'z') * ones) | word) & high_bits
+  (word ^ other) & ~(letters >> 2)
+}
+
+// Returns the last one to eight of the `size` bytes that finish at `end`.
+inline fn last_word(text: [u8], end: Size, size: Size) -> u64 {
+  text.load_le64(end - 8) >> ((-8 * size) & 63)
+}
+
+// `carry` is the change to a character's second byte, when that's in the next word.
+type Folder { hash: u64, carry: u64 = 0, doubts: u64 = 0 }
+
+// Folds and hashes the word that starts at `at`.
+inline fn Folder.next(edit self, name: [u8], at: Size, word: u64) -> u64 {
+  var folded = word
+  if word & high_bits != 0 {
+    starts = word & (word <<% 1) & high_bits
+    @doubts |= starts & (word <<% 2)
+    folded ^= replace(edit @carry, 0)
+    var pairs = starts & ~(word <<% 2)
+    while pairs != 0 {
+      shift = pairs.trailing_zeros() & 56
+      pair = name.load_le16(at + shift / 8)
+      entry = changes[((pair & 0x1f) << 6) | ((pair >> 8) & 0x3f)]
+      @doubts |= entry >> 16
+      folded ^= u64(u16.wrap(entry)) <<% shift
+      @carry = (u64(u16.wrap(entry)) >> 8) >> (56 - shift)
+      pairs &= pairs - 1
+    }
+  }
+
+  // This sets the lower-case bit of ASCII letters. It also merges a few signs, as a hash may.
+  @hash = mix(@hash ^ (folded | ((folded >> 1) & (0x20 * ones))))
+  folded
+}
+
+// By code point, the bits that folding flips in a character's two bytes, or else `irregular`.
+const changes: List<u32> = List.filled_by(0x800, code => change_of(code))
+const irregular: u32 = 1 << 16
+
+// A mark is irregular because it can join the letter before it, or move past another mark.
+fn change_of(code: Int) -> u32 {
+  char = Char.of(u32(code)) else panic("every number below 0x800 is a character")
+  is_mark = unicode.category(char) is :nonspacing_mark | :spacing_mark | :enclosing_mark
+  key = unicode.name_key("{char}")
+  if code < 0x80 or is_mark or key.size != 2 { return irregular }
+  "{char}".bytes.load_le16(0) ^ key.bytes.load_le16(0)
+}
