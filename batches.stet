@@ -58,23 +58,40 @@ fn Index.write(edit self, step: Step, batch: Batch) {
   Step { source, town, since, until, .. } = step
   id = batch.street(source)
   naming = Naming { name: @names.intern(batch.name(source)), since }
+  address = Address { town, name: @names.key(naming.name) }
   street = if batch.is_opening(source) {
-    @streets.open(id, town, naming)
+    @streets.open(id, town, address.name)
   } else {
-    @rename(id, naming)
+    @rename(@number_of(id), town, naming)
   }
 
-  @meanings.add(Address { town, name: @names.key(naming.name) }, Meaning { street, since, until })
+  contents = @meanings.find(address)
+  if contents is none and until == forever and naming.name == usual(address.name) {
+    @meanings.start(address, :current(Current { id, since }))
+    return
+  }
+
+  meaning = Meaning { timeline: @streets.ensure_timeline(street, naming), since, until }
+  if contents is some(:current(holder)) {
+    held = Naming { name: usual(address.name), since: holder.since }
+    @meanings.link(address, @streets.ensure_timeline(@number_of(holder.id), held))
+  }
+
+  if contents is none {
+    @meanings.start(address, :one(meaning))
+  } else {
+    @meanings.add(address, meaning)
+  }
 }
 
 // Adds a naming to a street's timeline, and ends the meaning of the name before it.
-fn Index.rename(edit self, id: StreetId, naming: Naming) -> StreetNumber {
-  street = @streets.find(id) else panic("a renamed street was checked to have an opening")
-  previous =
-    @streets.around(street, naming.since).0 else panic("a street opens before it's renamed")
-  address = Address { town: @streets.town(street), name: @names.key(previous.name) }
-  @meanings.end(address, previous.since, naming.since)
-  @streets.rename(street, naming)
+fn Index.rename(edit self, street: StreetNumber, town: NameKey, naming: Naming) -> StreetNumber {
+  previous = @streets.around(@timeline_of(street), naming.since).0
+    else panic("a street opens before it's renamed")
+  timeline = @streets.ensure_timeline(street, previous)
+  address = Address { town, name: @names.key(previous.name) }
+  @meanings.end(address, timeline, previous.since, naming.since)
+  @streets.rename(timeline, naming)
   street
 }
 

@@ -4,9 +4,17 @@ part of streetnames
 
 // Positions are u32s, and a pool of runs can take four places for each naming.
 const max_namings = 1 << 30
+const max_towns = 1 << 20
 
 // One naming that the batch adds. `source` is its position in the batch.
-data Step { source: u32, street: StreetNumber, town: Town, name: NameKey, since: Day, until: Day }
+data Step {
+  source: u32,
+  street: StreetNumber,
+  town: NameKey,
+  name: NameKey,
+  since: Day,
+  until: Day,
+}
 
 // The steps are in date order, so that writing them seldom has to shift a history's later meanings.
 // New towns are in the order of the numbers that the steps use for them.
@@ -78,30 +86,32 @@ fn Draft.add_renaming(edit self, index: Index, batch: Batch, source: u32) fails 
 }
 
 // How a street opened.
-data Start { street: StreetNumber, town: Town, name: Str, since: Day }
+data Start { street: StreetNumber, town: NameKey, name: Str, since: Day }
 
 // Looks for a street in the index, and among the batch's openings so far.
 fn Draft.start_of(self, index: Index, batch: Batch, id: StreetId) -> Start? {
   from index, batch
 
   if index.streets.find(id) is some(street) {
-    Naming { name, since } = index.streets.with_timeline(street, timeline => timeline[0])
-    return Start { street, town: index.streets.town(street), name: index.names.text(name), since }
+    Naming { name, since } = index.streets.first(index.timeline_of(street))
+    town = index.streets.get(street).town
+    return Start { street, town, name: index.names.text(name), since }
   }
 
   step = @steps[try @opening_steps.get(id)]
   Start { street: step.street, town: step.town, name: batch.name(step.source), since: step.since }
 }
 
-fn Draft.number_town(edit self, index: Index, name: Str) -> Town fails Refusal {
-  town = Town.of(u32(key_after(index.towns, edit @towns, name))) else fail :full
+fn Draft.number_town(edit self, index: Index, name: Str) -> NameKey fails Refusal {
+  town = key_after(index.towns, edit @towns, name)
+  if index.towns.key_count() + @towns.key_count() > max_towns { fail :full }
   if @towns.key_count() > @new_towns.size { @new_towns.push(name) }
   town
 }
 
 // Returns a name's key in `known`, or else one that's numbered on from those.
 fn key_after(known: Names, edit added: Names, name: Str) -> NameKey {
-  known.find(name) else NameKey(u32(known.key_count()) + u32(added.intern_key(name)))
+  known.find(name) else NameKey(u64(known.key_count()) + u64(added.intern_key(name)))
 }
 
 // Ends each of the sorted steps at its street's next naming, whether that's in the batch or in the
@@ -113,7 +123,11 @@ fn Index.link_steps(self, edit steps: List<Step>, batch: Batch) fails Refusal {
     step = steps[at]
     follows = kept > 0 and steps[kept - 1].street == step.street
     is_known = u32(step.street) < @streets.count()
-    (current, next) = if is_known { @streets.around(step.street, step.since) } else { (none, none) }
+    (current, next) = if is_known {
+      @streets.around(@timeline_of(step.street), step.since)
+    } else {
+      (none, none)
+    }
 
     same_day_name: Str? = if follows and steps[kept - 1].since == step.since {
       batch.name(steps[kept - 1].source)
@@ -145,7 +159,8 @@ fn Index.link_steps(self, edit steps: List<Step>, batch: Batch) fails Refusal {
 fn Index.check_addresses(self, steps: [Step], batch: Batch) -> Size fails Refusal {
   var sorted = steps.list(), new_count = 0
   sorted.sort_by_int(step => step.since)
-  sorted.sort_by_int(step => (Int(step.town) << 32) | Int(u32(step.name)))
+  sorted.sort_by_int(step => Int(u64(step.name)))
+  sorted.sort_by_int(step => Int(u64(step.town)))
 
   for at, step in sorted {
     earlier = sorted.get(at - 1)
@@ -153,40 +168,62 @@ fn Index.check_addresses(self, steps: [Step], batch: Batch) -> Size fails Refusa
       if step.since < other.until {
         fail clash(step, batch, batch.street(other.source), step.since)
       }
-    } else if @meanings.with_history(step.address(), history => history.is_empty()) {
+    } else if @meanings.find(step.address()) is none {
       new_count += 1
     }
 
     if @rival(step, steps) is some(rival) {
-      fail clash(step, batch, @streets.id(rival.street), max(step.since, rival.since))
+      fail clash(step, batch, rival.id, max(step.since, rival.since))
     }
   }
 
   new_count
 }
 
+// One of the index's meanings, with its street's id.
+data Held { id: StreetId, since: Day, until: Day }
+
 // Returns a meaning in the index that would overlap a step's. As the index's own meanings don't
 // overlap, only those on either side of the step's start need a look.
-fn Index.rival(self, step: Step, steps: [Step]) -> Meaning? {
-  @meanings.with_history(step.address(), history => {
-    next = count_started(history, step.since)
-    if history.get(next - 1) is some(before) and step.since < end_after(steps, before) {
-      return some(before)
-    }
+fn Index.rival(self, step: Step, steps: [Step]) -> Held? {
+  (before, after) = @held_around(step.address(), step.since)
+  if before is some(held) and step.since < @end_after(steps, held) { return held }
+  if after is some(held) and held.since < step.until { held } else { none }
+}
 
-    if history.get(next) is some(after) and after.since < step.until { some(after) } else { none }
-  })
+// Returns the last of an address's meanings that had started by a day, and the one after it.
+fn Index.held_around(self, address: Address, day: Day) -> (Held?, Held?) {
+  contents = @meanings.find(address) else return (none, none)
+  only = match contents {
+    :current(Current { id, since }) => Held { id, since, until: forever }
+    :one(meaning) => @held(meaning)
+    :several(run) => {
+      history = @meanings.history(run)
+      next = count_started(history, day)
+      return (
+        history.get(next - 1).map(meaning => @held(meaning)),
+        history.get(next).map(meaning => @held(meaning)),
+      )
+    }
+  }
+
+  if only.since <= day { (only, none) } else { (none, only) }
+}
+
+fn Index.held(self, meaning: Meaning) -> Held {
+  Held { id: @streets.timeline(meaning.timeline).id, since: meaning.since, until: meaning.until }
 }
 
 // Returns when one of the index's meanings will end, once the steps are written. A batch that frees
 // a name can thus give it away too, which is how two streets swap.
-fn end_after(steps: [Step], meaning: Meaning) -> Day {
-  start = street_and_day(meaning.street, meaning.since)
+fn Index.end_after(self, steps: [Step], held: Held) -> Day {
+  street = @number_of(held.id)
+  start = street_and_day(street, held.since)
   next = steps.get(steps.partition_point(step => street_and_day(step.street, step.since) <= start))
-  if next is some(step) and step.street == meaning.street {
-    min(step.since, meaning.until)
+  if next is some(step) and step.street == street {
+    min(step.since, held.until)
   } else {
-    meaning.until
+    held.until
   }
 }
 

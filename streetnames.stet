@@ -9,14 +9,16 @@ pub module
 
 part batches, checking
 
+import hint
 import time { Date }
 import unicode
 import ./tables/days { Day, date_of, day_bits, day_of, earliest, forever }
-import ./tables/history { Meaning, StreetNumber, count_started }
+import ./tables/history { Meaning, TimelineNumber, count_started, meaning_on }
 import ./tables/meanings { Meanings }
-import ./tables/names { NameKey, Names }
-import ./tables/slot { Address, Town, max_towns }
-import ./tables/streets { Naming, Streets }
+import ./tables/names { NameKey, Names, usual }
+import ./tables/runs { Run }
+import ./tables/slot { Address, Current }
+import ./tables/streets { Naming, StreetNumber, Streets, Timeline }
 
 // A street's identity, such as its number in a national register. It's unique across all towns.
 pub type StreetId = u64
@@ -41,8 +43,18 @@ pub fn Index.new() -> Index {
 pub fn Index.resolve(self, town: Str, name: Str, on: Date, today: Date) -> Street? {
   from self
 
-  meaning = try @meanings.on(try @address(town, name), day_of(on))
-  Street { id: @streets.id(meaning.street), current_name: @name_on(meaning.street, day_of(today)) }
+  address = try @address(town, name)
+  day = day_of(on)
+  meaning = match try @meanings.find(address) {
+    :current(current) => {
+      if day < current.since { return none }
+      return Street { id: current.id, current_name: @current_name(address, current, day_of(today)) }
+    }
+    :one(only) => if only.since <= day < only.until { only } else { return none }
+    :several(run) => try meaning_on(@meanings.history(run), day)
+  }
+
+  @street_on(meaning.timeline, day_of(today))
 }
 
 // For an address with no date. Returns every street of this town that has had the name or is due to
@@ -51,18 +63,16 @@ pub fn Index.candidates(self, town: Str, name: Str, today: Date) -> List<Candida
   from self
 
   address = @address(town, name) else return []
-  var candidates = List<Candidate>()
-  for meanings in @meanings.with_history(address, history => by_street(history)) {
-    street = meanings[0].street
-    current_name = @name_on(street, day_of(today))
-    candidates.push(Candidate {
-      id: @streets.id(street),
-      current_name,
-      periods: periods_of(meanings),
-    })
+  contents = @meanings.find(address) else return []
+  match contents {
+    :current(current) => {
+      current_name = @current_name(address, current, day_of(today))
+      period = Period { since: date_of(current.since), until: none }
+      [Candidate { id: current.id, current_name, periods: [period] }]
+    }
+    :one(only) => [@candidate([only], day_of(today))]
+    :several(run) => @candidates_in(@meanings.history(run), day_of(today))
   }
-
-  candidates
 }
 
 pub fn Index.street_count(self) -> Size { @streets.count() }
@@ -75,18 +85,57 @@ pub fn Index.size_in_bytes(self) -> Int {
     + @meanings.size_in_bytes()
 }
 
-fn Index.address(self, town: Str, name: Str) -> Address? {
-  Address { town: u32(try @towns.find(town)), name: try @names.find(name) }
+inline fn Index.address(self, town: Str, name: Str) -> Address? {
+  Address { town: try @towns.find(town), name: try @names.find(name) }
 }
 
-fn Index.name_on(self, street: StreetNumber, day: Day) -> Str {
-  @names.text(@streets.name_on(street, day))
+inline fn Index.current_name(self, address: Address, current: Current, today: Day) -> Str {
+  if today < current.since { return @name_before(current.id, today) }
+  @names.text(usual(address.name))
 }
 
-// Groups a history's meanings, with the streets in the order that they first appear.
-fn by_street(history: [Meaning]) -> List<List<Meaning>> {
-  if history.size == 1 { return [history.list()] }
-  history.group_by(meaning => meaning.street).values()
+// For a street whose last name was announced ahead of `today`.
+fn Index.name_before(self, id: StreetId, today: Day) -> Str {
+  hint.no_inline()
+  @names.text(@streets.name_on(@timeline_of(@number_of(id)), today))
+}
+
+inline fn Index.street_on(self, number: TimelineNumber, today: Day) -> Street {
+  timeline = @streets.timeline(number)
+  Street { id: timeline.id, current_name: @names.text(@streets.name_on(timeline, today)) }
+}
+
+fn Index.number_of(self, id: StreetId) -> StreetNumber {
+  @streets.find(id) else panic("a street opens before it has a name")
+}
+
+// Returns a street's timeline, or the one that it would have.
+inline fn Index.timeline_of(self, number: StreetNumber) -> Timeline {
+  street = @streets.get(number)
+  match street.named {
+    :timeline(timeline) => @streets.timeline(timeline)
+    :only(name) => {
+      some(:current(current)) = @meanings.find(Address { town: street.town, name })
+        else panic("a street with no timeline has a current meaning")
+      latest = Naming { name: usual(name), since: current.since }
+      Timeline { id: street.id, latest, earlier: Run { start: 0, size: 0 } }
+    }
+  }
+}
+
+// The streets are in the order that they first appear.
+fn Index.candidates_in(self, history: [Meaning], today: Day) -> List<Candidate> {
+  from self
+
+  history.group_by(meaning => meaning.timeline).map((_, meanings) => @candidate(meanings, today))
+}
+
+// The meanings are all of one street.
+inline fn Index.candidate(self, meanings: [Meaning], today: Day) -> Candidate {
+  from self
+
+  Street { id, current_name } = @street_on(meanings[0].timeline, today)
+  Candidate { id, current_name, periods: periods_of(meanings) }
 }
 
 // Joins one street's meanings where they touch, as they do if a name was only spelled anew.

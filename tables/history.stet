@@ -2,11 +2,12 @@
 
 import ./days { Day }
 
-// A street's position in the list of streets.
-pub type StreetNumber = distinct u32
+// A position in the list of timelines, which has each street's id and the names that it has had.
+pub type TimelineNumber = distinct u32
 
-// The name meant this street from the day `since` up to, but not including, the day `until`.
-pub data Meaning { street: StreetNumber, since: Day, until: Day }
+// The name meant this timeline's street from the day `since` up to, but not including, the day
+// `until`.
+pub data Meaning { timeline: TimelineNumber, since: Day, until: Day }
 
 // Whether each meaning lasts at least a day, and ends before a later one starts.
 pub spec fn is_history(meanings: [Meaning]) -> Bool {

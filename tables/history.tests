@@ -1,9 +1,9 @@
 import ./days { forever }
 
 test "a meaning holds on its first day, but not on the day that it ends" {
-  first = Meaning { street: StreetNumber(7), since: 10, until: 20 }
-  second = Meaning { street: StreetNumber(8), since: 20, until: 21 }
-  third = Meaning { street: StreetNumber(7), since: 30, until: forever }
+  first = Meaning { timeline: TimelineNumber(7), since: 10, until: 20 }
+  second = Meaning { timeline: TimelineNumber(8), since: 20, until: 21 }
+  third = Meaning { timeline: TimelineNumber(7), since: 30, until: forever }
   history = [first, second, third]
 
   expect meaning_on(history, 9) is none

@@ -1,86 +1,80 @@
 // The flat hash table from a town and a name to their history. Most names have only ever meant one
 // street, and those are answered by their slot alone.
 
-import ./days { Day }
-import ./hashing { first_slot, hash_number, next_slot, slots_needed }
-import ./history { Meaning, count_started, meaning_on }
-import ./runs { Runs }
-import ./slot { Address, Slot, vacant }
+import ./days { Day, forever }
+import ./hashing { hash_number }
+import ./history { Meaning, TimelineNumber, count_started }
+import ./runs { Run, Runs }
+import ./slot { Address, Contents, Current, Slot, address_of, contents_of, slot_of }
+import ./table { Entry, Table }
 
-pub type Meanings { slots: List<Slot>, address_count: Size, histories: Runs<Meaning> }
+pub type Meanings { slots: Table<4>, histories: Runs<Meaning> }
 
 pub fn Meanings.new() -> Meanings {
-  Meanings { slots: [vacant], address_count: 0, histories: Runs<Meaning>.new() }
+  Meanings { slots: Table<4>.new(), histories: Runs<Meaning>.new() }
 }
 
-// Calls `visit` with an address's history, which is empty if the table doesn't have the address.
-pub inline fn Meanings.with_history<R: Owned>(
-  self,
-  address: Address,
-  visit: fn([Meaning]) -> R,
-) -> R {
-  slot = @slots[@position(address)]
-  if slot.is_vacant() { return visit([]) }
-  match slot.contents() {
-    :one(meaning) => visit([meaning])
-    :several(run) => visit(@histories.get(run))
+pub inline fn Meanings.find(self, address: Address) -> Contents? {
+  contents_of((try @entry(address)).row)
+}
+
+pub inline fn Meanings.history(self, run: Run) -> [Meaning] { @histories.get(run) }
+
+pub inline fn Meanings.prefetch(self, address: Address) { @slots.prefetch(hash_address(address)) }
+
+// Adds an address that the table doesn't have.
+pub inline fn Meanings.start(edit self, address: Address, contents: Contents) {
+  @slots.add(hash_address(address), slot_of(address, contents), hash_slot)
+}
+
+// Has a current meaning name its street by a timeline, as one that ends or is in a history must.
+pub fn Meanings.link(edit self, address: Address, timeline: TimelineNumber) {
+  Entry { position, row } = @existing(address)
+  if contents_of(row) is :current(Current { since, .. }) {
+    @slots.replace(position, slot_of(address, :one(Meaning { timeline, since, until: forever })))
   }
 }
 
-pub fn Meanings.on(self, address: Address, day: Day) -> Meaning? {
-  @with_history(address, history => meaning_on(history, day))
-}
-
-// Adds a meaning in date order. It's for the caller to see that meanings don't overlap.
+// Adds a meaning to a linked address, in date order. It's for the caller to see that meanings don't
+// overlap.
 pub fn Meanings.add(edit self, address: Address, meaning: Meaning) {
-  at = @position(address)
-  if @slots[at].is_vacant() {
-    @reserve(1)
-    @slots[@position(address)] = Slot.of_meaning(address, meaning)
-    @address_count += 1
-    return
-  }
-
-  run = match @slots[at].contents() {
+  Entry { position, row } = @existing(address)
+  run = match contents_of(row) {
+    :current(_) => panic("an address is linked before it gets a history")
     :one(only) => @histories.start(only)
     :several(existing) => existing
   }
 
   place = count_started(@histories.get(run), meaning.since)
-  @slots[at] = Slot.of_history(address, @histories.insert(run, place, meaning))
+  @slots.replace(position, slot_of(address, :several(@histories.insert(run, place, meaning))))
 }
 
-// Moves the end of the meaning that started on `since`.
-pub fn Meanings.end(edit self, address: Address, since: Day, until: Day) {
-  at = @position(address)
-  match @slots[at].contents() {
-    :one(only) => @slots[at] = Slot.of_meaning(address, Meaning { ..only, until })
-    :several(run) => {
-      edit history = @histories.get(run)
-      history[count_started(history, since) - 1].until = until
-    }
+// Moves the end of the meaning that the timeline's street got on `since`.
+pub fn Meanings.end(edit self, address: Address, timeline: TimelineNumber, since: Day, until: Day) {
+  Entry { position, row } = @existing(address)
+  if contents_of(row) is :several(run) {
+    edit history = @histories.get(run)
+    history[count_started(history, since) - 1].until = until
+  } else {
+    @slots.replace(position, slot_of(address, :one(Meaning { timeline, since, until })))
   }
 }
 
 // Makes room for `more` new addresses.
-pub fn Meanings.reserve(edit self, more: Size) {
-  slot_count = slots_needed(@address_count + more, @slots.size)
-  if slot_count == @slots.size { return }
+pub fn Meanings.reserve(edit self, more: Size) { @slots.reserve(more, hash_slot) }
 
-  for slot in replace(edit @slots, List.filled(slot_count, vacant)) {
-    if not slot.is_vacant() { @slots[@position(slot.address())] = slot }
-  }
+pub fn Meanings.size_in_bytes(self) -> Int { @slots.size_in_bytes() + @histories.room() * 12 }
+
+inline fn Meanings.entry(self, address: Address) -> Entry<4>? {
+  @slots.find(hash_address(address), slot => address_of(slot) == address)
 }
 
-pub fn Meanings.size_in_bytes(self) -> Int { @slots.size * 16 + @histories.room() * 12 }
-
-// Returns the address's slot, or else the vacant one where it would go.
-fn Meanings.position(self, address: Address) -> Int {
-  hash = hash_number((u64(address.town) << 32) | u64(u32(address.name)))
-  var at = first_slot(hash, @slots.size)
-  while @slots[at].address() != address and not @slots[at].is_vacant() {
-    at = next_slot(at, @slots.size)
-  }
-
-  at
+inline fn Meanings.existing(self, address: Address) -> Entry<4> {
+  @entry(address) else panic("every naming has a meaning")
 }
+
+pub inline fn hash_address(address: Address) -> u64 {
+  hash_number(u64(address.town).rotate_left(40) ^ u64(address.name))
+}
+
+inline fn hash_slot(slot: Slot) -> u64 { hash_address(address_of(slot)) }

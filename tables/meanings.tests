@@ -1,42 +1,55 @@
 import ./days { forever }
-import ./history { Meaning, StreetNumber }
+import ./history { Meaning, TimelineNumber }
 import ./names { NameKey }
-import ./slot { Address, max_towns }
+import ./slot { Address, Current }
 
 fn address(town: Int, name: Int) -> Address {
-  Address { town: u32(town), name: NameKey(u32(name)) }
+  Address { town: NameKey(u64(town)), name: NameKey(u64(name)) }
 }
 
-fn meaning(street: Int, since: Int, until: Int) -> Meaning {
-  Meaning { street: StreetNumber(u32(street)), since: u32(since), until: u32(until) }
+fn meaning(timeline: Int, since: Int, until: Int) -> Meaning {
+  Meaning { timeline: TimelineNumber(u32(timeline)), since: u32(since), until: u32(until) }
+}
+
+fn Meanings.all(self, at: Address) -> List<Meaning> {
+  match @find(at) {
+    some(:one(only)) => [only]
+    some(:several(run)) => @history(run).list()
+    else => []
+  }
 }
 
 // Town 0 and name 0 are also what a vacant slot's bits say.
 test "one meaning stays in its slot, and a second starts a sorted history" {
-  here = each(address(0, 0), address(max_towns - 1, 0xffff_ffff))
+  here = each(address(0, 0), address(1 << 40, Int.max_value()))
   var table = Meanings()
-  expect table.on(here, 5) is none
+  expect table.find(here) is none
 
-  table.add(here, meaning(1, 50, forever))
-  table.end(here, 50, 60)
-  expect table.on(here, 59) == meaning(1, 50, 60) and table.on(here, 60) is none
-  expect table.histories.room() == 0
+  current = Current { id: u64.max_value(), since: 50 }
+  table.start(here, :current(current))
+  expect table.find(here) == some(:current(current))
+  table.link(here, TimelineNumber(1))
+  expect table.all(here) == [meaning(1, 50, forever)]
+  table.end(here, TimelineNumber(1), 50, 60)
+  expect table.all(here) == [meaning(1, 50, 60)] and table.histories.room() == 0
 
   table.add(here, meaning(2, 70, forever))
   table.add(here, meaning(0, 0, 50))
-  table.end(here, 70, 80)
-  expect table.with_history(here, history => history.list())
-    == [meaning(0, 0, 50), meaning(1, 50, 60), meaning(2, 70, 80)]
+  table.end(here, TimelineNumber(2), 70, 80)
+  expect table.all(here) == [meaning(0, 0, 50), meaning(1, 50, 60), meaning(2, 70, 80)]
 }
 
 test "towns and names are kept apart as the table grows" {
   var table = Meanings()
-  for n in 0..900 { table.add(address(n / 30, n % 30), meaning(n, 0, 10)) }
+  for n in 0..900 {
+    table.start(address(n / 30, n % 30), :one(meaning(n, 0, 10)))
+  }
+
   for n in 0..900 by 7 { table.add(address(n / 30, n % 30), meaning(n + 1, 10, 20)) }
 
   for n in 0..900 {
-    expect table.on(address(n / 30, n % 30), 9) == meaning(n, 0, 10)
-    expect (table.on(address(n / 30, n % 30), 10) == meaning(n + 1, 10, 20)) == (n % 7 == 0)
-    expect table.on(address(n / 30, 30 + n % 30), 9) is none
+    both = [meaning(n, 0, 10), meaning(n + 1, 10, 20)]
+    expect table.all(address(n / 30, n % 30)) == both[..if n % 7 == 0 { 2 } else { 1 }]
+    expect table.find(address(n / 30, 30 + n % 30)) is none
   }
 }

@@ -1,4 +1,4 @@
-// Interns names, so that the other tables can hold and compare four-byte numbers.
+// Interns names, so that the other tables can hold and compare numbers.
 //
 // Two names match if `unicode.name_key` says so: case, spaces at the ends and the way that an
 // accent was typed don't count. Each spelling is kept too, since it's what people are shown.
@@ -8,11 +8,13 @@ import ./directory { Directory }
 import ./hashing { hash_text }
 
 // Stands for all the names that match each other. Keys are numbered from 0.
-pub type NameKey = distinct u32
+pub type NameKey = distinct u64
 
 // Stands for one exact text. An even number is twice a position in `keys`, and an odd one is twice
 // a position in `variants`, plus one.
-pub type Spelling = distinct u32
+pub type Spelling = distinct u64
+
+pub inline fn usual(key: NameKey) -> Spelling { Spelling(u64(key) * 2) }
 
 // `keys` is compared without ASCII case, so the first ASCII spelling of a name serves as its key
 // and is stored only once. Any other name is there as its `name_key`. `variants` has the spellings
@@ -47,7 +49,7 @@ pub fn Names.intern_key(edit self, name: Str) -> NameKey {
 pub fn Names.intern(edit self, name: Str) -> Spelling {
   text = unicode.trim(name)
   key = @intern_key(text)
-  if @keys.get(u32(key)) == text { return Spelling(u32(key) * 2) }
+  if @keys.get(u32(u64(key))) == text { return usual(key) }
 
   position = @variants.find_exact(text, hash_text(text)) else {
     @variant_keys.push(key)
@@ -58,17 +60,17 @@ pub fn Names.intern(edit self, name: Str) -> Spelling {
 }
 
 pub fn Names.text(self, spelling: Spelling) -> Str {
-  number = u32(spelling)
+  number = u32(u64(spelling))
   if number % 2 == 0 { @keys.get(number / 2) } else { @variants.get(number / 2) }
 }
 
 pub fn Names.key(self, spelling: Spelling) -> NameKey {
-  number = u32(spelling)
+  number = u32(u64(spelling))
   if number % 2 == 0 { NameKey(number / 2) } else { @variant_keys[number / 2] }
 }
 
 pub fn Names.size_in_bytes(self) -> Int {
-  @keys.size_in_bytes() + @variants.size_in_bytes() + @variant_keys.size * 4
+  @keys.size_in_bytes() + @variants.size_in_bytes() + @variant_keys.size * 8
 }
 
 // Texts that are stored end to end in one buffer.

@@ -1,61 +1,59 @@
-// One 16-byte slot of the flat table, which has a town, a name, and what that name has meant there.
+// One slot of the flat table, which has a town, a name, and what that name has meant there.
 
 import ./days { Day, day_bits, forever }
-import ./history { Meaning, StreetNumber }
+import ./history { Meaning, TimelineNumber }
 import ./names { NameKey }
 import ./runs { Run }
 
-// A town's number has the bits of a word that two days leave free.
-const town_shift = 2 * day_bits
-pub const max_towns = 1 << (64 - town_shift)
-
-pub type Town = u32 where it < max_towns
-
 // What the table is searched by.
-pub data Address { town: Town, name: NameKey }
+pub data Address { town: NameKey, name: NameKey }
 
-//                target           packed (20, 22 and 22 bits)
-//   vacant       0                0     0               0
-//   one meaning  its street       town  since           until, which is never 0
-//   a history    its run's start  town  its run's size  0
+// The name has meant the street with this id since that day, in its usual spelling, and no later
+// name is known. That's so of most addresses, and it answers a lookup without reading anything
+// else.
+pub data Current { id: u64, since: Day }
+
+pub type Contents = current(Current) | one(Meaning) | several(Run)
+
+// A slot is a row of four columns, which take 13 bytes for a large country.
+//
+//                town  name  22 bits and a kind  target
+//   current      town  name  since           0   the street's id
+//   one meaning  town  name  since           1   its timeline, and 22 bits for until
+//   a history    town  name  its run's size  2   its run's start
 //
 // A history has at most one meaning a day, so its size fits where a day does.
-pub type Slot { name: NameKey, target: u32, packed: u64 }
+pub type Slot = [u64; 4]
 
-pub const vacant = Slot { name: NameKey(0), target: 0, packed: 0 }
+pub inline fn slot_of(address: Address, contents: Contents) -> Slot {
+  require if contents is :several(run) { run.size <= forever }
 
-pub type Contents = one(Meaning) | several(Run)
+  tested claim address_of(result) == address and contents_of(result) == contents
 
-pub fn Slot.of_meaning(address: Address, meaning: Meaning) -> Slot {
-  require meaning.since < meaning.until
+  (day, kind, target) = match contents {
+    :current(Current { id, since }) => (since, u64(0), id)
+    :one(Meaning { timeline, since, until }) => {
+      (since, u64(1), (u64(u32(timeline)) << day_bits) | u64(until))
+    }
+    :several(Run { start, size }) => (size, u64(2), u64(start))
+  }
 
-  claim not result.is_vacant() and result.address() == address
-  claim result.contents() == :one(meaning)
-
-  packed = pack(address.town, meaning.since, meaning.until)
-  Slot { name: address.name, target: u32(meaning.street), packed }
+  [u64(address.town), u64(address.name), u64(day) * 4 + kind, target]
 }
 
-pub fn Slot.of_history(address: Address, run: Run) -> Slot {
-  require 0 < run.size <= forever
-
-  claim not result.is_vacant() and result.address() == address
-  claim result.contents() == :several(run)
-
-  Slot { name: address.name, target: run.start, packed: pack(address.town, run.size, 0) }
+pub inline fn address_of(slot: Slot) -> Address {
+  Address { town: NameKey(slot[0]), name: NameKey(slot[1]) }
 }
 
-pub fn Slot.is_vacant(self) -> Bool { @packed == 0 }
-
-pub fn Slot.address(self) -> Address { Address { town: u32(@packed >> town_shift), name: @name } }
-
-pub fn Slot.contents(self) -> Contents {
-  middle = u32((@packed >> day_bits) & forever)
-  until = u32(@packed & forever)
-  if until == 0 { return :several(Run { start: @target, size: middle }) }
-  :one(Meaning { street: StreetNumber(@target), since: middle, until })
-}
-
-fn pack(town: Town, middle: Day, low: Day) -> u64 {
-  (u64(town) << town_shift) | (u64(middle) << day_bits) | u64(low)
+pub inline fn contents_of(slot: Slot) -> Contents {
+  day = u32((slot[2] / 4) & forever)
+  target = slot[3]
+  match slot[2] % 4 {
+    0 => :current(Current { id: target, since: day })
+    1 => {
+      timeline = TimelineNumber(u32(target >> day_bits))
+      :one(Meaning { timeline, since: day, until: u32(target & forever) })
+    }
+    else => :several(Run { start: u32(target), size: day })
+  }
 }
