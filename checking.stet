@@ -30,7 +30,7 @@ data Plan {
 // first.
 type Draft {
   steps: List<Step> = [],
-  towns: Names = Names(),
+  towns: Names = Names(town_spacing),
   names: Names = Names(),
   new_towns: List<Text> = [],
   opening_steps: Map<StreetId, u32> = Map(),
@@ -111,7 +111,7 @@ fn Draft.number_town(edit self, index: Index, name: Str) -> NameKey fails Refusa
 
 // Returns a name's key in `known`, or else one that's numbered on from those.
 fn key_after(known: Names, edit added: Names, name: Str) -> NameKey {
-  known.find(name) else NameKey(u64(known.key_count()) + u64(added.intern_key(name)))
+  known.find(name) else known.key_after(added.intern_key(name))
 }
 
 // Ends each of the sorted steps at its street's next naming, whether that's in the batch or in the

@@ -34,8 +34,12 @@ pub data Candidate { id: StreetId, current_name: Str, periods: List<Period> }
 // From `since` up to, but not including, `until`. None means that the period has no such end.
 pub data Period { since: Date?, until: Date? }
 
+// Most towns' names fit in 16 bytes, so their keys are nearly consecutive, and take two bytes a
+// slot.
+const town_spacing = 4
+
 pub fn Index.new() -> Index {
-  Index { towns: Names(), names: Names(), streets: Streets(), meanings: Meanings() }
+  Index { towns: Names(town_spacing), names: Names(), streets: Streets(), meanings: Meanings() }
 }
 
 // Returns the street that had this name in this town on the date `on`, with the name that it has

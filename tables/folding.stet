@@ -40,7 +40,7 @@ pub inline fn has_words(text: [u8], start: Size, size: Size, words: [u64]) -> Bo
     differences |= difference(words[at], text.load_le64(start + 8 * at))
   }
 
-  differences == 0
+  differences == 0 or size == 0
 }
 
 // Returns the bits in which two words differ, other than the case of ASCII letters.

@@ -3,107 +3,223 @@
 // Two names match if `unicode.name_key` says so: case, spaces at the ends and the way that an
 // accent was typed don't count. Each spelling is kept too, since it's what people are shown.
 
+import hint
 import unicode
-import ./directory { Directory }
-import ./hashing { hash_text }
+import ./folding { fold, has_words, word_count }
+import ./table { Table }
 
-// Stands for all the names that match each other. Keys are numbered from 0.
+// Stands for all the names that match each other. It says where the key's record is, so keys are in
+// the order that they were added.
 pub type NameKey = distinct u64
 
-// Stands for one exact text. An even number is twice a position in `keys`, and an odd one is twice
-// a position in `variants`, plus one.
+// Stands for one exact text. An even number is twice a key, for its usual spelling, which is the
+// first that it was given. An odd one is twice a position in `variants`, plus one.
 pub type Spelling = distinct u64
 
 pub inline fn usual(key: NameKey) -> Spelling { Spelling(u64(key) * 2) }
 
-// `keys` is compared without ASCII case, so the first ASCII spelling of a name serves as its key
-// and is stored only once. Any other name is there as its `name_key`. `variants` has the spellings
-// that differ from their key's text, and `variant_keys` has the key of each.
-pub type Names { keys: Pool, variants: Pool, variant_keys: List<NameKey> }
+// `text` is a row of records, each of which is a header and then a text. A key is compared without
+// ASCII case, so its record usually serves as its usual spelling too. If not, that's in the next
+// record. A key's record starts at the key shifted left by `spacing`.
+//
+// A row of `keys` is a key, and one of `by_spelling` is a position in `variants`.
+pub type Names {
+  text: Text,
+  spacing: Spacing,
+  keys: Table<1>,
+  variants: List<Variant>,
+  by_spelling: Table<1>,
+}
 
-pub fn Names.new() -> Names { Names { keys: Pool(), variants: Pool(), variant_keys: [] } }
+// Spacing the records out takes more text, but makes the keys smaller numbers.
+pub type Spacing = Int where 0 <= it <= 4
 
-pub fn Names.key_count(self) -> Size { @keys.ends.size }
+// A spelling that isn't its key's usual one, or that doesn't fold to its key.
+type Variant { start: Size, key: NameKey, spelling: Spelling }
 
-// Returns a name's key, if it matches one that has been interned. It only allocates for a name that
-// isn't ASCII and isn't spelled as it was stored.
-pub fn Names.find(self, name: Str) -> NameKey? {
-  text = unicode.trim(name)
-  hash = hash_text(text)
-  if @keys.find_any_case(text, hash) is some(position) { return NameKey(position) }
-  if text.is_ascii() { return none }
-  if @variants.find_exact(text, hash) is some(position) { return @variant_keys[position] }
+// The first record starts here, since `has_words` reads a little before a text.
+const margin = 16
 
-  folded = unicode.name_key(text)
-  NameKey(try @keys.find_any_case(folded, hash_text(folded)))
+pub fn Names.new(spacing: Spacing = 0) -> Names {
+  text = "\u{0}".repeat(margin)
+  Names { text, spacing, keys: Table<1>.new(), variants: [], by_spelling: Table<1>.new() }
+}
+
+pub fn Names.key_count(self) -> Size { @keys.count }
+
+// Returns a name's key, if it matches one that has been interned.
+pub inline fn Names.find(self, name: Str) -> NameKey? {
+  search = @search(name)
+  if search.key is some(key) { return key }
+  if search.is_key and unicode.trim(name).size == name.size { none } else { @find_irregular(name) }
 }
 
 // Returns a name's key, and adds one if it has none. The spelling needn't be kept.
 pub fn Names.intern_key(edit self, name: Str) -> NameKey {
-  if @find(name) is some(key) { return key }
-  text = unicode.trim(name)
-  NameKey(if text.is_ascii() { @keys.add(text) } else { @keys.add(unicode.name_key(text)) })
+  @find(name) else @add_key(unicode.name_key(name), is_spelled_next: false)
 }
 
 // Stores a name as it's spelled, without the spaces at its ends.
 pub fn Names.intern(edit self, name: Str) -> Spelling {
   text = unicode.trim(name)
-  key = @intern_key(text)
-  if @keys.get(u32(u64(key))) == text { return usual(key) }
+  key = @find(text) else return usual(@add(text))
+  if @text(usual(key)) == text { return usual(key) }
+  if @find_variant(text) is some(variant) { return variant.spelling }
 
-  position = @variants.find_exact(text, hash_text(text)) else {
-    @variant_keys.push(key)
-    @variants.add(text)
-  }
-
-  Spelling(position * 2 + 1)
+  spelling = Spelling(u64(@variants.size) * 2 + 1)
+  @add_variant(Variant { start: add_record(edit @text, text, false), key, spelling })
+  spelling
 }
 
-pub fn Names.text(self, spelling: Spelling) -> Str {
-  number = u32(u64(spelling))
-  if number % 2 == 0 { @keys.get(number / 2) } else { @variants.get(number / 2) }
+pub inline fn Names.text(self, spelling: Spelling) -> Str {
+  number = u64(spelling)
+  if number % 2 == 1 { return text_at(@text, @variants[Int(number / 2)].start) }
+
+  // This is arithmetic and not an `if`, since the processor couldn't guess which way that would go.
+  start = Int(number / 2) << @spacing
+  header = header_at(@text, start)
+  text_at(@text, start + Int(header.is_spelled_next) * (header.end - start))
 }
 
-pub fn Names.key(self, spelling: Spelling) -> NameKey {
-  number = u32(u64(spelling))
-  if number % 2 == 0 { NameKey(number / 2) } else { @variant_keys[number / 2] }
+pub inline fn Names.key(self, spelling: Spelling) -> NameKey {
+  number = u64(spelling)
+  if number % 2 == 0 { NameKey(number / 2) } else { @variants[Int(number / 2)].key }
+}
+
+// Returns the key that one of another Names' keys would be, if all of those were added to these.
+pub fn Names.key_after(self, key: NameKey) -> NameKey {
+  NameKey(u64((@text.size - margin).ceil_div(1 << @spacing)) + u64(key))
 }
 
 pub fn Names.size_in_bytes(self) -> Int {
-  @keys.size_in_bytes() + @variants.size_in_bytes() + @variant_keys.size * 8
+  @text.size + @keys.size_in_bytes() + @variants.size * 24 + @by_spelling.size_in_bytes()
 }
 
-// Texts that are stored end to end in one buffer.
-type Pool { text: Text, ends: List<Size>, directory: Directory }
+// If a search finds nothing and `is_key` is false, the name may still match a key.
+type Search { key: NameKey?, is_key: Bool }
 
-fn Pool.new() -> Pool { Pool { text: "", ends: [], directory: Directory() } }
+// Looks for a key that a name folds to.
+inline fn Names.search(self, name: Str) -> Search {
+  if name.size >= long { return @search_long(name) }
+  var words = [u64(0); 8]
+  folded = fold(name, edit words)
+  entry = @keys.find(folded.hash, row => {
+    start = Int(row[0]) << @spacing
+    Int(@text[start] / 2) == name.size and has_words(@text, start + 1, name.size, words)
+  })
 
-fn Pool.get(self, position: u32) -> Str { text_at(@text, @ends, position) }
-
-fn Pool.find_exact(self, text: Str, hash: u64) -> u32? {
-  @directory.find(hash, position => @get(position) == text)
+  Search { key: entry.map(found => NameKey(found.row[0])), is_key: folded.is_key }
 }
 
-fn Pool.find_any_case(self, text: Str, hash: u64) -> u32? {
-  @directory.find(hash, position => {
-    stored = @get(position)
-    stored == text or stored.equals_no_case_ascii(text)
+fn Names.search_long(self, name: Str) -> Search {
+  hint.no_inline()
+  var words = List.filled(word_count(name.size), u64(0))
+  folded = fold(name, edit words)
+  entry = @keys.find(folded.hash, row => {
+    Header { start, end, .. } = header_at(@text, Int(row[0]) << @spacing)
+    end - start == name.size and has_words(@text, start, name.size, words)
+  })
+
+  Search { key: entry.map(found => NameKey(found.row[0])), is_key: folded.is_key }
+}
+
+// For a name with spaces at its ends, or one that folding may not have turned into its key.
+fn Names.find_irregular(self, name: Str) -> NameKey? {
+  hint.no_inline()
+  text = unicode.trim(name)
+  if text.size < name.size {
+    search = @search(text)
+    if search.key is not none or search.is_key { return search.key }
+  }
+
+  if @find_variant(text) is some(variant) { return variant.key }
+  key = unicode.name_key(text)
+  if key == text { none } else { @search(key).key }
+}
+
+fn Names.find_variant(self, text: Str) -> Variant? {
+  if @variants.is_empty() { return none }
+  entry = try @by_spelling.find(hash_text(text), row => {
+    text_at(@text, @variants[Int(row[0])].start) == text
+  })
+
+  @variants[Int(entry.row[0])]
+}
+
+// Adds a name that has no key yet, and has been trimmed.
+fn Names.add(edit self, text: Str) -> NameKey {
+  if text.is_ascii() { return @add_key(text, is_spelled_next: false) }
+  folded = unicode.name_key(text)
+  if folded.equals_no_case_ascii(text) { return @add_key(text, is_spelled_next: false) }
+
+  key = @add_key(folded, is_spelled_next: true)
+  start = add_record(edit @text, text, false)
+  if @search(text).key is none { @add_variant(Variant { start, key, spelling: usual(key) }) }
+  key
+}
+
+fn Names.add_key(edit self, text: Str, is_spelled_next: Bool) -> NameKey {
+  while @text.size % (1 << @spacing) != 0 { @text.push(0) }
+  key = u64(add_record(edit @text, text, is_spelled_next) >> @spacing)
+  @keys.add(hash_text(text), [key], row => hash_text(text_at(@text, Int(row[0]) << @spacing)))
+  NameKey(key)
+}
+
+fn Names.add_variant(edit self, variant: Variant) {
+  position = u64(@variants.size)
+  @variants.push(variant)
+  @by_spelling.add(hash_text(text_at(@text, variant.start)), [position], row => {
+    hash_text(text_at(@text, @variants[Int(row[0])].start))
   })
 }
 
-fn Pool.add(edit self, text: Str) -> u32 {
-  position = u32(@ends.size)
-  @text.add(text)
-  @ends.push(@text.size)
-  @directory.add(position, hash_text(text), other => hash_text(text_at(@text, @ends, other)))
-  position
+fn hash_text(text: Str) -> u64 {
+  if text.size < long {
+    var words = [u64(0); 8]
+    return fold(text, edit words).hash
+  }
+
+  var words = List.filled(word_count(text.size), u64(0))
+  fold(text, edit words).hash
 }
 
-fn Pool.size_in_bytes(self) -> Int { @text.size + @ends.size * 8 + @directory.size_in_bytes() }
+// A header's first byte is twice the text's size, plus one if the usual spelling comes next. A size
+// of `long` or more is given as `long`, and then follows in eight bytes of seven bits. So a header
+// is ASCII, and the records together are a valid Text, which a spelling can be borrowed from.
+const long = 63
 
-fn text_at(text: Str, ends: [Size], position: u32) -> Str {
-  from text
+// `start` and `end` are those of the text.
+type Header { start: Size, end: Size, is_spelled_next: Bool }
 
-  start = if position == 0 { 0 } else { ends[position - 1] }
-  text[start..ends[position]]
+inline fn header_at(records: Str, at: Size) -> Header {
+  first = records[at]
+  var start = at + 1, size = Int(first / 2)
+  if size == long { (start, size) = (at + 9, long_size(records, at + 1)) }
+  Header { start, end: start + size, is_spelled_next: first % 2 == 1 }
+}
+
+fn long_size(records: Str, at: Size) -> Size {
+  hint.no_inline()
+  var size = 0
+  for byte in records.bytes[at..at + 8] { size = size * 128 + byte }
+  size
+}
+
+inline fn text_at(records: Str, at: Size) -> Str {
+  from records
+
+  header = header_at(records, at)
+  records[header.start..header.end]
+}
+
+// Returns where the record starts.
+fn add_record(edit records: Text, text: Str, is_spelled_next: Bool) -> Size {
+  at = records.size
+  records.push(u8(min(text.size, long) * 2 + Int(is_spelled_next)))
+  if text.size >= long {
+    for digit in reverse 0..8 { records.push(u8((text.size >> (7 * digit)) & 127)) }
+  }
+
+  records.add(text)
+  at
 }

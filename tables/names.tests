@@ -51,9 +51,10 @@ const pieces = ["s", "S", "ß", "é", "É", "e", "\u{301}", " ", "k", "\u{212a}"
 type Piece = Int where 0 <= it < 10
 
 test "names share a key exactly when name_key says so" (words: List<(Piece, Piece, Piece)>) {
-  var names = Names(), model = Map<Text, NameKey>(), spellings = List<(Spelling, Text)>()
+  var names = Names(each(0, 4)), model = Map<Text, NameKey>(), spellings = List<(Spelling, Text)>()
+  repeats = each(1, 6, 30, 61, 200)
   for (a, b, c) in words {
-    name = "{pieces[a]}{pieces[b]}{pieces[c]}"
+    name = "{pieces[a]}{pieces[b].repeat(repeats)}{pieces[c]}"
     expect names.find(name) == model.get(unicode.name_key(name))
     spelling = names.intern(name)
     expect names.key(spelling) == model.get_or_insert(unicode.name_key(name), names.key(spelling))
@@ -62,4 +63,13 @@ test "names share a key exactly when name_key says so" (words: List<(Piece, Piec
   }
 
   for (spelling, name) in spellings { expect names.text(spelling) == unicode.trim(name) }
+}
+
+test "keys that are numbered on from another's are those that it goes on to give" {
+  spacing = each(0, 4)
+  var known = Names(spacing), added = Names(spacing)
+  for name in ["Eastwick", "Łódź"].first_items(each(0..3)) { _ = known.intern_key(name) }
+  later = ["Ely", "Llanfairpwllgwyngyll", "Київ", "x".repeat(70), "Bath"]
+  expected = later.map(name => known.key_after(added.intern_key(name)))
+  expect later.map(name => known.intern_key(name)) == expected
 }
