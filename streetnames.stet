@@ -15,7 +15,7 @@ import unicode
 import ./tables/days { Day, date_of, day_bits, day_of, earliest, forever }
 import ./tables/history { Meaning, TimelineNumber, count_started, meaning_on }
 import ./tables/meanings { Meanings }
-import ./tables/names { NameKey, Names, usual }
+import ./tables/names { NameKey, Names, Wanted, usual }
 import ./tables/runs { Run }
 import ./tables/slot { Address, Current }
 import ./tables/streets { Naming, StreetNumber, Streets, Timeline }
@@ -89,8 +89,18 @@ pub fn Index.size_in_bytes(self) -> Int {
     + @meanings.size_in_bytes()
 }
 
+// In a large index, a lookup mostly waits for memory, so this starts each read as early as it can.
+// The town is found while the name's entry loads, and the slot loads along with the name's text.
 inline fn Index.address(self, town: Str, name: Str) -> Address? {
-  Address { town: try @towns.find(town), name: try @names.find(name) }
+  town.bytes.prefetch(0)
+  wanted = Wanted(name)
+  @names.prefetch(wanted)
+  town_key = try @towns.find_wanted(Wanted(town), _ => {})
+  name_key = try @names.find_wanted(wanted, likely => {
+    @meanings.prefetch(Address { town: town_key, name: likely })
+  })
+
+  Address { town: town_key, name: name_key }
 }
 
 inline fn Index.current_name(self, address: Address, current: Current, today: Day) -> Str {

@@ -5,7 +5,7 @@
 
 import hint
 import unicode
-import ./folding { fold, has_words, word_count }
+import ./folding { Folded, fold, has_words, word_count }
 import ./table { Table }
 
 // Stands for all the names that match each other. It says where the key's record is, so keys are in
@@ -37,6 +37,21 @@ pub type Spacing = Int where 0 <= it <= 4
 // A spelling that isn't its key's usual one, or that doesn't fold to its key.
 type Variant { start: Size, key: NameKey, spelling: Spelling }
 
+// A name that's ready to be looked for. `words` has it folded, unless it's long.
+pub type Wanted { name: Str, words: [u64; 8], folded: Folded }
+
+pub inline fn Wanted.new(name: Str) -> Wanted {
+  var wanted = Wanted { name, words: [0; 8], folded: Folded { hash: 0, is_key: false } }
+  wanted.folded = if name.size < long { fold(name, edit wanted.words) } else { fold_long(name) }
+  wanted
+}
+
+fn fold_long(name: Str) -> Folded {
+  hint.no_inline()
+  var words = List.filled(word_count(name.size), u64(0))
+  fold(name, edit words)
+}
+
 // The first record starts here, since `has_words` reads a little before a text.
 const margin = 16
 
@@ -48,10 +63,19 @@ pub fn Names.new(spacing: Spacing = 0) -> Names {
 pub fn Names.key_count(self) -> Size { @keys.count }
 
 // Returns a name's key, if it matches one that has been interned.
-pub inline fn Names.find(self, name: Str) -> NameKey? {
-  search = @search(name)
-  if search.key is some(key) { return key }
-  if search.is_key and unicode.trim(name).size == name.size { none } else { @find_irregular(name) }
+pub fn Names.find(self, name: Str) -> NameKey? {
+  @find_wanted(Wanted(name), _ => {})
+}
+
+// A search reads the table of keys, and then a key's text, and may wait for memory each time. So a
+// caller with other work to do can start the first read here.
+pub inline fn Names.prefetch(self, wanted: Wanted) { @keys.prefetch(wanted.folded.hash) }
+
+// This is `find`, but it tells `foresee` of a likely key before it waits for the text to check it.
+pub inline fn Names.find_wanted(self, wanted: Wanted, foresee: fn(NameKey)) -> NameKey? {
+  if @search(wanted, foresee) is some(key) { return key }
+  is_regular = wanted.folded.is_key and unicode.trim(wanted.name).size == wanted.name.size
+  if is_regular { none } else { @find_irregular(wanted.name) }
 }
 
 // Returns a name's key, and adds one if it has none. The spelling needn't be kept.
@@ -95,32 +119,28 @@ pub fn Names.size_in_bytes(self) -> Int {
   @text.size + @keys.size_in_bytes() + @variants.size * 24 + @by_spelling.size_in_bytes()
 }
 
-// If a search finds nothing and `is_key` is false, the name may still match a key.
-type Search { key: NameKey?, is_key: Bool }
-
-// Looks for a key that a name folds to.
-inline fn Names.search(self, name: Str) -> Search {
-  if name.size >= long { return @search_long(name) }
-  var words = [u64(0); 8]
-  folded = fold(name, edit words)
-  entry = @keys.find(folded.hash, row => {
+// Looks for the key that a name folds to.
+inline fn Names.search(self, wanted: Wanted, foresee: fn(NameKey)) -> NameKey? {
+  size = wanted.name.size
+  entry = try @keys.find(wanted.folded.hash, row => {
     start = Int(row[0]) << @spacing
-    Int(@text[start] / 2) == name.size and has_words(@text, start + 1, name.size, words)
+    @text.bytes.prefetch(start)
+    @text.bytes.prefetch(start + size)
+    foresee(NameKey(row[0]))
+    if size >= long { return folds_to(wanted.name, @text, start) }
+    Int(@text[start] / 2) == size and has_words(@text, start + 1, size, wanted.words)
   })
 
-  Search { key: entry.map(found => NameKey(found.row[0])), is_key: folded.is_key }
+  NameKey(entry.row[0])
 }
 
-fn Names.search_long(self, name: Str) -> Search {
+// Whether a name of any length folds to the text of the record at `at`.
+fn folds_to(name: Str, records: Str, at: Size) -> Bool {
   hint.no_inline()
   var words = List.filled(word_count(name.size), u64(0))
-  folded = fold(name, edit words)
-  entry = @keys.find(folded.hash, row => {
-    Header { start, end, .. } = header_at(@text, Int(row[0]) << @spacing)
-    end - start == name.size and has_words(@text, start, name.size, words)
-  })
-
-  Search { key: entry.map(found => NameKey(found.row[0])), is_key: folded.is_key }
+  _ = fold(name, edit words)
+  Header { start, end, .. } = header_at(records, at)
+  end - start == name.size and has_words(records, start, name.size, words)
 }
 
 // For a name with spaces at its ends, or one that folding may not have turned into its key.
@@ -128,13 +148,18 @@ fn Names.find_irregular(self, name: Str) -> NameKey? {
   hint.no_inline()
   text = unicode.trim(name)
   if text.size < name.size {
-    search = @search(text)
-    if search.key is not none or search.is_key { return search.key }
+    wanted = Wanted(text)
+    found = @search(wanted, _ => {})
+    if found is not none or wanted.folded.is_key { return found }
   }
 
   if @find_variant(text) is some(variant) { return variant.key }
   key = unicode.name_key(text)
-  if key == text { none } else { @search(key).key }
+  if key == text {
+    none
+  } else {
+    @search(Wanted(key), _ => {})
+  }
 }
 
 fn Names.find_variant(self, text: Str) -> Variant? {
@@ -154,7 +179,10 @@ fn Names.add(edit self, text: Str) -> NameKey {
 
   key = @add_key(folded, is_spelled_next: true)
   start = add_record(edit @text, text, false)
-  if @search(text).key is none { @add_variant(Variant { start, key, spelling: usual(key) }) }
+  if @search(Wanted(text), _ => {}) is none {
+    @add_variant(Variant { start, key, spelling: usual(key) })
+  }
+
   key
 }
 
@@ -173,15 +201,7 @@ fn Names.add_variant(edit self, variant: Variant) {
   })
 }
 
-fn hash_text(text: Str) -> u64 {
-  if text.size < long {
-    var words = [u64(0); 8]
-    return fold(text, edit words).hash
-  }
-
-  var words = List.filled(word_count(text.size), u64(0))
-  fold(text, edit words).hash
-}
+fn hash_text(text: Str) -> u64 { Wanted(text).folded.hash }
 
 // A header's first byte is twice the text's size, plus one if the usual spelling comes next. A size
 // of `long` or more is given as `long`, and then follows in eight bytes of seven bits. So a header
