@@ -20,16 +20,32 @@ pub inline fn word_count(size: Size) -> Int { max(size - 1, 0) / 8 + 1 }
 pub inline fn fold(name: [u8], edit words: [u64]) -> Folded {
   require words.size >= word_count(name.size)
 
-  var folder = Folder { hash: u64(name.size) }
-  last = word_count(name.size) - 1
+  var folder = Folder {}
+  hash = hash_words(name, (at, word) => {
+    words[at] = folder.next(name, 8 * at, word)
+    words[at]
+  })
+
+  Folded { hash, is_key: folder.doubts == 0 }
+}
+
+// Returns the hash that `fold` would, for a key, which folding leaves as it is.
+pub inline fn hash_key(key: [u8]) -> u64 { hash_words(key, (_, word) => word) }
+
+// Hashes what `convert` makes of each word, given its position.
+inline fn hash_words(text: [u8], convert: fn(Size, u64) -> u64) -> u64 {
+  var hash = u64(text.size)
+  last = word_count(text.size) - 1
   for at in 0..last {
-    words[at] = folder.next(name, 8 * at, name.load_le64(8 * at))
+    hash = mix(hash ^ without_case(convert(at, text.load_le64(8 * at))))
   }
 
-  tail = if name.size < 8 { name.load_le64_padded() } else { last_word(name, name.size, name.size) }
-  words[last] = folder.next(name, 8 * last, tail)
-  Folded { hash: mix(folder.hash), is_key: folder.doubts == 0 }
+  tail = if text.size < 8 { text.load_le64_padded() } else { last_word(text, text.size, text.size) }
+  mix(mix(hash ^ without_case(convert(last, tail))))
 }
+
+// Sets the lower-case bit of ASCII letters. That also merges a few signs, as a hash may.
+inline fn without_case(word: u64) -> u64 { word | ((word >> 1) & (0x20 * ones)) }
 
 // Whether the `size` bytes at `start` are the folded words, apart from ASCII case. It reads up to
 // seven bytes before them.
@@ -56,9 +72,9 @@ inline fn last_word(text: [u8], end: Size, size: Size) -> u64 {
 }
 
 // `carry` is the change to a character's second byte, when that's in the next word.
-type Folder { hash: u64, carry: u64 = 0, doubts: u64 = 0 }
+type Folder { carry: u64 = 0, doubts: u64 = 0 }
 
-// Folds and hashes the word that starts at `at`.
+// Folds the word that starts at `at`.
 inline fn Folder.next(edit self, name: [u8], at: Size, word: u64) -> u64 {
   var folded = word
   if word & high_bits != 0 {
@@ -77,8 +93,6 @@ inline fn Folder.next(edit self, name: [u8], at: Size, word: u64) -> u64 {
     }
   }
 
-  // This sets the lower-case bit of ASCII letters. It also merges a few signs, as a hash may.
-  @hash = mix(@hash ^ (folded | ((folded >> 1) & (0x20 * ones))))
   folded
 }
 

@@ -14,6 +14,7 @@ fn expect_sound(name: Str) {
   expect unicode.name_key(text) == key
   if result.is_key { expect unicode.trim(text).lower_ascii() == key }
   expect folded(text.upper_ascii()).1.hash == result.hash
+  expect folded(key).0 == key and folded(key).1.hash == hash_key(key)
 }
 
 test "common alphabets fold to their keys, wherever a letter falls in a word" {

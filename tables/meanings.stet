@@ -24,7 +24,8 @@ pub inline fn Meanings.prefetch(self, address: Address) { @slots.prefetch(hash_a
 
 // Adds an address that the table doesn't have.
 pub inline fn Meanings.start(edit self, address: Address, contents: Contents) {
-  @slots.add(hash_address(address), slot_of(address, contents), hash_slot)
+  @reserve(1)
+  @slots.add(hash_address(address), slot_of(address, contents))
 }
 
 // Has a current meaning name its street by a timeline, as one that ends or is in a history must.
@@ -61,7 +62,9 @@ pub fn Meanings.end(edit self, address: Address, timeline: TimelineNumber, since
 }
 
 // Makes room for `more` new addresses.
-pub fn Meanings.reserve(edit self, more: Size) { @slots.reserve(more, hash_slot) }
+pub inline fn Meanings.reserve(edit self, more: Size) {
+  @slots.reserve(more, hash_slot, _ => {})
+}
 
 pub fn Meanings.size_in_bytes(self) -> Int { @slots.size_in_bytes() + @histories.room() * 12 }
 

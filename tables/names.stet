@@ -5,7 +5,7 @@
 
 import hint
 import unicode
-import ./folding { Folded, fold, has_words, word_count }
+import ./folding { Folded, fold, has_words, hash_key, word_count }
 import ./table { Table }
 
 // Stands for all the names that match each other. It says where the key's record is, so keys are in
@@ -78,21 +78,36 @@ pub inline fn Names.find_wanted(self, wanted: Wanted, foresee: fn(NameKey)) -> N
   if is_regular { none } else { @find_irregular(wanted.name) }
 }
 
-// Returns a name's key, and adds one if it has none. The spelling needn't be kept.
+// Returns a name's key, and adds one if it has none.
 pub fn Names.intern_key(edit self, name: Str) -> NameKey {
-  @find(name) else @add_key(unicode.name_key(name), is_spelled_next: false)
+  @intern_wanted(Wanted(unicode.trim(name)))
+}
+
+// The name has to have been trimmed.
+pub inline fn Names.intern_wanted(edit self, wanted: Wanted) -> NameKey {
+  @find_wanted(wanted, _ => {}) else @add(wanted)
 }
 
 // Stores a name as it's spelled, without the spaces at its ends.
 pub fn Names.intern(edit self, name: Str) -> Spelling {
-  text = unicode.trim(name)
-  key = @find(text) else return usual(@add(text))
+  wanted = Wanted(unicode.trim(name))
+  text = wanted.name
+  key = @find_wanted(wanted, _ => {}) else return usual(@add(wanted))
   if @text(usual(key)) == text { return usual(key) }
   if @find_variant(text) is some(variant) { return variant.spelling }
 
   spelling = Spelling(u64(@variants.size) * 2 + 1)
   @add_variant(Variant { start: add_record(edit @text, text, false), key, spelling })
   spelling
+}
+
+// Makes room for `more` new keys.
+pub inline fn Names.reserve(edit self, more: Size) {
+  @keys.reserve(
+    more,
+    row => hash_key(text_at(@text, Int(row[0]) << @spacing)),
+    row => prefetch_record(@text, Int(row[0]) << @spacing, 24),
+  )
 }
 
 pub inline fn Names.text(self, spelling: Spelling) -> Str {
@@ -124,8 +139,7 @@ inline fn Names.search(self, wanted: Wanted, foresee: fn(NameKey)) -> NameKey? {
   size = wanted.name.size
   entry = try @keys.find(wanted.folded.hash, row => {
     start = Int(row[0]) << @spacing
-    @text.bytes.prefetch(start)
-    @text.bytes.prefetch(start + size)
+    prefetch_record(@text, start, size)
     foresee(NameKey(row[0]))
     if size >= long { return folds_to(wanted.name, @text, start) }
     Int(@text[start] / 2) == size and has_words(@text, start + 1, size, wanted.words)
@@ -172,33 +186,45 @@ fn Names.find_variant(self, text: Str) -> Variant? {
 }
 
 // Adds a name that has no key yet, and has been trimmed.
-fn Names.add(edit self, text: Str) -> NameKey {
-  if text.is_ascii() { return @add_key(text, is_spelled_next: false) }
-  folded = unicode.name_key(text)
-  if folded.equals_no_case_ascii(text) { return @add_key(text, is_spelled_next: false) }
+fn Names.add(edit self, wanted: Wanted) -> NameKey {
+  Wanted { name, words, folded } = wanted
+  if name.is_ascii() { return @add_key(name, folded.hash, false) }
+  if not folded.is_key or name.size >= long { return @add_irregular(name) }
 
-  key = @add_key(folded, is_spelled_next: true)
-  start = add_record(edit @text, text, false)
-  if @search(Wanted(text), _ => {}) is none {
+  var bytes = [u8(0); 64]
+  for at, word in words { bytes.store_le64(8 * at, word) }
+  text = bytes[..name.size].utf8() else panic("folding keeps a text valid")
+  key = @add_key(text, folded.hash, text != name)
+  if text != name { _ = add_record(edit @text, name, false) }
+  key
+}
+
+fn Names.add_irregular(edit self, name: Str) -> NameKey {
+  hint.no_inline()
+  text = unicode.name_key(name)
+  if text.equals_no_case_ascii(name) { return @add_key(name, hash_key(name), false) }
+
+  key = @add_key(text, hash_key(text), true)
+  start = add_record(edit @text, name, false)
+  if @search(Wanted(name), _ => {}) is none {
     @add_variant(Variant { start, key, spelling: usual(key) })
   }
 
   key
 }
 
-fn Names.add_key(edit self, text: Str, is_spelled_next: Bool) -> NameKey {
-  while @text.size % (1 << @spacing) != 0 { @text.push(0) }
+inline fn Names.add_key(edit self, text: Str, hash: u64, is_spelled_next: Bool) -> NameKey {
+  while @text.size & ((1 << @spacing) - 1) != 0 { @text.push(0) }
   key = u64(add_record(edit @text, text, is_spelled_next) >> @spacing)
-  @keys.add(hash_text(text), [key], row => hash_text(text_at(@text, Int(row[0]) << @spacing)))
+  @reserve(1)
+  @keys.add(hash, [key])
   NameKey(key)
 }
 
 fn Names.add_variant(edit self, variant: Variant) {
-  position = u64(@variants.size)
+  @by_spelling.reserve(1, row => hash_text(text_at(@text, @variants[Int(row[0])].start)), _ => {})
+  @by_spelling.add(hash_text(text_at(@text, variant.start)), [u64(@variants.size)])
   @variants.push(variant)
-  @by_spelling.add(hash_text(text_at(@text, variant.start)), [position], row => {
-    hash_text(text_at(@text, @variants[Int(row[0])].start))
-  })
 }
 
 fn hash_text(text: Str) -> u64 { Wanted(text).folded.hash }
@@ -232,8 +258,13 @@ inline fn text_at(records: Str, at: Size) -> Str {
   records[header.start..header.end]
 }
 
+inline fn prefetch_record(records: Str, at: Size, size: Size) {
+  records.bytes.prefetch(at)
+  records.bytes.prefetch(at + size)
+}
+
 // Returns where the record starts.
-fn add_record(edit records: Text, text: Str, is_spelled_next: Bool) -> Size {
+inline fn add_record(edit records: Text, text: Str, is_spelled_next: Bool) -> Size {
   at = records.size
   records.push(u8(min(text.size, long) * 2 + Int(is_spelled_next)))
   if text.size >= long {

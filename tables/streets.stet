@@ -88,9 +88,10 @@ pub inline fn Streets.name_on(self, timeline: Timeline, day: Day) -> Spelling {
 
 // Adds a street, whose id has to be new.
 pub inline fn Streets.open(edit self, id: u64, town: NameKey, name: NameKey) -> StreetNumber {
+  @reserve(1)
   position = @list.count
   @list.push([id, u64(town) * 2, u64(name)])
-  @by_id.add(hash_number(id), [u64(position)], row => hash_listed(@list, row))
+  @by_id.add(hash_number(id), [u64(position)])
   @naming_count += 1
   StreetNumber(position)
 }
@@ -132,15 +133,17 @@ pub fn Streets.rename(edit self, number: TimelineNumber, naming: Naming) {
 }
 
 // Makes room for `more` new streets.
-pub fn Streets.reserve(edit self, more: Size) {
-  @by_id.reserve(more, row => hash_listed(@list, row))
+pub inline fn Streets.reserve(edit self, more: Size) {
+  @by_id.reserve(
+    more,
+    row => hash_number(@list.get(u32(row[0]))[0]),
+    row => @list.prefetch(u32(row[0])),
+  )
 }
 
 pub fn Streets.size_in_bytes(self) -> Int {
   @list.size_in_bytes() + @by_id.size_in_bytes() + @timelines.size_in_bytes() + @namings.room() * 16
 }
-
-inline fn hash_listed(list: Rows<3>, row: [u64; 1]) -> u64 { hash_number(list.get(u32(row[0]))[0]) }
 
 inline fn row_of(timeline: Timeline) -> [u64; 5] {
   Timeline { id, latest, earlier } = timeline

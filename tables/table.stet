@@ -10,6 +10,9 @@ import ./rows { Rows }
 const ones: u64 = 0x0101_0101_0101_0101
 const high_bits: u64 = 0x8080_8080_8080_8080
 
+// How many groups ahead rows are prefetched as the table grows.
+const lead = 4
+
 // A group fills from its low byte up, and then overflows into the next. A vacant row's tag is 0.
 pub type Table<n> { tags: List<u64>, rows: Rows<n>, pub readonly count: Size }
 
@@ -48,9 +51,12 @@ pub inline fn Table.prefetch<n>(self, hash: u64) {
   @rows.prefetch(u32(group * 8 + 5))
 }
 
-// Adds a row that the table doesn't have. To grow, it needs the others' hashes.
-pub inline fn Table.add<n>(edit self, hash: u64, row: [u64; n], hash_of: fn([u64; n]) -> u64) {
-  @reserve(1, hash_of)
+// Returns the row that a search for this hash would try first, for its owner to prefetch from.
+pub inline fn Table.guess<n>(self, hash: u64) -> [u64; n]? { @find(hash, _ => true)?.row }
+
+// Adds a row that the table doesn't have, in room that was reserved.
+pub inline fn Table.add<n>(edit self, hash: u64, row: [u64; n]) {
+  if @count >= @tags.size * 7 { panic("room is reserved before a row is added") }
   @place(@open_group(hash), hash, row)
   @count += 1
 }
@@ -58,10 +64,16 @@ pub inline fn Table.add<n>(edit self, hash: u64, row: [u64; n], hash_of: fn([u64
 // The new row has to have the same hash. A position lasts until a row is added.
 pub inline fn Table.replace<n>(edit self, position: u32, row: [u64; n]) { @rows.set(position, row) }
 
-// Makes room for `more` rows.
-pub inline fn Table.reserve<n>(edit self, more: Size, hash_of: fn([u64; n]) -> u64) {
+// Makes room for `more` rows. To grow, it needs every row's hash. It passes each row to `prefetch`
+// a little earlier, in case its hash has to be read from elsewhere.
+pub inline fn Table.reserve<n>(
+  edit self,
+  more: Size,
+  hash_of: fn([u64; n]) -> u64,
+  prefetch: fn([u64; n]),
+) {
   group_count = groups_needed(@count + more, @tags.size)
-  if group_count > @tags.size { @grow(group_count, hash_of) }
+  if group_count > @tags.size { @grow(group_count, hash_of, prefetch) }
 }
 
 pub fn Table.size_in_bytes<n>(self) -> Int { @tags.size * 8 + @rows.size_in_bytes() }
@@ -69,7 +81,12 @@ pub fn Table.size_in_bytes<n>(self) -> Int { @tags.size * 8 + @rows.size_in_byte
 // Grows in place. Homes keep their order as they spread out, so going from the last group to the
 // first, nearly every row moves up to a group that's been emptied. The few others wait until the
 // end.
-fn Table.grow<n>(edit self, group_count: Size, hash_of: fn([u64; n]) -> u64) {
+fn Table.grow<n>(
+  edit self,
+  group_count: Size,
+  hash_of: fn([u64; n]) -> u64,
+  prefetch: fn([u64; n]),
+) {
   hint.no_inline()
   old_count = @tags.size
   @tags.grow_to(group_count, 0)
@@ -77,6 +94,12 @@ fn Table.grow<n>(edit self, group_count: Size, hash_of: fn([u64; n]) -> u64) {
 
   var waiting = List<[u64; n]>()
   for group in reverse 0..old_count {
+    if group >= lead {
+      for lane in 0..rows_in(@tags[group - lead]) {
+        prefetch(@rows.get(u32((group - lead) * 8 + lane)))
+      }
+    }
+
     for lane in 0..rows_in(replace(edit @tags[group], 0)) {
       row = @rows.get(u32(group * 8 + lane))
       hash = hash_of(row)

@@ -3,7 +3,8 @@ import ./hashing { hash_number }
 fn table_of(count: Size, hash_of: fn(u64) -> u64) -> Table<2> {
   var table = Table<2>.new()
   for key in 0..count {
-    table.add(hash_of(u64(key)), [u64(key), u64(key * key)], row => hash_of(row[0]))
+    table.reserve(1, row => hash_of(row[0]), _ => {})
+    table.add(hash_of(u64(key)), [u64(key), u64(key * key)])
   }
 
   table
@@ -18,7 +19,7 @@ fn expect_squares(table: Table<2>, count: Size, hash_of: fn(u64) -> u64) {
 
 test "a vacant row is never offered as a match" {
   var table = Table<1>.new()
-  table.add(each(u64(0), 1, 2, 3), [7], _ => 0)
+  table.add(each(u64(0), 1, 2, 3), [7])
   expect table.find(each(u64(0), 1, 2, 3), row => row[0] != 7) is none
 }
 
@@ -35,7 +36,7 @@ test "rows that all have the same hash are told apart" {
 test "rows are found however their hashes are bunched" (hashes: List<u64>, more: u8) {
   bunches = hashes + [u64.max_value()]
   var table = table_of(150, key => bunches[Int(key) % bunches.size])
-  table.reserve(more, row => bunches[Int(row[0]) % bunches.size])
+  table.reserve(more, row => bunches[Int(row[0]) % bunches.size], _ => {})
   expect_squares(table, 150, key => bunches[Int(key) % bunches.size])
 }
 
