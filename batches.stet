@@ -47,18 +47,38 @@ pub fn Index.apply(edit self, batch: Batch) fails Refusal {
   claim if fails { identical(self, old self) }
 
   plan = @check(batch)
-  for town in plan.new_towns { _ = @towns.intern_key(town) }
-  @streets.reserve(plan.new_street_count)
-  @meanings.reserve(plan.new_address_count)
-  for step in plan.steps { @write(step, batch) }
+  @write_plan(plan, batch)
 }
 
-// Only a step's town number is final. Its street and its name get theirs here.
-fn Index.write(edit self, step: Step, batch: Batch) {
+// How many steps ahead their slots are prefetched.
+const lead = 12
+
+fn Index.write_plan(edit self, plan: Plan, batch: Batch) {
+  for town in plan.new_towns { _ = @towns.intern_key(town) }
+  @names.reserve(plan.new_name_count)
+  @streets.reserve(plan.new_street_count)
+  @meanings.reserve(plan.new_address_count)
+
+  spellings = plan.steps.map(step => {
+    if step.is_interned { usual(step.name) } else { @names.intern(batch.name(step.source)) }
+  })
+
+  for at, step in plan.steps {
+    if plan.steps.get(at + lead) is some(later) {
+      @meanings.prefetch(Address { town: later.town, name: @names.key(spellings[at + lead]) })
+      @streets.prefetch_id(batch.street(later.source))
+    }
+
+    @write(step, spellings[at], batch)
+  }
+}
+
+// Only a step's town number is final. Its street gets its own here.
+inline fn Index.write(edit self, step: Step, name: Spelling, batch: Batch) {
   Step { source, town, since, until, .. } = step
   id = batch.street(source)
-  naming = Naming { name: @names.intern(batch.name(source)), since }
-  address = Address { town, name: @names.key(naming.name) }
+  naming = Naming { name, since }
+  address = Address { town, name: @names.key(name) }
   street = if batch.is_opening(source) {
     @streets.open(id, town, address.name)
   } else {

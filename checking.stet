@@ -6,7 +6,11 @@ part of streetnames
 const max_namings = 1 << 30
 const max_towns = 1 << 20
 
-// One naming that the batch adds. `source` is its position in the batch.
+// Records are read this many at a time, so that their waits for memory overlap.
+const block_size = 32
+
+// One naming that the batch adds. `source` is its position in the batch. `is_interned` says that
+// the index has the name already, and that this is its usual spelling.
 data Step {
   source: u32,
   street: StreetNumber,
@@ -14,6 +18,7 @@ data Step {
   name: NameKey,
   since: Day,
   until: Day,
+  is_interned: Bool,
 }
 
 // The steps are in date order, so that writing them seldom has to shift a history's later meanings.
@@ -21,97 +26,169 @@ data Step {
 data Plan {
   steps: List<Step>,
   new_towns: List<Text>,
+  new_name_count: Size,
   new_street_count: Size,
   new_address_count: Size,
 }
 
 // What's been read of a batch so far. Towns, names and streets that the index doesn't have are
-// numbered on from its last. `opening_steps` has the position in `steps` of each new street's
-// first.
+// numbered on from its last. `opening_steps` finds each new street's first step by the street's id,
+// and `last_town` is the key of the last opening's town.
 type Draft {
   steps: List<Step> = [],
   towns: Names = Names(town_spacing),
   names: Names = Names(),
   new_towns: List<Text> = [],
-  opening_steps: Map<StreetId, u32> = Map(),
+  opening_steps: Table<1> = Table<1>.new(),
+  last_town: NameKey = NameKey(0),
 }
 
 fn Index.check(self, batch: Batch) -> Plan fails Refusal {
   if batch.size() > max_namings - @streets.naming_count { fail :full }
 
-  var draft = Draft {}
-  draft.steps.reserve(batch.size())
-  draft.opening_steps.reserve(batch.openings.size)
-  for source in 0..batch.openings.size { draft.add_opening(self, batch, u32(source)) }
-  for source in batch.openings.size..batch.size() { draft.add_renaming(self, batch, u32(source)) }
+  var draft = @draft(batch)
+  if not batch.renamings.is_empty() {
+    draft.steps.sort_by_int(step => street_and_day(step.street, step.since))
+    @link_steps(edit draft.steps, batch)
+  }
 
-  draft.steps.sort_by_int(step => street_and_day(step.street, step.since))
-  @link_steps(edit draft.steps, batch)
   new_address_count = @check_addresses(draft.steps, batch)
-
   draft.steps.sort_by_int(step => step.since)
-  Draft { steps, new_towns, opening_steps, .. } = take draft
-  Plan { steps, new_towns, new_street_count: opening_steps.size, new_address_count }
+  Draft { steps, names, new_towns, opening_steps, .. } = take draft
+  Plan {
+    steps,
+    new_towns,
+    new_name_count: names.key_count(),
+    new_street_count: opening_steps.count,
+    new_address_count,
+  }
 }
 
-fn Draft.add_opening(edit self, index: Index, batch: Batch, source: u32) fails Refusal {
+// Turns each record into a step, or refuses one that's wrong by itself.
+fn Index.draft(self, batch: Batch) -> Draft fails Refusal {
+  var draft = Draft {}, names = List<Wanted>()
+  draft.steps.reserve(batch.size())
+  draft.names.reserve(batch.size())
+  draft.opening_steps = Table<1>.with_room(batch.openings.size)
+
+  for first in 0..batch.size() by block_size {
+    end = min(first + block_size, batch.size())
+    names.clear()
+    for source in first..end {
+      names.push(Wanted(unicode.trim(batch.name(u32(source)))))
+      @names.prefetch(names[source - first])
+      @streets.prefetch_id(batch.street(u32(source)))
+    }
+
+    @prefetch_records(batch, first, names)
+    for at, name in names {
+      source = u32(first + at)
+      if batch.is_opening(source) {
+        draft.add_opening(self, batch, source, name)
+      } else {
+        draft.add_renaming(self, batch, source, name)
+      }
+    }
+  }
+
+  draft
+}
+
+// Starts to load what the records from `first` on will need. Each loop follows one more link.
+inline fn Index.prefetch_records(self, batch: Batch, first: Size, names: [Wanted]) {
+  for at, name in names {
+    @names.prefetch_text(name)
+    if @streets.guess(batch.street(u32(first + at))) is some(street) { @streets.prefetch(street) }
+  }
+
+  for source in max(first, batch.openings.size)..first + names.size {
+    street = @streets.get(@streets.guess(batch.street(u32(source))) else continue)
+    match street.named {
+      :only(name) => @meanings.prefetch(Address { town: street.town, name })
+      :timeline(timeline) => @streets.prefetch_timeline(timeline)
+    }
+  }
+}
+
+inline fn Draft.add_opening(edit self, index: Index, batch: Batch, source: u32, name: Wanted)
+    fails Refusal {
   opening = batch.openings[source]
-  if is_blank(opening.town) or is_blank(opening.name) { fail :blank_name(opening.street) }
-  town = @number_town(index, opening.town)
+  is_same_town = source > 0 and batch.openings[source - 1].town == opening.town
+  if name.name.is_empty() or (not is_same_town and unicode.trim(opening.town).is_empty()) {
+    fail :blank_name(opening.street)
+  }
+
+  if not is_same_town { @last_town = @number_town(index, opening.town) }
+  town = @last_town
   since = if opening.on is some(date) { day_of(date) } else { earliest }
 
   if @start_of(index, batch, opening.street) is some(start) {
-    if start.town == town and start.since == since and is_spelled(opening.name, start.name) {
-      return
+    first_name = match start.name {
+      :interned(spelling) => index.names.text(spelling)
+      :in_batch(earlier) => batch.name(earlier)
     }
 
+    if start.town == town and start.since == since and is_spelled(name.name, first_name) { return }
     fail :opened_twice(opening.street)
   }
 
-  street = StreetNumber(u32(index.streets.count() + @opening_steps.size))
-  name = key_after(index.names, edit @names, opening.name)
-  @opening_steps[opening.street] = u32(@steps.size)
-  @steps.push(Step { source, street, town, name, since, until: forever })
+  street = StreetNumber(u32(index.streets.count() + @steps.size))
+  @opening_steps.add(hash_number(opening.street), [u64(@steps.size)])
+  @add_step(index, source, street, town, name, since)
 }
 
-fn Draft.add_renaming(edit self, index: Index, batch: Batch, source: u32) fails Refusal {
+fn Draft.add_renaming(edit self, index: Index, batch: Batch, source: u32, name: Wanted)
+    fails Refusal {
   renaming = batch.renaming(source)
-  if is_blank(renaming.name) { fail :blank_name(renaming.street) }
+  if name.name.is_empty() { fail :blank_name(renaming.street) }
   start = @start_of(index, batch, renaming.street) else fail :unknown_street(renaming.street)
   since = day_of(renaming.on)
   if since < start.since { fail :renamed_before_opening(renaming.street, renaming.on) }
+  @add_step(index, source, start.street, start.town, name, since)
+}
 
-  name = key_after(index.names, edit @names, renaming.name)
-  @steps.push(Step { source, street: start.street, town: start.town, name, since, until: forever })
+inline fn Draft.add_step(
+  edit self,
+  index: Index,
+  source: u32,
+  street: StreetNumber,
+  town: NameKey,
+  wanted: Wanted,
+  since: Day,
+) {
+  known = index.names.find_wanted(wanted, _ => {})
+  name = known else index.names.key_after(@names.intern_wanted(wanted))
+  is_interned = known is not none and index.names.text(usual(name)) == wanted.name
+  @steps.push(Step { source, street, town, name, since, until: forever, is_interned })
 }
 
 // How a street opened.
-data Start { street: StreetNumber, town: NameKey, name: Str, since: Day }
+data Start { street: StreetNumber, town: NameKey, name: FirstName, since: Day }
+
+type FirstName = interned(Spelling) | in_batch(u32)
 
 // Looks for a street in the index, and among the batch's openings so far.
-fn Draft.start_of(self, index: Index, batch: Batch, id: StreetId) -> Start? {
-  from index, batch
+inline fn Draft.start_of(self, index: Index, batch: Batch, id: StreetId) -> Start? {
+  if index.streets.find(id) is some(street) { return index.start_of(street) }
+  entry = try @opening_steps.find(hash_number(id), row => {
+    batch.street(@steps[u32(row[0])].source) == id
+  })
 
-  if index.streets.find(id) is some(street) {
-    Naming { name, since } = index.streets.first(index.timeline_of(street))
-    town = index.streets.get(street).town
-    return Start { street, town, name: index.names.text(name), since }
-  }
+  step = @steps[u32(entry.row[0])]
+  Start { street: step.street, town: step.town, name: :in_batch(step.source), since: step.since }
+}
 
-  step = @steps[try @opening_steps.get(id)]
-  Start { street: step.street, town: step.town, name: batch.name(step.source), since: step.since }
+fn Index.start_of(self, street: StreetNumber) -> Start {
+  Naming { name, since } = @streets.first(@timeline_of(street))
+  Start { street, town: @streets.get(street).town, name: :interned(name), since }
 }
 
 fn Draft.number_town(edit self, index: Index, name: Str) -> NameKey fails Refusal {
-  town = key_after(index.towns, edit @towns, name)
+  if index.towns.find(name) is some(known) { return known }
+  town = index.towns.key_after(@towns.intern_key(name))
   if index.towns.key_count() + @towns.key_count() > max_towns { fail :full }
   if @towns.key_count() > @new_towns.size { @new_towns.push(name) }
   town
-}
-
-// Returns a name's key in `known`, or else one that's numbered on from those.
-fn key_after(known: Names, edit added: Names, name: Str) -> NameKey {
-  known.find(name) else known.key_after(added.intern_key(name))
 }
 
 // Ends each of the sorted steps at its street's next naming, whether that's in the batch or in the
@@ -157,19 +234,15 @@ fn Index.link_steps(self, edit steps: List<Step>, batch: Batch) fails Refusal {
 // Refuses steps that would give a name two meanings at once, and returns how many addresses are
 // new.
 fn Index.check_addresses(self, steps: [Step], batch: Batch) -> Size fails Refusal {
-  var sorted = steps.list(), new_count = 0
-  sorted.sort_by_int(step => step.since)
-  sorted.sort_by_int(step => Int(u64(step.name)))
-  sorted.sort_by_int(step => Int(u64(step.town)))
+  var (contested, new_count) = @contested_steps(steps)
+  contested.sort_by_int(step => step.since)
+  contested.sort_by_int(step => Int(u64(step.name)))
+  contested.sort_by_int(step => Int(u64(step.town)))
 
-  for at, step in sorted {
-    earlier = sorted.get(at - 1)
-    if earlier is some(other) and other.address() == step.address() {
-      if step.since < other.until {
-        fail clash(step, batch, batch.street(other.source), step.since)
-      }
-    } else if @meanings.find(step.address()) is none {
-      new_count += 1
+  for at, step in contested {
+    earlier = contested.get(at - 1)
+    if earlier is some(other) and other.address() == step.address() and step.since < other.until {
+      fail clash(step, batch, batch.street(other.source), step.since)
     }
 
     if @rival(step, steps) is some(rival) {
@@ -178,6 +251,33 @@ fn Index.check_addresses(self, steps: [Step], batch: Batch) -> Size fails Refusa
   }
 
   new_count
+}
+
+// Returns, in order, the steps whose address is in the index or in another step, since only those
+// can clash. It also returns how many addresses are new.
+fn Index.contested_steps(self, steps: [Step]) -> (List<Step>, Size) {
+  var seen = Table<1>.with_room(steps.size), new_count: Size = 0
+  var is_contested = List.filled(steps.size, false)
+  for at, step in steps {
+    if steps.get(at + lead) is some(later) { @meanings.prefetch_absent(later.address()) }
+    address = step.address()
+    hash = hash_address(address)
+    if seen.find(hash, row => steps[u32(row[0])].address() == address) is some(first) {
+      is_contested[u32(first.row[0])] = true
+      is_contested[at] = true
+      continue
+    }
+
+    seen.add(hash, [u64(at)])
+    if @meanings.find(address) is none { new_count += 1 } else { is_contested[at] = true }
+  }
+
+  var contested = List<Step>()
+  for at, step in steps {
+    if is_contested[at] { contested.push(step) }
+  }
+
+  (contested, new_count)
 }
 
 // One of the index's meanings, with its street's id.
@@ -236,7 +336,5 @@ fn clash(step: Step, batch: Batch, other: StreetId, day: Day) -> Refusal {
 }
 
 fn Step.address(self) -> Address { Address { town: @town, name: @name } }
-
-fn is_blank(name: Str) -> Bool { unicode.trim(name).is_empty() }
 
 fn is_spelled(name: Str, other: Str) -> Bool { unicode.trim(name) == unicode.trim(other) }

@@ -13,12 +13,14 @@ import hint
 import time { Date }
 import unicode
 import ./tables/days { Day, date_of, day_bits, day_of, earliest, forever }
+import ./tables/hashing { hash_number }
 import ./tables/history { Meaning, TimelineNumber, count_started, meaning_on }
-import ./tables/meanings { Meanings }
-import ./tables/names { NameKey, Names, Wanted, usual }
+import ./tables/meanings { Meanings, hash_address }
+import ./tables/names { NameKey, Names, Spelling, Wanted, usual }
 import ./tables/runs { Run }
 import ./tables/slot { Address, Current }
 import ./tables/streets { Naming, StreetNumber, Streets, Timeline }
+import ./tables/table { Table }
 
 // A street's identity, such as its number in a national register. It's unique across all towns.
 pub type StreetId = u64

@@ -22,6 +22,11 @@ pub inline fn Meanings.history(self, run: Run) -> [Meaning] { @histories.get(run
 
 pub inline fn Meanings.prefetch(self, address: Address) { @slots.prefetch(hash_address(address)) }
 
+// This loads less, for an address that the table probably doesn't have.
+pub inline fn Meanings.prefetch_absent(self, address: Address) {
+  @slots.prefetch_tags(hash_address(address))
+}
+
 // Adds an address that the table doesn't have.
 pub inline fn Meanings.start(edit self, address: Address, contents: Contents) {
   @reserve(1)

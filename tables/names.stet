@@ -38,7 +38,7 @@ pub type Spacing = Int where 0 <= it <= 4
 type Variant { start: Size, key: NameKey, spelling: Spelling }
 
 // A name that's ready to be looked for. `words` has it folded, unless it's long.
-pub type Wanted { name: Str, words: [u64; 8], folded: Folded }
+pub type Wanted { pub readonly name: Str, words: [u64; 8], folded: Folded }
 
 pub inline fn Wanted.new(name: Str) -> Wanted {
   var wanted = Wanted { name, words: [0; 8], folded: Folded { hash: 0, is_key: false } }
@@ -70,6 +70,13 @@ pub fn Names.find(self, name: Str) -> NameKey? {
 // A search reads the table of keys, and then a key's text, and may wait for memory each time. So a
 // caller with other work to do can start the first read here.
 pub inline fn Names.prefetch(self, wanted: Wanted) { @keys.prefetch(wanted.folded.hash) }
+
+// Starts the second read, once the first has had time to finish.
+pub inline fn Names.prefetch_text(self, wanted: Wanted) {
+  if @keys.guess(wanted.folded.hash) is some(row) {
+    prefetch_record(@text, Int(row[0]) << @spacing, wanted.name.size)
+  }
+}
 
 // This is `find`, but it tells `foresee` of a likely key before it waits for the text to check it.
 pub inline fn Names.find_wanted(self, wanted: Wanted, foresee: fn(NameKey)) -> NameKey? {

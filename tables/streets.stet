@@ -63,6 +63,21 @@ pub inline fn Streets.find(self, id: u64) -> StreetNumber? {
   StreetNumber(u32(entry.row[0]))
 }
 
+// Finding a street and its names takes three reads, which may each wait for memory. A caller with
+// many to find can start each read early: by the id, by the street that's guessed, and its
+// timeline.
+pub inline fn Streets.prefetch_id(self, id: u64) { @by_id.prefetch(hash_number(id)) }
+
+pub inline fn Streets.guess(self, id: u64) -> StreetNumber? {
+  StreetNumber(u32((try @by_id.guess(hash_number(id)))[0]))
+}
+
+pub inline fn Streets.prefetch(self, street: StreetNumber) { @list.prefetch(u32(street)) }
+
+pub inline fn Streets.prefetch_timeline(self, number: TimelineNumber) {
+  @timelines.prefetch(u32(number))
+}
+
 pub inline fn Streets.timeline(self, number: TimelineNumber) -> Timeline {
   [id, name, since, start, size] = @timelines.get(u32(number))
   latest = Naming { name: Spelling(name), since: u32(since) }

@@ -18,10 +18,13 @@ pub type Table<n> { tags: List<u64>, rows: Rows<n>, pub readonly count: Size }
 
 pub data Entry<n> { position: u32, row: [u64; n] }
 
-pub fn Table.new<n>() -> Table<n> {
+pub fn Table.new<n>() -> Table<n> { Table<n>.with_room(0) }
+
+pub fn Table.with_room<n>(row_count: Size) -> Table<n> {
+  group_count = groups_needed(row_count, 0)
   var rows = Rows<n>.new()
-  rows.grow_to(8)
-  Table { tags: [0], rows, count: 0 }
+  rows.grow_to(u32(group_count * 8))
+  Table { tags: List.filled(group_count, u64(0)), rows, count: 0 }
 }
 
 // Returns the first entry that might have this hash and that `is_match` accepts.
@@ -50,6 +53,8 @@ pub inline fn Table.prefetch<n>(self, hash: u64) {
   @rows.prefetch(u32(group * 8))
   @rows.prefetch(u32(group * 8 + 5))
 }
+
+pub inline fn Table.prefetch_tags<n>(self, hash: u64) { @tags.prefetch(@home(hash)) }
 
 // Returns the row that a search for this hash would try first, for its owner to prefetch from.
 pub inline fn Table.guess<n>(self, hash: u64) -> [u64; n]? { @find(hash, _ => true)?.row }
