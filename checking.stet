@@ -68,8 +68,8 @@ fn Index.check(self, batch: Batch) -> Plan fails Refusal {
 fn Index.draft(self, batch: Batch) -> Draft fails Refusal {
   var draft = Draft {}, names = List<Wanted>()
   draft.steps.reserve(batch.size())
-  draft.names.reserve(batch.size())
-  draft.opening_steps = Table<1>.with_room(batch.openings.size)
+  draft.names = Names.with_room(batch.size())
+  draft.opening_steps = Table<1>.with_room(batch.openings.size, [u64(batch.openings.size)])
 
   for first in 0..batch.size() by block_size {
     end = min(first + block_size, batch.size())
@@ -256,7 +256,7 @@ fn Index.check_addresses(self, steps: [Step], batch: Batch) -> Size fails Refusa
 // Returns, in order, the steps whose address is in the index or in another step, since only those
 // can clash. It also returns how many addresses are new.
 fn Index.contested_steps(self, steps: [Step]) -> (List<Step>, Size) {
-  var seen = Table<1>.with_room(steps.size), new_count: Size = 0
+  var seen = Table<1>.with_room(steps.size, [u64(steps.size)]), new_count: Size = 0
   var is_contested = List.filled(steps.size, false)
   for at, step in steps {
     if steps.get(at + lead) is some(later) { @meanings.prefetch_absent(later.address()) }

@@ -52,12 +52,20 @@ fn fold_long(name: Str) -> Folded {
   fold(name, edit words)
 }
 
+// Roughly how many bytes a record takes. Only speed depends on it.
+const usual_size = 24
+
 // The first record starts here, since `has_words` reads a little before a text.
 const margin = 16
 
 pub fn Names.new(spacing: Spacing = 0) -> Names {
   text = "\u{0}".repeat(margin)
   Names { text, spacing, keys: Table<1>.new(), variants: [], by_spelling: Table<1>.new() }
+}
+
+// Makes room for `key_count` keys of a usual length.
+pub fn Names.with_room(key_count: Size) -> Names {
+  Names { ..Names.new(), keys: Table<1>.with_room(key_count, [u64(key_count) * usual_size]) }
 }
 
 pub fn Names.key_count(self) -> Size { @keys.count }
@@ -113,7 +121,7 @@ pub inline fn Names.reserve(edit self, more: Size) {
   @keys.reserve(
     more,
     row => hash_key(text_at(@text, Int(row[0]) << @spacing)),
-    row => prefetch_record(@text, Int(row[0]) << @spacing, 24),
+    row => prefetch_record(@text, Int(row[0]) << @spacing, usual_size),
   )
 }
 

@@ -9,17 +9,19 @@ const max_columns = 8
 const window = 8 * max_columns + 8
 
 type Offset = Int where 0 <= it <= 8 * max_columns
+type ColumnSize = Int where 0 <= it <= 8
 
 // Each column starts at its offset in a row, and its mask has the bits that it can hold.
-type Layout<n> { offsets: [Offset; n], masks: [u64; n], row_size: Offset }
+type Layout<n> { offsets: [Offset; n], sizes: [ColumnSize; n], masks: [u64; n], row_size: Offset }
 
 pub type Rows<n> { bytes: List<u8>, layout: Layout<n>, pub readonly count: u32 }
 
-pub fn Rows.new<n>() -> Rows<n> {
+// The columns start out wide enough for `likely`, which can save widening them later.
+pub fn Rows.new<n>(likely: [u64; n] = [0; n]) -> Rows<n> {
   require n <= max_columns
 
-  layout = Layout<n> { offsets: [0; n], masks: [0; n], row_size: 0 }
-  Rows { bytes: List.filled(window, u8(0)), layout, count: 0 }
+  layout = Layout<n> { offsets: [0; n], sizes: [0; n], masks: [0; n], row_size: 0 }
+  Rows { bytes: List.filled(window, u8(0)), layout: layout.widened_for(likely), count: 0 }
 }
 
 pub inline fn Rows.get<n>(self, row: u32) -> [u64; n] {
@@ -70,6 +72,7 @@ fn Layout.widened_for<n>(self, values: [u64; n]) -> Layout<n> {
   for column in 0..n {
     size = (@masks[column] | values[column]).bit_width().ceil_div(8)
     wide.offsets[column] = wide.row_size
+    wide.sizes[column] = size
     wide.masks[column] = if size == 0 { 0 } else { u64.max_value() >> (64 - 8 * size) }
     wide.row_size += size
   }
@@ -95,10 +98,23 @@ inline fn Layout.read<n>(self, bytes: [u8], row: u32) -> [u64; n] {
   values
 }
 
-// Each store runs on past its column, so they go in order, and the last repairs the next row.
 inline fn Layout.write<n>(self, edit bytes: [u8], row: u32, values: [u64; n]) {
   edit cells = bytes[@start(row)..@start(row) + window]
-  following = cells.load_le64(@row_size)
-  for column in 0..n { cells.store_le64(@offsets[column], values[column]) }
-  cells.store_le64(@row_size, following)
+  for column in 0..n {
+    store(edit cells, @offsets[column], @sizes[column], values[column])
+  }
+}
+
+// Stores exactly `size` bytes, by two stores that may overlap. Merging the value into a whole word
+// would have to wait for that word to load.
+inline fn store(edit cells: [u8], at: Offset, size: ColumnSize, value: u64) {
+  if size >= 4 {
+    cells.store_le32(at, u32.wrap(value))
+    cells.store_le32(at + size - 4, u32.wrap(value >> (8 * (size - 4))))
+  } else if size >= 2 {
+    cells.store_le16(at, u16.wrap(value))
+    cells.store_le16(at + size - 2, u16.wrap(value >> (8 * (size - 2))))
+  } else if size == 1 {
+    cells[at] = u8.wrap(value)
+  }
 }

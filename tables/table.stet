@@ -18,11 +18,12 @@ pub type Table<n> { tags: List<u64>, rows: Rows<n>, pub readonly count: Size }
 
 pub data Entry<n> { position: u32, row: [u64; n] }
 
-pub fn Table.new<n>() -> Table<n> { Table<n>.with_room(0) }
+pub fn Table.new<n>() -> Table<n> { Table<n>.with_room(0, [0; n]) }
 
-pub fn Table.with_room<n>(row_count: Size) -> Table<n> {
+// Makes a table with room for `row_count` rows, which are likely to be no larger than `likely`.
+pub fn Table.with_room<n>(row_count: Size, likely: [u64; n]) -> Table<n> {
   group_count = groups_needed(row_count, 0)
-  var rows = Rows<n>.new()
+  var rows = Rows<n>.new(likely)
   rows.grow_to(u32(group_count * 8))
   Table { tags: List.filled(group_count, u64(0)), rows, count: 0 }
 }
