@@ -59,27 +59,31 @@ fn Index.write_plan(edit self, plan: Plan, batch: Batch) {
   @streets.reserve(plan.new_street_count)
   @meanings.reserve(plan.new_address_count)
 
-  spellings = plan.steps.map(step => {
-    if step.is_interned { usual(step.name) } else { @names.intern(batch.name(step.source)) }
+  // The steps aren't in the batch's order, so its records are gathered by a loop that does nothing
+  // else, and can wait for many at once.
+  records = plan.steps.map(step => (batch.street(step.source), batch.name(step.source)))
+  spellings = List.filled_by(records.size, at => {
+    if records.get(at + lead) is some((_, later)) { later.bytes.prefetch(0) }
+    step = plan.steps[at]
+    if step.is_interned { usual(step.name) } else { @names.intern(records[at].1) }
   })
 
   for at, step in plan.steps {
     if plan.steps.get(at + lead) is some(later) {
       @meanings.prefetch(Address { town: later.town, name: @names.key(spellings[at + lead]) })
-      @streets.prefetch_id(batch.street(later.source))
+      @streets.prefetch_id(records[at + lead].0)
     }
 
-    @write(step, spellings[at], batch)
+    @write(step, records[at].0, spellings[at], batch.is_opening(step.source))
   }
 }
 
 // Only a step's town number is final. Its street gets its own here.
-inline fn Index.write(edit self, step: Step, name: Spelling, batch: Batch) {
-  Step { source, town, since, until, .. } = step
-  id = batch.street(source)
+inline fn Index.write(edit self, step: Step, id: StreetId, name: Spelling, is_opening: Bool) {
+  Step { town, since, until, .. } = step
   naming = Naming { name, since }
   address = Address { town, name: @names.key(name) }
-  street = if batch.is_opening(source) {
+  street = if is_opening {
     @streets.open(id, town, address.name)
   } else {
     @rename(@number_of(id), town, naming)

@@ -143,6 +143,11 @@ inline fn Index.timeline_of(self, number: StreetNumber) -> Timeline {
 fn Index.candidates_in(self, history: [Meaning], today: Day) -> List<Candidate> {
   from self
 
+  // Most histories are of a name that went from one street to another.
+  if history is [first, second] and first.timeline != second.timeline {
+    return [@candidate([first], today), @candidate([second], today)]
+  }
+
   history.group_by(meaning => meaning.timeline).map((_, meanings) => @candidate(meanings, today))
 }
 

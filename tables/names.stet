@@ -53,7 +53,7 @@ fn fold_long(name: Str) -> Folded {
 }
 
 // Roughly how many bytes a record takes. Only speed depends on it.
-const usual_size = 24
+const usual_size = 32
 
 // The first record starts here, since `has_words` reads a little before a text.
 const margin = 16

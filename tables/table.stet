@@ -11,7 +11,7 @@ const ones: u64 = 0x0101_0101_0101_0101
 const high_bits: u64 = 0x8080_8080_8080_8080
 
 // How many groups ahead rows are prefetched as the table grows.
-const lead = 4
+const lead = 8
 
 // A group fills from its low byte up, and then overflows into the next. A vacant row's tag is 0.
 pub type Table<n> { tags: List<u64>, rows: Rows<n>, pub readonly count: Size }
