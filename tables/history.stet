@@ -19,6 +19,8 @@ pub spec fn is_history(meanings: [Meaning]) -> Bool {
 
 // Returns how many of the meanings had started by `day`.
 pub fn count_started(history: [Meaning], day: Day) -> Int {
+  // Records mostly arrive in date order, and a long history would be slow to search for each.
+  if history.last() is some(last) and last.since <= day { return history.size }
   history.partition_point(meaning => meaning.since <= day)
 }
 

@@ -166,5 +166,6 @@ inline fn row_of(timeline: Timeline) -> [u64; 5] {
 }
 
 fn count_started(namings: [Naming], day: Day) -> Int {
+  if namings.last() is some(last) and last.since <= day { return namings.size }
   namings.partition_point(naming => naming.since <= day)
 }
