@@ -1,4 +1,5 @@
 import streetnames { Batch, Clash, Index, Refusal, Renaming }
+import unicode
 import ./helpers { date, index_of, meant, opening, renaming, today }
 
 fn eastwick() -> Index {
@@ -132,4 +133,20 @@ test "a clash on one day is blamed on the street that's later in the index" {
   both = [renaming(earlier, "Marina", "2000-01-01"), renaming(later, "Marina", "2000-01-01")]
   expect index.apply(Batch { renamings: each(both.list(), both.reversed()) }) fails refusal
     and refusal == taken(later, earlier, "2000-01-01")
+}
+
+test "the largest id and a very long name can join an index that started with small ones" {
+  long = "Große Straße ".repeat(each(4, 5, 3000)) + "Ω"
+  var index = eastwick()
+  index.apply(Batch { openings: [opening(u64.max_value(), long)] })
+  expect meant(index, unicode.upper(long), "2000-01-01") == "{u64.max_value()} {long}"
+
+  index.apply(Batch {
+    renamings: [renaming(u64.max_value(), "Pier", "2010-01-01"), renaming(2, long, "2010-01-01")],
+  })
+
+  expect meant(index, unicode.lower(long), "2009-12-31") == "{u64.max_value()} Pier"
+  expect meant(index, " {long} ", "2010-01-01") == "2 {long}"
+  expect meant(index, "{long}s", "2010-01-01") == "nothing"
+  expect meant(index, "Mill Lane", "1900-01-01") == "1 Station Road"
 }
