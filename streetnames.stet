@@ -9,7 +9,6 @@ pub module
 
 part batches, checking
 
-import hint
 import time { Date }
 import unicode
 import ./tables/days { Day, date_of, day_bits, day_of, earliest, forever }
@@ -112,7 +111,6 @@ inline fn Index.current_name(self, address: Address, current: Current, today: Da
 
 // For a street whose last name was announced ahead of `today`.
 fn Index.name_before(self, id: StreetId, today: Day) -> Str {
-  hint.no_inline()
   @names.text(@streets.name_on(@timeline_of(@number_of(id)), today))
 }
 

@@ -3,7 +3,6 @@
 // Two names match if `unicode.name_key` says so: case, spaces at the ends and the way that an
 // accent was typed don't count. Each spelling is kept too, since it's what people are shown.
 
-import hint
 import unicode
 import ./folding { Folded, fold, has_words, hash_key, word_count }
 import ./table { Table }
@@ -47,7 +46,6 @@ pub inline fn Wanted.new(name: Str) -> Wanted {
 }
 
 fn fold_long(name: Str) -> Folded {
-  hint.no_inline()
   var words = List.filled(word_count(name.size), u64(0))
   fold(name, edit words)
 }
@@ -165,7 +163,6 @@ inline fn Names.search(self, wanted: Wanted, foresee: fn(NameKey)) -> NameKey? {
 
 // Whether a name of any length folds to the text of the record at `at`.
 fn folds_to(name: Str, records: Str, at: Size) -> Bool {
-  hint.no_inline()
   var words = List.filled(word_count(name.size), u64(0))
   _ = fold(name, edit words)
   Header { start, end, .. } = header_at(records, at)
@@ -174,7 +171,6 @@ fn folds_to(name: Str, records: Str, at: Size) -> Bool {
 
 // For a name with spaces at its ends, or one that folding may not have turned into its key.
 fn Names.find_irregular(self, name: Str) -> NameKey? {
-  hint.no_inline()
   text = unicode.trim(name)
   if text.size < name.size {
     wanted = Wanted(text)
@@ -215,7 +211,6 @@ fn Names.add(edit self, wanted: Wanted) -> NameKey {
 }
 
 fn Names.add_irregular(edit self, name: Str) -> NameKey {
-  hint.no_inline()
   text = unicode.name_key(name)
   if text.equals_no_case_ascii(name) { return @add_key(name, hash_key(name), false) }
 
@@ -260,7 +255,6 @@ inline fn header_at(records: Str, at: Size) -> Header {
 }
 
 fn long_size(records: Str, at: Size) -> Size {
-  hint.no_inline()
   var size = 0
   for byte in records.bytes[at..at + 8] { size = size * 128 + byte }
   size

@@ -1,8 +1,6 @@
 // A list of rows of numbers, in which each column takes only the bytes that its largest number
 // needs. A column widens when a larger one arrives, so any u64 can be stored.
 
-import hint
-
 const max_columns = 8
 
 // A row is read through a window of this many bytes, so there are as many spare after the last.
@@ -57,7 +55,6 @@ pub fn Rows.size_in_bytes<n>(self) -> Int { @bytes.size }
 
 // Moves the rows apart, from the last to the first, so that no second list is needed.
 fn Rows.widen<n>(edit self, values: [u64; n]) {
-  hint.no_inline()
   narrow = @layout
   wide = narrow.widened_for(values)
   @layout = wide

@@ -4,7 +4,6 @@
 // words are small enough to stay in the processor's cache, so a search usually reads just the row
 // that it wants, or none if there isn't one.
 
-import hint
 import ./rows { Rows }
 
 const ones: u64 = 0x0101_0101_0101_0101
@@ -93,7 +92,6 @@ fn Table.grow<n>(
   hash_of: fn([u64; n]) -> u64,
   prefetch: fn([u64; n]),
 ) {
-  hint.no_inline()
   old_count = @tags.size
   @tags.grow_to(group_count, 0)
   @rows.grow_to(u32(group_count * 8))
