@@ -55,7 +55,7 @@ pub fn Index.resolve(self, town: Str, name: Str, on: Date, today: Date) -> Stree
       if day < current.since { return none }
       return Street { id: current.id, current_name: @current_name(address, current, day_of(today)) }
     }
-    :one(only) => if only.since <= day < only.until { only } else { return none }
+    :one(only) => try meaning_on([only], day)
     :several(run) => try meaning_on(@meanings.history(run), day)
   }
 

@@ -53,7 +53,8 @@ fn fold_long(name: Str) -> Folded {
 // Roughly how many bytes a record takes. Only speed depends on it.
 const usual_size = 32
 
-// The first record starts here, since `has_words` reads a little before a text.
+// The first record starts here, since `has_words` reads a little before a text. `key_after` needs
+// this to be a multiple of every spacing.
 const margin = 16
 
 pub fn Names.new(spacing: Spacing = 0) -> Names {

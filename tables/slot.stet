@@ -28,7 +28,8 @@ pub type Slot = [u64; 4]
 pub inline fn slot_of(address: Address, contents: Contents) -> Slot {
   require if contents is :several(run) { run.size <= forever }
 
-  claim address_of(result) == address and contents_of(result) == contents
+  claim address_of(result) == address
+  claim contents_of(result) == contents
 
   (day, kind, target) = match contents {
     :current(Current { id, since }) => (since, u64(0), id)

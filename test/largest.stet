@@ -16,7 +16,7 @@ fn million_streets() {
   var index = Index.new()
   index.apply(country.openings(0, count))
   index.apply(country.renamings(0, count))
-  ensure(index.size_in_bytes() < 70 * count, "a street takes under 70 bytes")
+  ensure(index.size_in_bytes() < 55 * count, "a street takes under 55 bytes")
 
   for street in 0..count {
     town = town_of(street)
