@@ -55,22 +55,32 @@ A street's id is any u64 of yours, such as its number in a register. Towns and n
 | `full` | would take the index past 1,048,576 towns, or 2^30 openings and renamings |
 
 ## Size and speed
-Names are interned, and a town's number and a name's are hashed together into a flat table of 16-byte slots. A slot holds a street and its two dates, or points to a sorted history if the name has had several meanings. The layout is in tables/slot.stet.
+Names are interned, and a town's key and a name's are hashed together into a flat table. A slot holds one dated meaning, or points to a sorted history if the name has had several. Its fields take only the bytes that the index's largest values need, which is 13 in all for the country below. The layout is in tables/slot.stet.
 
-These figures are from one core of an x86-64 server, with ASCII names and a tenth of the streets renamed. `stet build bench/main.stet -o tmp/bench && tmp/bench 200` measures 200 towns of 100 streets.
+These figures are from one core of a shared x86-64 server, and vary by about a tenth from run to run. `stet build bench/national.stet -o tmp/national && tmp/national` measures a national register of a million streets in 10,000 towns, with Latin, Cyrillic and Greek names.
+
+| Opening the streets | 150,000 renamings | 5,000,000 lookups | Index |
+|-|-|-|-|
+| 350 ms | 85 ms | 1.5 s | 61 MB |
+
+The next are for ASCII names, with a tenth of the streets renamed. `stet build bench/main.stet -o tmp/bench && tmp/bench 200` measures 200 towns of 100 streets.
 
 | Streets | Index | Process at its peak | Loading | `resolve` | `candidates` | A Map with no dates |
 |-|-|-|-|-|-|-|
-| 20,000 | 1.5 MB | 4 MB | 10 ms | 100 ns | 140 ns | 210 ns |
-| 1,000,000 | 65 MB | 93 MB | 1.1 s | 450 ns | 650 ns | 700 ns |
+| 20,000 | 1.0 MB | 4 MB | 4 ms | 55 ns | 60 ns | 105 ns |
+| 1,000,000 | 48 MB | 62 MB | 0.3 s | 220 ns | 240 ns | 590 ns |
 
-They load 10,000 streets a batch, since a batch takes more memory than it does once it's in the index. The hash has no secret key, so take batches only from a source that you trust. Lookups store nothing, and can come from anyone.
+In a large index, most of a lookup is spent waiting for memory. A name takes longer if its accents were typed as separate characters, or if it has a capital that takes three bytes, as some in Vietnamese do.
+
+The benchmarks load 10,000 streets a batch, since a batch takes more memory than it does once it's in the index. The hash has no secret key, so take batches only from a source that you trust. Lookups store nothing, and can come from anyone.
+
+package.counts tells the compiler which branches are busy, and affects only speed. After a large change, renew it with `stet build bench/national.stet --profile --for-package -o tmp/national -- tmp/national`.
 
 ## What's proved, and what's tested
 Proved:
 - A batch that's refused leaves the index exactly as it was.
-- In a history that's sorted and has no overlaps, the search by date finds the meaning that covers that date, and finds nothing if none does. That batches keep histories so is only tested.
+- In a history that's sorted and has no overlaps, the search by date finds the meaning that covers that date, and finds nothing if none does. That batches keep histories so is only tested, and so is the date test for a name that has only meant the street that still has it.
 - Every date from year 0 to 9999 is stored as a day number that gives that date back.
-- A slot gives back the town, the name and the meaning or history that were packed into it, and is never taken for a vacant one.
+- A slot's four numbers give back the town, the name and the meaning or history that were packed into them. Storing those numbers in the table is only tested.
 
-Everything else is only tested, including which batches are refused, matching names, finding a slot, the candidates and the current name. tests/model.tests compares all of those with a plain version on 6,000 random batches. test/largest.stet checks every answer for a million streets, the most towns, and two streets that swap names daily for 10,000 years. No test reaches the limit of 2^30 records. Indexes and sums that the compiler can't prove safe are checked at run time.
+Everything else is only tested, including which batches are refused, matching names, finding a slot, the candidates and the current name. tests/model.tests compares all of those with a plain version on 6,000 random batches, and tests/plain.tests with another on small registers like the benchmark's. test/folding.stet compares the folding of names with `unicode.name_key` on every character. test/largest.stet checks every answer for a million streets, the most towns, and two streets that swap names daily for 10,000 years. No test reaches the limit of 2^30 records. Indexes and sums that the compiler can't prove safe are checked at run time.
