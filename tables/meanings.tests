@@ -53,3 +53,12 @@ test "towns and names are kept apart as the table grows" {
     expect table.find(address(n / 30, 30 + n % 30)) is none
   }
 }
+
+// A table this small has one group, so about one address in 256 gets as far as being compared.
+test "an address isn't taken for one that shares only its town or its name" {
+  var table = Meanings()
+  table.start(address(0, 0), :one(meaning(1, 0, 10)))
+  for other in 1..5000 {
+    expect table.find(address(other, 0)) is none and table.find(address(0, other)) is none
+  }
+}

@@ -73,3 +73,27 @@ test "keys that are numbered on from another's are those that it goes on to give
   expected = later.map(name => known.key_after(added.intern_key(name)))
   expect later.map(name => known.intern_key(name)) == expected
 }
+
+// Hashes keep different names apart nearly every time, so this gives one name the other's hash.
+test "a name isn't taken for another that has its hash" {
+  size = each(1, 7, 8, 9, 16, 61, 62, 63, 64, 65, 200)
+  stored = "a".repeat(size)
+  var names = Names(each(0, 4))
+  key = names.intern_key(stored)
+  _ = names.intern_key("b".repeat(300))
+
+  var others = List.filled_by(210, other_size => "A".repeat(other_size))
+  for at in 0..size { others.push("{stored[..at]}b{stored[at + 1..]}") }
+  for other in others {
+    forged = Wanted { ..Wanted(other), folded: Wanted(stored).folded }
+    expect names.search(forged, _ => {}) == if other == stored.upper_ascii() { key } else { none }
+  }
+}
+
+// These all have one hash, since that ignores ASCII case.
+test "spellings that differ only in case are kept apart" {
+  var names = Names()
+  texts = ["quay", "Quay", "QUAY", "qUAY", "QuAy", "quaY"]
+  spellings = texts.map(text => names.intern(text))
+  expect spellings.map(spelling => names.text(spelling)) == texts
+}

@@ -31,3 +31,10 @@ test "a street's names are kept in date order" {
   expect streets.around(timeline, 20) == (some(naming(2, 20)), some(naming(3, 30)))
   expect streets.around(timeline, 30) == (some(naming(3, 30)), none)
 }
+
+// A table this small has one group, so about one id in 256 gets as far as being compared.
+test "an id isn't taken for another" {
+  var streets = Streets()
+  _ = streets.open(0, NameKey(3), NameKey(5))
+  for other in 1..5000 { expect streets.find(u64(other)) is none }
+}

@@ -61,3 +61,11 @@ test "a blank name or town is refused" {
   expect index_of([opening(1, blank)]) fails :blank_name(1)
   expect index_of([opening(1, "Quay", town: blank)]) fails :blank_name(1)
 }
+
+test "a name that every town has leads to each town's own street" {
+  count = 3000
+  index = index_of(List.filled_by(count, n => opening(u64(n), "High Street", town: "Town {n}")))
+  for n in 0..count {
+    expect index.resolve("Town {n}", "High Street", today, today)?.id == u64(n)
+  }
+}
