@@ -45,6 +45,7 @@ Refusal is Shown {
 // so it's safe to send a batch twice.
 pub fn Index.apply(edit self, batch: Batch) fails Refusal {
   claim if fails { identical(self, old self) }
+  claim if old @streets.naming_count + batch.size() > max_namings { fails :full }
 
   plan = @check(batch)
   @write_plan(plan, batch)

@@ -43,8 +43,9 @@ type Draft {
   last_town: NameKey = NameKey(0),
 }
 
-fn Index.check(self, batch: Batch) -> Plan fails Refusal {
-  if batch.size() > max_namings - @streets.naming_count { fail :full }
+// Only tests pass another limit, since they can't reach the real one.
+fn Index.check(self, batch: Batch, limit: Size = max_namings) -> Plan fails Refusal {
+  if batch.size() > limit - @streets.naming_count { fail :full }
 
   var draft = @draft(batch)
   if not batch.renamings.is_empty() {

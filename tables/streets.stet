@@ -103,6 +103,8 @@ pub inline fn Streets.name_on(self, timeline: Timeline, day: Day) -> Spelling {
 
 // Adds a street, whose id has to be new.
 pub inline fn Streets.open(edit self, id: u64, town: NameKey, name: NameKey) -> StreetNumber {
+  claim @naming_count == old @naming_count + 1
+
   @reserve(1)
   position = @list.count
   @list.push([id, u64(town) * 2, u64(name)])
@@ -129,6 +131,8 @@ pub fn Streets.ensure_timeline(edit self, number: StreetNumber, only: Naming) ->
 
 // Adds a naming in date order. The street mustn't have one on that day.
 pub fn Streets.rename(edit self, number: TimelineNumber, naming: Naming) {
+  claim @naming_count == old @naming_count + 1
+
   var timeline = @timeline(number)
   older = if naming.since > timeline.latest.since {
     replace(edit timeline.latest, naming)

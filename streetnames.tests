@@ -1,0 +1,25 @@
+// Tests that need the index's private parts. The others are in tests/.
+
+fn opening(street: StreetId, town: Str) -> Opening { Opening { street, town, name: "Quay" } }
+
+fn renaming(street: StreetId, year: Int) -> Renaming {
+  Renaming { street, name: "Pier {street} of {year}", on: Date { year, month: 1, day: 1 } }
+}
+
+test "each opening and renaming counts once toward the limit" {
+  known = Batch {
+    openings: [opening(1, "Eastwick"), opening(2, "Westwick")],
+    renamings: [renaming(1, 1990), renaming(1, 2000)],
+  }
+
+  var index = Index.new()
+  index.apply(known)
+  index.apply(known)
+  index.apply(Batch { renamings: [renaming(1, 1980), renaming(2, 1980)] })
+  expect index.streets.naming_count == 6
+
+  two_more = Batch { openings: [opening(3, "Northwick")], renamings: [renaming(2, 2010)] }
+  expect index.check(two_more, limit: 8) succeeds
+  expect index.check(two_more, limit: 7) fails :full
+  expect index.check(Batch {}, limit: 6) succeeds
+}
