@@ -55,7 +55,7 @@ pub fn Index.apply(edit self, batch: Batch) fails Refusal {
 const lead = 12
 
 fn Index.write_plan(edit self, plan: Plan, batch: Batch) {
-  for town in plan.new_towns { _ = @towns.intern_key(town) }
+  for town in plan.new_towns { @add_town(town) }
   @names.reserve(plan.new_name_count)
   @streets.reserve(plan.new_street_count)
   @meanings.reserve(plan.new_address_count)
@@ -77,6 +77,11 @@ fn Index.write_plan(edit self, plan: Plan, batch: Batch) {
 
     @write(step, records[at].0, spellings[at], batch.is_opening(step.source))
   }
+}
+
+// With any other key, the town's streets would be lost, or filed under another town.
+fn Index.add_town(edit self, town: NewTown) {
+  if @towns.intern_key(town.name) != town.key { panic("a town gets the key that its steps use") }
 }
 
 // Only a step's town number is final. Its street gets its own here.

@@ -21,11 +21,13 @@ data Step {
   is_interned: Bool,
 }
 
+// The steps use this key for the town, which it gets if the new towns are added in their order.
+data NewTown { name: Text, key: NameKey }
+
 // The steps are in date order, so that writing them seldom has to shift a history's later meanings.
-// New towns are in the order of the numbers that the steps use for them.
 data Plan {
   steps: List<Step>,
-  new_towns: List<Text>,
+  new_towns: List<NewTown>,
   new_name_count: Size,
   new_street_count: Size,
   new_address_count: Size,
@@ -38,7 +40,7 @@ type Draft {
   steps: List<Step> = [],
   towns: Names = Names(town_spacing),
   names: Names = Names(),
-  new_towns: List<Text> = [],
+  new_towns: List<NewTown> = [],
   opening_steps: Table<1> = Table<1>.new(),
   last_town: NameKey = NameKey(0),
 }
@@ -188,7 +190,7 @@ fn Draft.number_town(edit self, index: Index, name: Str) -> NameKey fails Refusa
   if index.towns.find(name) is some(known) { return known }
   town = index.towns.key_after(@towns.intern_key(name))
   if index.towns.key_count() + @towns.key_count() > max_towns { fail :full }
-  if @towns.key_count() > @new_towns.size { @new_towns.push(name) }
+  if @towns.key_count() > @new_towns.size { @new_towns.push(NewTown { name, key: town }) }
   town
 }
 

@@ -23,3 +23,27 @@ test "each opening and renaming counts once toward the limit" {
   expect index.check(two_more, limit: 7) fails :full
   expect index.check(Batch {}, limit: 6) succeeds
 }
+
+// Between them, these are stored in each way that a name can be, and some match each other.
+const town_pieces = ["", "a", "A", "ß", "ss", "Ł", "ł", "é", "e\u{301}", "\u{212a}", "中", " "]
+
+type TownPiece = Int where 0 <= it < 12
+type TownName = (TownPiece, u8, TownPiece)
+
+test "new towns get the keys that their batch gave them" (batches: List<List<TownName>>) {
+  var index = Index.new(), street: StreetId = 0
+  for names in batches {
+    var batch = Batch {}
+    for (first, size, last) in names {
+      town = "{town_pieces[first]}{"x".repeat(size % 70 + 1)}{town_pieces[last]}"
+      street += 1
+      batch.openings.push(Opening { street, town, name: "Street {street}" })
+    }
+
+    plan = index.check(batch)
+    index.apply(batch)
+    for step in plan.steps {
+      expect index.towns.find(batch.openings[step.source].town) == step.town
+    }
+  }
+}
