@@ -2,14 +2,43 @@
 // records, and works out everything by asking what each street was called on each day.
 
 import random
-import streetnames { Batch, Index, Opening, Renaming, StreetId }
+import streetnames { Batch, Candidate, Clash, Index, Opening, Refusal, Renaming, StreetId }
 import time { Date }
 import unicode
 
 // There are so few of everything that records often collide.
 const street_count = 5
-const towns = ["Eastwick", "EASTWICK", "Łódź"]
-const names = ["Mill Lane", "MILL LANE", "Quay", "Église", "e\u{301}glise", "Pier", "High Street"]
+
+// The towns and names of one run. Some of each match.
+data Words { towns: List<Text>, names: List<Text> }
+
+type Style = short | long | around_a_long_header | irregular | spaced
+
+fn words_in(style: Style) -> Words {
+  match style {
+    :short => Words {
+      towns: ["Eastwick", "EASTWICK", "Łódź"],
+      names: ["Mill Lane", "MILL LANE", "Quay", "Église", "e\u{301}glise", "Pier", "High Street"],
+    }
+    :long => {
+      stem = "Große Straße ".repeat(5)
+      names = ["{stem}1", unicode.upper("{stem}1"), "{stem}12", "{stem}2", "{stem}É", "{stem}é"]
+      Words { towns: names[..3], names }
+    }
+    :around_a_long_header => {
+      names = [61, 62, 63, 64, 65].map(size => "a".repeat(size)) + ["A".repeat(63)]
+      Words { towns: names[1..4], names }
+    }
+    :irregular => Words {
+      towns: ["北京", "Hà Nội", "HA\u{300} NO\u{323}\u{302}I"],
+      names: ["中山路", "中山", "\u{212a}ai", "kai", "ΟΔΌΣ", "οδός", "Việt", "VIỆT"],
+    }
+    :spaced => Words {
+      towns: ["Ely", "\u{a0}ely ", "E ly"],
+      names: ["Quay", " Quay", "QUAY\u{2003}", "Old Quay", "Old  Quay", "Rué ", "Rué"],
+    }
+  }
+}
 
 // Records use these dates, and lookups also use the first of `all_dates`, which is before them.
 const dates = [
@@ -24,29 +53,40 @@ const all_dates = [Date { year: 0, month: 1, day: 1 }].list() + dates
 
 // Returns the index's records and the batch's, or none if they can't all be true.
 fn combined(records: Batch, batch: Batch) -> Batch? {
-  all = Batch {
-    openings: records.openings + batch.openings,
-    renamings: records.renamings + batch.renamings,
-  }
-
+  all = joined(records, batch)
+  if not blank_streets(all).is_empty() { return none }
   if opens_once(all) and renames_sensibly(all) and shares_no_name(all) { all } else { none }
 }
 
+fn joined(records: Batch, batch: Batch) -> Batch {
+  Batch {
+    openings: records.openings + batch.openings,
+    renamings: records.renamings + batch.renamings,
+  }
+}
+
+fn blank_streets(all: Batch) -> List<StreetId> {
+  all.openings.filter(a => is_blank(a.name) or is_blank(a.town)).map(a => a.street)
+    + all.renamings.filter(a => is_blank(a.name)).map(a => a.street)
+}
+
 fn opens_once(all: Batch) -> Bool {
-  all.openings.all(a => all.openings.all(b => {
-    a.street != b.street or (matches(a.town, b.town) and a.name == b.name and a.on == b.on)
-  }))
+  all.openings.all(a => all.openings.all(b => a.street != b.street or is_repeat(a, b)))
+}
+
+fn is_repeat(a: Opening, b: Opening) -> Bool {
+  matches(a.town, b.town) and is_same(a.name, b.name) and a.on == b.on
 }
 
 fn renames_sensibly(all: Batch) -> Bool {
   all.renamings.all(a => {
     opening = opening_of(all, a.street) else return false
     if opening.on is some(opened)
-        and (a.on < opened or (a.on == opened and a.name != opening.name)) {
+        and (a.on < opened or (a.on == opened and not is_same(a.name, opening.name))) {
       return false
     }
 
-    all.renamings.all(b => a.street != b.street or a.on != b.on or a.name == b.name)
+    all.renamings.all(b => a.street != b.street or a.on != b.on or is_same(a.name, b.name))
   })
 }
 
@@ -58,6 +98,42 @@ fn shares_no_name(all: Batch) -> Bool {
   })
 }
 
+// Whether what a refusal says is so, and is about the batch.
+fn is_true(refusal: Refusal, records: Batch, batch: Batch) -> Bool {
+  all = joined(records, batch)
+  match refusal {
+    :blank_name(id) => blank_streets(batch).has(id)
+    :unknown_street(id) => batch.renamings.any(a => a.street == id) and opening_of(all, id) is none
+    :opened_twice(id) => batch.openings.any(a => {
+      a.street == id and all.openings.any(b => b.street == id and not is_repeat(a, b))
+    })
+    :renamed_before_opening(id, on) => {
+      opened = opening_of(all, id)?.on else return false
+      on < opened and not names_given(batch, id, on).is_empty()
+    }
+    :two_names(id, on) =>
+      names_given(batch, id, on).any(a => { names_given(all, id, on).any(b => not is_same(a, b)) })
+    :name_taken(Clash { street, other, on }) => {
+      day = on else all_dates[0]
+      address = address_on(all, street, day) else return false
+
+      // The clash starts on the day that one of the two gets the name.
+      is_start = not (names_given(batch, street, on) + names_given(all, other, on)).is_empty()
+      street != other and address_on(all, other, day) == address and is_start
+    }
+    :full => false
+  }
+}
+
+fn names_given(all: Batch, street: StreetId, on: Date?) -> List<Text> {
+  all.openings.filter(a => a.street == street and a.on == on).map(a => a.name)
+    + all.renamings.filter(a => a.street == street and a.on == on).map(a => a.name)
+}
+
+fn is_blank(name: Str) -> Bool { unicode.name_key(name).is_empty() }
+
+fn is_same(a: Str, b: Str) -> Bool { unicode.trim(a) == unicode.trim(b) }
+
 fn matches(a: Str, b: Str) -> Bool { unicode.name_key(a) == unicode.name_key(b) }
 
 fn opening_of(all: Batch, street: StreetId) -> read Opening? {
@@ -66,8 +142,8 @@ fn opening_of(all: Batch, street: StreetId) -> read Opening? {
 
 fn name_on(all: Batch, street: StreetId, on: Date) -> Text? {
   past = all.renamings.filter(renaming => renaming.street == street and renaming.on <= on)
-  if past.max_by(renaming => renaming.on) is some(latest) { return latest.name }
-  opening_of(all, street)?.name
+  if past.max_by(renaming => renaming.on) is some(latest) { return unicode.trim(latest.name) }
+  unicode.trim((try opening_of(all, street)).name)
 }
 
 fn address_on(all: Batch, street: StreetId, on: Date) -> (Text, Text)? {
@@ -76,10 +152,10 @@ fn address_on(all: Batch, street: StreetId, on: Date) -> (Text, Text)? {
   (unicode.name_key(opening.town), unicode.name_key(try name_on(all, street, on)))
 }
 
-fn expect_same_answers(index: Index, all: Batch, today: Date) {
+fn expect_same_answers(index: Index, all: Batch, words: Words, today: Date) {
   by_date = all_dates.map(on => List.filled_by(street_count, id => address_on(all, u64(id), on)))
-  for town in towns {
-    for name in names {
+  for town in words.towns {
+    for name in words.names {
       address = some((unicode.name_key(town), unicode.name_key(name)))
       candidates = index.candidates(town, name, today)
       var holders = List<StreetId>()
@@ -102,39 +178,48 @@ fn expect_same_answers(index: Index, all: Batch, today: Date) {
       }
 
       expect candidates.map(candidate => candidate.id) == holders
-      expect candidates.all(
-        candidate => name_on(all, candidate.id, today) == candidate.current_name
-      )
+      for Candidate { id, current_name, periods } in candidates {
+        expect name_on(all, id, today) == current_name
+        for at in 1..periods.size {
+          expect periods[at - 1].until is some(end)
+            and periods[at].since is some(start)
+            and end < start
+        }
+      }
     }
   }
 }
 
 // Gives a batch to both versions, and returns whether they accepted it.
-fn apply_to_both(edit index: Index, edit records: Batch, batch: Batch, today: Date) -> Bool {
+fn apply_to_both(edit index: Index, edit records: Batch, batch: Batch) -> Bool {
   all = combined(records, batch) else {
-    expect index.apply(batch) fails _
+    expect index.apply(batch) fails refusal and is_true(refusal, records, batch)
     return false
   }
 
   index.apply(batch)
   records = all
-  expect_same_answers(index, records, today)
   true
 }
 
 fn pick<T: Copy>(edit rng: random.Rng, items: [T]) -> T { items[rng.below(items.size)] }
 
-fn random_batch(edit rng: random.Rng, records: Batch) -> Batch {
+fn pick_word(edit rng: random.Rng, words: [Text]) -> Text {
+  if rng.chance(0.01) { " " } else { pick(edit rng, words) }
+}
+
+fn random_batch(edit rng: random.Rng, records: Batch, words: Words) -> Batch {
   var batch = Batch {}
   for _ in 0..rng.between(1, 3) {
     street = u64(rng.below(street_count))
-    name = pick(edit rng, names)
+    name = pick_word(edit rng, words.names)
     on = pick(edit rng, dates)
     other = u64(rng.below(street_count))
 
     if rng.chance(if opening_of(records, street) is none { 0.8 } else { 0.05 }) {
       opened = if rng.chance(0.6) { none } else { some(on) }
-      batch.openings.push(Opening { street, town: pick(edit rng, towns), name, on: opened })
+      town = pick_word(edit rng, words.towns)
+      batch.openings.push(Opening { street, town, name, on: opened })
     } else if rng.chance(0.3) and name_on(records, other, on) is some(theirs) {
       // The street takes another's name, and that one usually gets its name in return.
       returned = if rng.chance(0.7) { name_on(records, street, on) else name } else { name }
@@ -149,23 +234,36 @@ fn random_batch(edit rng: random.Rng, records: Batch) -> Batch {
   batch
 }
 
-test "the index accepts what the plain version does, and gives its answers" {
-  set_time_limit(120s)
-  var rng = random.new(each(0..150))
+fn compare(style: Style, seed: Int) {
+  words = words_in(style)
+  var rng = random.new(seed)
   var index = Index.new(), records = Batch {}, accepted = 0
   for _ in 0..40 {
-    batch = random_batch(edit rng, records)
-    accepted += Int(apply_to_both(edit index, edit records, batch, pick(edit rng, all_dates)))
+    batch = random_batch(edit rng, records, words)
+    if apply_to_both(edit index, edit records, batch) {
+      expect_same_answers(index, records, words, pick(edit rng, all_dates))
+      accepted += 1
+    }
   }
 
   // The run would show little if nearly every batch went the same way.
   expect 3 <= accepted <= 37
-  expect_same_answers(index, records, dates[3])
+  expect_same_answers(index, records, words, dates[3])
 
   // The same records, as one batch in another order, give the same answers.
   rng.shuffle(edit records.openings)
   rng.shuffle(edit records.renamings)
   var rebuilt = Index.new()
   rebuilt.apply(records)
-  expect_same_answers(rebuilt, records, dates[3])
+  expect_same_answers(rebuilt, records, words, dates[3])
+}
+
+test "the index accepts what the plain version does, and gives its answers" {
+  set_time_limit(120s)
+  compare(:short, each(0..150))
+}
+
+test "so it does with names that are long, irregular or have spaces" {
+  set_time_limit(120s)
+  compare(each(:long, :around_a_long_header, :irregular, :spaced), each(0..25))
 }
