@@ -60,6 +60,11 @@ fn Index.write_plan(edit self, plan: Plan, batch: Batch) {
   @streets.reserve(plan.new_street_count)
   @meanings.reserve(plan.new_address_count)
 
+  // Names are given up before any is taken, so that histories don't overlap even midway in a swap.
+  for step in plan.steps {
+    if u32(step.street) < @streets.count() { @end_previous(step) }
+  }
+
   // The steps aren't in the batch's order, so its records are gathered by a loop that does nothing
   // else, and can wait for many at once.
   records = plan.steps.map(step => (batch.street(step.source), batch.name(step.source)))
@@ -92,7 +97,7 @@ inline fn Index.write(edit self, step: Step, id: StreetId, name: Spelling, is_op
   street = if is_opening {
     @streets.open(id, town, address.name)
   } else {
-    @rename(@number_of(id), town, naming)
+    @rename(@number_of(id), naming)
   }
 
   contents = @meanings.find(address)
@@ -114,13 +119,17 @@ inline fn Index.write(edit self, step: Step, id: StreetId, name: Spelling, is_op
   }
 }
 
-// Adds a naming to a street's timeline, and ends the meaning of the name before it.
-fn Index.rename(edit self, street: StreetNumber, town: NameKey, naming: Naming) -> StreetNumber {
-  previous = @streets.around(@timeline_of(street), naming.since).0
+// Ends the meaning of the name that a street in the index had before this step.
+fn Index.end_previous(edit self, step: Step) {
+  previous = @streets.around(@timeline_of(step.street), step.since).0
     else panic("a street opens before it's renamed")
-  timeline = @streets.ensure_timeline(street, previous)
-  address = Address { town, name: @names.key(previous.name) }
-  @meanings.end(address, timeline, previous.since, naming.since)
+  timeline = @streets.ensure_timeline(step.street, previous)
+  @meanings.end(Address { town: step.town, name: @names.key(previous.name) }, timeline, step.since)
+}
+
+fn Index.rename(edit self, street: StreetNumber, naming: Naming) -> StreetNumber {
+  :timeline(timeline) =
+    @streets.get(street).named else panic("a street gets a timeline when its name gets an end")
   @streets.rename(timeline, naming)
   street
 }

@@ -3,7 +3,7 @@
 
 import ./days { Day, forever }
 import ./hashing { hash_number }
-import ./history { Meaning, TimelineNumber, count_started }
+import ./history { Meaning, TimelineNumber, count_started, place_for }
 import ./runs { Run, Runs }
 import ./slot { Address, Contents, Current, Slot, address_of, contents_of, slot_of }
 import ./table { Entry, Table }
@@ -41,8 +41,8 @@ pub fn Meanings.link(edit self, address: Address, timeline: TimelineNumber) {
   }
 }
 
-// Adds a meaning to a linked address, in date order. It's for the caller to see that meanings don't
-// overlap.
+// Adds a meaning to a linked address, in date order. It panics rather than store an overlap, which
+// the check of a batch should have refused.
 pub fn Meanings.add(edit self, address: Address, meaning: Meaning) {
   Entry { position, row } = @existing(address)
   run = match contents_of(row) {
@@ -51,19 +51,25 @@ pub fn Meanings.add(edit self, address: Address, meaning: Meaning) {
     :several(existing) => existing
   }
 
-  place = count_started(@histories.get(run), meaning.since)
+  place = place_for(@histories.get(run), meaning) else panic("a name has one meaning at a time")
   @slots.replace(position, slot_of(address, :several(@histories.insert(run, place, meaning))))
 }
 
-// Moves the end of the meaning that the timeline's street got on `since`.
-pub fn Meanings.end(edit self, address: Address, timeline: TimelineNumber, since: Day, until: Day) {
+// Has the last meaning that started before `day` end by then. It's of this timeline's street.
+pub fn Meanings.end(edit self, address: Address, timeline: TimelineNumber, day: Day) {
   Entry { position, row } = @existing(address)
-  if contents_of(row) is :several(run) {
-    edit history = @histories.get(run)
-    history[count_started(history, since) - 1].until = until
-  } else {
-    @slots.replace(position, slot_of(address, :one(Meaning { timeline, since, until })))
+  only = match contents_of(row) {
+    :current(Current { since, .. }) => Meaning { timeline, since, until: forever }
+    :one(meaning) => meaning
+    :several(run) => {
+      edit history = @histories.get(run)
+      last = count_started(history, day - 1) - 1
+      history[last] = history[last].ended_by(day)
+      return
+    }
   }
+
+  @slots.replace(position, slot_of(address, :one(only.ended_by(day))))
 }
 
 // Makes room for `more` new addresses.

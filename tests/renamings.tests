@@ -150,3 +150,16 @@ test "the largest id and a very long name can join an index that started with sm
   expect meant(index, "{long}s", "2010-01-01") == "nothing"
   expect meant(index, "Mill Lane", "1900-01-01") == "1 Station Road"
 }
+
+test "a street passes through a name that another is due to get, as it gives up its own" {
+  var index = index_of([opening(1, "Pier"), opening(2, "Quay", "2000-01-01")])
+  index.apply(Batch {
+    openings: [opening(3, "Pier", "1980-01-01")],
+    renamings: [renaming(1, "Wharf", "1990-01-01"), renaming(1, "Quay", "1980-01-01")],
+  })
+
+  expect meant(index, "Pier", "1979-12-31") == "1 Wharf"
+  expect meant(index, "Pier", "1980-01-01") == "3 Pier"
+  expect meant(index, "Quay", "1989-12-31") == "1 Wharf"
+  expect meant(index, "Quay", "1990-01-01") == "nothing"
+}
