@@ -62,9 +62,9 @@ pub fn Meanings.end(edit self, address: Address, timeline: TimelineNumber, day: 
     :current(Current { since, .. }) => Meaning { timeline, since, until: forever }
     :one(meaning) => meaning
     :several(run) => {
-      edit history = @histories.get(run)
+      history = @histories.get(run)
       last = count_started(history, day - 1) - 1
-      history[last] = history[last].ended_by(day)
+      @histories.set(run, last, history[last].ended_by(day))
       return
     }
   }
