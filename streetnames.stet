@@ -14,10 +14,11 @@ import unicode
 import ./tables/days { Day, date_of, day_bits, day_of, earliest, forever }
 import ./tables/hashing { hash_number }
 import ./tables/history { Meaning, TimelineNumber, count_started, meaning_on }
-import ./tables/meanings { Meanings, hash_address }
+import ./tables/meanings { Meanings }
 import ./tables/names { NameKey, Names, Spelling, Wanted, usual }
 import ./tables/runs { Run }
 import ./tables/slot { Address, Current }
+import ./tables/slots { hash_address }
 import ./tables/streets { Naming, StreetNumber, Streets, Timeline }
 import ./tables/table { Table }
 

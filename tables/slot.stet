@@ -25,11 +25,16 @@ pub type Contents = current(Current) | one(Meaning) | several(Run)
 // A history has at most one meaning a day, so its size fits where a day does.
 pub type Slot = [u64; 4]
 
+// Whether the target fits its kind.
+pub spec fn is_slot(slot: Slot) -> Bool {
+  slot[2] % 4 == 0 or slot[3] < if slot[2] % 4 == 1 { 1 << (32 + day_bits) } else { 1 << 32 }
+}
+
 pub inline fn slot_of(address: Address, contents: Contents) -> Slot {
   require if contents is :several(run) { run.size <= forever }
 
   claim address_of(result) == address
-  claim contents_of(result) == contents
+  claim is_slot(result) and contents_of(result) == contents
 
   (day, kind, target) = match contents {
     :current(Current { id, since }) => (since, u64(0), id)
@@ -47,6 +52,9 @@ pub inline fn address_of(slot: Slot) -> Address {
 }
 
 pub inline fn contents_of(slot: Slot) -> Contents {
+  proved require is_slot(slot)
+  claim never panics
+
   day = u32((slot[2] / 4) & forever)
   target = slot[3]
   match slot[2] % 4 {

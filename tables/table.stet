@@ -153,6 +153,8 @@ pub inline fn Table.add<n>(edit self, hash: u64, row: [u64; n]) {
 pub inline fn Table.replace<n>(edit self, position: u32, row: [u64; n]) {
   spec was = (old self).rows.at(position)
   proved require @cells().get(position) is some(some(_))
+  claim (old self).cells()[position] == some(was) and @cells()[position] == some(row)
+  claim @copies(row) > 0 and (old self).copies(was) > 0
   claim every other: [u64; n] {
     @copies(other) == (old self).copies(other) + Int(other == row) - Int(other == was)
   }
