@@ -8,10 +8,64 @@ import ./slot { Address, Contents, Current }
 import ./slots { Found, Slots }
 
 pub type Meanings { slots: Slots, histories: Runs<Meaning> }
+  // Every history is in date order, and has no overlaps.
+  claim every address: Address { is_history(history_of(@slots.at(address), @histories)) }
+  claim every address: Address { is_sound(@slots.at(address), @histories) }
+  claim every address: Address, other: Address {
+    if @slots.at(address) is some(:several(run)) and @slots.at(other) is some(:several(theirs)) {
+      address == other or run.is_apart(theirs)
+    }
+  }
 
-pub fn Meanings.new() -> Meanings { Meanings { slots: Slots(), histories: Runs<Meaning>.new() } }
+// An address has a current meaning, or a history, or neither.
+pub spec fn Meanings.current_at(self, address: Address) -> Current? {
+  opaque
 
-pub inline fn Meanings.find(self, address: Address) -> Contents? { @slots.find(address)?.contents }
+  claim if result is some(current) { current.since < forever and @history_at(address) == [] }
+
+  if @slots.at(address) is some(:current(current)) { current } else { none }
+}
+
+pub spec fn Meanings.history_at(self, address: Address) -> [Meaning] {
+  opaque
+
+  claim is_history(result)
+
+  history_of(@slots.at(address), @histories)
+}
+
+// The address's history, once any current meaning is linked to this timeline.
+pub spec fn Meanings.linked_at(self, address: Address, timeline: TimelineNumber) -> [Meaning] {
+  current = @current_at(address) else return @history_at(address)
+  [Meaning { timeline, since: current.since, until: forever }]
+}
+
+pub spec fn Meanings.differs_only_at(self, earlier: Meanings, address: Address) -> Bool {
+  every other: Address {
+    other == address
+      or (@current_at(other) == earlier.current_at(other)
+        and @history_at(other) == earlier.history_at(other))
+  }
+}
+
+pub spec fn Meanings.has_run(self, run: Run) -> Bool { run.size > 0 and @histories.has(run) }
+
+pub fn Meanings.new() -> Meanings {
+  claim every address: Address {
+    result.current_at(address) is none and result.history_at(address) == []
+  }
+
+  Meanings { slots: Slots(), histories: Runs<Meaning>.new() }
+}
+
+pub inline fn Meanings.find(self, address: Address) -> Contents? {
+  claim @current_at(address) == if result is some(:current(current)) { some(current) } else { none }
+  claim if result is none { @history_at(address) == [] }
+  claim if result is some(:one(only)) { @history_at(address) == [only] }
+  claim if result is some(:several(run)) { @has_run(run) and @history_at(address) == @history(run) }
+
+  @slots.find(address)?.contents
+}
 
 pub inline fn Meanings.history(self, run: Run) -> [Meaning] { @histories.get(run) }
 
@@ -22,13 +76,26 @@ pub inline fn Meanings.prefetch_absent(self, address: Address) { @slots.prefetch
 
 // Adds an address that the table doesn't have.
 pub inline fn Meanings.start(edit self, address: Address, contents: Contents) {
-  proved require @slots.at(address) is none
+  require match contents {
+    :current(current) => current.since < forever
+    :one(only) => only.since < only.until
+    :several(_) => false
+  }
+
+  proved require @current_at(address) is none and @history_at(address) == []
+  claim @current_at(address) == if contents is :current(current) { some(current) } else { none }
+  claim if contents is :one(only) { @history_at(address) == [only] }
+  claim @differs_only_at(old self, address)
 
   @slots.add(address, contents)
 }
 
 // Has a current meaning name its street by a timeline, as one that ends or is in a history must.
 pub fn Meanings.link(edit self, address: Address, timeline: TimelineNumber) {
+  claim @current_at(address) is none
+    and @history_at(address) == (old self).linked_at(address, timeline)
+  claim @differs_only_at(old self, address)
+
   Found { position, contents } = @existing(address)
   if contents is :current(Current { since, .. }) {
     @slots.replace(position, address, :one(Meaning { timeline, since, until: forever }))
@@ -38,6 +105,11 @@ pub fn Meanings.link(edit self, address: Address, timeline: TimelineNumber) {
 // Adds a meaning to a linked address, in date order. It panics rather than store an overlap, which
 // the check of a batch should have refused.
 pub fn Meanings.add(edit self, address: Address, meaning: Meaning) {
+  spec was = (old self).history_at(address)
+  claim @current_at(address) is none and (old self).current_at(address) is none
+  claim any at in 0..=was.size { @history_at(address) == was[..at] + [meaning] + was[at..] }
+  claim @differs_only_at(old self, address)
+
   Found { position, contents } = @existing(address)
   run = match contents {
     :current(_) => panic("an address is linked before it gets a history")
@@ -51,6 +123,14 @@ pub fn Meanings.add(edit self, address: Address, meaning: Meaning) {
 
 // Has the last meaning that started before `day` end by then. It's of this timeline's street.
 pub fn Meanings.end(edit self, address: Address, timeline: TimelineNumber, day: Day) {
+  spec was = (old self).linked_at(address, timeline)
+  claim @current_at(address) is none and @history_at(address).size == was.size
+  claim every at, meaning in was {
+    @history_at(address)[at] == if meaning.since < day { meaning.ended_by(day) } else { meaning }
+  }
+
+  claim @differs_only_at(old self, address)
+
   Found { position, contents } = @existing(address)
   only = match contents {
     :current(Current { since, .. }) => Meaning { timeline, since, until: forever }
@@ -67,10 +147,33 @@ pub fn Meanings.end(edit self, address: Address, timeline: TimelineNumber, day: 
 }
 
 // Makes room for `more` new addresses.
-pub inline fn Meanings.reserve(edit self, more: Size) { @slots.reserve(more) }
+pub inline fn Meanings.reserve(edit self, more: Size) {
+  claim every address: Address {
+    @current_at(address) == (old self).current_at(address)
+      and @history_at(address) == (old self).history_at(address)
+  }
+
+  @slots.reserve(more)
+}
 
 pub fn Meanings.size_in_bytes(self) -> Int { @slots.size_in_bytes() + @histories.room() * 12 }
 
 inline fn Meanings.existing(self, address: Address) -> Found {
   @slots.find(address) else panic("every naming has a meaning")
+}
+
+spec fn history_of(contents: Contents?, histories: Runs<Meaning>) -> [Meaning] {
+  match contents {
+    some(:one(only)) => [only]
+    some(:several(run)) => histories.items_of(run)
+    else => []
+  }
+}
+
+spec fn is_sound(contents: Contents?, histories: Runs<Meaning>) -> Bool {
+  match contents {
+    some(:current(current)) => current.since < forever
+    some(:several(run)) => run.size > 0 and histories.has(run)
+    else => true
+  }
 }
