@@ -3,7 +3,9 @@
 // Most streets have had one name, in its usual spelling, and their slot has all that a lookup
 // needs. Only the others have a timeline, which keeps those few close together in memory.
 
-import ./days { Day }
+part proofs/streets
+
+import ./days { Day, forever }
 import ./hashing { hash_number }
 import ./history { TimelineNumber }
 import ./names { NameKey, Spelling }
@@ -34,8 +36,74 @@ pub type Streets {
   namings: Runs<Naming>,
   pub readonly naming_count: Size,
 }
+  // Each street can be found by its id, and nothing else can.
+  claim every at in 0..@list.count { @by_id.files(hash_number(@list.at(at)[0]), [u64(at)]) }
+  claim every row: [u64; 1] {
+    if @by_id.copies(row) > 0 { row[0] < @list.count }
+  }
+  claim every at in 0..@list.count { has_its_timeline(@list.at(at), @timelines) }
+
+  // A street's namings are in date order, with at most one a day.
+  claim every at in 0..@timelines.count {
+    is_timeline_row(@timelines.at(at)) and is_in_order(timeline_in(@timelines.at(at)), @namings)
+  }
+  claim every at in 0..@timelines.count {
+    every other in 0..@timelines.count {
+      at == other or run_in(@timelines.at(at)).is_apart(run_in(@timelines.at(other)))
+    }
+  }
+
+pub spec fn Streets.has_id(self, id: u64) -> Bool {
+  any at in 0..@list.count { @list.at(at)[0] == id }
+}
+
+pub spec fn Streets.has_timeline(self, number: TimelineNumber) -> Bool {
+  u32(number) < @timelines.count
+}
+
+// The id of a timeline's street.
+pub spec fn Streets.id_at(self, number: TimelineNumber) -> u64 { @timelines.at(u32(number))[0] }
+
+// All of a timeline's namings, oldest first.
+pub spec fn Streets.namings_at(self, number: TimelineNumber) -> [Naming] {
+  opaque
+
+  if @has_timeline(number) { @namings_in(timeline_in(@timelines.at(u32(number)))) } else { [] }
+}
+
+pub spec fn Streets.namings_in(self, timeline: Timeline) -> [Naming] {
+  @namings.items_of(timeline.earlier) + [timeline.latest]
+}
+
+pub spec fn Streets.is_timeline(self, timeline: Timeline) -> Bool {
+  is_in_order(timeline, @namings)
+}
+
+// Whether a street goes by this name on a day: it's the latest that it has been given by then, or
+// else the one that it will open with.
+pub spec fn goes_by(namings: [Naming], day: Day, name: Spelling) -> Bool {
+  any at, naming in namings {
+    naming.name == name
+      and (at == 0 or naming.since <= day)
+      and every later in at + 1..namings.size { day < namings[later].since }
+  }
+}
+
+// Whether each street and timeline of an earlier version is still here, with its id.
+pub spec fn Streets.keeps_ids(self, earlier: Streets) -> Bool {
+  (every id: u64 {
+    if earlier.has_id(id) { @has_id(id) }
+  })
+    and every number: TimelineNumber {
+      if earlier.has_timeline(number) {
+        @has_timeline(number) and @id_at(number) == earlier.id_at(number)
+      }
+    }
+}
 
 pub fn Streets.new() -> Streets {
+  claim every number: TimelineNumber { not result.has_timeline(number) }
+
   Streets {
     list: Rows<3>.new(),
     by_id: Table<1>.new(),
@@ -48,6 +116,11 @@ pub fn Streets.new() -> Streets {
 pub fn Streets.count(self) -> Size { @list.count }
 
 pub inline fn Streets.get(self, street: StreetNumber) -> Street {
+  claim result.id == @list.at(u32(street))[0] and u32(street) < @count()
+  claim if result.named is :timeline(number) {
+    @has_timeline(number) and @id_at(number) == result.id
+  }
+
   [id, place, target] = @list.get(u32(street))
   named: Named = if place % 2 == 0 {
     :only(NameKey(target))
@@ -59,6 +132,11 @@ pub inline fn Streets.get(self, street: StreetNumber) -> Street {
 }
 
 pub inline fn Streets.find(self, id: u64) -> StreetNumber? {
+  claim (result is not none) == @has_id(id)
+  claim if result is some(street) { u32(street) < @count() and @get(street).id == id }
+  claim never panics
+  claim terminates
+
   entry = try @by_id.find(hash_number(id), row => @list.get(u32(row[0]))[0] == id)
   StreetNumber(u32(entry.row[0]))
 }
@@ -79,6 +157,9 @@ pub inline fn Streets.prefetch_timeline(self, number: TimelineNumber) {
 }
 
 pub inline fn Streets.timeline(self, number: TimelineNumber) -> Timeline {
+  claim @has_timeline(number) and result.id == @id_at(number)
+  claim @is_timeline(result) and @namings_in(result) == @namings_at(number)
+
   [id, name, since, start, size] = @timelines.get(u32(number))
   latest = Naming { name: Spelling(name), since: u32(since) }
   Timeline { id, latest, earlier: Run { start: u32(start), size: u32(size) } }
@@ -90,6 +171,14 @@ pub inline fn Streets.first(self, timeline: Timeline) -> Naming {
 
 // Returns the naming in force on a day, if the street was open by then, and the one after it.
 pub inline fn Streets.around(self, timeline: Timeline, day: Day) -> (Naming?, Naming?) {
+  spec namings = @namings_in(timeline)
+  claim if @is_timeline(timeline) {
+    any next in 0..=namings.size {
+      result == (namings.get(next - 1), namings.get(next))
+        and every at, naming in namings { (at < next) == (naming.since <= day) }
+    }
+  }
+
   if timeline.latest.since <= day { return (timeline.latest, none) }
   earlier = @namings.get(timeline.earlier)
   next = count_started(earlier, day)
@@ -98,12 +187,16 @@ pub inline fn Streets.around(self, timeline: Timeline, day: Day) -> (Naming?, Na
 
 // Returns a street's name on a day. Before it opens, it goes by the name that it will open with.
 pub inline fn Streets.name_on(self, timeline: Timeline, day: Day) -> Spelling {
+  claim if @is_timeline(timeline) { goes_by(@namings_in(timeline), day, result) }
+
   (@around(timeline, day).0 else @first(timeline)).name
 }
 
 // Adds a street, whose id has to be new.
 pub inline fn Streets.open(edit self, id: u64, town: NameKey, name: NameKey) -> StreetNumber {
-  claim @naming_count == old @naming_count + 1
+  claim @naming_count == old @naming_count + 1 and @keeps_ids(old self)
+  claim @has_id(id) and u32(result) < @count() and @get(result).id == id
+  claim every number: TimelineNumber { @namings_at(number) == (old self).namings_at(number) }
 
   @reserve(1)
   position = @list.count
@@ -115,6 +208,18 @@ pub inline fn Streets.open(edit self, id: u64, town: NameKey, name: NameKey) -> 
 
 // Returns a street's timeline. If it has none, it gets one with `only` as its one naming.
 pub fn Streets.ensure_timeline(edit self, number: StreetNumber, only: Naming) -> TimelineNumber {
+  claim @keeps_ids(old self)
+    and @has_timeline(result)
+    and @id_at(result) == (old self).get(number).id
+  claim every other: TimelineNumber {
+    @namings_at(other)
+      == if other == result and not (old self).has_timeline(other) {
+        [only]
+      } else {
+        (old self).namings_at(other)
+      }
+  }
+
   street = @get(number)
   if street.named is :timeline(existing) { return existing }
 
@@ -129,11 +234,21 @@ pub fn Streets.ensure_timeline(edit self, number: StreetNumber, only: Naming) ->
   TimelineNumber(position)
 }
 
-// Adds a naming in date order. The street mustn't have one on that day.
+// Adds a naming in date order. It panics rather than store a second name for a day, which the check
+// of a batch should have refused.
 pub fn Streets.rename(edit self, number: TimelineNumber, naming: Naming) {
-  claim @naming_count == old @naming_count + 1
+  spec was = (old self).namings_at(number)
+  claim @naming_count == old @naming_count + 1 and @keeps_ids(old self)
+  claim any at in 0..=was.size { @namings_at(number) == was[..at] + [naming] + was[at..] }
+  claim every other: TimelineNumber {
+    other == number or @namings_at(other) == (old self).namings_at(other)
+  }
 
   var timeline = @timeline(number)
+  if @around(timeline, naming.since).0?.since == naming.since {
+    panic("a street has one name a day")
+  }
+
   older = if naming.since > timeline.latest.since {
     replace(edit timeline.latest, naming)
   } else {
@@ -153,6 +268,8 @@ pub fn Streets.rename(edit self, number: TimelineNumber, naming: Naming) {
 
 // Makes room for `more` new streets.
 pub inline fn Streets.reserve(edit self, more: Size) {
+  claim identical(self, Streets { ..old self, by_id: @by_id })
+
   @by_id.reserve(
     more,
     row => hash_number(@list.get(u32(row[0]))[0]),
@@ -165,11 +282,18 @@ pub fn Streets.size_in_bytes(self) -> Int {
 }
 
 inline fn row_of(timeline: Timeline) -> [u64; 5] {
+  claim is_timeline_row(result) and timeline_in(result) == timeline
+
   Timeline { id, latest, earlier } = timeline
   [id, u64(latest.name), u64(latest.since), u64(earlier.start), u64(earlier.size)]
 }
 
-fn count_started(namings: [Naming], day: Day) -> Int {
+fn count_started(namings: [Naming], day: Day) -> Size {
+  claim result <= namings.size
+  claim if is_rising(namings) {
+    every at, naming in namings { (at < result) == (naming.since <= day) }
+  }
+
   if namings.last() is some(last) and last.since <= day { return namings.size }
   namings.partition_point(naming => naming.since <= day)
 }
