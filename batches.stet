@@ -91,15 +91,34 @@ fn Index.add_town(edit self, town: NewTown) {
 
 // Only a step's town number is final. Its street gets its own here.
 inline fn Index.write(edit self, step: Step, id: StreetId, name: Spelling, is_opening: Bool) {
-  Step { town, since, until, .. } = step
-  naming = Naming { name, since }
-  address = Address { town, name: @names.key(name) }
+  naming = Naming { name, since: step.since }
   street = if is_opening {
-    @streets.open(id, town, address.name)
+    @streets.open(id, step.town, @names.key(name))
   } else {
     @rename(@number_of(id), naming)
   }
 
+  @add_meaning(Address { town: step.town, name: @names.key(name) }, street, id, naming, step.until)
+}
+
+inline fn Index.add_meaning(
+  edit self,
+  address: Address,
+  street: StreetNumber,
+  id: StreetId,
+  naming: Naming,
+  until: Day,
+) {
+  proved require @streets.is_numbered(street, id)
+
+  // The address means the street on those days, and nothing else changes.
+  claim every other: Address, day: Day, other_id: StreetId {
+    @meant(other, day, other_id)
+      == ((old self).meant(other, day, other_id)
+        or (other == address and other_id == id and naming.since <= day < until))
+  }
+
+  since = naming.since
   contents = @meanings.find(address)
   if contents is none and until == forever and naming.name == usual(address.name) {
     @meanings.start(address, :current(Current { id, since }))
@@ -107,16 +126,25 @@ inline fn Index.write(edit self, step: Step, id: StreetId, name: Spelling, is_op
   }
 
   meaning = Meaning { timeline: @streets.ensure_timeline(street, naming), since, until }
-  if contents is some(:current(holder)) {
-    held = Naming { name: usual(address.name), since: holder.since }
-    @meanings.link(address, @streets.ensure_timeline(@number_of(holder.id), held))
-  }
-
+  if contents is some(:current(holder)) { @link(address, holder) }
   if contents is none {
     @meanings.start(address, :one(meaning))
   } else {
     @meanings.add(address, meaning)
   }
+}
+
+// Turns a current meaning into a history that says the same.
+fn Index.link(edit self, address: Address, holder: Current) {
+  proved require @meanings.current_at(address) == holder
+  claim every other: Address, day: Day, id: StreetId {
+    @meant(other, day, id) == (old self).meant(other, day, id)
+  }
+
+  claim @streets.keeps_ids(old @streets)
+
+  held = Naming { name: usual(address.name), since: holder.since }
+  @meanings.link(address, @streets.ensure_timeline(@number_of(holder.id), held))
 }
 
 // Ends the meaning of the name that a street in the index had before this step.
@@ -128,6 +156,8 @@ fn Index.end_previous(edit self, step: Step) {
 }
 
 fn Index.rename(edit self, street: StreetNumber, naming: Naming) -> StreetNumber {
+  claim result == street and @streets.keeps_ids(old @streets)
+
   :timeline(timeline) =
     @streets.get(street).named else panic("a street gets a timeline when its name gets an end")
   @streets.rename(timeline, naming)

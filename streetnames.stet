@@ -19,13 +19,20 @@ import ./tables/names { NameKey, Names, Spelling, Wanted, usual }
 import ./tables/runs { Run }
 import ./tables/slot { Address, Current }
 import ./tables/slots { hash_address }
-import ./tables/streets { Naming, StreetNumber, Streets, Timeline }
+import ./tables/streets { Naming, StreetNumber, Streets, Timeline, goes_by }
 import ./tables/table { Table }
 
 // A street's identity, such as its number in a national register. It's unique across all towns.
 pub type StreetId = u64
 
 pub type Index { towns: Names, names: Names, streets: Streets, meanings: Meanings }
+  // Every meaning is of a street that the index has.
+  claim every address: Address {
+    if @meanings.current_at(address) is some(current) { @streets.has_id(current.id) }
+  }
+  claim every address: Address {
+    every meaning in @meanings.history_at(address) { @streets.has_timeline(meaning.timeline) }
+  }
 
 // The name is borrowed from the index.
 pub data Street { id: StreetId, current_name: Str }
@@ -40,6 +47,17 @@ pub data Period { since: Date?, until: Date? }
 // slot.
 const town_spacing = 4
 
+// Whether the index says that an address meant this street on a day.
+spec fn Index.meant(self, address: Address, day: Day, id: StreetId) -> Bool {
+  if @meanings.current_at(address) is some(current) {
+    return current.id == id and current.since <= day < forever
+  }
+
+  any meaning in @meanings.history_at(address) {
+    @streets.id_at(meaning.timeline) == id and meaning.since <= day < meaning.until
+  }
+}
+
 pub fn Index.new() -> Index {
   Index { towns: Names(town_spacing), names: Names(), streets: Streets(), meanings: Meanings() }
 }
@@ -48,6 +66,11 @@ pub fn Index.new() -> Index {
 // `today`. On the day of a renaming, the new name counts and the old one doesn't.
 pub fn Index.resolve(self, town: Str, name: Str, on: Date, today: Date) -> Street? {
   from self
+
+  // It's the street that the address meant on that day, if there is one, and never another.
+  claim every id: StreetId {
+    (result?.id == id) == (@address(town, name) is some(found) and @meant(found, day_of(on), id))
+  }
 
   address = try @address(town, name)
   day = day_of(on)
@@ -68,8 +91,24 @@ pub fn Index.resolve(self, town: Str, name: Str, on: Date, today: Date) -> Stree
 pub fn Index.candidates(self, town: Str, name: Str, today: Date) -> List<Candidate> {
   from self
 
+  // They're all the streets that the address means on any day, and no others.
+  claim every day: Day, id: StreetId {
+    if @address(town, name) is some(found) and @meant(found, day, id) {
+      result.any(each => each.id == id)
+    }
+  }
+
+  claim every candidate in result {
+    @address(town, name) is some(found) and any day: Day { @meant(found, day, candidate.id) }
+  }
+
   address = @address(town, name) else return []
   contents = @meanings.find(address) else return []
+  prove every meaning in @meanings.history_at(address) {
+    @meant(address, meaning.since, @streets.id_at(meaning.timeline))
+  }
+
+  prove if contents is :current(current) { @meant(address, current.since, current.id) }
   match contents {
     :current(current) => {
       current_name = @current_name(address, current, day_of(today))
@@ -116,11 +155,19 @@ fn Index.name_before(self, id: StreetId, today: Day) -> Str {
 }
 
 inline fn Index.street_on(self, number: TimelineNumber, today: Day) -> Street {
+  claim result.id == @streets.id_at(number)
+  claim any naming in @streets.namings_at(number) {
+    goes_by(@streets.namings_at(number), today, naming.name)
+      and result.current_name == @names.text(naming.name)
+  }
+
   timeline = @streets.timeline(number)
   Street { id: timeline.id, current_name: @names.text(@streets.name_on(timeline, today)) }
 }
 
 fn Index.number_of(self, id: StreetId) -> StreetNumber {
+  claim @streets.is_numbered(result, id)
+
   @streets.find(id) else panic("a street opens before it has a name")
 }
 
@@ -141,6 +188,13 @@ inline fn Index.timeline_of(self, number: StreetNumber) -> Timeline {
 // The streets are in the order that they first appear.
 fn Index.candidates_in(self, history: [Meaning], today: Day) -> List<Candidate> {
   from self
+  claim every meaning in history {
+    result.any(candidate => candidate.id == @streets.id_at(meaning.timeline))
+  }
+
+  claim every candidate in result {
+    history.any(meaning => candidate.id == @streets.id_at(meaning.timeline))
+  }
 
   // Most histories are of a name that went from one street to another.
   if history is [first, second] and first.timeline != second.timeline {
@@ -153,6 +207,8 @@ fn Index.candidates_in(self, history: [Meaning], today: Day) -> List<Candidate> 
 // The meanings are all of one street.
 inline fn Index.candidate(self, meanings: [Meaning], today: Day) -> Candidate {
   from self
+  require meanings.size > 0
+  claim result.id == @streets.id_at(meanings[0].timeline)
 
   Street { id, current_name } = @street_on(meanings[0].timeline, today)
   Candidate { id, current_name, periods: periods_of(meanings) }

@@ -25,3 +25,5 @@ pub inline fn day_of(date: Date) -> Day {
 pub inline fn date_of(day: Day) -> Date? {
   Date.of(Int(day / per_year), Int(day % per_year / per_month), Int(day % per_month))
 }
+
+pub proof fn days_are_in_date_order(a: Date, b: Date) { claim (day_of(a) < day_of(b)) == (a < b) }

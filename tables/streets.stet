@@ -53,6 +53,10 @@ pub type Streets {
     }
   }
 
+pub spec fn Streets.is_numbered(self, street: StreetNumber, id: u64) -> Bool {
+  u32(street) < @list.count and @list.at(u32(street))[0] == id
+}
+
 pub spec fn Streets.has_id(self, id: u64) -> Bool {
   any at in 0..@list.count { @list.at(at)[0] == id }
 }
@@ -91,13 +95,11 @@ pub spec fn goes_by(namings: [Naming], day: Day, name: Spelling) -> Bool {
 
 // Whether each street and timeline of an earlier version is still here, with its id.
 pub spec fn Streets.keeps_ids(self, earlier: Streets) -> Bool {
-  (every id: u64 {
-    if earlier.has_id(id) { @has_id(id) }
-  })
-    and every number: TimelineNumber {
-      if earlier.has_timeline(number) {
-        @has_timeline(number) and @id_at(number) == earlier.id_at(number)
-      }
+  earlier.list.count <= @list.count
+    and earlier.timelines.count <= @timelines.count
+    and (every at in 0..earlier.list.count { @list.at(at)[0] == earlier.list.at(at)[0] })
+    and every at in 0..earlier.timelines.count {
+      @timelines.at(at)[0] == earlier.timelines.at(at)[0]
     }
 }
 
@@ -116,7 +118,7 @@ pub fn Streets.new() -> Streets {
 pub fn Streets.count(self) -> Size { @list.count }
 
 pub inline fn Streets.get(self, street: StreetNumber) -> Street {
-  claim result.id == @list.at(u32(street))[0] and u32(street) < @count()
+  claim @is_numbered(street, result.id)
   claim if result.named is :timeline(number) {
     @has_timeline(number) and @id_at(number) == result.id
   }
@@ -133,7 +135,7 @@ pub inline fn Streets.get(self, street: StreetNumber) -> Street {
 
 pub inline fn Streets.find(self, id: u64) -> StreetNumber? {
   claim (result is not none) == @has_id(id)
-  claim if result is some(street) { u32(street) < @count() and @get(street).id == id }
+  claim if result is some(street) { @is_numbered(street, id) }
   claim never panics
   claim terminates
 
@@ -195,7 +197,7 @@ pub inline fn Streets.name_on(self, timeline: Timeline, day: Day) -> Spelling {
 // Adds a street, whose id has to be new.
 pub inline fn Streets.open(edit self, id: u64, town: NameKey, name: NameKey) -> StreetNumber {
   claim @naming_count == old @naming_count + 1 and @keeps_ids(old self)
-  claim @has_id(id) and u32(result) < @count() and @get(result).id == id
+  claim @is_numbered(result, id)
   claim every number: TimelineNumber { @namings_at(number) == (old self).namings_at(number) }
 
   @reserve(1)
@@ -208,9 +210,7 @@ pub inline fn Streets.open(edit self, id: u64, town: NameKey, name: NameKey) -> 
 
 // Returns a street's timeline. If it has none, it gets one with `only` as its one naming.
 pub fn Streets.ensure_timeline(edit self, number: StreetNumber, only: Naming) -> TimelineNumber {
-  claim @keeps_ids(old self)
-    and @has_timeline(result)
-    and @id_at(result) == (old self).get(number).id
+  claim @keeps_ids(old self) and @has_timeline(result) and @is_numbered(number, @id_at(result))
   claim every other: TimelineNumber {
     @namings_at(other)
       == if other == result and not (old self).has_timeline(other) {
