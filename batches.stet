@@ -55,6 +55,8 @@ pub fn Index.apply(edit self, batch: Batch) fails Refusal {
 const lead = 12
 
 fn Index.write_plan(edit self, plan: Plan, batch: Batch) {
+  proved require opens_new_streets(plan.steps, batch, @streets)
+
   for town in plan.new_towns { @add_town(town) }
   @names.reserve(plan.new_name_count)
   @streets.reserve(plan.new_street_count)
@@ -62,6 +64,8 @@ fn Index.write_plan(edit self, plan: Plan, batch: Batch) {
 
   // Names are given up before any is taken, so that histories don't overlap even midway in a swap.
   for step in plan.steps {
+    invariant @streets.has_ids_of(old @streets)
+
     if u32(step.street) < @streets.count() { @end_previous(step) }
   }
 
@@ -75,11 +79,18 @@ fn Index.write_plan(edit self, plan: Plan, batch: Batch) {
   })
 
   for at, step in plan.steps {
+    invariant every later in at..plan.steps.size {
+      if batch.opened_by(plan.steps[later]) is some(id) { not @streets.has_id(id) }
+    }
+
     if plan.steps.get(at + lead) is some(later) {
       @meanings.prefetch(Address { town: later.town, name: @names.key(spellings[at + lead]) })
       @streets.prefetch_id(records[at + lead].0)
     }
 
+    prove records[at].0 == batch.street(step.source)
+    prove if batch.is_opening(step.source) { batch.opened_by(step) == records[at].0 }
+    prove every later in at + 1..plan.steps.size { not batch.opens_twice(step, plan.steps[later]) }
     @write(step, records[at].0, spellings[at], batch.is_opening(step.source))
   }
 }
@@ -91,6 +102,11 @@ fn Index.add_town(edit self, town: NewTown) {
 
 // Only a step's town number is final. Its street gets its own here.
 inline fn Index.write(edit self, step: Step, id: StreetId, name: Spelling, is_opening: Bool) {
+  proved require not (is_opening and @streets.has_id(id))
+  claim every other: StreetId {
+    @streets.has_id(other) == ((is_opening and other == id) or (old @streets).has_id(other))
+  }
+
   naming = Naming { name, since: step.since }
   street = if is_opening {
     @streets.open(id, step.town, @names.key(name))
@@ -110,6 +126,7 @@ inline fn Index.add_meaning(
   until: Day,
 ) {
   proved require @streets.is_numbered(street, id)
+  claim @streets.has_ids_of(old @streets)
 
   // The address means the street on those days, and nothing else changes.
   claim every other: Address, day: Day, other_id: StreetId {
@@ -141,7 +158,7 @@ fn Index.link(edit self, address: Address, holder: Current) {
     @meant(other, day, id) == (old self).meant(other, day, id)
   }
 
-  claim @streets.keeps_ids(old @streets)
+  claim @streets.has_ids_of(old @streets)
 
   held = Naming { name: usual(address.name), since: holder.since }
   @meanings.link(address, @streets.ensure_timeline(@number_of(holder.id), held))
@@ -149,6 +166,8 @@ fn Index.link(edit self, address: Address, holder: Current) {
 
 // Ends the meaning of the name that a street in the index had before this step.
 fn Index.end_previous(edit self, step: Step) {
+  claim @streets.has_ids_of(old @streets)
+
   previous = @streets.around(@timeline_of(step.street), step.since).0
     else panic("a street opens before it's renamed")
   timeline = @streets.ensure_timeline(step.street, previous)
@@ -156,7 +175,7 @@ fn Index.end_previous(edit self, step: Step) {
 }
 
 fn Index.rename(edit self, street: StreetNumber, naming: Naming) -> StreetNumber {
-  claim result == street and @streets.keeps_ids(old @streets)
+  claim result == street and @streets.has_ids_of(old @streets)
 
   :timeline(timeline) =
     @streets.get(street).named else panic("a street gets a timeline when its name gets an end")

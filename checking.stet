@@ -47,6 +47,8 @@ type Draft {
 
 // Only tests pass another limit, since they can't reach the real one.
 fn Index.check(self, batch: Batch, limit: Size = max_namings) -> Plan fails Refusal {
+  claim if succeeds { opens_new_streets(result.steps, batch, @streets) }
+
   if batch.size() > limit - @streets.naming_count { fail :full }
 
   var draft = @draft(batch)
@@ -69,12 +71,16 @@ fn Index.check(self, batch: Batch, limit: Size = max_namings) -> Plan fails Refu
 
 // Turns each record into a step, or refuses one that's wrong by itself.
 fn Index.draft(self, batch: Batch) -> Draft fails Refusal {
+  claim if succeeds { result.is_sound(self, batch) }
+
   var draft = Draft {}, names = List<Wanted>()
   draft.steps.reserve(batch.size())
   draft.names = Names.with_room(batch.size())
   draft.opening_steps = Table<1>.with_room(batch.openings.size, [u64(batch.openings.size)])
 
   for first in 0..batch.size() by block_size {
+    invariant draft.is_sound(self, batch)
+
     end = min(first + block_size, batch.size())
     names.clear()
     for source in first..end {
@@ -85,6 +91,8 @@ fn Index.draft(self, batch: Batch) -> Draft fails Refusal {
 
     @prefetch_records(batch, first, names)
     for at, name in names {
+      invariant draft.is_sound(self, batch)
+
       source = u32(first + at)
       if batch.is_opening(source) {
         draft.add_opening(self, batch, source, name)
@@ -115,6 +123,9 @@ inline fn Index.prefetch_records(self, batch: Batch, first: Size, names: [Wanted
 
 inline fn Draft.add_opening(edit self, index: Index, batch: Batch, source: u32, name: Wanted)
     fails Refusal {
+  proved require @is_sound(index, batch)
+  claim if succeeds { @is_sound(index, batch) }
+
   opening = batch.openings[source]
   is_same_town = source > 0 and batch.openings[source - 1].town == opening.town
   if name.name.is_empty() or (not is_same_town and unicode.trim(opening.town).is_empty()) {
@@ -142,6 +153,9 @@ inline fn Draft.add_opening(edit self, index: Index, batch: Batch, source: u32, 
 
 fn Draft.add_renaming(edit self, index: Index, batch: Batch, source: u32, name: Wanted)
     fails Refusal {
+  proved require @is_sound(index, batch) and source >= batch.openings.size
+  claim if succeeds { @is_sound(index, batch) }
+
   renaming = batch.renaming(source)
   if name.name.is_empty() { fail :blank_name(renaming.street) }
   start = @start_of(index, batch, renaming.street) else fail :unknown_street(renaming.street)
@@ -159,6 +173,11 @@ inline fn Draft.add_step(
   wanted: Wanted,
   since: Day,
 ) {
+  claim @steps.size == old @steps.size + 1 and @steps[..old @steps.size] == old @steps
+  claim @steps.last() is some(step)
+    and (step.source, step.street, step.town, step.since, step.until)
+      == (source, street, town, since, forever)
+
   known = index.names.find_wanted(wanted, _ => {})
   name = known else index.names.key_after(@names.intern_wanted(wanted))
   is_interned = known is not none and index.names.text(usual(name)) == wanted.name
@@ -172,6 +191,11 @@ type FirstName = interned(Spelling) | in_batch(u32)
 
 // Looks for a street in the index, and among the batch's openings so far.
 inline fn Draft.start_of(self, index: Index, batch: Batch, id: StreetId) -> Start? {
+  proved require @is_sound(index, batch)
+  claim if result is none {
+    not index.streets.has_id(id) and every step in @steps { batch.opened_by(step) != id }
+  }
+
   if index.streets.find(id) is some(street) { return index.start_of(street) }
   entry = try @opening_steps.find(hash_number(id), row => {
     batch.street(@steps[u32(row[0])].source) == id
@@ -198,8 +222,17 @@ fn Draft.number_town(edit self, index: Index, name: Str) -> NameKey fails Refusa
 // index. It drops repeats, and refuses two names on one day. The sort was stable, so of two steps
 // on one day, the second is always a renaming.
 fn Index.link_steps(self, edit steps: List<Step>, batch: Batch) fails Refusal {
+  proved require opens_new_streets(steps, batch, @streets)
+  claim if succeeds { opens_new_streets(steps, batch, @streets) }
+
   var kept = 0
   for at in 0..steps.size {
+    invariant 0 <= kept <= at and steps.size == old steps.size and steps[at..] == (old steps)[at..]
+    invariant opens_new_streets(steps[..kept], batch, @streets)
+    invariant every done in 0..kept {
+      every later in at..steps.size { not batch.opens_twice(steps[done], steps[later]) }
+    }
+
     step = steps[at]
     follows = kept > 0 and steps[kept - 1].street == step.street
     is_known = u32(step.street) < @streets.count()

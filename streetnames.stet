@@ -7,7 +7,7 @@
 
 pub module
 
-part batches, checking
+part batches, checking, proofs/checking
 
 import time { Date }
 import unicode
@@ -19,7 +19,7 @@ import ./tables/names { NameKey, Names, Spelling, Wanted, usual }
 import ./tables/runs { Run }
 import ./tables/slot { Address, Current }
 import ./tables/slots { hash_address }
-import ./tables/streets { Naming, StreetNumber, Streets, Timeline, goes_by }
+import ./tables/streets { Naming, StreetNumber, Streets, Timeline, goes_by, timelines_have_own_ids }
 import ./tables/table { Table }
 
 // A street's identity, such as its number in a national register. It's unique across all towns.
@@ -55,6 +55,12 @@ spec fn Index.meant(self, address: Address, day: Day, id: StreetId) -> Bool {
 
   any meaning in @meanings.history_at(address) {
     @streets.id_at(meaning.timeline) == id and meaning.since <= day < meaning.until
+  }
+}
+
+spec fn has_each_once(candidates: [Candidate]) -> Bool {
+  every at, candidate in candidates {
+    every earlier in 0..at { candidates[earlier].id != candidate.id }
   }
 }
 
@@ -101,6 +107,8 @@ pub fn Index.candidates(self, town: Str, name: Str, today: Date) -> List<Candida
   claim every candidate in result {
     @address(town, name) is some(found) and any day: Day { @meant(found, day, candidate.id) }
   }
+
+  claim has_each_once(result)
 
   address = @address(town, name) else return []
   contents = @meanings.find(address) else return []
@@ -195,6 +203,12 @@ fn Index.candidates_in(self, history: [Meaning], today: Day) -> List<Candidate> 
   claim every candidate in result {
     history.any(meaning => candidate.id == @streets.id_at(meaning.timeline))
   }
+
+  claim if every meaning in history { @streets.has_timeline(meaning.timeline) } {
+    has_each_once(result)
+  }
+
+  proof timelines_have_own_ids(@streets)
 
   // Most histories are of a name that went from one street to another.
   if history is [first, second] and first.timeline != second.timeline {

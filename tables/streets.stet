@@ -43,6 +43,14 @@ pub type Streets {
   }
   claim every at in 0..@list.count { has_its_timeline(@list.at(at), @timelines) }
 
+  // No two streets have one id, and a street has at most one timeline.
+  claim every at in 0..@list.count {
+    every other in 0..at { @list.at(at)[0] != @list.at(other)[0] }
+  }
+  claim every number in 0..@timelines.count {
+    any at in 0..@list.count { @list.at(at)[1] % 2 == 1 and @list.at(at)[2] == number }
+  }
+
   // A street's namings are in date order, with at most one a day.
   claim every at in 0..@timelines.count {
     is_timeline_row(@timelines.at(at)) and is_in_order(timeline_in(@timelines.at(at)), @namings)
@@ -58,6 +66,8 @@ pub spec fn Streets.is_numbered(self, street: StreetNumber, id: u64) -> Bool {
 }
 
 pub spec fn Streets.has_id(self, id: u64) -> Bool {
+  opaque
+
   any at in 0..@list.count { @list.at(at)[0] == id }
 }
 
@@ -101,6 +111,19 @@ pub spec fn Streets.keeps_ids(self, earlier: Streets) -> Bool {
     and every at in 0..earlier.timelines.count {
       @timelines.at(at)[0] == earlier.timelines.at(at)[0]
     }
+}
+
+// The same, with no new streets.
+pub spec fn Streets.has_ids_of(self, earlier: Streets) -> Bool {
+  @keeps_ids(earlier) and @list.count == earlier.list.count
+}
+
+pub proof fn timelines_have_own_ids(streets: Streets) {
+  claim every a: TimelineNumber, b: TimelineNumber {
+    if streets.has_timeline(a) and streets.has_timeline(b) and a != b {
+      streets.id_at(a) != streets.id_at(b)
+    }
+  }
 }
 
 pub fn Streets.new() -> Streets {
@@ -196,6 +219,8 @@ pub inline fn Streets.name_on(self, timeline: Timeline, day: Day) -> Spelling {
 
 // Adds a street, whose id has to be new.
 pub inline fn Streets.open(edit self, id: u64, town: NameKey, name: NameKey) -> StreetNumber {
+  proved require not @has_id(id)
+  claim @count() == old @count() + 1
   claim @naming_count == old @naming_count + 1 and @keeps_ids(old self)
   claim @is_numbered(result, id)
   claim every number: TimelineNumber { @namings_at(number) == (old self).namings_at(number) }
@@ -210,6 +235,7 @@ pub inline fn Streets.open(edit self, id: u64, town: NameKey, name: NameKey) -> 
 
 // Returns a street's timeline. If it has none, it gets one with `only` as its one naming.
 pub fn Streets.ensure_timeline(edit self, number: StreetNumber, only: Naming) -> TimelineNumber {
+  claim @count() == old @count()
   claim @keeps_ids(old self) and @has_timeline(result) and @is_numbered(number, @id_at(result))
   claim every other: TimelineNumber {
     @namings_at(other)
@@ -239,6 +265,7 @@ pub fn Streets.ensure_timeline(edit self, number: StreetNumber, only: Naming) ->
 pub fn Streets.rename(edit self, number: TimelineNumber, naming: Naming) {
   spec was = (old self).namings_at(number)
   claim @naming_count == old @naming_count + 1 and @keeps_ids(old self)
+  claim @count() == old @count()
   claim any at in 0..=was.size { @namings_at(number) == was[..at] + [naming] + was[at..] }
   claim every other: TimelineNumber {
     other == number or @namings_at(other) == (old self).namings_at(other)
