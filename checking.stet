@@ -48,6 +48,7 @@ type Draft {
 // Only tests pass another limit, since they can't reach the real one.
 fn Index.check(self, batch: Batch, limit: Size = max_namings) -> Plan fails Refusal {
   claim if succeeds { opens_new_streets(result.steps, batch, @streets) }
+  claim if succeeds { @gives_one_name_a_day(result.steps) }
 
   if batch.size() > limit - @streets.naming_count { fail :full }
 
@@ -57,6 +58,7 @@ fn Index.check(self, batch: Batch, limit: Size = max_namings) -> Plan fails Refu
     @link_steps(edit draft.steps, batch)
   }
 
+  prove is_linked(draft.steps) and every step in draft.steps { @passes_no_naming(step) }
   new_address_count = @check_addresses(draft.steps, batch)
   draft.steps.sort_by_int(step => step.since)
   Draft { steps, names, new_towns, opening_steps, .. } = take draft
@@ -223,12 +225,19 @@ fn Draft.number_town(edit self, index: Index, name: Str) -> NameKey fails Refusa
 // on one day, the second is always a renaming.
 fn Index.link_steps(self, edit steps: List<Step>, batch: Batch) fails Refusal {
   proved require opens_new_streets(steps, batch, @streets)
+  proved require is_by_street(steps) and every step in steps { step.since < forever }
   claim if succeeds { opens_new_streets(steps, batch, @streets) }
+  claim if succeeds {
+    is_linked(steps) and every step in steps { @passes_no_naming(step) }
+  }
 
   var kept = 0
   for at in 0..steps.size {
     invariant 0 <= kept <= at and steps.size == old steps.size and steps[at..] == (old steps)[at..]
     invariant opens_new_streets(steps[..kept], batch, @streets)
+    invariant is_linked(steps[..kept]) and every step in steps[..kept] { @passes_no_naming(step) }
+    invariant kept == 0
+      or every later in at..steps.size { not is_before(steps[later], steps[kept - 1]) }
     invariant every done in 0..kept {
       every later in at..steps.size { not batch.opens_twice(steps[done], steps[later]) }
     }
@@ -364,6 +373,8 @@ fn Index.end_after(self, steps: [Step], held: Held) -> Day {
 }
 
 fn street_and_day(street: StreetNumber, day: Day) -> Int {
+  claim result == u32(street) * (forever + 1) + day
+
   (Int(u32(street)) << day_bits) | Int(day)
 }
 

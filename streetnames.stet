@@ -181,6 +181,8 @@ fn Index.number_of(self, id: StreetId) -> StreetNumber {
 
 // Returns a street's timeline, or the one that it would have.
 inline fn Index.timeline_of(self, number: StreetNumber) -> Timeline {
+  claim @streets.is_timeline(result)
+
   street = @streets.get(number)
   match street.named {
     :timeline(timeline) => @streets.timeline(timeline)
