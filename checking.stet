@@ -49,6 +49,7 @@ type Draft {
 fn Index.check(self, batch: Batch, limit: Size = max_namings) -> Plan fails Refusal {
   claim if succeeds { opens_new_streets(result.steps, batch, @streets) }
   claim if succeeds { @gives_one_name_a_day(result.steps) }
+  claim if succeeds { @shares_no_name(result.steps) }
 
   if batch.size() > limit - @streets.naming_count { fail :full }
 
@@ -60,7 +61,9 @@ fn Index.check(self, batch: Batch, limit: Size = max_namings) -> Plan fails Refu
 
   prove is_linked(draft.steps) and every step in draft.steps { @passes_no_naming(step) }
   new_address_count = @check_addresses(draft.steps, batch)
+  spec by_street = draft.steps
   draft.steps.sort_by_int(step => step.since)
+  proof order_is_ignored(self, by_street, draft.steps)
   Draft { steps, names, new_towns, opening_steps, .. } = take draft
   Plan {
     steps,
@@ -279,12 +282,22 @@ fn Index.link_steps(self, edit steps: List<Step>, batch: Batch) fails Refusal {
 // Refuses steps that would give a name two meanings at once, and returns how many addresses are
 // new.
 fn Index.check_addresses(self, steps: [Step], batch: Batch) -> Size fails Refusal {
-  var (contested, new_count) = @contested_steps(steps)
-  contested.sort_by_int(step => step.since)
-  contested.sort_by_int(step => Int(u64(step.name)))
-  contested.sort_by_int(step => Int(u64(step.town)))
+  proved require is_linked(steps)
+  claim succeeds == @shares_no_name(steps)
 
+  var (contested, new_count) = @contested_steps(steps)
+  contested.sort_by(step => step.address_and_day())
+  prove is_by_address(contested) and is_distinct(contested)
+  prove every step in contested { steps.has(step) }
   for at, step in contested {
+    invariant every done in 0..at { @takes_no_name(contested[done], steps) }
+    invariant every done in 0..at {
+      every before in 0..done {
+        contested[before].address() != contested[done].address()
+          or contested[before].until <= contested[done].since
+      }
+    }
+
     earlier = contested.get(at - 1)
     if earlier is some(other) and other.address() == step.address() and step.since < other.until {
       fail clash(step, batch, batch.street(other.source), step.since)
@@ -301,9 +314,39 @@ fn Index.check_addresses(self, steps: [Step], batch: Batch) -> Size fails Refusa
 // Returns, in order, the steps whose address is in the index or in another step, since only those
 // can clash. It also returns how many addresses are new.
 fn Index.contested_steps(self, steps: [Step]) -> (List<Step>, Size) {
+  proved require is_distinct(steps)
+  claim is_distinct(result.0) and every step in result.0 { steps.has(step) }
+  claim every step in steps { result.0.has(step) or @meanings.find(step.address()) is none }
+  claim every step in steps {
+    result.0.has(step)
+      or every other in steps { other == step or other.address() != step.address() }
+  }
+
   var seen = Table<1>.with_room(steps.size, [u64(steps.size)]), new_count: Size = 0
   var is_contested = List.filled(steps.size, false)
   for at, step in steps {
+    invariant is_contested.size == steps.size
+    invariant every done in 0..at {
+      is_contested[done] or @meanings.find(steps[done].address()) is none
+    }
+
+    invariant every done in 0..at {
+      every other in 0..at {
+        is_contested[done] or other == done or steps[other].address() != steps[done].address()
+      }
+    }
+
+    invariant every row: [u64; 1] {
+      if seen.copies(row) > 0 { row[0] < at }
+    }
+
+    invariant every done in 0..at {
+      any first in 0..at {
+        steps[first].address() == steps[done].address()
+          and seen.files(hash_address(steps[done].address()), [u64(first)])
+      }
+    }
+
     if steps.get(at + lead) is some(later) { @meanings.prefetch_absent(later.address()) }
     address = step.address()
     hash = hash_address(address)
@@ -319,6 +362,11 @@ fn Index.contested_steps(self, steps: [Step]) -> (List<Step>, Size) {
 
   var contested = List<Step>()
   for at, step in steps {
+    invariant is_distinct(contested) and every kept in contested { steps[..at].has(kept) }
+    invariant every done in 0..at {
+      if is_contested[done] { contested.has(steps[done]) }
+    }
+
     if is_contested[at] { contested.push(step) }
   }
 
@@ -331,6 +379,9 @@ data Held { id: StreetId, since: Day, until: Day }
 // Returns a meaning in the index that would overlap a step's. As the index's own meanings don't
 // overlap, only those on either side of the step's start need a look.
 fn Index.rival(self, step: Step, steps: [Step]) -> Held? {
+  proved require is_linked(steps) and step.since < step.until
+  claim (result is none) == @takes_no_name(step, steps)
+
   (before, after) = @held_around(step.address(), step.since)
   if before is some(held) and step.since < @end_after(steps, held) { return held }
   if after is some(held) and held.since < step.until { held } else { none }
@@ -338,6 +389,18 @@ fn Index.rival(self, step: Step, steps: [Step]) -> Held? {
 
 // Returns the last of an address's meanings that had started by a day, and the one after it.
 fn Index.held_around(self, address: Address, day: Day) -> (Held?, Held?) {
+  claim if result.0 is some(before) { @holds(address, before) and before.since <= day }
+  claim if result.1 is some(after) { @holds(address, after) and day < after.since < after.until }
+  claim every held: Held {
+    if @holds(address, held) {
+      if held.since <= day {
+        result.0 is some(before) and (held == before or held.until <= before.since)
+      } else {
+        result.1 is some(after) and after.since <= held.since
+      }
+    }
+  }
+
   contents = @meanings.find(address) else return (none, none)
   only = match contents {
     :current(Current { id, since }) => Held { id, since, until: forever }
@@ -362,6 +425,11 @@ fn Index.held(self, meaning: Meaning) -> Held {
 // Returns when one of the index's meanings will end, once the steps are written. A batch that frees
 // a name can thus give it away too, which is how two streets swap.
 fn Index.end_after(self, steps: [Step], held: Held) -> Day {
+  proved require is_linked(steps)
+  claim every day: Day {
+    (result <= day) == (held.until <= day or @is_renamed_by(held, day, steps))
+  }
+
   street = @number_of(held.id)
   start = street_and_day(street, held.since)
   next = steps.get(steps.partition_point(step => street_and_day(step.street, step.since) <= start))
@@ -383,5 +451,7 @@ fn clash(step: Step, batch: Batch, other: StreetId, day: Day) -> Refusal {
 }
 
 fn Step.address(self) -> Address { Address { town: @town, name: @name } }
+
+fn Step.address_and_day(self) -> (u64, u64, Day) { (u64(@town), u64(@name), @since) }
 
 fn is_spelled(name: Str, other: Str) -> Bool { unicode.trim(name) == unicode.trim(other) }

@@ -72,3 +72,70 @@ spec fn Index.gives_one_name_a_day(self, steps: [Step]) -> Bool {
 }
 
 spec fn Step.overlaps(self, since: Day, until: Day) -> Bool { @since < until and since < @until }
+
+// Whether no two steps give one address at once, and none takes it from a street that still has it.
+spec fn Index.shares_no_name(self, steps: [Step]) -> Bool {
+  every step in steps {
+    @takes_no_name(step, steps) and every other in steps {
+      other == step
+        or other.address() != step.address()
+        or not step.overlaps(other.since, other.until)
+    }
+  }
+}
+
+spec fn Index.takes_no_name(self, step: Step, steps: [Step]) -> Bool {
+  every held: Held {
+    if @holds(step.address(), held) and step.overlaps(held.since, held.until) {
+      @is_renamed_by(held, step.since, steps)
+    }
+  }
+}
+
+// Whether a step renames a meaning's street after that started, and no later than `day`.
+spec fn Index.is_renamed_by(self, held: Held, day: Day, steps: [Step]) -> Bool {
+  opaque
+
+  any step in steps {
+    @streets.is_numbered(step.street, held.id) and held.since < step.since <= day
+  }
+}
+
+// Whether this is one of an address's meanings.
+spec fn Index.holds(self, address: Address, held: Held) -> Bool {
+  opaque
+
+  if @meanings.current_at(address) is some(Current { id, since }) {
+    return held == Held { id, since, until: forever }
+  }
+
+  any meaning in @meanings.history_at(address) {
+    held
+      == Held { id: @streets.id_at(meaning.timeline), since: meaning.since, until: meaning.until }
+  }
+}
+
+spec fn is_distinct(steps: [Step]) -> Bool {
+  every at, step in steps {
+    every earlier in 0..at { steps[earlier] != step }
+  }
+}
+
+spec fn is_by_address(steps: [Step]) -> Bool {
+  every at, step in steps {
+    every earlier in 0..at { steps[earlier].address_and_day() <= step.address_and_day() }
+  }
+}
+
+spec fn has_same_steps(steps: [Step], others: [Step]) -> Bool {
+  (every step in steps { others.has(step) }) and every step in others { steps.has(step) }
+}
+
+proof fn order_is_ignored(index: Index, steps: [Step], others: [Step]) {
+  require has_same_steps(steps, others), index.shares_no_name(steps)
+  claim index.shares_no_name(others)
+
+  prove every held: Held, day: Day {
+    if index.is_renamed_by(held, day, steps) { index.is_renamed_by(held, day, others) }
+  }
+}
