@@ -3,6 +3,8 @@
 // Two names match if `unicode.name_key` says so: case, spaces at the ends and the way that an
 // accent was typed don't count. Each spelling is kept too, since it's what people are shown.
 
+part proofs/names
+
 import unicode
 import ./folding { Folded, fold, has_words, hash_key, word_count }
 import ./table { Table }
@@ -28,6 +30,31 @@ pub type Names {
   keys: Table<1>,
   variants: List<Variant>,
   by_spelling: Table<1>,
+}
+  // Whatever the tables lead to is a whole record.
+  claim @text.size >= margin
+  claim every row: [u64; 1] {
+    if @keys.copies(row) > 0 { is_key_record(@text, row[0] << @spacing) }
+  }
+  claim every row: [u64; 1] {
+    if @by_spelling.copies(row) > 0 { row[0] < @variants.size }
+  }
+  claim every variant in @variants { is_variant(variant, @text, @spacing, @variants.size) }
+
+pub spec fn Names.has_key(self, key: NameKey) -> Bool { is_key_record(@text, u64(key) << @spacing) }
+
+pub spec fn Names.has(self, spelling: Spelling) -> Bool {
+  is_spelling(spelling, @text, @spacing, @variants.size)
+}
+
+// Whether all of an earlier version's keys and spellings are still here.
+pub spec fn Names.keeps(self, earlier: Names) -> Bool {
+  (every key: NameKey {
+    if earlier.has_key(key) { @has_key(key) }
+  })
+    and every spelling: Spelling {
+      if earlier.has(spelling) { @has(spelling) }
+    }
 }
 
 // Spacing the records out takes more text, but makes the keys smaller numbers.
@@ -87,6 +114,8 @@ pub inline fn Names.prefetch_text(self, wanted: Wanted) {
 
 // This is `find`, but it tells `foresee` of a likely key before it waits for the text to check it.
 pub inline fn Names.find_wanted(self, wanted: Wanted, foresee: fn(NameKey)) -> NameKey? {
+  claim if result is some(key) { @has_key(key) }
+
   if @search(wanted, foresee) is some(key) { return key }
   is_regular = wanted.folded.is_key and unicode.trim(wanted.name).size == wanted.name.size
   if is_regular { none } else { @find_irregular(wanted.name) }
@@ -104,6 +133,8 @@ pub inline fn Names.intern_wanted(edit self, wanted: Wanted) -> NameKey {
 
 // Stores a name as it's spelled, without the spaces at its ends.
 pub fn Names.intern(edit self, name: Str) -> Spelling {
+  claim @has(result) and @keeps(old self)
+
   wanted = Wanted(unicode.trim(name))
   text = wanted.name
   key = @find_wanted(wanted, _ => {}) else return usual(@add(wanted))
@@ -111,12 +142,16 @@ pub fn Names.intern(edit self, name: Str) -> Spelling {
   if @find_variant(text) is some(variant) { return variant.spelling }
 
   spelling = Spelling(u64(@variants.size) * 2 + 1)
-  @add_variant(Variant { start: add_record(edit @text, text, false), key, spelling })
+  start = add_record(edit @text, text, false)
+  proof records_last(@text, old @text)
+  @add_variant(Variant { start, key, spelling })
   spelling
 }
 
 // Makes room for `more` new keys.
 pub inline fn Names.reserve(edit self, more: Size) {
+  claim identical(self, Names { ..old self, keys: @keys })
+
   @keys.reserve(
     more,
     row => hash_key(text_at(@text, Int(row[0]) << @spacing)),
@@ -135,6 +170,8 @@ pub inline fn Names.text(self, spelling: Spelling) -> Str {
 }
 
 pub inline fn Names.key(self, spelling: Spelling) -> NameKey {
+  claim if @has(spelling) { @has_key(result) }
+
   number = u64(spelling)
   if number % 2 == 0 { NameKey(number / 2) } else { @variants[Int(number / 2)].key }
 }
@@ -150,6 +187,8 @@ pub fn Names.size_in_bytes(self) -> Int {
 
 // Looks for the key that a name folds to.
 inline fn Names.search(self, wanted: Wanted, foresee: fn(NameKey)) -> NameKey? {
+  claim if result is some(key) { @has_key(key) }
+
   size = wanted.name.size
   entry = try @keys.find(wanted.folded.hash, row => {
     start = Int(row[0]) << @spacing
@@ -172,6 +211,8 @@ fn folds_to(name: Str, records: Str, at: Size) -> Bool {
 
 // For a name with spaces at its ends, or one that folding may not have turned into its key.
 fn Names.find_irregular(self, name: Str) -> NameKey? {
+  claim if result is some(key) { @has_key(key) }
+
   text = unicode.trim(name)
   if text.size < name.size {
     wanted = Wanted(text)
@@ -189,6 +230,8 @@ fn Names.find_irregular(self, name: Str) -> NameKey? {
 }
 
 fn Names.find_variant(self, text: Str) -> Variant? {
+  claim if result is some(variant) { @variants.has(variant) }
+
   if @variants.is_empty() { return none }
   entry = try @by_spelling.find(hash_text(text), row => {
     text_at(@text, @variants[Int(row[0])].start) == text
@@ -199,40 +242,61 @@ fn Names.find_variant(self, text: Str) -> Variant? {
 
 // Adds a name that has no key yet, and has been trimmed.
 fn Names.add(edit self, wanted: Wanted) -> NameKey {
+  claim @has_key(result) and @keeps(old self)
+
   Wanted { name, words, folded } = wanted
-  if name.is_ascii() { return @add_key(name, folded.hash, false) }
+  if name.is_ascii() { return @add_key(name, folded.hash, none) }
   if not folded.is_key or name.size >= long { return @add_irregular(name) }
 
   var bytes = [u8(0); 64]
   for at, word in words { bytes.store_le64(8 * at, word) }
   text = bytes[..name.size].utf8() else panic("folding keeps a text valid")
-  key = @add_key(text, folded.hash, text != name)
-  if text != name { _ = add_record(edit @text, name, false) }
-  key
+  @add_key(text, folded.hash, if text == name { none } else { name })
 }
 
 fn Names.add_irregular(edit self, name: Str) -> NameKey {
-  text = unicode.name_key(name)
-  if text.equals_no_case_ascii(name) { return @add_key(name, hash_key(name), false) }
+  claim @has_key(result) and @keeps(old self)
 
-  key = @add_key(text, hash_key(text), true)
-  start = add_record(edit @text, name, false)
+  text = unicode.name_key(name)
+  if text.equals_no_case_ascii(name) { return @add_key(name, hash_key(name), none) }
+
+  key = @add_key(text, hash_key(text), name)
   if @search(Wanted(name), _ => {}) is none {
+    start = header_at(@text, Int(u64(key)) << @spacing).end
     @add_variant(Variant { start, key, spelling: usual(key) })
   }
 
   key
 }
 
-inline fn Names.add_key(edit self, text: Str, hash: u64, is_spelled_next: Bool) -> NameKey {
-  while @text.size & ((1 << @spacing) - 1) != 0 { @text.push(0) }
-  key = u64(add_record(edit @text, text, is_spelled_next) >> @spacing)
+// `spelling` is the usual one, unless that's the key's text.
+inline fn Names.add_key(edit self, text: Str, hash: u64, spelling: Str?) -> NameKey {
+  claim @has_key(result) and @keeps(old self)
+  claim if spelling is not none { is_record(@text, text_end(@text, u64(result) << @spacing)) }
+
+  for _ in @text.size..@text.size.round_up(1 << @spacing) {
+    invariant continues(@text, old @text)
+
+    @text.push(0)
+  }
+
+  spec padded = @text
+  start = add_record(edit @text, text, spelling is not none)
+  spec keyed = @text
+  if spelling is some(usual_text) { _ = add_record(edit @text, usual_text, false) }
+  proof records_last(@text, keyed)
+  proof records_last(@text, old @text)
+  key = u64(start >> @spacing)
+  prove key << @spacing == start
   @reserve(1)
   @keys.add(hash, [key])
   NameKey(key)
 }
 
 fn Names.add_variant(edit self, variant: Variant) {
+  proved require is_variant(variant, @text, @spacing, @variants.size + 1)
+  claim @variants == old @variants + [variant] and @keeps(old self)
+
   @by_spelling.reserve(1, row => hash_text(text_at(@text, @variants[Int(row[0])].start)), _ => {})
   @by_spelling.add(hash_text(text_at(@text, variant.start)), [u64(@variants.size)])
   @variants.push(variant)
@@ -249,6 +313,10 @@ const long = 63
 type Header { start: Size, end: Size, is_spelled_next: Bool }
 
 inline fn header_at(records: Str, at: Size) -> Header {
+  claim if is_record(records, at) {
+    result.start == text_start(records, at) and result.end == text_end(records, at)
+  }
+
   first = records[at]
   var start = at + 1, size = Int(first / 2)
   if size == long { (start, size) = (at + 9, long_size(records, at + 1)) }
@@ -256,6 +324,8 @@ inline fn header_at(records: Str, at: Size) -> Header {
 }
 
 fn long_size(records: Str, at: Size) -> Size {
+  claim result == digits_at(records, at)
+
   var size = 0
   for byte in records.bytes[at..at + 8] { size = size * 128 + byte }
   size
@@ -275,6 +345,11 @@ inline fn prefetch_record(records: Str, at: Size, size: Size) {
 
 // Returns where the record starts.
 inline fn add_record(edit records: Text, text: Str, is_spelled_next: Bool) -> Size {
+  proved require records.size >= margin
+  claim result == old records.size and continues(records, old records)
+  claim is_record(records, result) and text_end(records, result) == records.size
+  claim (records[result] % 2 == 1) == is_spelled_next
+
   at = records.size
   records.push(u8(min(text.size, long) * 2 + Int(is_spelled_next)))
   if text.size >= long {
