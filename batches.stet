@@ -55,7 +55,7 @@ pub fn Index.apply(edit self, batch: Batch) fails Refusal {
 const lead = 12
 
 fn Index.write_plan(edit self, plan: Plan, batch: Batch) {
-  proved require opens_new_streets(plan.steps, batch, @streets)
+  proved require opens_new_streets(plan.steps, batch, @streets) and has_keys(plan.steps, @names)
 
   for town in plan.new_towns { @add_town(town) }
   @names.reserve(plan.new_name_count)
@@ -72,11 +72,15 @@ fn Index.write_plan(edit self, plan: Plan, batch: Batch) {
   // The steps aren't in the batch's order, so its records are gathered by a loop that does nothing
   // else, and can wait for many at once.
   records = plan.steps.map(step => (batch.street(step.source), batch.name(step.source)))
-  spellings = List.filled_by(records.size, at => {
+  var spellings = List<Spelling>()
+  spellings.reserve(records.size)
+  for at, step in plan.steps {
+    invariant spellings.size == at and every spelling in spellings { @names.has(spelling) }
+    invariant @names.keeps(old @names)
+
     if records.get(at + lead) is some((_, later)) { later.bytes.prefetch(0) }
-    step = plan.steps[at]
-    if step.is_interned { usual(step.name) } else { @names.intern(records[at].1) }
-  })
+    spellings.push(if step.is_interned { usual(step.name) } else { @names.intern(records[at].1) })
+  }
 
   for at, step in plan.steps {
     invariant every later in at..plan.steps.size {
@@ -102,6 +106,7 @@ fn Index.add_town(edit self, town: NewTown) {
 
 // Only a step's town number is final. Its street gets its own here.
 inline fn Index.write(edit self, step: Step, id: StreetId, name: Spelling, is_opening: Bool) {
+  proved require @names.has(name)
   proved require not (is_opening and @streets.has_id(id))
   claim every other: StreetId {
     @streets.has_id(other) == ((is_opening and other == id) or (old @streets).has_id(other))
@@ -126,6 +131,7 @@ inline fn Index.add_meaning(
   until: Day,
 ) {
   proved require @streets.is_numbered(street, id)
+  proved require @names.has_key(address.name) and @names.has(naming.name)
   claim @streets.has_ids_of(old @streets)
 
   // The address means the street on those days, and nothing else changes.
@@ -175,6 +181,7 @@ fn Index.end_previous(edit self, step: Step) {
 }
 
 fn Index.rename(edit self, street: StreetNumber, naming: Naming) -> StreetNumber {
+  proved require @names.has(naming.name)
   claim result == street and @streets.has_ids_of(old @streets)
 
   :timeline(timeline) =

@@ -28,10 +28,17 @@ pub type StreetId = u64
 pub type Index { towns: Names, names: Names, streets: Streets, meanings: Meanings }
   // Every meaning is of a street that the index has.
   claim every address: Address {
-    if @meanings.current_at(address) is some(current) { @streets.has_id(current.id) }
+    if @meanings.current_at(address) is some(current) {
+      @streets.has_id(current.id) and @names.has_key(address.name)
+    }
   }
   claim every address: Address {
     every meaning in @meanings.history_at(address) { @streets.has_timeline(meaning.timeline) }
+  }
+
+  // Every name that a street has had is interned.
+  claim every number: TimelineNumber {
+    every naming in @streets.namings_at(number) { @names.has(naming.name) }
   }
 
 // The name is borrowed from the index.
@@ -78,6 +85,9 @@ pub fn Index.resolve(self, town: Str, name: Str, on: Date, today: Date) -> Stree
     (result?.id == id) == (@address(town, name) is some(found) and @meant(found, day_of(on), id))
   }
 
+  claim never panics
+  claim terminates
+
   address = try @address(town, name)
   day = day_of(on)
   meaning = match try @meanings.find(address) {
@@ -109,6 +119,8 @@ pub fn Index.candidates(self, town: Str, name: Str, today: Date) -> List<Candida
   }
 
   claim has_each_once(result)
+  claim never panics
+  claim terminates
 
   address = @address(town, name) else return []
   contents = @meanings.find(address) else return []
@@ -141,6 +153,8 @@ pub fn Index.size_in_bytes(self) -> Int {
 // In a large index, a lookup mostly waits for memory, so this starts each read as early as it can.
 // The town is found while the name's entry loads, and the slot loads along with the name's text.
 inline fn Index.address(self, town: Str, name: Str) -> Address? {
+  claim never panics
+
   town.bytes.prefetch(0)
   wanted = Wanted(name)
   @names.prefetch(wanted)
@@ -153,16 +167,28 @@ inline fn Index.address(self, town: Str, name: Str) -> Address? {
 }
 
 inline fn Index.current_name(self, address: Address, current: Current, today: Day) -> Str {
-  if today < current.since { return @name_before(current.id, today) }
+  proved require @meanings.current_at(address) == current
+  claim never panics
+
+  if today < current.since { return @name_before(address, current, today) }
   @names.text(usual(address.name))
 }
 
 // For a street whose last name was announced ahead of `today`.
-fn Index.name_before(self, id: StreetId, today: Day) -> Str {
-  @names.text(@streets.name_on(@timeline_of(@number_of(id)), today))
+fn Index.name_before(self, address: Address, current: Current, today: Day) -> Str {
+  from self
+  proved require @meanings.current_at(address) == current
+  claim never panics
+
+  match @streets.get(@number_of(current.id)).named {
+    :only(_) => @names.text(usual(address.name))
+    :timeline(number) => @street_on(number, today).current_name
+  }
 }
 
 inline fn Index.street_on(self, number: TimelineNumber, today: Day) -> Street {
+  proved require @streets.has_timeline(number)
+  claim never panics
   claim result.id == @streets.id_at(number)
   claim any naming in @streets.namings_at(number) {
     goes_by(@streets.namings_at(number), today, naming.name)
@@ -170,7 +196,9 @@ inline fn Index.street_on(self, number: TimelineNumber, today: Day) -> Street {
   }
 
   timeline = @streets.timeline(number)
-  Street { id: timeline.id, current_name: @names.text(@streets.name_on(timeline, today)) }
+  name = @streets.name_on(timeline, today)
+  prove @names.has(name)
+  Street { id: timeline.id, current_name: @names.text(name) }
 }
 
 fn Index.number_of(self, id: StreetId) -> StreetNumber {
@@ -182,6 +210,7 @@ fn Index.number_of(self, id: StreetId) -> StreetNumber {
 // Returns a street's timeline, or the one that it would have.
 inline fn Index.timeline_of(self, number: StreetNumber) -> Timeline {
   claim @streets.is_timeline(result)
+  claim every naming in @streets.namings_in(result) { @names.has(naming.name) }
 
   street = @streets.get(number)
   match street.named {
@@ -198,6 +227,8 @@ inline fn Index.timeline_of(self, number: StreetNumber) -> Timeline {
 // The streets are in the order that they first appear.
 fn Index.candidates_in(self, history: [Meaning], today: Day) -> List<Candidate> {
   from self
+  proved require history.size <= u32.max_value()
+  proved require every meaning in history { @streets.has_timeline(meaning.timeline) }
   claim every meaning in history {
     result.any(candidate => candidate.id == @streets.id_at(meaning.timeline))
   }
@@ -206,9 +237,8 @@ fn Index.candidates_in(self, history: [Meaning], today: Day) -> List<Candidate> 
     history.any(meaning => candidate.id == @streets.id_at(meaning.timeline))
   }
 
-  claim if every meaning in history { @streets.has_timeline(meaning.timeline) } {
-    has_each_once(result)
-  }
+  claim has_each_once(result)
+  claim never panics
 
   proof timelines_have_own_ids(@streets)
 
@@ -217,13 +247,19 @@ fn Index.candidates_in(self, history: [Meaning], today: Day) -> List<Candidate> 
     return [@candidate([first], today), @candidate([second], today)]
   }
 
-  history.group_by(meaning => meaning.timeline).map((_, meanings) => @candidate(meanings, today))
+  groups = history.group_by(meaning => meaning.timeline)
+  prove every timeline, meanings in groups {
+    meanings.size > 0 and meanings[0].timeline == timeline and @streets.has_timeline(timeline)
+  }
+
+  groups.map((_, meanings) => @candidate(meanings, today))
 }
 
 // The meanings are all of one street.
 inline fn Index.candidate(self, meanings: [Meaning], today: Day) -> Candidate {
   from self
-  require meanings.size > 0
+  proved require meanings.size > 0 and @streets.has_timeline(meanings[0].timeline)
+  claim never panics
   claim result.id == @streets.id_at(meanings[0].timeline)
 
   Street { id, current_name } = @street_on(meanings[0].timeline, today)

@@ -18,15 +18,23 @@ spec fn opens_new_streets(steps: [Step], batch: Batch, streets: Streets) -> Bool
     }
 }
 
-spec fn Draft.is_sound(self, index: Index, batch: Batch) -> Bool {
-  opens_new_streets(@steps, batch, index.streets) and every at, step in @steps {
-    step.since < step.until
-      and step.source < batch.size()
-      and if batch.opened_by(step) is some(id) {
-        @opening_steps.files(hash_number(id), [u64(at)])
-          and u32(step.street) == index.streets.count() + at
-      }
+spec fn has_keys(steps: [Step], names: Names) -> Bool {
+  every step in steps {
+    if step.is_interned { names.has_key(step.name) }
   }
+}
+
+spec fn Draft.is_sound(self, index: Index, batch: Batch) -> Bool {
+  opens_new_streets(@steps, batch, index.streets)
+    and has_keys(@steps, index.names)
+    and every at, step in @steps {
+      step.since < step.until
+        and step.source < batch.size()
+        and if batch.opened_by(step) is some(id) {
+          @opening_steps.files(hash_number(id), [u64(at)])
+            and u32(step.street) == index.streets.count() + at
+        }
+    }
 }
 
 spec fn is_before(step: Step, other: Step) -> Bool {

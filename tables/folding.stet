@@ -17,11 +17,15 @@ pub data Folded { hash: u64, is_key: Bool }
 pub inline fn word_count(size: Size) -> Int { max(size - 1, 0) / 8 + 1 }
 
 // Writes the folded name to `words`, with zeros after its end. It has as many bytes as the name.
-pub inline fn fold(name: [u8], edit words: [u64]) -> Folded {
+pub inline fn fold(name: Str, edit words: [u64]) -> Folded {
   require words.size >= word_count(name.size)
+  claim never panics
+  claim terminates
 
+  proof ends_with_a_whole_character(name)
   var folder = Folder {}
   hash = hash_words(name, (at, word) => {
+    prove every k in 0..8 { byte_of(word, k) == (name.bytes.get(8 * at + k) else 0) }
     words[at] = folder.next(name, 8 * at, word)
     words[at]
   })
@@ -76,6 +80,8 @@ type Folder { carry: u64 = 0, doubts: u64 = 0 }
 
 // Folds the word that starts at `at`.
 inline fn Folder.next(edit self, name: [u8], at: Size, word: u64) -> u64 {
+  proved require every k in 0..8 { byte_of(word, k) < 0xc0 or at + k + 2 <= name.size }
+
   var folded = word
   if word & high_bits != 0 {
     starts = word & (word <<% 1) & high_bits
@@ -83,7 +89,11 @@ inline fn Folder.next(edit self, name: [u8], at: Size, word: u64) -> u64 {
     folded ^= replace(edit @carry, 0)
     var pairs = starts & ~(word <<% 2)
     while pairs != 0 {
+      invariant pairs & ~starts == 0
+
+      prove byte_of(word, pairs.trailing_zeros() / 8) >= 0xc0 by bits
       shift = pairs.trailing_zeros() & 56
+      prove at + shift / 8 + 2 <= name.size
       pair = name.load_le16(at + shift / 8)
       entry = changes[((pair & 0x1f) << 6) | ((pair >> 8) & 0x3f)]
       @doubts |= entry >> 16
@@ -107,4 +117,15 @@ fn change_of(code: Int) -> u32 {
   key = unicode.name_key("{char}")
   if code < 0x80 or is_mark or key.size != 2 { return irregular }
   "{char}".bytes.load_le16(0) ^ key.bytes.load_le16(0)
+}
+
+// So `Folder.next` can read the byte after any that starts a longer character.
+proof fn ends_with_a_whole_character(text: [u8]) {
+  require is_utf8(text)
+  claim text.size == 0 or text[text.size - 1] < 0xc0
+
+  if text.size > 0 and text[text.size - 1] >= 0xc0 {
+    utf8_part(text, text.size - 1, text.size)
+    utf8_rest(text[text.size - 1..])
+  }
 }

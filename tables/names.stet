@@ -41,7 +41,11 @@ pub type Names {
   }
   claim every variant in @variants { is_variant(variant, @text, @spacing, @variants.size) }
 
-pub spec fn Names.has_key(self, key: NameKey) -> Bool { is_key_record(@text, u64(key) << @spacing) }
+pub spec fn Names.has_key(self, key: NameKey) -> Bool {
+  claim if result { u64(key) < 1 << 56 }
+
+  is_key_record(@text, u64(key) << @spacing)
+}
 
 pub spec fn Names.has(self, spelling: Spelling) -> Bool {
   is_spelling(spelling, @text, @spacing, @variants.size)
@@ -67,12 +71,18 @@ type Variant { start: Size, key: NameKey, spelling: Spelling }
 pub type Wanted { pub readonly name: Str, words: [u64; 8], folded: Folded }
 
 pub inline fn Wanted.new(name: Str) -> Wanted {
+  claim result.name == name
+  claim never panics
+  claim terminates
+
   var wanted = Wanted { name, words: [0; 8], folded: Folded { hash: 0, is_key: false } }
   wanted.folded = if name.size < long { fold(name, edit wanted.words) } else { fold_long(name) }
   wanted
 }
 
 fn fold_long(name: Str) -> Folded {
+  claim never panics
+
   var words = List.filled(word_count(name.size), u64(0))
   fold(name, edit words)
 }
@@ -160,6 +170,9 @@ pub inline fn Names.reserve(edit self, more: Size) {
 }
 
 pub inline fn Names.text(self, spelling: Spelling) -> Str {
+  proved require @has(spelling)
+  claim never panics
+
   number = u64(spelling)
   if number % 2 == 1 { return text_at(@text, @variants[Int(number / 2)].start) }
 
@@ -188,6 +201,7 @@ pub fn Names.size_in_bytes(self) -> Int {
 // Looks for the key that a name folds to.
 inline fn Names.search(self, wanted: Wanted, foresee: fn(NameKey)) -> NameKey? {
   claim if result is some(key) { @has_key(key) }
+  claim never panics
 
   size = wanted.name.size
   entry = try @keys.find(wanted.folded.hash, row => {
@@ -212,6 +226,8 @@ fn folds_to(name: Str, records: Str, at: Size) -> Bool {
 // For a name with spaces at its ends, or one that folding may not have turned into its key.
 fn Names.find_irregular(self, name: Str) -> NameKey? {
   claim if result is some(key) { @has_key(key) }
+  claim never panics
+  claim terminates
 
   text = unicode.trim(name)
   if text.size < name.size {
@@ -231,9 +247,14 @@ fn Names.find_irregular(self, name: Str) -> NameKey? {
 
 fn Names.find_variant(self, text: Str) -> Variant? {
   claim if result is some(variant) { @variants.has(variant) }
+  claim never panics
 
   if @variants.is_empty() { return none }
   entry = try @by_spelling.find(hash_text(text), row => {
+    prove if @by_spelling.copies(row) > 0 {
+      row[0] < @variants.size and is_record(@text, @variants[row[0]].start)
+    }
+
     text_at(@text, @variants[Int(row[0])].start) == text
   })
 
@@ -302,7 +323,11 @@ fn Names.add_variant(edit self, variant: Variant) {
   @variants.push(variant)
 }
 
-fn hash_text(text: Str) -> u64 { Wanted(text).folded.hash }
+fn hash_text(text: Str) -> u64 {
+  claim never panics
+
+  Wanted(text).folded.hash
+}
 
 // A header's first byte is twice the text's size, plus one if the usual spelling comes next. A size
 // of `long` or more is given as `long`, and then follows in eight bytes of seven bits. So a header
@@ -323,8 +348,10 @@ inline fn header_at(records: Str, at: Size) -> Header {
   Header { start, end: start + size, is_spelled_next: first % 2 == 1 }
 }
 
-fn long_size(records: Str, at: Size) -> Size {
+fn long_size(records: Str, at: Size) -> Int {
+  require at + 8 <= records.size
   claim result == digits_at(records, at)
+  claim never panics
 
   var size = 0
   for byte in records.bytes[at..at + 8] { size = size * 128 + byte }

@@ -39,6 +39,8 @@ pub fn Runs.start(edit self, item: T) -> Run {
 }
 
 pub fn Runs.get(self, run: Run) -> [T] {
+  require run.start + run.size <= @items.size
+  claim never panics
   claim result.size == run.size
   claim if @has(run) { identical(result, @items_of(run)) }
 

@@ -141,6 +141,8 @@ pub fn Streets.new() -> Streets {
 pub fn Streets.count(self) -> Size { @list.count }
 
 pub inline fn Streets.get(self, street: StreetNumber) -> Street {
+  require u32(street) < @list.count
+  claim never panics
   claim @is_numbered(street, result.id)
   claim if result.named is :timeline(number) {
     @has_timeline(number) and @id_at(number) == result.id
@@ -182,6 +184,8 @@ pub inline fn Streets.prefetch_timeline(self, number: TimelineNumber) {
 }
 
 pub inline fn Streets.timeline(self, number: TimelineNumber) -> Timeline {
+  require u32(number) < @timelines.count
+  claim never panics
   claim @has_timeline(number) and result.id == @id_at(number)
   claim @is_timeline(result) and @namings_in(result) == @namings_at(number)
 
@@ -212,7 +216,9 @@ pub inline fn Streets.around(self, timeline: Timeline, day: Day) -> (Naming?, Na
 
 // Returns a street's name on a day. Before it opens, it goes by the name that it will open with.
 pub inline fn Streets.name_on(self, timeline: Timeline, day: Day) -> Spelling {
-  claim if @is_timeline(timeline) { goes_by(@namings_in(timeline), day, result) }
+  proved require @is_timeline(timeline)
+  claim goes_by(@namings_in(timeline), day, result)
+  claim never panics
 
   (@around(timeline, day).0 else @first(timeline)).name
 }
