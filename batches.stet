@@ -46,6 +46,7 @@ Refusal is Shown {
 pub fn Index.apply(edit self, batch: Batch) fails Refusal {
   claim if fails { identical(self, old self) }
   claim if old @streets.naming_count + batch.size() > max_namings { fails :full }
+  claim terminates
 
   plan = @check(batch)
   @write_plan(plan, batch)
@@ -101,6 +102,8 @@ fn Index.write_plan(edit self, plan: Plan, batch: Batch) {
 
 // With any other key, the town's streets would be lost, or filed under another town.
 fn Index.add_town(edit self, town: NewTown) {
+  claim any Names.intern_key returned key { key == town.key }
+
   if @towns.intern_key(town.name) != town.key { panic("a town gets the key that its steps use") }
 }
 

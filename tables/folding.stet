@@ -81,6 +81,7 @@ type Folder { carry: u64 = 0, doubts: u64 = 0 }
 // Folds the word that starts at `at`.
 inline fn Folder.next(edit self, name: [u8], at: Size, word: u64) -> u64 {
   proved require every k in 0..8 { byte_of(word, k) < 0xc0 or at + k + 2 <= name.size }
+  claim never panics
 
   var folded = word
   if word & high_bits != 0 {

@@ -40,6 +40,7 @@ pub type Names {
     if @by_spelling.copies(row) > 0 { row[0] < @variants.size }
   }
   claim every variant in @variants { is_variant(variant, @text, @spacing, @variants.size) }
+  claim every at, variant in @variants { is_own_spelling(variant, at, @text, @spacing) }
 
 pub spec fn Names.has_key(self, key: NameKey) -> Bool {
   claim if result { u64(key) < 1 << 56 }
@@ -51,13 +52,27 @@ pub spec fn Names.has(self, spelling: Spelling) -> Bool {
   is_spelling(spelling, @text, @spacing, @variants.size)
 }
 
-// Whether all of an earlier version's keys and spellings are still here.
+// The bytes that a spelling stands for.
+pub spec fn Names.text_of(self, spelling: Spelling) -> [u8] {
+  opaque
+
+  number = u64(spelling)
+  if number % 2 == 1 {
+    return text_in(@text, @variants.get(number / 2)?.start else 0)
+  }
+
+  usual_text_in(@text, (number / 2) << @spacing)
+}
+
+// Whether all of an earlier version's keys and spellings are still here, with the same texts.
 pub spec fn Names.keeps(self, earlier: Names) -> Bool {
   (every key: NameKey {
     if earlier.has_key(key) { @has_key(key) }
   })
     and every spelling: Spelling {
-      if earlier.has(spelling) { @has(spelling) }
+      if earlier.has(spelling) {
+        @has(spelling) and @text_of(spelling) == earlier.text_of(spelling)
+      }
     }
 }
 
@@ -144,6 +159,7 @@ pub inline fn Names.intern_wanted(edit self, wanted: Wanted) -> NameKey {
 // Stores a name as it's spelled, without the spaces at its ends.
 pub fn Names.intern(edit self, name: Str) -> Spelling {
   claim @has(result) and @keeps(old self)
+  claim @text_of(result) == unicode.trim(name).bytes
 
   wanted = Wanted(unicode.trim(name))
   text = wanted.name
@@ -171,6 +187,7 @@ pub inline fn Names.reserve(edit self, more: Size) {
 
 pub inline fn Names.text(self, spelling: Spelling) -> Str {
   proved require @has(spelling)
+  claim result.bytes == @text_of(spelling)
   claim never panics
 
   number = u64(spelling)
@@ -201,6 +218,12 @@ pub fn Names.size_in_bytes(self) -> Int {
 // Looks for the key that a name folds to.
 inline fn Names.search(self, wanted: Wanted, foresee: fn(NameKey)) -> NameKey? {
   claim if result is some(key) { @has_key(key) }
+
+  // A name never matches a longer one that starts with it, or a shorter one.
+  claim if result is some(key) {
+    text_in(@text, u64(key) << @spacing).size == wanted.name.size
+  }
+
   claim never panics
 
   size = wanted.name.size
@@ -246,7 +269,10 @@ fn Names.find_irregular(self, name: Str) -> NameKey? {
 }
 
 fn Names.find_variant(self, text: Str) -> Variant? {
-  claim if result is some(variant) { @variants.has(variant) }
+  claim if result is some(variant) {
+    @variants.has(variant) and text_in(@text, variant.start) == text.bytes
+  }
+
   claim never panics
 
   if @variants.is_empty() { return none }
@@ -263,7 +289,7 @@ fn Names.find_variant(self, text: Str) -> Variant? {
 
 // Adds a name that has no key yet, and has been trimmed.
 fn Names.add(edit self, wanted: Wanted) -> NameKey {
-  claim @has_key(result) and @keeps(old self)
+  claim @has_key(result) and @keeps(old self) and @text_of(usual(result)) == wanted.name.bytes
 
   Wanted { name, words, folded } = wanted
   if name.is_ascii() { return @add_key(name, folded.hash, none) }
@@ -276,7 +302,7 @@ fn Names.add(edit self, wanted: Wanted) -> NameKey {
 }
 
 fn Names.add_irregular(edit self, name: Str) -> NameKey {
-  claim @has_key(result) and @keeps(old self)
+  claim @has_key(result) and @keeps(old self) and @text_of(usual(result)) == name.bytes
 
   text = unicode.name_key(name)
   if text.equals_no_case_ascii(name) { return @add_key(name, hash_key(name), none) }
@@ -292,8 +318,13 @@ fn Names.add_irregular(edit self, name: Str) -> NameKey {
 
 // `spelling` is the usual one, unless that's the key's text.
 inline fn Names.add_key(edit self, text: Str, hash: u64, spelling: Str?) -> NameKey {
-  claim @has_key(result) and @keeps(old self)
-  claim if spelling is not none { is_record(@text, text_end(@text, u64(result) << @spacing)) }
+  claim @has_key(result)
+    and @keeps(old self)
+    and @text_of(usual(result)) == (spelling else text).bytes
+  claim if spelling is not none {
+    is_record(@text, text_end(@text, u64(result) << @spacing))
+      and @text[u64(result) << @spacing] % 2 == 1
+  }
 
   for _ in @text.size..@text.size.round_up(1 << @spacing) {
     invariant continues(@text, old @text)
@@ -316,6 +347,7 @@ inline fn Names.add_key(edit self, text: Str, hash: u64, spelling: Str?) -> Name
 
 fn Names.add_variant(edit self, variant: Variant) {
   proved require is_variant(variant, @text, @spacing, @variants.size + 1)
+  proved require is_own_spelling(variant, @variants.size, @text, @spacing)
   claim @variants == old @variants + [variant] and @keeps(old self)
 
   @by_spelling.reserve(1, row => hash_text(text_at(@text, @variants[Int(row[0])].start)), _ => {})
@@ -375,7 +407,7 @@ inline fn add_record(edit records: Text, text: Str, is_spelled_next: Bool) -> Si
   proved require records.size >= margin
   claim result == old records.size and continues(records, old records)
   claim is_record(records, result) and text_end(records, result) == records.size
-  claim (records[result] % 2 == 1) == is_spelled_next
+  claim (records[result] % 2 == 1) == is_spelled_next and text_in(records, result) == text.bytes
 
   at = records.size
   records.push(u8(min(text.size, long) * 2 + Int(is_spelled_next)))

@@ -11,6 +11,16 @@ spec fn text_end(records: [u8], at: Int) -> Int {
   text_start(records, at) + if size == long { digits_at(records, at + 1) } else { size }
 }
 
+spec fn text_in(records: [u8], at: Int) -> [u8] {
+  opaque
+
+  if is_record(records, at) { records[text_start(records, at)..text_end(records, at)] } else { [] }
+}
+
+spec fn usual_text_in(records: [u8], at: Int) -> [u8] {
+  text_in(records, if (records.get(at) else 0) % 2 == 1 { text_end(records, at) } else { at })
+}
+
 spec fn digits_at(records: [u8], at: Int) -> Int {
   claim result >= 0
 
@@ -52,6 +62,14 @@ spec fn is_variant(variant: Variant, records: [u8], spacing: Spacing, variant_co
     and is_spelling(variant.spelling, records, spacing, variant_count)
 }
 
+// Whether the spelling that the variant at this position gives is one with the variant's text.
+spec fn is_own_spelling(variant: Variant, at: Int, records: [u8], spacing: Spacing) -> Bool {
+  number = u64(variant.spelling)
+  number == at * 2 + 1
+    or (number % 2 == 0
+      and usual_text_in(records, (number / 2) << spacing) == text_in(records, variant.start))
+}
+
 // Whether the records are the earlier ones, and then whole characters.
 spec fn continues(records: [u8], earlier: [u8]) -> Bool {
   earlier.is_prefix_of(records) and not is_continuation_byte(records, earlier.size)
@@ -64,10 +82,13 @@ proof fn records_last(records: [u8], earlier: [u8]) {
       is_record(records, at)
         and text_end(records, at) == text_end(earlier, at)
         and records[at] == earlier[at]
+        and text_in(records, at) == text_in(earlier, at)
     }
   }
 
   claim every at in 0..earlier.size {
-    if is_key_record(earlier, at) { is_key_record(records, at) }
+    if is_key_record(earlier, at) {
+      is_key_record(records, at) and usual_text_in(records, at) == usual_text_in(earlier, at)
+    }
   }
 }
