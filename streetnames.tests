@@ -47,3 +47,6 @@ test "new towns get the keys that their batch gave them" (batches: List<List<Tow
     }
   }
 }
+
+// README.md promises these numbers, and the claim about the limit holds for any.
+expect max_towns == 1_048_576 and max_namings == 1_073_741_824

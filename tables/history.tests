@@ -13,3 +13,20 @@ test "a meaning holds on its first day, but not on the day that it ends" {
   expect meaning_on(history, 30) == third and meaning_on(history, forever - 1) == third
   expect meaning_on([], 10) is none
 }
+
+test "a meaning only has a place in a gap" {
+  first = Meaning { timeline: TimelineNumber(7), since: 10, until: 20 }
+  history = [first, Meaning { ..first, since: 30, until: 40 }]
+  (since, until, place) = each(
+    (0, 10, some(0)),
+    (20, 30, some(1)),
+    (40, 41, some(2)),
+    (0, 11, none),
+    (19, 30, none),
+    (20, 31, none),
+    (0, 50, none),
+    (25, 25, none),
+  )
+
+  expect place_for(history, Meaning { ..first, since: u32(since), until: u32(until) }) == place
+}
