@@ -48,15 +48,38 @@ pub fn Index.apply(edit self, batch: Batch) fails Refusal {
   claim if old @streets.naming_count + batch.size() > max_namings { fails :full }
   claim terminates
 
+  // The past is left alone, and no address comes to mean a street that the batch doesn't name.
+  claim @differs_only_as(batch, old self)
+
   plan = @check(batch)
   @write_plan(plan, batch)
+}
+
+// Whether each day's change to what an address means has a record that's dated no later. If the
+// address has come to mean a street, the record is of that street.
+spec fn Index.differs_only_as(self, batch: Batch, earlier: Index) -> Bool {
+  every address: Address, day: Day, id: StreetId {
+    @meant(address, day, id) == earlier.meant(address, day, id)
+      or any (street, since) in batch.records() {
+        since <= day and (street == id or not @meant(address, day, id))
+      }
+  }
+}
+
+// Each record's street and first day, by its source.
+spec fn Batch.records(self) -> [(StreetId, Day)] {
+  @openings.map(
+    opening => (opening.street, if opening.on is some(date) { day_of(date) } else { earliest })
+  ) + @renamings.map(renaming => (renaming.street, day_of(renaming.on)))
 }
 
 // How many steps ahead their slots are prefetched.
 const lead = 12
 
 fn Index.write_plan(edit self, plan: Plan, batch: Batch) {
-  proved require opens_new_streets(plan.steps, batch, @streets) and has_keys(plan.steps, @names)
+  proved require opens_new_streets(plan.steps, batch, @streets)
+    and are_from(plan.steps, batch, @names)
+  claim @differs_only_as(batch, old self)
 
   for town in plan.new_towns { @add_town(town) }
   @names.reserve(plan.new_name_count)
@@ -65,7 +88,7 @@ fn Index.write_plan(edit self, plan: Plan, batch: Batch) {
 
   // Names are given up before any is taken, so that histories don't overlap even midway in a swap.
   for step in plan.steps {
-    invariant @streets.has_ids_of(old @streets)
+    invariant @streets.has_ids_of(old @streets) and @differs_only_as(batch, old self)
 
     if u32(step.street) < @streets.count() { @end_previous(step) }
   }
@@ -84,6 +107,7 @@ fn Index.write_plan(edit self, plan: Plan, batch: Batch) {
   }
 
   for at, step in plan.steps {
+    invariant @differs_only_as(batch, old self)
     invariant every later in at..plan.steps.size {
       if batch.opened_by(plan.steps[later]) is some(id) { not @streets.has_id(id) }
     }
@@ -93,7 +117,7 @@ fn Index.write_plan(edit self, plan: Plan, batch: Batch) {
       @streets.prefetch_id(records[at + lead].0)
     }
 
-    prove records[at].0 == batch.street(step.source)
+    prove batch.records()[step.source] == (records[at].0, step.since)
     prove if batch.is_opening(step.source) { batch.opened_by(step) == records[at].0 }
     prove every later in at + 1..plan.steps.size { not batch.opens_twice(step, plan.steps[later]) }
     @write(step, records[at].0, spellings[at], batch.is_opening(step.source))
@@ -113,6 +137,11 @@ inline fn Index.write(edit self, step: Step, id: StreetId, name: Spelling, is_op
   proved require not (is_opening and @streets.has_id(id))
   claim every other: StreetId {
     @streets.has_id(other) == ((is_opening and other == id) or (old @streets).has_id(other))
+  }
+
+  claim every address: Address, day: Day, other: StreetId {
+    @meant(address, day, other) == (old self).meant(address, day, other)
+      or (step.since <= day and other == id)
   }
 
   naming = Naming { name, since: step.since }
@@ -176,11 +205,20 @@ fn Index.link(edit self, address: Address, holder: Current) {
 // Ends the meaning of the name that a street in the index had before this step.
 fn Index.end_previous(edit self, step: Step) {
   claim @streets.has_ids_of(old @streets)
+  claim every address: Address, day: Day, id: StreetId {
+    @meant(address, day, id) == (old self).meant(address, day, id)
+      or (step.since <= day and not @meant(address, day, id))
+  }
 
-  previous = @streets.around(@timeline_of(step.street), step.since).0
-    else panic("a street opens before it's renamed")
+  namings = @timeline_of(step.street)
+  previous = @streets.around(namings, step.since).0 else panic("a street opens before it's renamed")
   timeline = @streets.ensure_timeline(step.street, previous)
-  @meanings.end(Address { town: step.town, name: @names.key(previous.name) }, timeline, step.since)
+  @meanings.end(
+    Address { town: step.town, name: @names.key(previous.name) },
+    namings.id,
+    timeline,
+    step.since,
+  )
 }
 
 fn Index.rename(edit self, street: StreetNumber, naming: Naming) -> StreetNumber {

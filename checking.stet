@@ -48,7 +48,7 @@ type Draft {
 // Only tests pass another limit, since they can't reach the real one.
 fn Index.check(self, batch: Batch, limit: Size = max_namings) -> Plan fails Refusal {
   claim if succeeds {
-    opens_new_streets(result.steps, batch, @streets) and has_keys(result.steps, @names)
+    opens_new_streets(result.steps, batch, @streets) and are_from(result.steps, batch, @names)
   }
 
   claim if succeeds { @gives_one_name_a_day(result.steps) }
@@ -181,7 +181,7 @@ inline fn Draft.add_step(
   wanted: Wanted,
   since: Day,
 ) {
-  claim has_keys(@steps[old @steps.size..], index.names)
+  claim @steps.last() is some(step) and if step.is_interned { index.names.has_key(step.name) }
   claim @steps.size == old @steps.size + 1 and @steps[..old @steps.size] == old @steps
   claim @steps.last() is some(step)
     and (step.source, step.street, step.town, step.since, step.until)
@@ -231,10 +231,10 @@ fn Draft.number_town(edit self, index: Index, name: Str) -> NameKey fails Refusa
 // index. It drops repeats, and refuses two names on one day. The sort was stable, so of two steps
 // on one day, the second is always a renaming.
 fn Index.link_steps(self, edit steps: List<Step>, batch: Batch) fails Refusal {
-  proved require opens_new_streets(steps, batch, @streets) and has_keys(steps, @names)
+  proved require opens_new_streets(steps, batch, @streets) and are_from(steps, batch, @names)
   proved require is_by_street(steps) and every step in steps { step.since < forever }
   claim if succeeds {
-    opens_new_streets(steps, batch, @streets) and has_keys(steps, @names)
+    opens_new_streets(steps, batch, @streets) and are_from(steps, batch, @names)
   }
 
   claim if succeeds {
@@ -244,7 +244,7 @@ fn Index.link_steps(self, edit steps: List<Step>, batch: Batch) fails Refusal {
   var kept = 0
   for at in 0..steps.size {
     invariant 0 <= kept <= at and steps.size == old steps.size and steps[at..] == (old steps)[at..]
-    invariant opens_new_streets(steps[..kept], batch, @streets) and has_keys(steps, @names)
+    invariant opens_new_streets(steps[..kept], batch, @streets) and are_from(steps, batch, @names)
     invariant is_linked(steps[..kept]) and every step in steps[..kept] { @passes_no_naming(step) }
     invariant kept == 0
       or every later in at..steps.size { not is_before(steps[later], steps[kept - 1]) }

@@ -65,6 +65,13 @@ spec fn Index.meant(self, address: Address, day: Day, id: StreetId) -> Bool {
   }
 }
 
+// No address ever means two streets on one day.
+pub proof fn names_are_never_shared(index: Index) {
+  claim every address: Address, day: Day, id: StreetId, other: StreetId {
+    if index.meant(address, day, id) and index.meant(address, day, other) { id == other }
+  }
+}
+
 spec fn has_each_once(candidates: [Candidate]) -> Bool {
   every at, candidate in candidates {
     every earlier in 0..at { candidates[earlier].id != candidate.id }
@@ -209,7 +216,7 @@ fn Index.number_of(self, id: StreetId) -> StreetNumber {
 
 // Returns a street's timeline, or the one that it would have.
 inline fn Index.timeline_of(self, number: StreetNumber) -> Timeline {
-  claim @streets.is_timeline(result)
+  claim @streets.is_timeline(result) and @streets.is_numbered(number, result.id)
   claim every naming in @streets.namings_in(result) { @names.has(naming.name) }
 
   street = @streets.get(number)

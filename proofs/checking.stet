@@ -18,15 +18,17 @@ spec fn opens_new_streets(steps: [Step], batch: Batch, streets: Streets) -> Bool
     }
 }
 
-spec fn has_keys(steps: [Step], names: Names) -> Bool {
+// Whether each step starts on its record's day, and has a real key if it says that it's interned.
+spec fn are_from(steps: [Step], batch: Batch, names: Names) -> Bool {
   every step in steps {
-    if step.is_interned { names.has_key(step.name) }
+    batch.records().get(step.source)?.1 == step.since
+      and if step.is_interned { names.has_key(step.name) }
   }
 }
 
 spec fn Draft.is_sound(self, index: Index, batch: Batch) -> Bool {
   opens_new_streets(@steps, batch, index.streets)
-    and has_keys(@steps, index.names)
+    and are_from(@steps, batch, index.names)
     and every at, step in @steps {
       step.since < step.until
         and step.source < batch.size()

@@ -121,9 +121,11 @@ pub fn Meanings.add(edit self, address: Address, meaning: Meaning) {
   @slots.replace(position, address, :several(@histories.insert(run, place, meaning)))
 }
 
-// Has the last meaning that started before `day` end by then. It's of this timeline's street.
-pub fn Meanings.end(edit self, address: Address, timeline: TimelineNumber, day: Day) {
+// Has the last meaning that started before `day` end by then. It's of the street with this id
+// and timeline.
+pub fn Meanings.end(edit self, address: Address, id: u64, timeline: TimelineNumber, day: Day) {
   spec was = (old self).linked_at(address, timeline)
+  claim if (old self).current_at(address) is some(current) { current.id == id }
   claim @current_at(address) is none and @history_at(address).size == was.size
   claim every at, meaning in was {
     @history_at(address)[at] == if meaning.since < day { meaning.ended_by(day) } else { meaning }
@@ -133,7 +135,10 @@ pub fn Meanings.end(edit self, address: Address, timeline: TimelineNumber, day: 
 
   Found { position, contents } = @existing(address)
   only = match contents {
-    :current(Current { since, .. }) => Meaning { timeline, since, until: forever }
+    :current(current) => {
+      if current.id != id { panic("only a street's own renaming ends its name") }
+      Meaning { timeline, since: current.since, until: forever }
+    }
     :one(meaning) => meaning
     :several(run) => {
       history = @histories.get(run)

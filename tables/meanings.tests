@@ -30,12 +30,12 @@ test "one meaning stays in its slot, and a second starts a sorted history" {
   expect table.find(here) == some(:current(current))
   table.link(here, TimelineNumber(1))
   expect table.all(here) == [meaning(1, 50, forever)]
-  table.end(here, TimelineNumber(1), 60)
+  table.end(here, current.id, TimelineNumber(1), 60)
   expect table.all(here) == [meaning(1, 50, 60)] and table.histories.room() == 0
 
   table.add(here, meaning(2, 70, forever))
   table.add(here, meaning(0, 0, 50))
-  table.end(here, TimelineNumber(2), 80)
+  table.end(here, 2, TimelineNumber(2), 80)
   expect table.all(here) == [meaning(0, 0, 50), meaning(1, 50, 60), meaning(2, 70, 80)]
 }
 
