@@ -80,6 +80,7 @@ fn Index.write_plan(edit self, plan: Plan, batch: Batch) {
   proved require opens_new_streets(plan.steps, batch, @streets)
     and are_from(plan.steps, batch, @names)
   claim @differs_only_as(batch, old self)
+  claim every step in plan.steps { @has_written(step, batch) }
 
   for town in plan.new_towns { @add_town(town) }
   @names.reserve(plan.new_name_count)
@@ -100,6 +101,7 @@ fn Index.write_plan(edit self, plan: Plan, batch: Batch) {
   spellings.reserve(records.size)
   for at, step in plan.steps {
     invariant spellings.size == at and every spelling in spellings { @names.has(spelling) }
+    invariant every done in 0..at { @spells(spellings[done], plan.steps[done], batch) }
     invariant @names.keeps(old @names)
 
     if records.get(at + lead) is some((_, later)) { later.bytes.prefetch(0) }
@@ -108,6 +110,10 @@ fn Index.write_plan(edit self, plan: Plan, batch: Batch) {
 
   for at, step in plan.steps {
     invariant @differs_only_as(batch, old self)
+    invariant every done in 0..at {
+      @means_throughout(plan.steps[done], spellings[done], records[done].0)
+    }
+
     invariant every later in at..plan.steps.size {
       if batch.opened_by(plan.steps[later]) is some(id) { not @streets.has_id(id) }
     }
@@ -140,8 +146,11 @@ inline fn Index.write(edit self, step: Step, id: StreetId, name: Spelling, is_op
   }
 
   claim every address: Address, day: Day, other: StreetId {
-    @meant(address, day, other) == (old self).meant(address, day, other)
-      or (step.since <= day and other == id)
+    @meant(address, day, other)
+      == ((old self).meant(address, day, other)
+        or (address == Address { town: step.town, name: @names.key(name) }
+          and other == id
+          and step.since <= day < step.until))
   }
 
   naming = Naming { name, since: step.since }

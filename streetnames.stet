@@ -7,7 +7,7 @@
 
 pub module
 
-part batches, checking, proofs/checking
+part batches, checking, proofs/batches, proofs/checking
 
 import time { Date }
 import unicode

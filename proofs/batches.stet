@@ -1,0 +1,27 @@
+// What it means for a step to have been written.
+
+part of streetnames
+
+// Whether a step's town and name mean its street on all of its days.
+spec fn Index.has_written(self, step: Step, batch: Batch) -> Bool {
+  any name: Spelling {
+    @spells(name, step, batch) and @means_throughout(step, name, batch.street(step.source))
+  }
+}
+
+spec fn Index.spells(self, name: Spelling, step: Step, batch: Batch) -> Bool {
+  @names.has(name)
+    and if step.is_interned {
+      name == usual(step.name)
+    } else {
+      @names.text_of(name) == unicode.trim(batch.name(step.source)).bytes
+    }
+}
+
+spec fn Index.means_throughout(self, step: Step, name: Spelling, id: StreetId) -> Bool {
+  every day: Day {
+    if step.since <= day < step.until {
+      @meant(Address { town: step.town, name: @names.key(name) }, day, id)
+    }
+  }
+}
