@@ -201,6 +201,12 @@ type FirstName = interned(Spelling) | in_batch(u32)
 // Looks for a street in the index, and among the batch's openings so far.
 inline fn Draft.start_of(self, index: Index, batch: Batch, id: StreetId) -> Start? {
   proved require @is_sound(index, batch)
+  claim if result is some(start) {
+    index.streets.is_numbered(start.street, id) or any step in @steps {
+      batch.street(step.source) == id and step.street == start.street
+    }
+  }
+
   claim if result is none {
     not index.streets.has_id(id) and every step in @steps { batch.opened_by(step) != id }
   }
