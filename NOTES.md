@@ -21,3 +21,4 @@
 - A record counts as a repeat only if its name is spelled exactly as before, apart from spaces at its ends. Another spelling on the same day is a second name.
 - Candidates come in the order that the streets first got the name.
 - An accepted record can't be withdrawn. To correct one, build a new index from the corrected records.
+- Every record of a batch counts when it's checked against the limit of 2^30, even a repeat that would be skipped.

@@ -77,10 +77,47 @@ The benchmarks load 10,000 streets a batch, since a batch takes more memory than
 package.counts tells the compiler which branches are busy, and affects only speed. After a large change, renew it with `stet build bench/national.stet --profile --for-package -o tmp/national -- tmp/national`.
 
 ## What's proved, and what's tested
-Proved:
-- A batch that's refused leaves the index exactly as it was.
-- In a history that's sorted and has no overlaps, the search by date finds the meaning that covers that date, and finds nothing if none does. That batches keep histories so is only tested, and so is the date test for a name that has only meant the street that still has it.
-- Every date from year 0 to 9999 is stored as a day number that gives that date back.
-- A slot's four numbers give back the town, the name and the meaning or history that were packed into them. Storing those numbers in the table is only tested.
+An *address* here is a town's key and a name's. Which texts get the same key is only tested, so the proofs about lookups start once the keys have been found. `stet prove --list-claims` lists the claims.
 
-Everything else is only tested, including which batches are refused, matching names, finding a slot, the candidates and the current name. tests/model.tests compares all of those with a plain version on 6,000 random batches, and tests/plain.tests with another on small registers like the benchmark's. test/folding.stet compares the folding of names with `unicode.name_key` on every character. test/largest.stet checks every answer for a million streets, the most towns, and two streets that swap names daily for 10,000 years. No test reaches the limit of 2^30 records. Indexes and sums that the compiler can't prove safe are checked at run time.
+### Proved
+Lookups:
+- `resolve` returns the street that the index says the address meant on that date, and none if there isn't one. That covers a slot's single meaning as well as a history.
+- `candidates` returns every street that the index says the address means on any day, each once, and no other.
+- Whatever text and dates they're given, both come to an end, and neither panics unless memory runs out. The compiler keeps some guards on their path, and `stet add` counts those, but they can't fail.
+
+Batches:
+- A batch that's refused leaves the index exactly as it was, and `apply` always comes to an end.
+- An accepted batch changes nothing about the days before its earliest record. An address only comes to mean a street on a day if the batch has a record of that street, dated no later.
+- No two streets ever have the same id.
+- A batch is refused if its size and the index's count of openings and renamings add up to more than the limit.
+
+`apply` turns a batch's records into *steps*, each of which gives a street an address for some days. These proofs are about the steps. That every new record becomes a step, with the right street, town and name, and lasts until the street's next renaming, is only tested.
+- An accepted batch's steps never give a street two names on one day, among themselves or with the index.
+- Steps that get as far as the check for shared names are refused exactly if two of them give an address at once, or one takes it from a street that hasn't been renamed by then.
+- After an accepted batch, each step's address means its street on all of its days.
+
+Storage:
+- A row reads back as it was written, and writing, adding or widening leaves the other rows alone. So does a change to one history.
+- A table never takes a vacant row for a filled one, or the other way round. Growing loses no row and repeats none, and each is still found.
+- An address's slot gives back what was last stored for it, and a street is found by its id.
+- An interned spelling gives back its text, without the spaces at its ends, however many more are added.
+- Every date from year 0 to 9999 is stored as a day number that gives that date back, and those numbers are in the dates' order.
+
+### Checked on every write
+These hold of every index, but only because a write panics rather than break them. That no accepted batch reaches such a panic is only tested.
+- Each history is in date order and has no overlaps, so an address never means two streets on one day. It's proved that no write gets round the check.
+- A street's names are in date order, with at most one a day. The same is proved of that check.
+- A new town gets the key that its batch's steps use for it.
+- A renaming that ends a slot's single, open-ended meaning is of that slot's street.
+
+Other indexes and sums in `apply` that the compiler can't prove safe are checked at run time too. It isn't proved that `apply` never panics.
+
+### Only tested
+Everything else, which includes:
+- which towns and names match
+- that a renaming ends the street's old name, so that the histories agree with each street's own list of names
+- the current name. Picking it from that list by date is proved, but most lookups take it from the slot
+- the candidates' order and periods
+- the other reasons to refuse a batch, that one with no fault is accepted, and what a refusal says
+
+tests/model.tests compares all of those with a plain version on 10,000 random batches, with short, long, irregular and blank names, and checks that each refusal's kind, streets and date are true. tests/plain.tests compares answers with another on small registers like the benchmark's. test/folding.stet compares the folding of names with `unicode.name_key` on every character. test/largest.stet checks every answer for a million streets, the most towns, and two streets that swap names daily for 10,000 years. The limit of 2^30 records is tested with a smaller one.
