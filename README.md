@@ -120,4 +120,4 @@ Everything else, which includes:
 - the candidates' order and periods
 - the other reasons to refuse a batch, that one with no fault is accepted, and what a refusal says
 
-tests/model.tests compares all of those with a plain version on 10,000 random batches, with short, long, irregular and blank names, and checks that each refusal's kind, streets and date are true. tests/plain.tests compares answers with another on small registers like the benchmark's. test/folding.stet compares the folding of names with `unicode.name_key` on every character. test/largest.stet checks every answer for a million streets, the most towns, and two streets that swap names daily for 10,000 years. The limit of 2^30 records is tested with a smaller one.
+tests/model.tests compares all of those with a plain version on 10,000 random batches, with short, long, irregular and blank names, and checks that each refusal's kind, streets and date are true. tests/plain.tests compares answers with another on small registers like the benchmark's. test/folding.stet compares the folding of names with `unicode.name_key` on every character. test/largest.stet checks every answer for a million streets, the most towns, and two streets that swap names daily for 10,000 years. test/importing.sh runs the example above from another project. The limit of 2^30 records is tested with a smaller one.

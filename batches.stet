@@ -155,6 +155,7 @@ inline fn Index.write(edit self, step: Step, id: StreetId, name: Spelling, is_op
 
   naming = Naming { name, since: step.since }
   street = if is_opening {
+    // allow(slow-guard): it reads the tags that adding the street is about to read anyway.
     @streets.open(id, step.town, @names.key(name))
   } else {
     @rename(@number_of(id), naming)
@@ -183,19 +184,12 @@ inline fn Index.add_meaning(
   }
 
   since = naming.since
-  contents = @meanings.find(address)
-  if contents is none and until == forever and naming.name == usual(address.name) {
-    @meanings.start(address, :current(Current { id, since }))
-    return
-  }
+  could_be_current = until == forever and naming.name == usual(address.name)
+  if could_be_current and @meanings.start(address, Current { id, since }) { return }
 
   meaning = Meaning { timeline: @streets.ensure_timeline(street, naming), since, until }
-  if contents is some(:current(holder)) { @link(address, holder) }
-  if contents is none {
-    @meanings.start(address, :one(meaning))
-  } else {
-    @meanings.add(address, meaning)
-  }
+  if @meanings.find(address) is some(:current(holder)) { @link(address, holder) }
+  @meanings.add(address, meaning)
 }
 
 // Turns a current meaning into a history that says the same.

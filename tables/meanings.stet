@@ -74,20 +74,16 @@ pub inline fn Meanings.prefetch(self, address: Address) { @slots.prefetch(addres
 // This loads less, for an address that the table probably doesn't have.
 pub inline fn Meanings.prefetch_absent(self, address: Address) { @slots.prefetch_absent(address) }
 
-// Adds an address that the table doesn't have.
-pub inline fn Meanings.start(edit self, address: Address, contents: Contents) {
-  require match contents {
-    :current(current) => current.since < forever
-    :one(only) => only.since < only.until
-    :several(_) => false
-  }
-
-  proved require @current_at(address) is none and @history_at(address) == []
-  claim @current_at(address) == if contents is :current(current) { some(current) } else { none }
-  claim if contents is :one(only) { @history_at(address) == [only] }
+// Gives an address a current meaning, and returns true, unless it has had any.
+pub inline fn Meanings.start(edit self, address: Address, current: Current) -> Bool {
+  require current.since < forever
+  claim result == ((old self).current_at(address) is none and (old self).history_at(address) == [])
+  claim if result { @current_at(address) == current } else { identical(self, old self) }
   claim @differs_only_at(old self, address)
 
-  @slots.add(address, contents)
+  if @slots.find(address) is not none { return false }
+  @slots.add(address, :current(current))
+  true
 }
 
 // Has a current meaning name its street by a timeline, as one that ends or is in a history must.
@@ -102,15 +98,16 @@ pub fn Meanings.link(edit self, address: Address, timeline: TimelineNumber) {
   }
 }
 
-// Adds a meaning to a linked address, in date order. It panics rather than store an overlap, which
-// the check of a batch should have refused.
+// Adds a meaning to an address that's new or linked, in date order. It panics rather than store an
+// overlap, which the check of a batch should have refused.
 pub fn Meanings.add(edit self, address: Address, meaning: Meaning) {
   spec was = (old self).history_at(address)
+  require meaning.since < meaning.until
   claim @current_at(address) is none and (old self).current_at(address) is none
   claim any at in 0..=was.size { @history_at(address) == was[..at] + [meaning] + was[at..] }
   claim @differs_only_at(old self, address)
 
-  Found { position, contents } = @existing(address)
+  Found { position, contents } = @slots.find(address) else return @slots.add(address, :one(meaning))
   run = match contents {
     :current(_) => panic("an address is linked before it gets a history")
     :one(only) => @histories.start(only)

@@ -26,7 +26,7 @@ test "one meaning stays in its slot, and a second starts a sorted history" {
   expect table.find(here) is none
 
   current = Current { id: u64.max_value(), since: 50 }
-  table.start(here, :current(current))
+  expect table.start(here, current) and not table.start(here, Current { id: 1, since: 0 })
   expect table.find(here) == some(:current(current))
   table.link(here, TimelineNumber(1))
   expect table.all(here) == [meaning(1, 50, forever)]
@@ -41,9 +41,7 @@ test "one meaning stays in its slot, and a second starts a sorted history" {
 
 test "towns and names are kept apart as the table grows" {
   var table = Meanings()
-  for n in 0..900 {
-    table.start(address(n / 30, n % 30), :one(meaning(n, 0, 10)))
-  }
+  for n in 0..900 { table.add(address(n / 30, n % 30), meaning(n, 0, 10)) }
 
   for n in 0..900 by 7 { table.add(address(n / 30, n % 30), meaning(n + 1, 10, 20)) }
 
@@ -57,7 +55,7 @@ test "towns and names are kept apart as the table grows" {
 // A table this small has one group, so about one address in 256 gets as far as being compared.
 test "an address isn't taken for one that shares only its town or its name" {
   var table = Meanings()
-  table.start(address(0, 0), :one(meaning(1, 0, 10)))
+  table.add(address(0, 0), meaning(1, 0, 10))
   for other in 1..5000 {
     expect table.find(address(other, 0)) is none and table.find(address(0, other)) is none
   }

@@ -186,9 +186,7 @@ pub inline fn Names.reserve(edit self, more: Size) {
 }
 
 pub inline fn Names.text(self, spelling: Spelling) -> Str {
-  proved require @has(spelling)
-  claim result.bytes == @text_of(spelling)
-  claim never panics
+  claim if @has(spelling) { result.bytes == @text_of(spelling) }
 
   number = u64(spelling)
   if number % 2 == 1 { return text_at(@text, @variants[Int(number / 2)].start) }

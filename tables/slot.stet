@@ -51,7 +51,7 @@ pub inline fn address_of(slot: Slot) -> Address {
   Address { town: NameKey(slot[0]), name: NameKey(slot[1]) }
 }
 
-pub inline fn contents_of(slot: Slot) -> Contents {
+internal inline fn contents_of(slot: Slot) -> Contents {
   proved require is_slot(slot)
   claim never panics
 

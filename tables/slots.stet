@@ -46,7 +46,7 @@ pub inline fn Slots.find(self, address: Address) -> Found? {
   Found { position: entry.position, contents: contents_of(entry.row) }
 }
 
-pub inline fn Slots.add(edit self, address: Address, contents: Contents) {
+internal inline fn Slots.add(edit self, address: Address, contents: Contents) {
   proved require @at(address) is none
   claim every other: Address {
     @at(other) == if other == address { some(contents) } else { (old self).at(other) }
@@ -60,7 +60,7 @@ pub inline fn Slots.add(edit self, address: Address, contents: Contents) {
   }
 }
 
-pub inline fn Slots.replace(edit self, position: u32, address: Address, contents: Contents) {
+internal inline fn Slots.replace(edit self, position: u32, address: Address, contents: Contents) {
   proved require @is_position(address, position)
   claim every other: Address {
     @at(other) == if other == address { some(contents) } else { (old self).at(other) }

@@ -216,16 +216,14 @@ pub inline fn Streets.around(self, timeline: Timeline, day: Day) -> (Naming?, Na
 
 // Returns a street's name on a day. Before it opens, it goes by the name that it will open with.
 pub inline fn Streets.name_on(self, timeline: Timeline, day: Day) -> Spelling {
-  proved require @is_timeline(timeline)
-  claim goes_by(@namings_in(timeline), day, result)
-  claim never panics
+  claim if @is_timeline(timeline) { goes_by(@namings_in(timeline), day, result) }
 
   (@around(timeline, day).0 else @first(timeline)).name
 }
 
 // Adds a street, whose id has to be new.
 pub inline fn Streets.open(edit self, id: u64, town: NameKey, name: NameKey) -> StreetNumber {
-  proved require not @has_id(id)
+  require @find(id) is none
   claim @count() == old @count() + 1
   claim @naming_count == old @naming_count + 1 and @keeps_ids(old self)
   claim @is_numbered(result, id)

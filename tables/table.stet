@@ -150,7 +150,7 @@ pub inline fn Table.add<n>(edit self, hash: u64, row: [u64; n]) {
 }
 
 // The new row has to have the same hash. A position lasts until a row is added.
-pub inline fn Table.replace<n>(edit self, position: u32, row: [u64; n]) {
+internal inline fn Table.replace<n>(edit self, position: u32, row: [u64; n]) {
   spec was = (old self).rows.at(position)
   proved require @cells().get(position) is some(some(_))
   claim (old self).cells()[position] == some(was) and @cells()[position] == some(row)
