@@ -77,17 +77,17 @@ The benchmarks load 10,000 streets a batch, since a batch takes more memory than
 package.counts tells the compiler which branches are busy, and affects only speed. After a large change, renew it with `stet build bench/national.stet --profile --for-package -o tmp/national -- tmp/national`.
 
 ## What's proved, and what's tested
-An *address* here is a town's key and a name's. Which texts get the same key is only tested, so the proofs about lookups start once the keys have been found. `stet prove --list-claims` lists the claims.
+An *address* here is a town's key and a name's. Which texts get the same key is only tested, so the proofs about lookups start once the keys have been found. `stet prove --list-claims` lists the claims. Proving them from scratch takes about five minutes on four cores, and a program that imports the package doesn't have to.
 
 ### Proved
 Lookups:
 - `resolve` returns the street that the index says the address meant on that date, and none if there isn't one. That covers a slot's single meaning as well as a history.
 - `candidates` returns every street that the index says the address means on any day, each once, and no other.
-- Whatever text and dates they're given, both come to an end, and neither panics unless memory runs out. The compiler keeps some guards on their path, and `stet add` counts those, but they can't fail.
+- Whatever text and dates they're given, both come to an end, and neither panics unless memory runs out. `stet add` still counts the guards and loops on their path as unproved, since it doesn't use these claims.
 
 Batches:
-- A batch that's refused leaves the index exactly as it was, and `apply` always comes to an end.
-- An accepted batch changes nothing about the days before its earliest record. An address only comes to mean a street on a day if the batch has a record of that street, dated no later.
+- A batch that's refused leaves the index exactly as it was, and `apply` never loops forever.
+- An accepted batch doesn't change what any address means on the days before its earliest record. An address only comes to mean a street on a day if the batch has a record of that street, dated no later.
 - No two streets ever have the same id.
 - A batch is refused if its size and the index's count of openings and renamings add up to more than the limit.
 
@@ -97,8 +97,8 @@ Batches:
 - After an accepted batch, each step's address means its street on all of its days.
 
 Storage:
-- A row reads back as it was written, and writing, adding or widening leaves the other rows alone. So does a change to one history.
-- A table never takes a vacant row for a filled one, or the other way round. Growing loses no row and repeats none, and each is still found.
+- A row reads back as it was written, and writing, adding or widening leaves the other rows alone. A change to one history leaves the other histories alone.
+- A table never takes a vacant row for a filled one, or the other way round. Growing loses no row and repeats none, and each is still found if it's hashed as it was when added. That it is so is proved for slots and street ids, and only tested for names.
 - An address's slot gives back what was last stored for it, and a street is found by its id.
 - An interned spelling gives back its text, without the spaces at its ends, however many more are added.
 - Every date from year 0 to 9999 is stored as a day number that gives that date back, and those numbers are in the dates' order.
