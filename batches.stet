@@ -123,9 +123,6 @@ fn Index.write_plan(edit self, plan: Plan, batch: Batch) {
       @streets.prefetch_id(records[at + lead].0)
     }
 
-    prove batch.records()[step.source] == (records[at].0, step.since)
-    prove if batch.is_opening(step.source) { batch.opened_by(step) == records[at].0 }
-    prove every later in at + 1..plan.steps.size { not batch.opens_twice(step, plan.steps[later]) }
     @write(step, records[at].0, spellings[at], batch.is_opening(step.source))
   }
 }
@@ -189,7 +186,20 @@ inline fn Index.add_meaning(
 
   meaning = Meaning { timeline: @streets.ensure_timeline(street, naming), since, until }
   if @meanings.find(address) is some(:current(holder)) { @link(address, holder) }
+  spec linked = self
+  prove every other: Address, day: Day, other_id: StreetId {
+    @meant(other, day, other_id) == (old self).meant(other, day, other_id)
+  }
+
   @meanings.add(address, meaning)
+  prove @meanings.history_at(address).has(meaning)
+  prove every earlier in linked.meanings.history_at(address) {
+    @meanings.history_at(address).has(earlier)
+  }
+
+  prove every now in @meanings.history_at(address) {
+    now == meaning or linked.meanings.history_at(address).has(now)
+  }
 }
 
 // Turns a current meaning into a history that says the same.

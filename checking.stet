@@ -99,8 +99,6 @@ fn Index.draft(self, batch: Batch) -> Draft fails Refusal {
 
     @prefetch_records(batch, first, names)
     for at, name in names {
-      invariant draft.is_sound(self, batch)
-
       source = u32(first + at)
       if batch.is_opening(source) {
         draft.add_opening(self, batch, source, name)
@@ -250,6 +248,8 @@ fn Index.link_steps(self, edit steps: List<Step>, batch: Batch) fails Refusal {
   var kept = 0
   for at in 0..steps.size {
     invariant 0 <= kept <= at and steps.size == old steps.size and steps[at..] == (old steps)[at..]
+
+    // The steps that have been kept are already as the claims say.
     invariant opens_new_streets(steps[..kept], batch, @streets) and are_from(steps, batch, @names)
     invariant is_linked(steps[..kept]) and every step in steps[..kept] { @passes_no_naming(step) }
     invariant kept == 0
@@ -301,7 +301,6 @@ fn Index.check_addresses(self, steps: [Step], batch: Batch) -> Size fails Refusa
   var (contested, new_count) = @contested_steps(steps)
   contested.sort_by(step => step.address_and_day())
   prove is_by_address(contested) and is_distinct(contested)
-  prove every step in contested { steps.has(step) }
   for at, step in contested {
     invariant every done in 0..at { @takes_no_name(contested[done], steps) }
     invariant every done in 0..at {
@@ -338,7 +337,6 @@ fn Index.contested_steps(self, steps: [Step]) -> (List<Step>, Size) {
   var seen = Table<1>.with_room(steps.size, [u64(steps.size)]), new_count: Size = 0
   var is_contested = List.filled(steps.size, false)
   for at, step in steps {
-    invariant is_contested.size == steps.size
     invariant every done in 0..at {
       is_contested[done] or @meanings.find(steps[done].address()) is none
     }

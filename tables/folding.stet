@@ -124,9 +124,4 @@ fn change_of(code: Int) -> u32 {
 proof fn ends_with_a_whole_character(text: [u8]) {
   require is_utf8(text)
   claim text.size == 0 or text[text.size - 1] < 0xc0
-
-  if text.size > 0 and text[text.size - 1] >= 0xc0 {
-    utf8_part(text, text.size - 1, text.size)
-    utf8_rest(text[text.size - 1..])
-  }
 }

@@ -107,7 +107,12 @@ pub fn Meanings.add(edit self, address: Address, meaning: Meaning) {
   claim any at in 0..=was.size { @history_at(address) == was[..at] + [meaning] + was[at..] }
   claim @differs_only_at(old self, address)
 
-  Found { position, contents } = @slots.find(address) else return @slots.add(address, :one(meaning))
+  Found { position, contents } = @slots.find(address) else {
+    @slots.add(address, :one(meaning))
+    prove was == [] and @history_at(address) == was[..0] + [meaning] + was[0..]
+    return
+  }
+
   run = match contents {
     :current(_) => panic("an address is linked before it gets a history")
     :one(only) => @histories.start(only)
@@ -116,6 +121,7 @@ pub fn Meanings.add(edit self, address: Address, meaning: Meaning) {
 
   place = place_for(@histories.get(run), meaning) else panic("a name has one meaning at a time")
   @slots.replace(position, address, :several(@histories.insert(run, place, meaning)))
+  prove place <= was.size and @history_at(address) == was[..place] + [meaning] + was[place..]
 }
 
 // Has the last meaning that started before `day` end by then. It's of the street with this id

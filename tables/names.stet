@@ -324,11 +324,7 @@ inline fn Names.add_key(edit self, text: Str, hash: u64, spelling: Str?) -> Name
       and @text[u64(result) << @spacing] % 2 == 1
   }
 
-  for _ in @text.size..@text.size.round_up(1 << @spacing) {
-    invariant continues(@text, old @text)
-
-    @text.push(0)
-  }
+  for _ in @text.size..@text.size.round_up(1 << @spacing) { @text.push(0) }
 
   spec padded = @text
   start = add_record(edit @text, text, spelling is not none)

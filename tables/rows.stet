@@ -53,7 +53,6 @@ pub inline fn Rows.set<n>(edit self, row: u32, values: [u64; n]) {
   claim every other in 0..@count { other == row or @at(other) == (old self).at(other) }
 
   if not @layout.fits(values) { @widen(values) }
-  proof mul_monotonic(row, @count, @layout.row_size)
   @layout.write(edit @bytes, row, values)
 }
 
@@ -75,7 +74,6 @@ pub inline fn Rows.grow_to<n>(edit self, count: u32) {
   @bytes.grow_to(@layout.start(count) + window, 0)
   prove every row in 0..old @count { @at(row) == (old self).at(row) } by {
     mul_monotonic(row + 1, old @count, @layout.row_size)
-    same_row(@layout, @bytes, old @bytes, row)
   }
 }
 
@@ -139,10 +137,7 @@ inline fn Layout.fits<n>(self, values: [u64; n]) -> Bool {
   for column in 0..n {
     invariant (excess == 0) == every left in 0..column { values[left] <= mask_of(@sizes[left]) }
 
-    prove (values[column] & ~@masks[column] == 0)
-        == (values[column] <= mask_of(@sizes[column])) by {
-      cases @sizes[column]
-    }
+    prove (values[column] & ~@masks[column] == 0) == (values[column] <= mask_of(@sizes[column]))
 
     excess |= values[column] & ~@masks[column]
   }
@@ -199,12 +194,6 @@ inline fn Layout.write<n>(self, edit bytes: [u8], row: u32, values: [u64; n]) {
       @row_in(bytes, other) == @row_in(old bytes, other)
     }
   } by {
-    if other < row {
-      mul_monotonic(other + 1, row, @row_size)
-    } else {
-      mul_monotonic(row + 1, other, @row_size)
-    }
-
     same_row(self, bytes, old bytes, other)
   }
 }

@@ -254,9 +254,7 @@ inline fn Table.add_groups<n>(edit self, group_count: Size) {
 
   @tags.grow_to(group_count, 0)
   @rows.grow_to(u32(group_count * 8))
-  prove filled_in(@tags[old @tags.size..]) == 0
   prove @cells()[..old @rows.count] == (old self).cells()
-  prove every row: [u64; n] { @cells()[old @rows.count..].count_of(some(row)) == 0 }
 }
 
 // Moves each of a group's rows to a later group, or else to `waiting`.
@@ -320,11 +318,11 @@ inline fn Table.open_group<n>(self, hash: u64) -> Int {
   claim is_full_between(@tags, home_of(hash, @tags.size), result)
   claim terminates
 
+  // The search gets nearer to a group that isn't full, and there's always one.
   spec open = first_open(@tags)
   proof has_an_open_group(@tags)
   var group = @home(hash)
   while is_full(@tags[group]) {
-    invariant 0 <= group < @tags.size and is_full_between(@tags, home_of(hash, @tags.size), group)
     decreases distance(group, open, @tags.size)
 
     group = @after(group)

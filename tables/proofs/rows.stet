@@ -12,10 +12,6 @@ spec fn spells(bytes: [u8], at: Int, size: ColumnSize, value: u64) -> Bool {
 proof fn reads_back(bytes: [u8], at: Int, size: ColumnSize, value: u64) {
   require 0 <= at <= bytes.size - 8
   claim spells(bytes, at, size, value) == (number_at(bytes, at, size) == value)
-
-  loaded_word_has_bytes(bytes, at)
-  unfold number_at(bytes, at, size)
-  cases size
 }
 
 proof fn same_number(a: [u8], b: [u8], at: Int, size: ColumnSize) {

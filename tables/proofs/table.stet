@@ -54,8 +54,6 @@ spec fn first_open(groups: [u64]) -> Int { groups.find_where(tags => not is_full
 proof fn has_an_open_group(groups: [u64]) {
   require filled_in(groups) < groups.size * 8
   claim 0 <= first_open(groups) < groups.size and not is_full(groups[first_open(groups)])
-
-  if every tags in groups { is_full(tags) } { sum_bounds(groups, tags => rows_in(tags), 8, 8) }
 }
 
 spec fn has_lane(lanes: u64, lane: Int) -> Bool { 0 <= lane < 8 and byte_of(lanes, lane) >= 0x80 }
