@@ -1,3 +1,5 @@
+import sim
+import tasks
 import ./days { forever }
 import ./history { Meaning, TimelineNumber }
 import ./names { NameKey }
@@ -37,6 +39,31 @@ test "one meaning stays in its slot, and a second starts a sorted history" {
   table.add(here, meaning(0, 0, 50))
   table.end(here, 2, TimelineNumber(2), 80)
   expect table.all(here) == [meaning(0, 0, 50), meaning(1, 50, 60), meaning(2, 70, 80)]
+}
+
+// Whether it panics when this street gives up a name.
+fn Meanings.stops_end(self, at: Address, street: Int, day: Int) -> Bool {
+  sim.allow_panics(1)
+  tasks.isolated(() => {
+    var table = copy self
+    table.end(at, u64(street), TimelineNumber(u32(street)), u32(day))
+  }) catch _ {
+    return true
+  }
+
+  false
+}
+
+test "a street can't end another's name, however that's stored" {
+  here = address(0, 0)
+  var table = Meanings()
+  meaning_count = each(0, 1, 2)
+  expect table.start(here, Current { id: 1, since: 50 })
+  if meaning_count > 0 { table.link(here, TimelineNumber(1)) }
+  if meaning_count > 1 { table.add(here, meaning(2, 0, 50)) }
+
+  expect not table.stops_end(here, street: 1, day: 60)
+  expect table.stops_end(here, street: 2, day: 60)
 }
 
 test "towns and names are kept apart as the table grows" {
