@@ -48,21 +48,19 @@ pub fn Index.apply(edit self, batch: Batch) fails Refusal {
   claim if old @streets.naming_count + batch.size() > max_namings { fails :full }
   claim terminates
 
-  // The past is left alone, and no address comes to mean a street that the batch doesn't name.
+  // The past is left alone, and so is every street that the batch doesn't name.
   claim @differs_only_as(batch, old self)
 
   plan = @check(batch)
   @write_plan(plan, batch)
 }
 
-// Whether each day's change to what an address means has a record that's dated no later. If the
-// address has come to mean a street, the record is of that street.
+// Whether each street that has gained or lost an address on a day has a record that's dated no
+// later.
 spec fn Index.differs_only_as(self, batch: Batch, earlier: Index) -> Bool {
   every address: Address, day: Day, id: StreetId {
     @meant(address, day, id) == earlier.meant(address, day, id)
-      or any (street, since) in batch.records() {
-        since <= day and (street == id or not @meant(address, day, id))
-      }
+      or any (street, since) in batch.records() { street == id and since <= day }
   }
 }
 
@@ -78,7 +76,7 @@ const lead = 12
 
 fn Index.write_plan(edit self, plan: Plan, batch: Batch) {
   proved require opens_new_streets(plan.steps, batch, @streets)
-    and are_from(plan.steps, batch, @names)
+    and are_from(plan.steps, batch, @streets, @names)
   claim @differs_only_as(batch, old self)
   claim every step in plan.steps { @has_written(step, batch) }
 
@@ -220,7 +218,9 @@ fn Index.end_previous(edit self, step: Step) {
   claim @streets.has_ids_of(old @streets)
   claim every address: Address, day: Day, id: StreetId {
     @meant(address, day, id) == (old self).meant(address, day, id)
-      or (step.since <= day and not @meant(address, day, id))
+      or (step.since <= day
+        and @streets.is_numbered(step.street, id)
+        and not @meant(address, day, id))
   }
 
   namings = @timeline_of(step.street)

@@ -48,7 +48,8 @@ type Draft {
 // Only tests pass another limit, since they can't reach the real one.
 fn Index.check(self, batch: Batch, limit: Size = max_namings) -> Plan fails Refusal {
   claim if succeeds {
-    opens_new_streets(result.steps, batch, @streets) and are_from(result.steps, batch, @names)
+    opens_new_streets(result.steps, batch, @streets)
+      and are_from(result.steps, batch, @streets, @names)
   }
 
   claim if succeeds { @gives_one_name_a_day(result.steps) }
@@ -235,10 +236,11 @@ fn Draft.number_town(edit self, index: Index, name: Str) -> NameKey fails Refusa
 // index. It drops repeats, and refuses two names on one day. The sort was stable, so of two steps
 // on one day, the second is always a renaming.
 fn Index.link_steps(self, edit steps: List<Step>, batch: Batch) fails Refusal {
-  proved require opens_new_streets(steps, batch, @streets) and are_from(steps, batch, @names)
+  proved require opens_new_streets(steps, batch, @streets)
+    and are_from(steps, batch, @streets, @names)
   proved require is_by_street(steps) and every step in steps { step.since < forever }
   claim if succeeds {
-    opens_new_streets(steps, batch, @streets) and are_from(steps, batch, @names)
+    opens_new_streets(steps, batch, @streets) and are_from(steps, batch, @streets, @names)
   }
 
   claim if succeeds {
@@ -250,7 +252,8 @@ fn Index.link_steps(self, edit steps: List<Step>, batch: Batch) fails Refusal {
     invariant 0 <= kept <= at and steps.size == old steps.size and steps[at..] == (old steps)[at..]
 
     // The steps that have been kept are already as the claims say.
-    invariant opens_new_streets(steps[..kept], batch, @streets) and are_from(steps, batch, @names)
+    invariant opens_new_streets(steps[..kept], batch, @streets)
+      and are_from(steps, batch, @streets, @names)
     invariant is_linked(steps[..kept]) and every step in steps[..kept] { @passes_no_naming(step) }
     invariant kept == 0
       or every later in at..steps.size { not is_before(steps[later], steps[kept - 1]) }

@@ -18,17 +18,20 @@ spec fn opens_new_streets(steps: [Step], batch: Batch, streets: Streets) -> Bool
     }
 }
 
-// Whether each step starts on its record's day, and has a real key if it says that it's interned.
-spec fn are_from(steps: [Step], batch: Batch, names: Names) -> Bool {
+// Whether each step starts on its record's day, is of its record's street unless it's of a new one,
+// and has a real key if it says that it's interned.
+spec fn are_from(steps: [Step], batch: Batch, streets: Streets, names: Names) -> Bool {
   every step in steps {
-    batch.records().get(step.source)?.1 == step.since
+    batch.records().get(step.source) is some((id, since))
+      and step.since == since
+      and (u32(step.street) >= streets.count() or streets.is_numbered(step.street, id))
       and if step.is_interned { names.has_key(step.name) }
   }
 }
 
 spec fn Draft.is_sound(self, index: Index, batch: Batch) -> Bool {
   opens_new_streets(@steps, batch, index.streets)
-    and are_from(@steps, batch, index.names)
+    and are_from(@steps, batch, index.streets, index.names)
     and every at, step in @steps {
       step.since < step.until
         and step.source < batch.size()

@@ -129,6 +129,10 @@ pub fn Meanings.add(edit self, address: Address, meaning: Meaning) {
 pub fn Meanings.end(edit self, address: Address, id: u64, timeline: TimelineNumber, day: Day) {
   spec was = (old self).linked_at(address, timeline)
   claim if (old self).current_at(address) is some(current) { current.id == id }
+  claim every meaning in was {
+    if meaning.since < day < meaning.until { meaning.timeline == timeline }
+  }
+
   claim @current_at(address) is none and @history_at(address).size == was.size
   claim every at, meaning in was {
     @history_at(address)[at] == if meaning.since < day { meaning.ended_by(day) } else { meaning }
