@@ -108,7 +108,7 @@ These hold of every index, but only because a write panics rather than break the
 - Each history is in date order and has no overlaps, so an address never means two streets on one day. It's proved that no write gets round the check.
 - A street's names are in date order, with at most one a day. The same is proved of that check.
 - A new town gets the key that its batch's steps use for it.
-- A renaming that ends a slot's single, open-ended meaning is of that slot's street.
+- A street only loses an address on a day if the batch has a record of that street, dated no later. The same is proved of that check.
 
 Other indexes and sums in `apply` that the compiler can't prove safe are checked at run time too. It isn't proved that `apply` never panics.
 

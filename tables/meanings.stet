@@ -124,8 +124,8 @@ pub fn Meanings.add(edit self, address: Address, meaning: Meaning) {
   prove place <= was.size and @history_at(address) == was[..place] + [meaning] + was[place..]
 }
 
-// Has the last meaning that started before `day` end by then. It's of the street with this id
-// and timeline.
+// Has the last meaning that started before `day` end by then. It panics unless that's of the street
+// with this id and timeline.
 pub fn Meanings.end(edit self, address: Address, id: u64, timeline: TimelineNumber, day: Day) {
   spec was = (old self).linked_at(address, timeline)
   claim if (old self).current_at(address) is some(current) { current.id == id }
@@ -150,12 +150,17 @@ pub fn Meanings.end(edit self, address: Address, id: u64, timeline: TimelineNumb
     :several(run) => {
       history = @histories.get(run)
       last = count_started(history, day - 1) - 1
-      @histories.set(run, last, history[last].ended_by(day))
+      @histories.set(run, last, given_up(history[last], timeline, day))
       return
     }
   }
 
-  @slots.replace(position, address, :one(only.ended_by(day)))
+  @slots.replace(position, address, :one(given_up(only, timeline, day)))
+}
+
+inline fn given_up(meaning: Meaning, timeline: TimelineNumber, day: Day) -> Meaning {
+  if meaning.timeline != timeline { panic("only a street's own renaming ends its name") }
+  meaning.ended_by(day)
 }
 
 // Makes room for `more` new addresses.
