@@ -51,6 +51,13 @@ pub fn Index.apply(edit self, batch: Batch) fails Refusal {
   // The past is left alone, and so is every street that the batch doesn't name.
   claim @differs_only_as(batch, old self)
 
+  // The steps that were checked are all written.
+  claim if succeeds {
+    any Index.check(batch: checked) returned plan {
+      checked == batch and every step in plan.steps { @has_written(step, batch) }
+    }
+  }
+
   plan = @check(batch)
   @write_plan(plan, batch)
 }
