@@ -42,7 +42,7 @@ demo/main.stet is a longer example. Build and run it with `stet build demo/main.
 | `candidates(town, name, today)` | Returns every street that has had the name or is due to get it, each once, with the periods when it did. |
 | `street_count()`, `size_in_bytes()` | Say how much the index holds. |
 
-A street's id is any u64 of yours, such as its number in a register. Towns and names match whatever their case, the spaces at their ends, or the way that an accent was typed. Accents, punctuation and inner spaces do count, and "St" doesn't match "Street". Case follows Unicode's default rules, which don't pair Turkish İ with i, or I with ı.
+A street's id is any u64 of yours, such as its number in a register. Towns and names match whatever their case, the spaces at their ends, or the way that an accent was typed. Accents, punctuation and inner spaces do count, and "St" doesn't match "Street". So capitals that are printed without their accents don't match, as is usual in Greek. Invisible characters count too, such as a soft hyphen or a byte order mark, so remove them from text that's pasted or read from a file. Case follows Unicode's default rules, which don't pair Turkish İ with i, or I with ı.
 
 | Refusal | The batch |
 |-|-|

@@ -27,6 +27,20 @@ test "each town has its own street of a name, with its own spelling" {
   expect index.resolve("", "", today, today) is none
 }
 
+test "capitals without their accents, other signs and invisible characters don't match" {
+  (stored, typed) = each(
+    ("Οδός Αθηνάς", "ΟΔΟΣ ΑΘΗΝΑΣ"),
+    ("İstiklal", "İSTİKLAL"),
+    ("King's Road", "King’s Road"),
+    ("Hauptstraße", "Haupt\u{ad}straße"),
+    ("Mill Lane", "\u{feff}Mill Lane"),
+  )
+
+  index = index_of([opening(1, stored)])
+  expect meant(index, stored, "2000-01-01") == "1 {stored}"
+  expect meant(index, typed, "2000-01-01") == "nothing"
+}
+
 test "an opening that's repeated is skipped, and one that differs is refused" {
   first = opening(1, "Mill Lane", "1900-01-01")
   var index = index_of([first, first])
