@@ -23,7 +23,7 @@ fn main() -> u8 {
     return 0
   }
 
-  Log.line("the arguments are 1 to 10000 towns, and mixed, decomposed, chinese or long")
+  Log.line("the arguments are 1 to 10000 towns, and one of {Script.all}")
   2
 }
 

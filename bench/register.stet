@@ -13,8 +13,9 @@ const first_day = -15_700
 const century = 36_500
 
 // `mixed` is mostly ASCII, with a quarter of the names accented and a tenth Cyrillic or Greek. The
-// others are unusual: `decomposed` writes accents apart, and `long` has names of over 100 letters.
-pub type Script = mixed | decomposed | chinese | long
+// others are unusual: `decomposed` writes accents apart, `long` has names of over 100 letters, and
+// the rest are all in one language's letters.
+pub type Script = mixed | decomposed | long | chinese | greek | turkish | vietnamese
 
 pub data Query { town: Text, name: Text, on: Date? }
 
@@ -191,16 +192,25 @@ const latin = "abcdefghijklmnopqrstuvwxyz".char_list()
 const accented = "éèáàâäöüñçíóúøåłśžčřőășß".char_list()
 const cyrillic = "абвгдежзийклмнопрстуфхцчшщыэюяёії".char_list()
 const greek = "αβγδεζηθικλμνξοπρστυφχψωάέήίόύώ".char_list()
+const turkish = "aabcçdeefgğhıiijklmnoöprsştuüvyz".char_list()
+const vietnamese = "aabccdđegghhiiklmnnnopqrsttuuvxyàâôơưạầễệịọồờợ".char_list()
 
 // Makes up a name of capitalized words.
 fn spell(number: Int, letter_count: Int, script: Script) -> Text {
   var rng = random.new(number), name = "", word_left = 0
   kind = rng.below(100)
-  alphabet = if kind < 6 { cyrillic[..] } else if kind < 10 { greek[..] } else { latin[..] }
+  alphabet = match script {
+    :greek => greek[..]
+    :turkish => turkish[..]
+    :vietnamese => vietnamese[..]
+    else => if kind < 6 { cyrillic[..] } else if kind < 10 { greek[..] } else { latin[..] }
+  }
+
+  may_add_accents = 10 <= kind < 35 and script is not :greek | :turkish | :vietnamese
   count = if script is :long { letter_count + 100 } else { letter_count }
   first_accent = rng.below(count)
   for at in 0..count {
-    has_accent = 10 <= kind < 35 and (at == first_accent or rng.chance(0.04))
+    has_accent = may_add_accents and (at == first_accent or rng.chance(0.04))
     var letter = alphabet[rng.below(alphabet.size)]
     if has_accent { letter = accented[rng.below(accented.size)] }
     if script is :chinese { letter = Char.of(u32(0x4e00 + rng.below(3000))) else letter }
