@@ -1,11 +1,12 @@
 // Folds the case of a name and hashes it, eight bytes at a time and without allocating.
 //
-// This stands in for `unicode.name_key` on the names that most registers have. It folds the
+// This stands in for `key_of` on the names that most registers have. It folds the
 // characters that take two bytes, which cover Latin, Greek, Cyrillic, Armenian, Hebrew and Arabic,
 // and leaves ASCII letters for the comparison. A name always has the same key after folding.
 
 import unicode
 import ./hashing { mix }
+import ./matching { key_of }
 
 const ones: u64 = 0x0101_0101_0101_0101
 const high_bits: u64 = 0x80 * ones
@@ -115,7 +116,7 @@ const irregular: u32 = 1 << 16
 fn change_of(code: Int) -> u32 {
   char = Char.of(u32(code)) else panic("every number below 0x800 is a character")
   is_mark = unicode.category(char) is :nonspacing_mark | :spacing_mark | :enclosing_mark
-  key = unicode.name_key("{char}")
+  key = key_of("{char}")
   if code < 0x80 or is_mark or key.size != 2 { return irregular }
   "{char}".bytes.load_le16(0) ^ key.bytes.load_le16(0)
 }

@@ -10,8 +10,8 @@ fn folded(name: Str) -> (Text, Folded) {
 
 fn expect_sound(name: Str) {
   (text, result) = folded(name)
-  key = unicode.name_key(name)
-  expect unicode.name_key(text) == key
+  key = key_of(name)
+  expect key_of(text) == key
   if result.is_key { expect unicode.trim(text).lower_ascii() == key }
   expect folded(text.upper_ascii()).1.hash == result.hash
   expect folded(key).0 == key and folded(key).1.hash == hash_key(key)
@@ -20,7 +20,7 @@ fn expect_sound(name: Str) {
 test "common alphabets fold to their keys, wherever a letter falls in a word" {
   name = "x".repeat(each(0..9)) + each("ŁÓDŹ", "Hauptstraße", "ВУЛИЦЯ Ївги", "Οδός ΆΡΕΩΣ", "שדרות")
   (text, result) = folded(name)
-  expect result.is_key and text.lower_ascii() == unicode.name_key(name)
+  expect result.is_key and text.lower_ascii() == key_of(name)
 }
 
 test "no character's key is changed by folding, with or without marks around it" {

@@ -1,12 +1,13 @@
 // Interns names, so that the other tables can hold and compare numbers.
 //
-// Two names match if `unicode.name_key` says so: case, spaces at the ends and the way that an
-// accent was typed don't count. Each spelling is kept too, since it's what people are shown.
+// Two names match if `key_of` gives them the same key. Each spelling is kept too, since it's what
+// people are shown.
 
 part proofs/names
 
 import unicode
 import ./folding { Folded, fold, has_words, hash_key, word_count }
+import ./matching { key_of }
 import ./table { Table }
 
 // Stands for all the names that match each other. It says where the key's record is, so keys are in
@@ -258,7 +259,7 @@ fn Names.find_irregular(self, name: Str) -> NameKey? {
   }
 
   if @find_variant(text) is some(variant) { return variant.key }
-  key = unicode.name_key(text)
+  key = key_of(text)
   if key == text {
     none
   } else {
@@ -302,7 +303,7 @@ fn Names.add(edit self, wanted: Wanted) -> NameKey {
 fn Names.add_irregular(edit self, name: Str) -> NameKey {
   claim @has_key(result) and @keeps(old self) and @text_of(usual(result)) == name.bytes
 
-  text = unicode.name_key(name)
+  text = key_of(name)
   if text.equals_no_case_ascii(name) { return @add_key(name, hash_key(name), none) }
 
   key = @add_key(text, hash_key(text), name)

@@ -40,8 +40,8 @@ test "the key of a key is itself, in either ASCII case" {
   // No character after these has a case or a composed form.
   for code in 0..0x30000 {
     char = Char.of(u32(code)) else continue
-    key = unicode.name_key("a{char}\u{301}")
-    expect unicode.name_key(key.upper_ascii()) == key
+    key = key_of("a{char}\u{301}")
+    expect key_of(key.upper_ascii()) == key
   }
 }
 
@@ -50,14 +50,14 @@ const pieces = ["s", "S", "ß", "é", "É", "e", "\u{301}", " ", "k", "\u{212a}"
 
 type Piece = Int where 0 <= it < 10
 
-test "names share a key exactly when name_key says so" (words: List<(Piece, Piece, Piece)>) {
+test "names share a key exactly when key_of says so" (words: List<(Piece, Piece, Piece)>) {
   var names = Names(each(0, 4)), model = Map<Text, NameKey>(), spellings = List<(Spelling, Text)>()
   repeats = each(1, 6, 30, 61, 200)
   for (a, b, c) in words {
     name = "{pieces[a]}{pieces[b].repeat(repeats)}{pieces[c]}"
-    expect names.find(name) == model.get(unicode.name_key(name))
+    expect names.find(name) == model.get(key_of(name))
     spelling = names.intern(name)
-    expect names.key(spelling) == model.get_or_insert(unicode.name_key(name), names.key(spelling))
+    expect names.key(spelling) == model.get_or_insert(key_of(name), names.key(spelling))
     expect names.key_count() == model.size
     spellings.push((spelling, name))
   }

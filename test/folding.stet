@@ -1,8 +1,9 @@
-// Checks folding against `unicode.name_key` on every character, and on every pair of the characters
+// Checks folding against `key_of` on every character, and on every pair of the characters
 // that it folds or passes as they are, in case two of them join up.
 
 import unicode
 import ../tables/folding { fold, hash_key, word_count }
+import ../tables/matching { key_of }
 
 fn main() {
   all = List.filled_by(0x11_0000, code => Char.of(u32(code))).filter_map(char => char)
@@ -17,9 +18,9 @@ fn main() {
 }
 
 fn check(name: Str) {
-  key = unicode.name_key(name)
+  key = key_of(name)
   (text, hash, is_key) = folded(name)
-  ensure(unicode.name_key(text) == key, name, "keeps its key")
+  ensure(key_of(text) == key, name, "keeps its key")
   ensure(not is_key or unicode.trim(text).lower_ascii() == key, name, "is its key if it says so")
   ensure(text.lower_ascii() != key or hash == hash_key(key), name, "has its key's hash")
   ensure(folded(key).0 == key, name, "has a key that folding leaves alone")

@@ -19,8 +19,8 @@ pub fn index_of(take openings: List<Opening>, take renamings: List<Renaming> = [
   index
 }
 
-// Says what a name in Eastwick meant on a date, as "7 High Street" or "nothing".
-pub fn meant(index: Index, name: Str, on: Str) -> Text {
-  street = index.resolve("Eastwick", name, on: date(on), today: today) else return "nothing"
+// Says what a name meant on a date, as "7 High Street" or "nothing".
+pub fn meant(index: Index, name: Str, on: Str, town: Str = "Eastwick") -> Text {
+  street = index.resolve(town, name, on: date(on), today: today) else return "nothing"
   "{street.id} {street.current_name}"
 }

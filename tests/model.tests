@@ -5,6 +5,7 @@ import random
 import streetnames { Batch, Candidate, Clash, Index, Opening, Refusal, Renaming, StreetId }
 import time { Date }
 import unicode
+import ./plain_matching { plain_key }
 
 // There are so few of everything that records often collide.
 const street_count = 5
@@ -12,7 +13,7 @@ const street_count = 5
 // The towns and names of one run. Some of each match.
 data Words { towns: List<Text>, names: List<Text> }
 
-type Style = short | long | around_a_long_header | irregular | spaced
+type Style = short | long | around_a_long_header | irregular | spaced | signed
 
 fn words_in(style: Style) -> Words {
   match style {
@@ -36,6 +37,18 @@ fn words_in(style: Style) -> Words {
     :spaced => Words {
       towns: ["Ely", "\u{a0}ely ", "E ly"],
       names: ["Quay", " Quay", "QUAY\u{2003}", "Old Quay", "Old  Quay", "Rué ", "Rué"],
+    }
+    :signed => Words {
+      towns: ["Bishop\u{2019}s", "BISHOP'S", "Bishops"],
+      names: [
+        "King's",
+        "king\u{2018}s",
+        "King\u{2bc}s",
+        "Kings",
+        "A\u{2013}Z",
+        "a-z",
+        "A\u{2014}Z",
+      ],
     }
   }
 }
@@ -130,11 +143,11 @@ fn names_given(all: Batch, street: StreetId, on: Date?) -> List<Text> {
     + all.renamings.filter(a => a.street == street and a.on == on).map(a => a.name)
 }
 
-fn is_blank(name: Str) -> Bool { unicode.name_key(name).is_empty() }
+fn is_blank(name: Str) -> Bool { plain_key(name).is_empty() }
 
 fn is_same(a: Str, b: Str) -> Bool { unicode.trim(a) == unicode.trim(b) }
 
-fn matches(a: Str, b: Str) -> Bool { unicode.name_key(a) == unicode.name_key(b) }
+fn matches(a: Str, b: Str) -> Bool { plain_key(a) == plain_key(b) }
 
 fn opening_of(all: Batch, street: StreetId) -> read Opening? {
   all.openings.first_where(opening => opening.street == street)
@@ -149,14 +162,14 @@ fn name_on(all: Batch, street: StreetId, on: Date) -> Text? {
 fn address_on(all: Batch, street: StreetId, on: Date) -> (Text, Text)? {
   opening = try opening_of(all, street)
   if opening.on is some(opened) and on < opened { return none }
-  (unicode.name_key(opening.town), unicode.name_key(try name_on(all, street, on)))
+  (plain_key(opening.town), plain_key(try name_on(all, street, on)))
 }
 
 fn expect_same_answers(index: Index, all: Batch, words: Words, today: Date) {
   by_date = all_dates.map(on => List.filled_by(street_count, id => address_on(all, u64(id), on)))
   for town in words.towns {
     for name in words.names {
-      address = some((unicode.name_key(town), unicode.name_key(name)))
+      address = some((plain_key(town), plain_key(name)))
       candidates = index.candidates(town, name, today)
       var holders = List<StreetId>()
 
@@ -266,4 +279,9 @@ test "the index accepts what the plain version does, and gives its answers" {
 test "so it does with names that are long, irregular or have spaces" {
   set_time_limit(120s)
   compare(each(:long, :around_a_long_header, :irregular, :spaced), each(0..25))
+}
+
+test "so it does with names as they're printed and typed" {
+  set_time_limit(120s)
+  compare(:signed, each(0..25))
 }

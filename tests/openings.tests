@@ -27,11 +27,10 @@ test "each town has its own street of a name, with its own spelling" {
   expect index.resolve("", "", today, today) is none
 }
 
-test "capitals without their accents, other signs and invisible characters don't match" {
+test "capitals without their accents and invisible characters don't match" {
   (stored, typed) = each(
     ("Οδός Αθηνάς", "ΟΔΟΣ ΑΘΗΝΑΣ"),
     ("İstiklal", "İSTİKLAL"),
-    ("King's Road", "King’s Road"),
     ("Hauptstraße", "Haupt\u{ad}straße"),
     ("Mill Lane", "\u{feff}Mill Lane"),
   )

@@ -5,6 +5,7 @@ import streetnames { Batch, Candidate, Index, Period, Street, StreetId }
 import time { Date }
 import unicode
 import ../bench/register { Register, Script }
+import ./plain_matching { plain_key }
 
 type Address = (Text, Text)
 
@@ -17,7 +18,7 @@ type PlainIndex {
   holders: Map<Address, Set<StreetId>> = Map(),
 }
 
-fn address_of(town: Str, name: Str) -> Address { (unicode.name_key(town), unicode.name_key(name)) }
+fn address_of(town: Str, name: Str) -> Address { (plain_key(town), plain_key(name)) }
 
 fn order(date: Date?) -> Int { date?.day_number() else Int.min_value() }
 

@@ -1,0 +1,22 @@
+// A plain version of which spellings are the same name, written from README.md's rules. It applies
+// one rule at a time to the whole text, and shares no code with tables/matching.stet.
+
+import unicode
+import ../tables/matching { key_of }
+
+pub fn plain_key(name: Str) -> Text {
+  var text = unicode.nfd(unicode.name_key(name))
+  for sign in "\u{2018}\u{2019}\u{2bc}".chars { text = text.replace("{sign}", "'") }
+  for sign in "\u{2010}\u{2011}\u{2013}".chars { text = text.replace("{sign}", "-") }
+  unicode.nfc(text)
+}
+
+test "every character has the plain version's key" {
+  set_time_limit(120s)
+
+  // No character after these is a letter with a case, or has a composed form.
+  for code in 0..0x30000 {
+    char = Char.of(u32(code)) else continue
+    expect key_of("a{char}b") == plain_key("a{char}b")
+  }
+}

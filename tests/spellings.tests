@@ -1,0 +1,108 @@
+// Names are found as they're printed and typed.
+
+import streetnames { Batch, Candidate, Index, Period }
+import ./helpers { date, index_of, meant, opening, renaming, today }
+
+// Says what a name means in a town whose streets have no dates.
+fn found(index: Index, town: Str, name: Str) -> Text { meant(index, name, "2000-01-01", town) }
+
+test "any apostrophe or hyphen finds a street, but not a missing one" {
+  index = index_of([
+    opening(1, "King's Road", town: "Bishop's Stortford"),
+    opening(2, "Jean-Jaurès Way", town: "Bishop's Stortford"),
+  ])
+
+  town = "Bishop\u{2019}s Stortford"
+  for name in ["king\u{2019}s road", "King\u{2bc}s Road", "King\u{2018}s Road"] {
+    expect found(index, town, name) == "1 King's Road"
+  }
+
+  for hyphen in ["\u{2010}", "\u{2011}", "\u{2013}"] {
+    expect found(index, town, "Jean{hyphen}Jaurès Way") == "2 Jean-Jaurès Way"
+  }
+
+  for name in ["Kings Road", "Jean Jaurès Way", "Jean-Jaures Way"] {
+    expect found(index, town, name) == "nothing"
+  }
+}
+
+test "a name that's reused in another spelling has one history" {
+  index = index_of(
+    [opening(1, "King's Road", "1900-01-01"), opening(2, "King\u{2019}s Road", "1998-04-01")],
+    [renaming(1, "Mill Lane", "1998-04-01")],
+  )
+
+  name = each("King's Road", "King\u{2019}s Road")
+  expect meant(index, name, "1998-03-31") == "1 Mill Lane"
+  expect meant(index, name, "1998-04-01") == "2 King\u{2019}s Road"
+
+  before = Period { since: date("1900-01-01"), until: date("1998-04-01") }
+  after = Period { since: date("1998-04-01"), until: none }
+  expect index.candidates("Eastwick", name, today) == [
+    Candidate { id: 1, current_name: "Mill Lane", periods: [before] },
+    Candidate { id: 2, current_name: "King\u{2019}s Road", periods: [after] },
+  ]
+}
+
+test "a renaming to another spelling keeps the period, and only that spelling repeats it" {
+  respelling = renaming(1, "King\u{2019}s Road", "1998-04-01")
+  var index = index_of([opening(1, "King's Road", "1900-01-01")], [respelling])
+  index.apply(Batch { renamings: [respelling] })
+
+  period = Period { since: date("1900-01-01"), until: none }
+  expect index.candidates("Eastwick", "King's Road", today)
+    == [Candidate { id: 1, current_name: "King\u{2019}s Road", periods: [period] }]
+  expect index.apply(Batch {
+    renamings: [renaming(1, "King's Road", "1998-04-01")],
+  }) fails :two_names(1, _)
+}
+
+// Each row has spellings of one name, and no two rows are the same name.
+const names: List<List<Text>> = [
+  ["King's", "KING\u{2018}S", "king\u{2019}s", "King\u{2bc}s"],
+  ["Kings"],
+  ["King`s"],
+  ["King\u{b4}s"],
+  ["King\u{201b}s"],
+  ["King\u{2032}s"],
+  ["ŉ Pad", "'n Pad", "\u{2bc}N PAD", "\u{2019}n pad"],
+  ["Jean-Jaurès", "Jean\u{2010}Jaurès", "JEAN\u{2011}JAURÈS", "Jean\u{2013}Jaure\u{300}s"],
+  ["Jean-Jaures"],
+  ["Jean Jaurès"],
+  ["Jean--Jaurès"],
+  ["Jean\u{2012}Jaurès"],
+  ["Jean\u{2014}Jaurès"],
+  ["Jean\u{2212}Jaurès"],
+  ["High Street"],
+  ["High St"],
+]
+
+// The padding moves each character through a word, and each name across the size of a long one.
+test "spellings of a name find its street and no other, whichever came first and however long" {
+  set_time_limit(120s)
+  first = each(0..4)
+  padding = "x".repeat(each(0, 44, 52, 60, 1000) + each(0..8))
+  rows = names.map(row => row.map(name => padding + name))
+  stored = rows.map(row => row[first % row.size])
+
+  // Each name is that of a street in Eastwick, and also of a town.
+  var index = Index.new()
+  for at, name in stored {
+    index.apply(Batch {
+      openings: [opening(u64(at), name), opening(u64(at) + 1000, "Quay", town: name)],
+    })
+  }
+
+  for at, row in rows {
+    for name in row {
+      expect found(index, "Eastwick", name) == "{at} {stored[at]}"
+      expect index.candidates("Eastwick", name, today).map(street => street.id) == [u64(at)]
+      expect found(index, name, "Quay") == "{at + 1000} Quay"
+      for twin in [opening(2000, name), opening(2000, "Quay", town: name)] {
+        expect index.apply(Batch { openings: [twin] }) fails :name_taken(_)
+      }
+
+      expect index_of([opening(1, stored[at]), opening(2, name)]) fails :name_taken(_)
+    }
+  }
+}
