@@ -135,7 +135,7 @@ inline fn Draft.add_opening(edit self, index: Index, batch: Batch, source: u32, 
 
   opening = batch.openings[source]
   is_same_town = source > 0 and batch.openings[source - 1].town == opening.town
-  if name.name.is_empty() or (not is_same_town and unicode.trim(opening.town).is_empty()) {
+  if is_blank(name.name) or (not is_same_town and is_blank(opening.town)) {
     fail :blank_name(opening.street)
   }
 
@@ -164,7 +164,7 @@ fn Draft.add_renaming(edit self, index: Index, batch: Batch, source: u32, name: 
   claim if succeeds { @is_sound(index, batch) }
 
   renaming = batch.renaming(source)
-  if name.name.is_empty() { fail :blank_name(renaming.street) }
+  if is_blank(name.name) { fail :blank_name(renaming.street) }
   start = @start_of(index, batch, renaming.street) else fail :unknown_street(renaming.street)
   since = day_of(renaming.on)
   if since < start.since { fail :renamed_before_opening(renaming.street, renaming.on) }

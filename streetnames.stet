@@ -14,6 +14,7 @@ import unicode
 import ./tables/days { Day, date_of, day_bits, day_of, earliest, forever }
 import ./tables/hashing { hash_number }
 import ./tables/history { Meaning, TimelineNumber, count_started, meaning_on }
+import ./tables/matching { is_blank }
 import ./tables/meanings { Meanings }
 import ./tables/names { NameKey, Names, Spelling, Wanted, usual }
 import ./tables/runs { Run }

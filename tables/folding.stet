@@ -76,14 +76,26 @@ inline fn last_word(text: [u8], end: Size, size: Size) -> u64 {
   text.load_le64(end - 8) >> ((-8 * size) & 63)
 }
 
+// Returns zero unless a word has a tab, a line break or a control character near those, or a space
+// that follows another. `previous` is the word before it.
+inline fn odd_spaces(word: u64, previous: u64) -> u64 {
+  before = (word <<% 8) | (previous >> 56)
+  doubled = (word ^ (' ' * ones)) | (before ^ (' ' * ones))
+  has_zero_byte(doubled) | has_zero_byte((word & (0xf8 * ones)) ^ (0x08 * ones))
+}
+
+// Returns zero if it doesn't.
+inline fn has_zero_byte(word: u64) -> u64 { (word -% ones) & ~word & high_bits }
+
 // `carry` is the change to a character's second byte, when that's in the next word.
-type Folder { carry: u64 = 0, doubts: u64 = 0 }
+type Folder { carry: u64 = 0, doubts: u64 = 0, previous: u64 = 0 }
 
 // Folds the word that starts at `at`.
 inline fn Folder.next(edit self, name: [u8], at: Size, word: u64) -> u64 {
   proved require every k in 0..8 { byte_of(word, k) < 0xc0 or at + k + 2 <= name.size }
   claim never panics
 
+  @doubts |= odd_spaces(word, replace(edit @previous, word))
   var folded = word
   if word & high_bits != 0 {
     starts = word & (word <<% 1) & high_bits

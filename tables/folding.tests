@@ -23,6 +23,12 @@ test "common alphabets fold to their keys, wherever a letter falls in a word" {
   expect result.is_key and text.lower_ascii() == key_of(name)
 }
 
+test "white space inside a name makes it its own key only if it's one plain space" {
+  space = each(" ", "  ", "\t", "\n", "\u{b}", "\u{c}", "\r", "\u{85}", "\u{a0}")
+  name = "x".repeat(each(1..18)) + space + each("y", "Ünter den Linden")
+  expect folded(name).1.is_key == (space == " ")
+}
+
 test "no character's key is changed by folding, with or without marks around it" {
   set_time_limit(120s)
   (before, after) =

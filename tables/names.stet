@@ -291,7 +291,7 @@ fn Names.add(edit self, wanted: Wanted) -> NameKey {
   claim @has_key(result) and @keeps(old self) and @text_of(usual(result)) == wanted.name.bytes
 
   Wanted { name, words, folded } = wanted
-  if name.is_ascii() { return @add_key(name, folded.hash, none) }
+  if folded.is_key and name.is_ascii() { return @add_key(name, folded.hash, none) }
   if not folded.is_key or name.size >= long { return @add_irregular(name) }
 
   var bytes = [u8(0); 64]

@@ -13,7 +13,7 @@ const street_count = 5
 // The towns and names of one run. Some of each match.
 data Words { towns: List<Text>, names: List<Text> }
 
-type Style = short | long | around_a_long_header | irregular | spaced | signed
+type Style = short | long | around_a_long_header | irregular | spaced | signed | pasted
 
 fn words_in(style: Style) -> Words {
   match style {
@@ -37,6 +37,10 @@ fn words_in(style: Style) -> Words {
     :spaced => Words {
       towns: ["Ely", "\u{a0}ely ", "E ly"],
       names: ["Quay", " Quay", "QUAY\u{2003}", "Old Quay", "Old  Quay", "Rué ", "Rué"],
+    }
+    :pasted => Words {
+      towns: ["St Ives", "\u{feff}St\u{a0}Ives", "StIves"],
+      names: ["A B", "A  B", "a\tb", "\u{200b} A B", "A\u{ad}B", "AB", "A\u{200d}B", "A-B"],
     }
     :signed => Words {
       towns: ["Bishop\u{2019}s", "BISHOP'S", "Bishops"],
@@ -217,8 +221,10 @@ fn apply_to_both(edit index: Index, edit records: Batch, batch: Batch) -> Bool {
 
 fn pick<T: Copy>(edit rng: random.Rng, items: [T]) -> T { items[rng.below(items.size)] }
 
+const blanks: List<Text> = [" ", "\u{200b} \u{ad}"]
+
 fn pick_word(edit rng: random.Rng, words: [Text]) -> Text {
-  if rng.chance(0.01) { " " } else { pick(edit rng, words) }
+  if rng.chance(0.01) { pick(edit rng, blanks) } else { pick(edit rng, words) }
 }
 
 fn random_batch(edit rng: random.Rng, records: Batch, words: Words) -> Batch {
@@ -283,5 +289,5 @@ test "so it does with names that are long, irregular or have spaces" {
 
 test "so it does with names as they're printed and typed" {
   set_time_limit(120s)
-  compare(:signed, each(0..25))
+  compare(each(:signed, :pasted), each(0..25))
 }

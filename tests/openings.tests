@@ -1,5 +1,5 @@
 import streetnames { Batch, Clash, Index, Street }
-import ./helpers { date, index_of, meant, opening, today }
+import ./helpers { date, index_of, meant, opening, renaming, today }
 
 expect meant(Index.new(), "Mill Lane", "2000-01-01") == "nothing"
 
@@ -27,13 +27,8 @@ test "each town has its own street of a name, with its own spelling" {
   expect index.resolve("", "", today, today) is none
 }
 
-test "capitals without their accents and invisible characters don't match" {
-  (stored, typed) = each(
-    ("Οδός Αθηνάς", "ΟΔΟΣ ΑΘΗΝΑΣ"),
-    ("İstiklal", "İSTİKLAL"),
-    ("Hauptstraße", "Haupt\u{ad}straße"),
-    ("Mill Lane", "\u{feff}Mill Lane"),
-  )
+test "capitals without their accents don't match" {
+  (stored, typed) = each(("Οδός Αθηνάς", "ΟΔΟΣ ΑΘΗΝΑΣ"), ("İstiklal", "İSTİKLAL"))
 
   index = index_of([opening(1, stored)])
   expect meant(index, stored, "2000-01-01") == "1 {stored}"
@@ -70,9 +65,10 @@ test "a street can't open with a name that another has, or will have" {
 }
 
 test "a blank name or town is refused" {
-  blank = each("", " \u{a0}")
+  blank = each("", " \u{a0}", "\u{200b} \u{ad}", "\u{200e}\u{200f}\t\u{2060}\u{feff}")
   expect index_of([opening(1, blank)]) fails :blank_name(1)
   expect index_of([opening(1, "Quay", town: blank)]) fails :blank_name(1)
+  expect index_of([opening(1, "Quay")], [renaming(1, blank, "1998-04-01")]) fails :blank_name(1)
 }
 
 test "a name that every town has leads to each town's own street" {

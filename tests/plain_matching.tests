@@ -2,10 +2,15 @@
 // one rule at a time to the whole text, and shares no code with tables/matching.stet.
 
 import unicode
-import ../tables/matching { key_of }
+import ../tables/matching { is_blank, key_of }
 
 pub fn plain_key(name: Str) -> Text {
-  var text = unicode.nfd(unicode.name_key(name))
+  var text: Text = name
+  for char in "\u{ad}\u{200b}\u{200e}\u{200f}\u{2060}\u{feff}".chars {
+    text = text.replace("{char}", "")
+  }
+
+  text = unicode.nfd(unicode.name_key(unicode.words(text).join(" ")))
   for sign in "\u{2018}\u{2019}\u{2bc}".chars { text = text.replace("{sign}", "'") }
   for sign in "\u{2010}\u{2011}\u{2013}".chars { text = text.replace("{sign}", "-") }
   unicode.nfc(text)
@@ -18,5 +23,6 @@ test "every character has the plain version's key" {
   for code in 0..0x30000 {
     char = Char.of(u32(code)) else continue
     expect key_of("a{char}b") == plain_key("a{char}b")
+    expect is_blank("{char}") == plain_key("{char}").is_empty()
   }
 }

@@ -26,6 +26,24 @@ test "any apostrophe or hyphen finds a street, but not a missing one" {
   }
 }
 
+test "extra spaces and invisible characters don't hide a street, but a missing space does" {
+  index = index_of([opening(1, "Mill Lane")])
+  town = "\u{feff}Eastwick"
+  name = each("Mill  Lane", "Mill\u{a0}Lane", "Mi\u{ad}ll Lane", "\u{200b} Mill \u{200b} Lane")
+  expect found(index, town, name) == "1 Mill Lane"
+  expect found(index, town, "MillLane") == "nothing"
+  expect found(index, town, "\u{200b} \u{ad}") == "nothing"
+}
+
+test "a spelling keeps its inner spaces and invisible characters, even in a repeat" {
+  name = each("Mill  Lane", "Mill\tLane", "\u{200b} Mill Lane", "Mill Lane\u{feff}")
+  var index = index_of([opening(1, " {name}\u{a0}")])
+  expect found(index, "Eastwick", "Mill Lane") == "1 {name}"
+
+  index.apply(Batch { openings: [opening(1, name, town: "East\u{ad}wick")] })
+  expect index.apply(Batch { openings: [opening(1, "Mill Lane")] }) fails :opened_twice(1)
+}
+
 test "a name that's reused in another spelling has one history" {
   index = index_of(
     [opening(1, "King's Road", "1900-01-01"), opening(2, "King\u{2019}s Road", "1998-04-01")],
@@ -73,7 +91,15 @@ const names: List<List<Text>> = [
   ["Jean\u{2012}Jaurès"],
   ["Jean\u{2014}Jaurès"],
   ["Jean\u{2212}Jaurès"],
-  ["High Street"],
+  ["High Street", "High  Street", "High\tStreet", "High\r\n \u{3000}Street", "High\u{85}Street"],
+  ["Old Quay", "Old\u{a0}Quay", "Old \u{200e} Quay \u{200f}", "Old{" ".repeat(70)}Quay"],
+  ["OldQuay", "Old\u{200b}Quay", "Old\u{ad}Quay\u{feff}", "Old{"\u{2060}".repeat(30)}Quay"],
+  ["Old\u{200c}Quay"],
+  ["Old\u{200d}Quay"],
+  ["Old\u{1f}Quay"],
+  ["Old\u{8}Quay", "OLD\u{8}QUAY"],
+  ["Café", "Cafe\u{ad}\u{301}"],
+  ["한", "\u{1112}\u{200b}\u{1161}\u{11ab}"],
   ["High St"],
 ]
 
