@@ -4,9 +4,8 @@
 // characters that take two bytes, which cover Latin, Greek, Cyrillic, Armenian, Hebrew and Arabic,
 // and leaves ASCII letters for the comparison. A name always has the same key after folding.
 
-import unicode
 import ./hashing { mix }
-import ./matching { key_of }
+import ./matching { is_mark, key_of }
 
 const ones: u64 = 0x0101_0101_0101_0101
 const high_bits: u64 = 0x80 * ones
@@ -127,9 +126,8 @@ const irregular: u32 = 1 << 16
 // A mark is irregular because it can join the letter before it, or move past another mark.
 fn change_of(code: Int) -> u32 {
   char = Char.of(u32(code)) else panic("every number below 0x800 is a character")
-  is_mark = unicode.category(char) is :nonspacing_mark | :spacing_mark | :enclosing_mark
   key = key_of("{char}")
-  if code < 0x80 or is_mark or key.size != 2 { return irregular }
+  if code < 0x80 or is_mark(char) or key.size != 2 { return irregular }
   "{char}".bytes.load_le16(0) ^ key.bytes.load_le16(0)
 }
 

@@ -3,7 +3,10 @@
 import unicode
 
 // A key is its own key, in either ASCII case, which the table of names relies on.
-pub fn key_of(name: Str) -> Text { unicode.name_key(tidy(name)) }
+pub fn key_of(name: Str) -> Text {
+  key = unicode.name_key(tidy(name))
+  if key.chars.any(char => is_greek_letter(char)) { without_ignored_marks(key) } else { key }
+}
 
 // Whether a name's key would be empty.
 pub fn is_blank(name: Str) -> Bool {
@@ -39,4 +42,30 @@ table stand_in(char: Char) -> Str? {
   'ŉ'                                    => "'n"
   '\u{2010}' or '\u{2011}' or '\u{2013}' => "-"
   else                                   => none
+}
+
+// Case has to be folded first, since that turns some other characters into Greek letters.
+fn without_ignored_marks(key: Str) -> Text {
+  var text = "", is_on_greek = false
+  text.reserve(key.size)
+  for char in unicode.nfd(key).chars {
+    if is_on_greek and is_greek_accent(char) { continue }
+    if not is_mark(char) { is_on_greek = is_greek_letter(char) }
+    text.push_char(char)
+  }
+
+  unicode.nfc(text)
+}
+
+pub fn is_mark(char: Char) -> Bool {
+  unicode.category(char) is :nonspacing_mark | :spacing_mark | :enclosing_mark
+}
+
+fn is_greek_letter(char: Char) -> Bool {
+  char >= '\u{370}' and unicode.script(char) is :greek and unicode.is_letter(char)
+}
+
+// The grave, acute, diaeresis, smooth and rough breathings, and perispomeni.
+fn is_greek_accent(mark: Char) -> Bool {
+  mark is '\u{300}' | '\u{301}' | '\u{308}' | '\u{313}' | '\u{314}' | '\u{342}'
 }

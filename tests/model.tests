@@ -13,7 +13,7 @@ const street_count = 5
 // The towns and names of one run. Some of each match.
 data Words { towns: List<Text>, names: List<Text> }
 
-type Style = short | long | around_a_long_header | irregular | spaced | signed | pasted
+type Style = short | long | around_a_long_header | irregular | spaced | signed | pasted | greek
 
 fn words_in(style: Style) -> Words {
   match style {
@@ -41,6 +41,10 @@ fn words_in(style: Style) -> Words {
     :pasted => Words {
       towns: ["St Ives", "\u{feff}St\u{a0}Ives", "StIves"],
       names: ["A B", "A  B", "a\tb", "\u{200b} A B", "A\u{ad}B", "AB", "A\u{200d}B", "A-B"],
+    }
+    :greek => Words {
+      towns: ["Αθήνα", "ΑΘΗΝΑ", "Ἀθῆναι"],
+      names: ["Οδός", "ΟΔΟΣ", "Ὁδὸς", "Μαΐου", "ΜΑΪΟΥ", "μαι\u{301}ου", "Μᾱΐου", "Maïou"],
     }
     :signed => Words {
       towns: ["Bishop\u{2019}s", "BISHOP'S", "Bishops"],
@@ -289,5 +293,5 @@ test "so it does with names that are long, irregular or have spaces" {
 
 test "so it does with names as they're printed and typed" {
   set_time_limit(120s)
-  compare(each(:signed, :pasted), each(0..25))
+  compare(each(:signed, :pasted, :greek), each(0..25))
 }

@@ -27,12 +27,10 @@ test "each town has its own street of a name, with its own spelling" {
   expect index.resolve("", "", today, today) is none
 }
 
-test "capitals without their accents don't match" {
-  (stored, typed) = each(("Οδός Αθηνάς", "ΟΔΟΣ ΑΘΗΝΑΣ"), ("İstiklal", "İSTİKLAL"))
-
-  index = index_of([opening(1, stored)])
-  expect meant(index, stored, "2000-01-01") == "1 {stored}"
-  expect meant(index, typed, "2000-01-01") == "nothing"
+test "Turkish capitals don't match" {
+  index = index_of([opening(1, "İstiklal")])
+  expect meant(index, "İstiklal", "2000-01-01") == "1 İstiklal"
+  expect meant(index, "İSTİKLAL", "2000-01-01") == "nothing"
 }
 
 test "an opening that's repeated is skipped, and one that differs is refused" {

@@ -13,8 +13,22 @@ pub fn plain_key(name: Str) -> Text {
   text = unicode.nfd(unicode.name_key(unicode.words(text).join(" ")))
   for sign in "\u{2018}\u{2019}\u{2bc}".chars { text = text.replace("{sign}", "'") }
   for sign in "\u{2010}\u{2011}\u{2013}".chars { text = text.replace("{sign}", "-") }
+  chars = text.char_list()
+  text = ""
+  for at, char in chars {
+    if not is_greek_accent(chars[..at], char) { text.push_char(char) }
+  }
+
   unicode.nfc(text)
 }
+
+fn is_greek_accent(before: [Char], char: Char) -> Bool {
+  if not unicode.nfd("ὰάᾶϊἀἁ").chars.any(mark => mark == char and is_mark(mark)) { return false }
+  letter = before.last_where(other => not is_mark(other)) else return false
+  unicode.is_letter(letter) and unicode.script(letter) is :greek
+}
+
+fn is_mark(char: Char) -> Bool { unicode.category(char).label.starts_with("M") }
 
 test "every character has the plain version's key" {
   set_time_limit(120s)
@@ -23,6 +37,7 @@ test "every character has the plain version's key" {
   for code in 0..0x30000 {
     char = Char.of(u32(code)) else continue
     expect key_of("a{char}b") == plain_key("a{char}b")
+    expect key_of("α{char}\u{301}") == plain_key("α{char}\u{301}")
     expect is_blank("{char}") == plain_key("{char}").is_empty()
   }
 }

@@ -44,6 +44,28 @@ test "a spelling keeps its inner spaces and invisible characters, even in a repe
   expect index.apply(Batch { openings: [opening(1, "Mill Lane")] }) fails :opened_twice(1)
 }
 
+test "a Greek name is found without its accents" {
+  index =
+    index_of([opening(1, "Οδός Αθηνάς", town: "Αθήνα"), opening(2, "Πρώτης Μαΐου", town: "Αθήνα")])
+
+  expect found(index, "ΑΘΗΝΑ", "ΟΔΟΣ ΑΘΗΝΑΣ") == "1 Οδός Αθηνάς"
+  expect found(index, "ΑΘΗΝΑ", each("ΠΡΩΤΗΣ ΜΑΪΟΥ", "πρωτης μαιου")) == "2 Πρώτης Μαΐου"
+}
+
+test "accents on Latin and Cyrillic letters still count" {
+  index = index_of([
+    opening(1, "Åsvägen", town: "Åby"),
+    opening(2, "Asvägen", town: "Åby"),
+    opening(3, "Майська", town: "Київ"),
+    opening(4, "Маиська", town: "Київ"),
+  ])
+
+  expect found(index, "ÅBY", "ÅSVÄGEN") == "1 Åsvägen"
+  expect found(index, "ÅBY", "ASVÄGEN") == "2 Asvägen"
+  expect found(index, "КИЇВ", "МАЙСЬКА") == "3 Майська"
+  expect found(index, "КИІВ", "МАЙСЬКА") == "nothing"
+}
+
 test "a name that's reused in another spelling has one history" {
   index = index_of(
     [opening(1, "King's Road", "1900-01-01"), opening(2, "King\u{2019}s Road", "1998-04-01")],
@@ -101,6 +123,20 @@ const names: List<List<Text>> = [
   ["Café", "Cafe\u{ad}\u{301}"],
   ["한", "\u{1112}\u{200b}\u{1161}\u{11ab}"],
   ["High St"],
+  ["Οδός Ηρώων", "ΟΔΟΣ ΗΡΩΩΝ", "Ὁδὸς Ἡρώων", "ο\u{314}δο\u{ad}\u{301}ς ηρ\u{2126}\u{342}ων"],
+  ["Μαΐου", "ΜΑΪΟΥ", "\u{b5}αι\u{344}ου", "Μα\u{343}ῗου"],
+  ["Θρᾴκη", "ΘΡΑΙΚΗ", "Θρᾳκή", "θρα\u{345}\u{301}κη"],
+  ["Θράκη", "ΘΡΑΚΗ"],
+  ["Θρᾱκη", "Θρᾱ\u{301}κη"],
+  ["Θρᾰκη"],
+  ["Θρα\u{307}κη"],
+  ["Α Café", "Ά Cafe\u{301}"],
+  ["Α Cafe"],
+  ["Α \u{301}Cafe"],
+  ["\u{1fbf}Α"],
+  ["\u{1fce}Α"],
+  ["Αё"],
+  ["Αе"],
 ]
 
 // The padding moves each character through a word, and each name across the size of a long one.
