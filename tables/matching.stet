@@ -2,10 +2,16 @@
 
 import unicode
 
+const dot_above = '\u{307}'
+
 // A key is its own key, in either ASCII case, which the table of names relies on.
 pub fn key_of(name: Str) -> Text {
   key = unicode.name_key(tidy(name))
-  if key.chars.any(char => is_greek_letter(char)) { without_ignored_marks(key) } else { key }
+  if key.chars.any(char => char == dot_above or is_greek_letter(char)) {
+    without_ignored_marks(key)
+  } else {
+    key
+  }
 }
 
 // Whether a name's key would be empty.
@@ -13,8 +19,8 @@ pub fn is_blank(name: Str) -> Bool {
   name.chars.all(char => char.is_space() or is_invisible(char))
 }
 
-// Returns a spelling of the same name, with plain signs, no invisible characters, and one plain
-// space between its words.
+// Returns a spelling of the same name, with plain signs and i's, no invisible characters, and one
+// plain space between its words.
 fn tidy(name: Str) -> Text {
   var text = "", is_space_due = false
   text.reserve(name.size)
@@ -41,20 +47,27 @@ table stand_in(char: Char) -> Str? {
   '\u{2018}' or '\u{2019}' or '\u{2bc}'  => "'"
   'ŉ'                                    => "'n"
   '\u{2010}' or '\u{2011}' or '\u{2013}' => "-"
+  'İ' or 'ı'                             => "i"
   else                                   => none
 }
 
 // Case has to be folded first, since that turns some other characters into Greek letters.
 fn without_ignored_marks(key: Str) -> Text {
-  var text = "", is_on_greek = false
+  var text = "", is_on_greek = false, is_on_i = false
   text.reserve(key.size)
   for char in unicode.nfd(key).chars {
-    if is_on_greek and is_greek_accent(char) { continue }
+    if (is_on_greek and is_greek_accent(char)) or (is_on_i and char == dot_above) { continue }
     if not is_mark(char) { is_on_greek = is_greek_letter(char) }
+    is_on_i = char == 'i' or (is_on_i and sorts_before_dot(char))
     text.push_char(char)
   }
 
   unicode.nfc(text)
+}
+
+// Whether NFD puts a character between an i and its dot, as it does a mark that goes underneath.
+fn sorts_before_dot(char: Char) -> Bool {
+  is_mark(char) and not unicode.nfd("{dot_above}{char}").starts_with("{dot_above}")
 }
 
 pub fn is_mark(char: Char) -> Bool {

@@ -13,7 +13,16 @@ const street_count = 5
 // The towns and names of one run. Some of each match.
 data Words { towns: List<Text>, names: List<Text> }
 
-type Style = short | long | around_a_long_header | irregular | spaced | signed | pasted | greek
+type Style =
+  | short
+  | long
+  | around_a_long_header
+  | irregular
+  | spaced
+  | signed
+  | pasted
+  | greek
+  | turkish
 
 fn words_in(style: Style) -> Words {
   match style {
@@ -45,6 +54,10 @@ fn words_in(style: Style) -> Words {
     :greek => Words {
       towns: ["Αθήνα", "ΑΘΗΝΑ", "Ἀθῆναι"],
       names: ["Οδός", "ΟΔΟΣ", "Ὁδὸς", "Μαΐου", "ΜΑΪΟΥ", "μαι\u{301}ου", "Μᾱΐου", "Maïou"],
+    }
+    :turkish => Words {
+      towns: ["İzmir", "IZMIR", "Ízmir"],
+      names: ["Sıra", "Sira", "SIRA", "SİRA", "SI\u{307}RA", "Şıra", "Sîra", "Işık  Yolu"],
     }
     :signed => Words {
       towns: ["Bishop\u{2019}s", "BISHOP'S", "Bishops"],
@@ -293,5 +306,5 @@ test "so it does with names that are long, irregular or have spaces" {
 
 test "so it does with names as they're printed and typed" {
   set_time_limit(120s)
-  compare(each(:signed, :pasted, :greek), each(0..25))
+  compare(each(:signed, :pasted, :greek, :turkish), each(0..25))
 }

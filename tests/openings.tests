@@ -27,12 +27,6 @@ test "each town has its own street of a name, with its own spelling" {
   expect index.resolve("", "", today, today) is none
 }
 
-test "Turkish capitals don't match" {
-  index = index_of([opening(1, "İstiklal")])
-  expect meant(index, "İstiklal", "2000-01-01") == "1 İstiklal"
-  expect meant(index, "İSTİKLAL", "2000-01-01") == "nothing"
-}
-
 test "an opening that's repeated is skipped, and one that differs is refused" {
   first = opening(1, "Mill Lane", "1900-01-01")
   var index = index_of([first, first])

@@ -13,10 +13,13 @@ pub fn plain_key(name: Str) -> Text {
   text = unicode.nfd(unicode.name_key(unicode.words(text).join(" ")))
   for sign in "\u{2018}\u{2019}\u{2bc}".chars { text = text.replace("{sign}", "'") }
   for sign in "\u{2010}\u{2011}\u{2013}".chars { text = text.replace("{sign}", "-") }
+  text = text.replace("ı", "i")
   chars = text.char_list()
   text = ""
   for at, char in chars {
-    if not is_greek_accent(chars[..at], char) { text.push_char(char) }
+    if not is_greek_accent(chars[..at], char) and not is_dot_of_i(text, char) {
+      text.push_char(char)
+    }
   }
 
   unicode.nfc(text)
@@ -26,6 +29,14 @@ fn is_greek_accent(before: [Char], char: Char) -> Bool {
   if not unicode.nfd("ὰάᾶϊἀἁ").chars.any(mark => mark == char and is_mark(mark)) { return false }
   letter = before.last_where(other => not is_mark(other)) else return false
   unicode.is_letter(letter) and unicode.script(letter) is :greek
+}
+
+// It is if the text would be the same, to Unicode, with its last i written as İ.
+fn is_dot_of_i(before: Str, char: Char) -> Bool {
+  if char != '\u{307}' { return false }
+  (_, rest) = before.cut_last('i')
+  after_i = rest else return false
+  unicode.nfd("I{after_i}{char}") == unicode.nfd("İ{after_i}") and after_i.chars.all(is_mark)
 }
 
 fn is_mark(char: Char) -> Bool { unicode.category(char).label.starts_with("M") }
@@ -38,6 +49,31 @@ test "every character has the plain version's key" {
     char = Char.of(u32(code)) else continue
     expect key_of("a{char}b") == plain_key("a{char}b")
     expect key_of("α{char}\u{301}") == plain_key("α{char}\u{301}")
+    expect key_of("ı{char}\u{307}") == plain_key("ı{char}\u{307}")
     expect is_blank("{char}") == plain_key("{char}").is_empty()
   }
+}
+
+// These meet each rule, and the places where one rule can feed another.
+const awkward =
+  "aIİıﬁ'ŉ\u{2019}\u{2013} \u{a0}\u{ad}αΐᾳ\u{b5}й\u{301}\u{304}\u{307}\u{323}\u{345}".char_list()
+
+fn expect_sound(name: Str) {
+  key = key_of(name)
+  expect key == plain_key(name)
+  expect key_of(key) == key and key_of(key.upper_ascii()) == key
+  expect key_of(unicode.nfd(name)) == key and key_of(unicode.nfc(name)) == key
+}
+
+test "so has every short text of awkward characters, and its key is its own key" {
+  set_time_limit(120s)
+  start = "{each(awkward)}{each(awkward)}"
+  for third in awkward {
+    for fourth in awkward { expect_sound("{start}{third}{fourth}") }
+  }
+}
+
+test "so have longer ones, and any text" (picks: List<u8>, text: Text) {
+  expect_sound(Text.from_chars(picks.map(pick => awkward[pick % awkward.size])))
+  expect_sound(text)
 }

@@ -52,6 +52,18 @@ test "a Greek name is found without its accents" {
   expect found(index, "ΑΘΗΝΑ", each("ΠΡΩΤΗΣ ΜΑΪΟΥ", "πρωτης μαιου")) == "2 Πρώτης Μαΐου"
 }
 
+test "every i is one letter, so a town can't have two streets that differ only in its dot" {
+  var index = index_of([opening(1, "İstiklal", town: "İzmir"), opening(2, "Sıra", town: "İzmir")])
+  town = each("İZMİR", "IZMIR", "izmir")
+  for name in ["İSTİKLAL", "istiklal", "I\u{307}STIKLAL"] {
+    expect found(index, town, name) == "1 İstiklal"
+  }
+
+  expect found(index, town, "SIRA") == "2 Sıra"
+  expect index.apply(Batch { openings: [opening(3, "Sira", town: town)] }) fails :name_taken(_)
+  expect index.street_count() == 2
+}
+
 test "accents on Latin and Cyrillic letters still count" {
   index = index_of([
     opening(1, "Åsvägen", town: "Åby"),
@@ -137,6 +149,16 @@ const names: List<List<Text>> = [
   ["\u{1fce}Α"],
   ["Αё"],
   ["Αе"],
+  ["Işık", "IŞIK", "İŞİK", "işik", "I\u{307}şı\u{307}k", "İ\u{307}şi\u{200b}\u{307}k"],
+  ["Isık"],
+  ["Îşık", "ı\u{302}şik", "İ\u{302}ŞIK"],
+  ["Î\u{307}şık"],
+  ["Vịt", "Vİ\u{323}T", "Vị\u{307}t", "Vı\u{323}\u{307}t"],
+  ["Żuki"],
+  ["Zuki"],
+  ["Міст"],
+  ["Мі\u{307}ст"],
+  ["İz-Ά d'Or", "\u{feff}ız\u{2011}α\u{a0} D\u{2019}\u{ad}OR", "I\u{307}Z\u{2013}Ἀ\td\u{2bc}or"],
 ]
 
 // The padding moves each character through a word, and each name across the size of a long one.
