@@ -1,18 +1,24 @@
 // Says which spellings are the same name: those that have the same key. README.md gives the rules.
 
 import unicode
+import ./sieve { Sieve }
 
 const dot_above = '\u{307}'
 
 // A key is its own key, in either ASCII case, which the table of names relies on.
 pub fn key_of(name: Str) -> Text {
-  key = unicode.name_key(tidy(name))
-  if key.chars.any(char => char == dot_above or is_greek_letter(char)) {
-    without_ignored_marks(key)
-  } else {
-    key
-  }
+  key = if may_be_untidy(name) { unicode.name_key(tidy(name)) } else { unicode.name_key(name) }
+  if greek_and_dots.catches(key) { without_ignored_marks(key) } else { key }
 }
+
+const greek_and_dots = Sieve(char => is_greek_letter(char) or char == dot_above)
+
+const untidy = Sieve(char => {
+  is_invisible(char) or (char.is_space() and char != ' ') or stand_in(char) is not none
+})
+
+// If not, `tidy` would only trim it.
+fn may_be_untidy(name: Str) -> Bool { untidy.catches(name) or name.contains("  ") }
 
 // Whether a name's key would be empty.
 pub fn is_blank(name: Str) -> Bool {

@@ -47,9 +47,10 @@ test "every character has the plain version's key" {
   // No character after these is a letter with a case, or has a composed form.
   for code in 0..0x30000 {
     char = Char.of(u32(code)) else continue
-    expect key_of("a{char}b") == plain_key("a{char}b")
-    expect key_of("α{char}\u{301}") == plain_key("α{char}\u{301}")
-    expect key_of("ı{char}\u{307}") == plain_key("ı{char}\u{307}")
+    for name in ["a{char}b", "{char}\u{301}", "α{char}\u{301}", "ı{char}\u{307}"] {
+      expect key_of(name) == plain_key(name)
+    }
+
     expect is_blank("{char}") == plain_key("{char}").is_empty()
   }
 }
