@@ -25,9 +25,28 @@ test "each opening and renaming counts once toward the limit" {
 }
 
 // Between them, these are stored in each way that a name can be, and some match each other.
-const town_pieces = ["", "a", "A", "ß", "ss", "Ł", "ł", "é", "e\u{301}", "\u{212a}", "中", " "]
+const town_pieces = [
+  "",
+  "a",
+  "A",
+  "ß",
+  "ss",
+  "Ł",
+  "ł",
+  "é",
+  "e\u{301}",
+  "\u{212a}",
+  "中",
+  " ",
+  "\t",
+  "\u{feff}",
+  "ı",
+  "I",
+  "ά",
+  "Α",
+]
 
-type TownPiece = Int where 0 <= it < 12
+type TownPiece = Int where 0 <= it < 18
 type TownName = (TownPiece, u8, TownPiece)
 
 test "new towns get the keys that their batch gave them" (batches: List<List<TownName>>) {

@@ -18,7 +18,7 @@ const untidy = Sieve(char => {
 })
 
 // If not, `tidy` would only trim it.
-fn may_be_untidy(name: Str) -> Bool { untidy.catches(name) or name.contains("  ") }
+pub fn may_be_untidy(name: Str) -> Bool { untidy.catches(name) or name.contains("  ") }
 
 // Whether a name's key would be empty.
 pub fn is_blank(name: Str) -> Bool {
@@ -27,7 +27,7 @@ pub fn is_blank(name: Str) -> Bool {
 
 // Returns a spelling of the same name, with plain signs and i's, no invisible characters, and one
 // plain space between its words.
-fn tidy(name: Str) -> Text {
+pub fn tidy(name: Str) -> Text {
   var text = "", is_space_due = false
   text.reserve(name.size)
   for char in name.chars {

@@ -7,7 +7,7 @@ part proofs/names
 
 import unicode
 import ./folding { Folded, fold, has_words, hash_key, word_count }
-import ./matching { key_of }
+import ./matching { key_of, may_be_untidy, tidy }
 import ./table { Table }
 
 // Stands for all the names that match each other. It says where the key's record is, so keys are in
@@ -80,7 +80,7 @@ pub spec fn Names.keeps(self, earlier: Names) -> Bool {
 // Spacing the records out takes more text, but makes the keys smaller numbers.
 pub type Spacing = Int where 0 <= it <= 4
 
-// A spelling that isn't its key's usual one, or that doesn't fold to its key.
+// A spelling that isn't its key's usual one, or that doesn't fold to its key even once it's tidied.
 type Variant { start: Size, key: NameKey, spelling: Spelling }
 
 // A name that's ready to be looked for. `words` has it folded, unless it's long.
@@ -258,6 +258,14 @@ fn Names.find_irregular(self, name: Str) -> NameKey? {
     if found is not none or wanted.folded.is_key { return found }
   }
 
+  // Tidying is usually all that a Turkish name or a pasted one needs.
+  if may_be_untidy(text) {
+    tidied = tidy(text)
+    wanted = Wanted(tidied)
+    found = @search(wanted, _ => {})
+    if found is not none or wanted.folded.is_key { return found }
+  }
+
   if @find_variant(text) is some(variant) { return variant.key }
   key = key_of(text)
   if key == text {
@@ -307,7 +315,10 @@ fn Names.add_irregular(edit self, name: Str) -> NameKey {
   if text.equals_no_case_ascii(name) { return @add_key(name, hash_key(name), none) }
 
   key = @add_key(text, hash_key(text), name)
-  if @search(Wanted(name), _ => {}) is none {
+
+  // A variant spares a lookup in this spelling from working out the key.
+  tidied = if may_be_untidy(name) { tidy(name) } else { name }
+  if @search(Wanted(tidied), _ => {}) is none {
     start = header_at(@text, Int(u64(key)) << @spacing).end
     @add_variant(Variant { start, key, spelling: usual(key) })
   }

@@ -33,6 +33,13 @@ test "a name that's interned again takes no more room" {
   expect names.size_in_bytes() == size and names.key_count() == 2
 }
 
+test "a name that only needs tidying takes no variant" {
+  var names = Names()
+  name = each("Işık Sokağı", "King\u{2019}s Road", "Mill  Lane")
+  spelling = names.intern(name)
+  expect names.intern(name) == spelling and names.variants.is_empty()
+}
+
 // `find` takes a match with a key's text for a match with its name, which is only right if so.
 test "the key of a key is itself, in either ASCII case" {
   set_time_limit(120s)
@@ -46,9 +53,29 @@ test "the key of a key is itself, in either ASCII case" {
 }
 
 // The last is the Kelvin sign, whose key is an ASCII k.
-const pieces = ["s", "S", "ß", "é", "É", "e", "\u{301}", " ", "k", "\u{212a}"]
+const pieces = [
+  "s",
+  "S",
+  "ß",
+  "é",
+  "É",
+  "e",
+  "\u{301}",
+  " ",
+  "\t",
+  "\u{ad}",
+  "'",
+  "\u{2019}",
+  "ά",
+  "Α",
+  "I",
+  "ı",
+  "\u{307}",
+  "k",
+  "\u{212a}",
+]
 
-type Piece = Int where 0 <= it < 10
+type Piece = Int where 0 <= it < 19
 
 test "names share a key exactly when key_of says so" (words: List<(Piece, Piece, Piece)>) {
   var names = Names(each(0, 4)), model = Map<Text, NameKey>(), spellings = List<(Spelling, Text)>()
