@@ -92,15 +92,17 @@ pub inline fn Wanted.new(name: Str) -> Wanted {
   claim terminates
 
   var wanted = Wanted { name, words: [0; 8], folded: Folded { hash: 0, is_key: false } }
-  wanted.folded = if name.size < long { fold(name, edit wanted.words) } else { fold_long(name) }
+  wanted.folded = if name.size < long { fold(name, edit wanted.words) } else { fold_long(name).0 }
   wanted
 }
 
-fn fold_long(name: Str) -> Folded {
+fn fold_long(name: Str) -> (Folded, List<u64>) {
+  claim result.1.size == word_count(name.size)
   claim never panics
 
   var words = List.filled(word_count(name.size), u64(0))
-  fold(name, edit words)
+  folded = fold(name, edit words)
+  (folded, words)
 }
 
 // Roughly how many bytes a record takes. Only speed depends on it.
@@ -237,10 +239,17 @@ inline fn Names.search(self, wanted: Wanted, foresee: fn(NameKey)) -> NameKey? {
   NameKey(entry.row[0])
 }
 
+// This is `search` for the slower paths, which share one copy of its code and of its proof.
+fn Names.search_again(self, wanted: Wanted) -> NameKey? {
+  claim if result is some(key) { @has_key(key) }
+  claim never panics
+
+  @search(wanted, _ => {})
+}
+
 // Whether a name of any length folds to the text of the record at `at`.
 fn folds_to(name: Str, records: Str, at: Size) -> Bool {
-  var words = List.filled(word_count(name.size), u64(0))
-  _ = fold(name, edit words)
+  (_, words) = fold_long(name)
   Header { start, end, .. } = header_at(records, at)
   end - start == name.size and has_words(records, start, name.size, words)
 }
@@ -254,7 +263,7 @@ fn Names.find_irregular(self, name: Str) -> NameKey? {
   text = unicode.trim(name)
   if text.size < name.size {
     wanted = Wanted(text)
-    found = @search(wanted, _ => {})
+    found = @search_again(wanted)
     if found is not none or wanted.folded.is_key { return found }
   }
 
@@ -262,17 +271,13 @@ fn Names.find_irregular(self, name: Str) -> NameKey? {
   if may_be_untidy(text) {
     tidied = tidy(text)
     wanted = Wanted(tidied)
-    found = @search(wanted, _ => {})
+    found = @search_again(wanted)
     if found is not none or wanted.folded.is_key { return found }
   }
 
   if @find_variant(text) is some(variant) { return variant.key }
   key = key_of(text)
-  if key == text {
-    none
-  } else {
-    @search(Wanted(key), _ => {})
-  }
+  if key == text { none } else { @search_again(Wanted(key)) }
 }
 
 fn Names.find_variant(self, text: Str) -> Variant? {
@@ -311,14 +316,14 @@ fn Names.add(edit self, wanted: Wanted) -> NameKey {
 fn Names.add_irregular(edit self, name: Str) -> NameKey {
   claim @has_key(result) and @keeps(old self) and @text_of(usual(result)) == name.bytes
 
-  text = key_of(name)
+  tidied = if may_be_untidy(name) { tidy(name) } else { name }
+  text = key_of(tidied)
   if text.equals_no_case_ascii(name) { return @add_key(name, hash_key(name), none) }
 
   key = @add_key(text, hash_key(text), name)
 
   // A variant spares a lookup in this spelling from working out the key.
-  tidied = if may_be_untidy(name) { tidy(name) } else { name }
-  if @search(Wanted(tidied), _ => {}) is none {
+  if @search_again(Wanted(tidied)) is none {
     start = header_at(@text, Int(u64(key)) << @spacing).end
     @add_variant(Variant { start, key, spelling: usual(key) })
   }
