@@ -42,7 +42,7 @@ demo/main.stet is a longer example. Build and run it with `stet build demo/main.
 | `candidates(town, name, today)` | Returns every street that has had the name or is due to get it, each once, with the periods when it did. |
 | `street_count()`, `size_in_bytes()` | Say how much the index holds. |
 
-A street's id is any u64 of yours, such as its number in a register. Towns and names match whatever their case, the spaces at their ends, or the way that an accent was typed. Accents, punctuation and inner spaces do count, and "St" doesn't match "Street". So capitals that are printed without their accents don't match, as is usual in Greek. Invisible characters count too, such as a soft hyphen or a byte order mark, so remove them from text that's pasted or read from a file. Case follows Unicode's default rules, which don't pair Turkish İ with i, or I with ı.
+A street's id is any u64 of yours, such as its number in a register.
 
 | Refusal | The batch |
 |-|-|
@@ -51,17 +51,36 @@ A street's id is any u64 of yours, such as its number in a register. Towns and n
 | `renamed_before_opening` | renames a street before it opened |
 | `opened_twice` | opens a street again with another town, name or date |
 | `unknown_street` | renames a street that has no opening |
-| `blank_name` | has a blank name or town |
+| `blank_name` | has a name or town with nothing in it but white space and the invisible characters below |
 | `full` | would take the index past 1,048,576 towns, or 2^30 openings and renamings |
+
+## Which spellings are the same name
+Two spellings are the same name if they differ only in these ways, in any combination. That goes for towns as for streets, and for batches as for lookups.
+
+| What | How it's matched |
+|-|-|
+| Case, and how an accent was typed | They don't count, so "Straße" is "STRASSE", and é is e followed by U+0301. |
+| White space | It's ignored at the ends. Inside, a run of any kind is one plain space. |
+| Invisible characters | U+00AD, U+200B, U+200E, U+200F, U+2060 and U+FEFF are ignored, as if removed first. |
+| Apostrophes | U+0027, U+2018, U+2019 and U+02BC are one sign. |
+| Hyphens | U+002D, U+2010, U+2011 and U+2013 are one sign. |
+| Greek accents | Accents, diaereses and breathings on Greek letters are ignored, so "ΟΔΟΣ" is "Οδός". |
+| Turkish i | I, i, İ and ı are one letter, also when the dot above is typed as a character of its own. |
+
+Everything else counts: accents on Latin and Cyrillic letters, a missing apostrophe or space, a space for a hyphen, and "St" for "Street". A street is shown as its record spelled it, without the spaces at its ends.
+
+**A town can't have two streets whose names differ only in these ways at once,** such as "Sıra" and "Sira", since a document in capitals can't tell them apart. Such a batch is refused as `name_taken`. Likewise, two towns whose names differ only in these ways are one town, so add a district or a code to tell them apart.
 
 ## Size and speed
 Names are interned, and a town's key and a name's are hashed together into a flat table. A slot holds one dated meaning, or points to a sorted history if the name has had several. Its fields take only the bytes that the index's largest values need, which is 13 in all for the country below. The layout is in tables/slot.stet.
 
-These figures are from one core of a shared x86-64 server, and vary by about a tenth from run to run. `stet build bench/national.stet -o tmp/national && tmp/national` measures a national register of a million streets in 10,000 towns, with Latin, Cyrillic and Greek names.
+These figures are from one core of a shared x86-64 server, and vary by about a tenth from run to run, or by up to half when the server is busy. `stet build bench/national.stet -o tmp/national && tmp/national` measures a national register of a million streets in 10,000 towns, with Latin, Cyrillic and Greek names.
 
 | Opening the streets | 150,000 renamings | 5,000,000 lookups | Index |
 |-|-|-|-|
 | 350 ms | 85 ms | 1.5 s | 61 MB |
+
+With only Greek names (`tmp/national 10000 greek`), it takes about 1.5 times as long, and 90 MB. With only Turkish ones (`turkish`), loading takes a little over twice as long and lookups about 1.6 times, in 69 MB.
 
 The next are for ASCII names, with a tenth of the streets renamed. `stet build bench/main.stet -o tmp/bench && tmp/bench 200` measures 200 towns of 100 streets.
 
@@ -70,7 +89,7 @@ The next are for ASCII names, with a tenth of the streets renamed. `stet build b
 | 20,000 | 1.0 MB | 4 MB | 4 ms | 55 ns | 60 ns | 105 ns |
 | 1,000,000 | 48 MB | 62 MB | 0.3 s | 220 ns | 240 ns | 590 ns |
 
-In a large index, most of a lookup is spent waiting for memory. A name takes longer if its accents were typed as separate characters, or if it has a capital that takes three bytes, as some in Vietnamese do.
+In a large index, most of a lookup is spent waiting for memory. A name takes longer if it has İ or ı, an invisible character, or a space, hyphen or apostrophe that isn't one plain one. It takes longer still if its accents were typed as separate characters, if it has Greek breathings, or if it has a capital that takes three bytes, as some in Vietnamese do.
 
 The benchmarks load 10,000 streets a batch, since a batch takes more memory than it does once it's in the index. The hash has no secret key, so take batches only from a source that you trust. Lookups store nothing, and can come from anyone.
 
@@ -114,10 +133,10 @@ Other indexes and sums in `apply` that the compiler can't prove safe are checked
 
 ### Only tested
 Everything else, which includes:
-- which towns and names match
+- which towns and names match, and which are blank
 - that a renaming ends the street's old name, so that the histories agree with each street's own list of names
 - the current name. Picking it from that list by date is proved, but most lookups take it from the slot
 - the candidates' order and periods
 - the other reasons to refuse a batch, that one with no fault is accepted, and what a refusal says
 
-tests/model.tests compares all of those with a plain version on 10,000 random batches, with short, long, irregular and blank names, and checks that each refusal's kind, streets and date are true. tests/plain.tests compares answers with another on small registers like the benchmark's. test/folding.stet compares the folding of names with `unicode.name_key` on every character. test/largest.stet checks every answer for a million streets, the most towns, and two streets that swap names daily for 10,000 years. test/importing.sh runs the example above from another project. The limit of 2^30 records is tested with a smaller one.
+tests/model.tests compares all of those with a plain version on 14,000 random batches, with short, long, irregular, pasted and blank names, and checks that each refusal's kind, streets and date are true. tests/plain.tests compares answers with another on small registers like the benchmark's. tests/plain_matching.tests compares the keys of names with a plain version of the rules, on every character below U+30000 and on mixes of awkward ones, and tests/spellings.tests tries lookups and batches with spellings that should and shouldn't match. test/folding.stet compares the quick folding of names with their keys on every character. test/largest.stet checks every answer for a million streets, the most towns, two streets that swap names daily for 10,000 years, and names of several megabytes. test/importing.sh runs the example above from another project. The limit of 2^30 records is tested with a smaller one.
