@@ -113,6 +113,7 @@ fn Index.write_plan(edit self, plan: Plan, batch: Batch) {
     spellings.push(if step.is_interned { usual(step.name) } else { @names.intern(records[at].1) })
   }
 
+  towns = @intern_towns(plan.steps, batch)
   for at, step in plan.steps {
     invariant @differs_only_as(batch, old self)
     invariant every done in 0..at {
@@ -128,8 +129,30 @@ fn Index.write_plan(edit self, plan: Plan, batch: Batch) {
       @streets.prefetch_id(records[at + lead].0)
     }
 
-    @write(step, records[at].0, spellings[at], batch.is_opening(step.source))
+    town = if step.town_source is some(source) { towns[source] } else { none }
+    @write(step, records[at].0, spellings[at], town, batch.is_opening(step.source))
   }
+}
+
+// Returns the spelling of each record's town, if a step uses it.
+fn Index.intern_towns(edit self, steps: [Step], batch: Batch) -> List<Spelling?> {
+  claim identical(self, Index { ..old self, towns: @towns }) and @towns.keeps(old @towns)
+  claim every town in result {
+    if town is some(spelling) { @towns.has(spelling) }
+  }
+
+  var towns: List<Spelling?> = List.filled(batch.size(), none)
+  for step in steps {
+    invariant @towns.keeps(old @towns)
+    invariant every town in towns {
+      if town is some(spelling) { @towns.has(spelling) }
+    }
+
+    source = step.town_source else continue
+    if towns[source] is none { towns[source] = @towns.intern(batch.town(source)) }
+  }
+
+  towns
 }
 
 // With any other key, the town's streets would be lost, or filed under another town.
@@ -140,8 +163,15 @@ fn Index.add_town(edit self, town: NewTown) {
 }
 
 // Only a step's town number is final. Its street gets its own here.
-inline fn Index.write(edit self, step: Step, id: StreetId, name: Spelling, is_opening: Bool) {
-  proved require @names.has(name)
+inline fn Index.write(
+  edit self,
+  step: Step,
+  id: StreetId,
+  name: Spelling,
+  town: Spelling?,
+  is_opening: Bool,
+) {
+  proved require @names.has(name) and if town is some(spelling) { @towns.has(spelling) }
   proved require not (is_opening and @streets.has_id(id))
   claim every other: StreetId {
     @streets.has_id(other) == ((is_opening and other == id) or (old @streets).has_id(other))
@@ -156,14 +186,17 @@ inline fn Index.write(edit self, step: Step, id: StreetId, name: Spelling, is_op
   }
 
   naming = Naming { name, since: step.since }
-  street = if is_opening {
+  address = Address { town: step.town, name: @names.key(name) }
+  (street, spelled_town) = if is_opening {
     // allow(slow-guard): it reads the tags that adding the street is about to read anyway.
-    @streets.open(id, step.town, @names.key(name))
+    opened = @streets.open(id, address.town, address.name)
+    (opened, town else panic("an opening has a town"))
   } else {
-    @rename(@number_of(id), naming)
+    known = @number_of(id)
+    (known, @rename(known, naming))
   }
 
-  @add_meaning(Address { town: step.town, name: @names.key(name) }, street, id, naming, step.until)
+  @add_meaning(address, street, id, naming, spelled_town, step.until)
 }
 
 inline fn Index.add_meaning(
@@ -172,10 +205,11 @@ inline fn Index.add_meaning(
   street: StreetNumber,
   id: StreetId,
   naming: Naming,
+  town: Spelling,
   until: Day,
 ) {
   proved require @streets.is_numbered(street, id)
-  proved require @names.has_key(address.name) and @names.has(naming.name)
+  proved require @names.has_key(address.name) and @names.has(naming.name) and @towns.has(town)
   claim @streets.has_ids_of(old @streets)
 
   // The address means the street on those days, and nothing else changes.
@@ -187,9 +221,9 @@ inline fn Index.add_meaning(
 
   since = naming.since
   could_be_current = until == forever and naming.name == usual(address.name)
-  if could_be_current and @meanings.start(address, Current { id, since }) { return }
+  if could_be_current and @meanings.start(address, Current { id, since, town }) { return }
 
-  meaning = Meaning { timeline: @streets.ensure_timeline(street, naming), since, until }
+  meaning = Meaning { timeline: @streets.ensure_timeline(street, naming, town), since, until }
   if @meanings.find(address) is some(:current(holder)) { @link(address, holder) }
   spec linked = self
   prove every other: Address, day: Day, other_id: StreetId {
@@ -217,7 +251,7 @@ fn Index.link(edit self, address: Address, holder: Current) {
   claim @streets.has_ids_of(old @streets)
 
   held = Naming { name: usual(address.name), since: holder.since }
-  @meanings.link(address, @streets.ensure_timeline(@number_of(holder.id), held))
+  @meanings.link(address, @streets.ensure_timeline(@number_of(holder.id), held, holder.town))
 }
 
 // Ends the meaning of the name that a street in the index had before this step.
@@ -232,7 +266,7 @@ fn Index.end_previous(edit self, step: Step) {
 
   namings = @timeline_of(step.street)
   previous = @streets.around(namings, step.since).0 else panic("a street opens before it's renamed")
-  timeline = @streets.ensure_timeline(step.street, previous)
+  timeline = @streets.ensure_timeline(step.street, previous, namings.first_town)
   @meanings.end(
     Address { town: step.town, name: @names.key(previous.name) },
     namings.id,
@@ -241,14 +275,15 @@ fn Index.end_previous(edit self, step: Step) {
   )
 }
 
-fn Index.rename(edit self, street: StreetNumber, naming: Naming) -> StreetNumber {
+// Returns the street's town.
+fn Index.rename(edit self, street: StreetNumber, naming: Naming) -> Spelling {
   proved require @names.has(naming.name)
-  claim result == street and @streets.has_ids_of(old @streets)
+  claim @towns.has(result) and @streets.has_ids_of(old @streets)
 
   :timeline(timeline) =
     @streets.get(street).named else panic("a street gets a timeline when its name gets an end")
   @streets.rename(timeline, naming)
-  street
+  @streets.timeline(timeline).first_town
 }
 
 fn Batch.size(self) -> Int { @openings.size + @renamings.size }
@@ -265,3 +300,5 @@ fn Batch.street(self, source: u32) -> StreetId {
 fn Batch.name(self, source: u32) -> Str {
   if @is_opening(source) { @openings[source].name } else { @renaming(source).name }
 }
+
+fn Batch.town(self, source: u32) -> Str { @openings[source].town }

@@ -10,7 +10,8 @@ const max_towns = 1 << 20
 const block_size = 32
 
 // One naming that the batch adds. `source` is its position in the batch. `is_interned` says that
-// the index has the name already, and that this is its usual spelling.
+// the index has the name already, and that this is its usual spelling. If the street gets its town
+// on this day, `town_source` is a record that spells it the same way, which its neighbors share.
 data Step {
   source: u32,
   street: StreetNumber,
@@ -19,6 +20,7 @@ data Step {
   since: Day,
   until: Day,
   is_interned: Bool,
+  town_source: u32?,
 }
 
 // The steps use this key for the town, which it gets if the new towns are added in their order.
@@ -35,15 +37,18 @@ data Plan {
 
 // What's been read of a batch so far. Towns, names and streets that the index doesn't have are
 // numbered on from its last. `opening_steps` finds each new street's first step by the street's id,
-// and `last_town` is the key of the last opening's town.
+// and `last_town` is the town of the last record that had one.
 type Draft {
   steps: List<Step> = [],
   towns: Names = Names(town_spacing),
   names: Names = Names(),
   new_towns: List<NewTown> = [],
   opening_steps: Table<1> = Table<1>.new(),
-  last_town: NameKey = NameKey(0),
+  last_town: GivenTown? = none,
 }
+
+// A town's key, and the first of the records in a row that spell it alike.
+data GivenTown { key: NameKey, source: u32 }
 
 // Only tests pass another limit, since they can't reach the real one.
 fn Index.check(self, batch: Batch, limit: Size = max_namings) -> Plan fails Refusal {
@@ -134,13 +139,8 @@ inline fn Draft.add_opening(edit self, index: Index, batch: Batch, source: u32, 
   claim if succeeds { @is_sound(index, batch) }
 
   opening = batch.openings[source]
-  is_same_town = source > 0 and batch.openings[source - 1].town == opening.town
-  if is_blank(name.name) or (not is_same_town and is_blank(opening.town)) {
-    fail :blank_name(opening.street)
-  }
-
-  if not is_same_town { @last_town = @number_town(index, opening.town) }
-  town = @last_town
+  if is_blank(name.name) { fail :blank_name(opening.street) }
+  town = @town_of(index, batch, source)
   since = if opening.on is some(date) { day_of(date) } else { earliest }
 
   if @start_of(index, batch, opening.street) is some(start) {
@@ -149,13 +149,16 @@ inline fn Draft.add_opening(edit self, index: Index, batch: Batch, source: u32, 
       :in_batch(earlier) => batch.name(earlier)
     }
 
-    if start.town == town and start.since == since and is_spelled(name.name, first_name) { return }
+    if start.town == town.key and start.since == since and is_spelled(name.name, first_name) {
+      return
+    }
+
     fail :opened_twice(opening.street)
   }
 
   street = StreetNumber(u32(index.streets.count() + @steps.size))
   @opening_steps.add(hash_number(opening.street), [u64(@steps.size)])
-  @add_step(index, source, street, town, name, since)
+  @add_step(index, source, street, town.key, name, since, town.source)
 }
 
 fn Draft.add_renaming(edit self, index: Index, batch: Batch, source: u32, name: Wanted)
@@ -168,7 +171,7 @@ fn Draft.add_renaming(edit self, index: Index, batch: Batch, source: u32, name: 
   start = @start_of(index, batch, renaming.street) else fail :unknown_street(renaming.street)
   since = day_of(renaming.on)
   if since < start.since { fail :renamed_before_opening(renaming.street, renaming.on) }
-  @add_step(index, source, start.street, start.town, name, since)
+  @add_step(index, source, start.street, start.town, name, since, none)
 }
 
 inline fn Draft.add_step(
@@ -179,6 +182,7 @@ inline fn Draft.add_step(
   town: NameKey,
   wanted: Wanted,
   since: Day,
+  town_source: u32?,
 ) {
   claim @steps.last() is some(step) and if step.is_interned { index.names.has_key(step.name) }
   claim @steps.size == old @steps.size + 1 and @steps[..old @steps.size] == old @steps
@@ -189,7 +193,7 @@ inline fn Draft.add_step(
   known = index.names.find_wanted(wanted, _ => {})
   name = known else index.names.key_after(@names.intern_wanted(wanted))
   is_interned = known is not none and index.names.text(usual(name)) == wanted.name
-  @steps.push(Step { source, street, town, name, since, until: forever, is_interned })
+  @steps.push(Step { source, street, town, name, since, until: forever, is_interned, town_source })
 }
 
 // How a street opened.
@@ -222,6 +226,17 @@ inline fn Draft.start_of(self, index: Index, batch: Batch, id: StreetId) -> Star
 fn Index.start_of(self, street: StreetNumber) -> Start {
   Naming { name, since } = @streets.first(@timeline_of(street))
   Start { street, town: @streets.get(street).town, name: :interned(name), since }
+}
+
+// Records mostly come a town at a time, so a town is only looked up if it differs from the last.
+inline fn Draft.town_of(edit self, index: Index, batch: Batch, source: u32) -> GivenTown
+    fails Refusal {
+  name = batch.town(source)
+  if @last_town is some(last) and batch.town(last.source) == name { return last }
+  if is_blank(name) { fail :blank_name(batch.street(source)) }
+  town = GivenTown { key: @number_town(index, name), source }
+  @last_town = town
+  town
 }
 
 fn Draft.number_town(edit self, index: Index, name: Str) -> NameKey fails Refusal {
@@ -417,7 +432,7 @@ fn Index.held_around(self, address: Address, day: Day) -> (Held?, Held?) {
 
   contents = @meanings.find(address) else return (none, none)
   only = match contents {
-    :current(Current { id, since }) => Held { id, since, until: forever }
+    :current(Current { id, since, .. }) => Held { id, since, until: forever }
     :one(meaning) => @held(meaning)
     :several(run) => {
       history = @meanings.history(run)

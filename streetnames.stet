@@ -30,23 +30,26 @@ pub type Index { towns: Names, names: Names, streets: Streets, meanings: Meaning
   // Every meaning is of a street that the index has.
   claim every address: Address {
     if @meanings.current_at(address) is some(current) {
-      @streets.has_id(current.id) and @names.has_key(address.name)
+      @streets.has_id(current.id) and @names.has_key(address.name) and @towns.has(current.town)
     }
   }
   claim every address: Address {
     every meaning in @meanings.history_at(address) { @streets.has_timeline(meaning.timeline) }
   }
 
-  // Every name that a street has had is interned.
+  // Every name and town that a street has had is interned.
   claim every number: TimelineNumber {
     every naming in @streets.namings_at(number) { @names.has(naming.name) }
   }
+  claim every number: TimelineNumber {
+    if @streets.has_timeline(number) { @towns.has(@streets.first_town_at(number)) }
+  }
 
-// The name is borrowed from the index.
-pub data Street { id: StreetId, current_name: Str }
+// The name and town are borrowed from the index.
+pub data Street { id: StreetId, current_name: Str, current_town: Str }
 
-// A street that a name may mean, and the periods when it did, oldest first.
-pub data Candidate { id: StreetId, current_name: Str, periods: List<Period> }
+// A street that a name may mean, and the periods when it had that name in that town, oldest first.
+pub data Candidate { id: StreetId, current_name: Str, current_town: Str, periods: List<Period> }
 
 // From `since` up to, but not including, `until`. None means that the period has no such end.
 pub data Period { since: Date?, until: Date? }
@@ -83,8 +86,8 @@ pub fn Index.new() -> Index {
   Index { towns: Names(town_spacing), names: Names(), streets: Streets(), meanings: Meanings() }
 }
 
-// Returns the street that had this name in this town on the date `on`, with the name that it has
-// `today`. On the day of a renaming, the new name counts and the old one doesn't.
+// Returns the street that had this name in this town on the date `on`, with the name and town that
+// it has `today`. On the day of a renaming, the new name counts and the old one doesn't.
 pub fn Index.resolve(self, town: Str, name: Str, on: Date, today: Date) -> Street? {
   from self
 
@@ -101,7 +104,7 @@ pub fn Index.resolve(self, town: Str, name: Str, on: Date, today: Date) -> Stree
   meaning = match try @meanings.find(address) {
     :current(current) => {
       if day < current.since { return none }
-      return Street { id: current.id, current_name: @current_name(address, current, day_of(today)) }
+      return @holder(address, current, day_of(today))
     }
     :one(only) => try meaning_on([only], day)
     :several(run) => try meaning_on(@meanings.history(run), day)
@@ -139,9 +142,9 @@ pub fn Index.candidates(self, town: Str, name: Str, today: Date) -> List<Candida
   prove if contents is :current(current) { @meant(address, current.since, current.id) }
   match contents {
     :current(current) => {
-      current_name = @current_name(address, current, day_of(today))
+      Street { id, current_name, current_town } = @holder(address, current, day_of(today))
       period = Period { since: date_of(current.since), until: none }
-      [Candidate { id: current.id, current_name, periods: [period] }]
+      [Candidate { id, current_name, current_town, periods: [period] }]
     }
     :one(only) => [@candidate([only], day_of(today))]
     :several(run) => @candidates_in(@meanings.history(run), day_of(today))
@@ -174,23 +177,35 @@ inline fn Index.address(self, town: Str, name: Str) -> Address? {
   Address { town: town_key, name: name_key }
 }
 
-inline fn Index.current_name(self, address: Address, current: Current, today: Day) -> Str {
-  proved require @meanings.current_at(address) == current
-  claim never panics
-
-  if today < current.since { return @name_before(address, current, today) }
-  @names.text(usual(address.name))
-}
-
-// For a street whose last name was announced ahead of `today`.
-fn Index.name_before(self, address: Address, current: Current, today: Day) -> Str {
+// Returns the street of a current meaning, as it is `today`.
+inline fn Index.holder(self, address: Address, current: Current, today: Day) -> Street {
   from self
   proved require @meanings.current_at(address) == current
   claim never panics
+  claim result.id == current.id
 
-  match @streets.get(@number_of(current.id)).named {
-    :only(_) => @names.text(usual(address.name))
-    :timeline(number) => @street_on(number, today).current_name
+  if today < current.since and @before_announced(current.id, today) is some(street) {
+    return street
+  }
+
+  Street {
+    id: current.id,
+    current_name: @names.text(usual(address.name)),
+    current_town: @towns.text(current.town),
+  }
+}
+
+// For a street whose last address was announced ahead of `today`. Returns none if that's its only
+// one.
+fn Index.before_announced(self, id: StreetId, today: Day) -> Street? {
+  from self
+  proved require @streets.has_id(id)
+  claim never panics
+  claim if result is some(street) { street.id == id }
+
+  match @streets.get(@number_of(id)).named {
+    :only(_) => none
+    :timeline(number) => @street_on(number, today)
   }
 }
 
@@ -206,7 +221,11 @@ inline fn Index.street_on(self, number: TimelineNumber, today: Day) -> Street {
   timeline = @streets.timeline(number)
   name = @streets.name_on(timeline, today)
   prove @names.has(name)
-  Street { id: timeline.id, current_name: @names.text(name) }
+  Street {
+    id: timeline.id,
+    current_name: @names.text(name),
+    current_town: @towns.text(timeline.first_town),
+  }
 }
 
 fn Index.number_of(self, id: StreetId) -> StreetNumber {
@@ -219,6 +238,7 @@ fn Index.number_of(self, id: StreetId) -> StreetNumber {
 inline fn Index.timeline_of(self, number: StreetNumber) -> Timeline {
   claim @streets.is_timeline(result) and @streets.is_numbered(number, result.id)
   claim every naming in @streets.namings_in(result) { @names.has(naming.name) }
+  claim @towns.has(result.first_town)
 
   street = @streets.get(number)
   match street.named {
@@ -227,7 +247,12 @@ inline fn Index.timeline_of(self, number: StreetNumber) -> Timeline {
       some(:current(current)) = @meanings.find(Address { town: street.town, name })
         else panic("a street with no timeline has a current meaning")
       latest = Naming { name: usual(name), since: current.since }
-      Timeline { id: street.id, latest, earlier: Run { start: 0, size: 0 } }
+      Timeline {
+        id: street.id,
+        latest,
+        earlier: Run { start: 0, size: 0 },
+        first_town: current.town,
+      }
     }
   }
 }
@@ -270,8 +295,8 @@ inline fn Index.candidate(self, meanings: [Meaning], today: Day) -> Candidate {
   claim never panics
   claim result.id == @streets.id_at(meanings[0].timeline)
 
-  Street { id, current_name } = @street_on(meanings[0].timeline, today)
-  Candidate { id, current_name, periods: periods_of(meanings) }
+  Street { id, current_name, current_town } = @street_on(meanings[0].timeline, today)
+  Candidate { id, current_name, current_town, periods: periods_of(meanings) }
 }
 
 // Joins one street's meanings where they touch, as they do if a name was only spelled anew.

@@ -118,7 +118,7 @@ spec fn Index.is_renamed_by(self, held: Held, day: Day, steps: [Step]) -> Bool {
 spec fn Index.holds(self, address: Address, held: Held) -> Bool {
   opaque
 
-  if @meanings.current_at(address) is some(Current { id, since }) {
+  if @meanings.current_at(address) is some(Current { id, since, .. }) {
     return held == Held { id, since, until: forever }
   }
 

@@ -2,7 +2,7 @@ import sim
 import tasks
 import ./days { forever }
 import ./history { Meaning, TimelineNumber }
-import ./names { NameKey }
+import ./names { NameKey, Spelling }
 import ./slot { Address, Current }
 
 fn address(town: Int, name: Int) -> Address {
@@ -27,8 +27,8 @@ test "one meaning stays in its slot, and a second starts a sorted history" {
   var table = Meanings()
   expect table.find(here) is none
 
-  current = Current { id: u64.max_value(), since: 50 }
-  expect table.start(here, current) and not table.start(here, Current { id: 1, since: 0 })
+  current = Current { id: u64.max_value(), since: 50, town: Spelling(each(0, 7)) }
+  expect table.start(here, current) and not table.start(here, Current { ..current, id: 1 })
   expect table.find(here) == some(:current(current))
   table.link(here, TimelineNumber(1))
   expect table.all(here) == [meaning(1, 50, forever)]
@@ -58,7 +58,7 @@ test "a street can't end another's name, however that's stored" {
   here = address(0, 0)
   var table = Meanings()
   meaning_count = each(0, 1, 2)
-  expect table.start(here, Current { id: 1, since: 50 })
+  expect table.start(here, Current { id: 1, since: 50, town: Spelling(0) })
   if meaning_count > 0 { table.link(here, TimelineNumber(1)) }
   if meaning_count > 1 { table.add(here, meaning(2, 0, 50)) }
 

@@ -2,7 +2,7 @@
 
 import ./days { Day, day_bits, forever }
 import ./history { Meaning, TimelineNumber }
-import ./names { NameKey }
+import ./names { NameKey, Spelling }
 import ./runs { Run }
 
 // What the table is searched by.
@@ -10,20 +10,21 @@ pub data Address { town: NameKey, name: NameKey }
 
 // The name has meant the street with this id since that day, in its usual spelling, and no later
 // name is known. That's so of most addresses, and it answers a lookup without reading anything
-// else.
-pub data Current { id: u64, since: Day }
+// else. `town` is how that street spells the address's town.
+pub data Current { id: u64, since: Day, town: Spelling }
 
 pub type Contents = current(Current) | one(Meaning) | several(Run)
 
-// A slot is a row of four columns, which take 13 bytes for a large country.
+// A slot is a row of five columns, which take 13 bytes for a large country.
 //
-//                town  name  22 bits and a kind  target
-//   current      town  name  since           0   the street's id
+//                town  name  22 bits and a kind  target                               spelling
+//   current      town  name  since           0   the street's id                      the town's
 //   one meaning  town  name  since           1   its timeline, and 22 bits for until
 //   a history    town  name  its run's size  2   its run's start
 //
-// A history has at most one meaning a day, so its size fits where a day does.
-pub type Slot = [u64; 4]
+// A history has at most one meaning a day, so its size fits where a day does. A spelling is stored
+// as its difference from the usual one, so that column takes no bytes if each town has just one.
+pub type Slot = [u64; 5]
 
 // Whether the target fits its kind.
 pub spec fn is_slot(slot: Slot) -> Bool {
@@ -37,14 +38,20 @@ pub inline fn slot_of(address: Address, contents: Contents) -> Slot {
   claim is_slot(result) and contents_of(result) == contents
 
   (day, kind, target) = match contents {
-    :current(Current { id, since }) => (since, u64(0), id)
+    :current(Current { id, since, .. }) => (since, u64(0), id)
     :one(Meaning { timeline, since, until }) => {
       (since, u64(1), (u64(u32(timeline)) << day_bits) | u64(until))
     }
     :several(Run { start, size }) => (size, u64(2), u64(start))
   }
 
-  [u64(address.town), u64(address.name), u64(day) * 4 + kind, target]
+  spelling = if contents is :current(current) {
+    u64(current.town) ^ doubled(address.town)
+  } else {
+    0
+  }
+
+  [u64(address.town), u64(address.name), u64(day) * 4 + kind, target, spelling]
 }
 
 pub inline fn address_of(slot: Slot) -> Address {
@@ -58,7 +65,10 @@ internal inline fn contents_of(slot: Slot) -> Contents {
   day = u32((slot[2] / 4) & forever)
   target = slot[3]
   match slot[2] % 4 {
-    0 => :current(Current { id: target, since: day })
+    0 => {
+      town = Spelling(slot[4] ^ doubled(NameKey(slot[0])))
+      :current(Current { id: target, since: day, town })
+    }
     1 => {
       timeline = TimelineNumber(u32(target >> day_bits))
       :one(Meaning { timeline, since: day, until: u32(target & forever) })
@@ -66,3 +76,6 @@ internal inline fn contents_of(slot: Slot) -> Contents {
     else => :several(Run { start: u32(target), size: day })
   }
 }
+
+// This is the usual spelling of a real key, and doesn't panic for any other number.
+inline fn doubled(key: NameKey) -> u64 { u64(key) *% 2 }

@@ -4,7 +4,7 @@ import ./hashing { hash_number }
 import ./slot { Address, Contents, Slot, address_of, contents_of, is_slot, slot_of }
 import ./table { Table }
 
-pub type Slots { table: Table<4> }
+pub type Slots { table: Table<5> }
   claim every slot: Slot {
     if @table.copies(slot) > 0 {
       is_slot(slot) and @table.copies(slot) == 1 and @table.files(hash_slot(slot), slot)
@@ -33,7 +33,7 @@ pub spec fn Slots.is_position(self, address: Address, position: u32) -> Bool {
 pub fn Slots.new() -> Slots {
   claim every address: Address { result.at(address) is none }
 
-  Slots { table: Table<4>.new() }
+  Slots { table: Table<5>.new() }
 }
 
 pub inline fn Slots.find(self, address: Address) -> Found? {

@@ -19,10 +19,12 @@ pub type StreetNumber = distinct u32
 // A street has this name from the day `since` until its next naming.
 pub data Naming { name: Spelling, since: Day }
 
-// A street's namings. The earlier ones are oldest first, and there may be none.
-pub data Timeline { id: u64, latest: Naming, earlier: Run }
+// A street's namings, and its town as its opening spelled it. The earlier namings are oldest first,
+// and there may be none.
+pub data Timeline { id: u64, latest: Naming, earlier: Run, first_town: Spelling }
 
-// A street with `only` one name has its date of opening in that name's slot.
+// A street with `only` one name has its date of opening and its town's spelling in that name's
+// slot.
 pub type Named = only(NameKey) | timeline(TimelineNumber)
 
 pub data Street { id: u64, town: NameKey, named: Named }
@@ -32,7 +34,7 @@ pub data Street { id: u64, town: NameKey, named: Named }
 pub type Streets {
   list: Rows<3>,
   by_id: Table<1>,
-  timelines: Rows<5>,
+  timelines: Rows<6>,
   namings: Runs<Naming>,
   pub readonly naming_count: Size,
 }
@@ -85,6 +87,11 @@ pub spec fn Streets.namings_at(self, number: TimelineNumber) -> [Naming] {
   if @has_timeline(number) { @namings_in(timeline_in(@timelines.at(u32(number)))) } else { [] }
 }
 
+// The town that a timeline's street opened in.
+pub spec fn Streets.first_town_at(self, number: TimelineNumber) -> Spelling {
+  Spelling(@timelines.at(u32(number))[5])
+}
+
 pub spec fn Streets.namings_in(self, timeline: Timeline) -> [Naming] {
   @namings.items_of(timeline.earlier) + [timeline.latest]
 }
@@ -132,7 +139,7 @@ pub fn Streets.new() -> Streets {
   Streets {
     list: Rows<3>.new(),
     by_id: Table<1>.new(),
-    timelines: Rows<5>.new(),
+    timelines: Rows<6>.new(),
     namings: Runs<Naming>.new(),
     naming_count: 0,
   }
@@ -188,10 +195,16 @@ pub inline fn Streets.timeline(self, number: TimelineNumber) -> Timeline {
   claim never panics
   claim @has_timeline(number) and result.id == @id_at(number)
   claim @is_timeline(result) and @namings_in(result) == @namings_at(number)
+  claim result.first_town == @first_town_at(number)
 
-  [id, name, since, start, size] = @timelines.get(u32(number))
+  [id, name, since, start, size, town] = @timelines.get(u32(number))
   latest = Naming { name: Spelling(name), since: u32(since) }
-  Timeline { id, latest, earlier: Run { start: u32(start), size: u32(size) } }
+  Timeline {
+    id,
+    latest,
+    earlier: Run { start: u32(start), size: u32(size) },
+    first_town: Spelling(town),
+  }
 }
 
 pub inline fn Streets.first(self, timeline: Timeline) -> Naming {
@@ -237,8 +250,14 @@ pub inline fn Streets.open(edit self, id: u64, town: NameKey, name: NameKey) -> 
   StreetNumber(position)
 }
 
-// Returns a street's timeline. If it has none, it gets one with `only` as its one naming.
-pub fn Streets.ensure_timeline(edit self, number: StreetNumber, only: Naming) -> TimelineNumber {
+// Returns a street's timeline. If it has none, it gets one with `only` as its one naming, in
+// `town`.
+pub fn Streets.ensure_timeline(
+  edit self,
+  number: StreetNumber,
+  only: Naming,
+  town: Spelling,
+) -> TimelineNumber {
   claim @count() == old @count()
   claim @keeps_ids(old self) and @has_timeline(result) and @is_numbered(number, @id_at(result))
   claim every other: TimelineNumber {
@@ -258,6 +277,7 @@ pub fn Streets.ensure_timeline(edit self, number: StreetNumber, only: Naming) ->
     id: street.id,
     latest: only,
     earlier: Run { start: 0, size: 0 },
+    first_town: town,
   }))
 
   @list.set(u32(number), [street.id, u64(street.town) * 2 + 1, u64(position)])
@@ -312,11 +332,11 @@ pub fn Streets.size_in_bytes(self) -> Int {
   @list.size_in_bytes() + @by_id.size_in_bytes() + @timelines.size_in_bytes() + @namings.room() * 16
 }
 
-inline fn row_of(timeline: Timeline) -> [u64; 5] {
+inline fn row_of(timeline: Timeline) -> [u64; 6] {
   claim is_timeline_row(result) and timeline_in(result) == timeline
 
-  Timeline { id, latest, earlier } = timeline
-  [id, u64(latest.name), u64(latest.since), u64(earlier.start), u64(earlier.size)]
+  Timeline { id, latest, earlier, first_town } = timeline
+  [id, u64(latest.name), u64(latest.since), u64(earlier.start), u64(earlier.size), u64(first_town)]
 }
 
 fn count_started(namings: [Naming], day: Day) -> Size {

@@ -18,13 +18,14 @@ test "a street is found by its id, however large" {
 test "a street's names are kept in date order" {
   var streets = Streets()
   street = streets.open(7, NameKey(3), NameKey(0))
-  number = streets.ensure_timeline(street, naming(1, 10))
+  number = streets.ensure_timeline(street, naming(1, 10), Spelling(6))
   streets.rename(number, naming(3, 30))
   streets.rename(number, naming(2, 20))
-  expect streets.ensure_timeline(street, naming(9, 9)) == number
+  expect streets.ensure_timeline(street, naming(9, 9), Spelling(9)) == number
   expect streets.get(street) == Street { id: 7, town: NameKey(3), named: :timeline(number) }
 
   timeline = streets.timeline(number)
+  expect timeline.first_town == Spelling(6)
   expect [u32(9), 10, 19, 20, 29, 30].map(day => u64(streets.name_on(timeline, day)))
     == [1, 1, 1, 2, 2, 3]
   expect streets.around(timeline, 9) == (none, some(naming(1, 10)))

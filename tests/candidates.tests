@@ -7,8 +7,14 @@ fn period(since: Str?, until: Str?) -> Period {
 
 test "a name that only one street has had gives that street, even after it's renamed" {
   index = index_of([opening(1, "Mill Lane")], [renaming(1, "Station Road", "1980-06-01")])
-  expect index.candidates("eastwick", "mill lane", today)
-    == [Candidate { id: 1, current_name: "Station Road", periods: [period(none, "1980-06-01")] }]
+  expect index.candidates("eastwick", "mill lane", today) == [
+    Candidate {
+      id: 1,
+      current_name: "Station Road",
+      current_town: "Eastwick",
+      periods: [period(none, "1980-06-01")],
+    },
+  ]
 }
 
 test "an unknown name or town has no candidates" {
@@ -31,14 +37,30 @@ test "a reused name gives every street once, including one that's due to get it"
 
   twice = [period("1900-01-01", "1945-01-01"), period("1990-01-01", "2030-01-01")]
   expect index.candidates("Eastwick", "Quay", today) == [
-    Candidate { id: 1, current_name: "Quay", periods: twice },
-    Candidate { id: 2, current_name: "Pier", periods: [period("1950-01-01", "1990-01-01")] },
-    Candidate { id: 3, current_name: "Wharf", periods: [period("2030-01-01", none)] },
+    Candidate { id: 1, current_name: "Quay", current_town: "Eastwick", periods: twice },
+    Candidate {
+      id: 2,
+      current_name: "Pier",
+      current_town: "Eastwick",
+      periods: [period("1950-01-01", "1990-01-01")],
+    },
+    Candidate {
+      id: 3,
+      current_name: "Wharf",
+      current_town: "Eastwick",
+      periods: [period("2030-01-01", none)],
+    },
   ]
 }
 
 test "a change of spelling doesn't split a period" {
   index = index_of([opening(1, "Hauptstrasse")], [renaming(1, "Hauptstraße", "1950-01-01")])
-  expect index.candidates("Eastwick", "Hauptstrasse", today)
-    == [Candidate { id: 1, current_name: "Hauptstraße", periods: [period(none, none)] }]
+  expect index.candidates("Eastwick", "Hauptstrasse", today) == [
+    Candidate {
+      id: 1,
+      current_name: "Hauptstraße",
+      current_town: "Eastwick",
+      periods: [period(none, none)],
+    },
+  ]
 }

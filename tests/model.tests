@@ -180,6 +180,10 @@ fn name_on(all: Batch, street: StreetId, on: Date) -> Text? {
   unicode.trim((try opening_of(all, street)).name)
 }
 
+fn town_of(all: Batch, street: StreetId) -> Text? {
+  unicode.trim((try opening_of(all, street)).town)
+}
+
 fn address_on(all: Batch, street: StreetId, on: Date) -> (Text, Text)? {
   opening = try opening_of(all, street)
   if opening.on is some(opened) and on < opened { return none }
@@ -200,7 +204,10 @@ fn expect_same_answers(index: Index, all: Batch, words: Words, today: Date) {
 
         found = index.resolve(town, name, on, today)
         expect found?.id == holder
-        if found is some(street) { expect name_on(all, street.id, today) == street.current_name }
+        if found is some(street) {
+          expect name_on(all, street.id, today) == street.current_name
+          expect town_of(all, street.id) == street.current_town
+        }
 
         for candidate in candidates {
           is_covered = candidate.periods.any(period => {
@@ -212,8 +219,8 @@ fn expect_same_answers(index: Index, all: Batch, words: Words, today: Date) {
       }
 
       expect candidates.map(candidate => candidate.id) == holders
-      for Candidate { id, current_name, periods } in candidates {
-        expect name_on(all, id, today) == current_name
+      for Candidate { id, current_name, current_town, periods } in candidates {
+        expect name_on(all, id, today) == current_name and town_of(all, id) == current_town
         for at in 1..periods.size {
           expect periods[at - 1].until is some(end)
             and periods[at].since is some(start)

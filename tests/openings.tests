@@ -19,12 +19,30 @@ test "each town has its own street of a name, with its own spelling" {
   ])
 
   expect index.resolve(" EASTWICK", "mcadam way", today, today)
-    == Street { id: 1, current_name: "McAdam Way" }
+    == Street { id: 1, current_name: "McAdam Way", current_town: "Eastwick" }
   expect index.resolve("ŁÓDŹ", "MCADAM WAY", today, today)
-    == Street { id: 2, current_name: "Mcadam way" }
+    == Street { id: 2, current_name: "Mcadam way", current_town: "Łódź" }
   expect index.resolve("Westwick", "McAdam Way", today, today) is none
   expect index.resolve("Northwick", "McAdam Way", today, today) is none
   expect index.resolve("", "", today, today) is none
+}
+
+test "a street's town is shown as its own opening spelled it, before it opens too" {
+  towns = ["Łódź", " ŁÓDŹ\t", "ŁÓDŹ", "łódź", "Łódź"]
+  openings = List.filled_by(5, n => opening(u64(n), "Quay {n}", "2030-01-01", town: towns[n]))
+  var index = index_of(openings[..each(1, 5)].list())
+  index.apply(Batch { openings })
+  if each(false, true) {
+    index.apply(Batch {
+      renamings: List.filled_by(5, n => renaming(u64(n), "Pier {n}", "2040-01-01")),
+    })
+  }
+
+  now = each(today, date("2035-01-01"), date("2045-01-01"))
+  for n, shown in ["Łódź", "ŁÓDŹ", "ŁÓDŹ", "łódź", "Łódź"] {
+    expect index.resolve("łÓdŹ", "Quay {n}", date("2030-01-01"), now)?.current_town == shown
+    expect index.candidates("łÓdŹ", "Quay {n}", now).map(each => each.current_town) == [shown]
+  }
 }
 
 test "an opening that's repeated is skipped, and one that differs is refused" {
@@ -32,6 +50,7 @@ test "an opening that's repeated is skipped, and one that differs is refused" {
   var index = index_of([first, first])
   index.apply(Batch { openings: [opening(1, "Mill Lane ", "1900-01-01", town: "EASTWICK")] })
   expect index.street_count() == 1
+  claim identical(index, index_of([first, first]))
 
   other = each(
     opening(1, "Mill Lane"),

@@ -79,12 +79,17 @@ fn PlainIndex.name_on(self, id: StreetId, on: Date) -> Str {
   unicode.trim(records.names[latest].1)
 }
 
+fn PlainIndex.town(self, id: StreetId) -> Str {
+  records = @streets.get(id) else panic("a holder has records")
+  unicode.trim(records.town)
+}
+
 fn PlainIndex.resolve(self, town: Str, name: Str, on: Date, today: Date) -> Street? {
   from self
 
   for (id, Period { since, until }) in @periods(address_of(town, name)) {
     if order(since) <= order(on) and (until is none or order(on) < order(until)) {
-      return Street { id, current_name: @name_on(id, today) }
+      return Street { id, current_name: @name_on(id, today), current_town: @town(id) }
     }
   }
 
@@ -105,7 +110,12 @@ fn PlainIndex.candidates(self, town: Str, name: Str, today: Date) -> List<Candid
       }
     }
 
-    candidates.push(Candidate { id, current_name: @name_on(id, today), periods })
+    candidates.push(Candidate {
+      id,
+      current_name: @name_on(id, today),
+      current_town: @town(id),
+      periods,
+    })
   }
 
   candidates

@@ -91,8 +91,13 @@ test "a name that's reused in another spelling has one history" {
   before = Period { since: date("1900-01-01"), until: date("1998-04-01") }
   after = Period { since: date("1998-04-01"), until: none }
   expect index.candidates("Eastwick", name, today) == [
-    Candidate { id: 1, current_name: "Mill Lane", periods: [before] },
-    Candidate { id: 2, current_name: "King\u{2019}s Road", periods: [after] },
+    Candidate { id: 1, current_name: "Mill Lane", current_town: "Eastwick", periods: [before] },
+    Candidate {
+      id: 2,
+      current_name: "King\u{2019}s Road",
+      current_town: "Eastwick",
+      periods: [after],
+    },
   ]
 }
 
@@ -102,8 +107,14 @@ test "a renaming to another spelling keeps the period, and only that spelling re
   index.apply(Batch { renamings: [respelling] })
 
   period = Period { since: date("1900-01-01"), until: none }
-  expect index.candidates("Eastwick", "King's Road", today)
-    == [Candidate { id: 1, current_name: "King\u{2019}s Road", periods: [period] }]
+  expect index.candidates("Eastwick", "King's Road", today) == [
+    Candidate {
+      id: 1,
+      current_name: "King\u{2019}s Road",
+      current_town: "Eastwick",
+      periods: [period],
+    },
+  ]
   expect index.apply(Batch {
     renamings: [renaming(1, "King's Road", "1998-04-01")],
   }) fails :two_names(1, _)

@@ -2,20 +2,20 @@
 
 part of streets
 
-spec fn has_its_timeline(row: [u64; 3], timelines: Rows<5>) -> Bool {
+spec fn has_its_timeline(row: [u64; 3], timelines: Rows<6>) -> Bool {
   row[1] % 2 == 0 or (row[2] < timelines.count and timelines.at(row[2])[0] == row[0])
 }
 
-spec fn is_timeline_row(row: [u64; 5]) -> Bool {
+spec fn is_timeline_row(row: [u64; 6]) -> Bool {
   row[2] <= forever and row[3] <= u32.max_value() and row[4] <= u32.max_value()
 }
 
-spec fn timeline_in(row: [u64; 5]) -> Timeline {
+spec fn timeline_in(row: [u64; 6]) -> Timeline {
   latest = Naming { name: Spelling(row[1]), since: u32(min(row[2], forever)) }
-  Timeline { id: row[0], latest, earlier: run_in(row) }
+  Timeline { id: row[0], latest, earlier: run_in(row), first_town: Spelling(row[5]) }
 }
 
-spec fn run_in(row: [u64; 5]) -> Run { Run { start: u32.wrap(row[3]), size: u32.wrap(row[4]) } }
+spec fn run_in(row: [u64; 6]) -> Run { Run { start: u32.wrap(row[3]), size: u32.wrap(row[4]) } }
 
 spec fn is_in_order(timeline: Timeline, pool: Runs<Naming>) -> Bool {
   earlier = pool.items_of(timeline.earlier)
