@@ -51,6 +51,9 @@ pub data Street { id: StreetId, current_name: Str, current_town: Str }
 // A street that a name may mean, and the periods when it had that name in that town, oldest first.
 pub data Candidate { id: StreetId, current_name: Str, current_town: Str, periods: List<Period> }
 
+// Where a street was on some date, and what it was called. Both are borrowed from the index.
+pub data StreetAddress { town: Str, name: Str }
+
 // From `since` up to, but not including, `until`. None means that the period has no such end.
 pub data Period { since: Date?, until: Date? }
 
@@ -149,6 +152,17 @@ pub fn Index.candidates(self, town: Str, name: Str, today: Date) -> List<Candida
     :one(only) => [@candidate([only], day_of(today))]
     :several(run) => @candidates_in(@meanings.history(run), day_of(today))
   }
+}
+
+// Returns a street's town and name on the date `on`, as its records spelled them, or none if the id
+// is unknown or the street hadn't opened.
+pub fn Index.address_of(self, street: StreetId, on: Date) -> StreetAddress? {
+  from self
+  claim terminates
+
+  timeline = @timeline_of(try @streets.find(street))
+  naming = try @streets.around(timeline, day_of(on)).0
+  StreetAddress { town: @towns.text(timeline.first_town), name: @names.text(naming.name) }
 }
 
 pub fn Index.street_count(self) -> Size { @streets.count() }

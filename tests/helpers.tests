@@ -24,3 +24,9 @@ pub fn meant(index: Index, name: Str, on: Str, town: Str = "Eastwick") -> Text {
   street = index.resolve(town, name, on: date(on), today: today) else return "nothing"
   "{street.id} {street.current_name}"
 }
+
+// Says where a street was on a date, as "High Street, Eastwick" or "nothing".
+pub fn address(index: Index, street: StreetId, on: Str) -> Text {
+  found = index.address_of(street, date(on)) else return "nothing"
+  "{found.name}, {found.town}"
+}

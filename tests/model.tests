@@ -191,6 +191,16 @@ fn address_on(all: Batch, street: StreetId, on: Date) -> (Text, Text)? {
 }
 
 fn expect_same_answers(index: Index, all: Batch, words: Words, today: Date) {
+  for on in all_dates {
+    for id in u64(0)..street_count {
+      found = index.address_of(id, on)
+      expect (found is none) == (address_on(all, id, on) is none)
+      if found is some(address) {
+        expect town_of(all, id) == address.town and name_on(all, id, on) == address.name
+      }
+    }
+  }
+
   by_date = all_dates.map(on => List.filled_by(street_count, id => address_on(all, u64(id), on)))
   for town in words.towns {
     for name in words.names {
