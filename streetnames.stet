@@ -42,7 +42,7 @@ pub type Index { towns: Names, names: Names, streets: Streets, meanings: Meaning
     every naming in @streets.namings_at(number) { @names.has(naming.name) }
   }
   claim every number: TimelineNumber {
-    if @streets.has_timeline(number) { @towns.has(@streets.first_town_at(number)) }
+    every town in @streets.towns_at(number) { @towns.has(town.name) }
   }
 
 // The name and town are borrowed from the index.
@@ -162,7 +162,8 @@ pub fn Index.address_of(self, street: StreetId, on: Date) -> StreetAddress? {
 
   timeline = @timeline_of(try @streets.find(street))
   naming = try @streets.around(timeline, day_of(on)).0
-  StreetAddress { town: @towns.text(timeline.first_town), name: @names.text(naming.name) }
+  town = @streets.town_on(timeline, day_of(on))
+  StreetAddress { town: @towns.text(town), name: @names.text(naming.name) }
 }
 
 pub fn Index.street_count(self) -> Size { @streets.count() }
@@ -232,14 +233,16 @@ inline fn Index.street_on(self, number: TimelineNumber, today: Day) -> Street {
       and result.current_name == @names.text(naming.name)
   }
 
+  claim any town in @streets.towns_at(number) {
+    goes_by(@streets.towns_at(number), today, town.name)
+      and result.current_town == @towns.text(town.name)
+  }
+
   timeline = @streets.timeline(number)
   name = @streets.name_on(timeline, today)
-  prove @names.has(name)
-  Street {
-    id: timeline.id,
-    current_name: @names.text(name),
-    current_town: @towns.text(timeline.first_town),
-  }
+  town = @streets.town_on(timeline, today)
+  prove @names.has(name) and @towns.has(town)
+  Street { id: timeline.id, current_name: @names.text(name), current_town: @towns.text(town) }
 }
 
 fn Index.number_of(self, id: StreetId) -> StreetNumber {
@@ -252,7 +255,7 @@ fn Index.number_of(self, id: StreetId) -> StreetNumber {
 inline fn Index.timeline_of(self, number: StreetNumber) -> Timeline {
   claim @streets.is_timeline(result) and @streets.is_numbered(number, result.id)
   claim every naming in @streets.namings_in(result) { @names.has(naming.name) }
-  claim @towns.has(result.first_town)
+  claim every town in @streets.towns_in(result) { @towns.has(town.name) }
 
   street = @streets.get(number)
   match street.named {
@@ -266,6 +269,7 @@ inline fn Index.timeline_of(self, number: StreetNumber) -> Timeline {
         latest,
         earlier: Run { start: 0, size: 0 },
         first_town: current.town,
+        moves: Run { start: 0, size: 0 },
       }
     }
   }

@@ -1,11 +1,11 @@
-// The streets, each with its identity, its town and the names that it has had.
+// The streets, each with its identity, and the names and towns that it has had.
 //
-// Most streets have had one name, in its usual spelling, and their slot has all that a lookup
-// needs. Only the others have a timeline, which keeps those few close together in memory.
+// Most streets have had one name, in its usual spelling, and one town. Their slot has all that a
+// lookup needs. Only the others have a timeline, which keeps those few close together in memory.
 
 part proofs/streets
 
-import ./days { Day, forever }
+import ./days { Day, earliest, forever }
 import ./hashing { hash_number }
 import ./history { TimelineNumber }
 import ./names { NameKey, Spelling }
@@ -16,26 +16,30 @@ import ./table { Table }
 // A street's position in the list of streets.
 pub type StreetNumber = distinct u32
 
-// A street has this name from the day `since` until its next naming.
+// A street has this name from the day `since` until its next naming. A move is a naming too,
+// whose name is a town's.
 pub data Naming { name: Spelling, since: Day }
 
-// A street's namings, and its town as its opening spelled it. The earlier namings are oldest first,
-// and there may be none.
-pub data Timeline { id: u64, latest: Naming, earlier: Run, first_town: Spelling }
+// A street's namings, its town as its opening spelled it, and its moves. The earlier namings and
+// the moves are oldest first, and there may be none.
+pub data Timeline { id: u64, latest: Naming, earlier: Run, first_town: Spelling, moves: Run }
 
 // A street with `only` one name has its date of opening and its town's spelling in that name's
 // slot.
 pub type Named = only(NameKey) | timeline(TimelineNumber)
 
+// `town` is the one that it opened in.
 pub data Street { id: u64, town: NameKey, named: Named }
 
 // A row of `list` is a Street, whose town is doubled to leave a bit for the kind of name. A row of
-// `by_id` is a street's number, and one of `timelines` is a Timeline.
+// `by_id` is a street's number, and one of `timelines` is a Timeline. `naming_count` includes
+// moves.
 pub type Streets {
   list: Rows<3>,
   by_id: Table<1>,
-  timelines: Rows<6>,
+  timelines: Rows<8>,
   namings: Runs<Naming>,
+  moves: Runs<Naming>,
   pub readonly naming_count: Size,
 }
   // Each street can be found by its id, and nothing else can.
@@ -63,6 +67,14 @@ pub type Streets {
     }
   }
 
+  // So are its moves.
+  claim every at in 0..@timelines.count { moves_are_in_order(moves_in(@timelines.at(at)), @moves) }
+  claim every at in 0..@timelines.count {
+    every other in 0..@timelines.count {
+      at == other or moves_in(@timelines.at(at)).is_apart(moves_in(@timelines.at(other)))
+    }
+  }
+
 pub spec fn Streets.is_numbered(self, street: StreetNumber, id: u64) -> Bool {
   u32(street) < @list.count and @list.at(u32(street))[0] == id
 }
@@ -87,17 +99,23 @@ pub spec fn Streets.namings_at(self, number: TimelineNumber) -> [Naming] {
   if @has_timeline(number) { @namings_in(timeline_in(@timelines.at(u32(number)))) } else { [] }
 }
 
-// The town that a timeline's street opened in.
-pub spec fn Streets.first_town_at(self, number: TimelineNumber) -> Spelling {
-  Spelling(@timelines.at(u32(number))[5])
-}
-
 pub spec fn Streets.namings_in(self, timeline: Timeline) -> [Naming] {
   @namings.items_of(timeline.earlier) + [timeline.latest]
 }
 
+// All of a timeline's towns, oldest first. The first is dated before every move.
+pub spec fn Streets.towns_at(self, number: TimelineNumber) -> [Naming] {
+  opaque
+
+  if @has_timeline(number) { @towns_in(timeline_in(@timelines.at(u32(number)))) } else { [] }
+}
+
+pub spec fn Streets.towns_in(self, timeline: Timeline) -> [Naming] {
+  [Naming { name: timeline.first_town, since: earliest }] + @moves.items_of(timeline.moves)
+}
+
 pub spec fn Streets.is_timeline(self, timeline: Timeline) -> Bool {
-  is_in_order(timeline, @namings)
+  is_in_order(timeline, @namings) and moves_are_in_order(timeline.moves, @moves)
 }
 
 // Whether a street goes by this name on a day: it's the latest that it has been given by then, or
@@ -139,8 +157,9 @@ pub fn Streets.new() -> Streets {
   Streets {
     list: Rows<3>.new(),
     by_id: Table<1>.new(),
-    timelines: Rows<6>.new(),
+    timelines: Rows<8>.new(),
     namings: Runs<Naming>.new(),
+    moves: Runs<Naming>.new(),
     naming_count: 0,
   }
 }
@@ -195,15 +214,16 @@ pub inline fn Streets.timeline(self, number: TimelineNumber) -> Timeline {
   claim never panics
   claim @has_timeline(number) and result.id == @id_at(number)
   claim @is_timeline(result) and @namings_in(result) == @namings_at(number)
-  claim result.first_town == @first_town_at(number)
+  claim @towns_in(result) == @towns_at(number)
 
-  [id, name, since, start, size, town] = @timelines.get(u32(number))
+  [id, name, since, start, size, town, move_start, move_count] = @timelines.get(u32(number))
   latest = Naming { name: Spelling(name), since: u32(since) }
   Timeline {
     id,
     latest,
     earlier: Run { start: u32(start), size: u32(size) },
     first_town: Spelling(town),
+    moves: Run { start: u32(move_start), size: u32(move_count) },
   }
 }
 
@@ -234,6 +254,30 @@ pub inline fn Streets.name_on(self, timeline: Timeline, day: Day) -> Spelling {
   (@around(timeline, day).0 else @first(timeline)).name
 }
 
+// Returns the town in force on a day, and the next move. The first town is dated `earliest`.
+pub inline fn Streets.towns_around(self, timeline: Timeline, day: Day) -> (Naming, Naming?) {
+  spec towns = @towns_in(timeline)
+  claim if @is_timeline(timeline) {
+    any next in 1..=towns.size {
+      result == (towns[next - 1], towns.get(next))
+        and every at, town in towns { (at < next) == (town.since <= day) }
+    }
+  }
+
+  first = Naming { name: timeline.first_town, since: earliest }
+  if timeline.moves.size == 0 { return (first, none) }
+  moves = @moves.get(timeline.moves)
+  next = count_started(moves, day)
+  (moves.get(next - 1) else first, moves.get(next))
+}
+
+// Returns a street's town on a day. Before it opens, that's the one that it will open in.
+pub inline fn Streets.town_on(self, timeline: Timeline, day: Day) -> Spelling {
+  claim if @is_timeline(timeline) { goes_by(@towns_in(timeline), day, result) }
+
+  @towns_around(timeline, day).0.name
+}
+
 // Adds a street, whose id has to be new.
 pub inline fn Streets.open(edit self, id: u64, town: NameKey, name: NameKey) -> StreetNumber {
   require @find(id) is none
@@ -241,6 +285,7 @@ pub inline fn Streets.open(edit self, id: u64, town: NameKey, name: NameKey) -> 
   claim @naming_count == old @naming_count + 1 and @keeps_ids(old self)
   claim @is_numbered(result, id)
   claim every number: TimelineNumber { @namings_at(number) == (old self).namings_at(number) }
+  claim every number: TimelineNumber { @towns_at(number) == (old self).towns_at(number) }
 
   @reserve(1)
   position = @list.count
@@ -269,6 +314,15 @@ pub fn Streets.ensure_timeline(
       }
   }
 
+  claim every other: TimelineNumber {
+    @towns_at(other)
+      == if other == result and not (old self).has_timeline(other) {
+        [Naming { name: town, since: earliest }]
+      } else {
+        (old self).towns_at(other)
+      }
+  }
+
   street = @get(number)
   if street.named is :timeline(existing) { return existing }
 
@@ -278,6 +332,7 @@ pub fn Streets.ensure_timeline(
     latest: only,
     earlier: Run { start: 0, size: 0 },
     first_town: town,
+    moves: Run { start: 0, size: 0 },
   }))
 
   @list.set(u32(number), [street.id, u64(street.town) * 2 + 1, u64(position)])
@@ -295,6 +350,8 @@ pub fn Streets.rename(edit self, number: TimelineNumber, naming: Naming) {
     other == number or @namings_at(other) == (old self).namings_at(other)
   }
 
+  claim every other: TimelineNumber { @towns_at(other) == (old self).towns_at(other) }
+
   var timeline = @timeline(number)
   if @around(timeline, naming.since).0?.since == naming.since {
     panic("a street has one name a day")
@@ -306,15 +363,35 @@ pub fn Streets.rename(edit self, number: TimelineNumber, naming: Naming) {
     naming
   }
 
-  run = timeline.earlier
-  timeline.earlier = if run.size == 0 {
-    @namings.start(older)
-  } else {
-    @namings.insert(run, count_started(@namings.get(run), older.since), older)
-  }
-
+  timeline.earlier = add_in_order(edit @namings, timeline.earlier, older)
   @timelines.set(u32(number), row_of(timeline))
   @naming_count += 1
+}
+
+// Adds a move in date order. It panics rather than store a second town for a day.
+pub fn Streets.move(edit self, number: TimelineNumber, town: Naming) {
+  spec was = (old self).towns_at(number)
+  claim @naming_count == old @naming_count + 1 and @has_ids_of(old self)
+  claim any at in 0..=was.size { @towns_at(number) == was[..at] + [town] + was[at..] }
+  claim every other: TimelineNumber {
+    other == number or @towns_at(other) == (old self).towns_at(other)
+  }
+
+  claim every other: TimelineNumber { @namings_at(other) == (old self).namings_at(other) }
+
+  var timeline = @timeline(number)
+  if @towns_around(timeline, town.since).0.since == town.since {
+    panic("a street has one town a day")
+  }
+
+  timeline.moves = add_in_order(edit @moves, timeline.moves, town)
+  @timelines.set(u32(number), row_of(timeline))
+  @naming_count += 1
+}
+
+inline fn add_in_order(edit pool: Runs<Naming>, run: Run, naming: Naming) -> Run {
+  if run.size == 0 { return pool.start(naming) }
+  pool.insert(run, count_started(pool.get(run), naming.since), naming)
 }
 
 // Makes room for `more` new streets.
@@ -329,14 +406,26 @@ pub inline fn Streets.reserve(edit self, more: Size) {
 }
 
 pub fn Streets.size_in_bytes(self) -> Int {
-  @list.size_in_bytes() + @by_id.size_in_bytes() + @timelines.size_in_bytes() + @namings.room() * 16
+  @list.size_in_bytes()
+    + @by_id.size_in_bytes()
+    + @timelines.size_in_bytes()
+    + (@namings.room() + @moves.room()) * 16
 }
 
-inline fn row_of(timeline: Timeline) -> [u64; 6] {
+inline fn row_of(timeline: Timeline) -> [u64; 8] {
   claim is_timeline_row(result) and timeline_in(result) == timeline
 
-  Timeline { id, latest, earlier, first_town } = timeline
-  [id, u64(latest.name), u64(latest.since), u64(earlier.start), u64(earlier.size), u64(first_town)]
+  Timeline { id, latest, earlier, first_town, moves } = timeline
+  [
+    id,
+    u64(latest.name),
+    u64(latest.since),
+    u64(earlier.start),
+    u64(earlier.size),
+    u64(first_town),
+    u64(moves.start),
+    u64(moves.size),
+  ]
 }
 
 fn count_started(namings: [Naming], day: Day) -> Size {

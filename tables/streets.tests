@@ -33,6 +33,28 @@ test "a street's names are kept in date order" {
   expect streets.around(timeline, 30) == (some(naming(3, 30)), none)
 }
 
+test "a street's moves are kept in date order, apart from its names and from other streets'" {
+  var streets = Streets()
+  numbers = [u64(7), 8].map(id => {
+    street = streets.open(id, NameKey(3), NameKey(0))
+    streets.ensure_timeline(street, naming(1, 10), Spelling(6))
+  })
+
+  streets.move(numbers[0], naming(30, 30))
+  streets.move(numbers[1], naming(25, 25))
+  streets.rename(numbers[0], naming(2, 20))
+  streets.move(numbers[0], naming(20, 20))
+
+  timeline = streets.timeline(numbers[0])
+  expect [u32(0), 19, 20, 29, 30].map(day => u64(streets.town_on(timeline, day)))
+    == [6, 6, 20, 20, 30]
+  expect streets.towns_around(timeline, 19) == (naming(6, 0), some(naming(20, 20)))
+  expect streets.towns_around(timeline, 30) == (naming(30, 30), none)
+  expect streets.around(timeline, 30) == (some(naming(2, 20)), none)
+  expect streets.town_on(streets.timeline(numbers[1]), 30) == Spelling(25)
+  expect streets.naming_count == 6
+}
+
 // A table this small has one group, so about one id in 256 gets as far as being compared.
 test "an id isn't taken for another" {
   var streets = Streets()
