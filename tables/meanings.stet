@@ -48,7 +48,7 @@ pub spec fn Meanings.differs_only_at(self, earlier: Meanings, address: Address) 
   }
 }
 
-pub spec fn Meanings.has_run(self, run: Run) -> Bool { run.size > 0 and @histories.has(run) }
+pub spec fn Meanings.has_run(self, run: Run) -> Bool { @histories.has(run) }
 
 pub fn Meanings.new() -> Meanings {
   claim every address: Address {
@@ -74,15 +74,21 @@ pub inline fn Meanings.prefetch(self, address: Address) { @slots.prefetch(addres
 // This loads less, for an address that the table probably doesn't have.
 pub inline fn Meanings.prefetch_absent(self, address: Address) { @slots.prefetch_absent(address) }
 
-// Gives an address a current meaning, and returns true, unless it has had any.
+// Gives an address a current meaning, and returns true, unless it has any.
 pub inline fn Meanings.start(edit self, address: Address, current: Current) -> Bool {
   require current.since < forever
   claim result == ((old self).current_at(address) is none and (old self).history_at(address) == [])
   claim if result { @current_at(address) == current } else { identical(self, old self) }
   claim @differs_only_at(old self, address)
 
-  if @slots.find(address) is not none { return false }
-  @slots.add(address, :current(current))
+  match @slots.find(address) {
+    none => @slots.add(address, :current(current))
+    some(Found { position, contents: :several(Run { size: 0, .. }) }) => {
+      @slots.replace(position, address, :current(current))
+    }
+    else => return false
+  }
+
   true
 }
 
@@ -116,6 +122,11 @@ pub fn Meanings.add(edit self, address: Address, meaning: Meaning) {
   run = match contents {
     :current(_) => panic("an address is linked before it gets a history")
     :one(only) => @histories.start(only)
+    :several(Run { size: 0, .. }) => {
+      @slots.replace(position, address, :one(meaning))
+      prove was == [] and @history_at(address) == was[..0] + [meaning] + was[0..]
+      return
+    }
     :several(existing) => existing
   }
 
@@ -158,6 +169,37 @@ pub fn Meanings.end(edit self, address: Address, id: u64, timeline: TimelineNumb
   @slots.replace(position, address, :one(given_up(only, timeline, day)))
 }
 
+// Removes the meaning that starts on `day`. It panics unless there's one, of the street with this
+// id and timeline.
+pub fn Meanings.remove(edit self, address: Address, id: u64, timeline: TimelineNumber, day: Day) {
+  spec was = (old self).linked_at(address, timeline)
+  claim if (old self).current_at(address) is some(current) { current.id == id }
+  claim @current_at(address) is none
+  claim any at, meaning in was {
+    meaning.timeline == timeline
+      and meaning.since == day
+      and @history_at(address) == was[..at] + was[at + 1..]
+  }
+
+  claim @differs_only_at(old self, address)
+
+  Found { position, contents } = @existing(address)
+  var rest = Run { start: 0, size: 0 }
+  is_own = match contents {
+    :current(current) => current.id == id and current.since == day
+    :one(meaning) => meaning.timeline == timeline and meaning.since == day
+    :several(run) => {
+      at = count_started(@histories.get(run), day) - 1
+      meaning = @histories.get(run)[at]
+      rest = @histories.remove(run, at)
+      meaning.timeline == timeline and meaning.since == day
+    }
+  }
+
+  if not is_own { panic("only a street's own move takes its name away") }
+  @slots.replace(position, address, :several(rest))
+}
+
 inline fn given_up(meaning: Meaning, timeline: TimelineNumber, day: Day) -> Meaning {
   if meaning.timeline != timeline { panic("only a street's own renaming ends its name") }
   meaning.ended_by(day)
@@ -190,7 +232,7 @@ spec fn history_of(contents: Contents?, histories: Runs<Meaning>) -> [Meaning] {
 spec fn is_sound(contents: Contents?, histories: Runs<Meaning>) -> Bool {
   match contents {
     some(:current(current)) => current.since < forever
-    some(:several(run)) => run.size > 0 and histories.has(run)
+    some(:several(run)) => histories.has(run)
     else => true
   }
 }

@@ -41,12 +41,42 @@ test "one meaning stays in its slot, and a second starts a sorted history" {
   expect table.all(here) == [meaning(0, 0, 50), meaning(1, 50, 60), meaning(2, 70, 80)]
 }
 
-// Whether it panics when this street gives up a name.
-fn Meanings.stops_end(self, at: Address, street: Int, day: Int) -> Bool {
+test "a meaning is removed, however it's stored, and an empty address is as good as new" {
+  here = address(0, 0)
+  current = Current { id: 1, since: 50, town: Spelling(0) }
+  var table = Meanings()
+  meaning_count = each(0, 1, 3)
+  expect table.start(here, current)
+  if meaning_count > 0 { table.link(here, TimelineNumber(1)) }
+  if meaning_count > 1 {
+    table.add(here, meaning(2, 0, 10))
+    table.add(here, meaning(3, 10, 50))
+    table.remove(here, 3, TimelineNumber(3), 10)
+    expect table.all(here) == [meaning(2, 0, 10), meaning(1, 50, forever)]
+    table.remove(here, 2, TimelineNumber(2), 0)
+  }
+
+  expect not table.start(here, current)
+  table.remove(here, 1, TimelineNumber(1), 50)
+  expect table.find(here) is some(:several(run)) and run.size == 0
+  if each(false, true) {
+    expect table.start(here, current) and table.find(here) == some(:current(current))
+  } else {
+    table.add(here, meaning(4, 0, 60))
+    expect table.find(here) == some(:one(meaning(4, 0, 60)))
+  }
+}
+
+// Whether it panics when this street gives up a name, from a day on or else altogether.
+fn Meanings.stops_end(self, at: Address, street: Int, day: Int, removes: Bool = false) -> Bool {
   sim.allow_panics(1)
   tasks.isolated(() => {
     var table = copy self
-    table.end(at, u64(street), TimelineNumber(u32(street)), u32(day))
+    if removes {
+      table.remove(at, u64(street), TimelineNumber(u32(street)), u32(day))
+    } else {
+      table.end(at, u64(street), TimelineNumber(u32(street)), u32(day))
+    }
   }) catch _ {
     return true
   }
@@ -64,6 +94,9 @@ test "a street can't end another's name, however that's stored" {
 
   expect not table.stops_end(here, street: 1, day: 60)
   expect table.stops_end(here, street: 2, day: 60)
+  expect not table.stops_end(here, street: 1, day: 50, removes: true)
+  expect table.stops_end(here, street: 2, day: 50, removes: true)
+  expect table.stops_end(here, street: 1, day: 60, removes: true)
 }
 
 test "towns and names are kept apart as the table grows" {

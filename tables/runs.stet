@@ -1,7 +1,8 @@
 // Keeps many short lists in one large one, with no allocation or header for each.
 //
 // A run has room for its size rounded up to a power of two. When it's full, it moves to the end and
-// doubles. The gaps that it leaves add up to less than its room, so they're never collected.
+// doubles. The gaps that it leaves add up to less than its room, so they're never collected. Nor
+// is the room that a run gives up as it shrinks, which is rare.
 
 pub type Runs<T: Plain> { pub readonly items: List<T> }
 
@@ -93,6 +94,26 @@ pub fn Runs.insert(edit self, run: Run, at: Size, item: T) -> Run {
   @items.copy_items(start + at, start + at + 1, size - at)
   @items[start + at] = item
   Run { start: u32(start), size: run.size + 1 }
+}
+
+// Removes the item at position `at` of a run, and returns the Run to use from then on.
+pub fn Runs.remove(edit self, run: Run, at: Size) -> Run {
+  spec was = (old self).items_of(run)
+  require at < run.size
+  claim result.size == run.size - 1
+  claim if (old self).has(run) {
+    @has(result) and identical(@items_of(result), was[..at] + was[at + 1..])
+  }
+
+  claim every other: Run {
+    if (old self).has(run) and (old self).has(other) and other.is_apart(run) {
+      @keeps(old self, other) and other.is_apart(result)
+    }
+  }
+
+  proof room_doubles(max(run.size - 1, 1))
+  @items.copy_items(run.start + at + 1, run.start + at, run.size - at - 1)
+  Run { ..run, size: run.size - 1 }
 }
 
 // Counts the spare room and the gaps too.

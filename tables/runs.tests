@@ -14,6 +14,24 @@ test "runs behave like separate lists, in under four times the room" (steps: Lis
   }
 }
 
+test "so they do when items are removed too" (steps: List<(Which, u8, Bool)>) {
+  var pool = Runs<Int>.new()
+  var runs = List.filled_by(3, which => pool.start(-which))
+  var model = List.filled_by(3, which => List.filled(1, -which))
+  for item, (which, pick, removes) in steps {
+    size = model[which].size
+    if removes and size > 1 {
+      runs[which] = pool.remove(runs[which], pick % size)
+      _ = model[which].remove(pick % size)
+    } else {
+      runs[which] = pool.insert(runs[which], pick % (size + 1), item)
+      model[which].insert(pick % (size + 1), item)
+    }
+
+    for other in 0..3 { expect pool.get(runs[other]) == model[other] }
+  }
+}
+
 test "the last run grows where it is" {
   var pool = Runs<Int>.new()
   var run = pool.start(0)

@@ -13,6 +13,7 @@ pub data Address { town: NameKey, name: NameKey }
 // else. `town` is how that street spells the address's town.
 pub data Current { id: u64, since: Day, town: Spelling }
 
+// An address that has lost all of its meanings keeps its slot, with an empty run.
 pub type Contents = current(Current) | one(Meaning) | several(Run)
 
 // A slot is a row of five columns, which take 13 bytes for a large country.
