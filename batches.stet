@@ -8,10 +8,19 @@ pub data Opening { street: StreetId, town: Text, name: Text, on: Date? = none }
 // The street has this name from the date `on` until its next renaming.
 pub data Renaming { street: StreetId, name: Text, on: Date }
 
-// The order within a batch doesn't matter, and it may rename the streets that it opens.
-pub data Batch { openings: List<Opening> = [], renamings: List<Renaming> = [] }
+// The street is in this town from the date `on` until its next move. The town may be a new one.
+pub data Move { street: StreetId, town: Text, on: Date }
 
-// Two streets would have the same name from this date, which is none if both always had it.
+// A batch may rename and move the streets that it opens. Its order doesn't matter, except that of
+// two records that give a street one town on a day, the first one's spelling stays.
+pub data Batch {
+  openings: List<Opening> = [],
+  renamings: List<Renaming> = [],
+  moves: List<Move> = [],
+}
+
+// Two streets would have the same name in one town from this date, which is none if both always had
+// it.
 pub data Clash { street: StreetId, other: StreetId, on: Date? }
 
 // Why a batch was refused. If it has several faults, this is one of them.
@@ -20,7 +29,9 @@ pub type Refusal =
   | unknown_street(StreetId)
   | opened_twice(StreetId)
   | renamed_before_opening(StreetId, Date)
+  | moved_before_opening(StreetId, Date)
   | two_names(StreetId, Date)
+  | two_towns(StreetId, Date)
   | name_taken(Clash)
   | full
 
@@ -28,15 +39,19 @@ Refusal is Shown {
   fn text(self) -> Text {
     match self {
       :blank_name(street) => "street {street} has a blank name or town"
-      :unknown_street(street) => "street {street} is renamed, but has no opening"
+      :unknown_street(street) => "street {street} is renamed or moved, but has no opening"
       :opened_twice(street) => "street {street} already opened with another town, name or date"
       :renamed_before_opening(street, on) => "street {street} is renamed on {on}, before it opened"
+      :moved_before_opening(street, on) => "street {street} is moved on {on}, before it opened"
       :two_names(street, on) => "street {street} would have two names on {on}"
+      :two_towns(street, on) => "street {street} would be in two towns on {on}"
       :name_taken(clash) => {
         when = if clash.on is some(date) { "on {date}" } else { "from the start" }
         "streets {clash.street} and {clash.other} would have the same name {when}"
       }
-      :full => "an index holds at most {max_towns} towns, and {max_namings} openings and renamings"
+      :full => {
+        "an index holds at most {max_towns} towns, and {max_namings} openings, renamings and moves"
+      }
     }
   }
 }
@@ -75,7 +90,9 @@ spec fn Index.differs_only_as(self, batch: Batch, earlier: Index) -> Bool {
 spec fn Batch.records(self) -> [(StreetId, Day)] {
   @openings.map(
     opening => (opening.street, if opening.on is some(date) { day_of(date) } else { earliest })
-  ) + @renamings.map(renaming => (renaming.street, day_of(renaming.on)))
+  )
+    + @renamings.map(renaming => (renaming.street, day_of(renaming.on)))
+    + @moves.map(move => (move.street, day_of(move.on)))
 }
 
 // How many steps ahead their slots are prefetched.
@@ -93,7 +110,8 @@ fn Index.write_plan(edit self, plan: Plan, batch: Batch) {
   @meanings.reserve(plan.new_address_count)
 
   // Names are given up before any is taken, so that histories don't overlap even midway in a swap.
-  for step in plan.steps {
+  // The latest go first, so that each step still finds the meaning that it cuts into.
+  for step in reverse plan.steps {
     invariant @streets.has_ids_of(old @streets) and @differs_only_as(batch, old self)
 
     if u32(step.street) < @streets.count() { @end_previous(step) }
@@ -101,7 +119,7 @@ fn Index.write_plan(edit self, plan: Plan, batch: Batch) {
 
   // The steps aren't in the batch's order, so its records are gathered by a loop that does nothing
   // else, and can wait for many at once.
-  records = plan.steps.map(step => (batch.street(step.source), batch.name(step.source)))
+  records = plan.steps.map(step => (batch.street(step.source), batch.name_to_intern(step)))
   var spellings = List<Spelling>()
   spellings.reserve(records.size)
   for at, step in plan.steps {
@@ -109,8 +127,8 @@ fn Index.write_plan(edit self, plan: Plan, batch: Batch) {
     invariant every done in 0..at { @spells(spellings[done], plan.steps[done], batch) }
     invariant @names.keeps(old @names)
 
-    if records.get(at + lead) is some((_, later)) { later.bytes.prefetch(0) }
-    spellings.push(if step.is_interned { usual(step.name) } else { @names.intern(records[at].1) })
+    if records.get(at + lead) is some((_, some(later))) { later.bytes.prefetch(0) }
+    spellings.push(if records[at].1 is some(name) { @names.intern(name) } else { usual(step.name) })
   }
 
   towns = @intern_towns(plan.steps, batch)
@@ -130,7 +148,13 @@ fn Index.write_plan(edit self, plan: Plan, batch: Batch) {
     }
 
     town = if step.town_source is some(source) { towns[source] } else { none }
-    @write(step, records[at].0, spellings[at], town, batch.is_opening(step.source))
+    @write(
+      step,
+      records[at].0,
+      spellings[at],
+      town,
+      step.is_named and batch.is_opening(step.source),
+    )
   }
 }
 
@@ -185,17 +209,17 @@ inline fn Index.write(
           and step.since <= day < step.until))
   }
 
-  naming = Naming { name, since: step.since }
   address = Address { town: step.town, name: @names.key(name) }
-  (street, spelled_town) = if is_opening {
+  (street, (spelled_name, spelled_town)) = if is_opening {
     // allow(slow-guard): it reads the tags that adding the street is about to read anyway.
     opened = @streets.open(id, address.town, address.name)
-    (opened, town else panic("an opening has a town"))
+    (opened, (name, town else panic("an opening has a town")))
   } else {
     known = @number_of(id)
-    (known, @rename(known, naming))
+    (known, @extend_timeline(known, step, name, town))
   }
 
+  naming = Naming { name: spelled_name, since: step.since }
   @add_meaning(address, street, id, naming, spelled_town, step.until)
 }
 
@@ -254,7 +278,8 @@ fn Index.link(edit self, address: Address, holder: Current) {
   @meanings.link(address, @streets.ensure_timeline(@number_of(holder.id), held, holder.town))
 }
 
-// Ends the meaning of the name that a street in the index had before this step.
+// Ends the meaning that a street in the index had on this step's first day. If that was its first
+// day too, nothing is left of it.
 fn Index.end_previous(edit self, step: Step) {
   claim @streets.has_ids_of(old @streets)
   claim every address: Address, day: Day, id: StreetId {
@@ -264,41 +289,68 @@ fn Index.end_previous(edit self, step: Step) {
         and not @meant(address, day, id))
   }
 
-  namings = @timeline_of(step.street)
-  previous = @streets.around(namings, step.since).0 else panic("a street opens before it's renamed")
-  timeline = @streets.ensure_timeline(step.street, previous, namings.first_town)
-  @meanings.end(
-    Address { town: step.town, name: @names.key(previous.name) },
-    namings.id,
-    timeline,
-    step.since,
-  )
+  timeline = @timeline_of(step.street)
+  naming =
+    @streets.around(timeline, step.since).0 else panic("a street opens before its other steps")
+  town = @streets.towns_around(timeline, step.since).0
+  number = @streets.ensure_timeline(step.street, naming, timeline.first_town)
+  address = Address { town: @towns.key(town.name), name: @names.key(naming.name) }
+  if max(naming.since, town.since) < step.since {
+    @meanings.end(address, timeline.id, number, step.since)
+  } else {
+    @meanings.remove(address, timeline.id, number, step.since)
+  }
 }
 
-// Returns the street's town.
-fn Index.rename(edit self, street: StreetNumber, naming: Naming) -> Spelling {
-  proved require @names.has(naming.name)
-  claim @towns.has(result) and @streets.has_ids_of(old @streets)
+// Records the renaming and the move that a step starts with, if any. Returns how the street's name
+// and town are spelled from then on, which may be up to records that it had already.
+fn Index.extend_timeline(
+  edit self,
+  street: StreetNumber,
+  step: Step,
+  name: Spelling,
+  town: Spelling?,
+) -> (Spelling, Spelling) {
+  proved require @names.has(name) and if town is some(spelling) { @towns.has(spelling) }
+  claim @names.has(result.0) and @towns.has(result.1) and @streets.has_ids_of(old @streets)
 
-  :timeline(timeline) =
-    @streets.get(street).named else panic("a street gets a timeline when its name gets an end")
-  @streets.rename(timeline, naming)
-  @streets.timeline(timeline).first_town
+  :timeline(number) =
+    @streets.get(street).named else panic("a street gets a timeline when its address gets an end")
+  if step.is_named { @streets.rename(number, Naming { name, since: step.since }) }
+  if town is some(spelling) {
+    @streets.move(number, Naming { name: spelling, since: step.since })
+  }
+
+  timeline = @streets.timeline(number)
+  (@streets.name_on(timeline, step.since), @streets.town_on(timeline, step.since))
 }
 
-fn Batch.size(self) -> Int { @openings.size + @renamings.size }
+fn Batch.size(self) -> Int { @naming_count() + @moves.size }
 
-// A source is a position in the batch, which counts its openings and then its renamings.
+fn Batch.naming_count(self) -> Int { @openings.size + @renamings.size }
+
+// A source is a position in the batch, which counts its openings, its renamings and then its moves.
 fn Batch.is_opening(self, source: u32) -> Bool { source < @openings.size }
 
 fn Batch.renaming(self, source: u32) -> read Renaming { @renamings[source - @openings.size] }
 
+fn Batch.move(self, source: u32) -> read Move { @moves[source - @naming_count()] }
+
 fn Batch.street(self, source: u32) -> StreetId {
-  if @is_opening(source) { @openings[source].street } else { @renaming(source).street }
+  if @is_opening(source) { return @openings[source].street }
+  if source < @naming_count() { @renaming(source).street } else { @move(source).street }
 }
 
+// For an opening or a renaming.
 fn Batch.name(self, source: u32) -> Str {
   if @is_opening(source) { @openings[source].name } else { @renaming(source).name }
 }
 
-fn Batch.town(self, source: u32) -> Str { @openings[source].town }
+fn Batch.name_to_intern(self, step: Step) -> Str? {
+  if step.is_interned { none } else { @name(step.source) }
+}
+
+// For an opening or a move.
+fn Batch.town(self, source: u32) -> Str {
+  if @is_opening(source) { @openings[source].town } else { @move(source).town }
+}

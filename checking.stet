@@ -2,16 +2,20 @@
 
 part of streetnames
 
-// Positions are u32s, and a pool of runs can take four places for each naming.
+// Positions are u32s, and a pool of runs can take four places for each naming or move.
 const max_namings = 1 << 30
 const max_towns = 1 << 20
 
 // Records are read this many at a time, so that their waits for memory overlap.
 const block_size = 32
 
-// One naming that the batch adds. `source` is its position in the batch. `is_interned` says that
-// the index has the name already, and that this is its usual spelling. If the street gets its town
-// on this day, `town_source` is a record that spells it the same way, which its neighbors share.
+// The batch gives a street this address for these days. A step starts out as one record, and is
+// then combined with the street's others.
+//
+// `source` is the position in the batch of the record that gives the name, or of the move if the
+// name is the index's. `is_named` says that the street gets the name on this day, and `is_interned`
+// that no spelling has to be added for it. If the street gets its town on this day, `town_source`
+// is a record that spells the town the same way, which its neighbors in the batch share.
 data Step {
   source: u32,
   street: StreetNumber,
@@ -19,6 +23,7 @@ data Step {
   name: NameKey,
   since: Day,
   until: Day,
+  is_named: Bool,
   is_interned: Bool,
   town_source: u32?,
 }
@@ -35,11 +40,13 @@ data Plan {
   new_address_count: Size,
 }
 
-// What's been read of a batch so far. Towns, names and streets that the index doesn't have are
-// numbered on from its last. `opening_steps` finds each new street's first step by the street's id,
-// and `last_town` is the town of the last record that had one.
+// What's been read of a batch so far, with the moves apart from the other `steps`. Towns, names and
+// streets that the index doesn't have are numbered on from its last. `opening_steps` finds each new
+// street's first step by the street's id, and `last_town` is the town of the last record that had
+// one.
 type Draft {
   steps: List<Step> = [],
+  moves: List<Step> = [],
   towns: Names = Names(town_spacing),
   names: Names = Names(),
   new_towns: List<NewTown> = [],
@@ -57,18 +64,21 @@ fn Index.check(self, batch: Batch, limit: Size = max_namings) -> Plan fails Refu
       and are_from(result.steps, batch, @streets, @names)
   }
 
-  claim if succeeds { @gives_one_name_a_day(result.steps) }
+  claim if succeeds { @gives_one_address_a_day(result.steps) }
   claim if succeeds { @shares_no_name(result.steps) }
 
   if batch.size() > limit - @streets.naming_count { fail :full }
 
   var draft = @draft(batch)
-  if not batch.renamings.is_empty() {
-    draft.steps.sort_by_int(step => street_and_day(step.street, step.since))
+  if batch.size() > batch.openings.size {
+    draft.steps.sort_by_int(step => step.start())
+    draft.moves.sort_by_int(step => step.start())
     @link_steps(edit draft.steps, batch)
+    @link_steps(edit draft.moves, batch)
+    draft.steps = @combine(draft.steps, draft.moves)
   }
 
-  prove is_linked(draft.steps) and every step in draft.steps { @passes_no_naming(step) }
+  prove is_linked(draft.steps) and every step in draft.steps { @agrees_with(step) }
   new_address_count = @check_addresses(draft.steps, batch)
   spec by_street = draft.steps
   draft.steps.sort_by_int(step => step.since)
@@ -88,8 +98,9 @@ fn Index.draft(self, batch: Batch) -> Draft fails Refusal {
   claim if succeeds { result.is_sound(self, batch) }
 
   var draft = Draft {}, names = List<Wanted>()
-  draft.steps.reserve(batch.size())
-  draft.names = Names.with_room(batch.size())
+  draft.steps.reserve(batch.naming_count())
+  draft.moves.reserve(batch.moves.size)
+  draft.names = Names.with_room(batch.naming_count())
   draft.opening_steps = Table<1>.with_room(batch.openings.size, [u64(batch.openings.size)])
 
   for first in 0..batch.size() by block_size {
@@ -98,12 +109,13 @@ fn Index.draft(self, batch: Batch) -> Draft fails Refusal {
     end = min(first + block_size, batch.size())
     names.clear()
     for source in first..end {
+      @streets.prefetch_id(batch.street(u32(source)))
+      if source >= batch.naming_count() { continue }
       names.push(Wanted(unicode.trim(batch.name(u32(source)))))
       @names.prefetch(names[source - first])
-      @streets.prefetch_id(batch.street(u32(source)))
     }
 
-    @prefetch_records(batch, first, names)
+    @prefetch_records(batch, first, end, names)
     for at, name in names {
       source = u32(first + at)
       if batch.is_opening(source) {
@@ -112,19 +124,21 @@ fn Index.draft(self, batch: Batch) -> Draft fails Refusal {
         draft.add_renaming(self, batch, source, name)
       }
     }
+
+    for source in first + names.size..end { draft.add_move(self, batch, u32(source)) }
   }
 
   draft
 }
 
-// Starts to load what the records from `first` on will need. Each loop follows one more link.
-inline fn Index.prefetch_records(self, batch: Batch, first: Size, names: [Wanted]) {
-  for at, name in names {
-    @names.prefetch_text(name)
-    if @streets.guess(batch.street(u32(first + at))) is some(street) { @streets.prefetch(street) }
+// Starts to load what the records from `first` to `end` will need. Each loop follows one more link.
+inline fn Index.prefetch_records(self, batch: Batch, first: Size, end: Size, names: [Wanted]) {
+  for source in first..end {
+    if source - first < names.size { @names.prefetch_text(names[source - first]) }
+    if @streets.guess(batch.street(u32(source))) is some(street) { @streets.prefetch(street) }
   }
 
-  for source in max(first, batch.openings.size)..first + names.size {
+  for source in max(first, batch.openings.size)..end {
     street = @streets.get(@streets.guess(batch.street(u32(source))) else continue)
     match street.named {
       :only(name) => @meanings.prefetch(Address { town: street.town, name })
@@ -174,6 +188,34 @@ fn Draft.add_renaming(edit self, index: Index, batch: Batch, source: u32, name: 
   @add_step(index, source, start.street, start.town, name, since, none)
 }
 
+fn Draft.add_move(edit self, index: Index, batch: Batch, source: u32) fails Refusal {
+  proved require @is_sound(index, batch) and source >= batch.naming_count()
+  claim if succeeds { @is_sound(index, batch) }
+
+  move = batch.move(source)
+  town = @town_of(index, batch, source)
+  start = @start_of(index, batch, move.street) else fail :unknown_street(move.street)
+  since = day_of(move.on)
+  if since < start.since { fail :moved_before_opening(move.street, move.on) }
+  if since == start.since {
+    if town.key == start.town { return }
+    fail :two_towns(move.street, move.on)
+  }
+
+  // It gets its name when it's combined with the street's namings.
+  @moves.push(Step {
+    source,
+    street: start.street,
+    town: town.key,
+    name: NameKey(0),
+    since,
+    until: forever,
+    is_named: false,
+    is_interned: false,
+    town_source: town.source,
+  })
+}
+
 inline fn Draft.add_step(
   edit self,
   index: Index,
@@ -187,13 +229,23 @@ inline fn Draft.add_step(
   claim @steps.last() is some(step) and if step.is_interned { index.names.has_key(step.name) }
   claim @steps.size == old @steps.size + 1 and @steps[..old @steps.size] == old @steps
   claim @steps.last() is some(step)
-    and (step.source, step.street, step.town, step.since, step.until)
-      == (source, street, town, since, forever)
+    and (step.source, step.street, step.town, step.since, step.until, step.is_named)
+      == (source, street, town, since, forever, true)
 
   known = index.names.find_wanted(wanted, _ => {})
   name = known else index.names.key_after(@names.intern_wanted(wanted))
   is_interned = known is not none and index.names.text(usual(name)) == wanted.name
-  @steps.push(Step { source, street, town, name, since, until: forever, is_interned, town_source })
+  @steps.push(Step {
+    source,
+    street,
+    town,
+    name,
+    since,
+    until: forever,
+    is_named: true,
+    is_interned,
+    town_source,
+  })
 }
 
 // How a street opened.
@@ -247,9 +299,10 @@ fn Draft.number_town(edit self, index: Index, name: Str) -> NameKey fails Refusa
   town
 }
 
-// Ends each of the sorted steps at its street's next naming, whether that's in the batch or in the
-// index. It drops repeats, and refuses two names on one day. The sort was stable, so of two steps
-// on one day, the second is always a renaming.
+// Takes sorted steps that are all namings or all moves, and ends each at its street's next of that
+// kind, whether that's in the batch or in the index. It drops repeats, and refuses two names or
+// towns on one day. The sort was stable, so of two steps on one day, the one that's listed first
+// stays, and the second is never an opening.
 fn Index.link_steps(self, edit steps: List<Step>, batch: Batch) fails Refusal {
   proved require opens_new_streets(steps, batch, @streets)
     and are_from(steps, batch, @streets, @names)
@@ -259,7 +312,7 @@ fn Index.link_steps(self, edit steps: List<Step>, batch: Batch) fails Refusal {
   }
 
   claim if succeeds {
-    is_linked(steps) and every step in steps { @passes_no_naming(step) }
+    is_linked(steps) and every step in steps { @passes_none_like(step) }
   }
 
   var kept = 0
@@ -269,7 +322,7 @@ fn Index.link_steps(self, edit steps: List<Step>, batch: Batch) fails Refusal {
     // The steps that have been kept are already as the claims say.
     invariant opens_new_streets(steps[..kept], batch, @streets)
       and are_from(steps, batch, @streets, @names)
-    invariant is_linked(steps[..kept]) and every step in steps[..kept] { @passes_no_naming(step) }
+    invariant is_linked(steps[..kept]) and every step in steps[..kept] { @passes_none_like(step) }
     invariant kept == 0
       or every later in at..steps.size { not is_before(steps[later], steps[kept - 1]) }
     invariant every done in 0..kept {
@@ -278,25 +331,26 @@ fn Index.link_steps(self, edit steps: List<Step>, batch: Batch) fails Refusal {
 
     step = steps[at]
     follows = kept > 0 and steps[kept - 1].street == step.street
-    is_known = u32(step.street) < @streets.count()
-    (current, next) = if is_known {
-      @streets.around(@timeline_of(step.street), step.since)
-    } else {
-      (none, none)
+    (current, next) = @records_around(step)
+    if follows and steps[kept - 1].since == step.since {
+      earlier = steps[kept - 1]
+      if step.is_named {
+        batch.check_same_name(step, batch.name(earlier.source))
+      } else {
+        batch.check_same_town(step, earlier.town)
+      }
+
+      continue
     }
 
-    same_day_name: Str? = if follows and steps[kept - 1].since == step.since {
-      batch.name(steps[kept - 1].source)
-    } else if current is some(naming) and naming.since == step.since {
-      @names.text(naming.name)
-    } else {
-      none
-    }
+    if current is some(known) and known.since == step.since {
+      if step.is_named {
+        batch.check_same_name(step, @names.text(known.name))
+      } else {
+        batch.check_same_town(step, @towns.key(known.name))
+      }
 
-    if same_day_name is some(name) {
-      renaming = batch.renaming(step.source)
-      if is_spelled(renaming.name, name) { continue }
-      fail :two_names(renaming.street, renaming.on)
+      continue
     }
 
     if follows {
@@ -308,6 +362,28 @@ fn Index.link_steps(self, edit steps: List<Step>, batch: Batch) fails Refusal {
   }
 
   steps.truncate(kept)
+}
+
+// Returns the index's naming that's in force on a naming's day, and its next, or else the same of
+// its towns for a move.
+inline fn Index.records_around(self, step: Step) -> (Naming?, Naming?) {
+  if u32(step.street) >= @streets.count() { return (none, none) }
+  timeline = @timeline_of(step.street)
+  if step.is_named { return @streets.around(timeline, step.since) }
+  (town, next) = @streets.towns_around(timeline, step.since)
+  (town, next)
+}
+
+// Refuses a renaming unless it repeats the name that its street already gets that day.
+fn Batch.check_same_name(self, step: Step, name: Str) fails Refusal {
+  renaming = @renaming(step.source)
+  if not is_spelled(renaming.name, name) { fail :two_names(renaming.street, renaming.on) }
+}
+
+// Refuses a move unless it repeats the town that its street already gets that day.
+fn Batch.check_same_town(self, step: Step, town: NameKey) fails Refusal {
+  move = @move(step.source)
+  if step.town != town { fail :two_towns(move.street, move.on) }
 }
 
 // Refuses steps that would give a name two meanings at once, and returns how many addresses are
@@ -406,14 +482,35 @@ fn Index.contested_steps(self, steps: [Step]) -> (List<Step>, Size) {
 data Held { id: StreetId, since: Day, until: Day }
 
 // Returns a meaning in the index that would overlap a step's. As the index's own meanings don't
-// overlap, only those on either side of the step's start need a look.
+// overlap, only those on either side of the step's start need a look, and then the next for as long
+// as the steps take them away.
 fn Index.rival(self, step: Step, steps: [Step]) -> Held? {
   proved require is_linked(steps) and step.since < step.until
   claim (result is none) == @takes_no_name(step, steps)
 
   (before, after) = @held_around(step.address(), step.since)
   if before is some(held) and step.since < @end_after(steps, held) { return held }
-  if after is some(held) and held.since < step.until { held } else { none }
+
+  var next = after
+  while next is some(held) and held.since < step.until {
+    invariant if next is some(later) {
+      @holds(step.address(), later) and step.since < later.since < later.until
+    }
+
+    invariant every other: Held {
+      if @holds(step.address(), other) and step.since < other.since {
+        @is_given_up_by(other, other.since, steps)
+          or (next is some(later) and (other == later or later.since < other.since))
+      }
+    }
+
+    decreases forever - (next?.since else forever)
+
+    if held.since < @end_after(steps, held) { return held }
+    next = @held_around(step.address(), held.since).1
+  }
+
+  none
 }
 
 // Returns the last of an address's meanings that had started by a day, and the one after it.
@@ -425,7 +522,7 @@ fn Index.held_around(self, address: Address, day: Day) -> (Held?, Held?) {
       if held.since <= day {
         result.0 is some(before) and (held == before or held.until <= before.since)
       } else {
-        result.1 is some(after) and after.since <= held.since
+        result.1 is some(after) and (held == after or after.since < held.since)
       }
     }
   }
@@ -452,16 +549,17 @@ fn Index.held(self, meaning: Meaning) -> Held {
 }
 
 // Returns when one of the index's meanings will end, once the steps are written. A batch that frees
-// a name can thus give it away too, which is how two streets swap.
+// a name can thus give it away too, which is how two streets swap. A meaning that a move
+// takes away altogether ends on the day that it starts.
 fn Index.end_after(self, steps: [Step], held: Held) -> Day {
   proved require is_linked(steps)
   claim every day: Day {
-    (result <= day) == (held.until <= day or @is_renamed_by(held, day, steps))
+    (result <= day) == (held.until <= day or @is_given_up_by(held, day, steps))
   }
 
   street = @number_of(held.id)
   start = street_and_day(street, held.since)
-  next = steps.get(steps.partition_point(step => street_and_day(step.street, step.since) <= start))
+  next = steps.get(steps.partition_point(step => step.start() < start))
   if next is some(step) and step.street == street {
     min(step.since, held.until)
   } else {
@@ -478,6 +576,8 @@ fn street_and_day(street: StreetNumber, day: Day) -> Int {
 fn clash(step: Step, batch: Batch, other: StreetId, day: Day) -> Refusal {
   :name_taken(Clash { street: batch.street(step.source), other, on: date_of(day) })
 }
+
+fn Step.start(self) -> Int { street_and_day(@street, @since) }
 
 fn Step.address(self) -> Address { Address { town: @town, name: @name } }
 

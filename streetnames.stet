@@ -1,5 +1,5 @@
 // Finds the street that an old address meant, even if names have since been changed, swapped or
-// reused.
+// reused, or the street is now in another town.
 //
 //     var index = Index.new()
 //     index.apply(Batch { openings: [Opening { street: 7, town: "Eastwick", name: "Mill Lane" }] })
@@ -7,7 +7,7 @@
 
 pub module
 
-part batches, checking, proofs/batches, proofs/checking
+part batches, checking, combining, proofs/batches, proofs/checking
 
 import time { Date }
 import unicode
@@ -90,7 +90,7 @@ pub fn Index.new() -> Index {
 }
 
 // Returns the street that had this name in this town on the date `on`, with the name and town that
-// it has `today`. On the day of a renaming, the new name counts and the old one doesn't.
+// it has `today`. On the day of a renaming or move, the new address counts and the old one doesn't.
 pub fn Index.resolve(self, town: Str, name: Str, on: Date, today: Date) -> Street? {
   from self
 
@@ -116,8 +116,8 @@ pub fn Index.resolve(self, town: Str, name: Str, on: Date, today: Date) -> Stree
   @street_on(meaning.timeline, day_of(today))
 }
 
-// For an address with no date. Returns every street of this town that has had the name or is due to
-// get it, each once, in the order that they first got it.
+// For an address with no date. Returns every street that has had this name in this town or is due
+// to, each once, in the order that they first did.
 pub fn Index.candidates(self, town: Str, name: Str, today: Date) -> List<Candidate> {
   from self
 
@@ -317,7 +317,8 @@ inline fn Index.candidate(self, meanings: [Meaning], today: Day) -> Candidate {
   Candidate { id, current_name, current_town, periods: periods_of(meanings) }
 }
 
-// Joins one street's meanings where they touch, as they do if a name was only spelled anew.
+// Joins one street's meanings where they touch, as they do if its name or town was only spelled
+// anew.
 fn periods_of(meanings: [Meaning]) -> List<Period> {
   var periods = List<Period>()
   for at, meaning in meanings {

@@ -24,6 +24,27 @@ test "each opening and renaming counts once toward the limit" {
   expect index.check(Batch {}, limit: 6) succeeds
 }
 
+test "so does each move" {
+  moves = [1990, 2000].map(year => Move {
+    street: 1,
+    town: "Eastwick",
+    on: Date { year, month: 1, day: 1 },
+  })
+
+  known = Batch { openings: [opening(1, "Westwick")], renamings: [renaming(1, 2000)], moves }
+  var index = Index.new()
+  index.apply(known)
+  index.apply(known)
+
+  // This takes the later name along, and is still one record.
+  index.apply(Batch { renamings: [renaming(1, 2020)] })
+  late = Batch { moves: [Move { ..moves[0], on: Date { year: 2010, month: 1, day: 1 } }] }
+  expect index.check(late, limit: 6) succeeds
+  expect index.check(late, limit: 5) fails :full
+  index.apply(late)
+  expect index.streets.naming_count == 6
+}
+
 // Between them, these are stored in each way that a name can be, and some match each other.
 const town_pieces = [
   "",

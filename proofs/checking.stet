@@ -2,7 +2,9 @@
 
 part of streetnames
 
-spec fn Batch.opened_by(self, step: Step) -> StreetId? { @openings.get(step.source)?.street }
+spec fn Batch.opened_by(self, step: Step) -> StreetId? {
+  if step.is_named { @openings.get(step.source)?.street } else { none }
+}
 
 spec fn Batch.opens_twice(self, step: Step, other: Step) -> Bool {
   @opened_by(step) is some(id) and @opened_by(other) == id
@@ -18,12 +20,12 @@ spec fn opens_new_streets(steps: [Step], batch: Batch, streets: Streets) -> Bool
     }
 }
 
-// Whether each step starts on its record's day, is of its record's street unless it's of a new one,
-// and has a real key if it says that it's interned.
+// Whether each step starts on its record's day, or later if it only continues a name, is of its
+// record's street unless it's of a new one, and has a real key if it says that it's interned.
 spec fn are_from(steps: [Step], batch: Batch, streets: Streets, names: Names) -> Bool {
   every step in steps {
     batch.records().get(step.source) is some((id, since))
-      and step.since == since
+      and (if step.is_named { step.since == since } else { step.since >= since })
       and (u32(step.street) >= streets.count() or streets.is_numbered(step.street, id))
       and if step.is_interned { names.has_key(step.name) }
   }
@@ -32,8 +34,11 @@ spec fn are_from(steps: [Step], batch: Batch, streets: Streets, names: Names) ->
 spec fn Draft.is_sound(self, index: Index, batch: Batch) -> Bool {
   opens_new_streets(@steps, batch, index.streets)
     and are_from(@steps, batch, index.streets, index.names)
+    and are_from(@moves, batch, index.streets, index.names)
+    and (every move in @moves { not move.is_named and move.since < move.until })
     and every at, step in @steps {
-      step.since < step.until
+      step.is_named
+        and step.since < step.until
         and step.source < batch.size()
         and if batch.opened_by(step) is some(id) {
           @opening_steps.files(hash_number(id), [u64(at)])
@@ -73,11 +78,46 @@ spec fn Index.passes_no_naming(self, step: Step) -> Bool {
     }
 }
 
-// Whether each step lasts at least a day, and on those days is the only name that its street is
-// given.
-spec fn Index.gives_one_name_a_day(self, steps: [Step]) -> Bool {
+// Whether they include none on which the index gives it a town.
+spec fn Index.passes_no_move(self, step: Step) -> Bool {
+  opaque
+
+  u32(step.street) >= @streets.count()
+    or every town in @streets.towns_in(@timeline_of(step.street)) {
+      town.since < step.since or step.until <= town.since
+    }
+}
+
+// For a step that's still one record.
+spec fn Index.passes_none_like(self, step: Step) -> Bool {
+  if step.is_named { @passes_no_naming(step) } else { @passes_no_move(step) }
+}
+
+// Whether the index gives a step's street no name or town on its days, except that the step may
+// start with one of the index's and carry it on.
+spec fn Index.agrees_with(self, step: Step) -> Bool {
+  opaque
+
+  u32(step.street) >= @streets.count()
+    or ((every naming in @streets.namings_in(@timeline_of(step.street)) {
+      naming.since < step.since
+        or step.until <= naming.since
+        or (naming.since == step.since
+          and not step.is_named
+          and @names.key(naming.name) == step.name)
+    })
+      and every town in @streets.towns_in(@timeline_of(step.street)) {
+        town.since < step.since
+          or step.until <= town.since
+          or (town.since == step.since and @towns.key(town.name) == step.town)
+      })
+}
+
+// Whether each step lasts at least a day, and on those days has the only name and town that its
+// street is given.
+spec fn Index.gives_one_address_a_day(self, steps: [Step]) -> Bool {
   every at, step in steps {
-    step.since < step.until and @passes_no_naming(step) and every earlier in 0..at {
+    step.since < step.until and @agrees_with(step) and every earlier in 0..at {
       steps[earlier].street != step.street
         or not step.overlaps(steps[earlier].since, steps[earlier].until)
     }
@@ -100,17 +140,18 @@ spec fn Index.shares_no_name(self, steps: [Step]) -> Bool {
 spec fn Index.takes_no_name(self, step: Step, steps: [Step]) -> Bool {
   every held: Held {
     if @holds(step.address(), held) and step.overlaps(held.since, held.until) {
-      @is_renamed_by(held, step.since, steps)
+      @is_given_up_by(held, max(step.since, held.since), steps)
     }
   }
 }
 
-// Whether a step renames a meaning's street after that started, and no later than `day`.
-spec fn Index.is_renamed_by(self, held: Held, day: Day, steps: [Step]) -> Bool {
+// Whether a step gives a meaning's street an address from a day between that meaning's start and
+// `day`.
+spec fn Index.is_given_up_by(self, held: Held, day: Day, steps: [Step]) -> Bool {
   opaque
 
   any step in steps {
-    @streets.is_numbered(step.street, held.id) and held.since < step.since <= day
+    @streets.is_numbered(step.street, held.id) and held.since <= step.since <= day
   }
 }
 
@@ -149,6 +190,6 @@ proof fn order_is_ignored(index: Index, steps: [Step], others: [Step]) {
   claim index.shares_no_name(others)
 
   prove every held: Held, day: Day {
-    if index.is_renamed_by(held, day, steps) { index.is_renamed_by(held, day, others) }
+    if index.is_given_up_by(held, day, steps) { index.is_given_up_by(held, day, others) }
   }
 }

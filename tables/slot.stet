@@ -9,8 +9,8 @@ import ./runs { Run }
 pub data Address { town: NameKey, name: NameKey }
 
 // The name has meant the street with this id since that day, in its usual spelling, and no later
-// name is known. That's so of most addresses, and it answers a lookup without reading anything
-// else. `town` is how that street spells the address's town.
+// name or town is known. That's so of most addresses, and it answers a lookup without reading
+// anything else. `town` is how that street spells the address's town.
 pub data Current { id: u64, since: Day, town: Spelling }
 
 // An address that has lost all of its meanings keeps its slot, with an empty run.

@@ -1,4 +1,4 @@
-import streetnames { Batch, Index, Opening, Renaming, StreetId }
+import streetnames { Batch, Index, Move, Opening, Renaming, StreetId }
 import time { Date }
 
 pub const today = Date { year: 2027, month: 1, day: 8 }
@@ -12,6 +12,8 @@ pub fn opening(street: StreetId, name: Str, on: Str? = none, town: Str = "Eastwi
 pub fn renaming(street: StreetId, name: Str, on: Str) -> Renaming {
   Renaming { street, name, on: date(on) }
 }
+
+pub fn move(street: StreetId, town: Str, on: Str) -> Move { Move { street, town, on: date(on) } }
 
 pub fn index_of(take openings: List<Opening>, take renamings: List<Renaming> = []) -> Index {
   var index = Index.new()

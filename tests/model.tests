@@ -155,7 +155,7 @@ fn is_true(refusal: Refusal, records: Batch, batch: Batch) -> Bool {
       is_start = not (names_given(batch, street, on) + names_given(all, other, on)).is_empty()
       street != other and address_on(all, other, day) == address and is_start
     }
-    :full => false
+    :moved_before_opening(_, _) | :two_towns(_, _) | :full => false
   }
 }
 

@@ -1,0 +1,68 @@
+// A street's names and its towns are recorded apart, and its address changes whenever either does.
+// This works out the addresses that a batch's records give, with the index's filling in the rest.
+
+part of streetnames
+
+// Returns steps that cover the days of the linked namings and moves, each with one name and town.
+fn Index.combine(self, namings: [Step], moves: [Step]) -> List<Step> {
+  var steps = List<Step>(), next_naming: Size = 0, next_move: Size = 0
+  steps.reserve(namings.size + moves.size)
+  while next_naming < namings.size or next_move < moves.size {
+    naming = namings.get(next_naming).map(whole => whole.rest_after(steps.last()))
+    move = moves.get(next_move).map(whole => whole.rest_after(steps.last()))
+    step = @first_step(naming, move)
+    steps.push(step)
+    if naming is some(rest) and rest.ends_with(step) { next_naming += 1 }
+    if move is some(rest) and rest.ends_with(step) { next_move += 1 }
+  }
+
+  steps
+}
+
+// Starts with whichever of the two comes first, and lasts until the name or the town changes.
+inline fn Index.first_step(self, naming: Step?, move: Step?) -> Step {
+  match (naming, move) {
+    (some(named), some(moved)) => {
+      if named.start() < moved.start() { return @in_known_town(named).ended_by(moved) }
+      if moved.start() < named.start() { return @with_known_name(moved).ended_by(named) }
+      until = min(named.until, moved.until)
+      Step { ..named, town: moved.town, town_source: moved.town_source, until }
+    }
+    (some(named), none) => @in_known_town(named)
+    (none, some(moved)) => @with_known_name(moved)
+    (none, none) => panic("a step starts with a naming or a move")
+  }
+}
+
+// Gives a naming the town that the index has for its first day, until the street's next move.
+inline fn Index.in_known_town(self, named: Step) -> Step {
+  if u32(named.street) >= @streets.count() { return named }
+  (town, next) = @streets.towns_around(@timeline_of(named.street), named.since)
+  Step { ..named, town: @towns.key(town.name), until: min(named.until, next?.since else forever) }
+}
+
+// Gives a move the name that the index has for its first day, until the street's next renaming. The
+// batch's own namings cover all of a new street's days, so the index has this street.
+inline fn Index.with_known_name(self, moved: Step) -> Step {
+  (current, next) = @streets.around(@timeline_of(moved.street), moved.since)
+  naming = current else panic("a street opens before it moves")
+  until = min(moved.until, next?.since else forever)
+  Step { ..moved, name: @names.key(naming.name), is_interned: true, until }
+}
+
+// Returns the days that are left after another step. If it has begun, the rest only continues it.
+inline fn Step.rest_after(self, done: Step?) -> Step {
+  if done is some(last) and last.street == @street and @since < last.until {
+    return Step { ..self, since: last.until, is_named: false, town_source: none }
+  }
+
+  self
+}
+
+inline fn Step.ended_by(self, next: Step) -> Step {
+  if next.street == @street { Step { ..self, until: min(@until, next.since) } } else { self }
+}
+
+inline fn Step.ends_with(self, other: Step) -> Bool {
+  @street == other.street and @until == other.until
+}
