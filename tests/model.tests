@@ -1,8 +1,9 @@
 // Compares the index with a plain version, written from the rules in NOTES.md. That keeps a list of
-// records, and works out everything by asking what each street was called on each day.
+// records, and works out everything by asking what each street was called, and where it was, on
+// each day.
 
 import random
-import streetnames { Batch, Candidate, Clash, Index, Opening, Refusal, Renaming, StreetId }
+import streetnames { Batch, Candidate, Clash, Index, Move, Opening, Refusal, Renaming, StreetId }
 import time { Date }
 import unicode
 import ./plain_matching { plain_key }
@@ -89,19 +90,22 @@ const all_dates = [Date { year: 0, month: 1, day: 1 }].list() + dates
 fn combined(records: Batch, batch: Batch) -> Batch? {
   all = joined(records, batch)
   if not blank_streets(all).is_empty() { return none }
-  if opens_once(all) and renames_sensibly(all) and shares_no_name(all) { all } else { none }
+  is_sensible = opens_once(all) and renames_sensibly(all) and moves_sensibly(all)
+  if is_sensible and shares_no_name(all) { all } else { none }
 }
 
 fn joined(records: Batch, batch: Batch) -> Batch {
   Batch {
     openings: records.openings + batch.openings,
     renamings: records.renamings + batch.renamings,
+    moves: records.moves + batch.moves,
   }
 }
 
 fn blank_streets(all: Batch) -> List<StreetId> {
   all.openings.filter(a => is_blank(a.name) or is_blank(a.town)).map(a => a.street)
     + all.renamings.filter(a => is_blank(a.name)).map(a => a.street)
+    + all.moves.filter(a => is_blank(a.town)).map(a => a.street)
 }
 
 fn opens_once(all: Batch) -> Bool {
@@ -124,6 +128,14 @@ fn renames_sensibly(all: Batch) -> Bool {
   })
 }
 
+fn moves_sensibly(all: Batch) -> Bool {
+  all.moves.all(a => {
+    opening = opening_of(all, a.street) else return false
+    if opening.on is some(opened) and a.on < opened { return false }
+    towns_given(all, a.street, a.on).all(town => matches(town, a.town))
+  })
+}
+
 fn shares_no_name(all: Batch) -> Bool {
   all_dates.all(on => {
     addresses = List.filled_by(street_count, street => address_on(all, u64(street), on))
@@ -137,7 +149,10 @@ fn is_true(refusal: Refusal, records: Batch, batch: Batch) -> Bool {
   all = joined(records, batch)
   match refusal {
     :blank_name(id) => blank_streets(batch).has(id)
-    :unknown_street(id) => batch.renamings.any(a => a.street == id) and opening_of(all, id) is none
+    :unknown_street(id) => {
+      is_named = batch.renamings.any(a => a.street == id) or batch.moves.any(a => a.street == id)
+      is_named and opening_of(all, id) is none
+    }
     :opened_twice(id) => batch.openings.any(a => {
       a.street == id and all.openings.any(b => b.street == id and not is_repeat(a, b))
     })
@@ -147,21 +162,40 @@ fn is_true(refusal: Refusal, records: Batch, batch: Batch) -> Bool {
     }
     :two_names(id, on) =>
       names_given(batch, id, on).any(a => { names_given(all, id, on).any(b => not is_same(a, b)) })
+    :moved_before_opening(id, on) => {
+      opened = opening_of(all, id)?.on else return false
+      on < opened and batch.moves.any(a => a.street == id and a.on == on)
+    }
+    :two_towns(id, on) =>
+      towns_given(batch, id, on).any(a => { towns_given(all, id, on).any(b => not matches(a, b)) })
     :name_taken(Clash { street, other, on }) => {
       day = on else all_dates[0]
       address = address_on(all, street, day) else return false
 
-      // The clash starts on the day that one of the two gets the name.
-      is_start = not (names_given(batch, street, on) + names_given(all, other, on)).is_empty()
+      // The clash starts on the day that one of the two gets the address. It's the batch that gives
+      // the first one its name or town, but once that street has moves, the other may be an older
+      // record.
+      ours = if all.moves.any(a => a.street == street) { all } else { batch }
+      is_start = has_record(ours, street, on) or has_record(all, other, on)
       street != other and address_on(all, other, day) == address and is_start
     }
-    :moved_before_opening(_, _) | :two_towns(_, _) | :full => false
+    :full => false
   }
 }
 
 fn names_given(all: Batch, street: StreetId, on: Date?) -> List<Text> {
   all.openings.filter(a => a.street == street and a.on == on).map(a => a.name)
     + all.renamings.filter(a => a.street == street and a.on == on).map(a => a.name)
+}
+
+// Openings come first, and then moves in the order that they were listed.
+fn towns_given(all: Batch, street: StreetId, on: Date?) -> List<Text> {
+  all.openings.filter(a => a.street == street and a.on == on).map(a => a.town)
+    + all.moves.filter(a => a.street == street and a.on == on).map(a => a.town)
+}
+
+fn has_record(all: Batch, street: StreetId, on: Date?) -> Bool {
+  not (names_given(all, street, on) + towns_given(all, street, on)).is_empty()
 }
 
 fn is_blank(name: Str) -> Bool { plain_key(name).is_empty() }
@@ -180,14 +214,19 @@ fn name_on(all: Batch, street: StreetId, on: Date) -> Text? {
   unicode.trim((try opening_of(all, street)).name)
 }
 
-fn town_of(all: Batch, street: StreetId) -> Text? {
+fn town_on(all: Batch, street: StreetId, on: Date) -> Text? {
+  past = all.moves.filter(move => move.street == street and move.on <= on)
+  if past.max_by(move => move.on) is some(latest) {
+    return unicode.trim(towns_given(all, street, latest.on)[0])
+  }
+
   unicode.trim((try opening_of(all, street)).town)
 }
 
 fn address_on(all: Batch, street: StreetId, on: Date) -> (Text, Text)? {
   opening = try opening_of(all, street)
   if opening.on is some(opened) and on < opened { return none }
-  (plain_key(opening.town), plain_key(try name_on(all, street, on)))
+  (plain_key(try town_on(all, street, on)), plain_key(try name_on(all, street, on)))
 }
 
 fn expect_same_answers(index: Index, all: Batch, words: Words, today: Date) {
@@ -196,7 +235,7 @@ fn expect_same_answers(index: Index, all: Batch, words: Words, today: Date) {
       found = index.address_of(id, on)
       expect (found is none) == (address_on(all, id, on) is none)
       if found is some(address) {
-        expect town_of(all, id) == address.town and name_on(all, id, on) == address.name
+        expect town_on(all, id, on) == address.town and name_on(all, id, on) == address.name
       }
     }
   }
@@ -216,7 +255,7 @@ fn expect_same_answers(index: Index, all: Batch, words: Words, today: Date) {
         expect found?.id == holder
         if found is some(street) {
           expect name_on(all, street.id, today) == street.current_name
-          expect town_of(all, street.id) == street.current_town
+          expect town_on(all, street.id, today) == street.current_town
         }
 
         for candidate in candidates {
@@ -230,7 +269,7 @@ fn expect_same_answers(index: Index, all: Batch, words: Words, today: Date) {
 
       expect candidates.map(candidate => candidate.id) == holders
       for Candidate { id, current_name, current_town, periods } in candidates {
-        expect name_on(all, id, today) == current_name and town_of(all, id) == current_town
+        expect name_on(all, id, today) == current_name and town_on(all, id, today) == current_town
         for at in 1..periods.size {
           expect periods[at - 1].until is some(end)
             and periods[at].since is some(start)
@@ -261,7 +300,7 @@ fn pick_word(edit rng: random.Rng, words: [Text]) -> Text {
   if rng.chance(0.01) { pick(edit rng, blanks) } else { pick(edit rng, words) }
 }
 
-fn random_batch(edit rng: random.Rng, records: Batch, words: Words) -> Batch {
+fn random_batch(edit rng: random.Rng, records: Batch, words: Words, has_moves: Bool) -> Batch {
   var batch = Batch {}
   for _ in 0..rng.between(1, 3) {
     street = u64(rng.below(street_count))
@@ -273,6 +312,14 @@ fn random_batch(edit rng: random.Rng, records: Batch, words: Words) -> Batch {
       opened = if rng.chance(0.6) { none } else { some(on) }
       town = pick_word(edit rng, words.towns)
       batch.openings.push(Opening { street, town, name, on: opened })
+    } else if has_moves and rng.chance(0.5) {
+      add_move(
+        edit rng,
+        edit batch,
+        records,
+        Move { street, town: pick_word(edit rng, words.towns), on },
+        name,
+      )
     } else if rng.chance(0.3) and name_on(records, other, on) is some(theirs) {
       // The street takes another's name, and that one usually gets its name in return.
       returned = if rng.chance(0.7) { name_on(records, street, on) else name } else { name }
@@ -284,15 +331,29 @@ fn random_batch(edit rng: random.Rng, records: Batch, words: Words) -> Batch {
   }
 
   rng.shuffle(edit batch.renamings)
+  rng.shuffle(edit batch.moves)
   batch
 }
 
-fn compare(style: Style, seed: Int) {
+// The street may be renamed as it moves, or trade towns with another.
+fn add_move(edit rng: random.Rng, edit batch: Batch, records: Batch, move: Move, name: Text) {
+  Move { street, on, .. } = move
+  other = u64(rng.below(street_count))
+  if rng.chance(0.2) { batch.renamings.push(Renaming { street, name, on }) }
+  if rng.chance(0.2) and town_on(records, other, on) is some(theirs) {
+    batch.moves.push(Move { street, town: theirs, on })
+    batch.moves.push(Move { street: other, town: town_on(records, street, on) else move.town, on })
+  } else {
+    batch.moves.push(move)
+  }
+}
+
+fn compare(style: Style, seed: Int, has_moves: Bool = false) {
   words = words_in(style)
   var rng = random.new(seed)
   var index = Index.new(), records = Batch {}, accepted = 0
   for _ in 0..40 {
-    batch = random_batch(edit rng, records, words)
+    batch = random_batch(edit rng, records, words, has_moves)
     if apply_to_both(edit index, edit records, batch) {
       expect_same_answers(index, records, words, pick(edit rng, all_dates))
       accepted += 1
@@ -303,9 +364,16 @@ fn compare(style: Style, seed: Int) {
   expect 3 <= accepted <= 37
   expect_same_answers(index, records, words, dates[3])
 
+  // Sending them all again changes nothing.
+  before = copy index
+  index.apply(records)
+  expect_same_answers(index, records, words, dates[1])
+  expect index.size_in_bytes() == before.size_in_bytes()
+
   // The same records, as one batch in another order, give the same answers.
   rng.shuffle(edit records.openings)
   rng.shuffle(edit records.renamings)
+  rng.shuffle(edit records.moves)
   var rebuilt = Index.new()
   rebuilt.apply(records)
   expect_same_answers(rebuilt, records, words, dates[3])
@@ -324,4 +392,14 @@ test "so it does with names that are long, irregular or have spaces" {
 test "so it does with names as they're printed and typed" {
   set_time_limit(120s)
   compare(each(:signed, :pasted, :greek, :turkish), each(0..25))
+}
+
+test "so it does with moves" {
+  set_time_limit(120s)
+  compare(:short, each(0..200), has_moves: true)
+}
+
+test "so it does with moves, however the towns are spelled" {
+  set_time_limit(120s)
+  compare(each(Style.all[1..]), each(0..12), has_moves: true)
 }
