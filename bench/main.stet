@@ -73,7 +73,7 @@ fn load(street_count: Size) -> Index {
 
 fn resolved(index: Index, query: Query) -> Int {
   street = index.resolve(query.town, query.name, on: before_reform, today: reform) else return 0
-  Int(street.id % 2) + street.current_name.size
+  Int(street.id % 2) + street.current_name.size + street.current_town.size
 }
 
 // The total is printed so that the compiler can't drop the work.

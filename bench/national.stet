@@ -68,12 +68,15 @@ fn send(edit index: Index, batch: Batch, edit digest: u64) -> Int {
 fn ask(index: Index, query: Query, edit digest: u64) {
   if query.on is some(on) {
     street = index.resolve(query.town, query.name, on, today) else return note(edit digest, 1)
-    note(edit digest, street.id ^ sample(street.current_name))
+    note(edit digest, street.id ^ sample(street.current_name) ^ sample(street.current_town))
     return
   }
 
   for candidate in index.candidates(query.town, query.name, today) {
-    note(edit digest, candidate.id ^ sample(candidate.current_name))
+    note(
+      edit digest,
+      candidate.id ^ sample(candidate.current_name) ^ sample(candidate.current_town),
+    )
     for period in candidate.periods {
       note(edit digest, (number(period.since) << 32) | number(period.until))
     }
