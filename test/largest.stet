@@ -1,9 +1,11 @@
 // Runs a country of a million streets, the most towns that an index holds, the longest histories
 // that dates allow, and names of several megabytes.
 
-import streetnames { Batch, Index, Opening, Renaming }
+import streetnames { Batch, Index, Move, Opening, Renaming }
 import time { Date }
+import unicode
 import ../bench/country { before_reform, id_of, new_name, old_name, reform, town_of }
+import ./checks { ensure, timed }
 
 fn main() {
   timed("a million streets", () => million_streets())
@@ -42,6 +44,11 @@ fn most_towns() {
   refused = is_full(edit index, Batch { openings: [high_street(count)] })
   ensure(refused and index.street_count() == count, "one more town is refused")
   index.apply(Batch { openings: [Opening { ..high_street(count), town: "0", name: "Quay" }] })
+
+  for (town, is_new) in [("{count}", true), ("1", false)] {
+    move = Move { street: u64(count), town, on: reform }
+    ensure(is_full(edit index, Batch { moves: [move] }) == is_new, "a move's new town counts too")
+  }
 
   for town in 0..count {
     found = index.resolve("{town}", "High Street", on: reform, today: reform)
@@ -115,16 +122,9 @@ fn long_names() {
       ensure(found?.id == 1, "another spelling leads to the street")
       ensure(index.candidates(typed, typed, reform).size == 1, "it has one candidate")
       ensure(index.candidates(typed, "{typed}s", reform).is_empty(), "its last letter counts")
+
+      index.apply(Batch { moves: [Move { street: 1, town: typed, on: reform }] })
+      ensure(index.address_of(1, reform)?.town == unicode.trim(typed), "a move respells the town")
     }
   }
-}
-
-fn ensure(holds: Bool, rule: Str) {
-  if not holds { panic("expected that {rule}") }
-}
-
-fn timed<E>(title: Str, run: fn() fails E) fails E {
-  start = Clock.monotonic()
-  run()
-  Console.print("{title}: {(Clock.monotonic() - start).ms()} ms")
 }
