@@ -66,6 +66,9 @@ pub fn Index.apply(edit self, batch: Batch) fails Refusal {
   // The past is left alone, and so is every street that the batch doesn't name.
   claim @differs_only_as(batch, old self)
 
+  // Every street keeps its id, and only an opening adds one.
+  claim @gains_only_openings(batch, old self)
+
   // The steps that were checked are all written.
   claim if succeeds {
     any Index.check(batch: checked) returned plan {
@@ -86,6 +89,14 @@ spec fn Index.differs_only_as(self, batch: Batch, earlier: Index) -> Bool {
   }
 }
 
+spec fn Index.gains_only_openings(self, batch: Batch, earlier: Index) -> Bool {
+  @streets.keeps_ids(earlier.streets) and every id: StreetId {
+    if @streets.has_id(id) {
+      earlier.streets.has_id(id) or any opening in batch.openings { opening.street == id }
+    }
+  }
+}
+
 // Each record's street and first day, by its source.
 spec fn Batch.records(self) -> [(StreetId, Day)] {
   @openings.map(
@@ -101,7 +112,7 @@ const lead = 12
 fn Index.write_plan(edit self, plan: Plan, batch: Batch) {
   proved require opens_new_streets(plan.steps, batch, @streets)
     and are_from(plan.steps, batch, @streets, @names)
-  claim @differs_only_as(batch, old self)
+  claim @differs_only_as(batch, old self) and @gains_only_openings(batch, old self)
   claim every step in plan.steps { @has_written(step, batch) }
 
   for town in plan.new_towns { @add_town(town) }
@@ -133,7 +144,7 @@ fn Index.write_plan(edit self, plan: Plan, batch: Batch) {
 
   towns = @intern_towns(plan.steps, batch)
   for at, step in plan.steps {
-    invariant @differs_only_as(batch, old self)
+    invariant @differs_only_as(batch, old self) and @gains_only_openings(batch, old self)
     invariant every done in 0..at {
       @means_throughout(plan.steps[done], spellings[done], records[done].0)
     }
@@ -197,6 +208,7 @@ inline fn Index.write(
 ) {
   proved require @names.has(name) and if town is some(spelling) { @towns.has(spelling) }
   proved require not (is_opening and @streets.has_id(id))
+  claim @streets.keeps_ids(old @streets)
   claim every other: StreetId {
     @streets.has_id(other) == ((is_opening and other == id) or (old @streets).has_id(other))
   }

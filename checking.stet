@@ -75,7 +75,7 @@ fn Index.check(self, batch: Batch, limit: Size = max_namings) -> Plan fails Refu
     draft.moves.sort_by_int(step => step.start())
     @link_steps(edit draft.steps, batch)
     @link_steps(edit draft.moves, batch)
-    draft.steps = @combine(draft.steps, draft.moves)
+    draft.steps = @combine(draft.steps, draft.moves, batch)
   }
 
   prove is_linked(draft.steps) and every step in draft.steps { @agrees_with(step) }
@@ -315,8 +315,16 @@ fn Index.link_steps(self, edit steps: List<Step>, batch: Batch) fails Refusal {
     is_linked(steps) and every step in steps { @passes_none_like(step) }
   }
 
+  claim every is_named: Bool {
+    if are_all(old steps, is_named) { are_all(steps, is_named) }
+  }
+
   var kept = 0
   for at in 0..steps.size {
+    invariant every is_named: Bool {
+      if are_all(old steps, is_named) { are_all(steps, is_named) }
+    }
+
     invariant 0 <= kept <= at and steps.size == old steps.size and steps[at..] == (old steps)[at..]
 
     // The steps that have been kept are already as the claims say.

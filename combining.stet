@@ -4,10 +4,33 @@
 part of streetnames
 
 // Returns steps that cover the days of the linked namings and moves, each with one name and town.
-fn Index.combine(self, namings: [Step], moves: [Step]) -> List<Step> {
+fn Index.combine(self, namings: [Step], moves: [Step], batch: Batch) -> List<Step> {
+  proved require is_linked(namings) and every step in namings { @passes_no_naming(step) }
+  proved require is_linked(moves)
+    and every step in moves { not step.is_named and @passes_no_move(step) }
+  proved require opens_new_streets(namings, batch, @streets)
+  proved require are_from(namings, batch, @streets, @names)
+    and are_from(moves, batch, @streets, @names)
+  claim is_linked(result) and every step in result { @agrees_with(step) }
+  claim opens_new_streets(result, batch, @streets) and are_from(result, batch, @streets, @names)
+
   var steps = List<Step>(), next_naming: Size = 0, next_move: Size = 0
   steps.reserve(namings.size + moves.size)
   while next_naming < namings.size or next_move < moves.size {
+    invariant is_linked(steps) and every step in steps { @agrees_with(step) }
+    invariant opens_new_streets(steps, batch, @streets) and are_from(steps, batch, @streets, @names)
+    invariant outlasts(namings.get(next_naming), steps.last())
+      and outlasts(moves.get(next_move), steps.last())
+
+    // A naming that has begun gives no second step that's named.
+    invariant every done in steps {
+      every later in next_naming..namings.size {
+        not batch.opens_twice(done, namings[later].rest_after(steps.last()))
+      }
+    }
+
+    decreases (1 << 54) - (steps.last()?.end() else 0)
+
     naming = namings.get(next_naming).map(whole => whole.rest_after(steps.last()))
     move = moves.get(next_move).map(whole => whole.rest_after(steps.last()))
     step = @first_step(naming, move)
@@ -21,6 +44,25 @@ fn Index.combine(self, namings: [Step], moves: [Step]) -> List<Step> {
 
 // Starts with whichever of the two comes first, and lasts until the name or the town changes.
 inline fn Index.first_step(self, naming: Step?, move: Step?) -> Step {
+  proved require if naming is some(named) { named.since < named.until and @passes_no_naming(named) }
+  proved require if move is some(moved) {
+    moved.since < moved.until and not moved.is_named and @passes_no_move(moved)
+  }
+
+  claim result.since < result.until and @agrees_with(result)
+  claim result.leads(naming) and result.leads(move)
+  claim (naming is some(named)
+      and result.begins(named)
+      and (result.name, result.is_named, result.is_interned)
+        == (named.name, named.is_named, named.is_interned))
+    or (move is some(moved)
+      and result.begins(moved)
+      and not result.is_named
+      and @names.has_key(result.name)
+      and not (naming is some(other)
+        and other.street == result.street
+        and other.since == result.since))
+
   match (naming, move) {
     (some(named), some(moved)) => {
       if named.start() < moved.start() { return @in_known_town(named).ended_by(moved) }

@@ -79,6 +79,21 @@ pub proof fn names_are_never_shared(index: Index) {
   }
 }
 
+// Whether a street has an address on a day exactly if it has opened, and that's the last name and
+// the last town that it has been given by then.
+spec fn Index.is_address_on(self, timeline: Timeline, day: Day, address: StreetAddress?) -> Bool {
+  namings = @streets.namings_in(timeline)
+  towns = @streets.towns_in(timeline)
+  found = address else return day < namings[0].since
+  namings[0].since <= day
+    and (any naming in namings {
+      goes_by(namings, day, naming.name) and found.name.bytes == @names.text_of(naming.name)
+    })
+    and any town in towns {
+      goes_by(towns, day, town.name) and found.town.bytes == @towns.text_of(town.name)
+    }
+}
+
 spec fn has_each_once(candidates: [Candidate]) -> Bool {
   every at, candidate in candidates {
     every earlier in 0..at { candidates[earlier].id != candidate.id }
@@ -158,6 +173,12 @@ pub fn Index.candidates(self, town: Str, name: Str, today: Date) -> List<Candida
 // is unknown or the street hadn't opened.
 pub fn Index.address_of(self, street: StreetId, on: Date) -> StreetAddress? {
   from self
+  claim if @streets.find(street) is some(number) {
+    @is_address_on(@timeline_of(number), day_of(on), result)
+  } else {
+    result is none
+  }
+
   claim terminates
 
   timeline = @timeline_of(try @streets.find(street))

@@ -193,3 +193,29 @@ proof fn order_is_ignored(index: Index, steps: [Step], others: [Step]) {
     if index.is_given_up_by(held, day, steps) { index.is_given_up_by(held, day, others) }
   }
 }
+
+spec fn are_all(steps: [Step], is_named: Bool) -> Bool {
+  every step in steps { step.is_named == is_named }
+}
+
+spec fn Step.end(self) -> Int { u32(@street) * (forever + 1) + @until }
+
+// Whether a step that's still to be combined has days left after the last that was made.
+spec fn outlasts(next: Step?, last: Step?) -> Bool {
+  if next is some(step) and last is some(done) {
+    u32(done.street) < u32(step.street) or (done.street == step.street and done.until < step.until)
+  }
+}
+
+// Whether a step is the first days of another, or ends before it.
+spec fn Step.leads(self, next: Step?) -> Bool {
+  if next is some(step) {
+    u32(@street) < u32(step.street)
+      or (@street == step.street
+        and (@until <= step.since or (@since == step.since and @until <= step.until)))
+  }
+}
+
+spec fn Step.begins(self, whole: Step) -> Bool {
+  (@source, @street, @since) == (whole.source, whole.street, whole.since) and @until <= whole.until
+}

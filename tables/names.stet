@@ -151,6 +151,8 @@ pub inline fn Names.find_wanted(self, wanted: Wanted, foresee: fn(NameKey)) -> N
 
 // Returns a name's key, and adds one if it has none.
 pub fn Names.intern_key(edit self, name: Str) -> NameKey {
+  claim @keeps(old self)
+
   @intern_wanted(Wanted(unicode.trim(name)))
 }
 

@@ -384,12 +384,37 @@ pub fn Streets.move(edit self, number: TimelineNumber, town: Naming) {
     panic("a street has one town a day")
   }
 
+  prove every other in was { other.since != town.since }
+  prove was[0].since == earliest and was[1..] == @moves.items_of(timeline.moves)
   timeline.moves = add_in_order(edit @moves, timeline.moves, town)
+  prove moves_are_in_order(timeline.moves, @moves)
+  prove any at in 0..=was.size { @towns_in(timeline) == was[..at] + [town] + was[at..] }
   @timelines.set(u32(number), row_of(timeline))
+  prove every at in 0..@timelines.count {
+    run_in(@timelines.at(at)) == run_in((old @timelines).at(at))
+  }
+
+  prove every at in 0..@timelines.count {
+    at == u32(number) or @moves.keeps(old @moves, moves_in(@timelines.at(at)))
+  }
+
+  prove @towns_at(number) == @towns_in(timeline)
   @naming_count += 1
 }
 
-inline fn add_in_order(edit pool: Runs<Naming>, run: Run, naming: Naming) -> Run {
+// Returns the Run to use from then on.
+fn add_in_order(edit pool: Runs<Naming>, run: Run, naming: Naming) -> Run {
+  spec was = (old pool).items_of(run)
+  proved require pool.has(run) and is_rising(pool.items_of(run))
+  proved require every other in pool.items_of(run) { other.since != naming.since }
+  claim pool.has(result) and is_rising(pool.items_of(result))
+  claim any at in 0..=was.size { pool.items_of(result) == was[..at] + [naming] + was[at..] }
+  claim every other: Run {
+    if (old pool).has(other) and other.is_apart(run) {
+      pool.keeps(old pool, other) and other.is_apart(result)
+    }
+  }
+
   if run.size == 0 { return pool.start(naming) }
   pool.insert(run, count_started(pool.get(run), naming.since), naming)
 }
