@@ -14,6 +14,10 @@ fn Index.combine(self, namings: [Step], moves: [Step], batch: Batch) -> List<Ste
   claim is_linked(result) and every step in result { @agrees_with(step) }
   claim opens_new_streets(result, batch, @streets) and are_from(result, batch, @streets, @names)
 
+  // No day of a record is lost, and on each of them the street has that record's name or town.
+  claim every naming in namings { carries_name(result, naming, naming.until) }
+  claim every move in moves { carries_town(result, move, move.until) }
+
   var steps = List<Step>(), next_naming: Size = 0, next_move: Size = 0
   steps.reserve(namings.size + moves.size)
   while next_naming < namings.size or next_move < moves.size {
@@ -27,6 +31,16 @@ fn Index.combine(self, namings: [Step], moves: [Step], batch: Batch) -> List<Ste
       every later in next_naming..namings.size {
         not batch.opens_twice(done, namings[later].rest_after(steps.last()))
       }
+    }
+
+    invariant every naming in namings[..next_naming] { carries_name(steps, naming, naming.until) }
+    invariant every move in moves[..next_move] { carries_town(steps, move, move.until) }
+    invariant if namings.get(next_naming) is some(next) {
+      carries_name(steps, next, next.rest_after(steps.last()).since)
+    }
+
+    invariant if moves.get(next_move) is some(next) {
+      carries_town(steps, next, next.rest_after(steps.last()).since)
     }
 
     decreases (1 << 54) - (steps.last()?.end() else 0)
@@ -51,6 +65,10 @@ inline fn Index.first_step(self, naming: Step?, move: Step?) -> Step {
 
   claim result.since < result.until and @agrees_with(result)
   claim result.leads(naming) and result.leads(move)
+  claim if move is some(moved) and (moved.street, moved.since) == (result.street, result.since) {
+    result.town == moved.town
+  }
+
   claim (naming is some(named)
       and result.begins(named)
       and (result.name, result.is_named, result.is_interned)

@@ -219,3 +219,21 @@ spec fn Step.leads(self, next: Step?) -> Bool {
 spec fn Step.begins(self, whole: Step) -> Bool {
   (@source, @street, @since) == (whole.source, whole.street, whole.since) and @until <= whole.until
 }
+
+// Whether a step gives a naming's street that name on each of its days before `until`.
+spec fn carries_name(steps: [Step], naming: Step, until: Day) -> Bool {
+  every day in naming.since..until {
+    any step in steps {
+      step.street == naming.street and step.name == naming.name and step.since <= day < step.until
+    }
+  }
+}
+
+// The same for a move and its town.
+spec fn carries_town(steps: [Step], move: Step, until: Day) -> Bool {
+  every day in move.since..until {
+    any step in steps {
+      step.street == move.street and step.town == move.town and step.since <= day < step.until
+    }
+  }
+}
