@@ -1,6 +1,6 @@
 // How a public services app might answer the addresses that people copy from old documents.
 
-import streetnames { Batch, Index, Opening, Period, Renaming }
+import streetnames { Batch, Index, Move, Opening, Period, Renaming }
 import time { Date }
 
 const town = "Eastwick"
@@ -37,6 +37,22 @@ fn main() {
   look_up(index, "Mill Lane", printed: none)
   look_up(index, "Station Road", printed: new_year(1975))
   look_up(index, "Abbey Road", printed: none)
+  merge(edit index)
+}
+
+// Westby joins Eastwick, which has a King Street already, so its own is renamed that day.
+fn merge(edit index: Index) {
+  index.apply(Batch { openings: [Opening { street: 201, town: "Westby", name: "King Street" }] })
+  index.apply(Batch {
+    renamings: [Renaming { street: 201, name: "Abbey Road", on: new_year(2007) }],
+    moves: [Move { street: 201, town, on: new_year(2007) }],
+  })
+
+  // An app that kept the id can get the address for any date.
+  for date in [new_year(2000), today] {
+    address = index.address_of(201, on: date) else continue
+    Console.print("Street 201, on {date}: {address.name}, {address.town}")
+  }
 }
 
 fn look_up(index: Index, name: Str, printed: Date?) {

@@ -1,6 +1,6 @@
 import system { FakeLog, FakeStdout }
 
-test "the demo answers old, swapped, reused and unknown names" {
+test "the demo answers old, swapped, reused and unknown names, and follows a merger" {
   var stdout = FakeStdout.new()
   code = with Console = edit stdout, Log = FakeLog.new() { main() }
   expect code == 0
@@ -17,5 +17,7 @@ test "the demo answers old, swapped, reused and unknown names" {
     "  perhaps street 101, now Station Road (since 1980-01-01)",
     "Abbey Road, with no date:",
     "  no street has had that name",
+    "Street 201, on 2000-01-01: King Street, Westby",
+    "Street 201, on 2027-01-08: Abbey Road, Eastwick",
   ]
 }
