@@ -179,9 +179,6 @@ fn Index.intern_towns(edit self, steps: [Step], batch: Batch) -> List<Spelling?>
   var towns: List<Spelling?> = List.filled(batch.size(), none)
   for step in steps {
     invariant @towns.keeps(old @towns)
-    invariant every town in towns {
-      if town is some(spelling) { @towns.has(spelling) }
-    }
 
     source = step.town_source else continue
     if towns[source] is none { towns[source] = @towns.intern(batch.town(source)) }

@@ -321,10 +321,6 @@ fn Index.link_steps(self, edit steps: List<Step>, batch: Batch) fails Refusal {
 
   var kept = 0
   for at in 0..steps.size {
-    invariant every is_named: Bool {
-      if are_all(old steps, is_named) { are_all(steps, is_named) }
-    }
-
     invariant 0 <= kept <= at and steps.size == old steps.size and steps[at..] == (old steps)[at..]
 
     // The steps that have been kept are already as the claims say.

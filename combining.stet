@@ -4,6 +4,7 @@
 part of streetnames
 
 // Returns steps that cover the days of the linked namings and moves, each with one name and town.
+// Only the claims use the batch.
 fn Index.combine(self, namings: [Step], moves: [Step], batch: Batch) -> List<Step> {
   proved require is_linked(namings) and every step in namings { @passes_no_naming(step) }
   proved require is_linked(moves)
@@ -21,6 +22,7 @@ fn Index.combine(self, namings: [Step], moves: [Step], batch: Batch) -> List<Ste
   var steps = List<Step>(), next_naming: Size = 0, next_move: Size = 0
   steps.reserve(namings.size + moves.size)
   while next_naming < namings.size or next_move < moves.size {
+    // The steps so far are already as the claims say.
     invariant is_linked(steps) and every step in steps { @agrees_with(step) }
     invariant opens_new_streets(steps, batch, @streets) and are_from(steps, batch, @streets, @names)
     invariant outlasts(namings.get(next_naming), steps.last())

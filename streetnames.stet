@@ -157,7 +157,6 @@ pub fn Index.candidates(self, town: Str, name: Str, today: Date) -> List<Candida
     @meant(address, meaning.since, @streets.id_at(meaning.timeline))
   }
 
-  prove if contents is :current(current) { @meant(address, current.since, current.id) }
   match contents {
     :current(current) => {
       Street { id, current_name, current_town } = @holder(address, current, day_of(today))

@@ -111,7 +111,6 @@ pub fn Runs.remove(edit self, run: Run, at: Size) -> Run {
     }
   }
 
-  proof room_doubles(max(run.size - 1, 1))
   @items.copy_items(run.start + at + 1, run.start + at, run.size - at - 1)
   Run { ..run, size: run.size - 1 }
 }
