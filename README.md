@@ -1,11 +1,11 @@
 # streetnames
-Finds the street that an old address meant, even if names have since been changed, swapped or reused. It's a compact hash index in memory, for apps that are given addresses from old documents. It reads no files, clock or network.
+Finds the street that an old address meant, even if names have since been changed, swapped or reused, or the street is now in another town. It's a compact hash index in memory, for apps that are given addresses from old documents. It reads no files, clock or network.
 
 Add it to a Stet program with `stet add PATH/TO/THIS/FOLDER local/streetnames`.
 
 ```stet
 import time { Date }
-import local/streetnames { Batch, Index, Opening, Renaming }
+import local/streetnames { Batch, Index, Move, Opening, Renaming }
 
 fn main() {
   swapped = Date { year: 1998, month: 4, day: 1 }
@@ -22,13 +22,35 @@ fn main() {
   })
 
   printed = Date { year: 1990, month: 6, day: 15 }
-  today = Date { year: 2027, month: 1, day: 8 }
+  today = Date { year: 2027, month: 1, day: 9 }
   if index.resolve("Eastwick", "king street", on: printed, today: today) is some(street) {
     Console.print("{street.id}, now {street.current_name}")  // 1, now Queen Street
   }
 
   for candidate in index.candidates("Eastwick", "king street", today) {
     Console.print("perhaps {candidate.id}")  // 1, and then 2
+  }
+
+  // Westby joins Eastwick. A merger is a move for each street, and a duplicate name has to change.
+  merged = Date { year: 2007, month: 1, day: 1 }
+  index.apply(Batch {
+    openings: [
+      Opening { street: 3, town: "Westby", name: "King Street" },
+      Opening { street: 4, town: "Westby", name: "Mill Lane" },
+    ],
+    moves: [
+      Move { street: 3, town: "Eastwick", on: merged },
+      Move { street: 4, town: "Eastwick", on: merged },
+    ],
+    renamings: [Renaming { street: 3, name: "Abbey Lane", on: merged }],
+  })
+
+  if index.resolve("Westby", "king street", on: printed, today: today) is some(street) {
+    Console.print("now {street.current_name}, {street.current_town}")  // now Abbey Lane, Eastwick
+  }
+
+  if index.address_of(4, on: printed) is some(address) {
+    Console.print("then {address.name}, {address.town}")  // then Mill Lane, Westby
   }
 }
 ```
@@ -37,22 +59,27 @@ demo/main.stet is a longer example. Build and run it with `stet build demo/main.
 
 | Call | What it does |
 |-|-|
-| `apply(batch)` | Records openings and renamings, in any order, or fails with a `Refusal` and changes nothing. It skips what it already has, so a batch can be sent twice. |
-| `resolve(town, name, on, today)` | Returns the street that had the name on a date, with its id and the name that it has today, or none. On the day of a renaming, the new name counts. |
-| `candidates(town, name, today)` | Returns every street that has had the name or is due to get it, each once, with the periods when it did. |
+| `apply(batch)` | Records openings, renamings and moves, in any order, or fails with a `Refusal` and changes nothing. It skips what it already has, so a batch can be sent twice. |
+| `resolve(town, name, on, today)` | Returns the street that had the name in that town on a date, with its id and the name and town that it has today, or none. On the day of a renaming or move, the new address counts. |
+| `candidates(town, name, today)` | Returns every street that has had the name in that town or is due to, each once, with its name and town today and the periods when it did. |
+| `address_of(street, on)` | Returns the town and name that the street with this id had on a date, or none if the id is unknown or the street hadn't opened. |
 | `street_count()`, `size_in_bytes()` | Say how much the index holds. |
 
 A street's id is any u64 of yours, such as its number in a register.
+
+A street has a name until its next renaming, and is in a town until its next move. Either can be recorded late or announced ahead, so a late move takes the street's later names along, and a late renaming lasts through later moves. A move and a renaming on one day take effect together. To rename a town or merge it into another, move each of its streets.
 
 | Refusal | The batch |
 |-|-|
 | `name_taken` | would give two streets of a town the same name on the same day |
 | `two_names` | would give a street two names on one day |
+| `two_towns` | would give a street two towns on one day, its opening day included |
 | `renamed_before_opening` | renames a street before it opened |
-| `opened_twice` | opens a street again with another town, name or date |
-| `unknown_street` | renames a street that has no opening |
+| `moved_before_opening` | moves a street before it opened |
+| `opened_twice` | opens a street again with another town, name or date than it opened with |
+| `unknown_street` | renames or moves a street that has no opening |
 | `blank_name` | has a name or town with nothing in it but white space and the invisible characters below |
-| `full` | would take the index past 1,048,576 towns, or 2^30 openings and renamings |
+| `full` | would take the index past 1,048,576 towns, or 2^30 openings, renamings and moves |
 
 ## Which spellings are the same name
 Two spellings are the same name if they differ only in these ways, in any combination. That goes for towns as for streets, and for batches as for lookups.
@@ -67,27 +94,35 @@ Two spellings are the same name if they differ only in these ways, in any combin
 | Greek accents | Accents, diaereses and breathings on Greek letters are ignored, so "ΟΔΟΣ" is "Οδός". |
 | Turkish i | I, i, İ and ı are one letter, also when the dot above is typed as a character of its own. |
 
-Everything else counts: accents on Latin and Cyrillic letters, a missing apostrophe or space, a space for a hyphen, and "St" for "Street". A street is shown as its record spelled it, without the spaces at its ends.
+Everything else counts: accents on Latin and Cyrillic letters, a missing apostrophe or space, a space for a hyphen, and "St" for "Street". A street's name and town are shown as its own records spelled them, without the spaces at their ends.
 
 **A town can't have two streets whose names differ only in these ways at once,** such as "Sıra" and "Sira", since a document in capitals can't tell them apart. Such a batch is refused as `name_taken`. Likewise, two towns whose names differ only in these ways are one town, so add a district or a code to tell them apart.
 
 ## Size and speed
-Names are interned, and a town's key and a name's are hashed together into a flat table. A slot holds one dated meaning, or points to a sorted history if the name has had several. Its fields take only the bytes that the index's largest values need, which is 13 in all for the country below. The layout is in tables/slot.stet.
+Names are interned, and a town's key and a name's are hashed together into a flat table. A slot holds one dated meaning, or points to a sorted history if the name has had several. Its fields take only the bytes that the index's largest values need, which is 13 in all for the country below, and about two more if streets spell their town in different ways. The layout is in tables/slot.stet.
 
-These figures are from one core of a shared x86-64 server, and vary by about a tenth from run to run, or by up to half when the server is busy. `stet build bench/national.stet -o tmp/national && tmp/national` measures a national register of a million streets in 10,000 towns, with Latin, Cyrillic and Greek names.
+These figures are the best of several runs on one core of a busy, shared x86-64 server, where other runs took up to twice as long. `stet build bench/national.stet -o tmp/national && tmp/national` measures a national register of a million streets in 10,000 towns, with Latin, Cyrillic and Greek names.
 
 | Opening the streets | 150,000 renamings | 5,000,000 lookups | Index |
 |-|-|-|-|
-| 350 ms | 85 ms | 1.5 s | 61 MB |
+| 570 ms | 140 ms | 2.1 s | 61 MB |
 
-With only Greek names (`tmp/national 10000 greek`), it takes about 1.5 times as long, and 90 MB. With only Turkish ones (`turkish`), loading takes a little over twice as long and lookups about 1.6 times, in 69 MB.
+With only Greek names (`tmp/national 10000 greek`), it takes about 1.3 times as long, and 91 MB. With only Turkish ones (`turkish`), loading takes about twice as long and lookups about 1.3 times, in 69 MB.
 
 The next are for ASCII names, with a tenth of the streets renamed. `stet build bench/main.stet -o tmp/bench && tmp/bench 200` measures 200 towns of 100 streets.
 
 | Streets | Index | Process at its peak | Loading | `resolve` | `candidates` | A Map with no dates |
 |-|-|-|-|-|-|-|
-| 20,000 | 1.0 MB | 4 MB | 4 ms | 55 ns | 60 ns | 105 ns |
-| 1,000,000 | 48 MB | 62 MB | 0.3 s | 220 ns | 240 ns | 590 ns |
+| 20,000 | 1.0 MB | 4 MB | 5 ms | 75 ns | 80 ns | 130 ns |
+| 1,000,000 | 48 MB | 63 MB | 0.5 s | 330 ns | 310 ns | 690 ns |
+
+`stet build bench/merger.stet -o tmp/merger && tmp/merger` changes 50,000 of that million in one batch, and then looks up streets by id.
+
+| Renaming them | Moving them | Both at once | `address_of` |
+|-|-|-|-|
+| 60 ms, 2.0 MB more | 55 ms, 2.0 MB more | 65 ms, 3.3 MB more | 800 ns |
+
+A late record rewrites each later address that it changes, and the room that those took isn't given back. Each one also shifts the rest of its address's history. That only shows in histories far longer than real ones: if two streets have swapped names 100,000 times, a late move of one takes a second, and at 400,000 it takes 20.
 
 In a large index, most of a lookup is spent waiting for memory. A name takes longer if it has İ or ı, an invisible character, or a space, hyphen or apostrophe that isn't one plain one. It takes longer still if its accents were typed as separate characters, if it has Greek breathings, or if it has a capital that takes three bytes, as some in Vietnamese do.
 
@@ -103,16 +138,18 @@ Lookups:
 - `resolve` returns the street that the index says the address meant on that date, and none if there isn't one. That covers a slot's single meaning as well as a history.
 - `candidates` returns every street that the index says the address means on any day, each once, and no other.
 - Whatever text and dates they're given, both come to an end, and neither panics unless memory runs out. `stet add` still counts the guards and loops on their path as unproved, since it doesn't use these claims.
+- `address_of` returns none if the id is unknown or the street hadn't opened, and otherwise the last name and the last town that the street's lists have by that date. So from its opening on, a street has exactly one of each a day. It comes to an end, but isn't proved never to panic. Most streets keep their one name and town in a slot and have no lists, and reading them from there is only tested.
 
 Batches:
 - A batch that's refused leaves the index exactly as it was, and `apply` never loops forever.
 - An accepted batch doesn't change what any address means on the days before its earliest record. An address only comes to mean a street on a day if the batch has a record of that street, dated no later.
-- No two streets ever have the same id.
-- A batch is refused if its size and the index's count of openings and renamings add up to more than the limit.
+- No two streets ever have the same id. A street keeps its id through every batch, and only an opening adds one.
+- A batch is refused if its size and the index's count of openings, renamings and moves add up to more than the limit.
 
-`apply` turns a batch's records into *steps*, each of which gives a street an address for some days. These proofs are about the steps. That every new record becomes a step, with the right street, town and name, and lasts until the street's next renaming, is only tested.
-- An accepted batch's steps never give a street two names on one day, among themselves or with the index.
-- Steps that get as far as the check for shared names are refused exactly if two of them give an address at once, or one takes it from a street that hasn't been renamed by then.
+`apply` turns a batch's records into *steps*, each of which gives a street an address for some days. These proofs are about the steps. That every new record is read with the right street, town and name, and lasts until the street's next renaming or move, is only tested.
+- When a street's new names and moves are combined into steps, each of their days is in a step with that name or town.
+- An accepted batch's steps never give a street two names or two towns on one day, among themselves or with the index.
+- Steps that get as far as the check for shared names are refused exactly if two of them give an address at once, or one takes it from a street that hasn't been renamed or moved by then.
 - After an accepted batch, each step's address means its street on all of its days.
 
 Storage:
@@ -125,7 +162,7 @@ Storage:
 ### Checked on every write
 These hold of every index, but only because a write panics rather than break them. That no accepted batch reaches such a panic is only tested.
 - Each history is in date order and has no overlaps, so an address never means two streets on one day. It's proved that no write gets round the check.
-- A street's names are in date order, with at most one a day. The same is proved of that check.
+- A street's names are in date order, with at most one a day, and so are its moves. The same is proved of that check.
 - A new town gets the key that its batch's steps use for it.
 - A street only loses an address on a day if the batch has a record of that street, dated no later. The same is proved of that check.
 
@@ -134,9 +171,10 @@ Other indexes and sums in `apply` that the compiler can't prove safe are checked
 ### Only tested
 Everything else, which includes:
 - which towns and names match, and which are blank
-- that a renaming ends the street's old name, so that the histories agree with each street's own list of names
-- the current name. Picking it from that list by date is proved, but most lookups take it from the slot
+- that a renaming or move ends the street's old address, so that an address leads to a street exactly when `address_of` gives it that address
+- the current name and town. Picking them from the street's lists by date is proved, but most lookups take them from the slot
+- which records are repeats, and which spelling of a town stays
 - the candidates' order and periods
 - the other reasons to refuse a batch, that one with no fault is accepted, and what a refusal says
 
-tests/model.tests compares all of those with a plain version on 14,000 random batches, with short, long, irregular, pasted and blank names, and checks that each refusal's kind, streets and date are true. tests/plain.tests compares answers with another on small registers like the benchmark's. tests/plain_matching.tests compares the keys of names with a plain version of the rules, on every character below U+30000 and on mixes of awkward ones, and tests/spellings.tests tries lookups and batches with spellings that should and shouldn't match. test/folding.stet compares the quick folding of names with their keys on every character. test/largest.stet checks every answer for a million streets, the most towns, two streets that swap names daily for 10,000 years, and names of several megabytes. test/importing.sh runs the example above from another project. The limit of 2^30 records is tested with a smaller one.
+tests/model.tests compares all of those with a plain version on 25,000 random batches, with and without moves, with short, long, irregular, pasted and blank names, and checks that each refusal's kind, streets and date are true. tests/plain.tests compares answers with another on small registers like the benchmark's, before and after mergers. tests/plain_matching.tests compares the keys of names with a plain version of the rules, on every character below U+30000 and on mixes of awkward ones, and tests/spellings.tests tries lookups and batches with spellings that should and shouldn't match. test/folding.stet compares the quick folding of names with their keys on every character. test/largest.stet checks every answer for a million streets, the most towns, two streets that swap names daily for 10,000 years, and names of several megabytes. test/largest_moves.stet moves a million streets in one batch, and two daily for 10,000 years. test/importing.sh runs the example above from another project. The limit of 2^30 records is tested with a smaller one.

@@ -18,4 +18,6 @@ awk '/^```/ { is_code = $0 == "```stet"; next } is_code' "$package/README.md" > 
 stet prove
 test "$(stet run src/main.stet)" = "1, now Queen Street
 perhaps 1
-perhaps 2"
+perhaps 2
+now Abbey Lane, Eastwick
+then Mill Lane, Westby"
