@@ -254,6 +254,16 @@ pub inline fn Streets.name_on(self, timeline: Timeline, day: Day) -> Spelling {
   (@around(timeline, day).0 else @first(timeline)).name
 }
 
+// An opening isn't a renaming.
+pub inline fn Streets.is_renamed_on(self, timeline: Timeline, day: Day) -> Bool {
+  spec namings = @namings_in(timeline)
+  claim if @is_timeline(timeline) {
+    result == any at in 1..namings.size { namings[at].since == day }
+  }
+
+  @first(timeline).since < day and @around(timeline, day).0?.since == day
+}
+
 // Returns the town in force on a day, and the next move. The first town is dated `earliest`.
 pub inline fn Streets.towns_around(self, timeline: Timeline, day: Day) -> (Naming, Naming?) {
   spec towns = @towns_in(timeline)
@@ -366,6 +376,32 @@ pub fn Streets.rename(edit self, number: TimelineNumber, naming: Naming) {
   timeline.earlier = add_in_order(edit @namings, timeline.earlier, older)
   @timelines.set(u32(number), row_of(timeline))
   @naming_count += 1
+}
+
+// Removes the naming of a day, which stays in `naming_count`. It panics unless there's one, and
+// it isn't the street's first.
+pub fn Streets.cancel(edit self, number: TimelineNumber, day: Day) {
+  spec was = (old self).namings_at(number)
+  claim @naming_count == old @naming_count and @has_ids_of(old self)
+  claim any at in 1..was.size {
+    was[at].since == day and @namings_at(number) == was[..at] + was[at + 1..]
+  }
+
+  claim every other: TimelineNumber {
+    other == number or @namings_at(other) == (old self).namings_at(other)
+  }
+
+  claim every other: TimelineNumber { @towns_at(other) == (old self).towns_at(other) }
+
+  var timeline = @timeline(number)
+  if not @is_renamed_on(timeline, day) { panic("only a renaming is called off") }
+
+  // If the latest naming goes, the one before it leaves the run to take its place.
+  earlier = @namings.get(timeline.earlier)
+  at = count_started(earlier, day) - 1
+  if timeline.latest.since == day { timeline.latest = earlier[at] }
+  timeline.earlier = @namings.remove(timeline.earlier, at)
+  @timelines.set(u32(number), row_of(timeline))
 }
 
 // Adds a move in date order. It panics rather than store a second town for a day.

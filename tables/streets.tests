@@ -55,6 +55,27 @@ test "a street's moves are kept in date order, apart from its names and from oth
   expect streets.naming_count == 6
 }
 
+test "a renaming is called off, and the street's other names and its moves stay" {
+  var streets = Streets()
+  street = streets.open(7, NameKey(3), NameKey(0))
+  number = streets.ensure_timeline(street, naming(1, 10), Spelling(6))
+  for name in u32(2)..=4 { streets.rename(number, naming(name, 10 * name)) }
+  streets.move(number, naming(8, 30))
+  days = [u32(9), 10, 20, 25, 30, 40]
+  expect days.filter(day => streets.is_renamed_on(streets.timeline(number), day)) == [20, 30, 40]
+
+  names = [[1, 1, 2, 2, 2, 4], [1, 1, 2, 2, 2, 2], [1, 1, 1, 1, 1, 1]]
+  for at, called_off in [u32(30), 40, 20] {
+    streets.cancel(number, called_off)
+    timeline = streets.timeline(number)
+    expect days.map(day => Int(u64(streets.name_on(timeline, day)))) == names[at]
+    expect not streets.is_renamed_on(timeline, called_off)
+    expect streets.towns_around(timeline, 30) == (naming(8, 30), none)
+  }
+
+  expect streets.naming_count == 5
+}
+
 // A table this small has one group, so about one id in 256 gets as far as being compared.
 test "an id isn't taken for another" {
   var streets = Streets()
