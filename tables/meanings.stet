@@ -135,6 +135,32 @@ pub fn Meanings.add(edit self, address: Address, meaning: Meaning) {
   prove place <= was.size and @history_at(address) == was[..place] + [meaning] + was[place..]
 }
 
+// Adds days to the meaning that ends where they start. It panics unless there's one, of the same
+// street, or rather than store an overlap.
+pub fn Meanings.prolong(edit self, address: Address, more: Meaning) {
+  spec was = (old self).history_at(address)
+  require more.since < more.until
+  claim @current_at(address) is none and (old self).current_at(address) is none
+  claim any at, meaning in was {
+    meaning.timeline == more.timeline
+      and meaning.until == more.since
+      and @history_at(address) == was.with_item_at(at, Meaning { ..meaning, until: more.until })
+  }
+
+  claim @differs_only_at(old self, address)
+
+  Found { position, contents } = @existing(address)
+  match contents {
+    :current(_) => panic("a current meaning has no end")
+    :one(only) => @slots.replace(position, address, :one(joined(only, more)))
+    :several(run) => {
+      history = @histories.get(run)
+      place = place_for(history, more) else panic("a name has one meaning at a time")
+      @histories.set(run, place - 1, joined(history[place - 1], more))
+    }
+  }
+}
+
 // Has the last meaning that started before `day` end by then. It panics unless that's of the street
 // with this id and timeline.
 pub fn Meanings.end(edit self, address: Address, id: u64, timeline: TimelineNumber, day: Day) {
@@ -203,6 +229,14 @@ pub fn Meanings.remove(edit self, address: Address, id: u64, timeline: TimelineN
 inline fn given_up(meaning: Meaning, timeline: TimelineNumber, day: Day) -> Meaning {
   if meaning.timeline != timeline { panic("only a street's own renaming ends its name") }
   meaning.ended_by(day)
+}
+
+inline fn joined(meaning: Meaning, more: Meaning) -> Meaning {
+  if meaning.timeline != more.timeline or meaning.until != more.since {
+    panic("a street only keeps a name that it had the day before")
+  }
+
+  Meaning { ..meaning, until: more.until }
 }
 
 // Makes room for `more` new addresses.

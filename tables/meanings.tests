@@ -99,6 +99,31 @@ test "a street can't end another's name, however that's stored" {
   expect table.stops_end(here, street: 1, day: 60, removes: true)
 }
 
+// Returns the address's meanings with those days added, or none if that panics.
+fn Meanings.prolonged(self, at: Address, more: Meaning) -> List<Meaning>? {
+  sim.allow_panics(1)
+  tasks.isolated(() => {
+    var table = copy self
+    table.prolong(at, more)
+    some(table.all(at))
+  }) catch _ {
+    none
+  }
+}
+
+test "a meaning is prolonged from its end, by its own street, and never into the next" {
+  here = address(0, 0)
+  var table = Meanings()
+  table.add(here, meaning(1, 10, 20))
+  expect table.prolonged(here, meaning(1, 20, forever)) == some([meaning(1, 10, forever)])
+  expect table.prolonged(here, meaning(2, 20, 30)) is none
+
+  table.add(here, meaning(2, 30, 40))
+  expect table.prolonged(here, meaning(1, 20, 30)) == some([meaning(1, 10, 30), meaning(2, 30, 40)])
+  expect table.prolonged(here, meaning(1, 20, 31)) is none
+  expect table.prolonged(here, meaning(1, 21, 30)) is none
+}
+
 test "towns and names are kept apart as the table grows" {
   var table = Meanings()
   for n in 0..900 { table.add(address(n / 30, n % 30), meaning(n, 0, 10)) }
