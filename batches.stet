@@ -11,12 +11,17 @@ pub data Renaming { street: StreetId, name: Text, on: Date }
 // The street is in this town from the date `on` until its next move. The town may be a new one.
 pub data Move { street: StreetId, town: Text, on: Date }
 
+// Calls off the renaming that the street had on the date `on` before this batch, if any. The street
+// keeps the name that it had the day before, until its next renaming.
+pub data Cancellation { street: StreetId, on: Date }
+
 // A batch may rename and move the streets that it opens. Its order doesn't matter, except that of
 // two records that give a street one town on a day, the first one's spelling stays.
 pub data Batch {
   openings: List<Opening> = [],
   renamings: List<Renaming> = [],
   moves: List<Move> = [],
+  cancellations: List<Cancellation> = [],
 }
 
 // Two streets would have the same name in one town from this date, which is none if both always had
@@ -39,7 +44,8 @@ Refusal is Shown {
   fn text(self) -> Text {
     match self {
       :blank_name(street) => "street {street} has a blank name or town"
-      :unknown_street(street) => "street {street} is renamed or moved, but has no opening"
+      :unknown_street(street) =>
+        "street {street} has a renaming, move or cancellation, but no opening"
       :opened_twice(street) => "street {street} already opened with another town, name or date"
       :renamed_before_opening(street, on) => "street {street} is renamed on {on}, before it opened"
       :moved_before_opening(street, on) => "street {street} is moved on {on}, before it opened"
@@ -104,6 +110,7 @@ spec fn Batch.records(self) -> [(StreetId, Day)] {
   )
     + @renamings.map(renaming => (renaming.street, day_of(renaming.on)))
     + @moves.map(move => (move.street, day_of(move.on)))
+    + @cancellations.map(cancellation => (cancellation.street, day_of(cancellation.on)))
 }
 
 // How many steps ahead their slots are prefetched.
@@ -228,6 +235,12 @@ inline fn Index.write(
     (known, @extend_timeline(known, step, name, town))
   }
 
+  // A meaning only starts on the day of a record, which is where later batches will look for it.
+  if step.cancels and not @has_record_on(street, step.since) {
+    @prolong_meaning(address, street, step)
+    return
+  }
+
   naming = Naming { name: spelled_name, since: step.since }
   @add_meaning(address, street, id, naming, spelled_town, step.until)
 }
@@ -288,7 +301,7 @@ fn Index.link(edit self, address: Address, holder: Current) {
 }
 
 // Ends the meaning that a street in the index had on this step's first day. If that was its first
-// day too, nothing is left of it.
+// day too, nothing is left of it. A renaming that the step calls off goes with it.
 fn Index.end_previous(edit self, step: Step) {
   claim @streets.has_ids_of(old @streets)
   claim every address: Address, day: Day, id: StreetId {
@@ -309,6 +322,8 @@ fn Index.end_previous(edit self, step: Step) {
   } else {
     @meanings.remove(address, timeline.id, number, step.since)
   }
+
+  if step.cancels { @streets.cancel(number, step.since) }
 }
 
 // Records the renaming and the move that a step starts with, if any. Returns how the street's name
@@ -334,20 +349,30 @@ fn Index.extend_timeline(
   (@streets.name_on(timeline, step.since), @streets.town_on(timeline, step.since))
 }
 
-fn Batch.size(self) -> Int { @naming_count() + @moves.size }
+fn Batch.size(self) -> Int { @first_cancellation() + @cancellations.size }
 
 fn Batch.naming_count(self) -> Int { @openings.size + @renamings.size }
 
-// A source is a position in the batch, which counts its openings, its renamings and then its moves.
+fn Batch.first_cancellation(self) -> Int { @naming_count() + @moves.size }
+
+// A source is a position in the batch, which counts its openings, its renamings, its moves and then
+// its cancellations.
 fn Batch.is_opening(self, source: u32) -> Bool { source < @openings.size }
+
+fn Batch.is_cancellation(self, source: u32) -> Bool { source >= @first_cancellation() }
 
 fn Batch.renaming(self, source: u32) -> read Renaming { @renamings[source - @openings.size] }
 
 fn Batch.move(self, source: u32) -> read Move { @moves[source - @naming_count()] }
 
+fn Batch.cancellation(self, source: u32) -> read Cancellation {
+  @cancellations[source - @first_cancellation()]
+}
+
 fn Batch.street(self, source: u32) -> StreetId {
   if @is_opening(source) { return @openings[source].street }
-  if source < @naming_count() { @renaming(source).street } else { @move(source).street }
+  if source < @naming_count() { return @renaming(source).street }
+  if @is_cancellation(source) { @cancellation(source).street } else { @move(source).street }
 }
 
 // For an opening or a renaming.

@@ -12,10 +12,11 @@ const block_size = 32
 // The batch gives a street this address for these days. A step starts out as one record, and is
 // then combined with the street's others.
 //
-// `source` is the position in the batch of the record that gives the name, or of the move if the
-// name is the index's. `is_named` says that the street gets the name on this day, and `is_interned`
-// that no spelling has to be added for it. If the street gets its town on this day, `town_source`
-// is a record that spells the town the same way, which its neighbors in the batch share.
+// `source` is the position in the batch of the record that gives the name, or of the move or
+// cancellation if the name is the index's. `is_named` says that the street gets the name on this
+// day, and `is_interned` that no spelling has to be added for it. If the street gets its town on
+// this day, `town_source` is a record that spells the town the same way, which its neighbors in the
+// batch share. `cancels` says that the index's renaming of this day is called off.
 data Step {
   source: u32,
   street: StreetNumber,
@@ -26,6 +27,7 @@ data Step {
   is_named: Bool,
   is_interned: Bool,
   town_source: u32?,
+  cancels: Bool = false,
 }
 
 // The steps use this key for the town, which it gets if the new towns are added in their order.
@@ -40,13 +42,14 @@ data Plan {
   new_address_count: Size,
 }
 
-// What's been read of a batch so far, with the moves apart from the other `steps`. Towns, names and
-// streets that the index doesn't have are numbered on from its last. `opening_steps` finds each new
-// street's first step by the street's id, and `last_town` is the town of the last record that had
-// one.
+// What's been read of a batch so far, with the moves and cancellations apart from the other
+// `steps`. Towns, names and streets that the index doesn't have are numbered on from its last.
+// `opening_steps` finds each new street's first step by the street's id, and `last_town` is the
+// town of the last record that had one.
 type Draft {
   steps: List<Step> = [],
   moves: List<Step> = [],
+  cancellations: List<Step> = [],
   towns: Names = Names(town_spacing),
   names: Names = Names(),
   new_towns: List<NewTown> = [],
@@ -73,7 +76,9 @@ fn Index.check(self, batch: Batch, limit: Size = max_namings) -> Plan fails Refu
   if batch.size() > batch.openings.size {
     draft.steps.sort_by_int(step => step.start())
     draft.moves.sort_by_int(step => step.start())
+    @merge_cancellations(edit draft.steps, draft.cancellations, batch)
     @link_steps(edit draft.steps, batch)
+    @name_cancellations(edit draft.steps, batch)
     @link_steps(edit draft.moves, batch)
     draft.steps = @combine(draft.steps, draft.moves, batch)
   }
@@ -125,7 +130,13 @@ fn Index.draft(self, batch: Batch) -> Draft fails Refusal {
       }
     }
 
-    for source in first + names.size..end { draft.add_move(self, batch, u32(source)) }
+    for source in first + names.size..end {
+      if batch.is_cancellation(u32(source)) {
+        draft.add_cancellation(self, batch, u32(source))
+      } else {
+        draft.add_move(self, batch, u32(source))
+      }
+    }
   }
 
   draft
@@ -189,7 +200,8 @@ fn Draft.add_renaming(edit self, index: Index, batch: Batch, source: u32, name: 
 }
 
 fn Draft.add_move(edit self, index: Index, batch: Batch, source: u32) fails Refusal {
-  proved require @is_sound(index, batch) and source >= batch.naming_count()
+  proved require @is_sound(index, batch)
+  proved require batch.naming_count() <= source < batch.first_cancellation()
   claim if succeeds { @is_sound(index, batch) }
 
   move = batch.move(source)
@@ -347,7 +359,7 @@ fn Index.link_steps(self, edit steps: List<Step>, batch: Batch) fails Refusal {
       continue
     }
 
-    if current is some(known) and known.since == step.since {
+    if current is some(known) and known.since == step.since and not step.cancels {
       if step.is_named {
         batch.check_same_name(step, @names.text(known.name))
       } else {

@@ -115,7 +115,7 @@ inline fn Index.with_known_name(self, moved: Step) -> Step {
 // Returns the days that are left after another step. If it has begun, the rest only continues it.
 inline fn Step.rest_after(self, done: Step?) -> Step {
   if done is some(last) and last.street == @street and @since < last.until {
-    return Step { ..self, since: last.until, is_named: false, town_source: none }
+    return Step { ..self, since: last.until, is_named: false, town_source: none, cancels: false }
   }
 
   self

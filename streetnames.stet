@@ -7,7 +7,7 @@
 
 pub module
 
-part batches, checking, combining, proofs/batches, proofs/checking
+part batches, cancelling, checking, combining, proofs/batches, proofs/checking
 
 import time { Date }
 import unicode

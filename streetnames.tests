@@ -45,6 +45,19 @@ test "so does each move" {
   expect index.streets.naming_count == 6
 }
 
+test "a cancellation counts as one in its batch, and its renaming goes on counting" {
+  var index = Index.new()
+  index.apply(Batch { openings: [opening(1, "Eastwick")], renamings: [renaming(1, 2000)] })
+
+  // The first of these finds no renaming.
+  cancellations =
+    [1990, 2000].map(year => Cancellation { street: 1, on: Date { year, month: 1, day: 1 } })
+  expect index.check(Batch { cancellations }, limit: 4) succeeds
+  expect index.check(Batch { cancellations }, limit: 3) fails :full
+  index.apply(Batch { cancellations })
+  expect index.streets.naming_count == 2
+}
+
 // Between them, these are stored in each way that a name can be, and some match each other.
 const town_pieces = [
   "",

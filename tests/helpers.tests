@@ -1,4 +1,4 @@
-import streetnames { Batch, Index, Move, Opening, Renaming, StreetId }
+import streetnames { Batch, Cancellation, Index, Move, Opening, Renaming, StreetId }
 import time { Date }
 
 pub const today = Date { year: 2027, month: 1, day: 8 }
@@ -14,6 +14,10 @@ pub fn renaming(street: StreetId, name: Str, on: Str) -> Renaming {
 }
 
 pub fn move(street: StreetId, town: Str, on: Str) -> Move { Move { street, town, on: date(on) } }
+
+pub fn cancellation(street: StreetId, on: Str) -> Cancellation {
+  Cancellation { street, on: date(on) }
+}
 
 pub fn index_of(take openings: List<Opening>, take renamings: List<Renaming> = []) -> Index {
   var index = Index.new()

@@ -1,0 +1,90 @@
+// A cancellation is checked as a renaming would be, to the name that its street has the day before.
+// It's written the same way too, except that the street's timeline loses a naming and gains none.
+
+part of streetnames
+
+fn Draft.add_cancellation(edit self, index: Index, batch: Batch, source: u32) fails Refusal {
+  Cancellation { street: id, on } = batch.cancellation(source)
+  start = @start_of(index, batch, id) else fail :unknown_street(id)
+  is_new = u32(start.street) >= index.streets.count()
+  if is_new or not index.streets.is_renamed_on(index.timeline_of(start.street), day_of(on)) {
+    return
+  }
+
+  // It gets its name once it's linked with the street's other namings.
+  @cancellations.push(Step {
+    source,
+    street: start.street,
+    town: start.town,
+    name: NameKey(0),
+    since: day_of(on),
+    until: forever,
+    is_named: true,
+    is_interned: false,
+    town_source: none,
+    cancels: true,
+  })
+}
+
+// Adds the cancellations to the sorted namings. If the batch renames the street on that day too,
+// that renaming takes the cancellation's place. Where it only repeats the index's, nothing is
+// called off, so that sending a batch again takes no more room.
+fn Index.merge_cancellations(
+  self,
+  edit namings: List<Step>,
+  take cancellations: List<Step>,
+  batch: Batch,
+) {
+  if cancellations.is_empty() { return }
+  cancellations.sort_by_int(step => step.start())
+  cancellations.dedup_by(step => step.start())
+
+  var alone = List<Step>()
+  for step in cancellations {
+    at = namings.partition_point(naming => naming.start() < step.start())
+    if namings.get(at) is some(renaming) and renaming.start() == step.start() {
+      known = @records_around(step).0 else panic("a cancellation that's kept has a renaming")
+      namings[at].cancels = not is_spelled(batch.name(renaming.source), @names.text(known.name))
+    } else {
+      alone.push(step)
+    }
+  }
+
+  namings.append(alone)
+  namings.sort_by_int(step => step.start())
+}
+
+// Has each cancellation among the linked namings carry on the name of the day before. That's the
+// last step's if it lasts until then, and otherwise the index's.
+fn Index.name_cancellations(self, edit namings: List<Step>, batch: Batch) {
+  for at in 0..namings.size {
+    if not batch.is_cancellation(namings[at].source) { continue }
+    step = Step { ..namings[at], is_named: false }
+    if namings.get(at - 1) is some(last)
+        and last.street == step.street
+        and last.until == step.since {
+      namings[at] = Step {
+        ..step,
+        source: last.source,
+        name: last.name,
+        is_interned: last.is_interned,
+      }
+    } else {
+      kept = @streets.name_on(@timeline_of(step.street), step.since - 1)
+      namings[at] = Step { ..step, name: @names.key(kept), is_interned: true }
+    }
+  }
+}
+
+// Whether a street is renamed or moved on a day.
+fn Index.has_record_on(self, street: StreetNumber, day: Day) -> Bool {
+  timeline = @timeline_of(street)
+  @streets.is_renamed_on(timeline, day) or @streets.towns_around(timeline, day).0.since == day
+}
+
+// Adds a step's days to the meaning that its street had the day before.
+fn Index.prolong_meaning(edit self, address: Address, street: StreetNumber, step: Step) {
+  :timeline(timeline) =
+    @streets.get(street).named else panic("a street that was renamed has a timeline")
+  @meanings.prolong(address, Meaning { timeline, since: step.since, until: step.until })
+}

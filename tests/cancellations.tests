@@ -1,0 +1,184 @@
+import streetnames { Batch, Clash, Index, Period, Refusal }
+import ./helpers { address, cancellation, date, index_of, move, opening, renaming }
+
+fn announcement() -> Batch {
+  Batch { renamings: [renaming(1, "Station Road", "2028-01-01")] }
+}
+
+fn calling_off() -> Batch { Batch { cancellations: [cancellation(1, "2028-01-01")] } }
+
+fn announced() -> Index {
+  var index =
+    index_of([opening(1, "Mill Lane", "1900-01-01"), opening(2, "Church Lane", "1900-01-01")])
+  index.apply(announcement())
+  index
+}
+
+// Says what a name meant on a date, as "7 High Street" or "nothing".
+fn meant(index: Index, name: Str, on: Str, today: Str = "2027-01-09") -> Text {
+  street = index.resolve("Eastwick", name, on: date(on), today: date(today)) else return "nothing"
+  "{street.id} {street.current_name}"
+}
+
+// Describes each candidate, as "7 High Street: 1900-01-01..1950-01-01 2000-01-01..".
+fn candidates(index: Index, name: Str, town: Str = "Eastwick") -> List<Text> {
+  index.candidates(town, name, date("2027-01-09")).map(candidate => {
+    "{candidate.id} {candidate.current_name}: {candidate.periods.map(describe).join(" ")}"
+  })
+}
+
+fn describe(period: Period) -> Text {
+  [period.since, period.until].map(end => end.map(day => "{day}") else "").join("..")
+}
+
+fn taken(street: u64, other: u64, on: Str) -> Refusal {
+  :name_taken(Clash { street, other, on: date(on) })
+}
+
+// The second time has to take no more room.
+fn send(edit index: Index, batch: Batch, twice: Bool) {
+  index.apply(batch)
+  if not twice { return }
+  size = index.size_in_bytes()
+  index.apply(batch)
+  expect index.size_in_bytes() == size
+}
+
+test "a renaming is called off, and counts as new if it's sent again" {
+  var index = announced()
+  send(edit index, calling_off(), twice: each(false, true))
+  expect candidates(index, "Mill Lane") == ["1 Mill Lane: 1900-01-01.."]
+  expect meant(index, "Mill Lane", "2030-01-01") == "1 Mill Lane"
+  expect meant(index, "Mill Lane", "2030-01-01", today: "2030-01-01") == "1 Mill Lane"
+  expect candidates(index, "Station Road").is_empty()
+  expect address(index, 1, "2028-01-01") == "Mill Lane, Eastwick"
+
+  index.apply(announcement())
+  expect meant(index, "Station Road", "2028-01-01") == "1 Mill Lane"
+  expect meant(index, "Mill Lane", "2028-01-01") == "nothing"
+}
+
+test "a renaming is postponed" {
+  var index = announced()
+  later = renaming(1, "Station Road", "2029-07-01")
+  send(edit index, Batch { ..calling_off(), renamings: [later] }, twice: each(false, true))
+  expect candidates(index, "Mill Lane") == ["1 Mill Lane: 1900-01-01..2029-07-01"]
+  expect candidates(index, "Station Road") == ["1 Mill Lane: 2029-07-01.."]
+}
+
+test "a renaming is brought forward" {
+  var index = announced()
+  sooner = renaming(1, "Station Way", "2027-07-01")
+  send(edit index, Batch { ..calling_off(), renamings: [sooner] }, twice: each(false, true))
+  expect candidates(index, "Mill Lane") == ["1 Mill Lane: 1900-01-01..2027-07-01"]
+  expect candidates(index, "Station Way") == ["1 Mill Lane: 2027-07-01.."]
+  expect candidates(index, "Station Road").is_empty()
+}
+
+test "a renaming is replaced on its day, but only with a cancellation, and by one name" {
+  var index = announced()
+  corrected = renaming(1, "Station Way", "2028-01-01")
+  two_names = Refusal.two_names(1, date("2028-01-01"))
+  expect index.apply(Batch { renamings: [corrected] }) fails refusal and refusal == two_names
+
+  both = [corrected].list() + announcement().renamings
+  expect index.apply(Batch { ..calling_off(), renamings: each(both, both.reversed()) }) fails second
+    and second == two_names
+
+  send(edit index, Batch { ..calling_off(), renamings: [corrected] }, twice: each(false, true))
+  expect address(index, 1, "2028-01-01") == "Station Way, Eastwick"
+  expect candidates(index, "Station Road").is_empty()
+}
+
+test "a past renaming is called off, and the street's others stay" {
+  var index = announced()
+  index.apply(Batch {
+    renamings: [renaming(1, "Kiln Lane", "1950-01-01"), renaming(1, "Forge Lane", "1980-01-01")],
+  })
+
+  index.apply(Batch { cancellations: [cancellation(1, "1980-01-01")] })
+  expect candidates(index, "Kiln Lane") == ["1 Kiln Lane: 1950-01-01..2028-01-01"]
+  expect candidates(index, "Forge Lane").is_empty()
+  expect address(index, 1, "2028-01-01") == "Station Road, Eastwick"
+
+  // A later record reaches past the day that was called off.
+  index.apply(Batch { renamings: [renaming(1, "Quay", "1960-01-01")] })
+  expect candidates(index, "Kiln Lane") == ["1 Quay: 1950-01-01..1960-01-01"]
+  expect candidates(index, "Quay") == ["1 Quay: 1960-01-01..2028-01-01"]
+}
+
+test "a move on the same day stays" {
+  var index = announced()
+  index.apply(Batch { moves: [move(1, "Westby", "2028-01-01")] })
+  index.apply(calling_off())
+  expect candidates(index, "Mill Lane") == ["1 Mill Lane: 1900-01-01..2028-01-01"]
+  expect candidates(index, "Mill Lane", "Westby") == ["1 Mill Lane: 2028-01-01.."]
+  expect candidates(index, "Station Road", each("Eastwick", "Westby")).is_empty()
+}
+
+test "a name that was entered for the wrong street goes to the right one" {
+  var index = announced()
+  right = renaming(2, "Station Road", "2028-01-01")
+  send(edit index, Batch { ..calling_off(), renamings: [right] }, twice: each(false, true))
+  expect candidates(index, "Station Road") == ["2 Church Lane: 2028-01-01.."]
+}
+
+test "a cancellation that finds no renaming is skipped, but its street has to be known" {
+  var index = announced()
+  index.apply(Batch {
+    cancellations: [
+      cancellation(1, "2028-01-02"),
+      cancellation(1, "1900-01-01"),
+      cancellation(1, "1899-12-31"),
+      cancellation(2, "2028-01-01"),
+    ],
+  })
+
+  claim identical(index, announced())
+
+  unknown = Batch { cancellations: [cancellation(1, "2028-01-01"), cancellation(99, "2028-01-01")] }
+  expect index.apply(unknown) fails :unknown_street(99)
+  expect meant(index, "Station Road", "2028-01-01") == "1 Mill Lane"
+}
+
+expect "{Refusal.unknown_street(99)}"
+  == "street 99 has a renaming, move or cancellation, but no opening"
+
+test "a batch doesn't call off its own renaming" {
+  var index = announced()
+  send(
+    edit index,
+    Batch {
+      openings: [opening(3, "Quay")],
+      renamings: [renaming(3, "Pier", "2028-01-01"), renaming(2, "Abbey Lane", "2028-01-01")],
+      cancellations: [cancellation(3, "2028-01-01"), cancellation(2, "2028-01-01")],
+    },
+    twice: each(false, true),
+  )
+
+  expect address(index, 3, "2028-01-01") == "Pier, Eastwick"
+  expect address(index, 2, "2028-01-01") == "Abbey Lane, Eastwick"
+}
+
+test "the street keeps its name as it was spelled the day before" {
+  var index = announced()
+  index.apply(Batch { renamings: [renaming(1, "MILL LANE", "1950-01-01")] })
+  index.apply(calling_off())
+  expect meant(index, "mill lane", "2030-01-01", today: "2030-01-01") == "1 MILL LANE"
+  expect candidates(index, "Mill Lane") == ["1 MILL LANE: 1900-01-01.."]
+}
+
+test "a street can't keep a name that another has taken, unless that's called off too" {
+  var index = announced()
+  index.apply(Batch { renamings: [renaming(2, "Mill Lane", "2029-01-01")] })
+  before = copy index
+  expect index.apply(calling_off()) fails refusal and refusal == taken(1, 2, "2029-01-01")
+  claim identical(index, before)
+
+  index.apply(Batch {
+    cancellations: [cancellation(1, "2028-01-01"), cancellation(2, "2029-01-01")],
+  })
+
+  expect candidates(index, "Mill Lane") == ["1 Mill Lane: 1900-01-01.."]
+  expect candidates(index, "Church Lane") == ["2 Church Lane: 1900-01-01.."]
+}
