@@ -3,7 +3,9 @@
 // each day.
 
 import random
-import streetnames { Batch, Candidate, Clash, Index, Move, Opening, Refusal, Renaming, StreetId }
+import streetnames {
+  Batch, Cancellation, Candidate, Clash, Index, Move, Opening, Refusal, Renaming, StreetId,
+}
 import time { Date }
 import unicode
 import ./plain_matching { plain_key }
@@ -90,16 +92,22 @@ const all_dates = [Date { year: 0, month: 1, day: 1 }].list() + dates
 fn combined(records: Batch, batch: Batch) -> Batch? {
   all = joined(records, batch)
   if not blank_streets(all).is_empty() { return none }
+  if batch.cancellations.any(a => opening_of(all, a.street) is none) { return none }
   is_sensible = opens_once(all) and renames_sensibly(all) and moves_sensibly(all)
   if is_sensible and shares_no_name(all) { all } else { none }
 }
 
+// Nothing is kept of a cancellation, or of the renaming that it calls off.
 fn joined(records: Batch, batch: Batch) -> Batch {
   Batch {
     openings: records.openings + batch.openings,
-    renamings: records.renamings + batch.renamings,
+    renamings: records.renamings.filter(a => not cancels(batch, a.street, a.on)) + batch.renamings,
     moves: records.moves + batch.moves,
   }
+}
+
+fn cancels(batch: Batch, street: StreetId, on: Date?) -> Bool {
+  batch.cancellations.any(a => a.street == street and a.on == on)
 }
 
 fn blank_streets(all: Batch) -> List<StreetId> {
@@ -150,7 +158,9 @@ fn is_true(refusal: Refusal, records: Batch, batch: Batch) -> Bool {
   match refusal {
     :blank_name(id) => blank_streets(batch).has(id)
     :unknown_street(id) => {
-      is_named = batch.renamings.any(a => a.street == id) or batch.moves.any(a => a.street == id)
+      is_named = batch.renamings.any(a => a.street == id)
+        or batch.moves.any(a => a.street == id)
+        or batch.cancellations.any(a => a.street == id)
       is_named and opening_of(all, id) is none
     }
     :opened_twice(id) => batch.openings.any(a => {
@@ -174,9 +184,10 @@ fn is_true(refusal: Refusal, records: Batch, batch: Batch) -> Bool {
 
       // The clash starts on the day that one of the two gets the address. It's the batch that gives
       // the first one its name or town, but once that street has moves, the other may be an older
-      // record.
+      // record. A street that keeps its name gets the address on the day that's called off.
       ours = if all.moves.any(a => a.street == street) { all } else { batch }
-      is_start = has_record(ours, street, on) or has_record(all, other, on)
+      is_start =
+        has_record(ours, street, on) or has_record(all, other, on) or cancels(batch, street, on)
       street != other and address_on(all, other, day) == address and is_start
     }
     :full => false
@@ -348,14 +359,59 @@ fn add_move(edit rng: random.Rng, edit batch: Batch, records: Batch, move: Move,
   }
 }
 
-fn compare(style: Style, seed: Int, has_moves: Bool = false) {
+// Most of these find a renaming, and some call off all of its street's or all of its day's. The
+// renaming may be sent again, replaced or given another date.
+fn add_cancellations(edit rng: random.Rng, edit batch: Batch, records: Batch, words: Words) {
+  for _ in 0..rng.between(1, 2) {
+    if rng.chance(0.15) {
+      street = u64(rng.below(street_count))
+      batch.cancellations.push(Cancellation { street, on: pick(edit rng, dates) })
+      continue
+    }
+
+    if records.renamings.is_empty() { continue }
+    chosen = pick(edit rng, records.renamings)
+    called_off = match rng.below(4) {
+      0 => records.renamings.filter(a => a.street == chosen.street)
+      1 => records.renamings.filter(a => a.on == chosen.on)
+      else => [chosen]
+    }
+
+    batch.cancellations.append(called_off.map(a => Cancellation { street: a.street, on: a.on }))
+    match rng.below(6) {
+      0 => batch.renamings.push(chosen)
+      1 => batch.renamings.push(Renaming { ..chosen, name: pick(edit rng, words.names) })
+      2 => batch.renamings.push(Renaming { ..chosen, on: pick(edit rng, dates) })
+      else => {}
+    }
+  }
+
+  rng.shuffle(edit batch.renamings)
+  rng.shuffle(edit batch.cancellations)
+}
+
+fn compare(style: Style, seed: Int, has_moves: Bool = false, has_cancellations: Bool = false) {
   words = words_in(style)
   var rng = random.new(seed)
   var index = Index.new(), records = Batch {}, accepted = 0
   for _ in 0..40 {
-    batch = random_batch(edit rng, records, words, has_moves)
+    var batch = random_batch(edit rng, records, words, has_moves)
+    if has_cancellations and rng.chance(0.5) {
+      if rng.chance(0.5) { batch = Batch {} }
+      add_cancellations(edit rng, edit batch, records, words)
+    }
+
     if apply_to_both(edit index, edit records, batch) {
       expect_same_answers(index, records, words, pick(edit rng, all_dates))
+
+      // Sending it twice in a row is the same as sending it once.
+      var twice = copy index
+      twice.apply(batch)
+      expect twice.size_in_bytes() == index.size_in_bytes()
+      if has_cancellations {
+        expect_same_answers(twice, records, words, pick(edit rng, all_dates))
+      }
+
       accepted += 1
     }
   }
@@ -402,4 +458,14 @@ test "so it does with moves" {
 test "so it does with moves, however the towns are spelled" {
   set_time_limit(120s)
   compare(each(Style.all[1..]), each(0..12), has_moves: true)
+}
+
+test "so it does with cancellations" {
+  set_time_limit(120s)
+  compare(:short, each(0..100), has_moves: each(false, true), has_cancellations: true)
+}
+
+test "so it does with cancellations, however the names are spelled" {
+  set_time_limit(120s)
+  compare(each(Style.all[1..]), each(0..8), has_moves: true, has_cancellations: true)
 }
