@@ -3,7 +3,8 @@
 
 import random
 import streetnames {
-  Batch, Candidate, Index, Move, Opening, Period, Renaming, Street, StreetAddress, StreetId,
+  Batch, Cancellation, Candidate, Index, Move, Opening, Period, Renaming, Street, StreetAddress,
+  StreetId,
 }
 import time { Date }
 import unicode
@@ -45,6 +46,12 @@ fn PlainIndex.plus(take self, batch: Batch) -> PlainIndex? {
   var next = self, changed = Set<StreetId>(), named = List<Address>()
   for Opening { street, town, name, on } in batch.openings {
     next.streets[street] = Records { towns: [(on, town)], names: [(on, name)] }
+    changed.add(street)
+  }
+
+  for Cancellation { street, on } in batch.cancellations {
+    edit records = try next.streets.get(street)
+    if records.names[0].0 != on { records.names.retain(((since, _)) => since != on) }
     changed.add(street)
   }
 
@@ -194,6 +201,21 @@ fn expect_same_answers(index: Index, plain: PlainIndex, query: Query, today: Dat
 // Going back in time makes many records ones that were announced ahead.
 fn some_date(number: Int) -> Date { Date { year: 1880 + number % 150, month: 6, day: 1 } }
 
+// Asks as the register's users do, and then about each street.
+fn expect_same_register(index: Index, plain: PlainIndex, edit source: Register) {
+  for round in 0..3000 {
+    expect_same_answers(index, plain, source.query(), some_date(round))
+  }
+
+  for round, id in plain.streets.keys() {
+    on = some_date(round)
+    address = plain.address_of(id, on)
+    expect index.address_of(id, on) == address
+    StreetAddress { town, name } = address else continue
+    expect_same_answers(index, plain, Query { town, name, on }, some_date(round / 7))
+  }
+}
+
 test "a register gets the plain version's answers, in every script" {
   set_time_limit(120s)
   var source = Register(30, 300, each(Script.all))
@@ -225,15 +247,32 @@ test "so it does once its towns have merged, been renamed and traded streets" {
   }
 
   expect 20 <= accepted < 60
-  for round in 0..3000 {
-    expect_same_answers(index, plain, source.query(), some_date(round))
+  expect_same_register(index, plain, edit source)
+}
+
+test "so it does once renamings have been called off and postponed" {
+  set_time_limit(120s)
+  var source = Register(30, 300, each(Script.mixed, Script.turkish)), rng = random.new(1)
+  var (index, plain) = load(edit source)
+  ids = plain.streets.keys()
+  var accepted = 0
+  for _ in 0..100 {
+    var batch = Batch {}
+    first = rng.below(ids.size - 10)
+    for street in ids[first..first + 10] {
+      for (since, name) in plain.records(street).names[1..] {
+        on = since else panic("a renaming has a date")
+        if rng.chance(0.3) { continue }
+        batch.cancellations.push(Cancellation { street, on })
+        if rng.chance(0.3) and on.plus_days(30) is some(later) {
+          batch.renamings.push(Renaming { street, name, on: later })
+        }
+      }
+    }
+
+    accepted += Int(apply_to_both(edit index, edit plain, batch))
   }
 
-  for round, id in ids {
-    on = some_date(round)
-    address = plain.address_of(id, on)
-    expect index.address_of(id, on) == address
-    StreetAddress { town, name } = address else continue
-    expect_same_answers(index, plain, Query { town, name, on }, some_date(round / 7))
-  }
+  expect 20 <= accepted < 100
+  expect_same_register(index, plain, edit source)
 }
