@@ -1,0 +1,78 @@
+// Postpones a million renamings in one batch, and calls off as many as two streets can have.
+
+import streetnames { Batch, Cancellation, Index, Opening, Renaming }
+import time { Date }
+import ../bench/country { id_of, new_name, old_name, town_of }
+import ./checks { ensure, timed }
+
+fn main() {
+  timed("every street's renaming postponed", () => postpone_all())
+  timed("the most cancellations", () => most_cancellations())
+}
+
+fn postpone_all() {
+  count = 1_000_000
+  planned = Date { year: 2028, month: 1, day: 1 }
+  postponed = Date { year: 2029, month: 7, day: 1 }
+  var index = Index.new()
+  index.apply(country.openings(0, count))
+  index.apply(country.renamings(0, count))
+
+  renamings = List.filled_by(count, street => Renaming {
+    street: id_of(street),
+    name: "New {old_name(street)}",
+    on: planned,
+  })
+
+  index.apply(Batch { renamings })
+  postponement = Batch {
+    cancellations: renamings.map(renaming => Cancellation { street: renaming.street, on: planned }),
+    renamings: renamings.map(renaming => Renaming { ..renaming, on: postponed }),
+  }
+
+  timed("  its batch", () => index.apply(postponement))
+
+  for street, Renaming { street: id, name, .. } in renamings {
+    town = town_of(street)
+    kept = index.resolve(town, new_name(street), on: planned, today: planned)
+    ensure(kept?.id == id and kept?.current_name == new_name(street), "it keeps its name")
+    ensure(index.resolve(town, name, planned, planned) is none, "the new name has to wait")
+    ensure(index.resolve(town, name, postponed, planned)?.id == id, "the new name comes later")
+    ensure(index.address_of(id, planned)?.name == new_name(street), "its id agrees")
+  }
+}
+
+// Two streets swap names on every day from year 0 to 9999, and one batch calls it all off.
+fn most_cancellations() {
+  names = ["King Street", "Queen Street"]
+  dates = Date { year: 0, month: 1, day: 1 }.through(Date { year: 9999, month: 12, day: 31 })
+  var index = Index.new()
+  index.apply(Batch {
+    openings: List.filled_by(2, id => Opening { street: u64(id), town: "Ely", name: names[id] }),
+  })
+
+  var cancellations = List<Cancellation>()
+  for first in 0..dates.size by 100_000 {
+    var batch = Batch {}
+    for day in first..min(first + 100_000, dates.size) {
+      for id in 0..2 {
+        name = names[(id + day + 1) % 2]
+        batch.renamings.push(Renaming { street: u64(id), name, on: dates[day] })
+        cancellations.push(Cancellation { street: u64(id), on: dates[day] })
+      }
+    }
+
+    index.apply(batch)
+  }
+
+  timed("  its batch", () => index.apply(Batch { cancellations }))
+
+  for id, name in names {
+    for date in dates {
+      ensure(index.resolve("Ely", name, date, date)?.id == u64(id), "the name never moved")
+      ensure(index.address_of(u64(id), date)?.name == name, "its id agrees")
+    }
+
+    ensure(index.candidates("Ely", name, dates[0]).size == 1, "only one street has had it")
+  }
+}
