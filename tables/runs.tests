@@ -38,3 +38,20 @@ test "the last run grows where it is" {
   for item in 1..8 { run = pool.insert(run, item, item) }
   expect pool.room() == 8
 }
+
+test "a run that shrinks and grows again takes back its room" {
+  var pool = Runs<Int>.new()
+  var run = pool.start(0)
+  for item in 1..17 { run = pool.insert(run, item, item) }
+  neighbor = pool.start(-1)
+  room = pool.room()
+
+  least = each(4, 8, 16)
+  for _ in 0..3 {
+    for at in reverse least..17 { run = pool.remove(run, at) }
+    for item in least..17 { run = pool.insert(run, item, item) }
+  }
+
+  expect pool.room() == room
+  expect pool.get(run) == List.filled_by(17, item => item) and pool.get(neighbor) == [-1]
+}

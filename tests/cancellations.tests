@@ -182,3 +182,22 @@ test "a street can't keep a name that another has taken, unless that's called of
   expect candidates(index, "Mill Lane") == ["1 Mill Lane: 1900-01-01.."]
   expect candidates(index, "Church Lane") == ["2 Church Lane: 1900-01-01.."]
 }
+
+test "correcting a renaming again and again takes no room, however many the street has" {
+  var index = announced()
+  count = each(8, 64)
+  index.apply(Batch {
+    renamings: List.filled_by(count, n => renaming(1, "Station Road", "{1901 + n}-01-01")),
+  })
+
+  correct = ["Station Way", "Station Road"].map(name => Batch {
+    ..calling_off(),
+    renamings: [renaming(1, name, "2028-01-01")],
+  })
+
+  for batch in correct { index.apply(batch) }
+  size = index.size_in_bytes()
+  for round in 0..20 { index.apply(correct[round % 2]) }
+  expect index.size_in_bytes() == size
+  expect address(index, 1, "2028-01-01") == "Station Road, Eastwick"
+}
