@@ -1,7 +1,7 @@
-// Times one batch that moves 50,000 of a million streets, beside one that renames them, and then
-// lookups by id.
+// Times one batch that moves 50,000 of a million streets, beside ones that rename them and call
+// that off, and then lookups by id.
 
-import streetnames { Batch, Index, Move, Renaming }
+import streetnames { Batch, Cancellation, Index, Move, Renaming }
 import time { Date }
 import ./country { before_reform, id_of, new_name, streets_per_town, town_of }
 
@@ -30,7 +30,11 @@ fn main() {
 
   moves =
     streets.map(street => Move { street: id_of(street), town: "New {town_of(street)}", on: merged })
-  _ = time_batch("renaming", index, Batch { renamings })
+  renamed = time_batch("renaming", index, Batch { renamings })
+  cancellations = streets.map(street => Cancellation { street: id_of(street), on: merged })
+  later = renamings.map(renaming => Renaming { ..renaming, on: Date { ..merged, month: 7 } })
+  _ = time_batch("calling off", renamed, Batch { cancellations })
+  _ = time_batch("postponing", renamed, Batch { cancellations, renamings: later })
   _ = time_batch("moving and renaming", index, Batch { renamings, moves })
   _ = time_batch("moving late", index, Batch {
     moves: moves.map(move => Move { ..move, on: before_reform }),
