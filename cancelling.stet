@@ -4,6 +4,9 @@
 part of streetnames
 
 fn Draft.add_cancellation(edit self, index: Index, batch: Batch, source: u32) fails Refusal {
+  proved require @is_sound(index, batch) and source >= batch.first_cancellation()
+  claim if succeeds { @is_sound(index, batch) }
+
   Cancellation { street: id, on } = batch.cancellation(source)
   start = @start_of(index, batch, id) else fail :unknown_street(id)
   is_new = u32(start.street) >= index.streets.count()
@@ -35,12 +38,28 @@ fn Index.merge_cancellations(
   take cancellations: List<Step>,
   batch: Batch,
 ) {
+  proved require opens_new_streets(namings, batch, @streets)
+    and are_from(namings, batch, @streets, @names)
+  proved require is_by_street(namings)
+    and every step in namings { step.is_named and step.since < forever }
+  proved require are_cancellations(cancellations, batch)
+    and are_from(cancellations, batch, @streets, @names)
+  claim opens_new_streets(namings, batch, @streets) and are_from(namings, batch, @streets, @names)
+  claim is_by_street(namings) and every step in namings { step.is_named and step.since < forever }
+
   if cancellations.is_empty() { return }
   cancellations.sort_by_int(step => step.start())
   cancellations.dedup_by(step => step.start())
 
   var alone = List<Step>()
   for step in cancellations {
+    invariant namings.size == old namings.size and every at, naming in namings {
+      naming == Step { ..(old namings)[at], cancels: naming.cancels }
+    }
+
+    invariant are_from(namings, batch, @streets, @names)
+    invariant are_cancellations(alone, batch) and are_from(alone, batch, @streets, @names)
+
     at = namings.partition_point(naming => naming.start() < step.start())
     if namings.get(at) is some(renaming) and renaming.start() == step.start() {
       known = @records_around(step).0 else panic("a cancellation that's kept has a renaming")
@@ -57,7 +76,17 @@ fn Index.merge_cancellations(
 // Has each cancellation among the linked namings carry on the name of the day before. That's the
 // last step's if it lasts until then, and otherwise the index's.
 fn Index.name_cancellations(self, edit namings: List<Step>, batch: Batch) {
+  proved require is_linked(namings) and every step in namings { @passes_no_naming(step) }
+  proved require opens_new_streets(namings, batch, @streets)
+    and are_from(namings, batch, @streets, @names)
+  claim is_linked(namings) and every step in namings { @passes_no_naming(step) }
+  claim opens_new_streets(namings, batch, @streets) and are_from(namings, batch, @streets, @names)
+
   for at in 0..namings.size {
+    invariant namings.size == old namings.size
+      and every other, step in namings { step.has_place_of((old namings)[other], batch) }
+    invariant are_from(namings, batch, @streets, @names)
+
     if not batch.is_cancellation(namings[at].source) { continue }
     step = Step { ..namings[at], is_named: false }
     if namings.get(at - 1) is some(last)
@@ -84,6 +113,15 @@ fn Index.has_record_on(self, street: StreetNumber, day: Day) -> Bool {
 
 // Adds a step's days to the meaning that its street had the day before.
 fn Index.prolong_meaning(edit self, address: Address, street: StreetNumber, step: Step) {
+  claim identical(self, Index { ..old self, meanings: @meanings })
+  claim every other: Address, day: Day, id: StreetId {
+    @meant(other, day, id)
+      == ((old self).meant(other, day, id)
+        or (other == address
+          and @streets.is_numbered(street, id)
+          and step.since <= day < step.until))
+  }
+
   :timeline(timeline) =
     @streets.get(street).named else panic("a street that was renamed has a timeline")
   @meanings.prolong(address, Meaning { timeline, since: step.since, until: step.until })

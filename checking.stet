@@ -241,8 +241,8 @@ inline fn Draft.add_step(
   claim @steps.last() is some(step) and if step.is_interned { index.names.has_key(step.name) }
   claim @steps.size == old @steps.size + 1 and @steps[..old @steps.size] == old @steps
   claim @steps.last() is some(step)
-    and (step.source, step.street, step.town, step.since, step.until, step.is_named)
-      == (source, street, town, since, forever, true)
+    and (step.source, step.street, step.town, step.since, step.until, step.is_named, step.cancels)
+      == (source, street, town, since, forever, true, false)
 
   known = index.names.find_wanted(wanted, _ => {})
   name = known else index.names.key_after(@names.intern_wanted(wanted))
@@ -319,6 +319,7 @@ fn Index.link_steps(self, edit steps: List<Step>, batch: Batch) fails Refusal {
   proved require opens_new_streets(steps, batch, @streets)
     and are_from(steps, batch, @streets, @names)
   proved require is_by_street(steps) and every step in steps { step.since < forever }
+  proved require every step in steps { step.is_named or not step.cancels }
   claim if succeeds {
     opens_new_streets(steps, batch, @streets) and are_from(steps, batch, @streets, @names)
   }

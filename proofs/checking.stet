@@ -10,6 +10,14 @@ spec fn Batch.opens_twice(self, step: Step, other: Step) -> Bool {
   @opened_by(step) is some(id) and @opened_by(other) == id
 }
 
+spec fn Batch.calls_off(self, id: StreetId, day: Day) -> Bool {
+  opaque
+
+  any cancellation in @cancellations {
+    cancellation.street == id and day_of(cancellation.on) == day
+  }
+}
+
 // Whether each street that the steps open is new, and is opened once.
 spec fn opens_new_streets(steps: [Step], batch: Batch, streets: Streets) -> Bool {
   (every step in steps {
@@ -21,13 +29,24 @@ spec fn opens_new_streets(steps: [Step], batch: Batch, streets: Streets) -> Bool
 }
 
 // Whether each step starts on its record's day, or later if it only continues a name, is of its
-// record's street unless it's of a new one, and has a real key if it says that it's interned.
+// record's street unless it's of a new one, has a real key if it says that it's interned, and only
+// calls off a renaming that the batch does.
 spec fn are_from(steps: [Step], batch: Batch, streets: Streets, names: Names) -> Bool {
   every step in steps {
     batch.records().get(step.source) is some((id, since))
       and (if step.is_named { step.since == since } else { step.since >= since })
       and (u32(step.street) >= streets.count() or streets.is_numbered(step.street, id))
-      and if step.is_interned { names.has_key(step.name) }
+      and (if step.is_interned { names.has_key(step.name) })
+      and if step.cancels {
+        streets.is_numbered(step.street, id) and batch.calls_off(id, step.since)
+      }
+  }
+}
+
+// Whether each step is a cancellation that's still to be named.
+spec fn are_cancellations(steps: [Step], batch: Batch) -> Bool {
+  every step in steps {
+    step.cancels and step.is_named and step.since < forever and step.source >= batch.openings.size
   }
 }
 
@@ -35,7 +54,11 @@ spec fn Draft.is_sound(self, index: Index, batch: Batch) -> Bool {
   opens_new_streets(@steps, batch, index.streets)
     and are_from(@steps, batch, index.streets, index.names)
     and are_from(@moves, batch, index.streets, index.names)
-    and (every move in @moves { not move.is_named and move.since < move.until })
+    and are_from(@cancellations, batch, index.streets, index.names)
+    and are_cancellations(@cancellations, batch)
+    and (every move in @moves {
+      not move.is_named and not move.cancels and move.since < move.until
+    })
     and every at, step in @steps {
       step.is_named
         and step.since < step.until
@@ -68,13 +91,16 @@ spec fn is_linked(steps: [Step]) -> Bool {
   }
 }
 
-// Whether a step's days include none on which the index gives its street a name.
+// Whether a step's days include none on which the index gives its street a name, except for
+// one that the step calls off.
 spec fn Index.passes_no_naming(self, step: Step) -> Bool {
   opaque
 
   u32(step.street) >= @streets.count()
     or every naming in @streets.namings_in(@timeline_of(step.street)) {
-      naming.since < step.since or step.until <= naming.since
+      naming.since < step.since
+        or step.until <= naming.since
+        or (naming.since == step.since and step.cancels)
     }
 }
 
@@ -94,7 +120,7 @@ spec fn Index.passes_none_like(self, step: Step) -> Bool {
 }
 
 // Whether the index gives a step's street no name or town on its days, except that the step may
-// start with one of the index's and carry it on.
+// start with one of the index's and carry it on, or call that name off.
 spec fn Index.agrees_with(self, step: Step) -> Bool {
   opaque
 
@@ -103,8 +129,7 @@ spec fn Index.agrees_with(self, step: Step) -> Bool {
       naming.since < step.since
         or step.until <= naming.since
         or (naming.since == step.since
-          and not step.is_named
-          and @names.key(naming.name) == step.name)
+          and (step.cancels or (not step.is_named and @names.key(naming.name) == step.name)))
     })
       and every town in @streets.towns_in(@timeline_of(step.street)) {
         town.since < step.since
@@ -217,7 +242,8 @@ spec fn Step.leads(self, next: Step?) -> Bool {
 }
 
 spec fn Step.begins(self, whole: Step) -> Bool {
-  (@source, @street, @since) == (whole.source, whole.street, whole.since) and @until <= whole.until
+  (@source, @street, @since, @cancels) == (whole.source, whole.street, whole.since, whole.cancels)
+    and @until <= whole.until
 }
 
 // Whether a step gives a naming's street that name on each of its days before `until`.
@@ -236,4 +262,10 @@ spec fn carries_town(steps: [Step], move: Step, until: Day) -> Bool {
       step.street == move.street and step.town == move.town and step.since <= day < step.until
     }
   }
+}
+
+// Whether two steps differ in nothing but the name that they give.
+spec fn Step.has_place_of(self, other: Step, batch: Batch) -> Bool {
+  (@street, @since, @until, @cancels) == (other.street, other.since, other.until, other.cancels)
+    and batch.opened_by(self) == batch.opened_by(other)
 }
