@@ -75,6 +75,9 @@ pub fn Index.apply(edit self, batch: Batch) fails Refusal {
   // Every street keeps its id, and only an opening adds one.
   claim @gains_only_openings(batch, old self)
 
+  // No street loses a move, or a name that the batch doesn't call off.
+  claim @loses_only_cancelled(batch, old self)
+
   // The steps that were checked are all written.
   claim if succeeds {
     any Index.check(batch: checked) returned plan {
@@ -103,6 +106,15 @@ spec fn Index.gains_only_openings(self, batch: Batch, earlier: Index) -> Bool {
   }
 }
 
+spec fn Index.loses_only_cancelled(self, batch: Batch, earlier: Index) -> Bool {
+  every number: TimelineNumber {
+    (every naming in earlier.streets.namings_at(number) {
+      @streets.namings_at(number).has(naming)
+        or batch.calls_off(earlier.streets.id_at(number), naming.since)
+    }) and every town in earlier.streets.towns_at(number) { @streets.towns_at(number).has(town) }
+  }
+}
+
 // Each record's street and first day, by its source.
 spec fn Batch.records(self) -> [(StreetId, Day)] {
   @openings.map(
@@ -120,6 +132,7 @@ fn Index.write_plan(edit self, plan: Plan, batch: Batch) {
   proved require opens_new_streets(plan.steps, batch, @streets)
     and are_from(plan.steps, batch, @streets, @names)
   claim @differs_only_as(batch, old self) and @gains_only_openings(batch, old self)
+  claim @loses_only_cancelled(batch, old self)
   claim every step in plan.steps { @has_written(step, batch) }
 
   for town in plan.new_towns { @add_town(town) }
@@ -131,6 +144,7 @@ fn Index.write_plan(edit self, plan: Plan, batch: Batch) {
   // The latest go first, so that each step still finds the meaning that it cuts into.
   for step in reverse plan.steps {
     invariant @streets.has_ids_of(old @streets) and @differs_only_as(batch, old self)
+    invariant @loses_only_cancelled(batch, old self)
 
     if u32(step.street) < @streets.count() { @end_previous(step) }
   }
@@ -150,7 +164,9 @@ fn Index.write_plan(edit self, plan: Plan, batch: Batch) {
   }
 
   towns = @intern_towns(plan.steps, batch)
+  spec ended = @streets
   for at, step in plan.steps {
+    invariant @streets.keeps_records(ended)
     invariant @differs_only_as(batch, old self) and @gains_only_openings(batch, old self)
     invariant every done in 0..at {
       @means_throughout(plan.steps[done], spellings[done], records[done].0)
@@ -212,7 +228,7 @@ inline fn Index.write(
 ) {
   proved require @names.has(name) and if town is some(spelling) { @towns.has(spelling) }
   proved require not (is_opening and @streets.has_id(id))
-  claim @streets.keeps_ids(old @streets)
+  claim @streets.keeps_ids(old @streets) and @streets.keeps_records(old @streets)
   claim every other: StreetId {
     @streets.has_id(other) == ((is_opening and other == id) or (old @streets).has_id(other))
   }
@@ -256,7 +272,7 @@ inline fn Index.add_meaning(
 ) {
   proved require @streets.is_numbered(street, id)
   proved require @names.has_key(address.name) and @names.has(naming.name) and @towns.has(town)
-  claim @streets.has_ids_of(old @streets)
+  claim @streets.has_ids_of(old @streets) and @streets.keeps_records(old @streets)
 
   // The address means the street on those days, and nothing else changes.
   claim every other: Address, day: Day, other_id: StreetId {
@@ -294,7 +310,7 @@ fn Index.link(edit self, address: Address, holder: Current) {
     @meant(other, day, id) == (old self).meant(other, day, id)
   }
 
-  claim @streets.has_ids_of(old @streets)
+  claim @streets.has_ids_of(old @streets) and @streets.keeps_records(old @streets)
 
   held = Naming { name: usual(address.name), since: holder.since }
   @meanings.link(address, @streets.ensure_timeline(@number_of(holder.id), held, holder.town))
@@ -309,6 +325,21 @@ fn Index.end_previous(edit self, step: Step) {
       or (step.since <= day
         and @streets.is_numbered(step.street, id)
         and not @meant(address, day, id))
+  }
+
+  claim every number: TimelineNumber {
+    every naming in (old @streets).namings_at(number) {
+      @streets.namings_at(number).has(naming)
+        or (step.cancels
+          and naming.since == step.since
+          and @streets.is_numbered(step.street, @streets.id_at(number)))
+    }
+  }
+
+  claim every number: TimelineNumber {
+    if (old @streets).has_timeline(number) {
+      @streets.towns_at(number) == (old @streets).towns_at(number)
+    }
   }
 
   timeline = @timeline_of(step.street)
@@ -337,6 +368,7 @@ fn Index.extend_timeline(
 ) -> (Spelling, Spelling) {
   proved require @names.has(name) and if town is some(spelling) { @towns.has(spelling) }
   claim @names.has(result.0) and @towns.has(result.1) and @streets.has_ids_of(old @streets)
+  claim @streets.keeps_records(old @streets)
 
   :timeline(number) =
     @streets.get(street).named else panic("a street gets a timeline when its address gets an end")

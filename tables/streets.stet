@@ -143,6 +143,14 @@ pub spec fn Streets.has_ids_of(self, earlier: Streets) -> Bool {
   @keeps_ids(earlier) and @list.count == earlier.list.count
 }
 
+// Whether each timeline still has all the namings and moves of an earlier version.
+pub spec fn Streets.keeps_records(self, earlier: Streets) -> Bool {
+  every number: TimelineNumber {
+    (every naming in earlier.namings_at(number) { @namings_at(number).has(naming) })
+      and every town in earlier.towns_at(number) { @towns_at(number).has(town) }
+  }
+}
+
 pub proof fn timelines_have_own_ids(streets: Streets) {
   claim every a: TimelineNumber, b: TimelineNumber {
     if streets.has_timeline(a) and streets.has_timeline(b) and a != b {
