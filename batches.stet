@@ -251,6 +251,11 @@ inline fn Index.write(
     (known, @extend_timeline(known, step, name, town))
   }
 
+  // The rest adds no street.
+  prove every other: StreetId {
+    @streets.has_id(other) == ((is_opening and other == id) or (old @streets).has_id(other))
+  }
+
   // A meaning only starts on the day of a record, which is where later batches will look for it.
   if step.cancels and not @has_record_on(street, step.since) {
     @prolong_meaning(address, street, step)

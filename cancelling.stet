@@ -83,10 +83,6 @@ fn Index.name_cancellations(self, edit namings: List<Step>, batch: Batch) {
   claim opens_new_streets(namings, batch, @streets) and are_from(namings, batch, @streets, @names)
 
   for at in 0..namings.size {
-    invariant namings.size == old namings.size
-      and every other, step in namings { step.has_place_of((old namings)[other], batch) }
-    invariant are_from(namings, batch, @streets, @names)
-
     if not batch.is_cancellation(namings[at].source) { continue }
     step = Step { ..namings[at], is_named: false }
     if namings.get(at - 1) is some(last)

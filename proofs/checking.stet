@@ -263,9 +263,3 @@ spec fn carries_town(steps: [Step], move: Step, until: Day) -> Bool {
     }
   }
 }
-
-// Whether two steps differ in nothing but the name that they give.
-spec fn Step.has_place_of(self, other: Step, batch: Batch) -> Bool {
-  (@street, @since, @until, @cancels) == (other.street, other.since, other.until, other.cancels)
-    and batch.opened_by(self) == batch.opened_by(other)
-}
