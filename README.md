@@ -5,7 +5,7 @@ Add it to a Stet program with `stet add PATH/TO/THIS/FOLDER local/streetnames`.
 
 ```stet
 import time { Date }
-import local/streetnames { Batch, Index, Move, Opening, Renaming }
+import local/streetnames { Batch, Cancellation, Index, Move, Opening, Renaming }
 
 fn main() {
   swapped = Date { year: 1998, month: 4, day: 1 }
@@ -52,6 +52,20 @@ fn main() {
   if index.address_of(4, on: printed) is some(address) {
     Console.print("then {address.name}, {address.town}")  // then Mill Lane, Westby
   }
+
+  // A renaming is announced, and then postponed. One batch calls it off and gives its new date.
+  planned = Date { year: 2028, month: 1, day: 1 }
+  postponed = Date { year: 2029, month: 7, day: 1 }
+  index.apply(Batch { renamings: [Renaming { street: 4, name: "Station Road", on: planned }] })
+  index.apply(Batch {
+    cancellations: [Cancellation { street: 4, on: planned }],
+    renamings: [Renaming { street: 4, name: "Station Road", on: postponed }],
+  })
+
+  for date in [planned, postponed] {
+    address = index.address_of(4, on: date) else continue
+    Console.print("{date}: {address.name}")  // Mill Lane in 2028, and Station Road in 2029
+  }
 }
 ```
 
@@ -59,7 +73,7 @@ demo/main.stet is a longer example. Build and run it with `stet build demo/main.
 
 | Call | What it does |
 |-|-|
-| `apply(batch)` | Records openings, renamings and moves, in any order, or fails with a `Refusal` and changes nothing. It skips what it already has, so a batch can be sent twice. |
+| `apply(batch)` | Records openings, renamings and moves, and calls off renamings, in any order, or fails with a `Refusal` and changes nothing. It skips what it already has, so a batch can be sent twice in a row. |
 | `resolve(town, name, on, today)` | Returns the street that had the name in that town on a date, with its id and the name and town that it has today, or none. On the day of a renaming or move, the new address counts. |
 | `candidates(town, name, today)` | Returns every street that has had the name in that town or is due to, each once, with its name and town today and the periods when it did. |
 | `address_of(street, on)` | Returns the town and name that the street with this id had on a date, or none if the id is unknown or the street hadn't opened. |
@@ -69,17 +83,19 @@ A street's id is any u64 of yours, such as its number in a register.
 
 A street has a name until its next renaming, and is in a town until its next move. Either can be recorded late or announced ahead, so a late move takes the street's later names along, and a late renaming lasts through later moves. A move and a renaming on one day take effect together. To rename a town or merge it into another, move each of its streets.
 
+A cancellation calls off the renaming that a street had on that date before the batch, whether past or still to come, and is skipped if there's none. Lookups then answer as if the renaming had never been sent: the street keeps the name that it had the day before until its next renaming, and its moves stay. The batch's own renamings all count, so one batch can postpone a renaming or correct its name. Nothing is remembered of a renaming that was called off, so **sending an older batch again brings it back.** Openings and moves can't be called off.
+
 | Refusal | The batch |
 |-|-|
-| `name_taken` | would give two streets of a town the same name on the same day |
+| `name_taken` | would give two streets of a town the same name on the same day, as when a cancellation would leave a street a name that another has taken |
 | `two_names` | would give a street two names on one day |
 | `two_towns` | would give a street two towns on one day, its opening day included |
 | `renamed_before_opening` | renames a street before it opened |
 | `moved_before_opening` | moves a street before it opened |
 | `opened_twice` | opens a street again with another town, name or date than it opened with |
-| `unknown_street` | renames or moves a street that has no opening |
+| `unknown_street` | has a renaming, move or cancellation for a street that has no opening |
 | `blank_name` | has a name or town with nothing in it but white space and the invisible characters below |
-| `full` | would take the index past 1,048,576 towns, or 2^30 openings, renamings and moves |
+| `full` | would take the index past 1,048,576 towns, or 2^30 openings, renamings and moves. A cancellation counts as one in its batch, and a renaming that was called off still counts |
 
 ## Which spellings are the same name
 Two spellings are the same name if they differ only in these ways, in any combination. That goes for towns as for streets, and for batches as for lookups.
@@ -122,7 +138,9 @@ The next are for ASCII names, with a tenth of the streets renamed. `stet build b
 |-|-|-|-|
 | 60 ms, 2.0 MB more | 55 ms, 2.0 MB more | 65 ms, 3.3 MB more | 800 ns |
 
-A late record rewrites each later address that it changes, and the room that those took isn't given back. Each one also shifts the rest of its address's history. That only shows in histories far longer than real ones: if two streets have swapped names 100,000 times, a late move of one takes a second, and at 400,000 it takes 20.
+Calling those renamings off takes about 1.3 times as long as making them, and postponing them about 2.7 times.
+
+A late record or a cancellation rewrites each later address that it changes, and the room that those took isn't given back. Each one also shifts the rest of its address's history. That only shows in histories far longer than real ones: if two streets have swapped names 100,000 times, a late move of one takes a second, and at 400,000 it takes 20. Calling off the first half of a street's renamings takes about as long, if it has that many.
 
 In a large index, most of a lookup is spent waiting for memory. A name takes longer if it has İ or ı, an invisible character, or a space, hyphen or apostrophe that isn't one plain one. It takes longer still if its accents were typed as separate characters, if it has Greek breathings, or if it has a capital that takes three bytes, as some in Vietnamese do.
 
@@ -143,13 +161,14 @@ Lookups:
 Batches:
 - A batch that's refused leaves the index exactly as it was, and `apply` never loops forever.
 - An accepted batch doesn't change what any address means on the days before its earliest record. An address only comes to mean a street on a day if the batch has a record of that street, dated no later.
+- A street's lists never lose a move, and only lose a name if the batch has a cancellation for that street and day.
 - No two streets ever have the same id. A street keeps its id through every batch, and only an opening adds one.
-- A batch is refused if its size and the index's count of openings, renamings and moves add up to more than the limit.
+- A batch is refused if its size, with its cancellations, and the index's count of openings, renamings and moves add up to more than the limit.
 
 `apply` turns a batch's records into *steps*, each of which gives a street an address for some days. These proofs are about the steps. That every new record is read with the right street, town and name, and lasts until the street's next renaming or move, is only tested.
 - When a street's new names and moves are combined into steps, each of their days is in a step with that name or town.
-- An accepted batch's steps never give a street two names or two towns on one day, among themselves or with the index.
-- Steps that get as far as the check for shared names are refused exactly if two of them give an address at once, or one takes it from a street that hasn't been renamed or moved by then.
+- An accepted batch's steps never give a street two names or two towns on one day, among themselves or with the index, apart from a renaming that the batch calls off.
+- Steps that get as far as the check for shared names are refused exactly if two of them give an address at once, or one takes it from a street that no step has given an address by then.
 - After an accepted batch, each step's address means its street on all of its days.
 
 Storage:
@@ -163,6 +182,7 @@ Storage:
 These hold of every index, but only because a write panics rather than break them. That no accepted batch reaches such a panic is only tested.
 - Each history is in date order and has no overlaps, so an address never means two streets on one day. It's proved that no write gets round the check.
 - A street's names are in date order, with at most one a day, and so are its moves. The same is proved of that check.
+- A cancellation removes the name of its day and no other, and never the street's first.
 - A new town gets the key that its batch's steps use for it.
 - A street only loses an address on a day if the batch has a record of that street, dated no later. The same is proved of that check.
 
@@ -172,9 +192,11 @@ Other indexes and sums in `apply` that the compiler can't prove safe are checked
 Everything else, which includes:
 - which towns and names match, and which are blank
 - that a renaming or move ends the street's old address, so that an address leads to a street exactly when `address_of` gives it that address
+- that a cancellation finds its renaming and leaves the street the name of the day before, so that lookups answer as if the renaming had never been sent
+- that sending a batch twice in a row gives the same answers as sending it once
 - the current name and town. Picking them from the street's lists by date is proved, but most lookups take them from the slot
 - which records are repeats, and which spelling of a town stays
 - the candidates' order and periods
 - the other reasons to refuse a batch, that one with no fault is accepted, and what a refusal says
 
-tests/model.tests compares all of those with a plain version on 25,000 random batches, with and without moves, with short, long, irregular, pasted and blank names, and checks that each refusal's kind, streets and date are true. tests/plain.tests compares answers with another on small registers like the benchmark's, before and after mergers. tests/plain_matching.tests compares the keys of names with a plain version of the rules, on every character below U+30000 and on mixes of awkward ones, and tests/spellings.tests tries lookups and batches with spellings that should and shouldn't match. test/folding.stet compares the quick folding of names with their keys on every character. test/largest.stet checks every answer for a million streets, the most towns, and two streets that swap names daily for 10,000 years, and test/long_names.stet tries names of several megabytes. test/largest_moves.stet moves a million streets in one batch, and two daily for 10,000 years. test/importing.sh runs the example above from another project. The limit of 2^30 records is tested with a smaller one.
+tests/model.tests compares all of those with a plain version on 36,000 random batches, with and without moves and cancellations, with short, long, irregular, pasted and blank names, and checks that each refusal's kind, streets and date are true. tests/plain.tests compares answers with another on small registers like the benchmark's, before and after mergers and cancellations. tests/plain_matching.tests compares the keys of names with a plain version of the rules, on every character below U+30000 and on mixes of awkward ones, and tests/spellings.tests tries lookups and batches with spellings that should and shouldn't match. test/folding.stet compares the quick folding of names with their keys on every character. test/largest.stet checks every answer for a million streets, the most towns, and two streets that swap names daily for 10,000 years, and test/long_names.stet tries names of several megabytes. test/largest_moves.stet moves a million streets in one batch, and two daily for 10,000 years. test/largest_cancellations.stet postpones a million renamings in one batch, and calls off 10,000 years of daily swaps in another. test/importing.sh runs the example above from another project. The limit of 2^30 records is tested with a smaller one.

@@ -63,7 +63,7 @@ Refusal is Shown {
 }
 
 // Records all of a batch, or refuses it and changes nothing. What the index already has is skipped,
-// so it's safe to send a batch twice.
+// so it's safe to send a batch twice in a row.
 pub fn Index.apply(edit self, batch: Batch) fails Refusal {
   claim if fails { identical(self, old self) }
   claim if old @streets.naming_count + batch.size() > max_namings { fails :full }

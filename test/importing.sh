@@ -20,4 +20,6 @@ test "$(stet run src/main.stet)" = "1, now Queen Street
 perhaps 1
 perhaps 2
 now Abbey Lane, Eastwick
-then Mill Lane, Westby"
+then Mill Lane, Westby
+2028-01-01: Mill Lane
+2029-07-01: Station Road"
