@@ -383,6 +383,12 @@ pub fn Streets.rename(edit self, number: TimelineNumber, naming: Naming) {
 
   timeline.earlier = add_in_order(edit @namings, timeline.earlier, older)
   @timelines.set(u32(number), row_of(timeline))
+
+  // The other streets' runs are where they were.
+  prove every at in 0..@timelines.count {
+    at == u32(number) or @namings.keeps(old @namings, run_in(@timelines.at(at)))
+  }
+
   @naming_count += 1
 }
 
