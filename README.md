@@ -149,44 +149,50 @@ The benchmarks load 10,000 streets a batch, since a batch takes more memory than
 package.counts tells the compiler which branches are busy, and affects only speed. After a large change, renew it with `stet build bench/national.stet --profile --for-package -o tmp/national -- tmp/national`.
 
 ## What's proved, and what's tested
-An *address* here is a town's key and a name's. Which texts get the same key is only tested, so the proofs about lookups start once the keys have been found. `stet prove --list-claims` lists the claims. Proving them from scratch takes about five minutes on four cores, and a program that imports the package doesn't have to.
+The index keeps two things: which street each address meant on each day, which `resolve` and `candidates` read, and each street's *lists* of names and towns, which `address_of` reads. The proofs say that lookups read those rightly, and limit what a batch can change. **That they hold just what your records said, and agree with each other, is only tested.**
+
+Two gaps apply throughout:
+- An *address* here is a town and a name that have already been matched to the index's. Matching the text is only tested.
+- A street that has only had one name and town usually has no lists, and keeps both in its address's slot. Reading them from there, and copying them into lists when it first needs some, is only tested.
+
+`stet prove --list-claims` lists the claims. Proving them from scratch takes about five minutes on four cores, and a program that imports the package doesn't have to.
 
 ### Proved
 Lookups:
-- `resolve` returns the street that the index says the address meant on that date, and none if there isn't one. That covers a slot's single meaning as well as a history.
+- `resolve` returns the street that the index says the address meant on that date, and none if there isn't one.
 - `candidates` returns every street that the index says the address means on any day, each once, and no other.
 - Whatever text and dates they're given, both come to an end, and neither panics unless memory runs out. `stet add` still counts the guards and loops on their path as unproved, since it doesn't use these claims.
-- `address_of` returns none if the id is unknown or the street hadn't opened, and otherwise the last name and the last town that the street's lists have by that date. So from its opening on, a street has exactly one of each a day. It comes to an end, but isn't proved never to panic. Most streets keep their one name and town in a slot and have no lists, and reading them from there is only tested.
+- `address_of` returns none if the id is unknown or the street hadn't opened, and otherwise the last name and the last town that the street's lists have by that date. So from its opening on, a street has exactly one of each a day. It comes to an end, but isn't proved never to panic.
 
 Batches:
 - A batch that's refused leaves the index exactly as it was, and `apply` never loops forever.
-- An accepted batch doesn't change what any address means on the days before its earliest record. An address only comes to mean a street on a day if the batch has a record of that street, dated no later.
+- An accepted batch doesn't change which street an address means on the days before its earliest record. An address only comes to mean a street on a day if the batch has a record of that street, dated no later. That `address_of` keeps its answers for earlier days and other streets is only tested.
 - A street's lists never lose a move, and only lose a name if the batch has a cancellation for that street and day.
 - No two streets ever have the same id. A street keeps its id through every batch, and only an opening adds one.
-- A batch is refused if its size, with its cancellations, and the index's count of openings, renamings and moves add up to more than the limit.
+- A batch is refused if its records, added to the index's count of openings, renamings and moves, come to more than 2^30.
 
-`apply` turns a batch's records into *steps*, each of which gives a street an address for some days. These proofs are about the steps. That every new record is read with the right street, town and name, and lasts until the street's next renaming or move, is only tested.
-- When a street's new names and moves are combined into steps, each of their days is in a step with that name or town.
-- An accepted batch's steps never give a street two names or two towns on one day, among themselves or with the index, apart from a renaming that the batch calls off.
-- Steps that get as far as the check for shared names are refused exactly if two of them give an address at once, or one takes it from a street that no step has given an address by then.
+`apply` turns a batch's records into *steps*, each of which gives a street an address for some days. The next proofs are about those steps. It's only tested that every new record becomes a step, with the right street, town and name, and lasts until the street's next renaming or move.
+- Combining a street's new names with its new moves loses no day of either.
+- An accepted batch's steps never give a street two names or two towns on one day, among themselves or with the index, apart from a renaming that the batch calls off. That a record which would do so is refused, and not just dropped, is only tested.
+- The check for shared names refuses a batch exactly when two of its steps give the same address on the same day, or one takes an address from a street that no step has renamed or moved by then.
 - After an accepted batch, each step's address means its street on all of its days.
 
 Storage:
 - A row reads back as it was written, and writing, adding or widening leaves the other rows alone. A change to one history leaves the other histories alone.
-- A table never takes a vacant row for a filled one, or the other way round. Growing loses no row and repeats none, and each is still found if it's hashed as it was when added. That it is so is proved for slots and street ids, and only tested for names.
+- A table never takes a vacant row for a filled one, or the other way round. Growing loses no row and repeats none. That rows are still found after it grows is proved for addresses and street ids, and only tested for the names of towns and streets.
 - An address's slot gives back what was last stored for it, and a street is found by its id.
 - An interned spelling gives back its text, without the spaces at its ends, however many more are added.
 - Every date from year 0 to 9999 is stored as a day number that gives that date back, and those numbers are in the dates' order.
 
 ### Checked on every write
-These hold of every index, but only because a write panics rather than break them. That no accepted batch reaches such a panic is only tested.
-- Each history is in date order and has no overlaps, so an address never means two streets on one day. It's proved that no write gets round the check.
-- A street's names are in date order, with at most one a day, and so are its moves. The same is proved of that check.
-- A cancellation removes the name of its day and no other, and never the street's first.
-- A new town gets the key that its batch's steps use for it.
-- A street only loses an address on a day if the batch has a record of that street, dated no later. The same is proved of that check.
+These hold of every index, but only because a write panics rather than break them. That no accepted batch reaches such a panic is only tested. For the first three, it's proved that no write gets round the check.
+- An address's history is in date order and has no overlaps, so it never means two streets on one day.
+- A street's names are in date order, with at most one a day, and so are its moves.
+- A street only loses an address on a day if the batch has a record of that street, dated no later.
+- A cancellation never removes a street's first name, or the name of another day.
+- A new town is stored under the number that its batch planned for it.
 
-Other indexes and sums in `apply` that the compiler can't prove safe are checked at run time too. It isn't proved that `apply` never panics.
+Other indexes and sums in `apply` that the compiler can't prove safe are checked at run time too. It isn't proved that `apply` never panics. Unlike a refusal, a panic could leave part of a batch written.
 
 ### Only tested
 Everything else, which includes:
