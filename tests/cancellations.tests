@@ -58,6 +58,15 @@ test "a renaming is called off, and counts as new if it's sent again" {
   expect meant(index, "Mill Lane", "2028-01-01") == "nothing"
 }
 
+test "an old cancellation leaves a later renaming of its day alone" {
+  var index = announced()
+  index.apply(calling_off())
+  index.apply(Batch { renamings: [renaming(1, "Station Way", "2028-01-01")] })
+  index.apply(calling_off())
+  expect address(index, 1, "2028-01-01") == "Station Way, Eastwick"
+  expect candidates(index, "Station Road").is_empty()
+}
+
 test "a renaming is postponed" {
   var index = announced()
   later = renaming(1, "Station Road", "2029-07-01")
