@@ -58,7 +58,7 @@ fn main() {
   postponed = Date { year: 2029, month: 7, day: 1 }
   index.apply(Batch { renamings: [Renaming { street: 4, name: "Station Road", on: planned }] })
   index.apply(Batch {
-    cancellations: [Cancellation { street: 4, on: planned }],
+    cancellations: [Cancellation { street: 4, name: "Station Road", on: planned }],
     renamings: [Renaming { street: 4, name: "Station Road", on: postponed }],
   })
 

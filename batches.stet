@@ -11,9 +11,10 @@ pub data Renaming { street: StreetId, name: Text, on: Date }
 // The street is in this town from the date `on` until its next move. The town may be a new one.
 pub data Move { street: StreetId, town: Text, on: Date }
 
-// Calls off the renaming that the street had on the date `on` before this batch, if any. The street
-// keeps the name that it had the day before, until its next renaming.
-pub data Cancellation { street: StreetId, on: Date }
+// Calls off the renaming that the street had on the date `on` before this batch, if it's spelled as
+// `name` is, apart from spaces at its ends. The street keeps the name that it had the day before,
+// until its next renaming.
+pub data Cancellation { street: StreetId, name: Text, on: Date }
 
 // A batch may rename and move the streets that it opens. Its order doesn't matter, except that of
 // two records that give a street one town on a day, the first one's spelling stays.

@@ -7,7 +7,7 @@ fn Draft.add_cancellation(edit self, index: Index, batch: Batch, source: u32) fa
   proved require @is_sound(index, batch) and source >= batch.first_cancellation()
   claim if succeeds { @is_sound(index, batch) }
 
-  Cancellation { street: id, on } = batch.cancellation(source)
+  Cancellation { street: id, on, .. } = batch.cancellation(source)
   start = @start_of(index, batch, id) else fail :unknown_street(id)
   is_new = u32(start.street) >= index.streets.count()
   if is_new or not index.streets.is_renamed_on(index.timeline_of(start.street), day_of(on)) {

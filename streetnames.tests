@@ -50,8 +50,11 @@ test "a cancellation counts as one in its batch, and its renaming goes on counti
   index.apply(Batch { openings: [opening(1, "Eastwick")], renamings: [renaming(1, 2000)] })
 
   // The first of these finds no renaming.
-  cancellations =
-    [1990, 2000].map(year => Cancellation { street: 1, on: Date { year, month: 1, day: 1 } })
+  cancellations = [1990, 2000].map(year => {
+    Renaming { street, name, on } = renaming(1, year)
+    Cancellation { street, name, on }
+  })
+
   expect index.check(Batch { cancellations }, limit: 4) succeeds
   expect index.check(Batch { cancellations }, limit: 3) fails :full
   index.apply(Batch { cancellations })

@@ -31,7 +31,12 @@ fn main() {
   moves =
     streets.map(street => Move { street: id_of(street), town: "New {town_of(street)}", on: merged })
   renamed = time_batch("renaming", index, Batch { renamings })
-  cancellations = streets.map(street => Cancellation { street: id_of(street), on: merged })
+  cancellations = renamings.map(renaming => Cancellation {
+    street: renaming.street,
+    name: renaming.name,
+    on: merged,
+  })
+
   later = renamings.map(renaming => Renaming { ..renaming, on: Date { ..merged, month: 7 } })
   _ = time_batch("calling off", renamed, Batch { cancellations })
   _ = time_batch("postponing", renamed, Batch { cancellations, renamings: later })

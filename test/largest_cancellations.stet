@@ -26,7 +26,11 @@ fn postpone_all() {
 
   index.apply(Batch { renamings })
   postponement = Batch {
-    cancellations: renamings.map(renaming => Cancellation { street: renaming.street, on: planned }),
+    cancellations: renamings.map(renaming => Cancellation {
+      street: renaming.street,
+      name: renaming.name,
+      on: planned,
+    }),
     renamings: renamings.map(renaming => Renaming { ..renaming, on: postponed }),
   }
 
@@ -58,7 +62,7 @@ fn most_cancellations() {
       for id in 0..2 {
         name = names[(id + day + 1) % 2]
         batch.renamings.push(Renaming { street: u64(id), name, on: dates[day] })
-        cancellations.push(Cancellation { street: u64(id), on: dates[day] })
+        cancellations.push(Cancellation { street: u64(id), name, on: dates[day] })
       }
     }
 

@@ -5,7 +5,9 @@ fn announcement() -> Batch {
   Batch { renamings: [renaming(1, "Station Road", "2028-01-01")] }
 }
 
-fn calling_off() -> Batch { Batch { cancellations: [cancellation(1, "2028-01-01")] } }
+fn calling_off() -> Batch {
+  Batch { cancellations: [cancellation(1, "Station Road", "2028-01-01")] }
+}
 
 fn announced() -> Index {
   var index =
@@ -99,13 +101,41 @@ test "a renaming is replaced on its day, but only with a cancellation, and by on
   expect candidates(index, "Station Road").is_empty()
 }
 
+test "a cancellation has to spell the name as its renaming did, apart from spaces at its ends" {
+  var index = announced()
+  respelling = Batch {
+    cancellations: [cancellation(1, " Station Road ", "2028-01-01")],
+    renamings: [renaming(1, "STATION ROAD", "2028-01-01")],
+  }
+
+  send(edit index, respelling, twice: each(false, true))
+  expect address(index, 1, "2028-01-01") == "STATION ROAD, Eastwick"
+
+  replacement = Batch { ..calling_off(), renamings: [renaming(1, "Station Way", "2028-01-01")] }
+  expect index.apply(replacement) fails refusal and refusal == :two_names(1, date("2028-01-01"))
+}
+
+test "a cancellation with a blank name is refused" {
+  var index = announced()
+  cancellations =
+    calling_off().cancellations + [cancellation(2, each("", "\u{200b}"), "2028-01-01")]
+  expect index.apply(Batch { cancellations }) fails :blank_name(2)
+  expect address(index, 1, "2028-01-01") == "Station Road, Eastwick"
+}
+
+test "nothing is remembered of a cancellation, so it calls off the same name announced again" {
+  var index = announced()
+  for batch in [calling_off(), announcement(), calling_off()] { index.apply(batch) }
+  expect address(index, 1, "2028-01-01") == "Mill Lane, Eastwick"
+}
+
 test "a past renaming is called off, and the street's others stay" {
   var index = announced()
   index.apply(Batch {
     renamings: [renaming(1, "Kiln Lane", "1950-01-01"), renaming(1, "Forge Lane", "1980-01-01")],
   })
 
-  index.apply(Batch { cancellations: [cancellation(1, "1980-01-01")] })
+  index.apply(Batch { cancellations: [cancellation(1, "Forge Lane", "1980-01-01")] })
   expect candidates(index, "Kiln Lane") == ["1 Kiln Lane: 1950-01-01..2028-01-01"]
   expect candidates(index, "Forge Lane").is_empty()
   expect address(index, 1, "2028-01-01") == "Station Road, Eastwick"
@@ -136,16 +166,22 @@ test "a cancellation that finds no renaming is skipped, but its street has to be
   var index = announced()
   index.apply(Batch {
     cancellations: [
-      cancellation(1, "2028-01-02"),
-      cancellation(1, "1900-01-01"),
-      cancellation(1, "1899-12-31"),
-      cancellation(2, "2028-01-01"),
+      cancellation(1, "Station Road", "2028-01-02"),
+      cancellation(1, "Mill Lane", "1900-01-01"),
+      cancellation(1, "Mill Lane", "1899-12-31"),
+      cancellation(2, "Church Lane", "2028-01-01"),
     ],
   })
 
   claim identical(index, announced())
 
-  unknown = Batch { cancellations: [cancellation(1, "2028-01-01"), cancellation(99, "2028-01-01")] }
+  unknown = Batch {
+    cancellations: [
+      cancellation(1, "Station Road", "2028-01-01"),
+      cancellation(99, "Quay", "2028-01-01"),
+    ],
+  }
+
   expect index.apply(unknown) fails :unknown_street(99)
   expect meant(index, "Station Road", "2028-01-01") == "1 Mill Lane"
 }
@@ -160,7 +196,10 @@ test "a batch doesn't call off its own renaming" {
     Batch {
       openings: [opening(3, "Quay")],
       renamings: [renaming(3, "Pier", "2028-01-01"), renaming(2, "Abbey Lane", "2028-01-01")],
-      cancellations: [cancellation(3, "2028-01-01"), cancellation(2, "2028-01-01")],
+      cancellations: [
+        cancellation(3, "Pier", "2028-01-01"),
+        cancellation(2, "Abbey Lane", "2028-01-01"),
+      ],
     },
     twice: each(false, true),
   )
@@ -185,7 +224,10 @@ test "a street can't keep a name that another has taken, unless that's called of
   claim identical(index, before)
 
   index.apply(Batch {
-    cancellations: [cancellation(1, "2028-01-01"), cancellation(2, "2029-01-01")],
+    cancellations: [
+      cancellation(1, "Station Road", "2028-01-01"),
+      cancellation(2, "Mill Lane", "2029-01-01"),
+    ],
   })
 
   expect candidates(index, "Mill Lane") == ["1 Mill Lane: 1900-01-01.."]
@@ -199,10 +241,12 @@ test "correcting a renaming again and again takes no room, however many the stre
     renamings: List.filled_by(count, n => renaming(1, "Station Road", "{1901 + n}-01-01")),
   })
 
-  correct = ["Station Way", "Station Road"].map(name => Batch {
-    ..calling_off(),
-    renamings: [renaming(1, name, "2028-01-01")],
-  })
+  correct = [("Station Road", "Station Way"), ("Station Way", "Station Road")].map(
+    ((wrong, right)) => Batch {
+      cancellations: [cancellation(1, wrong, "2028-01-01")],
+      renamings: [renaming(1, right, "2028-01-01")],
+    }
+  )
 
   for batch in correct { index.apply(batch) }
   size = index.size_in_bytes()

@@ -15,8 +15,8 @@ pub fn renaming(street: StreetId, name: Str, on: Str) -> Renaming {
 
 pub fn move(street: StreetId, town: Str, on: Str) -> Move { Move { street, town, on: date(on) } }
 
-pub fn cancellation(street: StreetId, on: Str) -> Cancellation {
-  Cancellation { street, on: date(on) }
+pub fn cancellation(street: StreetId, name: Str, on: Str) -> Cancellation {
+  Cancellation { street, name, on: date(on) }
 }
 
 pub fn index_of(take openings: List<Opening>, take renamings: List<Renaming> = []) -> Index {

@@ -91,7 +91,7 @@ const all_dates = [Date { year: 0, month: 1, day: 1 }].list() + dates
 // Returns the index's records and the batch's, or none if they can't all be true.
 fn combined(records: Batch, batch: Batch) -> Batch? {
   all = joined(records, batch)
-  if not blank_streets(all).is_empty() { return none }
+  if not blank_streets(batch).is_empty() { return none }
   if batch.cancellations.any(a => opening_of(all, a.street) is none) { return none }
   is_sensible = opens_once(all) and renames_sensibly(all) and moves_sensibly(all)
   if is_sensible and shares_no_name(all) { all } else { none }
@@ -101,19 +101,24 @@ fn combined(records: Batch, batch: Batch) -> Batch? {
 fn joined(records: Batch, batch: Batch) -> Batch {
   Batch {
     openings: records.openings + batch.openings,
-    renamings: records.renamings.filter(a => not cancels(batch, a.street, a.on)) + batch.renamings,
+    renamings: records.renamings.filter(a => not cancels(batch, a)) + batch.renamings,
     moves: records.moves + batch.moves,
   }
 }
 
-fn cancels(batch: Batch, street: StreetId, on: Date?) -> Bool {
-  batch.cancellations.any(a => a.street == street and a.on == on)
+fn cancels(batch: Batch, renaming: Renaming) -> Bool {
+  batch.cancellations.any(a => is_about(a, renaming))
+}
+
+fn is_about(a: Cancellation, b: Renaming) -> Bool {
+  a.street == b.street and a.on == b.on and is_same(a.name, b.name)
 }
 
 fn blank_streets(all: Batch) -> List<StreetId> {
   all.openings.filter(a => is_blank(a.name) or is_blank(a.town)).map(a => a.street)
     + all.renamings.filter(a => is_blank(a.name)).map(a => a.street)
     + all.moves.filter(a => is_blank(a.town)).map(a => a.street)
+    + all.cancellations.filter(a => is_blank(a.name)).map(a => a.street)
 }
 
 fn opens_once(all: Batch) -> Bool {
@@ -186,8 +191,9 @@ fn is_true(refusal: Refusal, records: Batch, batch: Batch) -> Bool {
       // the first one its name or town, but once that street has moves, the other may be an older
       // record. A street that keeps its name gets the address on the day that's called off.
       ours = if all.moves.any(a => a.street == street) { all } else { batch }
-      is_start =
-        has_record(ours, street, on) or has_record(all, other, on) or cancels(batch, street, on)
+      is_called_off =
+        records.renamings.any(a => a.street == street and a.on == on and cancels(batch, a))
+      is_start = has_record(ours, street, on) or has_record(all, other, on) or is_called_off
       street != other and address_on(all, other, day) == address and is_start
     }
     :full => false
@@ -359,13 +365,15 @@ fn add_move(edit rng: random.Rng, edit batch: Batch, records: Batch, move: Move,
   }
 }
 
-// Most of these find a renaming, and some call off all of its street's or all of its day's. The
-// renaming may be sent again, replaced or given another date.
+// Most of these find a renaming, and some call off all of its street's or all of its day's. Some
+// have its street and date but any name, as an old one would. The renaming may be sent again,
+// replaced or given another date.
 fn add_cancellations(edit rng: random.Rng, edit batch: Batch, records: Batch, words: Words) {
   for _ in 0..rng.between(1, 2) {
     if rng.chance(0.15) {
       street = u64(rng.below(street_count))
-      batch.cancellations.push(Cancellation { street, on: pick(edit rng, dates) })
+      name = pick_word(edit rng, words.names)
+      batch.cancellations.push(Cancellation { street, name, on: pick(edit rng, dates) })
       continue
     }
 
@@ -377,7 +385,16 @@ fn add_cancellations(edit rng: random.Rng, edit batch: Batch, records: Batch, wo
       else => [chosen]
     }
 
-    batch.cancellations.append(called_off.map(a => Cancellation { street: a.street, on: a.on }))
+    for Renaming { street, name, on } in called_off {
+      given: Text = match rng.below(10) {
+        0 | 1 => pick_word(edit rng, words.names)
+        2 => " {name}\u{a0}"
+        else => name
+      }
+
+      batch.cancellations.push(Cancellation { street, name: given, on })
+    }
+
     match rng.below(6) {
       0 => batch.renamings.push(chosen)
       1 => batch.renamings.push(Renaming { ..chosen, name: pick(edit rng, words.names) })

@@ -49,9 +49,12 @@ fn PlainIndex.plus(take self, batch: Batch) -> PlainIndex? {
     changed.add(street)
   }
 
-  for Cancellation { street, on } in batch.cancellations {
+  for Cancellation { street, name, on } in batch.cancellations {
     edit records = try next.streets.get(street)
-    if records.names[0].0 != on { records.names.retain(((since, _)) => since != on) }
+    if records.names[0].0 != on {
+      records.names.retain(((since, given)) => since != on or given != name)
+    }
+
     changed.add(street)
   }
 
@@ -263,7 +266,7 @@ test "so it does once renamings have been called off and postponed" {
       for (since, name) in plain.records(street).names[1..] {
         on = since else panic("a renaming has a date")
         if rng.chance(0.3) { continue }
-        batch.cancellations.push(Cancellation { street, on })
+        batch.cancellations.push(Cancellation { street, name, on })
         if rng.chance(0.3) and on.plus_days(30) is some(later) {
           batch.renamings.push(Renaming { street, name, on: later })
         }
