@@ -18,6 +18,7 @@ None.
 12. An address leads to a street on a date exactly when the lookup by id gives that street that town and name for that date.
 13. Once a renaming has been called off, every lookup answers as if it had never been sent.
 14. Sending a batch twice in a row gives the same answers as sending it once.
+15. A cancellation calls off only the renaming that it names.
 
 ## Other rules
 - The caller gives a street its identity, as a number from its street register, so that every phone and server agrees on it.
@@ -34,10 +35,10 @@ None.
 - A dot belongs to an i if it sits directly on it, even if the i has a mark below or an accent over the dot. So "İ" with another dot typed after it is still i. A dot over an accent counts.
 - Where a city has two streets of one name at once, give the district as the town.
 - Streets don't close, merge or split. A demolished street keeps its name, and a new one can't reuse it until the old one is renamed or moved.
-- A cancellation calls off the renaming that the index had for its street and date before the batch, whether past or still to come. The street keeps the name that it had the day before, spelled as it was then, until its next renaming. If the batch renames it earlier, that's the batch's name. Its moves stay, even one on that day.
-- The batch's own renamings all count, so one batch can postpone a renaming or replace it. A cancellation that finds no renaming is skipped, and so is one on the opening day. One for a street with no opening is refused.
+- A cancellation calls off the renaming that the index had for its street and date before the batch, whether past or still to come, if it spells that name exactly, apart from spaces at its ends. As in a repeat, case and invisible characters count here. The street keeps the name that it had the day before, spelled as it was then, until its next renaming. If the batch renames it earlier, that's the batch's name. Its moves stay, even one on that day.
+- The batch's own renamings all count, so one batch can postpone a renaming or replace it. A cancellation that finds no renaming is skipped, and so is one on the opening day. One with a blank name, or for a street with no opening, is refused.
 - Rule 5 holds for cancellations too. If another street has the old name on any day that the street would now keep it, the batch is refused as `name_taken`. So both halves of a swap are called off in one batch.
-- Nothing is remembered of a cancellation. If the renaming is sent again later, it counts as new.
+- Nothing is remembered of a cancellation. If the renaming is sent again later, it counts as new, and the old cancellation would call it off again.
 - A mistake in an accepted opening or move is corrected by building a new index from the corrected records.
 - Candidates come in the order that the streets first had the name in that town.
 - Every record of a batch counts when it's checked against the limit of 2^30, even a repeat that would be skipped. A move counts as a renaming does, and its town counts toward the limit on towns if it's new. A cancellation counts as one record of its batch, and the renaming that it calls off goes on counting.

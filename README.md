@@ -83,7 +83,9 @@ A street's id is any u64 of yours, such as its number in a register.
 
 A street has a name until its next renaming, and is in a town until its next move. Either can be recorded late or announced ahead, so a late move takes the street's later names along, and a late renaming lasts through later moves. A move and a renaming on one day take effect together. To rename a town or merge it into another, move each of its streets.
 
-A cancellation calls off the renaming that a street had on that date before the batch, whether past or still to come, and is skipped if there's none. Lookups then answer as if the renaming had never been sent: the street keeps the name that it had the day before until its next renaming, and its moves stay. The batch's own renamings all count, so one batch can postpone a renaming or correct its name. Nothing is remembered of a renaming that was called off, so **sending an older batch again brings it back.** Openings and moves can't be called off.
+A cancellation gives the street, name and date of a renaming that the index had before the batch, whether past or still to come, and calls it off. It has to spell the name exactly as the renaming did, apart from spaces at its ends, and is otherwise skipped. Lookups then answer as if the renaming had never been sent: the street keeps the name that it had the day before until its next renaming, and its moves stay. The batch's own renamings all count, so one batch can postpone a renaming or correct its name. Openings and moves can't be called off.
+
+Nothing is remembered of a cancellation, or of the renaming that it called off. So **an old renaming that's sent again comes back, and an old cancellation still calls off the same name if that has been announced again for the same day.**
 
 | Refusal | The batch |
 |-|-|

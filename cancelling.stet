@@ -7,12 +7,11 @@ fn Draft.add_cancellation(edit self, index: Index, batch: Batch, source: u32) fa
   proved require @is_sound(index, batch) and source >= batch.first_cancellation()
   claim if succeeds { @is_sound(index, batch) }
 
-  Cancellation { street: id, on, .. } = batch.cancellation(source)
-  start = @start_of(index, batch, id) else fail :unknown_street(id)
-  is_new = u32(start.street) >= index.streets.count()
-  if is_new or not index.streets.is_renamed_on(index.timeline_of(start.street), day_of(on)) {
-    return
-  }
+  cancellation = batch.cancellation(source)
+  if is_blank(cancellation.name) { fail :blank_name(cancellation.street) }
+  start =
+    @start_of(index, batch, cancellation.street) else fail :unknown_street(cancellation.street)
+  if not index.has_renaming(cancellation) { return }
 
   // It gets its name once it's linked with the street's other namings.
   @cancellations.push(Step {
@@ -20,13 +19,21 @@ fn Draft.add_cancellation(edit self, index: Index, batch: Batch, source: u32) fa
     street: start.street,
     town: start.town,
     name: NameKey(0),
-    since: day_of(on),
+    since: day_of(cancellation.on),
     until: forever,
     is_named: true,
     is_interned: false,
     town_source: none,
     cancels: true,
   })
+}
+
+// Whether the index has the renaming that a cancellation names.
+fn Index.has_renaming(self, cancellation: Cancellation) -> Bool {
+  timeline = @timeline_of(@streets.find(cancellation.street) else return false)
+  day = day_of(cancellation.on)
+  @streets.is_renamed_on(timeline, day)
+    and is_spelled(cancellation.name, @names.text(@streets.name_on(timeline, day)))
 }
 
 // Adds the cancellations to the sorted namings. If the batch renames the street on that day too,
