@@ -189,6 +189,12 @@ test "a cancellation that finds no renaming is skipped, but its street has to be
 expect "{Refusal.unknown_street(99)}"
   == "street 99 has a renaming, move or cancellation, but no opening"
 
+test "joining a renaming's batch with the one that calls it off doesn't keep the renaming" {
+  var index = index_of([opening(1, "Mill Lane", "1900-01-01")])
+  expect index.apply(Batch { ..calling_off(), renamings: announcement().renamings }) fails _
+  expect address(index, 1, "2028-01-01") == "Mill Lane, Eastwick"
+}
+
 test "a batch doesn't call off its own renaming" {
   var index = announced()
   send(
