@@ -407,17 +407,28 @@ fn add_cancellations(edit rng: random.Rng, edit batch: Batch, records: Batch, wo
   rng.shuffle(edit batch.cancellations)
 }
 
+fn next_batch(
+  edit rng: random.Rng,
+  records: Batch,
+  words: Words,
+  has_moves: Bool,
+  has_cancellations: Bool,
+) -> Batch {
+  var batch = random_batch(edit rng, records, words, has_moves)
+  if has_cancellations and rng.chance(0.5) {
+    if rng.chance(0.5) { batch = Batch {} }
+    add_cancellations(edit rng, edit batch, records, words)
+  }
+
+  batch
+}
+
 fn compare(style: Style, seed: Int, has_moves: Bool = false, has_cancellations: Bool = false) {
   words = words_in(style)
   var rng = random.new(seed)
   var index = Index.new(), records = Batch {}, accepted = 0
   for _ in 0..40 {
-    var batch = random_batch(edit rng, records, words, has_moves)
-    if has_cancellations and rng.chance(0.5) {
-      if rng.chance(0.5) { batch = Batch {} }
-      add_cancellations(edit rng, edit batch, records, words)
-    }
-
+    batch = next_batch(edit rng, records, words, has_moves, has_cancellations)
     if apply_to_both(edit index, edit records, batch) {
       expect_same_answers(index, records, words, pick(edit rng, all_dates))
 
@@ -485,4 +496,46 @@ test "so it does with cancellations" {
 test "so it does with cancellations, however the names are spelled" {
   set_time_limit(120s)
   compare(each(Style.all[1..]), each(0..8), has_moves: true, has_cancellations: true)
+}
+
+// A phone that last had `index` has missed the batches that make up `missed`.
+data Phone { index: Index, missed: Batch }
+
+// Has a phone fall behind at each accepted batch, and try to catch up after each later one. Returns
+// how often one did so with cancellations.
+fn catch_up(style: Style, seed: Int) -> Int {
+  words = words_in(style)
+  var rng = random.new(seed)
+  var index = Index.new(), records = Batch {}, phones = List<Phone>(), caught_up = 0
+  for _ in 0..40 {
+    batch = next_batch(edit rng, records, words, has_moves: true, has_cancellations: true)
+    before = copy index
+    if not apply_to_both(edit index, edit records, batch) { continue }
+
+    for edit phone in phones {
+      phone.missed.openings += batch.openings
+      phone.missed.renamings += batch.renamings
+      phone.missed.moves += batch.moves
+      phone.missed.cancellations += batch.cancellations
+
+      var updated = copy phone.index
+      updated.apply(phone.missed) catch _ { continue }
+      expect_same_answers(updated, records, words, pick(edit rng, all_dates))
+      caught_up += Int(not phone.missed.cancellations.is_empty())
+    }
+
+    phones.push(Phone { index: before, missed: batch })
+  }
+
+  caught_up
+}
+
+test "batches that were accepted in turn, once joined, are refused or give the same answers" {
+  set_time_limit(120s)
+  style = each(Style.all)
+  var caught_up = 0
+  for seed in 0..if style == :short { 40 } else { 4 } { caught_up += catch_up(style, seed) }
+
+  // Refusing them all would show nothing.
+  expect caught_up >= 20
 }
