@@ -19,6 +19,7 @@ None.
 13. Once a renaming has been called off, every lookup answers as if it had never been sent.
 14. Sending a batch twice in a row gives the same answers as sending it once.
 15. A cancellation calls off only the renaming that it names.
+16. Batches that would be accepted one after another, if joined in that order into one, are either refused or give the same answers.
 
 ## Other rules
 - The caller gives a street its identity, as a number from its street register, so that every phone and server agrees on it.
@@ -36,7 +37,8 @@ None.
 - Where a city has two streets of one name at once, give the district as the town.
 - Streets don't close, merge or split. A demolished street keeps its name, and a new one can't reuse it until the old one is renamed or moved.
 - A cancellation calls off the renaming that the index had for its street and date before the batch, whether past or still to come, if it spells that name exactly, apart from spaces at its ends. As in a repeat, case and invisible characters count here. The street keeps the name that it had the day before, spelled as it was then, until its next renaming. If the batch renames it earlier, that's the batch's name. Its moves stay, even one on that day.
-- The batch's own renamings all count, so one batch can postpone a renaming or replace it. A cancellation that finds no renaming is skipped, and so is one on the opening day. One with a blank name, or for a street with no opening, is refused.
+- A batch that has a renaming and a cancellation of it is refused as `renamed_and_cancelled`, whatever else is wrong with it, unless it's over the limit of 2^30, which is checked first. One batch can still postpone a renaming, or replace it with another name or spelling.
+- A cancellation that finds no renaming is skipped, and so is one on the opening day. One with a blank name, or for a street with no opening, is refused.
 - Rule 5 holds for cancellations too. If another street has the old name on any day that the street would now keep it, the batch is refused as `name_taken`. So both halves of a swap are called off in one batch.
 - Nothing is remembered of a cancellation. If the renaming is sent again later, it counts as new, and the old cancellation would call it off again.
 - A mistake in an accepted opening or move is corrected by building a new index from the corrected records.

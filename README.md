@@ -83,7 +83,9 @@ A street's id is any u64 of yours, such as its number in a register.
 
 A street has a name until its next renaming, and is in a town until its next move. Either can be recorded late or announced ahead, so a late move takes the street's later names along, and a late renaming lasts through later moves. A move and a renaming on one day take effect together. To rename a town or merge it into another, move each of its streets.
 
-A cancellation gives the street, name and date of a renaming that the index had before the batch, whether past or still to come, and calls it off. It has to spell the name exactly as the renaming did, apart from spaces at its ends, and is otherwise skipped. Lookups then answer as if the renaming had never been sent: the street keeps the name that it had the day before until its next renaming, and its moves stay. The batch's own renamings all count, so one batch can postpone a renaming or correct its name. Openings and moves can't be called off.
+A cancellation gives the street, name and date of a renaming that the index had before the batch, whether past or still to come, and calls it off. It has to spell the name exactly as the renaming did, apart from spaces at its ends, and is otherwise skipped. Lookups then answer as if the renaming had never been sent: the street keeps the name that it had the day before until its next renaming, and its moves stay. One batch can postpone a renaming, or replace it with another name or spelling. Openings and moves can't be called off.
+
+A batch has no order, so one that has both a renaming and its cancellation is refused. Batches that are joined into one, as when a phone catches up, are thus either refused or give the same answers. If they're refused, send them one at a time.
 
 Nothing is remembered of a cancellation, or of the renaming that it called off. So **an old renaming that's sent again comes back, and an old cancellation still calls off the same name if that has been announced again for the same day.**
 
@@ -92,6 +94,7 @@ Nothing is remembered of a cancellation, or of the renaming that it called off. 
 | `name_taken` | would give two streets of a town the same name on the same day, as when a cancellation would leave a street a name that another has taken |
 | `two_names` | would give a street two names on one day |
 | `two_towns` | would give a street two towns on one day, its opening day included |
+| `renamed_and_cancelled` | has a renaming and a cancellation with the same street, date and spelling, apart from spaces at its ends, whatever the index holds |
 | `renamed_before_opening` | renames a street before it opened |
 | `moved_before_opening` | moves a street before it opened |
 | `opened_twice` | opens a street again with another town, name or date than it opened with |

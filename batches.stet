@@ -38,6 +38,7 @@ pub type Refusal =
   | moved_before_opening(StreetId, Date)
   | two_names(StreetId, Date)
   | two_towns(StreetId, Date)
+  | renamed_and_cancelled(StreetId, Date)
   | name_taken(Clash)
   | full
 
@@ -52,6 +53,8 @@ Refusal is Shown {
       :moved_before_opening(street, on) => "street {street} is moved on {on}, before it opened"
       :two_names(street, on) => "street {street} would have two names on {on}"
       :two_towns(street, on) => "street {street} would be in two towns on {on}"
+      :renamed_and_cancelled(street, on) =>
+        "one batch both renames street {street} on {on} and calls that off"
       :name_taken(clash) => {
         when = if clash.on is some(date) { "on {date}" } else { "from the start" }
         "streets {clash.street} and {clash.other} would have the same name {when}"

@@ -3,6 +3,18 @@
 
 part of streetnames
 
+// Refuses a batch that calls off one of its own renamings, since it can't say which came last.
+fn Batch.check_own_renamings(self) fails Refusal {
+  if @renamings.is_empty() or @cancellations.is_empty() { return }
+  called_off =
+    Set.of(@cancellations.map(each => (each.street, day_of(each.on), unicode.trim(each.name))))
+  for Renaming { street, name, on } in @renamings {
+    if called_off.has((street, day_of(on), unicode.trim(name))) {
+      fail :renamed_and_cancelled(street, on)
+    }
+  }
+}
+
 fn Draft.add_cancellation(edit self, index: Index, batch: Batch, source: u32) fails Refusal {
   proved require @is_sound(index, batch) and source >= batch.first_cancellation()
   claim if succeeds { @is_sound(index, batch) }
@@ -37,8 +49,7 @@ fn Index.has_renaming(self, cancellation: Cancellation) -> Bool {
 }
 
 // Adds the cancellations to the sorted namings. If the batch renames the street on that day too,
-// that renaming takes the cancellation's place. Where it only repeats the index's, nothing is
-// called off, so that sending a batch again takes no more room.
+// that renaming takes the cancellation's place.
 fn Index.merge_cancellations(
   self,
   edit namings: List<Step>,
@@ -69,8 +80,7 @@ fn Index.merge_cancellations(
 
     at = namings.partition_point(naming => naming.start() < step.start())
     if namings.get(at) is some(renaming) and renaming.start() == step.start() {
-      known = @records_around(step).0 else panic("a cancellation that's kept has a renaming")
-      namings[at].cancels = not is_spelled(batch.name(renaming.source), @names.text(known.name))
+      namings[at].cancels = true
     } else {
       alone.push(step)
     }

@@ -71,6 +71,7 @@ fn Index.check(self, batch: Batch, limit: Size = max_namings) -> Plan fails Refu
   claim if succeeds { @shares_no_name(result.steps) }
 
   if batch.size() > limit - @streets.naming_count { fail :full }
+  batch.check_own_renamings()
 
   var draft = @draft(batch)
   if batch.size() > batch.openings.size {

@@ -92,7 +92,7 @@ test "a renaming is replaced on its day, but only with a cancellation, and by on
   two_names = Refusal.two_names(1, date("2028-01-01"))
   expect index.apply(Batch { renamings: [corrected] }) fails refusal and refusal == two_names
 
-  both = [corrected].list() + announcement().renamings
+  both = [corrected, renaming(1, "Station Street", "2028-01-01")].list()
   expect index.apply(Batch { ..calling_off(), renamings: each(both, both.reversed()) }) fails second
     and second == two_names
 
@@ -189,13 +189,37 @@ test "a cancellation that finds no renaming is skipped, but its street has to be
 expect "{Refusal.unknown_street(99)}"
   == "street 99 has a renaming, move or cancellation, but no opening"
 
+const renamed_and_cancelled = Refusal.renamed_and_cancelled(1, date("2028-01-01"))
+
+expect "{renamed_and_cancelled}"
+  == "one batch both renames street 1 on 2028-01-01 and calls that off"
+
 test "joining a renaming's batch with the one that calls it off doesn't keep the renaming" {
   var index = index_of([opening(1, "Mill Lane", "1900-01-01")])
-  expect index.apply(Batch { ..calling_off(), renamings: announcement().renamings }) fails _
+  postponed = [renaming(1, "Station Road", "2029-07-01")].first_items(each(0, 1))
+  joined = Batch { ..calling_off(), renamings: announcement().renamings + postponed }
+  expect index.apply(joined) fails refusal and refusal == renamed_and_cancelled
   expect address(index, 1, "2028-01-01") == "Mill Lane, Eastwick"
+  expect candidates(index, "Station Road").is_empty()
 }
 
-test "a batch doesn't call off its own renaming" {
+test "a batch that calls off its own renaming is refused, whatever the index holds" {
+  var index = each(
+    announced(),
+    Index.new(),
+    index_of([opening(1, "Mill Lane", "2030-01-01")]),
+    index_of([opening(1, "Station Road", "2028-01-01")]),
+    index_of([opening(1, "Mill Lane"), opening(2, "Station Road")]),
+    index_of([opening(1, "Mill Lane")], [renaming(1, "Station Way", "2028-01-01")]),
+  )
+
+  before = copy index
+  both = Batch { ..calling_off(), renamings: [renaming(1, "Station Road ", "2028-01-01")] }
+  expect index.apply(both) fails refusal and refusal == renamed_and_cancelled
+  claim identical(index, before)
+}
+
+test "a batch's own renaming stays if a cancellation spells it another way" {
   var index = announced()
   send(
     edit index,
@@ -203,8 +227,8 @@ test "a batch doesn't call off its own renaming" {
       openings: [opening(3, "Quay")],
       renamings: [renaming(3, "Pier", "2028-01-01"), renaming(2, "Abbey Lane", "2028-01-01")],
       cancellations: [
-        cancellation(3, "Pier", "2028-01-01"),
-        cancellation(2, "Abbey Lane", "2028-01-01"),
+        cancellation(3, "PIER", "2028-01-01"),
+        cancellation(2, "Abbey  Lane", "2028-01-01"),
       ],
     },
     twice: each(false, true),

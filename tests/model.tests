@@ -93,6 +93,7 @@ fn combined(records: Batch, batch: Batch) -> Batch? {
   all = joined(records, batch)
   if not blank_streets(batch).is_empty() { return none }
   if batch.cancellations.any(a => opening_of(all, a.street) is none) { return none }
+  if batch.renamings.any(a => cancels(batch, a)) { return none }
   is_sensible = opens_once(all) and renames_sensibly(all) and moves_sensibly(all)
   if is_sensible and shares_no_name(all) { all } else { none }
 }
@@ -183,6 +184,8 @@ fn is_true(refusal: Refusal, records: Batch, batch: Batch) -> Bool {
     }
     :two_towns(id, on) =>
       towns_given(batch, id, on).any(a => { towns_given(all, id, on).any(b => not matches(a, b)) })
+    :renamed_and_cancelled(id, on) =>
+      batch.renamings.any(a => a.street == id and a.on == on and cancels(batch, a))
     :name_taken(Clash { street, other, on }) => {
       day = on else all_dates[0]
       address = address_on(all, street, day) else return false

@@ -50,6 +50,7 @@ fn PlainIndex.plus(take self, batch: Batch) -> PlainIndex? {
   }
 
   for Cancellation { street, name, on } in batch.cancellations {
+    if batch.renamings.has(Renaming { street, name, on }) { return none }
     edit records = try next.streets.get(street)
     if records.names[0].0 != on {
       records.names.retain(((since, given)) => since != on or given != name)
