@@ -68,7 +68,7 @@ Refusal is Shown {
 
 // Records all of a batch, or refuses it and changes nothing. What the index already has is skipped,
 // so it's safe to send a batch twice in a row.
-pub fn Index.apply(edit self, batch: Batch) fails Refusal {
+pub fn Index.apply(edit self, batch: Batch) -> ignorable List<Cancellation> fails Refusal {
   claim if fails { identical(self, old self) }
   claim if old @streets.naming_count + batch.size() > max_namings { fails :full }
   claim terminates
@@ -91,6 +91,7 @@ pub fn Index.apply(edit self, batch: Batch) fails Refusal {
 
   plan = @check(batch)
   @write_plan(plan, batch)
+  []
 }
 
 // Whether each street that has gained or lost an address on a day has a record that's dated no

@@ -1,4 +1,4 @@
-import streetnames { Batch, Clash, Index, Period, Refusal }
+import streetnames { Batch, Cancellation, Clash, Index, Period, Refusal }
 import ./helpers { address, cancellation, date, index_of, move, opening, renaming }
 
 fn announcement() -> Batch {
@@ -160,6 +160,23 @@ test "a name that was entered for the wrong street goes to the right one" {
   right = renaming(2, "Station Road", "2028-01-01")
   send(edit index, Batch { ..calling_off(), renamings: [right] }, twice: each(false, true))
   expect candidates(index, "Station Road") == ["2 Church Lane: 2028-01-01.."]
+}
+
+test "the cancellations that were skipped are reported, in the order listed" {
+  var index = announced()
+  expect index.apply(Batch { moves: [move(2, "Westby", "2028-01-01")] }).is_empty()
+  cancellations: List<Cancellation> = [
+    cancellation(1, "Station Road", "2028-01-02"),
+    cancellation(1, "Station Road", "2028-01-01"),
+    cancellation(2, "Church Lane", "2028-01-01"),
+    cancellation(1, "Mill Lane", "1900-01-01"),
+    cancellation(1, "station road", "2028-01-01"),
+    cancellation(1, "Station Road", "2028-01-01"),
+  ]
+
+  expect index.apply(Batch { cancellations }) == [0, 2, 3, 4].map(at => cancellations[at])
+  expect address(index, 1, "2028-01-01") == "Mill Lane, Eastwick"
+  expect address(index, 2, "2028-01-01") == "Church Lane, Westby"
 }
 
 test "a cancellation that finds no renaming is skipped, but its street has to be known" {
