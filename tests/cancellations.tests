@@ -37,12 +37,12 @@ fn taken(street: u64, other: u64, on: Str) -> Refusal {
   :name_taken(Clash { street, other, on: date(on) })
 }
 
-// The second time has to take no more room.
-fn send(edit index: Index, batch: Batch, twice: Bool) {
-  index.apply(batch)
+// The second time has to skip every cancellation, and take no more room.
+fn send(edit index: Index, batch: Batch, twice: Bool, skipped: List<Cancellation> = []) {
+  expect index.apply(batch) == skipped
   if not twice { return }
   size = index.size_in_bytes()
-  index.apply(batch)
+  expect index.apply(batch) == batch.cancellations
   expect index.size_in_bytes() == size
 }
 
@@ -62,9 +62,9 @@ test "a renaming is called off, and counts as new if it's sent again" {
 
 test "an old cancellation leaves a later renaming of its day alone" {
   var index = announced()
-  index.apply(calling_off())
-  index.apply(Batch { renamings: [renaming(1, "Station Way", "2028-01-01")] })
-  index.apply(calling_off())
+  expect index.apply(calling_off()).is_empty()
+  expect index.apply(Batch { renamings: [renaming(1, "Station Way", "2028-01-01")] }).is_empty()
+  expect index.apply(calling_off()) == calling_off().cancellations
   expect address(index, 1, "2028-01-01") == "Station Way, Eastwick"
   expect candidates(index, "Station Road").is_empty()
 }
@@ -75,6 +75,8 @@ test "a renaming is postponed" {
   send(edit index, Batch { ..calling_off(), renamings: [later] }, twice: each(false, true))
   expect candidates(index, "Mill Lane") == ["1 Mill Lane: 1900-01-01..2029-07-01"]
   expect candidates(index, "Station Road") == ["1 Mill Lane: 2029-07-01.."]
+  expect address(index, 1, "2028-01-01") == "Mill Lane, Eastwick"
+  expect address(index, 1, "2029-07-01") == "Station Road, Eastwick"
 }
 
 test "a renaming is brought forward" {
@@ -238,19 +240,16 @@ test "a batch that calls off its own renaming is refused, whatever the index hol
 
 test "a batch's own renaming stays if a cancellation spells it another way" {
   var index = announced()
-  send(
-    edit index,
-    Batch {
-      openings: [opening(3, "Quay")],
-      renamings: [renaming(3, "Pier", "2028-01-01"), renaming(2, "Abbey Lane", "2028-01-01")],
-      cancellations: [
-        cancellation(3, "PIER", "2028-01-01"),
-        cancellation(2, "Abbey  Lane", "2028-01-01"),
-      ],
-    },
-    twice: each(false, true),
-  )
+  batch = Batch {
+    openings: [opening(3, "Quay")],
+    renamings: [renaming(3, "Pier", "2028-01-01"), renaming(2, "Abbey Lane", "2028-01-01")],
+    cancellations: [
+      cancellation(3, "PIER", "2028-01-01"),
+      cancellation(2, "Abbey  Lane", "2028-01-01"),
+    ],
+  }
 
+  send(edit index, batch, twice: each(false, true), skipped: batch.cancellations)
   expect address(index, 3, "2028-01-01") == "Pier, Eastwick"
   expect address(index, 2, "2028-01-01") == "Abbey Lane, Eastwick"
 }

@@ -115,6 +115,12 @@ fn is_about(a: Cancellation, b: Renaming) -> Bool {
   a.street == b.street and a.on == b.on and is_same(a.name, b.name)
 }
 
+// A renaming on the opening day only repeats the opening.
+fn skipped(records: Batch, batch: Batch) -> List<Cancellation> {
+  renamings = records.renamings.filter(a => opening_of(records, a.street)?.on != a.on)
+  batch.cancellations.filter(a => not renamings.any(b => is_about(a, b)))
+}
+
 fn blank_streets(all: Batch) -> List<StreetId> {
   all.openings.filter(a => is_blank(a.name) or is_blank(a.town)).map(a => a.street)
     + all.renamings.filter(a => is_blank(a.name)).map(a => a.street)
@@ -307,7 +313,7 @@ fn apply_to_both(edit index: Index, edit records: Batch, batch: Batch) -> Bool {
     return false
   }
 
-  index.apply(batch)
+  expect index.apply(batch) == skipped(records, batch)
   records = all
   true
 }
@@ -435,9 +441,9 @@ fn compare(style: Style, seed: Int, has_moves: Bool = false, has_cancellations: 
     if apply_to_both(edit index, edit records, batch) {
       expect_same_answers(index, records, words, pick(edit rng, all_dates))
 
-      // Sending it twice in a row is the same as sending it once.
+      // Sending it twice in a row is the same as sending it once, and calls off nothing more.
       var twice = copy index
-      twice.apply(batch)
+      expect twice.apply(batch) == batch.cancellations
       expect twice.size_in_bytes() == index.size_in_bytes()
       if has_cancellations {
         expect_same_answers(twice, records, words, pick(edit rng, all_dates))
