@@ -18,7 +18,7 @@ None.
 12. An address leads to a street on a date exactly when the lookup by id gives that street that town and name for that date.
 13. Once a renaming has been called off, every lookup answers as if it had never been sent.
 14. Sending a batch twice in a row gives the same answers as sending it once.
-15. A cancellation calls off only the renaming that it names.
+15. A cancellation calls off only the renaming that it names, or I'm told that it was skipped.
 16. Batches that would be accepted one after another, if joined in that order into one, are either refused or give the same answers.
 
 ## Other rules
@@ -38,7 +38,7 @@ None.
 - Streets don't close, merge or split. A demolished street keeps its name, and a new one can't reuse it until the old one is renamed or moved.
 - A cancellation calls off the renaming that the index had for its street and date before the batch, whether past or still to come, if it spells that name exactly, apart from spaces at its ends. As in a repeat, case and invisible characters count here. The street keeps the name that it had the day before, spelled as it was then, until its next renaming. If the batch renames it earlier, that's the batch's name. Its moves stay, even one on that day.
 - A batch that has a renaming and a cancellation of it is refused as `renamed_and_cancelled`, whatever else is wrong with it, unless it's over the limit of 2^30, which is checked first. One batch can still postpone a renaming, or replace it with another name or spelling.
-- A cancellation that finds no renaming is skipped, and so is one on the opening day. One with a blank name, or for a street with no opening, is refused.
+- A cancellation that finds no renaming is skipped, and so is one on the opening day, even if a renaming repeated the opening. One that's listed twice is reported twice if it's skipped, and not at all if it isn't. One with a blank name, or for a street with no opening, is refused.
 - Rule 5 holds for cancellations too. If another street has the old name on any day that the street would now keep it, the batch is refused as `name_taken`. So both halves of a swap are called off in one batch.
 - Nothing is remembered of a cancellation. If the renaming is sent again later, it counts as new, and the old cancellation would call it off again.
 - A mistake in an accepted opening or move is corrected by building a new index from the corrected records.

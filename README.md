@@ -57,10 +57,15 @@ fn main() {
   planned = Date { year: 2028, month: 1, day: 1 }
   postponed = Date { year: 2029, month: 7, day: 1 }
   index.apply(Batch { renamings: [Renaming { street: 4, name: "Station Road", on: planned }] })
-  index.apply(Batch {
+  skipped = index.apply(Batch {
     cancellations: [Cancellation { street: 4, name: "Station Road", on: planned }],
     renamings: [Renaming { street: 4, name: "Station Road", on: postponed }],
   })
+
+  // A mistyped name or date would show up here.
+  for missed in skipped {
+    Console.print("street {missed.street} had no renaming to {missed.name} on {missed.on}")
+  }
 
   for date in [planned, postponed] {
     address = index.address_of(4, on: date) else continue
@@ -73,7 +78,7 @@ demo/main.stet is a longer example. Build and run it with `stet build demo/main.
 
 | Call | What it does |
 |-|-|
-| `apply(batch)` | Records openings, renamings and moves, and calls off renamings, in any order, or fails with a `Refusal` and changes nothing. It skips what it already has, so a batch can be sent twice in a row. |
+| `apply(batch)` | Records openings, renamings and moves, and calls off renamings, in any order, or fails with a `Refusal` and changes nothing. It skips what it already has, so a batch can be sent twice in a row. Returns the cancellations that matched no renaming, in the order listed. |
 | `resolve(town, name, on, today)` | Returns the street that had the name in that town on a date, with its id and the name and town that it has today, or none. On the day of a renaming or move, the new address counts. |
 | `candidates(town, name, today)` | Returns every street that has had the name in that town or is due to, each once, with its name and town today and the periods when it did. |
 | `address_of(street, on)` | Returns the town and name that the street with this id had on a date, or none if the id is unknown or the street hadn't opened. |
@@ -83,7 +88,7 @@ A street's id is any u64 of yours, such as its number in a register.
 
 A street has a name until its next renaming, and is in a town until its next move. Either can be recorded late or announced ahead, so a late move takes the street's later names along, and a late renaming lasts through later moves. A move and a renaming on one day take effect together. To rename a town or merge it into another, move each of its streets.
 
-A cancellation gives the street, name and date of a renaming that the index had before the batch, whether past or still to come, and calls it off. It has to spell the name exactly as the renaming did, apart from spaces at its ends, and is otherwise skipped. Lookups then answer as if the renaming had never been sent: the street keeps the name that it had the day before until its next renaming, and its moves stay. One batch can postpone a renaming, or replace it with another name or spelling. Openings and moves can't be called off.
+A cancellation gives the street, name and date of a renaming that the index had before the batch, whether past or still to come, and calls it off. It has to spell the name exactly as the renaming did, apart from spaces at its ends. Otherwise it's skipped, and the batch is still accepted, so **check the list that `apply` returns.** Once a renaming is called off, lookups answer as if it had never been sent: the street keeps the name that it had the day before until its next renaming, and its moves stay. One batch can postpone a renaming, or replace it with another name or spelling. Openings and moves can't be called off.
 
 A batch has no order, so one that has both a renaming and its cancellation is refused. Batches that are joined into one, as when a phone catches up, are thus either refused or give the same answers. If they're refused, send them one at a time.
 

@@ -67,7 +67,8 @@ Refusal is Shown {
 }
 
 // Records all of a batch, or refuses it and changes nothing. What the index already has is skipped,
-// so it's safe to send a batch twice in a row.
+// so it's safe to send a batch twice in a row. Returns the cancellations that matched no renaming,
+// and so called nothing off, in the order listed.
 pub fn Index.apply(edit self, batch: Batch) -> ignorable List<Cancellation> fails Refusal {
   claim if fails { identical(self, old self) }
   claim if old @streets.naming_count + batch.size() > max_namings { fails :full }
@@ -91,7 +92,7 @@ pub fn Index.apply(edit self, batch: Batch) -> ignorable List<Cancellation> fail
 
   plan = @check(batch)
   @write_plan(plan, batch)
-  []
+  plan.skipped
 }
 
 // Whether each street that has gained or lost an address on a day has a record that's dated no

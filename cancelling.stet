@@ -23,7 +23,10 @@ fn Draft.add_cancellation(edit self, index: Index, batch: Batch, source: u32) fa
   if is_blank(cancellation.name) { fail :blank_name(cancellation.street) }
   start =
     @start_of(index, batch, cancellation.street) else fail :unknown_street(cancellation.street)
-  if not index.has_renaming(cancellation) { return }
+  if not index.has_renaming(cancellation) {
+    @skipped.push(cancellation)
+    return
+  }
 
   // It gets its name once it's linked with the street's other namings.
   @cancellations.push(Step {

@@ -40,6 +40,7 @@ data Plan {
   new_name_count: Size,
   new_street_count: Size,
   new_address_count: Size,
+  skipped: List<Cancellation>,
 }
 
 // What's been read of a batch so far, with the moves and cancellations apart from the other
@@ -50,6 +51,7 @@ type Draft {
   steps: List<Step> = [],
   moves: List<Step> = [],
   cancellations: List<Step> = [],
+  skipped: List<Cancellation> = [],
   towns: Names = Names(town_spacing),
   names: Names = Names(),
   new_towns: List<NewTown> = [],
@@ -89,13 +91,14 @@ fn Index.check(self, batch: Batch, limit: Size = max_namings) -> Plan fails Refu
   spec by_street = draft.steps
   draft.steps.sort_by_int(step => step.since)
   proof order_is_ignored(self, by_street, draft.steps)
-  Draft { steps, names, new_towns, opening_steps, .. } = take draft
+  Draft { steps, names, new_towns, opening_steps, skipped, .. } = take draft
   Plan {
     steps,
     new_towns,
     new_name_count: names.key_count(),
     new_street_count: opening_steps.count,
     new_address_count,
+    skipped,
   }
 }
 

@@ -34,7 +34,10 @@ fn postpone_all() {
     renamings: renamings.map(renaming => Renaming { ..renaming, on: postponed }),
   }
 
-  timed("  its batch", () => index.apply(postponement))
+  timed("  its batch", () => ensure(index.apply(postponement).is_empty(), "none is skipped"))
+  timed("  sent again", () => {
+    ensure(index.apply(postponement) == postponement.cancellations, "all are skipped, in order")
+  })
 
   for street, Renaming { street: id, name, .. } in renamings {
     town = town_of(street)
@@ -69,7 +72,10 @@ fn most_cancellations() {
     index.apply(batch)
   }
 
-  timed("  its batch", () => index.apply(Batch { cancellations }))
+  timed(
+    "  its batch",
+    () => ensure(index.apply(Batch { cancellations }).is_empty(), "none is skipped"),
+  )
 
   for id, name in names {
     for date in dates {
