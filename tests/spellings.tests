@@ -35,6 +35,17 @@ test "extra spaces and invisible characters don't hide a street, but a missing s
   expect found(index, town, "\u{200b} \u{ad}") == "nothing"
 }
 
+test "nor do direction marks, and they don't make a name another" {
+  var index =
+    index_of([opening(1, "Mill Lane", "1900-01-01"), opening(2, "Church Lane", "1900-01-01")])
+  name = each("\u{202a}Mill Lane\u{202c}", "Mill \u{202b} Lane", "Mi\u{61c}ll Lane")
+  candidates = index.candidates("\u{2068}Eastwick\u{2069}", name, today)
+  expect candidates.map(street => "{street.id} {street.current_name}") == ["1 Mill Lane"]
+
+  twin = opening(3, "\u{202d}Mill Lane\u{202c}", "2028-01-01")
+  expect index.apply(Batch { openings: [twin] }) fails :name_taken(_)
+}
+
 test "a spelling keeps its inner spaces and invisible characters, even in a repeat" {
   name = each("Mill  Lane", "Mill\tLane", "\u{200b} Mill Lane", "Mill Lane\u{feff}")
   var index = index_of([opening(1, " {name}\u{a0}")])
