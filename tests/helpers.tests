@@ -1,5 +1,6 @@
 import streetnames { Batch, Cancellation, Index, Move, Opening, Renaming, StreetId }
 import time { Date }
+import unicode
 
 pub const today = Date { year: 2027, month: 1, day: 8 }
 
@@ -35,4 +36,17 @@ pub fn meant(index: Index, name: Str, on: Str, town: Str = "Eastwick") -> Text {
 pub fn address(index: Index, street: StreetId, on: Str) -> Text {
   found = index.address_of(street, date(on)) else return "nothing"
   "{found.name}, {found.town}"
+}
+
+// Returns the characters that have a Unicode property.
+pub fn chars_with(property: Str) -> List<Char> {
+  ranges = unicode.property_ranges(property) else panic("a test's properties are known")
+  var chars = List<Char>()
+  for range in ranges.chunks(2) {
+    for code in range[0]..=range[1] {
+      chars.push(Char.of(u32(code)) else panic("a test's properties leave out the surrogates"))
+    }
+  }
+
+  chars
 }

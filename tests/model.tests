@@ -51,8 +51,18 @@ fn words_in(style: Style) -> Words {
       names: ["Quay", " Quay", "QUAY\u{2003}", "Old Quay", "Old  Quay", "Rué ", "Rué"],
     }
     :pasted => Words {
-      towns: ["St Ives", "\u{feff}St\u{a0}Ives", "StIves"],
-      names: ["A B", "A  B", "a\tb", "\u{200b} A B", "A\u{ad}B", "AB", "A\u{200d}B", "A-B"],
+      towns: ["St Ives", "\u{feff}St\u{a0}Ives", "StIves", "\u{2068}St Ives\u{2069}"],
+      names: [
+        "A B",
+        "A  B",
+        "a\tb",
+        "\u{200b} A B",
+        "A\u{ad}B",
+        "AB",
+        "A\u{200d}B",
+        "A-B",
+        "\u{202a}A\u{61c}B\u{202c}",
+      ],
     }
     :greek => Words {
       towns: ["Αθήνα", "ΑΘΗΝΑ", "Ἀθῆναι"],

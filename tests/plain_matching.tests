@@ -4,11 +4,12 @@
 import unicode
 import ../tables/matching { is_blank, key_of }
 
+const invisible = "\u{ad}\u{200b}\u{200e}\u{200f}\u{2060}\u{feff}"
+  + "\u{61c}\u{202a}\u{202b}\u{202c}\u{202d}\u{202e}\u{2066}\u{2067}\u{2068}\u{2069}"
+
 pub fn plain_key(name: Str) -> Text {
   var text: Text = name
-  for char in "\u{ad}\u{200b}\u{200e}\u{200f}\u{2060}\u{feff}".chars {
-    text = text.replace("{char}", "")
-  }
+  for char in invisible.chars { text = text.replace("{char}", "") }
 
   text = unicode.nfd(unicode.name_key(unicode.words(text).join(" ")))
   for sign in "\u{2018}\u{2019}\u{2bc}".chars { text = text.replace("{sign}", "'") }

@@ -1,7 +1,7 @@
 // Names are found as they're printed and typed.
 
 import streetnames { Batch, Candidate, Index, Period }
-import ./helpers { date, index_of, meant, opening, renaming, today }
+import ./helpers { chars_with, date, index_of, meant, opening, renaming, today }
 
 // Says what a name means in a town whose streets have no dates.
 fn found(index: Index, town: Str, name: Str) -> Text { meant(index, name, "2000-01-01", town) }
@@ -44,6 +44,20 @@ test "nor do direction marks, and they don't make a name another" {
 
   twin = opening(3, "\u{202d}Mill Lane\u{202c}", "2028-01-01")
   expect index.apply(Batch { openings: [twin] }) fails :name_taken(_)
+}
+
+test "every direction mark that Unicode has is ignored, wherever it stands" {
+  mark = each(chars_with("Bidi_Control"))
+  plain = each("Mill Lane", "Cafe\u{301} Quay", "شارع النيل", "{"x".repeat(55)} Row")
+  chars = plain.char_list()
+  for at in 0..=chars.size {
+    marked = "{Text.from_chars(chars[..at])}{mark}{Text.from_chars(chars[at..])}"
+    for (stored, typed) in [(plain[..], marked[..]), (marked[..], plain[..])] {
+      var index = index_of([opening(1, stored, town: stored)])
+      expect found(index, typed, typed) == "1 {stored}"
+      expect index.apply(Batch { openings: [opening(2, typed, town: typed)] }) fails :name_taken(_)
+    }
+  }
 }
 
 test "a spelling keeps its inner spaces and invisible characters, even in a repeat" {
@@ -176,6 +190,10 @@ const names: List<List<Text>> = [
   ["Îşık", "ı\u{302}şik", "İ\u{302}ŞIK"],
   ["Î\u{307}şık"],
   ["Vịt", "Vİ\u{323}T", "Vị\u{307}t", "Vı\u{323}\u{307}t"],
+  ["Ştefan", "\u{2066}S\u{327}TEFAN\u{2069}"],
+  ["Ștefan"],
+  ["1丁目", "\u{202e}1\u{61c}丁目"],
+  ["１丁目"],
   ["Żuki"],
   ["Zuki"],
   ["Міст"],
