@@ -11,7 +11,7 @@ None.
 5. A batch is refused if it would give a street two names or two towns on one day, give two streets the same name in the same town on any day, or rename or move a street before it opened.
 6. A batch that contradicts nothing is accepted in whatever order it's written, so streets can swap names, trade towns, or be renamed as they move.
 7. A batch changes only the streets that it has a record of.
-8. Two spellings are the same name if they differ only in case, the spaces at their ends, how an accent was typed, the kind of apostrophe or hyphen, the six invisible characters, the kind and number of spaces between words, Greek accents, or the dot of an i. They get the same answer from every lookup, however long they are. README.md lists the characters.
+8. Two spellings are the same name if they differ only in case, the spaces at their ends, how an accent was typed, the kind of apostrophe or hyphen, the invisible characters (which include the direction marks), the kind and number of spaces between words, Greek accents, or the dot of an i. They get the same answer from every lookup, however long they are. README.md lists the characters.
 9. Names that differ in any other way are never taken for each other.
 10. "The same name" means one thing, for towns as for streets, and for batches as for lookups.
 11. From its opening on, a street has exactly one town and one name each day.

@@ -114,13 +114,13 @@ Two spellings are the same name if they differ only in these ways, in any combin
 |-|-|
 | Case, and how an accent was typed | They don't count, so "Straße" is "STRASSE", and é is e followed by U+0301. |
 | White space | It's ignored at the ends. Inside, a run of any kind is one plain space. |
-| Invisible characters | U+00AD, U+200B, U+200E, U+200F, U+2060 and U+FEFF are ignored, as if removed first. |
+| Invisible characters | U+00AD, U+200B, U+2060, U+FEFF and the direction marks U+061C, U+200E, U+200F, U+202A–202E and U+2066–2069 are ignored, as if removed first. |
 | Apostrophes | U+0027, U+2018, U+2019 and U+02BC are one sign. |
 | Hyphens | U+002D, U+2010, U+2011 and U+2013 are one sign. |
 | Greek accents | Accents, diaereses and breathings on Greek letters are ignored, so "ΟΔΟΣ" is "Οδός". |
 | Turkish i | I, i, İ and ı are one letter, also when the dot above is typed as a character of its own. |
 
-Everything else counts: accents on Latin and Cyrillic letters, a missing apostrophe or space, a space for a hyphen, and "St" for "Street". A street's name and town are shown as its own records spelled them, without the spaces at their ends.
+Everything else counts: accents on Latin and Cyrillic letters, a missing apostrophe or space, a space for a hyphen, and "St" for "Street". So do differences that are easy to miss, such as ´ (U+00B4) for an apostrophe, Ş for Ș, е for ё, and １ for 1. A street's name and town are shown as its own records spelled them, without the spaces at their ends.
 
 **A town can't have two streets whose names differ only in these ways at once,** such as "Sıra" and "Sira", since a document in capitals can't tell them apart. Such a batch is refused as `name_taken`. Likewise, two towns whose names differ only in these ways are one town, so add a district or a code to tell them apart.
 

@@ -45,7 +45,11 @@ pub fn tidy(name: Str) -> Text {
 }
 
 fn is_invisible(char: Char) -> Bool {
-  char is '\u{ad}' | '\u{200b}' | '\u{200e}' | '\u{200f}' | '\u{2060}' | '\u{feff}'
+  char is '\u{ad}' | '\u{200b}' | '\u{2060}' | '\u{feff}' or is_direction_mark(char)
+}
+
+fn is_direction_mark(char: Char) -> Bool {
+  char is '\u{61c}' | '\u{200e}' | '\u{200f}' | '\u{202a}'..='\u{202e}' | '\u{2066}'..='\u{2069}'
 }
 
 // ŉ is here because its case folds to U+02BC and an n.
