@@ -1,5 +1,5 @@
 import streetnames { Batch, Clash, Index, Street }
-import ./helpers { date, index_of, meant, opening, renaming, today }
+import ./helpers { date, index_of, meant, move, opening, renaming, today }
 
 expect meant(Index.new(), "Mill Lane", "2000-01-01") == "nothing"
 
@@ -80,6 +80,17 @@ test "a blank name or town is refused" {
   expect index_of([opening(1, blank)]) fails :blank_name(1)
   expect index_of([opening(1, "Quay", town: blank)]) fails :blank_name(1)
   expect index_of([opening(1, "Quay")], [renaming(1, blank, "1998-04-01")]) fails :blank_name(1)
+}
+
+test "so is one that shows nothing, but such a character still counts in a name" {
+  var index =
+    index_of([opening(1, "Mill Lane", "1900-01-01"), opening(2, "Church Lane", "1900-01-01")])
+  blank = each("\u{0}", "\u{3164}", "\u{202a}\u{202c}", "\u{200d} \u{fe0f}")
+  expect index.apply(Batch { openings: [opening(3, blank, "2028-01-01")] }) fails :blank_name(3)
+  expect index.apply(Batch { moves: [move(1, blank, "2028-01-01")] }) fails :blank_name(1)
+
+  index.apply(Batch { openings: [opening(3, "Mill\u{200c} Lane", "2028-01-01")] })
+  expect index.candidates("Eastwick", "Mill Lane", today).map(street => street.id) == [1]
 }
 
 test "a name that every town has leads to each town's own street" {
