@@ -8,7 +8,7 @@ import streetnames {
 }
 import time { Date }
 import unicode
-import ./plain_matching { plain_key }
+import ./plain_matching { is_plainly_blank, plain_key }
 
 // There are so few of everything that records often collide.
 const street_count = 5
@@ -132,10 +132,10 @@ fn skipped(records: Batch, batch: Batch) -> List<Cancellation> {
 }
 
 fn blank_streets(all: Batch) -> List<StreetId> {
-  all.openings.filter(a => is_blank(a.name) or is_blank(a.town)).map(a => a.street)
-    + all.renamings.filter(a => is_blank(a.name)).map(a => a.street)
-    + all.moves.filter(a => is_blank(a.town)).map(a => a.street)
-    + all.cancellations.filter(a => is_blank(a.name)).map(a => a.street)
+  all.openings.filter(a => is_plainly_blank(a.name) or is_plainly_blank(a.town)).map(a => a.street)
+    + all.renamings.filter(a => is_plainly_blank(a.name)).map(a => a.street)
+    + all.moves.filter(a => is_plainly_blank(a.town)).map(a => a.street)
+    + all.cancellations.filter(a => is_plainly_blank(a.name)).map(a => a.street)
 }
 
 fn opens_once(all: Batch) -> Bool {
@@ -234,8 +234,6 @@ fn has_record(all: Batch, street: StreetId, on: Date?) -> Bool {
   not (names_given(all, street, on) + towns_given(all, street, on)).is_empty()
 }
 
-fn is_blank(name: Str) -> Bool { plain_key(name).is_empty() }
-
 fn is_same(a: Str, b: Str) -> Bool { unicode.trim(a) == unicode.trim(b) }
 
 fn matches(a: Str, b: Str) -> Bool { plain_key(a) == plain_key(b) }
@@ -330,7 +328,7 @@ fn apply_to_both(edit index: Index, edit records: Batch, batch: Batch) -> Bool {
 
 fn pick<T: Copy>(edit rng: random.Rng, items: [T]) -> T { items[rng.below(items.size)] }
 
-const blanks: List<Text> = [" ", "\u{200b} \u{ad}"]
+const blanks: List<Text> = [" ", "\u{200b} \u{ad}", "\u{0}", "\u{3164} \u{202a}\u{fe0f}"]
 
 fn pick_word(edit rng: random.Rng, words: [Text]) -> Text {
   if rng.chance(0.01) { pick(edit rng, blanks) } else { pick(edit rng, words) }

@@ -1,5 +1,5 @@
 import streetnames { Batch, Clash, Index, Street }
-import ./helpers { date, index_of, meant, move, opening, renaming, today }
+import ./helpers { cancellation, chars_with, date, index_of, meant, move, opening, renaming, today }
 
 expect meant(Index.new(), "Mill Lane", "2000-01-01") == "nothing"
 
@@ -91,6 +91,23 @@ test "so is one that shows nothing, but such a character still counts in a name"
 
   index.apply(Batch { openings: [opening(3, "Mill\u{200c} Lane", "2028-01-01")] })
   expect index.candidates("Eastwick", "Mill Lane", today).map(street => street.id) == [1]
+}
+
+test "no record gets in with a name or town that Unicode says has nothing to show" {
+  var index = index_of([opening(1, "Mill Lane")])
+  for char in chars_with(each("White_Space", "Cc", "Default_Ignorable_Code_Point")) {
+    for blank in ["{char}", "{char} \u{2800}\u{200b}{char}"] {
+      batches = [
+        Batch { openings: [opening(2, blank)] },
+        Batch { openings: [opening(2, "Quay", town: blank)] },
+        Batch { renamings: [renaming(1, blank, "2028-01-01")] },
+        Batch { moves: [move(1, blank, "2028-01-01")] },
+        Batch { cancellations: [cancellation(1, blank, "2028-01-01")] },
+      ]
+
+      for batch in batches { expect index.apply(batch) fails :blank_name(_) }
+    }
+  }
 }
 
 test "a name that every town has leads to each town's own street" {

@@ -26,6 +26,32 @@ pub fn plain_key(name: Str) -> Text {
   unicode.nfc(text)
 }
 
+// The first and last of each range of characters that count in a name, but can't be all of it.
+const unseen = [
+  (0x0, 0x1f),
+  (0x7f, 0x9f),
+  (0x34f, 0x34f),
+  (0x115f, 0x1160),
+  (0x17b4, 0x17b5),
+  (0x180b, 0x180f),
+  (0x200c, 0x200d),
+  (0x2061, 0x206f),
+  (0x2800, 0x2800),
+  (0x3164, 0x3164),
+  (0xfe00, 0xfe0f),
+  (0xffa0, 0xffa0),
+  (0xfff0, 0xfff8),
+  (0x1bca0, 0x1bca3),
+  (0x1d173, 0x1d17a),
+  (0xe0000, 0xe0fff),
+]
+
+pub fn is_plainly_blank(name: Str) -> Bool {
+  plain_key(name).chars.all(char => {
+    char == ' ' or unseen.any(((first, last)) => first <= Int(char) <= last)
+  })
+}
+
 fn is_greek_accent(before: [Char], char: Char) -> Bool {
   if not unicode.nfd("ὰάᾶϊἀἁ").chars.any(mark => mark == char and is_mark(mark)) { return false }
   letter = before.last_where(other => not is_mark(other)) else return false
@@ -51,8 +77,18 @@ test "every character has the plain version's key" {
     for name in ["a{char}b", "{char}\u{301}", "α{char}\u{301}", "ı{char}\u{307}"] {
       expect key_of(name) == plain_key(name)
     }
+  }
+}
 
-    expect is_blank("{char}") == plain_key("{char}").is_empty()
+test "every character is blank as in the plain version, but none makes a name with a letter blank" {
+  set_time_limit(120s)
+  for code in 0..0x11_0000 {
+    char = Char.of(u32(code)) else continue
+    expect is_blank("{char}") == is_plainly_blank("{char}")
+    if is_blank("{char}") {
+      name = "{char}a{char}"
+      expect not is_blank(name) and key_of(name) == plain_key(name)
+    }
   }
 }
 
