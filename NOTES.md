@@ -31,7 +31,7 @@ None.
 - A street's name and town are shown as its own records spelled them, without the spaces at their ends. Invisible characters are kept, and so is a space between one of them and the name.
 - An opening or renaming counts as a repeat only if its name is spelled exactly as before, apart from spaces at its ends. Another spelling on the same day is a second name. A repeated opening is compared with the town that the street opened in, in any spelling.
 - A move is a repeat if the street's opening or another move gives it the same town that day, in any spelling. The spelling that was accepted first stays. Within a batch that's the one listed first, openings before moves.
-- A name or town with nothing but white space and the invisible characters is blank.
+- A lookup doesn't refuse a blank name or town, and just finds nothing.
 - The Greek marks that are ignored are the acute (tonos), grave, perispomeni, diaeresis and both breathings, whether they're part of the letter or typed after it. Other marks on a Greek letter count, such as a macron, a breve or a Latin circumflex. An iota subscript matches a written iota, so "ᾳ" is "αι" and not "α". An accent that's a sign beside the letter, as in "΄Α", isn't on it, and counts.
 - A dot belongs to an i if it sits directly on it, even if the i has a mark below or an accent over the dot. So "İ" with another dot typed after it is still i. A dot over an accent counts.
 - Where a city has two streets of one name at once, give the district as the town.

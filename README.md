@@ -104,7 +104,7 @@ Nothing is remembered of a cancellation, or of the renaming that it called off. 
 | `moved_before_opening` | moves a street before it opened |
 | `opened_twice` | opens a street again with another town, name or date than it opened with |
 | `unknown_street` | has a renaming, move or cancellation for a street that has no opening |
-| `blank_name` | has a name or town with nothing in it but white space and the invisible characters below |
+| `blank_name` | has a name or town that shows nothing, as listed below, even in a cancellation |
 | `full` | would take the index past 1,048,576 towns, or 2^30 openings, renamings and moves. A cancellation counts as one in its batch, and a renaming that was called off still counts |
 
 ## Which spellings are the same name
@@ -123,6 +123,8 @@ Two spellings are the same name if they differ only in these ways, in any combin
 Everything else counts: accents on Latin and Cyrillic letters, a missing apostrophe or space, a space for a hyphen, and "St" for "Street". So do differences that are easy to miss, such as ´ (U+00B4) for an apostrophe, Ş for Ș, е for ё, and １ for 1. A street's name and town are shown as its own records spelled them, without the spaces at their ends.
 
 **A town can't have two streets whose names differ only in these ways at once,** such as "Sıra" and "Sira", since a document in capitals can't tell them apart. Such a batch is refused as `name_taken`. Likewise, two towns whose names differ only in these ways are one town, so add a district or a code to tell them apart.
+
+A name or town is **blank** if it has nothing but white space, the invisible characters and these: U+0000–001F, U+007F–009F, U+034F, U+115F–1160, U+17B4–17B5, U+180B–180F, U+200C–200D, U+2061–206F, U+2800, U+3164, U+FE00–FE0F, U+FFA0, U+FFF0–FFF8, U+1BCA0–1BCA3, U+1D173–1D17A and U+E0000–E0FFF. In a name that isn't blank they count, unless they're white space or direction marks.
 
 ## Size and speed
 Names are interned, and a town's key and a name's are hashed together into a flat table. A slot holds one dated meaning, or points to a sorted history if the name has had several. Its fields take only the bytes that the index's largest values need, which is 13 in all for the country below, and about two more if streets spell their town in different ways. The layout is in tables/slot.stet.

@@ -20,9 +20,9 @@ const untidy = Sieve(char => {
 // If not, `tidy` would only trim it.
 pub fn may_be_untidy(name: Str) -> Bool { untidy.catches(name) or name.contains("  ") }
 
-// Whether a name's key would be empty.
+// Whether a name would show nothing. One that isn't blank never has an empty key.
 pub fn is_blank(name: Str) -> Bool {
-  name.chars.all(char => char.is_space() or is_invisible(char))
+  name.chars.all(char => char.is_space() or is_invisible(char) or shows_nothing_alone(char))
 }
 
 // Returns a spelling of the same name, with plain signs and i's, no invisible characters, and one
@@ -50,6 +50,27 @@ fn is_invisible(char: Char) -> Bool {
 
 fn is_direction_mark(char: Char) -> Bool {
   char is '\u{61c}' | '\u{200e}' | '\u{200f}' | '\u{202a}'..='\u{202e}' | '\u{2066}'..='\u{2069}'
+}
+
+// A name can't be only these. Being here doesn't make a character one that matching ignores.
+table shows_nothing_alone(char: Char) -> Bool {
+  '\u{0}'..='\u{1f}'        => true  // Controls
+  '\u{7f}'..='\u{9f}'       => true  // More controls
+  '\u{34f}'                 => true  // The grapheme joiner
+  '\u{115f}'..='\u{1160}'   => true  // Hangul fillers
+  '\u{17b4}'..='\u{17b5}'   => true  // Khmer inherent vowels
+  '\u{180b}'..='\u{180f}'   => true  // Mongolian selectors and separator
+  '\u{200c}'..='\u{200d}'   => true  // The non-joiner and joiner
+  '\u{2061}'..='\u{206f}'   => true  // Invisible operators and formatting
+  '\u{2800}'                => true  // The blank in braille
+  '\u{3164}'                => true  // Another Hangul filler
+  '\u{fe00}'..='\u{fe0f}'   => true  // Variation selectors
+  '\u{ffa0}'                => true  // The half-width Hangul filler
+  '\u{fff0}'..='\u{fff8}'   => true  // Reserved for formatting
+  '\u{1bca0}'..='\u{1bca3}' => true  // Shorthand formatting
+  '\u{1d173}'..='\u{1d17a}' => true  // Musical formatting
+  '\u{e0000}'..='\u{e0fff}' => true  // Tags, and more variation selectors
+  else                      => false
 }
 
 // ŉ is here because its case folds to U+02BC and an n.
