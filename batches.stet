@@ -83,6 +83,11 @@ pub fn Index.apply(edit self, batch: Batch) -> ignorable List<Cancellation> fail
   // No street loses a move, or a name that the batch doesn't call off.
   claim @loses_only_cancelled(batch, old self)
 
+  // No batch gets in with both a renaming and its cancellation.
+  claim every renaming in batch.renamings {
+    if batch.cancels(renaming) { fails :renamed_and_cancelled(_, _) or fails :full }
+  }
+
   // The steps that were checked are all written.
   claim if succeeds {
     any Index.check(batch: checked) returned plan {
@@ -118,6 +123,14 @@ spec fn Index.loses_only_cancelled(self, batch: Batch, earlier: Index) -> Bool {
       @streets.namings_at(number).has(naming)
         or batch.calls_off(earlier.streets.id_at(number), naming.since)
     }) and every town in earlier.streets.towns_at(number) { @streets.towns_at(number).has(town) }
+  }
+}
+
+spec fn Batch.cancels(self, renaming: Renaming) -> Bool {
+  any cancellation in @cancellations {
+    cancellation.street == renaming.street
+      and cancellation.on == renaming.on
+      and unicode.trim(cancellation.name) == unicode.trim(renaming.name)
   }
 }
 

@@ -5,6 +5,13 @@ part of streetnames
 
 // Refuses a batch that calls off one of its own renamings, since it can't say which came last.
 fn Batch.check_own_renamings(self) fails Refusal {
+  claim fails == any renaming in @renamings { @cancels(renaming) }
+  claim if fails {
+    fails :renamed_and_cancelled(street, on) and any renaming in @renamings {
+      renaming.street == street and renaming.on == on and @cancels(renaming)
+    }
+  }
+
   if @renamings.is_empty() or @cancellations.is_empty() { return }
   called_off =
     Set.of(@cancellations.map(each => (each.street, day_of(each.on), unicode.trim(each.name))))

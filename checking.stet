@@ -71,6 +71,9 @@ fn Index.check(self, batch: Batch, limit: Size = max_namings) -> Plan fails Refu
 
   claim if succeeds { @gives_one_address_a_day(result.steps) }
   claim if succeeds { @shares_no_name(result.steps) }
+  claim every renaming in batch.renamings {
+    if batch.cancels(renaming) { fails :renamed_and_cancelled(_, _) or fails :full }
+  }
 
   if batch.size() > limit - @streets.naming_count { fail :full }
   batch.check_own_renamings()
