@@ -83,6 +83,9 @@ pub fn Index.apply(edit self, batch: Batch) -> ignorable List<Cancellation> fail
   // No street loses a move, or a name that the batch doesn't call off.
   claim @loses_only_cancelled(batch, old self)
 
+  // The caller is told of just those cancellations that name none of the index's renamings.
+  claim if succeeds { result == (old self).unmatched(batch.cancellations) }
+
   // No batch gets in with both a renaming and its cancellation.
   claim every renaming in batch.renamings {
     if batch.cancels(renaming) { fails :renamed_and_cancelled(_, _) or fails :full }
@@ -124,6 +127,27 @@ spec fn Index.loses_only_cancelled(self, batch: Batch, earlier: Index) -> Bool {
         or batch.calls_off(earlier.streets.id_at(number), naming.since)
     }) and every town in earlier.streets.towns_at(number) { @streets.towns_at(number).has(town) }
   }
+}
+
+spec fn Index.unmatched(self, cancellations: [Cancellation]) -> [Cancellation] {
+  cancellations.filter(cancellation => not @is_matched(cancellation))
+}
+
+// A street's first name is its opening, and the others are its renamings.
+spec fn Index.is_matched(self, cancellation: Cancellation) -> Bool {
+  opaque
+
+  any number: TimelineNumber {
+    any at, naming in @streets.namings_at(number) {
+      at > 0 and cancellation.is_of(@streets.id_at(number), naming, @names)
+    }
+  }
+}
+
+spec fn Cancellation.is_of(self, id: StreetId, naming: Naming, names: Names) -> Bool {
+  @street == id
+    and day_of(@on) == naming.since
+    and unicode.trim(@name).bytes == names.text_of(naming.name)
 }
 
 spec fn Batch.cancels(self, renaming: Renaming) -> Bool {

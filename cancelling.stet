@@ -25,6 +25,9 @@ fn Batch.check_own_renamings(self) fails Refusal {
 fn Draft.add_cancellation(edit self, index: Index, batch: Batch, source: u32) fails Refusal {
   proved require @is_sound(index, batch) and source >= batch.first_cancellation()
   claim if succeeds { @is_sound(index, batch) }
+  claim if succeeds {
+    @skipped == old @skipped + index.unmatched([batch.cancellation(source)])
+  }
 
   cancellation = batch.cancellation(source)
   if is_blank(cancellation.name) { fail :blank_name(cancellation.street) }
@@ -52,10 +55,13 @@ fn Draft.add_cancellation(edit self, index: Index, batch: Batch, source: u32) fa
 
 // Whether the index has the renaming that a cancellation names.
 fn Index.has_renaming(self, cancellation: Cancellation) -> Bool {
+  claim result == @is_matched(cancellation)
+
+  proof id_finds_its_timeline(@streets, cancellation.street)
   timeline = @timeline_of(@streets.find(cancellation.street) else return false)
   day = day_of(cancellation.on)
   @streets.is_renamed_on(timeline, day)
-    and is_spelled(cancellation.name, @names.text(@streets.name_on(timeline, day)))
+    and @names.text(@streets.name_on(timeline, day)) == unicode.trim(cancellation.name)
 }
 
 // Adds the cancellations to the sorted namings. If the batch renames the street on that day too,

@@ -71,6 +71,7 @@ fn Index.check(self, batch: Batch, limit: Size = max_namings) -> Plan fails Refu
 
   claim if succeeds { @gives_one_address_a_day(result.steps) }
   claim if succeeds { @shares_no_name(result.steps) }
+  claim if succeeds { result.skipped == @unmatched(batch.cancellations) }
   claim every renaming in batch.renamings {
     if batch.cancels(renaming) { fails :renamed_and_cancelled(_, _) or fails :full }
   }
@@ -108,6 +109,7 @@ fn Index.check(self, batch: Batch, limit: Size = max_namings) -> Plan fails Refu
 // Turns each record into a step, or refuses one that's wrong by itself.
 fn Index.draft(self, batch: Batch) -> Draft fails Refusal {
   claim if succeeds { result.is_sound(self, batch) }
+  claim if succeeds { result.skipped == @unmatched(batch.cancellations) }
 
   var draft = Draft {}, names = List<Wanted>()
   draft.steps.reserve(batch.naming_count())
@@ -117,10 +119,13 @@ fn Index.draft(self, batch: Batch) -> Draft fails Refusal {
 
   for first in 0..batch.size() by block_size {
     invariant draft.is_sound(self, batch)
+    invariant draft.skipped == @unmatched(batch.cancellations_before(first))
 
     end = min(first + block_size, batch.size())
     names.clear()
     for source in first..end {
+      invariant names.size == max(min(source, batch.naming_count()) - first, 0)
+
       @streets.prefetch_id(batch.street(u32(source)))
       if source >= batch.naming_count() { continue }
       names.push(Wanted(unicode.trim(batch.name(u32(source)))))
@@ -138,6 +143,8 @@ fn Index.draft(self, batch: Batch) -> Draft fails Refusal {
     }
 
     for source in first + names.size..end {
+      invariant draft.skipped == @unmatched(batch.cancellations_before(source))
+
       if batch.is_cancellation(u32(source)) {
         draft.add_cancellation(self, batch, u32(source))
       } else {

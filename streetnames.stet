@@ -20,7 +20,9 @@ import ./tables/names { NameKey, Names, Spelling, Wanted, usual }
 import ./tables/runs { Run }
 import ./tables/slot { Address, Current }
 import ./tables/slots { hash_address }
-import ./tables/streets { Naming, StreetNumber, Streets, Timeline, goes_by, timelines_have_own_ids }
+import ./tables/streets {
+  Naming, StreetNumber, Streets, Timeline, goes_by, id_finds_its_timeline, timelines_have_own_ids,
+}
 import ./tables/table { Table }
 
 // A street's identity, such as its number in a national register. It's unique across all towns.

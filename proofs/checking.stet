@@ -18,6 +18,10 @@ spec fn Batch.calls_off(self, id: StreetId, day: Day) -> Bool {
   }
 }
 
+spec fn Batch.cancellations_before(self, source: Int) -> [Cancellation] {
+  @cancellations[..(source - @first_cancellation()).clamp(0, @cancellations.size)]
+}
+
 // Whether each street that the steps open is new, and is opened once.
 spec fn opens_new_streets(steps: [Step], batch: Batch, streets: Streets) -> Bool {
   (every step in steps {

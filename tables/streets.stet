@@ -159,6 +159,14 @@ pub proof fn timelines_have_own_ids(streets: Streets) {
   }
 }
 
+pub proof fn id_finds_its_timeline(streets: Streets, id: u64) {
+  claim every number: TimelineNumber {
+    if streets.has_timeline(number) and streets.id_at(number) == id {
+      streets.find(id) is some(street) and streets.get(street).named == :timeline(number)
+    }
+  }
+}
+
 pub fn Streets.new() -> Streets {
   claim every number: TimelineNumber { not result.has_timeline(number) }
 
