@@ -80,7 +80,7 @@ pub fn Index.apply(edit self, batch: Batch) -> ignorable List<Cancellation> fail
   // Every street keeps its id, and only an opening adds one.
   claim @gains_only_openings(batch, old self)
 
-  // No street loses a move, or a name that the batch doesn't call off.
+  // No street loses a move, or a name that no cancellation spells, with its street and date.
   claim @loses_only_cancelled(batch, old self)
 
   // The caller is told of just those cancellations that name none of the index's renamings.
@@ -124,7 +124,7 @@ spec fn Index.loses_only_cancelled(self, batch: Batch, earlier: Index) -> Bool {
   every number: TimelineNumber {
     (every naming in earlier.streets.namings_at(number) {
       @streets.namings_at(number).has(naming)
-        or batch.calls_off(earlier.streets.id_at(number), naming.since)
+        or batch.has_cancellation_of(earlier.streets.id_at(number), naming, earlier.names)
     }) and every town in earlier.streets.towns_at(number) { @streets.towns_at(number).has(town) }
   }
 }
@@ -142,6 +142,12 @@ spec fn Index.is_matched(self, cancellation: Cancellation) -> Bool {
       at > 0 and cancellation.is_of(@streets.id_at(number), naming, @names)
     }
   }
+}
+
+spec fn Batch.has_cancellation_of(self, id: StreetId, naming: Naming, names: Names) -> Bool {
+  opaque
+
+  any cancellation in @cancellations { cancellation.is_of(id, naming, names) }
 }
 
 spec fn Cancellation.is_of(self, id: StreetId, naming: Naming, names: Names) -> Bool {

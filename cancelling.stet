@@ -38,6 +38,8 @@ fn Draft.add_cancellation(edit self, index: Index, batch: Batch, source: u32) fa
     return
   }
 
+  proof a_match_is_called_off(index, batch, cancellation)
+
   // It gets its name once it's linked with the street's other namings.
   @cancellations.push(Step {
     source,

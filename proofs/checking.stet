@@ -10,12 +10,27 @@ spec fn Batch.opens_twice(self, step: Step, other: Step) -> Bool {
   @opened_by(step) is some(id) and @opened_by(other) == id
 }
 
-spec fn Batch.calls_off(self, id: StreetId, day: Day) -> Bool {
+// Whether a cancellation names whatever name a street is given on a day.
+spec fn Batch.calls_off(self, id: StreetId, day: Day, streets: Streets, names: Names) -> Bool {
   opaque
 
-  any cancellation in @cancellations {
-    cancellation.street == id and day_of(cancellation.on) == day
+  every number: TimelineNumber {
+    every naming in streets.namings_at(number) {
+      if streets.id_at(number) == id and naming.since == day {
+        @has_cancellation_of(id, naming, names)
+      }
+    }
   }
+}
+
+// A street has one timeline, and that has one name a day.
+proof fn a_match_is_called_off(index: Index, batch: Batch, cancellation: Cancellation) {
+  require batch.cancellations.has(cancellation), index.is_matched(cancellation)
+  claim index.streets.has_id(cancellation.street)
+  claim batch.calls_off(cancellation.street, day_of(cancellation.on), index.streets, index.names)
+
+  timelines_have_own_ids(index.streets)
+  id_finds_its_timeline(index.streets, cancellation.street)
 }
 
 spec fn Batch.cancellations_before(self, source: Int) -> [Cancellation] {
@@ -42,7 +57,7 @@ spec fn are_from(steps: [Step], batch: Batch, streets: Streets, names: Names) ->
       and (u32(step.street) >= streets.count() or streets.is_numbered(step.street, id))
       and (if step.is_interned { names.has_key(step.name) })
       and if step.cancels {
-        streets.is_numbered(step.street, id) and batch.calls_off(id, step.since)
+        streets.is_numbered(step.street, id) and batch.calls_off(id, step.since, streets, names)
       }
   }
 }
