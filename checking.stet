@@ -119,6 +119,8 @@ fn Index.draft(self, batch: Batch) -> Draft fails Refusal {
 
   for first in 0..batch.size() by block_size {
     invariant draft.is_sound(self, batch)
+
+    // The cancellations come last, so this is empty until the blocks reach them.
     invariant draft.skipped == @unmatched(batch.cancellations_before(first))
 
     end = min(first + block_size, batch.size())

@@ -29,7 +29,6 @@ proof fn a_match_is_called_off(index: Index, batch: Batch, cancellation: Cancell
   claim index.streets.has_id(cancellation.street)
   claim batch.calls_off(cancellation.street, day_of(cancellation.on), index.streets, index.names)
 
-  timelines_have_own_ids(index.streets)
   id_finds_its_timeline(index.streets, cancellation.street)
 }
 

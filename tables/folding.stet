@@ -106,6 +106,8 @@ inline fn Folder.next(edit self, name: [u8], at: Size, word: u64) -> u64 {
 
       prove byte_of(word, pairs.trailing_zeros() / 8) >= 0xc0 by bits
       shift = pairs.trailing_zeros() & 56
+
+      // The character's second byte is in the name, even if it's past this word.
       prove at + shift / 8 + 2 <= name.size
       pair = name.load_le16(at + shift / 8)
       entry = changes[((pair & 0x1f) << 6) | ((pair >> 8) & 0x3f)]
