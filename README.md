@@ -99,7 +99,7 @@ Nothing is remembered of a cancellation, or of the renaming that it called off. 
 | `name_taken` | would give two streets of a town the same name on the same day, as when a cancellation would leave a street a name that another has taken |
 | `two_names` | would give a street two names on one day |
 | `two_towns` | would give a street two towns on one day, its opening day included |
-| `renamed_and_cancelled` | has a renaming and a cancellation with the same street, date and spelling, apart from spaces at its ends, whatever the index holds |
+| `renamed_and_cancelled` | has a renaming and a cancellation with the same street, date and spelling, apart from spaces at its ends, whatever the index holds. Only the limit of 2^30 is checked sooner |
 | `renamed_before_opening` | renames a street before it opened |
 | `moved_before_opening` | moves a street before it opened |
 | `opened_twice` | opens a street again with another town, name or date than it opened with |
@@ -150,7 +150,7 @@ The next are for ASCII names, with a tenth of the streets renamed. `stet build b
 |-|-|-|-|
 | 60 ms, 2.0 MB more | 55 ms, 2.0 MB more | 65 ms, 3.3 MB more | 800 ns |
 
-Calling those renamings off takes about 1.3 times as long as making them, and postponing them about 2.7 times.
+Calling those renamings off takes about 1.6 times as long as making them, and postponing them about 2.9 times.
 
 A late record or a cancellation rewrites each later address that it changes, and the room that those took isn't given back. Each one also shifts the rest of its address's history. That only shows in histories far longer than real ones: if two streets have swapped names 100,000 times, a late move of one takes a second, and at 400,000 it takes 20. Calling off the first half of a street's renamings takes about as long, if it has that many.
 
@@ -179,7 +179,9 @@ Lookups:
 Batches:
 - A batch that's refused leaves the index exactly as it was, and `apply` never loops forever.
 - An accepted batch doesn't change which street an address means on the days before its earliest record. An address only comes to mean a street on a day if the batch has a record of that street, dated no later. That `address_of` keeps its answers for earlier days and other streets is only tested.
-- A street's lists never lose a move, and only lose a name if the batch has a cancellation for that street and day.
+- A street's lists never lose a move, and only lose a name if the batch has a cancellation with that street, date and spelling.
+- An accepted batch returns, in the order listed, exactly the cancellations whose street had no renaming of that date and spelling in its list. That each of the others is carried out is only tested.
+- A batch that has a renaming and a cancellation with the same street, date and spelling is refused, as `renamed_and_cancelled` or `full`. The check for that refuses no other batch.
 - No two streets ever have the same id. A street keeps its id through every batch, and only an opening adds one.
 - A batch is refused if its records, added to the index's count of openings, renamings and moves, come to more than 2^30.
 
@@ -210,11 +212,12 @@ Other indexes and sums in `apply` that the compiler can't prove safe are checked
 Everything else, which includes:
 - which towns and names match, and which are blank
 - that a renaming or move ends the street's old address, so that an address leads to a street exactly when `address_of` gives it that address
-- that a cancellation finds its renaming and leaves the street the name of the day before, so that lookups answer as if the renaming had never been sent
+- that a cancellation that isn't skipped removes its renaming and leaves the street the name of the day before, so that lookups answer as if the renaming had never been sent
+- that batches which are joined into one are refused or give the same answers
 - that sending a batch twice in a row gives the same answers as sending it once
 - the current name and town. Picking them from the street's lists by date is proved, but most lookups take them from the slot
 - which records are repeats, and which spelling of a town stays
 - the candidates' order and periods
 - the other reasons to refuse a batch, that one with no fault is accepted, and what a refusal says
 
-tests/model.tests compares all of those with a plain version on 36,000 random batches, with and without moves and cancellations, with short, long, irregular, pasted and blank names, and checks that each refusal's kind, streets and date are true. tests/plain.tests compares answers with another on small registers like the benchmark's, before and after mergers and cancellations. tests/plain_matching.tests compares the keys of names with a plain version of the rules, on every character below U+30000 and on mixes of awkward ones, and tests/spellings.tests tries lookups and batches with spellings that should and shouldn't match. test/folding.stet compares the quick folding of names with their keys on every character. test/largest.stet checks every answer for a million streets, the most towns, and two streets that swap names daily for 10,000 years, and test/long_names.stet tries names of several megabytes. test/largest_moves.stet moves a million streets in one batch, and two daily for 10,000 years. test/largest_cancellations.stet postpones a million renamings in one batch, and calls off 10,000 years of daily swaps in another. test/importing.sh runs the example above from another project. The limit of 2^30 records is tested with a smaller one.
+tests/model.tests compares all of those with a plain version on 36,000 random batches, with and without moves and cancellations, with short, long, irregular, pasted and blank names, and checks that each refusal's kind, streets and date are true, and which cancellations are reported as skipped. It also joins runs of accepted batches. tests/plain.tests compares answers with another on small registers like the benchmark's, before and after mergers and cancellations. tests/plain_matching.tests compares the keys of names with a plain version of the rules, on every character below U+30000 and on mixes of awkward ones, and its blank names on every character. tests/spellings.tests tries lookups and batches with spellings that should and shouldn't match. test/folding.stet compares the quick folding of names with their keys on every character. test/largest.stet checks every answer for a million streets, the most towns, and two streets that swap names daily for 10,000 years, and test/long_names.stet tries names of several megabytes. test/largest_moves.stet moves a million streets in one batch, and two daily for 10,000 years. test/largest_cancellations.stet postpones a million renamings in one batch, and calls off 10,000 years of daily swaps in another. test/importing.sh runs the example above from another project. The limit of 2^30 records is tested with a smaller one.
