@@ -300,3 +300,92 @@ test "correcting a renaming again and again takes no room, however many the stre
   expect index.size_in_bytes() == size
   expect address(index, 1, "2028-01-01") == "Station Road, Eastwick"
 }
+
+test "a street is moved on the day that its renaming is called off" {
+  var index = announced()
+  expect index.apply(Batch { ..calling_off(), moves: [move(1, "Westby", "2028-01-01")] }).is_empty()
+  expect candidates(index, "Mill Lane") == ["1 Mill Lane: 1900-01-01..2028-01-01"]
+  expect candidates(index, "Mill Lane", "Westby") == ["1 Mill Lane: 2028-01-01.."]
+  expect candidates(index, "Station Road", each("Eastwick", "Westby")).is_empty()
+}
+
+test "the name that a street keeps lasts through its later move" {
+  var index = announced()
+  expect index.apply(Batch { moves: [move(1, "Westby", "2030-01-01")] }).is_empty()
+  expect index.apply(calling_off()).is_empty()
+  expect candidates(index, "Mill Lane") == ["1 Mill Lane: 1900-01-01..2030-01-01"]
+  expect candidates(index, "Mill Lane", "Westby") == ["1 Mill Lane: 2030-01-01.."]
+  expect candidates(index, "Station Road", each("Eastwick", "Westby")).is_empty()
+}
+
+test "a name from the same batch is kept through two cancellations in a row" {
+  var index = announced()
+  expect index.apply(Batch { renamings: [renaming(1, "Quay", "2030-01-01")] }).is_empty()
+  batch = Batch {
+    cancellations: [
+      cancellation(1, "Quay", "2030-01-01"),
+      cancellation(1, "Station Road", "2028-01-01"),
+    ],
+    renamings: [renaming(1, "CHURCH LANE", "2027-07-01"), renaming(2, "Pier", "2027-07-01")],
+  }
+
+  expect index.apply(batch).is_empty()
+  expect address(index, 1, each("2028-01-01", "2030-01-01")) == "CHURCH LANE, Eastwick"
+  expect candidates(index, "Church Lane")
+    == ["2 Church Lane: 1900-01-01..2027-07-01", "1 Mill Lane: 2027-07-01.."]
+  expect candidates(index, each("Station Road", "Quay")).is_empty()
+}
+
+test "a street can't keep a name that's taken in the town that it will move to" {
+  var index = announced()
+  crowding = Batch {
+    openings: [opening(3, "Mill Lane", "1900-01-01", town: "Westby")],
+    moves: [move(1, "Westby", "2030-01-01")],
+  }
+
+  expect index.apply(crowding).is_empty()
+  expect index.apply(calling_off()) fails refusal and refusal == taken(1, 3, "2030-01-01")
+  expect address(index, 1, "2030-01-01") == "Station Road, Westby"
+
+  making_way = Batch { ..calling_off(), moves: [move(3, "Northam", "2030-01-01")] }
+  expect index.apply(making_way).is_empty()
+  expect candidates(index, "Mill Lane", "Westby")
+    == ["3 Mill Lane: 1900-01-01..2030-01-01", "1 Mill Lane: 2030-01-01.."]
+}
+
+test "skipped cancellations are reported with their names exactly as given, repeats included" {
+  var index = announced()
+  cancellations = [" Quay ", "\u{202a}Station Road\u{202c}", " Quay "].map(name => {
+    cancellation(1, name, "2028-01-01")
+  })
+
+  expect index.apply(Batch { cancellations }) == cancellations
+  expect address(index, 1, "2028-01-01") == "Station Road, Eastwick"
+}
+
+test "calling off the batch's own renaming is refused before its other faults" {
+  var index = announced()
+  batch = Batch {
+    openings: [opening(3, "")],
+    renamings: [renaming(99, "Quay", "2030-01-01")],
+    cancellations: [cancellation(99, "Quay", "2030-01-01")],
+  }
+
+  expect index.apply(batch) fails refusal
+    and refusal == :renamed_and_cancelled(99, date("2030-01-01"))
+}
+
+test "a renaming that only repeated the opening can't be called off" {
+  var index = announced()
+  planned = Batch {
+    openings: [opening(3, "Quay", "2030-01-01")],
+    renamings: [renaming(3, "Quay", "2030-01-01")],
+  }
+
+  expect index.apply(planned).is_empty()
+  cancellations: List<Cancellation> = [cancellation(3, "Quay", "2030-01-01")]
+  expect index.apply(Batch { cancellations }) == cancellations
+  expect address(index, 3, "2029-12-31") == "nothing"
+  expect address(index, 3, "2030-01-01") == "Quay, Eastwick"
+  expect candidates(index, "Quay") == ["3 Quay: 2030-01-01.."]
+}
