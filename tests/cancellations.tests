@@ -1,5 +1,7 @@
-import streetnames { Batch, Cancellation, Clash, Index, Period, Refusal }
-import ./helpers { address, cancellation, date, index_of, move, opening, renaming }
+import streetnames { Batch, Cancellation, Index, Refusal }
+import ./helpers {
+  address, cancellation, candidates, date, index_of, meant, move, opening, renaming, taken,
+}
 
 fn announcement() -> Batch {
   Batch { renamings: [renaming(1, "Station Road", "2028-01-01")] }
@@ -16,27 +18,6 @@ fn announced() -> Index {
   index
 }
 
-// Says what a name meant on a date, as "7 High Street" or "nothing".
-fn meant(index: Index, name: Str, on: Str, today: Str = "2027-01-09") -> Text {
-  street = index.resolve("Eastwick", name, on: date(on), today: date(today)) else return "nothing"
-  "{street.id} {street.current_name}"
-}
-
-// Describes each candidate, as "7 High Street: 1900-01-01..1950-01-01 2000-01-01..".
-fn candidates(index: Index, name: Str, town: Str = "Eastwick") -> List<Text> {
-  index.candidates(town, name, date("2027-01-09")).map(candidate => {
-    "{candidate.id} {candidate.current_name}: {candidate.periods.map(describe).join(" ")}"
-  })
-}
-
-fn describe(period: Period) -> Text {
-  [period.since, period.until].map(end => end.map(day => "{day}") else "").join("..")
-}
-
-fn taken(street: u64, other: u64, on: Str) -> Refusal {
-  :name_taken(Clash { street, other, on: date(on) })
-}
-
 // The second time has to skip every cancellation, and take no more room.
 fn send(edit index: Index, batch: Batch, twice: Bool, skipped: List<Cancellation> = []) {
   expect index.apply(batch) == skipped
@@ -49,14 +30,14 @@ fn send(edit index: Index, batch: Batch, twice: Bool, skipped: List<Cancellation
 test "a renaming is called off, and counts as new if it's sent again" {
   var index = announced()
   send(edit index, calling_off(), twice: each(false, true))
-  expect candidates(index, "Mill Lane") == ["1 Mill Lane: 1900-01-01.."]
-  expect meant(index, "Mill Lane", "2030-01-01") == "1 Mill Lane"
-  expect meant(index, "Mill Lane", "2030-01-01", today: "2030-01-01") == "1 Mill Lane"
+  expect candidates(index, "Mill Lane") == ["1 Mill Lane, Eastwick: 1900-01-01.."]
+  expect meant(index, "Mill Lane", "2030-01-01") == "1 Mill Lane, Eastwick"
+  expect meant(index, "Mill Lane", "2030-01-01", now: date("2030-01-01")) == "1 Mill Lane, Eastwick"
   expect candidates(index, "Station Road").is_empty()
   expect address(index, 1, "2028-01-01") == "Mill Lane, Eastwick"
 
   index.apply(announcement())
-  expect meant(index, "Station Road", "2028-01-01") == "1 Mill Lane"
+  expect meant(index, "Station Road", "2028-01-01") == "1 Mill Lane, Eastwick"
   expect meant(index, "Mill Lane", "2028-01-01") == "nothing"
 }
 
@@ -73,8 +54,8 @@ test "a renaming is postponed" {
   var index = announced()
   later = renaming(1, "Station Road", "2029-07-01")
   send(edit index, Batch { ..calling_off(), renamings: [later] }, twice: each(false, true))
-  expect candidates(index, "Mill Lane") == ["1 Mill Lane: 1900-01-01..2029-07-01"]
-  expect candidates(index, "Station Road") == ["1 Mill Lane: 2029-07-01.."]
+  expect candidates(index, "Mill Lane") == ["1 Mill Lane, Eastwick: 1900-01-01..2029-07-01"]
+  expect candidates(index, "Station Road") == ["1 Mill Lane, Eastwick: 2029-07-01.."]
   expect address(index, 1, "2028-01-01") == "Mill Lane, Eastwick"
   expect address(index, 1, "2029-07-01") == "Station Road, Eastwick"
 }
@@ -83,8 +64,8 @@ test "a renaming is brought forward" {
   var index = announced()
   sooner = renaming(1, "Station Way", "2027-07-01")
   send(edit index, Batch { ..calling_off(), renamings: [sooner] }, twice: each(false, true))
-  expect candidates(index, "Mill Lane") == ["1 Mill Lane: 1900-01-01..2027-07-01"]
-  expect candidates(index, "Station Way") == ["1 Mill Lane: 2027-07-01.."]
+  expect candidates(index, "Mill Lane") == ["1 Mill Lane, Eastwick: 1900-01-01..2027-07-01"]
+  expect candidates(index, "Station Way") == ["1 Mill Lane, Eastwick: 2027-07-01.."]
   expect candidates(index, "Station Road").is_empty()
 }
 
@@ -138,30 +119,30 @@ test "a past renaming is called off, and the street's others stay" {
   })
 
   index.apply(Batch { cancellations: [cancellation(1, "Forge Lane", "1980-01-01")] })
-  expect candidates(index, "Kiln Lane") == ["1 Kiln Lane: 1950-01-01..2028-01-01"]
+  expect candidates(index, "Kiln Lane") == ["1 Kiln Lane, Eastwick: 1950-01-01..2028-01-01"]
   expect candidates(index, "Forge Lane").is_empty()
   expect address(index, 1, "2028-01-01") == "Station Road, Eastwick"
 
   // A later record reaches past the day that was called off.
   index.apply(Batch { renamings: [renaming(1, "Quay", "1960-01-01")] })
-  expect candidates(index, "Kiln Lane") == ["1 Quay: 1950-01-01..1960-01-01"]
-  expect candidates(index, "Quay") == ["1 Quay: 1960-01-01..2028-01-01"]
+  expect candidates(index, "Kiln Lane") == ["1 Quay, Eastwick: 1950-01-01..1960-01-01"]
+  expect candidates(index, "Quay") == ["1 Quay, Eastwick: 1960-01-01..2028-01-01"]
 }
 
 test "a move on the same day stays" {
   var index = announced()
   index.apply(Batch { moves: [move(1, "Westby", "2028-01-01")] })
   index.apply(calling_off())
-  expect candidates(index, "Mill Lane") == ["1 Mill Lane: 1900-01-01..2028-01-01"]
-  expect candidates(index, "Mill Lane", "Westby") == ["1 Mill Lane: 2028-01-01.."]
-  expect candidates(index, "Station Road", each("Eastwick", "Westby")).is_empty()
+  expect candidates(index, "Mill Lane") == ["1 Mill Lane, Eastwick: 1900-01-01..2028-01-01"]
+  expect candidates(index, "Mill Lane", town: "Westby") == ["1 Mill Lane, Eastwick: 2028-01-01.."]
+  expect candidates(index, "Station Road", town: each("Eastwick", "Westby")).is_empty()
 }
 
 test "a name that was entered for the wrong street goes to the right one" {
   var index = announced()
   right = renaming(2, "Station Road", "2028-01-01")
   send(edit index, Batch { ..calling_off(), renamings: [right] }, twice: each(false, true))
-  expect candidates(index, "Station Road") == ["2 Church Lane: 2028-01-01.."]
+  expect candidates(index, "Station Road") == ["2 Church Lane, Eastwick: 2028-01-01.."]
 }
 
 test "the cancellations that were skipped are reported, in the order listed" {
@@ -202,7 +183,7 @@ test "a cancellation that finds no renaming is skipped, but its street has to be
   }
 
   expect index.apply(unknown) fails :unknown_street(99)
-  expect meant(index, "Station Road", "2028-01-01") == "1 Mill Lane"
+  expect meant(index, "Station Road", "2028-01-01") == "1 Mill Lane, Eastwick"
 }
 
 expect "{Refusal.unknown_street(99)}"
@@ -258,8 +239,8 @@ test "the street keeps its name as it was spelled the day before" {
   var index = announced()
   index.apply(Batch { renamings: [renaming(1, "MILL LANE", "1950-01-01")] })
   index.apply(calling_off())
-  expect meant(index, "mill lane", "2030-01-01", today: "2030-01-01") == "1 MILL LANE"
-  expect candidates(index, "Mill Lane") == ["1 MILL LANE: 1900-01-01.."]
+  expect meant(index, "mill lane", "2030-01-01", now: date("2030-01-01")) == "1 MILL LANE, Eastwick"
+  expect candidates(index, "Mill Lane") == ["1 MILL LANE, Eastwick: 1900-01-01.."]
 }
 
 test "a street can't keep a name that another has taken, unless that's called off too" {
@@ -276,8 +257,8 @@ test "a street can't keep a name that another has taken, unless that's called of
     ],
   })
 
-  expect candidates(index, "Mill Lane") == ["1 Mill Lane: 1900-01-01.."]
-  expect candidates(index, "Church Lane") == ["2 Church Lane: 1900-01-01.."]
+  expect candidates(index, "Mill Lane") == ["1 Mill Lane, Eastwick: 1900-01-01.."]
+  expect candidates(index, "Church Lane") == ["2 Church Lane, Eastwick: 1900-01-01.."]
 }
 
 test "correcting a renaming again and again takes no room, however many the street has" {
@@ -304,18 +285,18 @@ test "correcting a renaming again and again takes no room, however many the stre
 test "a street is moved on the day that its renaming is called off" {
   var index = announced()
   expect index.apply(Batch { ..calling_off(), moves: [move(1, "Westby", "2028-01-01")] }).is_empty()
-  expect candidates(index, "Mill Lane") == ["1 Mill Lane: 1900-01-01..2028-01-01"]
-  expect candidates(index, "Mill Lane", "Westby") == ["1 Mill Lane: 2028-01-01.."]
-  expect candidates(index, "Station Road", each("Eastwick", "Westby")).is_empty()
+  expect candidates(index, "Mill Lane") == ["1 Mill Lane, Eastwick: 1900-01-01..2028-01-01"]
+  expect candidates(index, "Mill Lane", town: "Westby") == ["1 Mill Lane, Eastwick: 2028-01-01.."]
+  expect candidates(index, "Station Road", town: each("Eastwick", "Westby")).is_empty()
 }
 
 test "the name that a street keeps lasts through its later move" {
   var index = announced()
   expect index.apply(Batch { moves: [move(1, "Westby", "2030-01-01")] }).is_empty()
   expect index.apply(calling_off()).is_empty()
-  expect candidates(index, "Mill Lane") == ["1 Mill Lane: 1900-01-01..2030-01-01"]
-  expect candidates(index, "Mill Lane", "Westby") == ["1 Mill Lane: 2030-01-01.."]
-  expect candidates(index, "Station Road", each("Eastwick", "Westby")).is_empty()
+  expect candidates(index, "Mill Lane") == ["1 Mill Lane, Eastwick: 1900-01-01..2030-01-01"]
+  expect candidates(index, "Mill Lane", town: "Westby") == ["1 Mill Lane, Eastwick: 2030-01-01.."]
+  expect candidates(index, "Station Road", town: each("Eastwick", "Westby")).is_empty()
 }
 
 test "a name from the same batch is kept through two cancellations in a row" {
@@ -332,7 +313,7 @@ test "a name from the same batch is kept through two cancellations in a row" {
   expect index.apply(batch).is_empty()
   expect address(index, 1, each("2028-01-01", "2030-01-01")) == "CHURCH LANE, Eastwick"
   expect candidates(index, "Church Lane")
-    == ["2 Church Lane: 1900-01-01..2027-07-01", "1 Mill Lane: 2027-07-01.."]
+    == ["2 Church Lane, Eastwick: 1900-01-01..2027-07-01", "1 Mill Lane, Eastwick: 2027-07-01.."]
   expect candidates(index, each("Station Road", "Quay")).is_empty()
 }
 
@@ -349,8 +330,8 @@ test "a street can't keep a name that's taken in the town that it will move to" 
 
   making_way = Batch { ..calling_off(), moves: [move(3, "Northam", "2030-01-01")] }
   expect index.apply(making_way).is_empty()
-  expect candidates(index, "Mill Lane", "Westby")
-    == ["3 Mill Lane: 1900-01-01..2030-01-01", "1 Mill Lane: 2030-01-01.."]
+  expect candidates(index, "Mill Lane", town: "Westby")
+    == ["3 Mill Lane, Westby: 1900-01-01..2030-01-01", "1 Mill Lane, Eastwick: 2030-01-01.."]
 }
 
 test "skipped cancellations are reported with their names exactly as given, repeats included" {
@@ -387,5 +368,5 @@ test "a renaming that only repeated the opening can't be called off" {
   expect index.apply(Batch { cancellations }) == cancellations
   expect address(index, 3, "2029-12-31") == "nothing"
   expect address(index, 3, "2030-01-01") == "Quay, Eastwick"
-  expect candidates(index, "Quay") == ["3 Quay: 2030-01-01.."]
+  expect candidates(index, "Quay") == ["3 Quay, Eastwick: 2030-01-01.."]
 }

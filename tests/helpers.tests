@@ -1,8 +1,12 @@
-import streetnames { Batch, Cancellation, Index, Move, Opening, Renaming, StreetId }
+// What the tests in this folder share. Unless a test says otherwise, a street is in Eastwick.
+
+import streetnames {
+  Batch, Cancellation, Clash, Index, Move, Opening, Period, Refusal, Renaming, StreetId,
+}
 import time { Date }
 import unicode
 
-pub const today = Date { year: 2027, month: 1, day: 8 }
+pub const today = Date { year: 2027, month: 1, day: 9 }
 
 pub fn date(text: Str) -> Date { Date.parse(text) else panic("a test's dates are valid") }
 
@@ -26,10 +30,27 @@ pub fn index_of(take openings: List<Opening>, take renamings: List<Renaming> = [
   index
 }
 
-// Says what a name meant on a date, as "7 High Street" or "nothing".
-pub fn meant(index: Index, name: Str, on: Str, town: Str = "Eastwick") -> Text {
-  street = index.resolve(town, name, on: date(on), today: today) else return "nothing"
-  "{street.id} {street.current_name}"
+pub fn taken(street: StreetId, other: StreetId, on: Str) -> Refusal {
+  :name_taken(Clash { street, other, on: date(on) })
+}
+
+// Says what an address meant on a date, as "7 High Street, Eastwick" or "nothing". The name and
+// town are those that the street has `now`.
+pub fn meant(index: Index, name: Str, on: Str, town: Str = "Eastwick", now: Date = today) -> Text {
+  street = index.resolve(town, name, on: date(on), today: now) else return "nothing"
+  "{street.id} {street.current_name}, {street.current_town}"
+}
+
+// Describes each candidate, as "7 High Street, Eastwick: 1900-01-01..1950-01-01 2000-01-01..".
+pub fn candidates(index: Index, name: Str, town: Str = "Eastwick") -> List<Text> {
+  index.candidates(town, name, today).map(street => {
+    periods = street.periods.map(describe).join(" ")
+    "{street.id} {street.current_name}, {street.current_town}: {periods}"
+  })
+}
+
+fn describe(period: Period) -> Text {
+  [period.since, period.until].map(end => end.map(day => "{day}") else "").join("..")
 }
 
 // Says where a street was on a date, as "High Street, Eastwick" or "nothing".

@@ -1,5 +1,5 @@
-import streetnames { Batch, Clash, Index, Move, Period, Refusal }
-import ./helpers { address, date, index_of, move, opening, renaming }
+import streetnames { Batch, Index, Move, Refusal }
+import ./helpers { address, candidates, date, index_of, meant, move, opening, renaming, taken }
 
 fn opened() -> Batch {
   Batch {
@@ -13,27 +13,6 @@ fn opened() -> Batch {
 
 fn two_towns() -> Index { index_of(opened().openings) }
 
-// Says what an address meant on a date, as "7 High Street, Eastwick" or "nothing".
-fn meant(index: Index, name: Str, town: Str, on: Str, today: Str = "2027-01-09") -> Text {
-  street = index.resolve(town, name, on: date(on), today: date(today)) else return "nothing"
-  "{street.id} {street.current_name}, {street.current_town}"
-}
-
-// Describes each candidate, as "7 in Eastwick: 1900-01-01..1950-01-01 2000-01-01..".
-fn candidates(index: Index, name: Str, town: Str) -> List<Text> {
-  index.candidates(town, name, date("2027-01-09")).map(candidate => {
-    "{candidate.id} in {candidate.current_town}: {candidate.periods.map(describe).join(" ")}"
-  })
-}
-
-fn describe(period: Period) -> Text {
-  [period.since, period.until].map(end => end.map(day => "{day}") else "").join("..")
-}
-
-fn taken(street: u64, other: u64, on: Str) -> Refusal {
-  :name_taken(Clash { street, other, on: date(on) })
-}
-
 test "a town joins another, and a duplicate name is changed that day" {
   merger = Batch {
     renamings: [renaming(2, "Abbey Lane", "2007-01-01")],
@@ -42,12 +21,12 @@ test "a town joins another, and a duplicate name is changed that day" {
 
   var index = two_towns()
   index.apply(merger)
-  expect meant(index, "Church Lane", "Westby", "2006-12-31") == "2 Abbey Lane, Eastwick"
-  expect meant(index, "Church Lane", "Westby", "2007-01-01") == "nothing"
-  expect meant(index, "Mill Lane", "Eastwick", "2006-12-31") == "nothing"
-  expect meant(index, "Mill Lane", "Eastwick", "2007-01-01") == "3 Mill Lane, Eastwick"
-  expect candidates(index, "Church Lane", "Eastwick") == ["1 in Eastwick: 1900-01-01.."]
-  expect candidates(index, "Abbey Lane", "Westby").is_empty()
+  expect meant(index, "Church Lane", "2006-12-31", town: "Westby") == "2 Abbey Lane, Eastwick"
+  expect meant(index, "Church Lane", "2007-01-01", town: "Westby") == "nothing"
+  expect meant(index, "Mill Lane", "2006-12-31") == "nothing"
+  expect meant(index, "Mill Lane", "2007-01-01") == "3 Mill Lane, Eastwick"
+  expect candidates(index, "Church Lane") == ["1 Church Lane, Eastwick: 1900-01-01.."]
+  expect candidates(index, "Abbey Lane", town: "Westby").is_empty()
 
   before = copy index
   index.apply(opened())
@@ -60,11 +39,11 @@ test "a merger that leaves a duplicate name is refused, but two streets can trad
   var index = two_towns()
   merger = Batch { moves: [move(2, "Eastwick", "2007-01-01"), move(3, "Eastwick", "2007-01-01")] }
   expect index.apply(merger) fails refusal and refusal == taken(2, 1, "2007-01-01")
-  expect meant(index, "Mill Lane", "Westby", "2010-01-01") == "3 Mill Lane, Westby"
+  expect meant(index, "Mill Lane", "2010-01-01", town: "Westby") == "3 Mill Lane, Westby"
 
   index.apply(Batch { moves: [move(2, "Eastwick", "2007-01-01"), move(1, "Westby", "2007-01-01")] })
-  expect candidates(index, "Church Lane", "Westby")
-    == ["2 in Eastwick: 1900-01-01..2007-01-01", "1 in Westby: 2007-01-01.."]
+  expect candidates(index, "Church Lane", town: "Westby")
+    == ["2 Church Lane, Eastwick: 1900-01-01..2007-01-01", "1 Church Lane, Westby: 2007-01-01.."]
 }
 
 test "a late move takes the street's later names along, unless one of them is taken" {
@@ -77,9 +56,9 @@ test "a late move takes the street's later names along, unless one of them is ta
   expect crowded.apply(late) fails refusal and refusal == taken(3, 4, "2020-01-01")
 
   index.apply(late)
-  expect candidates(index, "Mill Lane", "Eastwick") == ["3 in Eastwick: 2007-01-01..2010-01-01"]
-  expect candidates(index, "Station Road", "Eastwick") == ["3 in Eastwick: 2010-01-01.."]
-  expect candidates(index, "Station Road", "Westby").is_empty()
+  expect candidates(index, "Mill Lane") == ["3 Station Road, Eastwick: 2007-01-01..2010-01-01"]
+  expect candidates(index, "Station Road") == ["3 Station Road, Eastwick: 2010-01-01.."]
+  expect candidates(index, "Station Road", town: "Westby").is_empty()
 }
 
 test "a late renaming lasts through a later move" {
@@ -91,27 +70,27 @@ test "a late renaming lasts through a later move" {
   expect address(index, 3, "1950-01-01") == "Kiln Lane, Westby"
   expect address(index, 3, "2007-01-01") == "Kiln Lane, Eastwick"
   expect address(index, 99, "2007-01-01") == "nothing"
-  expect candidates(index, "Mill Lane", "Eastwick").is_empty()
+  expect candidates(index, "Mill Lane").is_empty()
 }
 
 test "a move that's announced ahead isn't current until its day" {
   var index = two_towns()
   index.apply(Batch { moves: [move(3, "Eastwick", "2030-01-01")] })
-  expect meant(index, "Mill Lane", "Westby", "2000-01-01") == "3 Mill Lane, Westby"
-  expect meant(index, "Mill Lane", "Westby", "2000-01-01", today: "2030-01-01")
+  expect meant(index, "Mill Lane", "2000-01-01", town: "Westby") == "3 Mill Lane, Westby"
+  expect meant(index, "Mill Lane", "2000-01-01", town: "Westby", now: date("2030-01-01"))
     == "3 Mill Lane, Eastwick"
-  expect candidates(index, "Mill Lane", "Eastwick") == ["3 in Westby: 2030-01-01.."]
+  expect candidates(index, "Mill Lane") == ["3 Mill Lane, Westby: 2030-01-01.."]
 }
 
 test "a move to the same town is kept, changes its spelling and doesn't split a period" {
   var index = two_towns()
   index.apply(Batch { moves: [move(3, " WESTBY ", "2010-01-01")] })
-  expect candidates(index, "Mill Lane", "Westby") == ["3 in WESTBY: 1900-01-01.."]
-  expect candidates(index, "Church Lane", "Westby") == ["2 in Westby: 1900-01-01.."]
+  expect candidates(index, "Mill Lane", town: "Westby") == ["3 Mill Lane, WESTBY: 1900-01-01.."]
+  expect candidates(index, "Church Lane", town: "Westby") == ["2 Church Lane, Westby: 1900-01-01.."]
 
   index.apply(Batch { moves: [move(3, "Eastwick", "2007-01-01")] })
-  expect candidates(index, "Mill Lane", "Westby")
-    == ["3 in WESTBY: 1900-01-01..2007-01-01 2010-01-01.."]
+  expect candidates(index, "Mill Lane", town: "Westby")
+    == ["3 Mill Lane, WESTBY: 1900-01-01..2007-01-01 2010-01-01.."]
 }
 
 test "a move that can't be true is refused, and changes nothing" {
@@ -147,7 +126,7 @@ expect "{Refusal.moved_before_opening(3, date("1899-12-31"))}"
 test "a repeated move is skipped, and the first spelling stays" {
   var index = two_towns()
   index.apply(Batch { moves: [move(3, "WESTBY", "1900-01-01")] })
-  expect meant(index, "Mill Lane", "Westby", "2000-01-01") == "3 Mill Lane, Westby"
+  expect meant(index, "Mill Lane", "2000-01-01", town: "Westby") == "3 Mill Lane, Westby"
   claim identical(index, two_towns())
 
   index.apply(Batch { moves: [move(3, "NORTHAM", "2007-01-01"), move(3, "Northam", "2007-01-01")] })
@@ -173,6 +152,6 @@ test "a street takes an address that a late move frees in the same batch, but no
   expect index.apply(late) fails refusal and refusal == taken(4, 3, "1990-01-01")
 
   index.apply(Batch { ..late, renamings: [renaming(4, "Wharf", "1990-01-01")] })
-  expect candidates(index, "Quay", "Westby")
-    == ["4 in Westby: 1940-01-01..1990-01-01", "3 in Westby: 1990-01-01.."]
+  expect candidates(index, "Quay", town: "Westby")
+    == ["4 Wharf, Westby: 1940-01-01..1990-01-01", "3 Quay, Westby: 1990-01-01.."]
 }

@@ -5,10 +5,10 @@ expect meant(Index.new(), "Mill Lane", "2000-01-01") == "nothing"
 
 test "a street is found from the day that it opens" {
   index = index_of([opening(1, "Mill Lane"), opening(2, "New Road", "1990-05-01")])
-  expect meant(index, "Mill Lane", "0000-01-01") == "1 Mill Lane"
+  expect meant(index, "Mill Lane", "0000-01-01") == "1 Mill Lane, Eastwick"
   expect meant(index, "New Road", "1990-04-30") == "nothing"
-  expect meant(index, "New Road", "1990-05-01") == "2 New Road"
-  expect meant(index, "New Road", "9999-12-31") == "2 New Road"
+  expect meant(index, "New Road", "1990-05-01") == "2 New Road, Eastwick"
+  expect meant(index, "New Road", "9999-12-31") == "2 New Road, Eastwick"
 }
 
 test "each town has its own street of a name, with its own spelling" {

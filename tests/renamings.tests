@@ -1,6 +1,6 @@
-import streetnames { Batch, Clash, Index, Refusal, Renaming }
+import streetnames { Batch, Index, Refusal, Renaming }
 import unicode
-import ./helpers { date, index_of, meant, opening, renaming, today }
+import ./helpers { date, index_of, meant, opening, renaming, taken, today }
 
 fn eastwick() -> Index {
   index_of(
@@ -11,10 +11,10 @@ fn eastwick() -> Index {
 
 test "an old name leads to the street until the day of its renaming" {
   index = eastwick()
-  expect meant(index, "Mill Lane", "1980-05-31") == "1 Station Road"
+  expect meant(index, "Mill Lane", "1980-05-31") == "1 Station Road, Eastwick"
   expect meant(index, "Mill Lane", "1980-06-01") == "nothing"
   expect meant(index, "Station Road", "1980-05-31") == "nothing"
-  expect meant(index, "Station Road", "1980-06-01") == "1 Station Road"
+  expect meant(index, "Station Road", "1980-06-01") == "1 Station Road, Eastwick"
 }
 
 test "two streets swap names in one batch, though neither could go first" {
@@ -23,10 +23,10 @@ test "two streets swap names in one batch, though neither could go first" {
   expect index.apply(Batch { renamings: [swap[each(0, 1)]] }) fails :name_taken(_)
 
   index.apply(Batch { renamings: each(swap.list(), swap.reversed()) })
-  expect meant(index, "Quay", "2001-02-28") == "3 High Street"
-  expect meant(index, "Quay", "2001-03-01") == "2 Quay"
-  expect meant(index, "High Street", "2001-02-28") == "2 Quay"
-  expect meant(index, "High Street", "2001-03-01") == "3 High Street"
+  expect meant(index, "Quay", "2001-02-28") == "3 High Street, Eastwick"
+  expect meant(index, "Quay", "2001-03-01") == "2 Quay, Eastwick"
+  expect meant(index, "High Street", "2001-02-28") == "2 Quay, Eastwick"
+  expect meant(index, "High Street", "2001-03-01") == "3 High Street, Eastwick"
 }
 
 test "a new street takes a name on the day that it's given up" {
@@ -36,16 +36,16 @@ test "a new street takes a name on the day that it's given up" {
     renamings: [renaming(3, "Old Quay", "2010-01-01")],
   })
 
-  expect meant(index, "Quay", "2009-12-31") == "3 Old Quay"
-  expect meant(index, "Quay", "2010-01-01") == "4 Quay"
+  expect meant(index, "Quay", "2009-12-31") == "3 Old Quay, Eastwick"
+  expect meant(index, "Quay", "2010-01-01") == "4 Quay, Eastwick"
 }
 
 test "a renaming that's found late goes between the others" {
   var index = eastwick()
   index.apply(Batch { renamings: [renaming(1, "Victory Road", "1945-05-08")] })
-  expect meant(index, "Mill Lane", "1945-05-07") == "1 Station Road"
+  expect meant(index, "Mill Lane", "1945-05-07") == "1 Station Road, Eastwick"
   expect meant(index, "Mill Lane", "1945-05-08") == "nothing"
-  expect meant(index, "Victory Road", "1980-05-31") == "1 Station Road"
+  expect meant(index, "Victory Road", "1980-05-31") == "1 Station Road, Eastwick"
   expect meant(index, "Victory Road", "1980-06-01") == "nothing"
 }
 
@@ -53,24 +53,20 @@ test "a name that's announced ahead isn't current until its day" {
   var index = eastwick()
   index.apply(Batch {
     openings: [opening(4, "Future Way", "9999-12-31")],
-    renamings: [renaming(3, "Marina", "2027-01-09")],
+    renamings: [renaming(3, "Marina", "2027-01-10")],
   })
 
-  expect meant(index, "Quay", "2000-01-01") == "3 Quay"
-  expect meant(index, "Marina", "2030-01-01") == "3 Quay"
-  expect meant(index, "Future Way", "9999-12-31") == "4 Future Way"
-  tomorrow = date("2027-01-09")
+  expect meant(index, "Quay", "2000-01-01") == "3 Quay, Eastwick"
+  expect meant(index, "Marina", "2030-01-01") == "3 Quay, Eastwick"
+  expect meant(index, "Future Way", "9999-12-31") == "4 Future Way, Eastwick"
+  tomorrow = date("2027-01-10")
   expect index.resolve("Eastwick", "Quay", on: today, today: tomorrow)?.current_name == "Marina"
 }
 
 test "a renaming can correct just the case of a name" {
   var index = eastwick()
   index.apply(Batch { renamings: [renaming(3, "QUAY", "2000-01-01")] })
-  expect meant(index, "Quay", each("1999-12-31", "2000-01-01")) == "3 QUAY"
-}
-
-fn taken(street: u64, other: u64, on: Str) -> Refusal {
-  :name_taken(Clash { street, other, on: date(on) })
+  expect meant(index, "Quay", each("1999-12-31", "2000-01-01")) == "3 QUAY, Eastwick"
 }
 
 // Each has renamings that contradict eastwick() or each other, and why.
@@ -139,16 +135,16 @@ test "the largest id and a very long name can join an index that started with sm
   long = "Große Straße ".repeat(each(4, 5, 3000)) + "Ω"
   var index = eastwick()
   index.apply(Batch { openings: [opening(u64.max_value(), long)] })
-  expect meant(index, unicode.upper(long), "2000-01-01") == "{u64.max_value()} {long}"
+  expect meant(index, unicode.upper(long), "2000-01-01") == "{u64.max_value()} {long}, Eastwick"
 
   index.apply(Batch {
     renamings: [renaming(u64.max_value(), "Pier", "2010-01-01"), renaming(2, long, "2010-01-01")],
   })
 
-  expect meant(index, unicode.lower(long), "2009-12-31") == "{u64.max_value()} Pier"
-  expect meant(index, " {long} ", "2010-01-01") == "2 {long}"
+  expect meant(index, unicode.lower(long), "2009-12-31") == "{u64.max_value()} Pier, Eastwick"
+  expect meant(index, " {long} ", "2010-01-01") == "2 {long}, Eastwick"
   expect meant(index, "{long}s", "2010-01-01") == "nothing"
-  expect meant(index, "Mill Lane", "1900-01-01") == "1 Station Road"
+  expect meant(index, "Mill Lane", "1900-01-01") == "1 Station Road, Eastwick"
 }
 
 test "a street passes through a name that another is due to get, as it gives up its own" {
@@ -158,8 +154,8 @@ test "a street passes through a name that another is due to get, as it gives up 
     renamings: [renaming(1, "Wharf", "1990-01-01"), renaming(1, "Quay", "1980-01-01")],
   })
 
-  expect meant(index, "Pier", "1979-12-31") == "1 Wharf"
-  expect meant(index, "Pier", "1980-01-01") == "3 Pier"
-  expect meant(index, "Quay", "1989-12-31") == "1 Wharf"
+  expect meant(index, "Pier", "1979-12-31") == "1 Wharf, Eastwick"
+  expect meant(index, "Pier", "1980-01-01") == "3 Pier, Eastwick"
+  expect meant(index, "Quay", "1989-12-31") == "1 Wharf, Eastwick"
   expect meant(index, "Quay", "1990-01-01") == "nothing"
 }

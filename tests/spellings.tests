@@ -14,11 +14,11 @@ test "any apostrophe or hyphen finds a street, but not a missing one" {
 
   town = "Bishop\u{2019}s Stortford"
   for name in ["king\u{2019}s road", "King\u{2bc}s Road", "King\u{2018}s Road"] {
-    expect found(index, town, name) == "1 King's Road"
+    expect found(index, town, name) == "1 King's Road, Bishop's Stortford"
   }
 
   for hyphen in ["\u{2010}", "\u{2011}", "\u{2013}"] {
-    expect found(index, town, "Jean{hyphen}Jaurès Way") == "2 Jean-Jaurès Way"
+    expect found(index, town, "Jean{hyphen}Jaurès Way") == "2 Jean-Jaurès Way, Bishop's Stortford"
   }
 
   for name in ["Kings Road", "Jean Jaurès Way", "Jean-Jaures Way"] {
@@ -30,7 +30,7 @@ test "extra spaces and invisible characters don't hide a street, but a missing s
   index = index_of([opening(1, "Mill Lane")])
   town = "\u{feff}Eastwick"
   name = each("Mill  Lane", "Mill\u{a0}Lane", "Mi\u{ad}ll Lane", "\u{200b} Mill \u{200b} Lane")
-  expect found(index, town, name) == "1 Mill Lane"
+  expect found(index, town, name) == "1 Mill Lane, Eastwick"
   expect found(index, town, "MillLane") == "nothing"
   expect found(index, town, "\u{200b} \u{ad}") == "nothing"
 }
@@ -54,7 +54,7 @@ test "every direction mark that Unicode has is ignored, wherever it stands" {
     marked = "{Text.from_chars(chars[..at])}{mark}{Text.from_chars(chars[at..])}"
     for (stored, typed) in [(plain[..], marked[..]), (marked[..], plain[..])] {
       var index = index_of([opening(1, stored, town: stored)])
-      expect found(index, typed, typed) == "1 {stored}"
+      expect found(index, typed, typed) == "1 {stored}, {stored}"
       expect index.apply(Batch { openings: [opening(2, typed, town: typed)] }) fails :name_taken(_)
     }
   }
@@ -63,7 +63,7 @@ test "every direction mark that Unicode has is ignored, wherever it stands" {
 test "a spelling keeps its inner spaces and invisible characters, even in a repeat" {
   name = each("Mill  Lane", "Mill\tLane", "\u{200b} Mill Lane", "Mill Lane\u{feff}")
   var index = index_of([opening(1, " {name}\u{a0}")])
-  expect found(index, "Eastwick", "Mill Lane") == "1 {name}"
+  expect found(index, "Eastwick", "Mill Lane") == "1 {name}, Eastwick"
 
   index.apply(Batch { openings: [opening(1, name, town: "East\u{ad}wick")] })
   expect index.apply(Batch { openings: [opening(1, "Mill Lane")] }) fails :opened_twice(1)
@@ -73,18 +73,18 @@ test "a Greek name is found without its accents" {
   index =
     index_of([opening(1, "Οδός Αθηνάς", town: "Αθήνα"), opening(2, "Πρώτης Μαΐου", town: "Αθήνα")])
 
-  expect found(index, "ΑΘΗΝΑ", "ΟΔΟΣ ΑΘΗΝΑΣ") == "1 Οδός Αθηνάς"
-  expect found(index, "ΑΘΗΝΑ", each("ΠΡΩΤΗΣ ΜΑΪΟΥ", "πρωτης μαιου")) == "2 Πρώτης Μαΐου"
+  expect found(index, "ΑΘΗΝΑ", "ΟΔΟΣ ΑΘΗΝΑΣ") == "1 Οδός Αθηνάς, Αθήνα"
+  expect found(index, "ΑΘΗΝΑ", each("ΠΡΩΤΗΣ ΜΑΪΟΥ", "πρωτης μαιου")) == "2 Πρώτης Μαΐου, Αθήνα"
 }
 
 test "every i is one letter, so a town can't have two streets that differ only in its dot" {
   var index = index_of([opening(1, "İstiklal", town: "İzmir"), opening(2, "Sıra", town: "İzmir")])
   town = each("İZMİR", "IZMIR", "izmir")
   for name in ["İSTİKLAL", "istiklal", "I\u{307}STIKLAL"] {
-    expect found(index, town, name) == "1 İstiklal"
+    expect found(index, town, name) == "1 İstiklal, İzmir"
   }
 
-  expect found(index, town, "SIRA") == "2 Sıra"
+  expect found(index, town, "SIRA") == "2 Sıra, İzmir"
   expect index.apply(Batch { openings: [opening(3, "Sira", town: town)] }) fails :name_taken(_)
   expect index.street_count() == 2
 }
@@ -97,9 +97,9 @@ test "accents on Latin and Cyrillic letters still count" {
     opening(4, "Маиська", town: "Київ"),
   ])
 
-  expect found(index, "ÅBY", "ÅSVÄGEN") == "1 Åsvägen"
-  expect found(index, "ÅBY", "ASVÄGEN") == "2 Asvägen"
-  expect found(index, "КИЇВ", "МАЙСЬКА") == "3 Майська"
+  expect found(index, "ÅBY", "ÅSVÄGEN") == "1 Åsvägen, Åby"
+  expect found(index, "ÅBY", "ASVÄGEN") == "2 Asvägen, Åby"
+  expect found(index, "КИЇВ", "МАЙСЬКА") == "3 Майська, Київ"
   expect found(index, "КИІВ", "МАЙСЬКА") == "nothing"
 }
 
@@ -110,8 +110,8 @@ test "a name that's reused in another spelling has one history" {
   )
 
   name = each("King's Road", "King\u{2019}s Road")
-  expect meant(index, name, "1998-03-31") == "1 Mill Lane"
-  expect meant(index, name, "1998-04-01") == "2 King\u{2019}s Road"
+  expect meant(index, name, "1998-03-31") == "1 Mill Lane, Eastwick"
+  expect meant(index, name, "1998-04-01") == "2 King\u{2019}s Road, Eastwick"
 
   before = Period { since: date("1900-01-01"), until: date("1998-04-01") }
   after = Period { since: date("1998-04-01"), until: none }
@@ -219,9 +219,9 @@ test "spellings of a name find its street and no other, whichever came first and
 
   for at, row in rows {
     for name in row {
-      expect found(index, "Eastwick", name) == "{at} {stored[at]}"
+      expect found(index, "Eastwick", name) == "{at} {stored[at]}, Eastwick"
       expect index.candidates("Eastwick", name, today).map(street => street.id) == [u64(at)]
-      expect found(index, name, "Quay") == "{at + 1000} Quay"
+      expect found(index, name, "Quay") == "{at + 1000} Quay, {stored[at]}"
       for twin in [opening(2000, name), opening(2000, "Quay", town: name)] {
         expect index.apply(Batch { openings: [twin] }) fails :name_taken(_)
       }
