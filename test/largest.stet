@@ -2,9 +2,9 @@
 // histories that dates allow.
 
 import streetnames { Batch, Index, Move, Opening, Renaming }
-import time { Date }
 import ../bench/country { before_reform, id_of, new_name, old_name, reform, town_of }
-import ./checks { ensure, timed }
+import ./checks { ensure, refusal_of, timed }
+import ./swaps { every_date, swap_daily }
 
 fn main() {
   timed("a million streets", () => million_streets())
@@ -39,13 +39,14 @@ fn most_towns() {
   var index = Index.new()
   index.apply(Batch { openings: List.filled_by(count, town => high_street(town)) })
 
-  refused = is_full(edit index, Batch { openings: [high_street(count)] })
-  ensure(refused and index.street_count() == count, "one more town is refused")
+  refusal = refusal_of(edit index, Batch { openings: [high_street(count)] })
+  ensure(refusal == :full and index.street_count() == count, "one more town is refused")
   index.apply(Batch { openings: [Opening { ..high_street(count), town: "0", name: "Quay" }] })
 
   for (town, is_new) in [("{count}", true), ("1", false)] {
     move = Move { street: u64(count), town, on: reform }
-    ensure(is_full(edit index, Batch { moves: [move] }) == is_new, "a move's new town counts too")
+    is_full = refusal_of(edit index, Batch { moves: [move] }) == :full
+    ensure(is_full == is_new, "a move's new town counts too")
   }
 
   for town in 0..count {
@@ -58,15 +59,10 @@ fn high_street(town: Size) -> Opening {
   Opening { street: u64(town), town: "{town}", name: "High Street" }
 }
 
-fn is_full(edit index: Index, batch: Batch) -> Bool {
-  index.apply(batch) catch refusal { return refusal is :full }
-  false
-}
-
 // Two streets swap names on every day from year 0 to 9999.
 fn longest_histories() {
   names = ["Quay", "Pier"]
-  dates = Date { year: 0, month: 1, day: 1 }.through(Date { year: 9999, month: 12, day: 31 })
+  dates = every_date()
   var index = Index.new()
   index.apply(Batch {
     openings: List.filled_by(2, id => Opening {
@@ -76,17 +72,9 @@ fn longest_histories() {
     }),
   })
 
-  for first in 0..dates.size by 100_000 {
-    var batch = Batch {}
-    for day in first..min(first + 100_000, dates.size) {
-      for id in 0..2 {
-        name = names[(id + day + 1) % 2]
-        batch.renamings.push(Renaming { street: u64(id), name, on: dates[day] })
-      }
-    }
-
-    index.apply(batch)
-  }
+  swap_daily(edit index, dates, (edit batch, swap) => {
+    batch.renamings.push(Renaming { street: swap.street, name: names[swap.of], on: swap.on })
+  })
 
   for day, date in dates {
     found = index.resolve("Eastwick", "Quay", on: date, today: date)

@@ -4,6 +4,7 @@ import streetnames { Batch, Cancellation, Index, Opening, Renaming }
 import time { Date }
 import ../bench/country { id_of, new_name, old_name, town_of }
 import ./checks { ensure, timed }
+import ./swaps { every_date, swap_daily }
 
 fn main() {
   timed("every street's renaming postponed", () => postpone_all())
@@ -52,25 +53,17 @@ fn postpone_all() {
 // Two streets swap names on every day from year 0 to 9999, and one batch calls it all off.
 fn most_cancellations() {
   names = ["King Street", "Queen Street"]
-  dates = Date { year: 0, month: 1, day: 1 }.through(Date { year: 9999, month: 12, day: 31 })
+  dates = every_date()
   var index = Index.new()
   index.apply(Batch {
     openings: List.filled_by(2, id => Opening { street: u64(id), town: "Ely", name: names[id] }),
   })
 
   var cancellations = List<Cancellation>()
-  for first in 0..dates.size by 100_000 {
-    var batch = Batch {}
-    for day in first..min(first + 100_000, dates.size) {
-      for id in 0..2 {
-        name = names[(id + day + 1) % 2]
-        batch.renamings.push(Renaming { street: u64(id), name, on: dates[day] })
-        cancellations.push(Cancellation { street: u64(id), name, on: dates[day] })
-      }
-    }
-
-    index.apply(batch)
-  }
+  swap_daily(edit index, dates, (edit batch, swap) => {
+    batch.renamings.push(Renaming { street: swap.street, name: names[swap.of], on: swap.on })
+    cancellations.push(Cancellation { street: swap.street, name: names[swap.of], on: swap.on })
+  })
 
   timed(
     "  its batch",

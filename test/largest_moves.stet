@@ -4,6 +4,7 @@ import streetnames { Batch, Index, Move, Opening, Renaming }
 import time { Date }
 import ../bench/country { before_reform, id_of, new_name, old_name, reform, town_of }
 import ./checks { ensure, timed }
+import ./swaps { every_date, swap_daily }
 
 fn main() {
   timed("every town renamed", () => rename_towns())
@@ -42,22 +43,15 @@ fn rename_towns() {
 // Two streets of one name trade towns on every day from year 0 to 9999.
 fn most_moves() {
   towns = ["Eastwick", "Westby"]
-  dates = Date { year: 0, month: 1, day: 1 }.through(Date { year: 9999, month: 12, day: 31 })
+  dates = every_date()
   var index = Index.new()
   index.apply(Batch {
     openings: List.filled_by(2, id => Opening { street: u64(id), town: towns[id], name: "Quay" }),
   })
 
-  for first in 0..dates.size by 100_000 {
-    var batch = Batch {}
-    for day in first..min(first + 100_000, dates.size) {
-      for id in 0..2 {
-        batch.moves.push(Move { street: u64(id), town: towns[(id + day + 1) % 2], on: dates[day] })
-      }
-    }
-
-    index.apply(batch)
-  }
+  swap_daily(edit index, dates, (edit batch, swap) => {
+    batch.moves.push(Move { street: swap.street, town: towns[swap.of], on: swap.on })
+  })
 
   // These come late, so they last through every move.
   renamings = List.filled_by(2, id => Renaming { street: u64(id), name: "Pier", on: dates[0] })

@@ -1,9 +1,9 @@
 // Runs names and towns of several megabytes.
 
-import streetnames { Batch, Cancellation, Index, Move, Opening, Refusal, Renaming }
+import streetnames { Batch, Cancellation, Index, Move, Opening, Renaming }
 import unicode
 import ../bench/country { reform }
-import ./checks { ensure, timed }
+import ./checks { ensure, refusal_of, timed }
 
 fn main() {
   timed("very long names", () => long_names())
@@ -51,15 +51,11 @@ fn long_cancellations() {
   })
 
   unnamed = Batch { cancellations: [Cancellation { ..right, name: blank }] }
-  ensure(refusal_of(index, unnamed) == :blank_name(1), "a long name can be blank")
+  ensure(refusal_of(edit index, unnamed) == :blank_name(1), "a long name can be blank")
   both = Batch { renamings: [renaming], cancellations: [right] }
-  ensure(refusal_of(index, both) == :renamed_and_cancelled(1, reform), "a batch can't have both")
+  refusal = refusal_of(edit index, both)
+  ensure(refusal == :renamed_and_cancelled(1, reform), "a batch can't have both")
 
   ensure(index.apply(Batch { cancellations: [wrong, right] }) == [wrong], "its last letter counts")
   ensure(index.address_of(1, reform)?.name == "Quay", "the renaming is called off")
-}
-
-fn refusal_of(take index: Index, batch: Batch) -> Refusal? {
-  index.apply(batch) catch refusal { return refusal }
-  none
 }
