@@ -220,4 +220,4 @@ Everything else, which includes:
 - the candidates' order and periods
 - the other reasons to refuse a batch, that one with no fault is accepted, and what a refusal says
 
-tests/model.tests compares all of those with a plain version on 36,000 random batches, with and without moves and cancellations, with short, long, irregular, pasted and blank names, and checks that each refusal's kind, streets and date are true, and which cancellations are reported as skipped. It also joins runs of accepted batches. tests/plain.tests compares answers with another on small registers like the benchmark's, before and after mergers and cancellations. tests/plain_matching.tests compares the keys of names with a plain version of the rules, on every character below U+30000 and on mixes of awkward ones, and its blank names on every character. tests/spellings.tests tries lookups and batches with spellings that should and shouldn't match. test/folding.stet compares the quick folding of names with their keys on every character. test/largest.stet checks every answer for a million streets, the most towns, and two streets that swap names daily for 10,000 years, and test/long_names.stet tries names of several megabytes. test/largest_moves.stet moves a million streets in one batch, and two daily for 10,000 years. test/largest_cancellations.stet postpones a million renamings in one batch, and calls off 10,000 years of daily swaps in another. test/importing.sh runs the example above from another project. The limit of 2^30 records is tested with a smaller one.
+tests/compare_small_batches.tests compares all of those with a plain version on 36,000 random batches, with and without moves and cancellations, with short, long, irregular, pasted and blank names, and checks that each refusal's kind, streets and date are true, and which cancellations are reported as skipped. It also joins runs of accepted batches. tests/compare_registers.tests compares answers with another on small registers like the benchmark's, before and after mergers and cancellations. tests/plain_matching.tests compares the keys of names with a plain version of the rules, on every character below U+30000 and on mixes of awkward ones, and its blank names on every character. tests/spellings.tests tries lookups and batches with spellings that should and shouldn't match. test/folding.stet compares the quick folding of names with their keys on every character. test/largest.stet checks every answer for a million streets, the most towns, and two streets that swap names daily for 10,000 years, and test/long_names.stet tries names of several megabytes. test/largest_moves.stet moves a million streets in one batch, and two daily for 10,000 years. test/largest_cancellations.stet postpones a million renamings in one batch, and calls off 10,000 years of daily swaps in another. test/importing.sh runs the example above from another project. The limit of 2^30 records is tested with a smaller one.

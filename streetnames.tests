@@ -24,7 +24,7 @@ test "each opening and renaming counts once toward the limit" {
   expect index.check(Batch {}, limit: 6) succeeds
 }
 
-test "so does each move" {
+test "each move counts once toward the limit" {
   moves = [1990, 2000].map(year => Move {
     street: 1,
     town: "Eastwick",

@@ -14,7 +14,7 @@ test "runs behave like separate lists, in under four times the room" (steps: Lis
   }
 }
 
-test "so they do when items are removed too" (steps: List<(Which, u8, Bool)>) {
+test "runs behave like separate lists when items are removed" (steps: List<(Which, u8, Bool)>) {
   var pool = Runs<Int>.new()
   var runs = List.filled_by(3, which => pool.start(-which))
   var model = List.filled_by(3, which => List.filled(1, -which))

@@ -82,7 +82,7 @@ test "a blank name or town is refused" {
   expect index_of([opening(1, "Quay")], [renaming(1, blank, "1998-04-01")]) fails :blank_name(1)
 }
 
-test "so is one that shows nothing, but such a character still counts in a name" {
+test "a name or town that shows nothing is refused, but such a character still counts in a name" {
   var index =
     index_of([opening(1, "Mill Lane", "1900-01-01"), opening(2, "Church Lane", "1900-01-01")])
   blank = each("\u{0}", "\u{3164}", "\u{202a}\u{202c}", "\u{200d} \u{fe0f}")

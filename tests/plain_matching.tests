@@ -103,7 +103,7 @@ fn expect_sound(name: Str) {
   expect key_of(unicode.nfd(name)) == key and key_of(unicode.nfc(name)) == key
 }
 
-test "so has every short text of awkward characters, and its key is its own key" {
+test "every short text of awkward characters has the plain version's key, which is its own key" {
   set_time_limit(120s)
   start = "{each(awkward)}{each(awkward)}"
   for third in awkward {
@@ -111,7 +111,7 @@ test "so has every short text of awkward characters, and its key is its own key"
   }
 }
 
-test "so have longer ones, and any text" (picks: List<u8>, text: Text) {
+test "any text has the plain version's key, which is its own key" (picks: List<u8>, text: Text) {
   expect_sound(Text.from_chars(picks.map(pick => awkward[pick % awkward.size])))
   expect_sound(text)
 }

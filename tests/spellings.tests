@@ -35,7 +35,7 @@ test "extra spaces and invisible characters don't hide a street, but a missing s
   expect found(index, town, "\u{200b} \u{ad}") == "nothing"
 }
 
-test "nor do direction marks, and they don't make a name another" {
+test "direction marks don't hide a street, or make a name another" {
   var index =
     index_of([opening(1, "Mill Lane", "1900-01-01"), opening(2, "Church Lane", "1900-01-01")])
   name = each("\u{202a}Mill Lane\u{202c}", "Mill \u{202b} Lane", "Mi\u{61c}ll Lane")

@@ -41,7 +41,7 @@ fn Records.addresses(self) -> List<(Date?, Address)> {
 }
 
 // Returns the index with the batch's records, or none if they can't all be true. A register doesn't
-// repeat an opening, so tests/model.tests covers that.
+// repeat an opening, so compare_small_batches.tests covers that.
 fn PlainIndex.plus(take self, batch: Batch) -> PlainIndex? {
   var next = self, changed = Set<StreetId>(), named = List<Address>()
   for Opening { street, town, name, on } in batch.openings {
@@ -229,7 +229,7 @@ test "a register gets the plain version's answers, in every script" {
   }
 }
 
-test "so it does once its towns have merged, been renamed and traded streets" {
+test "a register gets the plain version's answers after towns merge, are renamed and trade streets" {
   set_time_limit(120s)
   var source = Register(30, 300, each(Script.mixed, Script.greek)), rng = random.new(1)
   var (index, plain) = load(edit source)
@@ -254,7 +254,7 @@ test "so it does once its towns have merged, been renamed and traded streets" {
   expect_same_register(index, plain, edit source)
 }
 
-test "so it does once renamings have been called off and postponed" {
+test "a register gets the plain version's answers after renamings are called off and postponed" {
   set_time_limit(120s)
   var source = Register(30, 300, each(Script.mixed, Script.turkish)), rng = random.new(1)
   var (index, plain) = load(edit source)
