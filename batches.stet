@@ -1,4 +1,4 @@
-// How an index changes: a whole batch is checked without touching it, and only then written.
+// What a caller sends to change an index, and why that may be refused.
 
 part of streetnames
 
@@ -64,413 +64,4 @@ Refusal is Shown {
       }
     }
   }
-}
-
-// Records all of a batch, or refuses it and changes nothing. What the index already has is skipped,
-// so it's safe to send a batch twice in a row. Returns the cancellations that matched no renaming,
-// and so called nothing off, in the order listed.
-pub fn Index.apply(edit self, batch: Batch) -> ignorable List<Cancellation> fails Refusal {
-  claim if fails { identical(self, old self) }
-  claim if old @streets.naming_count + batch.size() > max_namings { fails :full }
-  claim terminates
-
-  // The past is left alone, and so is every street that the batch doesn't name.
-  claim @differs_only_as(batch, old self)
-
-  // Every street keeps its id, and only an opening adds one.
-  claim @gains_only_openings(batch, old self)
-
-  // No street loses a move, or a name that no cancellation spells, with its street and date.
-  claim @loses_only_cancelled(batch, old self)
-
-  // The caller is told of just those cancellations that name none of the index's renamings.
-  claim if succeeds { result == (old self).unmatched(batch.cancellations) }
-
-  // No batch gets in with both a renaming and its cancellation.
-  claim every renaming in batch.renamings {
-    if batch.cancels(renaming) { fails :renamed_and_cancelled(_, _) or fails :full }
-  }
-
-  // The steps that were checked are all written.
-  claim if succeeds {
-    any Index.check(batch: checked) returned plan {
-      checked == batch and every step in plan.steps { @has_written(step, batch) }
-    }
-  }
-
-  plan = @check(batch)
-  @write_plan(plan, batch)
-  plan.skipped
-}
-
-// Whether each street that has gained or lost an address on a day has a record that's dated no
-// later.
-spec fn Index.differs_only_as(self, batch: Batch, earlier: Index) -> Bool {
-  every address: Address, day: Day, id: StreetId {
-    @meant(address, day, id) == earlier.meant(address, day, id)
-      or any (street, since) in batch.records() { street == id and since <= day }
-  }
-}
-
-spec fn Index.gains_only_openings(self, batch: Batch, earlier: Index) -> Bool {
-  @streets.keeps_ids(earlier.streets) and every id: StreetId {
-    if @streets.has_id(id) {
-      earlier.streets.has_id(id) or any opening in batch.openings { opening.street == id }
-    }
-  }
-}
-
-spec fn Index.loses_only_cancelled(self, batch: Batch, earlier: Index) -> Bool {
-  every number: TimelineNumber {
-    (every naming in earlier.streets.namings_at(number) {
-      @streets.namings_at(number).has(naming)
-        or batch.has_cancellation_of(earlier.streets.id_at(number), naming, earlier.names)
-    }) and every town in earlier.streets.towns_at(number) { @streets.towns_at(number).has(town) }
-  }
-}
-
-spec fn Index.unmatched(self, cancellations: [Cancellation]) -> [Cancellation] {
-  cancellations.filter(cancellation => not @is_matched(cancellation))
-}
-
-// A street's first name is its opening, and the others are its renamings.
-spec fn Index.is_matched(self, cancellation: Cancellation) -> Bool {
-  opaque
-
-  any number: TimelineNumber {
-    any at, naming in @streets.namings_at(number) {
-      at > 0 and cancellation.is_of(@streets.id_at(number), naming, @names)
-    }
-  }
-}
-
-spec fn Batch.has_cancellation_of(self, id: StreetId, naming: Naming, names: Names) -> Bool {
-  opaque
-
-  any cancellation in @cancellations { cancellation.is_of(id, naming, names) }
-}
-
-spec fn Cancellation.is_of(self, id: StreetId, naming: Naming, names: Names) -> Bool {
-  @street == id
-    and day_of(@on) == naming.since
-    and unicode.trim(@name).bytes == names.text_of(naming.name)
-}
-
-spec fn Batch.cancels(self, renaming: Renaming) -> Bool {
-  any cancellation in @cancellations {
-    cancellation.street == renaming.street
-      and cancellation.on == renaming.on
-      and unicode.trim(cancellation.name) == unicode.trim(renaming.name)
-  }
-}
-
-// Each record's street and first day, by its source.
-spec fn Batch.records(self) -> [(StreetId, Day)] {
-  @openings.map(
-    opening => (opening.street, if opening.on is some(date) { day_of(date) } else { earliest })
-  )
-    + @renamings.map(renaming => (renaming.street, day_of(renaming.on)))
-    + @moves.map(move => (move.street, day_of(move.on)))
-    + @cancellations.map(cancellation => (cancellation.street, day_of(cancellation.on)))
-}
-
-// How many steps ahead their slots are prefetched.
-const lead = 12
-
-fn Index.write_plan(edit self, plan: Plan, batch: Batch) {
-  proved require opens_new_streets(plan.steps, batch, @streets)
-    and are_from(plan.steps, batch, @streets, @names)
-  claim @differs_only_as(batch, old self) and @gains_only_openings(batch, old self)
-  claim @loses_only_cancelled(batch, old self)
-  claim every step in plan.steps { @has_written(step, batch) }
-
-  for town in plan.new_towns { @add_town(town) }
-  @names.reserve(plan.new_name_count)
-  @streets.reserve(plan.new_street_count)
-  @meanings.reserve(plan.new_address_count)
-
-  // Names are given up before any is taken, so that histories don't overlap even midway in a swap.
-  // The latest go first, so that each step still finds the meaning that it cuts into.
-  for step in reverse plan.steps {
-    invariant @streets.has_ids_of(old @streets) and @differs_only_as(batch, old self)
-    invariant @loses_only_cancelled(batch, old self)
-
-    if u32(step.street) < @streets.count() { @end_previous(step) }
-  }
-
-  // The steps aren't in the batch's order, so its records are gathered by a loop that does nothing
-  // else, and can wait for many at once.
-  records = plan.steps.map(step => (batch.street(step.source), batch.name_to_intern(step)))
-  var spellings = List<Spelling>()
-  spellings.reserve(records.size)
-  for at, step in plan.steps {
-    invariant spellings.size == at and every spelling in spellings { @names.has(spelling) }
-    invariant every done in 0..at { @spells(spellings[done], plan.steps[done], batch) }
-    invariant @names.keeps(old @names)
-
-    if records.get(at + lead) is some((_, some(later))) { later.bytes.prefetch(0) }
-    spellings.push(if records[at].1 is some(name) { @names.intern(name) } else { usual(step.name) })
-  }
-
-  towns = @intern_towns(plan.steps, batch)
-  spec ended = @streets
-  for at, step in plan.steps {
-    invariant @streets.keeps_records(ended)
-    invariant @differs_only_as(batch, old self) and @gains_only_openings(batch, old self)
-    invariant every done in 0..at {
-      @means_throughout(plan.steps[done], spellings[done], records[done].0)
-    }
-
-    invariant every later in at..plan.steps.size {
-      if batch.opened_by(plan.steps[later]) is some(id) { not @streets.has_id(id) }
-    }
-
-    if plan.steps.get(at + lead) is some(later) {
-      @meanings.prefetch(Address { town: later.town, name: @names.key(spellings[at + lead]) })
-      @streets.prefetch_id(records[at + lead].0)
-    }
-
-    town = if step.town_source is some(source) { towns[source] } else { none }
-    @write(
-      step,
-      records[at].0,
-      spellings[at],
-      town,
-      step.is_named and batch.is_opening(step.source),
-    )
-  }
-}
-
-// Returns the spelling of each record's town, if a step uses it.
-fn Index.intern_towns(edit self, steps: [Step], batch: Batch) -> List<Spelling?> {
-  claim identical(self, Index { ..old self, towns: @towns }) and @towns.keeps(old @towns)
-  claim every town in result {
-    if town is some(spelling) { @towns.has(spelling) }
-  }
-
-  var towns: List<Spelling?> = List.filled(batch.size(), none)
-  for step in steps {
-    invariant @towns.keeps(old @towns)
-
-    source = step.town_source else continue
-    if towns[source] is none { towns[source] = @towns.intern(batch.town(source)) }
-  }
-
-  towns
-}
-
-// With any other key, the town's streets would be lost, or filed under another town.
-fn Index.add_town(edit self, town: NewTown) {
-  claim any Names.intern_key returned key { key == town.key }
-
-  if @towns.intern_key(town.name) != town.key { panic("a town gets the key that its steps use") }
-}
-
-// Only a step's town number is final. Its street gets its own here.
-inline fn Index.write(
-  edit self,
-  step: Step,
-  id: StreetId,
-  name: Spelling,
-  town: Spelling?,
-  is_opening: Bool,
-) {
-  proved require @names.has(name) and if town is some(spelling) { @towns.has(spelling) }
-  proved require not (is_opening and @streets.has_id(id))
-  claim @streets.keeps_ids(old @streets) and @streets.keeps_records(old @streets)
-  claim every other: StreetId {
-    @streets.has_id(other) == ((is_opening and other == id) or (old @streets).has_id(other))
-  }
-
-  claim every address: Address, day: Day, other: StreetId {
-    @meant(address, day, other)
-      == ((old self).meant(address, day, other)
-        or (address == Address { town: step.town, name: @names.key(name) }
-          and other == id
-          and step.since <= day < step.until))
-  }
-
-  address = Address { town: step.town, name: @names.key(name) }
-  (street, (spelled_name, spelled_town)) = if is_opening {
-    // allow(slow-guard): it reads the tags that adding the street is about to read anyway.
-    opened = @streets.open(id, address.town, address.name)
-    (opened, (name, town else panic("an opening has a town")))
-  } else {
-    known = @number_of(id)
-    (known, @extend_timeline(known, step, name, town))
-  }
-
-  // The rest adds no street.
-  prove every other: StreetId {
-    @streets.has_id(other) == ((is_opening and other == id) or (old @streets).has_id(other))
-  }
-
-  // A meaning only starts on the day of a record, which is where later batches will look for it.
-  if step.cancels and not @has_record_on(street, step.since) {
-    @prolong_meaning(address, street, step)
-    return
-  }
-
-  naming = Naming { name: spelled_name, since: step.since }
-  @add_meaning(address, street, id, naming, spelled_town, step.until)
-}
-
-inline fn Index.add_meaning(
-  edit self,
-  address: Address,
-  street: StreetNumber,
-  id: StreetId,
-  naming: Naming,
-  town: Spelling,
-  until: Day,
-) {
-  proved require @streets.is_numbered(street, id)
-  proved require @names.has_key(address.name) and @names.has(naming.name) and @towns.has(town)
-  claim @streets.has_ids_of(old @streets) and @streets.keeps_records(old @streets)
-
-  // The address means the street on those days, and nothing else changes.
-  claim every other: Address, day: Day, other_id: StreetId {
-    @meant(other, day, other_id)
-      == ((old self).meant(other, day, other_id)
-        or (other == address and other_id == id and naming.since <= day < until))
-  }
-
-  since = naming.since
-  could_be_current = until == forever and naming.name == usual(address.name)
-  if could_be_current and @meanings.start(address, Current { id, since, town }) { return }
-
-  meaning = Meaning { timeline: @streets.ensure_timeline(street, naming, town), since, until }
-  if @meanings.find(address) is some(:current(holder)) { @link(address, holder) }
-  spec linked = self
-  prove every other: Address, day: Day, other_id: StreetId {
-    @meant(other, day, other_id) == (old self).meant(other, day, other_id)
-  }
-
-  @meanings.add(address, meaning)
-  prove @meanings.history_at(address).has(meaning)
-  prove every earlier in linked.meanings.history_at(address) {
-    @meanings.history_at(address).has(earlier)
-  }
-
-  prove every now in @meanings.history_at(address) {
-    now == meaning or linked.meanings.history_at(address).has(now)
-  }
-}
-
-// Turns a current meaning into a history that says the same.
-fn Index.link(edit self, address: Address, holder: Current) {
-  proved require @meanings.current_at(address) == holder
-  claim every other: Address, day: Day, id: StreetId {
-    @meant(other, day, id) == (old self).meant(other, day, id)
-  }
-
-  claim @streets.has_ids_of(old @streets) and @streets.keeps_records(old @streets)
-
-  held = Naming { name: usual(address.name), since: holder.since }
-  @meanings.link(address, @streets.ensure_timeline(@number_of(holder.id), held, holder.town))
-}
-
-// Ends the meaning that a street in the index had on this step's first day. If that was its first
-// day too, nothing is left of it. A renaming that the step calls off goes with it.
-fn Index.end_previous(edit self, step: Step) {
-  claim @streets.has_ids_of(old @streets)
-  claim every address: Address, day: Day, id: StreetId {
-    @meant(address, day, id) == (old self).meant(address, day, id)
-      or (step.since <= day
-        and @streets.is_numbered(step.street, id)
-        and not @meant(address, day, id))
-  }
-
-  claim every number: TimelineNumber {
-    every naming in (old @streets).namings_at(number) {
-      @streets.namings_at(number).has(naming)
-        or (step.cancels
-          and naming.since == step.since
-          and @streets.is_numbered(step.street, @streets.id_at(number)))
-    }
-  }
-
-  claim every number: TimelineNumber {
-    if (old @streets).has_timeline(number) {
-      @streets.towns_at(number) == (old @streets).towns_at(number)
-    }
-  }
-
-  timeline = @timeline_of(step.street)
-  naming =
-    @streets.around(timeline, step.since).0 else panic("a street opens before its other steps")
-  town = @streets.towns_around(timeline, step.since).0
-  number = @streets.ensure_timeline(step.street, naming, timeline.first_town)
-  address = Address { town: @towns.key(town.name), name: @names.key(naming.name) }
-  if max(naming.since, town.since) < step.since {
-    @meanings.end(address, timeline.id, number, step.since)
-  } else {
-    @meanings.remove(address, timeline.id, number, step.since)
-  }
-
-  if step.cancels { @streets.cancel(number, step.since) }
-}
-
-// Records the renaming and the move that a step starts with, if any. Returns how the street's name
-// and town are spelled from then on, which may be up to records that it had already.
-fn Index.extend_timeline(
-  edit self,
-  street: StreetNumber,
-  step: Step,
-  name: Spelling,
-  town: Spelling?,
-) -> (Spelling, Spelling) {
-  proved require @names.has(name) and if town is some(spelling) { @towns.has(spelling) }
-  claim @names.has(result.0) and @towns.has(result.1) and @streets.has_ids_of(old @streets)
-  claim @streets.keeps_records(old @streets)
-
-  :timeline(number) =
-    @streets.get(street).named else panic("a street gets a timeline when its address gets an end")
-  if step.is_named { @streets.rename(number, Naming { name, since: step.since }) }
-  if town is some(spelling) {
-    @streets.move(number, Naming { name: spelling, since: step.since })
-  }
-
-  timeline = @streets.timeline(number)
-  (@streets.name_on(timeline, step.since), @streets.town_on(timeline, step.since))
-}
-
-fn Batch.size(self) -> Int { @first_cancellation() + @cancellations.size }
-
-fn Batch.naming_count(self) -> Int { @openings.size + @renamings.size }
-
-fn Batch.first_cancellation(self) -> Int { @naming_count() + @moves.size }
-
-// A source is a position in the batch, which counts its openings, its renamings, its moves and then
-// its cancellations.
-fn Batch.is_opening(self, source: u32) -> Bool { source < @openings.size }
-
-fn Batch.is_cancellation(self, source: u32) -> Bool { source >= @first_cancellation() }
-
-fn Batch.renaming(self, source: u32) -> read Renaming { @renamings[source - @openings.size] }
-
-fn Batch.move(self, source: u32) -> read Move { @moves[source - @naming_count()] }
-
-fn Batch.cancellation(self, source: u32) -> read Cancellation {
-  @cancellations[source - @first_cancellation()]
-}
-
-fn Batch.street(self, source: u32) -> StreetId {
-  if @is_opening(source) { return @openings[source].street }
-  if source < @naming_count() { return @renaming(source).street }
-  if @is_cancellation(source) { @cancellation(source).street } else { @move(source).street }
-}
-
-// For an opening or a renaming.
-fn Batch.name(self, source: u32) -> Str {
-  if @is_opening(source) { @openings[source].name } else { @renaming(source).name }
-}
-
-fn Batch.name_to_intern(self, step: Step) -> Str? {
-  if step.is_interned { none } else { @name(step.source) }
-}
-
-// For an opening or a move.
-fn Batch.town(self, source: u32) -> Str {
-  if @is_opening(source) { @openings[source].town } else { @move(source).town }
 }

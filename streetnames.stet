@@ -7,7 +7,8 @@
 
 pub module
 
-part batches, cancelling, checking, combining, proofs/batches, proofs/checking
+part applying, batches, cancelling, checking, combining, sources, writing
+part proofs/checking, proofs/writing
 
 import time { Date }
 import unicode

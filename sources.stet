@@ -1,0 +1,42 @@
+// A record's source is its position in its batch, counting the openings, the renamings, the moves
+// and then the cancellations.
+
+part of streetnames
+
+fn Batch.size(self) -> Int { @first_cancellation() + @cancellations.size }
+
+fn Batch.naming_count(self) -> Int { @openings.size + @renamings.size }
+
+fn Batch.first_cancellation(self) -> Int { @naming_count() + @moves.size }
+
+fn Batch.is_opening(self, source: u32) -> Bool { source < @openings.size }
+
+fn Batch.is_cancellation(self, source: u32) -> Bool { source >= @first_cancellation() }
+
+fn Batch.renaming(self, source: u32) -> read Renaming { @renamings[source - @openings.size] }
+
+fn Batch.move(self, source: u32) -> read Move { @moves[source - @naming_count()] }
+
+fn Batch.cancellation(self, source: u32) -> read Cancellation {
+  @cancellations[source - @first_cancellation()]
+}
+
+fn Batch.street(self, source: u32) -> StreetId {
+  if @is_opening(source) { return @openings[source].street }
+  if source < @naming_count() { return @renaming(source).street }
+  if @is_cancellation(source) { @cancellation(source).street } else { @move(source).street }
+}
+
+// For an opening or a renaming.
+fn Batch.name(self, source: u32) -> Str {
+  if @is_opening(source) { @openings[source].name } else { @renaming(source).name }
+}
+
+fn Batch.name_to_intern(self, step: Step) -> Str? {
+  if step.is_interned { none } else { @name(step.source) }
+}
+
+// For an opening or a move.
+fn Batch.town(self, source: u32) -> Str {
+  if @is_opening(source) { @openings[source].town } else { @move(source).town }
+}
