@@ -7,7 +7,7 @@
 
 pub module
 
-part applying, batches, cancelling, checking, combining, sources, writing
+part applying, batches, checking, clashes, combining, drafting, linking, sources, steps, writing
 part proofs/checking, proofs/writing
 
 import time { Date }

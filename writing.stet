@@ -262,3 +262,25 @@ fn Index.extend_timeline(
   timeline = @streets.timeline(number)
   (@streets.name_on(timeline, step.since), @streets.town_on(timeline, step.since))
 }
+
+// Whether a street is renamed or moved on a day.
+fn Index.has_record_on(self, street: StreetNumber, day: Day) -> Bool {
+  timeline = @timeline_of(street)
+  @streets.is_renamed_on(timeline, day) or @streets.towns_around(timeline, day).0.since == day
+}
+
+// Adds a step's days to the meaning that its street had the day before.
+fn Index.prolong_meaning(edit self, address: Address, street: StreetNumber, step: Step) {
+  claim identical(self, Index { ..old self, meanings: @meanings })
+  claim every other: Address, day: Day, id: StreetId {
+    @meant(other, day, id)
+      == ((old self).meant(other, day, id)
+        or (other == address
+          and @streets.is_numbered(street, id)
+          and step.since <= day < step.until))
+  }
+
+  :timeline(timeline) =
+    @streets.get(street).named else panic("a street that was renamed has a timeline")
+  @meanings.prolong(address, Meaning { timeline, since: step.since, until: step.until })
+}
