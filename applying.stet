@@ -4,11 +4,11 @@
 part of streetnames
 
 // Records all of a batch, or refuses it and changes nothing. What the index already has is skipped,
-// so it's safe to send a batch twice in a row. Returns the cancellations that matched no renaming,
-// and so called nothing off, in the order listed.
+// so it's safe to send a batch twice in a row. Returns the cancellations that called nothing off,
+// in the order listed, because their street had no renaming of that date and exact spelling.
 pub fn Index.apply(edit self, batch: Batch) -> ignorable List<Cancellation> fails Refusal {
   claim if fails { identical(self, old self) }
-  claim if old @streets.naming_count + batch.size() > max_namings { fails :full }
+  claim if old @streets.record_count + batch.size() > max_records { fails :full }
   claim terminates
 
   // The past is left alone, and so is every street that the batch doesn't name.
@@ -21,11 +21,11 @@ pub fn Index.apply(edit self, batch: Batch) -> ignorable List<Cancellation> fail
   claim @loses_only_cancelled(batch, old self)
 
   // The caller is told of just those cancellations that name none of the index's renamings.
-  claim if succeeds { result == (old self).unmatched(batch.cancellations) }
+  claim if succeeds { result == (old self).skipped_among(batch.cancellations) }
 
   // No batch gets in with both a renaming and its cancellation.
   claim every renaming in batch.renamings {
-    if batch.cancels(renaming) { fails :renamed_and_cancelled(_, _) or fails :full }
+    if batch.cancels_own_renaming(renaming) { fails :renamed_and_cancelled(_, _) or fails :full }
   }
 
   // The steps that were checked are all written.
@@ -61,17 +61,19 @@ spec fn Index.loses_only_cancelled(self, batch: Batch, earlier: Index) -> Bool {
   every number: TimelineNumber {
     (every naming in earlier.streets.namings_at(number) {
       @streets.namings_at(number).has(naming)
-        or batch.has_cancellation_of(earlier.streets.id_at(number), naming, earlier.names)
+        or batch.cancels_stored_name(earlier.streets.id_at(number), naming, earlier.names)
     }) and every town in earlier.streets.towns_at(number) { @streets.towns_at(number).has(town) }
   }
 }
 
-spec fn Index.unmatched(self, cancellations: [Cancellation]) -> [Cancellation] {
-  cancellations.filter(cancellation => not @is_matched(cancellation))
+// The cancellations that have nothing in this index to call off.
+spec fn Index.skipped_among(self, cancellations: [Cancellation]) -> [Cancellation] {
+  cancellations.filter(cancellation => not @has_renaming_spelled_by(cancellation))
 }
 
-// A street's first name is its opening, and the others are its renamings.
-spec fn Index.is_matched(self, cancellation: Cancellation) -> Bool {
+// Whether the index has a renaming with a cancellation's street, date and exact spelling. A
+// street's first name is its opening, and the others are its renamings.
+spec fn Index.has_renaming_spelled_by(self, cancellation: Cancellation) -> Bool {
   opaque
 
   any number: TimelineNumber {
@@ -81,19 +83,21 @@ spec fn Index.is_matched(self, cancellation: Cancellation) -> Bool {
   }
 }
 
-spec fn Batch.has_cancellation_of(self, id: StreetId, naming: Naming, names: Names) -> Bool {
+// Whether one of the batch's cancellations spells a name that an index has for a street.
+spec fn Batch.cancels_stored_name(self, id: StreetId, naming: Dated, names: Names) -> Bool {
   opaque
 
   any cancellation in @cancellations { cancellation.is_of(id, naming, names) }
 }
 
-spec fn Cancellation.is_of(self, id: StreetId, naming: Naming, names: Names) -> Bool {
+spec fn Cancellation.is_of(self, id: StreetId, naming: Dated, names: Names) -> Bool {
   @street == id
     and day_of(@on) == naming.since
-    and unicode.trim(@name).bytes == names.text_of(naming.name)
+    and unicode.trim(@name).bytes == names.text_of(naming.spelling)
 }
 
-spec fn Batch.cancels(self, renaming: Renaming) -> Bool {
+// Whether one of the batch's cancellations spells a renaming that's in the batch too.
+spec fn Batch.cancels_own_renaming(self, renaming: Renaming) -> Bool {
   any cancellation in @cancellations {
     cancellation.street == renaming.street
       and cancellation.on == renaming.on

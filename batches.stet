@@ -60,7 +60,7 @@ Refusal is Shown {
         "streets {clash.street} and {clash.other} would have the same name {when}"
       }
       :full => {
-        "an index holds at most {max_towns} towns, and {max_namings} openings, renamings and moves"
+        "an index holds at most {max_towns} towns, and {max_records} openings, renamings and moves"
       }
     }
   }

@@ -2,8 +2,8 @@
 
 part of streetnames
 
-// Positions are u32s, and a pool of runs can take four places for each naming or move.
-const max_namings = 1 << 30
+// Positions are u32s, and a pool of runs can take four places for each opening, renaming or move.
+const max_records = 1 << 30
 const max_towns = 1 << 20
 
 // The steps use this key for the town, which it gets if the new towns are added in their order.
@@ -20,7 +20,7 @@ data Plan {
 }
 
 // Only tests pass another limit, since they can't reach the real one.
-fn Index.check(self, batch: Batch, limit: Size = max_namings) -> Plan fails Refusal {
+fn Index.check(self, batch: Batch, limit: Size = max_records) -> Plan fails Refusal {
   claim if succeeds {
     opens_new_streets(result.steps, batch, @streets)
       and are_from(result.steps, batch, @streets, @names)
@@ -28,12 +28,12 @@ fn Index.check(self, batch: Batch, limit: Size = max_namings) -> Plan fails Refu
 
   claim if succeeds { @gives_one_address_a_day(result.steps) }
   claim if succeeds { @shares_no_name(result.steps) }
-  claim if succeeds { result.skipped == @unmatched(batch.cancellations) }
+  claim if succeeds { result.skipped == @skipped_among(batch.cancellations) }
   claim every renaming in batch.renamings {
-    if batch.cancels(renaming) { fails :renamed_and_cancelled(_, _) or fails :full }
+    if batch.cancels_own_renaming(renaming) { fails :renamed_and_cancelled(_, _) or fails :full }
   }
 
-  if batch.size() > limit - @streets.naming_count { fail :full }
+  if batch.size() > limit - @streets.record_count { fail :full }
   batch.check_own_renamings()
 
   var draft = @draft(batch)
@@ -65,10 +65,10 @@ fn Index.check(self, batch: Batch, limit: Size = max_namings) -> Plan fails Refu
 
 // Refuses a batch that calls off one of its own renamings, since it can't say which came last.
 fn Batch.check_own_renamings(self) fails Refusal {
-  claim fails == any renaming in @renamings { @cancels(renaming) }
+  claim fails == any renaming in @renamings { @cancels_own_renaming(renaming) }
   claim if fails {
     fails :renamed_and_cancelled(street, on) and any renaming in @renamings {
-      renaming.street == street and renaming.on == on and @cancels(renaming)
+      renaming.street == street and renaming.on == on and @cancels_own_renaming(renaming)
     }
   }
 

@@ -165,8 +165,8 @@ fn Index.held(self, meaning: Meaning) -> Held {
 }
 
 // Returns when one of the index's meanings will end, once the steps are written. A batch that frees
-// a name can thus give it away too, which is how two streets swap. A meaning that a move
-// takes away altogether ends on the day that it starts.
+// a name can thus give it away too, which is how two streets swap. A meaning that the batch takes
+// away altogether, as a late record or a cancellation can, ends on the day that it starts.
 fn Index.end_after(self, steps: [Step], held: Held) -> Day {
   proved require is_linked(steps)
   claim every day: Day {

@@ -100,16 +100,20 @@ inline fn Index.first_step(self, naming: Step?, move: Step?) -> Step {
 inline fn Index.in_known_town(self, named: Step) -> Step {
   if u32(named.street) >= @streets.count() { return named }
   (town, next) = @streets.towns_around(@timeline_of(named.street), named.since)
-  Step { ..named, town: @towns.key(town.name), until: min(named.until, next?.since else forever) }
+  Step {
+    ..named,
+    town: @towns.key(town.spelling),
+    until: min(named.until, next?.since else forever),
+  }
 }
 
 // Gives a move the name that the index has for its first day, until the street's next renaming. The
 // batch's own namings cover all of a new street's days, so the index has this street.
 inline fn Index.with_known_name(self, moved: Step) -> Step {
-  (current, next) = @streets.around(@timeline_of(moved.street), moved.since)
+  (current, next) = @streets.names_around(@timeline_of(moved.street), moved.since)
   naming = current else panic("a street opens before it moves")
   until = min(moved.until, next?.since else forever)
-  Step { ..moved, name: @names.key(naming.name), is_interned: true, until }
+  Step { ..moved, name: @names.key(naming.spelling), is_interned: true, until }
 }
 
 // Returns the days that are left after another step. If it has begun, the rest only continues it.

@@ -28,7 +28,7 @@ data GivenTown { key: NameKey, source: u32 }
 // Turns each record into a step, or refuses one that's wrong by itself.
 fn Index.draft(self, batch: Batch) -> Draft fails Refusal {
   claim if succeeds { result.is_sound(self, batch) }
-  claim if succeeds { result.skipped == @unmatched(batch.cancellations) }
+  claim if succeeds { result.skipped == @skipped_among(batch.cancellations) }
 
   var draft = Draft {}, names = List<Wanted>()
   draft.steps.reserve(batch.naming_count())
@@ -40,15 +40,15 @@ fn Index.draft(self, batch: Batch) -> Draft fails Refusal {
     invariant draft.is_sound(self, batch)
 
     // The cancellations come last, so this is empty until the blocks reach them.
-    invariant draft.skipped == @unmatched(batch.cancellations_before(first))
+    invariant draft.skipped == @skipped_among(batch.cancellations_before(first))
 
     end = min(first + block_size, batch.size())
     names.clear()
     for source in first..end {
-      invariant names.size == max(min(source, batch.naming_count()) - first, 0)
+      invariant names.size == max(min(source, batch.first_move_source()) - first, 0)
 
       @streets.prefetch_id(batch.street(u32(source)))
-      if source >= batch.naming_count() { continue }
+      if source >= batch.first_move_source() { continue }
       names.push(Wanted(unicode.trim(batch.name(u32(source)))))
       @names.prefetch(names[source - first])
     }
@@ -64,7 +64,7 @@ fn Index.draft(self, batch: Batch) -> Draft fails Refusal {
     }
 
     for source in first + names.size..end {
-      invariant draft.skipped == @unmatched(batch.cancellations_before(source))
+      invariant draft.skipped == @skipped_among(batch.cancellations_before(source))
 
       if batch.is_cancellation(u32(source)) {
         draft.add_cancellation(self, batch, u32(source))
@@ -136,7 +136,7 @@ fn Draft.add_renaming(edit self, index: Index, batch: Batch, source: u32, name: 
 
 fn Draft.add_move(edit self, index: Index, batch: Batch, source: u32) fails Refusal {
   proved require @is_sound(index, batch)
-  proved require batch.naming_count() <= source < batch.first_cancellation()
+  proved require batch.first_move_source() <= source < batch.first_cancellation_source()
   claim if succeeds { @is_sound(index, batch) }
 
   move = batch.move(source)
@@ -164,10 +164,10 @@ fn Draft.add_move(edit self, index: Index, batch: Batch, source: u32) fails Refu
 }
 
 fn Draft.add_cancellation(edit self, index: Index, batch: Batch, source: u32) fails Refusal {
-  proved require @is_sound(index, batch) and source >= batch.first_cancellation()
+  proved require @is_sound(index, batch) and source >= batch.first_cancellation_source()
   claim if succeeds { @is_sound(index, batch) }
   claim if succeeds {
-    @skipped == old @skipped + index.unmatched([batch.cancellation(source)])
+    @skipped == old @skipped + index.skipped_among([batch.cancellation(source)])
   }
 
   cancellation = batch.cancellation(source)
@@ -179,7 +179,7 @@ fn Draft.add_cancellation(edit self, index: Index, batch: Batch, source: u32) fa
     return
   }
 
-  proof a_match_is_called_off(index, batch, cancellation)
+  proof spelled_renaming_is_called_off(index, batch, cancellation)
 
   // It gets its name once it's linked with the street's other namings.
   @cancellations.push(Step {
@@ -198,7 +198,7 @@ fn Draft.add_cancellation(edit self, index: Index, batch: Batch, source: u32) fa
 
 // Whether the index has the renaming that a cancellation names.
 fn Index.has_renaming(self, cancellation: Cancellation) -> Bool {
-  claim result == @is_matched(cancellation)
+  claim result == @has_renaming_spelled_by(cancellation)
 
   proof id_finds_its_timeline(@streets, cancellation.street)
   timeline = @timeline_of(@streets.find(cancellation.street) else return false)
@@ -267,7 +267,7 @@ inline fn Draft.start_of(self, index: Index, batch: Batch, id: StreetId) -> Star
 }
 
 fn Index.start_of(self, street: StreetNumber) -> Start {
-  Naming { name, since } = @streets.first(@timeline_of(street))
+  Dated { spelling: name, since } = @streets.first_name(@timeline_of(street))
   Start { street, town: @streets.get(street).town, name: :interned(name), since }
 }
 

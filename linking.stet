@@ -53,9 +53,9 @@ fn Index.link_steps(self, edit steps: List<Step>, batch: Batch) fails Refusal {
 
     if current is some(known) and known.since == step.since and not step.cancels {
       if step.is_named {
-        batch.check_same_name(step, @names.text(known.name))
+        batch.check_same_name(step, @names.text(known.spelling))
       } else {
-        batch.check_same_town(step, @towns.key(known.name))
+        batch.check_same_town(step, @towns.key(known.spelling))
       }
 
       continue
@@ -74,10 +74,10 @@ fn Index.link_steps(self, edit steps: List<Step>, batch: Batch) fails Refusal {
 
 // Returns the index's naming that's in force on a naming's day, and its next, or else the same of
 // its towns for a move.
-inline fn Index.records_around(self, step: Step) -> (Naming?, Naming?) {
+inline fn Index.records_around(self, step: Step) -> (Dated?, Dated?) {
   if u32(step.street) >= @streets.count() { return (none, none) }
   timeline = @timeline_of(step.street)
-  if step.is_named { return @streets.around(timeline, step.since) }
+  if step.is_named { return @streets.names_around(timeline, step.since) }
   (town, next) = @streets.towns_around(timeline, step.since)
   (town, next)
 }

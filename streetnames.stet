@@ -22,7 +22,7 @@ import ./tables/runs { Run }
 import ./tables/slot { Address, Current }
 import ./tables/slots { hash_address }
 import ./tables/streets {
-  Naming, StreetNumber, Streets, Timeline, goes_by, id_finds_its_timeline, timelines_have_own_ids,
+  Dated, StreetNumber, Streets, Timeline, goes_by, id_finds_its_timeline, timelines_have_own_ids,
 }
 import ./tables/table { Table }
 
@@ -42,10 +42,10 @@ pub type Index { towns: Names, names: Names, streets: Streets, meanings: Meaning
 
   // Every name and town that a street has had is interned.
   claim every number: TimelineNumber {
-    every naming in @streets.namings_at(number) { @names.has(naming.name) }
+    every naming in @streets.namings_at(number) { @names.has(naming.spelling) }
   }
   claim every number: TimelineNumber {
-    every town in @streets.towns_at(number) { @towns.has(town.name) }
+    every town in @streets.towns_at(number) { @towns.has(town.spelling) }
   }
 
 // The name and town are borrowed from the index.
@@ -90,10 +90,10 @@ spec fn Index.is_address_on(self, timeline: Timeline, day: Day, address: StreetA
   found = address else return day < namings[0].since
   namings[0].since <= day
     and (any naming in namings {
-      goes_by(namings, day, naming.name) and found.name.bytes == @names.text_of(naming.name)
+      goes_by(namings, day, naming.spelling) and found.name.bytes == @names.text_of(naming.spelling)
     })
     and any town in towns {
-      goes_by(towns, day, town.name) and found.town.bytes == @towns.text_of(town.name)
+      goes_by(towns, day, town.spelling) and found.town.bytes == @towns.text_of(town.spelling)
     }
 }
 
@@ -184,9 +184,9 @@ pub fn Index.address_of(self, street: StreetId, on: Date) -> StreetAddress? {
   claim terminates
 
   timeline = @timeline_of(try @streets.find(street))
-  naming = try @streets.around(timeline, day_of(on)).0
+  naming = try @streets.names_around(timeline, day_of(on)).0
   town = @streets.town_on(timeline, day_of(on))
-  StreetAddress { town: @towns.text(town), name: @names.text(naming.name) }
+  StreetAddress { town: @towns.text(town), name: @names.text(naming.spelling) }
 }
 
 pub fn Index.street_count(self) -> Size { @streets.count() }
@@ -252,13 +252,13 @@ inline fn Index.street_on(self, number: TimelineNumber, today: Day) -> Street {
   claim never panics
   claim result.id == @streets.id_at(number)
   claim any naming in @streets.namings_at(number) {
-    goes_by(@streets.namings_at(number), today, naming.name)
-      and result.current_name == @names.text(naming.name)
+    goes_by(@streets.namings_at(number), today, naming.spelling)
+      and result.current_name == @names.text(naming.spelling)
   }
 
   claim any town in @streets.towns_at(number) {
-    goes_by(@streets.towns_at(number), today, town.name)
-      and result.current_town == @towns.text(town.name)
+    goes_by(@streets.towns_at(number), today, town.spelling)
+      and result.current_town == @towns.text(town.spelling)
   }
 
   timeline = @streets.timeline(number)
@@ -277,8 +277,8 @@ fn Index.number_of(self, id: StreetId) -> StreetNumber {
 // Returns a street's timeline, or the one that it would have.
 inline fn Index.timeline_of(self, number: StreetNumber) -> Timeline {
   claim @streets.is_timeline(result) and @streets.is_numbered(number, result.id)
-  claim every naming in @streets.namings_in(result) { @names.has(naming.name) }
-  claim every town in @streets.towns_in(result) { @towns.has(town.name) }
+  claim every naming in @streets.namings_in(result) { @names.has(naming.spelling) }
+  claim every town in @streets.towns_in(result) { @towns.has(town.spelling) }
 
   street = @streets.get(number)
   match street.named {
@@ -286,7 +286,7 @@ inline fn Index.timeline_of(self, number: StreetNumber) -> Timeline {
     :only(name) => {
       some(:current(current)) = @meanings.find(Address { town: street.town, name })
         else panic("a street with no timeline has a current meaning")
-      latest = Naming { name: usual(name), since: current.since }
+      latest = Dated { spelling: usual(name), since: current.since }
       Timeline {
         id: street.id,
         latest,

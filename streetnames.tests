@@ -16,7 +16,7 @@ test "each opening and renaming counts once toward the limit" {
   index.apply(known)
   index.apply(known)
   index.apply(Batch { renamings: [renaming(1, 1980), renaming(2, 1980)] })
-  expect index.streets.naming_count == 6
+  expect index.streets.record_count == 6
 
   two_more = Batch { openings: [opening(3, "Northwick")], renamings: [renaming(2, 2010)] }
   expect index.check(two_more, limit: 8) succeeds
@@ -42,7 +42,7 @@ test "each move counts once toward the limit" {
   expect index.check(late, limit: 6) succeeds
   expect index.check(late, limit: 5) fails :full
   index.apply(late)
-  expect index.streets.naming_count == 6
+  expect index.streets.record_count == 6
 }
 
 test "a cancellation counts as one in its batch, and its renaming goes on counting" {
@@ -58,7 +58,7 @@ test "a cancellation counts as one in its batch, and its renaming goes on counti
   expect index.check(Batch { cancellations }, limit: 4) succeeds
   expect index.check(Batch { cancellations }, limit: 3) fails :full
   index.apply(Batch { cancellations })
-  expect index.streets.naming_count == 2
+  expect index.streets.record_count == 2
 }
 
 // Between them, these are stored in each way that a name can be, and some match each other.
@@ -105,4 +105,4 @@ test "new towns get the keys that their batch gave them" (batches: List<List<Tow
 }
 
 // README.md promises these numbers, and the claim about the limit holds for any.
-expect max_towns == 1_048_576 and max_namings == 1_073_741_824
+expect max_towns == 1_048_576 and max_records == 1_073_741_824

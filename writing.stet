@@ -94,7 +94,8 @@ fn Index.add_town(edit self, town: NewTown) {
   if @towns.intern_key(town.name) != town.key { panic("a town gets the key that its steps use") }
 }
 
-// Only a step's town number is final. Its street gets its own here.
+// Gives a step's street its address for the step's days. It first opens the street, or records the
+// renaming and the move that the step starts with.
 inline fn Index.write(
   edit self,
   step: Step,
@@ -139,7 +140,7 @@ inline fn Index.write(
     return
   }
 
-  naming = Naming { name: spelled_name, since: step.since }
+  naming = Dated { spelling: spelled_name, since: step.since }
   @add_meaning(address, street, id, naming, spelled_town, step.until)
 }
 
@@ -148,12 +149,12 @@ inline fn Index.add_meaning(
   address: Address,
   street: StreetNumber,
   id: StreetId,
-  naming: Naming,
+  naming: Dated,
   town: Spelling,
   until: Day,
 ) {
   proved require @streets.is_numbered(street, id)
-  proved require @names.has_key(address.name) and @names.has(naming.name) and @towns.has(town)
+  proved require @names.has_key(address.name) and @names.has(naming.spelling) and @towns.has(town)
   claim @streets.has_ids_of(old @streets) and @streets.keeps_records(old @streets)
 
   // The address means the street on those days, and nothing else changes.
@@ -164,7 +165,7 @@ inline fn Index.add_meaning(
   }
 
   since = naming.since
-  could_be_current = until == forever and naming.name == usual(address.name)
+  could_be_current = until == forever and naming.spelling == usual(address.name)
   if could_be_current and @meanings.start(address, Current { id, since, town }) { return }
 
   meaning = Meaning { timeline: @streets.ensure_timeline(street, naming, town), since, until }
@@ -194,7 +195,7 @@ fn Index.link(edit self, address: Address, holder: Current) {
 
   claim @streets.has_ids_of(old @streets) and @streets.keeps_records(old @streets)
 
-  held = Naming { name: usual(address.name), since: holder.since }
+  held = Dated { spelling: usual(address.name), since: holder.since }
   @meanings.link(address, @streets.ensure_timeline(@number_of(holder.id), held, holder.town))
 }
 
@@ -225,11 +226,11 @@ fn Index.end_previous(edit self, step: Step) {
   }
 
   timeline = @timeline_of(step.street)
-  naming =
-    @streets.around(timeline, step.since).0 else panic("a street opens before its other steps")
+  naming = @streets.names_around(timeline, step.since).0
+    else panic("a street opens before its other steps")
   town = @streets.towns_around(timeline, step.since).0
   number = @streets.ensure_timeline(step.street, naming, timeline.first_town)
-  address = Address { town: @towns.key(town.name), name: @names.key(naming.name) }
+  address = Address { town: @towns.key(town.spelling), name: @names.key(naming.spelling) }
   if max(naming.since, town.since) < step.since {
     @meanings.end(address, timeline.id, number, step.since)
   } else {
@@ -254,9 +255,12 @@ fn Index.extend_timeline(
 
   :timeline(number) =
     @streets.get(street).named else panic("a street gets a timeline when its address gets an end")
-  if step.is_named { @streets.rename(number, Naming { name, since: step.since }) }
+  if step.is_named {
+    @streets.rename(number, Dated { spelling: name, since: step.since })
+  }
+
   if town is some(spelling) {
-    @streets.move(number, Naming { name: spelling, since: step.since })
+    @streets.move(number, Dated { spelling: spelling, since: step.since })
   }
 
   timeline = @streets.timeline(number)

@@ -10,30 +10,41 @@ spec fn Batch.opens_twice(self, step: Step, other: Step) -> Bool {
   @opened_by(step) is some(id) and @opened_by(other) == id
 }
 
-// Whether a cancellation names whatever name a street is given on a day.
-spec fn Batch.calls_off(self, id: StreetId, day: Day, streets: Streets, names: Names) -> Bool {
+// Whether the batch cancels whatever name an index gives a street on a day.
+spec fn Batch.cancels_any_name_on(
+  self,
+  id: StreetId,
+  day: Day,
+  streets: Streets,
+  names: Names,
+) -> Bool {
   opaque
 
   every number: TimelineNumber {
     every naming in streets.namings_at(number) {
       if streets.id_at(number) == id and naming.since == day {
-        @has_cancellation_of(id, naming, names)
+        @cancels_stored_name(id, naming, names)
       }
     }
   }
 }
 
 // A street has one timeline, and that has one name a day.
-proof fn a_match_is_called_off(index: Index, batch: Batch, cancellation: Cancellation) {
-  require batch.cancellations.has(cancellation), index.is_matched(cancellation)
+proof fn spelled_renaming_is_called_off(index: Index, batch: Batch, cancellation: Cancellation) {
+  require batch.cancellations.has(cancellation), index.has_renaming_spelled_by(cancellation)
   claim index.streets.has_id(cancellation.street)
-  claim batch.calls_off(cancellation.street, day_of(cancellation.on), index.streets, index.names)
+  claim batch.cancels_any_name_on(
+    cancellation.street,
+    day_of(cancellation.on),
+    index.streets,
+    index.names,
+  )
 
   id_finds_its_timeline(index.streets, cancellation.street)
 }
 
 spec fn Batch.cancellations_before(self, source: Int) -> [Cancellation] {
-  @cancellations[..(source - @first_cancellation()).clamp(0, @cancellations.size)]
+  @cancellations[..(source - @first_cancellation_source()).clamp(0, @cancellations.size)]
 }
 
 // Whether each street that the steps open is new, and is opened once.
@@ -56,7 +67,8 @@ spec fn are_from(steps: [Step], batch: Batch, streets: Streets, names: Names) ->
       and (u32(step.street) >= streets.count() or streets.is_numbered(step.street, id))
       and (if step.is_interned { names.has_key(step.name) })
       and if step.cancels {
-        streets.is_numbered(step.street, id) and batch.calls_off(id, step.since, streets, names)
+        streets.is_numbered(step.street, id)
+          and batch.cancels_any_name_on(id, step.since, streets, names)
       }
   }
 }
@@ -147,12 +159,12 @@ spec fn Index.agrees_with(self, step: Step) -> Bool {
       naming.since < step.since
         or step.until <= naming.since
         or (naming.since == step.since
-          and (step.cancels or (not step.is_named and @names.key(naming.name) == step.name)))
+          and (step.cancels or (not step.is_named and @names.key(naming.spelling) == step.name)))
     })
       and every town in @streets.towns_in(@timeline_of(step.street)) {
         town.since < step.since
           or step.until <= town.since
-          or (town.since == step.since and @towns.key(town.name) == step.town)
+          or (town.since == step.since and @towns.key(town.spelling) == step.town)
       })
 }
 

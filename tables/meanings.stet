@@ -180,7 +180,7 @@ pub fn Meanings.end(edit self, address: Address, id: u64, timeline: TimelineNumb
   Found { position, contents } = @existing(address)
   only = match contents {
     :current(current) => {
-      if current.id != id { panic("only a street's own renaming ends its name") }
+      if current.id != id { panic("only a street's own record ends its address") }
       Meaning { timeline, since: current.since, until: forever }
     }
     :one(meaning) => meaning
@@ -222,12 +222,12 @@ pub fn Meanings.remove(edit self, address: Address, id: u64, timeline: TimelineN
     }
   }
 
-  if not is_own { panic("only a street's own move takes its name away") }
+  if not is_own { panic("only a street's own record takes its address away") }
   @slots.replace(position, address, :several(rest))
 }
 
 inline fn given_up(meaning: Meaning, timeline: TimelineNumber, day: Day) -> Meaning {
-  if meaning.timeline != timeline { panic("only a street's own renaming ends its name") }
+  if meaning.timeline != timeline { panic("only a street's own record ends its address") }
   meaning.ended_by(day)
 }
 

@@ -16,13 +16,13 @@ import ./table { Table }
 // A street's position in the list of streets.
 pub type StreetNumber = distinct u32
 
-// A street has this name from the day `since` until its next naming. A move is a naming too,
-// whose name is a town's.
-pub data Naming { name: Spelling, since: Day }
+// A street has this name, or is in this town, from the day `since` until it gets its next. One that
+// has a name is called a naming, and comes from an opening or a renaming.
+pub data Dated { spelling: Spelling, since: Day }
 
 // A street's namings, its town as its opening spelled it, and its moves. The earlier namings and
 // the moves are oldest first, and there may be none.
-pub data Timeline { id: u64, latest: Naming, earlier: Run, first_town: Spelling, moves: Run }
+pub data Timeline { id: u64, latest: Dated, earlier: Run, first_town: Spelling, moves: Run }
 
 // A street with `only` one name has its date of opening and its town's spelling in that name's
 // slot.
@@ -32,15 +32,15 @@ pub type Named = only(NameKey) | timeline(TimelineNumber)
 pub data Street { id: u64, town: NameKey, named: Named }
 
 // A row of `list` is a Street, whose town is doubled to leave a bit for the kind of name. A row of
-// `by_id` is a street's number, and one of `timelines` is a Timeline. `naming_count` includes
-// moves.
+// `by_id` is a street's number, and one of `timelines` is a Timeline. `record_count` counts the
+// openings, renamings and moves.
 pub type Streets {
   list: Rows<3>,
   by_id: Table<1>,
   timelines: Rows<8>,
-  namings: Runs<Naming>,
-  moves: Runs<Naming>,
-  pub readonly naming_count: Size,
+  namings: Runs<Dated>,
+  moves: Runs<Dated>,
+  pub readonly record_count: Size,
 }
   // Each street can be found by its id, and nothing else can.
   claim every at in 0..@list.count { @by_id.files(hash_number(@list.at(at)[0]), [u64(at)]) }
@@ -93,38 +93,38 @@ pub spec fn Streets.has_timeline(self, number: TimelineNumber) -> Bool {
 pub spec fn Streets.id_at(self, number: TimelineNumber) -> u64 { @timelines.at(u32(number))[0] }
 
 // All of a timeline's namings, oldest first.
-pub spec fn Streets.namings_at(self, number: TimelineNumber) -> [Naming] {
+pub spec fn Streets.namings_at(self, number: TimelineNumber) -> [Dated] {
   opaque
 
   if @has_timeline(number) { @namings_in(timeline_in(@timelines.at(u32(number)))) } else { [] }
 }
 
-pub spec fn Streets.namings_in(self, timeline: Timeline) -> [Naming] {
+pub spec fn Streets.namings_in(self, timeline: Timeline) -> [Dated] {
   @namings.items_of(timeline.earlier) + [timeline.latest]
 }
 
 // All of a timeline's towns, oldest first. The first is dated before every move.
-pub spec fn Streets.towns_at(self, number: TimelineNumber) -> [Naming] {
+pub spec fn Streets.towns_at(self, number: TimelineNumber) -> [Dated] {
   opaque
 
   if @has_timeline(number) { @towns_in(timeline_in(@timelines.at(u32(number)))) } else { [] }
 }
 
-pub spec fn Streets.towns_in(self, timeline: Timeline) -> [Naming] {
-  [Naming { name: timeline.first_town, since: earliest }] + @moves.items_of(timeline.moves)
+pub spec fn Streets.towns_in(self, timeline: Timeline) -> [Dated] {
+  [Dated { spelling: timeline.first_town, since: earliest }] + @moves.items_of(timeline.moves)
 }
 
 pub spec fn Streets.is_timeline(self, timeline: Timeline) -> Bool {
   is_in_order(timeline, @namings) and moves_are_in_order(timeline.moves, @moves)
 }
 
-// Whether a street goes by this name on a day: it's the latest that it has been given by then, or
-// else the one that it will open with.
-pub spec fn goes_by(namings: [Naming], day: Day, name: Spelling) -> Bool {
-  any at, naming in namings {
-    naming.name == name
-      and (at == 0 or naming.since <= day)
-      and every later in at + 1..namings.size { day < namings[later].since }
+// Whether a street goes by this name or town on a day: it's the latest that it has been given by
+// then, or else the one that it will open with.
+pub spec fn goes_by(entries: [Dated], day: Day, spelling: Spelling) -> Bool {
+  any at, entry in entries {
+    entry.spelling == spelling
+      and (at == 0 or entry.since <= day)
+      and every later in at + 1..entries.size { day < entries[later].since }
   }
 }
 
@@ -174,9 +174,9 @@ pub fn Streets.new() -> Streets {
     list: Rows<3>.new(),
     by_id: Table<1>.new(),
     timelines: Rows<8>.new(),
-    namings: Runs<Naming>.new(),
-    moves: Runs<Naming>.new(),
-    naming_count: 0,
+    namings: Runs<Dated>.new(),
+    moves: Runs<Dated>.new(),
+    record_count: 0,
   }
 }
 
@@ -233,7 +233,7 @@ pub inline fn Streets.timeline(self, number: TimelineNumber) -> Timeline {
   claim @towns_in(result) == @towns_at(number)
 
   [id, name, since, start, size, town, move_start, move_count] = @timelines.get(u32(number))
-  latest = Naming { name: Spelling(name), since: u32(since) }
+  latest = Dated { spelling: Spelling(name), since: u32(since) }
   Timeline {
     id,
     latest,
@@ -243,12 +243,12 @@ pub inline fn Streets.timeline(self, number: TimelineNumber) -> Timeline {
   }
 }
 
-pub inline fn Streets.first(self, timeline: Timeline) -> Naming {
+pub inline fn Streets.first_name(self, timeline: Timeline) -> Dated {
   @namings.get(timeline.earlier).first() else timeline.latest
 }
 
 // Returns the naming in force on a day, if the street was open by then, and the one after it.
-pub inline fn Streets.around(self, timeline: Timeline, day: Day) -> (Naming?, Naming?) {
+pub inline fn Streets.names_around(self, timeline: Timeline, day: Day) -> (Dated?, Dated?) {
   spec namings = @namings_in(timeline)
   claim if @is_timeline(timeline) {
     any next in 0..=namings.size {
@@ -267,7 +267,7 @@ pub inline fn Streets.around(self, timeline: Timeline, day: Day) -> (Naming?, Na
 pub inline fn Streets.name_on(self, timeline: Timeline, day: Day) -> Spelling {
   claim if @is_timeline(timeline) { goes_by(@namings_in(timeline), day, result) }
 
-  (@around(timeline, day).0 else @first(timeline)).name
+  (@names_around(timeline, day).0 else @first_name(timeline)).spelling
 }
 
 // An opening isn't a renaming.
@@ -277,11 +277,11 @@ pub inline fn Streets.is_renamed_on(self, timeline: Timeline, day: Day) -> Bool 
     result == any at in 1..namings.size { namings[at].since == day }
   }
 
-  @first(timeline).since < day and @around(timeline, day).0?.since == day
+  @first_name(timeline).since < day and @names_around(timeline, day).0?.since == day
 }
 
 // Returns the town in force on a day, and the next move. The first town is dated `earliest`.
-pub inline fn Streets.towns_around(self, timeline: Timeline, day: Day) -> (Naming, Naming?) {
+pub inline fn Streets.towns_around(self, timeline: Timeline, day: Day) -> (Dated, Dated?) {
   spec towns = @towns_in(timeline)
   claim if @is_timeline(timeline) {
     any next in 1..=towns.size {
@@ -290,7 +290,7 @@ pub inline fn Streets.towns_around(self, timeline: Timeline, day: Day) -> (Namin
     }
   }
 
-  first = Naming { name: timeline.first_town, since: earliest }
+  first = Dated { spelling: timeline.first_town, since: earliest }
   if timeline.moves.size == 0 { return (first, none) }
   moves = @moves.get(timeline.moves)
   next = count_started(moves, day)
@@ -301,14 +301,14 @@ pub inline fn Streets.towns_around(self, timeline: Timeline, day: Day) -> (Namin
 pub inline fn Streets.town_on(self, timeline: Timeline, day: Day) -> Spelling {
   claim if @is_timeline(timeline) { goes_by(@towns_in(timeline), day, result) }
 
-  @towns_around(timeline, day).0.name
+  @towns_around(timeline, day).0.spelling
 }
 
 // Adds a street, whose id has to be new.
 pub inline fn Streets.open(edit self, id: u64, town: NameKey, name: NameKey) -> StreetNumber {
   require @find(id) is none
   claim @count() == old @count() + 1
-  claim @naming_count == old @naming_count + 1 and @keeps_ids(old self)
+  claim @record_count == old @record_count + 1 and @keeps_ids(old self)
   claim @is_numbered(result, id)
   claim every number: TimelineNumber { @namings_at(number) == (old self).namings_at(number) }
   claim every number: TimelineNumber { @towns_at(number) == (old self).towns_at(number) }
@@ -317,7 +317,7 @@ pub inline fn Streets.open(edit self, id: u64, town: NameKey, name: NameKey) -> 
   position = @list.count
   @list.push([id, u64(town) * 2, u64(name)])
   @by_id.add(hash_number(id), [u64(position)])
-  @naming_count += 1
+  @record_count += 1
   StreetNumber(position)
 }
 
@@ -326,7 +326,7 @@ pub inline fn Streets.open(edit self, id: u64, town: NameKey, name: NameKey) -> 
 pub fn Streets.ensure_timeline(
   edit self,
   number: StreetNumber,
-  only: Naming,
+  only: Dated,
   town: Spelling,
 ) -> TimelineNumber {
   claim @count() == old @count()
@@ -343,7 +343,7 @@ pub fn Streets.ensure_timeline(
   claim every other: TimelineNumber {
     @towns_at(other)
       == if other == result and not (old self).has_timeline(other) {
-        [Naming { name: town, since: earliest }]
+        [Dated { spelling: town, since: earliest }]
       } else {
         (old self).towns_at(other)
       }
@@ -367,9 +367,9 @@ pub fn Streets.ensure_timeline(
 
 // Adds a naming in date order. It panics rather than store a second name for a day, which the check
 // of a batch should have refused.
-pub fn Streets.rename(edit self, number: TimelineNumber, naming: Naming) {
+pub fn Streets.rename(edit self, number: TimelineNumber, naming: Dated) {
   spec was = (old self).namings_at(number)
-  claim @naming_count == old @naming_count + 1 and @keeps_ids(old self)
+  claim @record_count == old @record_count + 1 and @keeps_ids(old self)
   claim @count() == old @count()
   claim any at in 0..=was.size { @namings_at(number) == was[..at] + [naming] + was[at..] }
   claim every other: TimelineNumber {
@@ -379,7 +379,7 @@ pub fn Streets.rename(edit self, number: TimelineNumber, naming: Naming) {
   claim every other: TimelineNumber { @towns_at(other) == (old self).towns_at(other) }
 
   var timeline = @timeline(number)
-  if @around(timeline, naming.since).0?.since == naming.since {
+  if @names_around(timeline, naming.since).0?.since == naming.since {
     panic("a street has one name a day")
   }
 
@@ -397,14 +397,14 @@ pub fn Streets.rename(edit self, number: TimelineNumber, naming: Naming) {
     at == u32(number) or @namings.keeps(old @namings, run_in(@timelines.at(at)))
   }
 
-  @naming_count += 1
+  @record_count += 1
 }
 
-// Removes the naming of a day, which stays in `naming_count`. It panics unless there's one, and
+// Removes the naming of a day, which stays in `record_count`. It panics unless there's one, and
 // it isn't the street's first.
 pub fn Streets.cancel(edit self, number: TimelineNumber, day: Day) {
   spec was = (old self).namings_at(number)
-  claim @naming_count == old @naming_count and @has_ids_of(old self)
+  claim @record_count == old @record_count and @has_ids_of(old self)
   claim any at in 1..was.size {
     was[at].since == day and @namings_at(number) == was[..at] + was[at + 1..]
   }
@@ -427,9 +427,9 @@ pub fn Streets.cancel(edit self, number: TimelineNumber, day: Day) {
 }
 
 // Adds a move in date order. It panics rather than store a second town for a day.
-pub fn Streets.move(edit self, number: TimelineNumber, town: Naming) {
+pub fn Streets.move(edit self, number: TimelineNumber, town: Dated) {
   spec was = (old self).towns_at(number)
-  claim @naming_count == old @naming_count + 1 and @has_ids_of(old self)
+  claim @record_count == old @record_count + 1 and @has_ids_of(old self)
   claim any at in 0..=was.size { @towns_at(number) == was[..at] + [town] + was[at..] }
   claim every other: TimelineNumber {
     other == number or @towns_at(other) == (old self).towns_at(other)
@@ -457,24 +457,24 @@ pub fn Streets.move(edit self, number: TimelineNumber, town: Naming) {
   }
 
   prove @towns_at(number) == @towns_in(timeline)
-  @naming_count += 1
+  @record_count += 1
 }
 
 // Returns the Run to use from then on.
-fn add_in_order(edit pool: Runs<Naming>, run: Run, naming: Naming) -> Run {
+fn add_in_order(edit pool: Runs<Dated>, run: Run, entry: Dated) -> Run {
   spec was = (old pool).items_of(run)
   proved require pool.has(run) and is_rising(pool.items_of(run))
-  proved require every other in pool.items_of(run) { other.since != naming.since }
+  proved require every other in pool.items_of(run) { other.since != entry.since }
   claim pool.has(result) and is_rising(pool.items_of(result))
-  claim any at in 0..=was.size { pool.items_of(result) == was[..at] + [naming] + was[at..] }
+  claim any at in 0..=was.size { pool.items_of(result) == was[..at] + [entry] + was[at..] }
   claim every other: Run {
     if (old pool).has(other) and other.is_apart(run) {
       pool.keeps(old pool, other) and other.is_apart(result)
     }
   }
 
-  if run.size == 0 { return pool.start(naming) }
-  pool.insert(run, count_started(pool.get(run), naming.since), naming)
+  if run.size == 0 { return pool.start(entry) }
+  pool.insert(run, count_started(pool.get(run), entry.since), entry)
 }
 
 // Makes room for `more` new streets.
@@ -501,7 +501,7 @@ inline fn row_of(timeline: Timeline) -> [u64; 8] {
   Timeline { id, latest, earlier, first_town, moves } = timeline
   [
     id,
-    u64(latest.name),
+    u64(latest.spelling),
     u64(latest.since),
     u64(earlier.start),
     u64(earlier.size),
@@ -511,12 +511,12 @@ inline fn row_of(timeline: Timeline) -> [u64; 8] {
   ]
 }
 
-fn count_started(namings: [Naming], day: Day) -> Size {
-  claim result <= namings.size
-  claim if is_rising(namings) {
-    every at, naming in namings { (at < result) == (naming.since <= day) }
+fn count_started(entries: [Dated], day: Day) -> Size {
+  claim result <= entries.size
+  claim if is_rising(entries) {
+    every at, entry in entries { (at < result) == (entry.since <= day) }
   }
 
-  if namings.last() is some(last) and last.since <= day { return namings.size }
-  namings.partition_point(naming => naming.since <= day)
+  if entries.last() is some(last) and last.since <= day { return entries.size }
+  entries.partition_point(entry => entry.since <= day)
 }

@@ -15,7 +15,7 @@ spec fn is_timeline_row(row: [u64; 8]) -> Bool {
 }
 
 spec fn timeline_in(row: [u64; 8]) -> Timeline {
-  latest = Naming { name: Spelling(row[1]), since: u32(min(row[2], forever)) }
+  latest = Dated { spelling: Spelling(row[1]), since: u32(min(row[2], forever)) }
   Timeline {
     id: row[0],
     latest,
@@ -29,20 +29,20 @@ spec fn run_in(row: [u64; 8]) -> Run { Run { start: u32.wrap(row[3]), size: u32.
 
 spec fn moves_in(row: [u64; 8]) -> Run { Run { start: u32.wrap(row[6]), size: u32.wrap(row[7]) } }
 
-spec fn moves_are_in_order(run: Run, pool: Runs<Naming>) -> Bool {
+spec fn moves_are_in_order(run: Run, pool: Runs<Dated>) -> Bool {
   moves = pool.items_of(run)
   pool.has(run) and is_rising(moves) and every move in moves { earliest < move.since }
 }
 
-spec fn is_in_order(timeline: Timeline, pool: Runs<Naming>) -> Bool {
+spec fn is_in_order(timeline: Timeline, pool: Runs<Dated>) -> Bool {
   earlier = pool.items_of(timeline.earlier)
   pool.has(timeline.earlier)
     and is_rising(earlier)
     and every naming in earlier { naming.since < timeline.latest.since }
 }
 
-spec fn is_rising(namings: [Naming]) -> Bool {
-  every at in 0..namings.size {
-    every before in 0..at { namings[before].since < namings[at].since }
+spec fn is_rising(entries: [Dated]) -> Bool {
+  every at in 0..entries.size {
+    every before in 0..at { entries[before].since < entries[at].since }
   }
 }
