@@ -39,12 +39,12 @@ fn Index.check(self, batch: Batch, limit: Size = max_records) -> Plan fails Refu
   var draft = @draft(batch)
   if batch.size() > batch.openings.size {
     draft.steps.sort_by_int(step => step.start())
-    draft.moves.sort_by_int(step => step.start())
+    draft.moves.sort_by_int(move => move.start())
     @merge_cancellations(edit draft.steps, draft.cancellations, batch)
-    @link_steps(edit draft.steps, batch)
+    @link_names(edit draft.steps, batch)
     @name_cancellations(edit draft.steps, batch)
-    @link_steps(edit draft.moves, batch)
-    draft.steps = @combine(draft.steps, draft.moves, batch)
+    towns = @link_moves(draft.moves, batch)
+    draft.steps = @combine(draft.steps, towns, batch)
   }
 
   prove is_linked(draft.steps) and every step in draft.steps { @agrees_with(step) }

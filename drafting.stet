@@ -12,7 +12,7 @@ const block_size = 32
 // town of the last record that had one.
 type Draft {
   steps: List<Step> = [],
-  moves: List<Step> = [],
+  moves: List<MoveRecord> = [],
   cancellations: List<Step> = [],
   skipped: List<Cancellation> = [],
   towns: Names = Names(town_spacing),
@@ -21,6 +21,11 @@ type Draft {
   opening_steps: Table<1> = Table<1>.new(),
   last_town: GivenTown? = none,
 }
+
+// A street is in this town from the day `since`.
+data MoveRecord { source: u32, street: StreetNumber, since: Day, town: GivenTown }
+
+fn MoveRecord.start(self) -> Int { street_and_day(@street, @since) }
 
 // A town's key, and the first of the records in a row that spell it alike.
 data GivenTown { key: NameKey, source: u32 }
@@ -149,18 +154,7 @@ fn Draft.add_move(edit self, index: Index, batch: Batch, source: u32) fails Refu
     fail :two_towns(move.street, move.on)
   }
 
-  // It gets its name when it's combined with the street's namings.
-  @moves.push(Step {
-    source,
-    street: start.street,
-    town: town.key,
-    name: NameKey(0),
-    since,
-    until: forever,
-    is_named: false,
-    is_interned: false,
-    town_source: town.source,
-  })
+  @moves.push(MoveRecord { source, street: start.street, since, town })
 }
 
 fn Draft.add_cancellation(edit self, index: Index, batch: Batch, source: u32) fails Refusal {

@@ -2,25 +2,31 @@
 
 part of streetnames
 
-// Takes sorted steps that are all namings or all moves, and ends each at its street's next of that
-// kind, whether that's in the batch or in the index. It drops repeats, and refuses two names or
-// towns on one day. The sort was stable, so of two steps on one day, the one that's listed first
-// stays, and the second is never an opening.
-fn Index.link_steps(self, edit steps: List<Step>, batch: Batch) fails Refusal {
+// A street is in this town from `since` until its next move, whether that's in the batch or in the
+// index. `town_source` is none in what's left of a span once its first days have become a step.
+data TownSpan {
+  source: u32,
+  street: StreetNumber,
+  since: Day,
+  until: Day,
+  town: NameKey,
+  town_source: u32?,
+}
+
+// Takes sorted namings, and ends each at its street's next, whether that's in the batch or in the
+// index. It drops repeats, and refuses two names on one day. The sort was stable, so of two on one
+// day, the one that's listed first stays, and the second is never an opening.
+fn Index.link_names(self, edit steps: List<Step>, batch: Batch) fails Refusal {
   proved require opens_new_streets(steps, batch, @streets)
     and are_from(steps, batch, @streets, @names)
   proved require is_by_street(steps) and every step in steps { step.since < forever }
-  proved require every step in steps { step.is_named or not step.cancels }
+  proved require every step in steps { step.is_named }
   claim if succeeds {
     opens_new_streets(steps, batch, @streets) and are_from(steps, batch, @streets, @names)
   }
 
   claim if succeeds {
-    is_linked(steps) and every step in steps { @passes_none_like(step) }
-  }
-
-  claim every is_named: Bool {
-    if are_all(old steps, is_named) { are_all(steps, is_named) }
+    is_linked(steps) and every step in steps { @passes_no_naming(step) }
   }
 
   var kept = 0
@@ -30,7 +36,7 @@ fn Index.link_steps(self, edit steps: List<Step>, batch: Batch) fails Refusal {
     // The steps that have been kept are already as the claims say.
     invariant opens_new_streets(steps[..kept], batch, @streets)
       and are_from(steps, batch, @streets, @names)
-    invariant is_linked(steps[..kept]) and every step in steps[..kept] { @passes_none_like(step) }
+    invariant is_linked(steps[..kept]) and every step in steps[..kept] { @passes_no_naming(step) }
     invariant kept == 0
       or every later in at..steps.size { not is_before(steps[later], steps[kept - 1]) }
     invariant every done in 0..kept {
@@ -39,25 +45,14 @@ fn Index.link_steps(self, edit steps: List<Step>, batch: Batch) fails Refusal {
 
     step = steps[at]
     follows = kept > 0 and steps[kept - 1].street == step.street
-    (current, next) = @records_around(step)
+    (current, next) = @stored_names_around(step.street, step.since)
     if follows and steps[kept - 1].since == step.since {
-      earlier = steps[kept - 1]
-      if step.is_named {
-        batch.check_same_name(step, batch.name(earlier.source))
-      } else {
-        batch.check_same_town(step, earlier.town)
-      }
-
+      batch.check_same_name(step, batch.name(steps[kept - 1].source))
       continue
     }
 
     if current is some(known) and known.since == step.since and not step.cancels {
-      if step.is_named {
-        batch.check_same_name(step, @names.text(known.spelling))
-      } else {
-        batch.check_same_town(step, @towns.key(known.spelling))
-      }
-
+      batch.check_same_name(step, @names.text(known.spelling))
       continue
     }
 
@@ -72,26 +67,16 @@ fn Index.link_steps(self, edit steps: List<Step>, batch: Batch) fails Refusal {
   steps.truncate(kept)
 }
 
-// Returns the index's naming that's in force on a naming's day, and its next, or else the same of
-// its towns for a move.
-inline fn Index.records_around(self, step: Step) -> (Dated?, Dated?) {
-  if u32(step.street) >= @streets.count() { return (none, none) }
-  timeline = @timeline_of(step.street)
-  if step.is_named { return @streets.names_around(timeline, step.since) }
-  (town, next) = @streets.towns_around(timeline, step.since)
-  (town, next)
+// Returns the index's naming that's in force on a day, and its next. A new street has neither.
+inline fn Index.stored_names_around(self, street: StreetNumber, day: Day) -> (Dated?, Dated?) {
+  if u32(street) >= @streets.count() { return (none, none) }
+  @streets.names_around(@timeline_of(street), day)
 }
 
 // Refuses a renaming unless it repeats the name that its street already gets that day.
 fn Batch.check_same_name(self, step: Step, name: Str) fails Refusal {
   renaming = @renaming(step.source)
   if not is_spelled(renaming.name, name) { fail :two_names(renaming.street, renaming.on) }
-}
-
-// Refuses a move unless it repeats the town that its street already gets that day.
-fn Batch.check_same_town(self, step: Step, town: NameKey) fails Refusal {
-  move = @move(step.source)
-  if step.town != town { fail :two_towns(move.street, move.on) }
 }
 
 // Adds the cancellations to the sorted namings. If the batch renames the street on that day too,
@@ -163,3 +148,55 @@ fn Index.name_cancellations(self, edit namings: List<Step>, batch: Batch) {
     }
   }
 }
+
+// Takes sorted moves, drops the repeats, and refuses two towns on one day. Of two that give the
+// same town, the one that's listed first stays.
+fn Index.link_moves(self, moves: [MoveRecord], batch: Batch) -> List<TownSpan> fails Refusal {
+  proved require moves_are_sorted(moves) and every move in moves { move.is_from(batch, self) }
+  claim if succeeds { @are_linked_towns(result, batch) }
+
+  var spans = List<TownSpan>()
+  spans.reserve(moves.size)
+  for at, move in moves {
+    invariant @are_linked_towns(spans, batch)
+    invariant if spans.last() is some(last) {
+      every later in at..moves.size { last.start() <= moves[later].start() }
+    }
+
+    MoveRecord { source, street, since, town } = move
+    (current, next) = @stored_towns_around(street, since)
+    if spans.last() is some(last) and last.start() == move.start() {
+      batch.check_same_town(move, last.town)
+      continue
+    }
+
+    if current is some(known) and known.since == since {
+      batch.check_same_town(move, @towns.key(known.spelling))
+      continue
+    }
+
+    if edit spans.last() is some(last) and last.street == street {
+      last.until = min(last.until, since)
+    }
+
+    until = next?.since else forever
+    spans.push(TownSpan { source, street, since, until, town: town.key, town_source: town.source })
+  }
+
+  spans
+}
+
+// Returns the index's town that's in force on a day, and its next. A new street has neither.
+inline fn Index.stored_towns_around(self, street: StreetNumber, day: Day) -> (Dated?, Dated?) {
+  if u32(street) >= @streets.count() { return (none, none) }
+  (town, next) = @streets.towns_around(@timeline_of(street), day)
+  (town, next)
+}
+
+// Refuses a move unless it repeats the town that its street already gets that day.
+fn Batch.check_same_town(self, record: MoveRecord, town: NameKey) fails Refusal {
+  move = @move(record.source)
+  if record.town.key != town { fail :two_towns(move.street, move.on) }
+}
+
+fn TownSpan.start(self) -> Int { street_and_day(@street, @since) }

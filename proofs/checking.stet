@@ -73,6 +73,43 @@ spec fn are_from(steps: [Step], batch: Batch, streets: Streets, names: Names) ->
   }
 }
 
+// Whether the batch has a record of this street that's dated no later than a day.
+spec fn Batch.is_source(self, source: u32, street: StreetNumber, day: Day, index: Index) -> Bool {
+  @records().get(source) is some((id, since))
+    and since <= day
+    and (u32(street) >= index.streets.count() or index.streets.is_numbered(street, id))
+}
+
+spec fn MoveRecord.is_from(self, batch: Batch, index: Index) -> Bool {
+  @since < forever and batch.is_source(@source, @street, @since, index)
+}
+
+spec fn moves_are_sorted(moves: [MoveRecord]) -> Bool {
+  every at, move in moves {
+    every earlier in 0..at { moves[earlier].start() <= move.start() }
+  }
+}
+
+// Some of one street's days.
+spec data Days { street: StreetNumber, since: Day, until: Day }
+
+spec fn Step.days(self) -> Days { Days { street: @street, since: @since, until: @until } }
+
+spec fn TownSpan.days(self) -> Days { Days { street: @street, since: @since, until: @until } }
+
+spec fn Days.precedes(self, later: Days) -> Bool {
+  u32(@street) < u32(later.street) or (@street == later.street and @until <= later.since)
+}
+
+spec fn Index.are_linked_towns(self, spans: [TownSpan], batch: Batch) -> Bool {
+  every at, span in spans {
+    span.since < span.until
+      and batch.is_source(span.source, span.street, span.since, self)
+      and @passes_no_move(span)
+      and every earlier in 0..at { spans[earlier].days().precedes(span.days()) }
+  }
+}
+
 // Whether each step is a cancellation that's still to be named.
 spec fn are_cancellations(steps: [Step], batch: Batch) -> Bool {
   every step in steps {
@@ -83,12 +120,9 @@ spec fn are_cancellations(steps: [Step], batch: Batch) -> Bool {
 spec fn Draft.is_sound(self, index: Index, batch: Batch) -> Bool {
   opens_new_streets(@steps, batch, index.streets)
     and are_from(@steps, batch, index.streets, index.names)
-    and are_from(@moves, batch, index.streets, index.names)
     and are_from(@cancellations, batch, index.streets, index.names)
     and are_cancellations(@cancellations, batch)
-    and (every move in @moves {
-      not move.is_named and not move.cancels and move.since < move.until
-    })
+    and (every move in @moves { move.is_from(batch, index) })
     and every at, step in @steps {
       step.is_named
         and step.since < step.until
@@ -135,18 +169,13 @@ spec fn Index.passes_no_naming(self, step: Step) -> Bool {
 }
 
 // Whether they include none on which the index gives it a town.
-spec fn Index.passes_no_move(self, step: Step) -> Bool {
+spec fn Index.passes_no_move(self, step: TownSpan) -> Bool {
   opaque
 
   u32(step.street) >= @streets.count()
     or every town in @streets.towns_in(@timeline_of(step.street)) {
       town.since < step.since or step.until <= town.since
     }
-}
-
-// For a step that's still one record.
-spec fn Index.passes_none_like(self, step: Step) -> Bool {
-  if step.is_named { @passes_no_naming(step) } else { @passes_no_move(step) }
 }
 
 // Whether the index gives a step's street no name or town on its days, except that the step may
@@ -249,21 +278,17 @@ proof fn order_is_ignored(index: Index, steps: [Step], others: [Step]) {
   }
 }
 
-spec fn are_all(steps: [Step], is_named: Bool) -> Bool {
-  every step in steps { step.is_named == is_named }
-}
-
 spec fn Step.end(self) -> Int { u32(@street) * (forever + 1) + @until }
 
 // Whether a step that's still to be combined has days left after the last that was made.
-spec fn outlasts(next: Step?, last: Step?) -> Bool {
+spec fn outlasts(next: Days?, last: Step?) -> Bool {
   if next is some(step) and last is some(done) {
     u32(done.street) < u32(step.street) or (done.street == step.street and done.until < step.until)
   }
 }
 
 // Whether a step is the first days of another, or ends before it.
-spec fn Step.leads(self, next: Step?) -> Bool {
+spec fn Step.leads(self, next: Days?) -> Bool {
   if next is some(step) {
     u32(@street) < u32(step.street)
       or (@street == step.street
@@ -286,7 +311,7 @@ spec fn carries_name(steps: [Step], naming: Step, until: Day) -> Bool {
 }
 
 // The same for a move and its town.
-spec fn carries_town(steps: [Step], move: Step, until: Day) -> Bool {
+spec fn carries_town(steps: [Step], move: TownSpan, until: Day) -> Bool {
   every day in move.since..until {
     any step in steps {
       step.street == move.street and step.town == move.town and step.since <= day < step.until
