@@ -1,4 +1,10 @@
-// Checks a batch against an index that it can only read, and works out what to write.
+// Checks a batch against an index that it can only read, and works out what to write. That
+// takes four stages, each in its own file:
+//
+// 1. drafting.stet reads each record, as a new street, a NameRecord or a MoveRecord.
+// 2. linking.stet finds how long each lasts, as a NameSpan or a TownSpan.
+// 3. combining.stet cuts those into Steps, which each have one address.
+// 4. clashes.stet refuses steps that would give two streets one address.
 
 part of streetnames
 
@@ -22,8 +28,7 @@ data Plan {
 // Only tests pass another limit, since they can't reach the real one.
 fn Index.check(self, batch: Batch, limit: Size = max_records) -> Plan fails Refusal {
   claim if succeeds {
-    opens_new_streets(result.steps, batch, @streets)
-      and are_from(result.steps, batch, @streets, @names)
+    opens_new_streets(result.steps, @streets) and are_from(result.steps, batch, @streets, @names)
   }
 
   claim if succeeds { @gives_one_address_a_day(result.steps) }
@@ -36,31 +41,46 @@ fn Index.check(self, batch: Batch, limit: Size = max_records) -> Plan fails Refu
   if batch.size() > limit - @streets.record_count { fail :full }
   batch.check_own_renamings()
 
-  var draft = @draft(batch)
-  if batch.size() > batch.openings.size {
-    draft.steps.sort_by_int(step => step.start())
-    draft.moves.sort_by_int(move => move.start())
-    @merge_cancellations(edit draft.steps, draft.cancellations, batch)
-    @link_names(edit draft.steps, batch)
-    @name_cancellations(edit draft.steps, batch)
-    towns = @link_moves(draft.moves, batch)
-    draft.steps = @combine(draft.steps, towns, batch)
-  }
-
-  prove is_linked(draft.steps) and every step in draft.steps { @agrees_with(step) }
-  new_address_count = @check_addresses(draft.steps, batch)
-  spec by_street = draft.steps
-  draft.steps.sort_by_int(step => step.since)
-  proof order_is_ignored(self, by_street, draft.steps)
-  Draft { steps, names, new_towns, opening_steps, skipped, .. } = take draft
+  Draft { openings, name_records, moves, skipped, names, new_towns, .. } = @draft(batch)
+  new_street_count = openings.size
+  var steps = @steps_of(openings, name_records, moves, batch)
+  new_address_count = @check_addresses(steps)
+  spec by_street = steps
+  steps.sort_by_int(step => step.since)
+  proof order_is_ignored(self, by_street, steps)
   Plan {
     steps,
     new_towns,
     new_name_count: names.key_count(),
-    new_street_count: opening_steps.count,
+    new_street_count,
     new_address_count,
     skipped,
   }
+}
+
+// Returns the steps that a draft's records give, in order of street and date.
+fn Index.steps_of(
+  self,
+  take openings: List<Step>,
+  take name_records: List<NameRecord>,
+  take moves: List<MoveRecord>,
+  batch: Batch,
+) -> List<Step> fails Refusal {
+  proved require @are_openings(openings, batch)
+  proved require every record in name_records { @is_name_record(record, openings, batch) }
+  proved require every move in moves { @is_move_record(move, batch) }
+  claim if succeeds {
+    is_linked(result) and every step in result { @agrees_with(step) }
+  }
+
+  claim if succeeds {
+    opens_new_streets(result, @streets) and are_from(result, batch, @streets, @names)
+  }
+
+  if name_records.is_empty() and moves.is_empty() { return openings }
+  names = @link_names(openings, name_records, batch)
+  towns = @link_moves(moves, batch)
+  @combine(names, towns, openings, batch)
 }
 
 // Refuses a batch that calls off one of its own renamings, since it can't say which came last.

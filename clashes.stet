@@ -4,7 +4,7 @@ part of streetnames
 
 // Refuses steps that would give a name two meanings at once, and returns how many addresses are
 // new.
-fn Index.check_addresses(self, steps: [Step], batch: Batch) -> Size fails Refusal {
+fn Index.check_addresses(self, steps: [Step]) -> Size fails Refusal {
   proved require is_linked(steps)
   claim succeeds == @shares_no_name(steps)
 
@@ -22,11 +22,11 @@ fn Index.check_addresses(self, steps: [Step], batch: Batch) -> Size fails Refusa
 
     earlier = contested.get(at - 1)
     if earlier is some(other) and other.address() == step.address() and step.since < other.until {
-      fail clash(step, batch, batch.street(other.source), step.since)
+      fail clash(step, other.id, step.since)
     }
 
     if @rival(step, steps) is some(rival) {
-      fail clash(step, batch, rival.id, max(step.since, rival.since))
+      fail clash(step, rival.id, max(step.since, rival.since))
     }
   }
 
@@ -183,8 +183,8 @@ fn Index.end_after(self, steps: [Step], held: Held) -> Day {
   }
 }
 
-fn clash(step: Step, batch: Batch, other: StreetId, day: Day) -> Refusal {
-  :name_taken(Clash { street: batch.street(step.source), other, on: date_of(day) })
+fn clash(step: Step, other: StreetId, day: Day) -> Refusal {
+  :name_taken(Clash { street: step.id, other, on: date_of(day) })
 }
 
-fn Step.address_and_day(self) -> (u64, u64, Day) { (u64(@town), u64(@name), @since) }
+fn Step.address_and_day(self) -> (u64, u64, Day) { (u64(@town), u64(@name.key), @since) }

@@ -6,40 +6,45 @@ part of streetnames
 // Records are read this many at a time, so that their waits for memory overlap.
 const block_size = 32
 
-// What's been read of a batch so far, with the moves and cancellations apart from the other
-// `steps`. Towns, names and streets that the index doesn't have are numbered on from its last.
-// `opening_steps` finds each new street's first step by the street's id, and `last_town` is the
-// town of the last record that had one.
+// What's been read of a batch so far. Towns, names and streets that the index doesn't have are
+// numbered on from its last.
+//
+// Each new street has a step in `openings`, which is the one that it gets unless the batch also
+// renames or moves it, and `opening_by_id` finds that step. `last_town` is the town of the last
+// record that had one.
 type Draft {
-  steps: List<Step> = [],
+  openings: List<Step> = [],
+  name_records: List<NameRecord> = [],
   moves: List<MoveRecord> = [],
-  cancellations: List<Step> = [],
   skipped: List<Cancellation> = [],
   towns: Names = Names(town_spacing),
   names: Names = Names(),
   new_towns: List<NewTown> = [],
-  opening_steps: Table<1> = Table<1>.new(),
+  opening_by_id: Table<1> = Table<1>.new(),
   last_town: GivenTown? = none,
 }
 
-// A street is in this town from the day `since`.
-data MoveRecord { source: u32, street: StreetNumber, since: Day, town: GivenTown }
+// A record that settles a street's name from the day `since`.
+data NameRecord { id: StreetId, street: StreetNumber, since: Day, kind: NameRecordKind }
 
-fn MoveRecord.start(self) -> Int { street_and_day(@street, @since) }
+type NameRecordKind = opening(GivenName) | renaming(GivenName) | cancellation
+
+// A record that puts a street in a town from the day `since`.
+data MoveRecord { id: StreetId, street: StreetNumber, since: Day, town: GivenTown }
 
 // A town's key, and the first of the records in a row that spell it alike.
 data GivenTown { key: NameKey, source: u32 }
 
-// Turns each record into a step, or refuses one that's wrong by itself.
 fn Index.draft(self, batch: Batch) -> Draft fails Refusal {
   claim if succeeds { result.is_sound(self, batch) }
   claim if succeeds { result.skipped == @skipped_among(batch.cancellations) }
 
   var draft = Draft {}, names = List<Wanted>()
-  draft.steps.reserve(batch.naming_count())
+  draft.openings.reserve(batch.openings.size)
+  draft.name_records.reserve(batch.renamings.size + batch.cancellations.size)
   draft.moves.reserve(batch.moves.size)
   draft.names = Names.with_room(batch.naming_count())
-  draft.opening_steps = Table<1>.with_room(batch.openings.size, [u64(batch.openings.size)])
+  draft.opening_by_id = Table<1>.with_room(batch.openings.size, [u64(batch.openings.size)])
 
   for first in 0..batch.size() by block_size {
     invariant draft.is_sound(self, batch)
@@ -110,8 +115,8 @@ inline fn Draft.add_opening(edit self, index: Index, batch: Batch, source: u32, 
 
   if @start_of(index, batch, opening.street) is some(start) {
     first_name = match start.name {
-      :interned(spelling) => index.names.text(spelling)
-      :in_batch(earlier) => batch.name(earlier)
+      :stored(spelling) => index.names.text(spelling)
+      :given(earlier) => index.given_text(earlier, batch)
     }
 
     if start.town == town.key and start.since == since and is_spelled(name.name, first_name) {
@@ -121,9 +126,17 @@ inline fn Draft.add_opening(edit self, index: Index, batch: Batch, source: u32, 
     fail :opened_twice(opening.street)
   }
 
-  street = StreetNumber(u32(index.streets.count() + @steps.size))
-  @opening_steps.add(hash_number(opening.street), [u64(@steps.size)])
-  @add_step(index, source, street, town.key, name, since, town.source)
+  @opening_by_id.add(hash_number(opening.street), [u64(@openings.size)])
+  @openings.push(Step {
+    id: opening.street,
+    street: StreetNumber(u32(index.streets.count() + @openings.size)),
+    since,
+    until: forever,
+    name: @name_of(index, source, name),
+    change: :opening,
+    town: town.key,
+    town_source: town.source,
+  })
 }
 
 fn Draft.add_renaming(edit self, index: Index, batch: Batch, source: u32, name: Wanted)
@@ -136,7 +149,8 @@ fn Draft.add_renaming(edit self, index: Index, batch: Batch, source: u32, name: 
   start = @start_of(index, batch, renaming.street) else fail :unknown_street(renaming.street)
   since = day_of(renaming.on)
   if since < start.since { fail :renamed_before_opening(renaming.street, renaming.on) }
-  @add_step(index, source, start.street, start.town, name, since, none)
+  kind = NameRecordKind.renaming(@name_of(index, source, name))
+  @name_records.push(NameRecord { id: renaming.street, street: start.street, since, kind })
 }
 
 fn Draft.add_move(edit self, index: Index, batch: Batch, source: u32) fails Refusal {
@@ -154,7 +168,7 @@ fn Draft.add_move(edit self, index: Index, batch: Batch, source: u32) fails Refu
     fail :two_towns(move.street, move.on)
   }
 
-  @moves.push(MoveRecord { source, street: start.street, since, town })
+  @moves.push(MoveRecord { id: move.street, street: start.street, since, town })
 }
 
 fn Draft.add_cancellation(edit self, index: Index, batch: Batch, source: u32) fails Refusal {
@@ -175,18 +189,11 @@ fn Draft.add_cancellation(edit self, index: Index, batch: Batch, source: u32) fa
 
   proof spelled_renaming_is_called_off(index, batch, cancellation)
 
-  // It gets its name once it's linked with the street's other namings.
-  @cancellations.push(Step {
-    source,
+  @name_records.push(NameRecord {
+    id: cancellation.street,
     street: start.street,
-    town: start.town,
-    name: NameKey(0),
     since: day_of(cancellation.on),
-    until: forever,
-    is_named: true,
-    is_interned: false,
-    town_source: none,
-    cancels: true,
+    kind: :cancellation,
   })
 }
 
@@ -201,68 +208,43 @@ fn Index.has_renaming(self, cancellation: Cancellation) -> Bool {
     and @names.text(@streets.name_on(timeline, day)) == unicode.trim(cancellation.name)
 }
 
-inline fn Draft.add_step(
-  edit self,
-  index: Index,
-  source: u32,
-  street: StreetNumber,
-  town: NameKey,
-  wanted: Wanted,
-  since: Day,
-  town_source: u32?,
-) {
-  claim @steps.last() is some(step) and if step.is_interned { index.names.has_key(step.name) }
-  claim @steps.size == old @steps.size + 1 and @steps[..old @steps.size] == old @steps
-  claim @steps.last() is some(step)
-    and (step.source, step.street, step.town, step.since, step.until, step.is_named, step.cancels)
-      == (source, street, town, since, forever, true, false)
+// Numbers a record's name, and notes whether its spelling has to be interned.
+inline fn Draft.name_of(edit self, index: Index, source: u32, wanted: Wanted) -> GivenName {
+  claim identical(self, Draft { ..old self, names: @names })
+  claim if result.source is some(given) { given == source } else { index.names.has_key(result.key) }
 
   known = index.names.find_wanted(wanted, _ => {})
-  name = known else index.names.key_after(@names.intern_wanted(wanted))
-  is_interned = known is not none and index.names.text(usual(name)) == wanted.name
-  @steps.push(Step {
-    source,
-    street,
-    town,
-    name,
-    since,
-    until: forever,
-    is_named: true,
-    is_interned,
-    town_source,
-  })
+  key = known else index.names.key_after(@names.intern_wanted(wanted))
+  is_usual = known is not none and index.names.text(usual(key)) == wanted.name
+  GivenName { key, source: if is_usual { none } else { source } }
 }
 
 // How a street opened.
 data Start { street: StreetNumber, town: NameKey, name: FirstName, since: Day }
 
-type FirstName = interned(Spelling) | in_batch(u32)
+type FirstName = stored(Spelling) | given(GivenName)
 
 // Looks for a street in the index, and among the batch's openings so far.
 inline fn Draft.start_of(self, index: Index, batch: Batch, id: StreetId) -> Start? {
   proved require @is_sound(index, batch)
   claim if result is some(start) {
-    index.streets.is_numbered(start.street, id) or any step in @steps {
-      batch.street(step.source) == id and step.street == start.street
-    }
+    index.streets.is_numbered(start.street, id)
+      or any opening in @openings { opening.id == id and opening.street == start.street }
   }
 
   claim if result is none {
-    not index.streets.has_id(id) and every step in @steps { batch.opened_by(step) != id }
+    not index.streets.has_id(id) and every opening in @openings { opening.id != id }
   }
 
   if index.streets.find(id) is some(street) { return index.start_of(street) }
-  entry = try @opening_steps.find(hash_number(id), row => {
-    batch.street(@steps[u32(row[0])].source) == id
-  })
-
-  step = @steps[u32(entry.row[0])]
-  Start { street: step.street, town: step.town, name: :in_batch(step.source), since: step.since }
+  entry = try @opening_by_id.find(hash_number(id), row => @openings[u32(row[0])].id == id)
+  Step { street, town, name, since, .. } = @openings[u32(entry.row[0])]
+  Start { street, town, name: :given(name), since }
 }
 
 fn Index.start_of(self, street: StreetNumber) -> Start {
   Dated { spelling: name, since } = @streets.first_name(@timeline_of(street))
-  Start { street, town: @streets.get(street).town, name: :interned(name), since }
+  Start { street, town: @streets.get(street).town, name: :stored(name), since }
 }
 
 // Records mostly come a town at a time, so a town is only looked up if it differs from the last.

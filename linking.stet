@@ -1,202 +1,199 @@
-// Works out how long each of a batch's names and towns lasts, and refuses two on one day.
+// Turns a draft's records, which each have one date, into spans of days. It drops the repeats, and
+// refuses two names or two towns on one day.
 
 part of streetnames
 
-// A street is in this town from `since` until its next move, whether that's in the batch or in the
-// index. `town_source` is none in what's left of a span once its first days have become a step.
+// A street has this name from `since` until its next renaming, whether that's in the batch or in
+// the index. `change` is what happens on the first day.
+data NameSpan {
+  id: StreetId,
+  street: StreetNumber,
+  since: Day,
+  until: Day,
+  name: GivenName,
+  change: NameChange,
+}
+
+// A street is in this town from `since` until its next move. `source` is a record that spells the
+// town, if the street gets it on the first day.
 data TownSpan {
-  source: u32,
+  id: StreetId,
   street: StreetNumber,
   since: Day,
   until: Day,
   town: NameKey,
-  town_source: u32?,
+  source: u32?,
 }
 
-// Takes sorted namings, and ends each at its street's next, whether that's in the batch or in the
-// index. It drops repeats, and refuses two names on one day. The sort was stable, so of two on one
-// day, the one that's listed first stays, and the second is never an opening.
-fn Index.link_names(self, edit steps: List<Step>, batch: Batch) fails Refusal {
-  proved require opens_new_streets(steps, batch, @streets)
-    and are_from(steps, batch, @streets, @names)
-  proved require is_by_street(steps) and every step in steps { step.since < forever }
-  proved require every step in steps { step.is_named }
-  claim if succeeds {
-    opens_new_streets(steps, batch, @streets) and are_from(steps, batch, @streets, @names)
-  }
-
-  claim if succeeds {
-    is_linked(steps) and every step in steps { @passes_no_naming(step) }
-  }
-
-  var kept = 0
-  for at in 0..steps.size {
-    invariant 0 <= kept <= at and steps.size == old steps.size and steps[at..] == (old steps)[at..]
-
-    // The steps that have been kept are already as the claims say.
-    invariant opens_new_streets(steps[..kept], batch, @streets)
-      and are_from(steps, batch, @streets, @names)
-    invariant is_linked(steps[..kept]) and every step in steps[..kept] { @passes_no_naming(step) }
-    invariant kept == 0
-      or every later in at..steps.size { not is_before(steps[later], steps[kept - 1]) }
-    invariant every done in 0..kept {
-      every later in at..steps.size { not batch.opens_twice(steps[done], steps[later]) }
-    }
-
-    step = steps[at]
-    follows = kept > 0 and steps[kept - 1].street == step.street
-    (current, next) = @stored_names_around(step.street, step.since)
-    if follows and steps[kept - 1].since == step.since {
-      batch.check_same_name(step, batch.name(steps[kept - 1].source))
-      continue
-    }
-
-    if current is some(known) and known.since == step.since and not step.cancels {
-      batch.check_same_name(step, @names.text(known.spelling))
-      continue
-    }
-
-    if follows {
-      steps[kept - 1].until = min(steps[kept - 1].until, step.since)
-    }
-
-    steps[kept] = Step { ..step, until: next?.since else forever }
-    kept += 1
-  }
-
-  steps.truncate(kept)
-}
-
-// Returns the index's naming that's in force on a day, and its next. A new street has neither.
-inline fn Index.stored_names_around(self, street: StreetNumber, day: Day) -> (Dated?, Dated?) {
-  if u32(street) >= @streets.count() { return (none, none) }
-  @streets.names_around(@timeline_of(street), day)
-}
-
-// Refuses a renaming unless it repeats the name that its street already gets that day.
-fn Batch.check_same_name(self, step: Step, name: Str) fails Refusal {
-  renaming = @renaming(step.source)
-  if not is_spelled(renaming.name, name) { fail :two_names(renaming.street, renaming.on) }
-}
-
-// Adds the cancellations to the sorted namings. If the batch renames the street on that day too,
-// that renaming takes the cancellation's place.
-fn Index.merge_cancellations(
+// Returns the spans of the openings and the other records, in order of street and date.
+fn Index.link_names(
   self,
-  edit namings: List<Step>,
-  take cancellations: List<Step>,
+  openings: [Step],
+  take records: List<NameRecord>,
   batch: Batch,
-) {
-  proved require opens_new_streets(namings, batch, @streets)
-    and are_from(namings, batch, @streets, @names)
-  proved require is_by_street(namings)
-    and every step in namings { step.is_named and step.since < forever }
-  proved require are_cancellations(cancellations, batch)
-    and are_from(cancellations, batch, @streets, @names)
-  claim opens_new_streets(namings, batch, @streets) and are_from(namings, batch, @streets, @names)
-  claim is_by_street(namings) and every step in namings { step.is_named and step.since < forever }
+) -> List<NameSpan> fails Refusal {
+  proved require @are_openings(openings, batch)
+  proved require every record in records { @is_name_record(record, openings, batch) }
+  claim if succeeds { @are_name_spans(result, openings, batch) }
 
-  if cancellations.is_empty() { return }
-  cancellations.sort_by_int(step => step.start())
-  cancellations.dedup_by(step => step.start())
+  records.reserve(openings.size)
+  for Step { id, street, since, name, .. } in openings {
+    invariant every record in records { @is_name_record(record, openings, batch) }
 
-  var alone = List<Step>()
-  for step in cancellations {
-    invariant namings.size == old namings.size and every at, naming in namings {
-      naming == Step { ..(old namings)[at], cancels: naming.cancels }
-    }
-
-    invariant are_from(namings, batch, @streets, @names)
-    invariant are_cancellations(alone, batch) and are_from(alone, batch, @streets, @names)
-
-    at = namings.partition_point(naming => naming.start() < step.start())
-    if namings.get(at) is some(renaming) and renaming.start() == step.start() {
-      namings[at].cancels = true
-    } else {
-      alone.push(step)
-    }
+    records.push(NameRecord { id, street, since, kind: :opening(name) })
   }
 
-  namings.append(alone)
-  namings.sort_by_int(step => step.start())
-}
+  // A day's renamings come after the opening that they may repeat, or the cancellation that makes
+  // way for them. The sort is stable, so they stay in the order listed.
+  records.sort_by_int(record => 2 * record.start() + Int(record.kind is :renaming(_)))
 
-// Has each cancellation among the linked namings carry on the name of the day before. That's the
-// last step's if it lasts until then, and otherwise the index's.
-fn Index.name_cancellations(self, edit namings: List<Step>, batch: Batch) {
-  proved require is_linked(namings) and every step in namings { @passes_no_naming(step) }
-  proved require opens_new_streets(namings, batch, @streets)
-    and are_from(namings, batch, @streets, @names)
-  claim is_linked(namings) and every step in namings { @passes_no_naming(step) }
-  claim opens_new_streets(namings, batch, @streets) and are_from(namings, batch, @streets, @names)
-
-  for at in 0..namings.size {
-    if not batch.is_cancellation(namings[at].source) { continue }
-    step = Step { ..namings[at], is_named: false }
-    if namings.get(at - 1) is some(last)
-        and last.street == step.street
-        and last.until == step.since {
-      namings[at] = Step {
-        ..step,
-        source: last.source,
-        name: last.name,
-        is_interned: last.is_interned,
-      }
-    } else {
-      kept = @streets.name_on(@timeline_of(step.street), step.since - 1)
-      namings[at] = Step { ..step, name: @names.key(kept), is_interned: true }
-    }
-  }
-}
-
-// Takes sorted moves, drops the repeats, and refuses two towns on one day. Of two that give the
-// same town, the one that's listed first stays.
-fn Index.link_moves(self, moves: [MoveRecord], batch: Batch) -> List<TownSpan> fails Refusal {
-  proved require moves_are_sorted(moves) and every move in moves { move.is_from(batch, self) }
-  claim if succeeds { @are_linked_towns(result, batch) }
-
-  var spans = List<TownSpan>()
-  spans.reserve(moves.size)
-  for at, move in moves {
-    invariant @are_linked_towns(spans, batch)
+  var spans = List<NameSpan>()
+  spans.reserve(records.size)
+  for at, record in records {
+    invariant @are_name_spans(spans, openings, batch)
     invariant if spans.last() is some(last) {
-      every later in at..moves.size { last.start() <= moves[later].start() }
+      every later in at..records.size { last.start() <= records[later].start() }
     }
 
-    MoveRecord { source, street, since, town } = move
-    (current, next) = @stored_towns_around(street, since)
-    if spans.last() is some(last) and last.start() == move.start() {
-      batch.check_same_town(move, last.town)
+    if edit spans.last() is some(last) and last.start() == record.start() {
+      @add_to_first_day(edit last, record, batch)
       continue
     }
 
-    if current is some(known) and known.since == since {
-      batch.check_same_town(move, @towns.key(known.spelling))
-      continue
+    span = @name_span(record, spans.last(), batch) else continue
+    if edit spans.last() is some(last) and last.street == span.street {
+      last.until = min(last.until, span.since)
     }
 
-    if edit spans.last() is some(last) and last.street == street {
-      last.until = min(last.until, since)
-    }
-
-    until = next?.since else forever
-    spans.push(TownSpan { source, street, since, until, town: town.key, town_source: town.source })
+    spans.push(span)
   }
 
   spans
 }
 
-// Returns the index's town that's in force on a day, and its next. A new street has neither.
+// Returns the span that a record starts, which lasts until the index's next name, or none if it
+// only repeats what the index has. `last` is the span before it.
+inline fn Index.name_span(self, record: NameRecord, last: NameSpan?, batch: Batch) -> NameSpan?
+    fails Refusal {
+  NameRecord { id, street, since, kind } = record
+  (current, next) = @stored_names_around(street, since)
+  (name, change): (GivenName, NameChange) = match kind {
+    :opening(given) => (given, :opening)
+    :renaming(given) => {
+      if current is some(known) and known.since == since {
+        record.check_same_name(@given_text(given, batch), @names.text(known.spelling))
+        return none
+      }
+
+      (given, :renaming)
+    }
+    :cancellation => (@name_before(record, last), :cancellation)
+  }
+
+  NameSpan { id, street, since, until: next?.since else forever, name, change }
+}
+
+// Takes in a further record of a span's first day. A renaming replaces the one that was called off,
+// or else has to repeat the span's name. Any other record is a repeated cancellation.
+inline fn Index.add_to_first_day(self, edit span: NameSpan, record: NameRecord, batch: Batch)
+    fails Refusal {
+  :renaming(name) = record.kind else return
+  if span.change == :cancellation {
+    span = NameSpan { ..span, name, change: :replacement }
+  } else {
+    record.check_same_name(@given_text(name, batch), @given_text(span.name, batch))
+  }
+}
+
+// Returns the name that a street has on the day before a record. That's the last span's if it lasts
+// until then, and otherwise the index's.
+inline fn Index.name_before(self, record: NameRecord, last: NameSpan?) -> GivenName {
+  if last is some(span) and span.street == record.street and span.until == record.since {
+    return span.name
+  }
+
+  kept = @streets.name_on(@timeline_of(record.street), record.since - 1)
+  GivenName { key: @names.key(kept), source: none }
+}
+
+// Returns the spans of the moves, in order of street and date. Of two that give a street the same
+// town on one day, the one that's listed first stays.
+fn Index.link_moves(self, take moves: List<MoveRecord>, batch: Batch) -> List<TownSpan>
+    fails Refusal {
+  proved require every move in moves { @is_move_record(move, batch) }
+  claim if succeeds { @are_town_spans(result, batch) }
+
+  moves.sort_by_int(move => move.start())
+
+  var spans = List<TownSpan>()
+  spans.reserve(moves.size)
+  for at, move in moves {
+    invariant @are_town_spans(spans, batch)
+    invariant if spans.last() is some(last) {
+      every later in at..moves.size { last.start() <= moves[later].start() }
+    }
+
+    if spans.last() is some(last) and last.start() == move.start() {
+      move.check_same_town(last.town)
+      continue
+    }
+
+    span = @town_span(move) else continue
+    if edit spans.last() is some(last) and last.street == span.street {
+      last.until = min(last.until, span.since)
+    }
+
+    spans.push(span)
+  }
+
+  spans
+}
+
+// Returns the span that a move starts, which lasts until the index's next move, or none if it only
+// repeats what the index has.
+inline fn Index.town_span(self, move: MoveRecord) -> TownSpan? fails Refusal {
+  MoveRecord { id, street, since, town } = move
+  (current, next) = @stored_towns_around(street, since)
+  if current is some(known) and known.since == since {
+    move.check_same_town(@towns.key(known.spelling))
+    return none
+  }
+
+  until = next?.since else forever
+  TownSpan { id, street, since, until, town: town.key, source: town.source }
+}
+
+// Returns the index's name that's in force on a day, and its next. A new street has neither.
+inline fn Index.stored_names_around(self, street: StreetNumber, day: Day) -> (Dated?, Dated?) {
+  if u32(street) >= @streets.count() { return (none, none) }
+  @streets.names_around(@timeline_of(street), day)
+}
+
+// The same for its towns.
 inline fn Index.stored_towns_around(self, street: StreetNumber, day: Day) -> (Dated?, Dated?) {
   if u32(street) >= @streets.count() { return (none, none) }
   (town, next) = @streets.towns_around(@timeline_of(street), day)
   (town, next)
 }
 
-// Refuses a move unless it repeats the town that its street already gets that day.
-fn Batch.check_same_town(self, record: MoveRecord, town: NameKey) fails Refusal {
-  move = @move(record.source)
-  if record.town.key != town { fail :two_towns(move.street, move.on) }
+// Refuses a renaming unless its name repeats the one that its street already gets that day.
+fn NameRecord.check_same_name(self, name: Str, other: Str) fails Refusal {
+  if not is_spelled(name, other) {
+    fail :two_names(@id, date_of(@since) else panic("a renaming has a date"))
+  }
 }
+
+// Refuses a move unless it repeats the town that its street already gets that day.
+fn MoveRecord.check_same_town(self, other: NameKey) fails Refusal {
+  if @town.key != other {
+    fail :two_towns(@id, date_of(@since) else panic("a move has a date"))
+  }
+}
+
+fn NameRecord.start(self) -> Int { street_and_day(@street, @since) }
+
+fn MoveRecord.start(self) -> Int { street_and_day(@street, @since) }
+
+fn NameSpan.start(self) -> Int { street_and_day(@street, @since) }
 
 fn TownSpan.start(self) -> Int { street_and_day(@street, @since) }

@@ -35,10 +35,6 @@ fn Batch.name(self, source: u32) -> Str {
   if @is_opening(source) { @openings[source].name } else { @renaming(source).name }
 }
 
-fn Batch.name_to_intern(self, step: Step) -> Str? {
-  if step.is_interned { none } else { @name(step.source) }
-}
-
 // For an opening or a move.
 fn Batch.town(self, source: u32) -> Str {
   if @is_opening(source) { @openings[source].town } else { @move(source).town }

@@ -2,33 +2,48 @@
 
 part of streetnames
 
-// The batch gives a street this address for these days. A step starts out as one record, and is
-// then combined with the street's others.
+// The batch gives a street one address, from `since` up to `until`. A street that's new to the
+// index has a provisional number, and gets its own when it's written.
 //
-// `source` is the position in the batch of the record that gives the name, or of the move or
-// cancellation if the name is the index's. `is_named` says that the street gets the name on this
-// day, and `is_interned` that no spelling has to be added for it. If the street gets its town on
-// this day, `town_source` is a record that spells the town the same way, which its neighbors in the
-// batch share. `cancels` says that the index's renaming of this day is called off.
+// `change` says what happens to the street's name on the first day. If it also gets its town on
+// that day, by opening or moving, `town_source` is a record that spells the town.
 data Step {
-  source: u32,
+  id: StreetId,
   street: StreetNumber,
-  town: NameKey,
-  name: NameKey,
   since: Day,
   until: Day,
-  is_named: Bool,
-  is_interned: Bool,
+  name: GivenName,
+  change: NameChange,
+  town: NameKey,
   town_source: u32?,
-  cancels: Bool = false,
+}
+
+// `source` is the record whose spelling has to be interned, or none if the index has the spelling
+// already. If the name is new to the index, its key is provisional too.
+data GivenName { key: NameKey, source: u32? }
+
+// A change may add a name to the street's timeline, and may call off the one that the index has for
+// that day. After a cancellation with no replacement, the street keeps its name of the day before.
+table NameChange | adds_name: Bool | calls_off: Bool {
+  unchanged      | false           | false
+  opening        | true            | false
+  renaming       | true            | false
+  replacement    | true            | true
+  cancellation   | false           | true
 }
 
 fn Step.start(self) -> Int { street_and_day(@street, @since) }
 
-fn Step.address(self) -> Address { Address { town: @town, name: @name } }
+fn Step.address(self) -> Address { Address { town: @town, name: @name.key } }
 
+// A number that puts days in order of street, and then of date.
 fn street_and_day(street: StreetNumber, day: Day) -> Int {
   claim result == u32(street) * (forever + 1) + day
 
   (Int(u32(street)) << day_bits) | Int(day)
+}
+
+// Returns how an opening or a renaming spells its name, apart from spaces at its ends.
+fn Index.given_text(self, name: GivenName, batch: Batch) -> Str {
+  if name.source is some(source) { batch.name(source) } else { @names.text(usual(name.key)) }
 }

@@ -99,7 +99,8 @@ test "new towns get the keys that their batch gave them" (batches: List<List<Tow
     plan = index.check(batch)
     index.apply(batch)
     for step in plan.steps {
-      expect index.towns.find(batch.openings[step.source].town) == step.town
+      expect index.towns.find(batch.openings[Int(step.id - batch.openings[0].street)].town)
+        == step.town
     }
   }
 }

@@ -6,7 +6,7 @@ part of streetnames
 const lead = 12
 
 fn Index.write_plan(edit self, plan: Plan, batch: Batch) {
-  proved require opens_new_streets(plan.steps, batch, @streets)
+  proved require opens_new_streets(plan.steps, @streets)
     and are_from(plan.steps, batch, @streets, @names)
   claim @differs_only_as(batch, old self) and @gains_only_openings(batch, old self)
   claim @loses_only_cancelled(batch, old self)
@@ -28,7 +28,7 @@ fn Index.write_plan(edit self, plan: Plan, batch: Batch) {
 
   // The steps aren't in the batch's order, so its records are gathered by a loop that does nothing
   // else, and can wait for many at once.
-  records = plan.steps.map(step => (batch.street(step.source), batch.name_to_intern(step)))
+  records = plan.steps.map(step => (step.id, step.name.source.map(source => batch.name(source))))
   var spellings = List<Spelling>()
   spellings.reserve(records.size)
   for at, step in plan.steps {
@@ -37,7 +37,9 @@ fn Index.write_plan(edit self, plan: Plan, batch: Batch) {
     invariant @names.keeps(old @names)
 
     if records.get(at + lead) is some((_, some(later))) { later.bytes.prefetch(0) }
-    spellings.push(if records[at].1 is some(name) { @names.intern(name) } else { usual(step.name) })
+    spellings.push(
+      if records[at].1 is some(name) { @names.intern(name) } else { usual(step.name.key) }
+    )
   }
 
   towns = @intern_towns(plan.steps, batch)
@@ -50,7 +52,7 @@ fn Index.write_plan(edit self, plan: Plan, batch: Batch) {
     }
 
     invariant every later in at..plan.steps.size {
-      if batch.opened_by(plan.steps[later]) is some(id) { not @streets.has_id(id) }
+      if plan.steps[later].opened() is some(id) { not @streets.has_id(id) }
     }
 
     if plan.steps.get(at + lead) is some(later) {
@@ -59,13 +61,7 @@ fn Index.write_plan(edit self, plan: Plan, batch: Batch) {
     }
 
     town = if step.town_source is some(source) { towns[source] } else { none }
-    @write(
-      step,
-      records[at].0,
-      spellings[at],
-      town,
-      step.is_named and batch.is_opening(step.source),
-    )
+    @write(step, records[at].0, spellings[at], town, step.change == :opening)
   }
 }
 
@@ -135,7 +131,7 @@ inline fn Index.write(
   }
 
   // A meaning only starts on the day of a record, which is where later batches will look for it.
-  if step.cancels and not @has_record_on(street, step.since) {
+  if step.change.calls_off and not @has_record_on(street, step.since) {
     @prolong_meaning(address, street, step)
     return
   }
@@ -213,7 +209,7 @@ fn Index.end_previous(edit self, step: Step) {
   claim every number: TimelineNumber {
     every naming in (old @streets).namings_at(number) {
       @streets.namings_at(number).has(naming)
-        or (step.cancels
+        or (step.change.calls_off
           and naming.since == step.since
           and @streets.is_numbered(step.street, @streets.id_at(number)))
     }
@@ -237,7 +233,7 @@ fn Index.end_previous(edit self, step: Step) {
     @meanings.remove(address, timeline.id, number, step.since)
   }
 
-  if step.cancels { @streets.cancel(number, step.since) }
+  if step.change.calls_off { @streets.cancel(number, step.since) }
 }
 
 // Records the renaming and the move that a step starts with, if any. Returns how the street's name
@@ -255,7 +251,7 @@ fn Index.extend_timeline(
 
   :timeline(number) =
     @streets.get(street).named else panic("a street gets a timeline when its address gets an end")
-  if step.is_named {
+  if step.change.adds_name {
     @streets.rename(number, Dated { spelling: name, since: step.since })
   }
 

@@ -2,14 +2,6 @@
 
 part of streetnames
 
-spec fn Batch.opened_by(self, step: Step) -> StreetId? {
-  if step.is_named { @openings.get(step.source)?.street } else { none }
-}
-
-spec fn Batch.opens_twice(self, step: Step, other: Step) -> Bool {
-  @opened_by(step) is some(id) and @opened_by(other) == id
-}
-
 // Whether the batch cancels whatever name an index gives a street on a day.
 spec fn Batch.cancels_any_name_on(
   self,
@@ -47,53 +39,134 @@ spec fn Batch.cancellations_before(self, source: Int) -> [Cancellation] {
   @cancellations[..(source - @first_cancellation_source()).clamp(0, @cancellations.size)]
 }
 
-// Whether each street that the steps open is new, and is opened once.
-spec fn opens_new_streets(steps: [Step], batch: Batch, streets: Streets) -> Bool {
-  (every step in steps {
-    if batch.opened_by(step) is some(id) { not streets.has_id(id) }
-  })
-    and every at, step in steps {
-      every earlier in 0..at { not batch.opens_twice(steps[earlier], step) }
+spec fn Batch.has_record_on(self, id: StreetId, day: Day) -> Bool {
+  opaque
+
+  any (street, since) in @records() { street == id and since == day }
+}
+
+spec fn Batch.has_record_by(self, id: StreetId, day: Day) -> Bool {
+  opaque
+
+  any (street, since) in @records() { street == id and since <= day }
+}
+
+spec fn Batch.opens(self, id: StreetId) -> Bool {
+  opaque
+
+  any opening in @openings { opening.street == id }
+}
+
+// Whether a street is new, or else is the index's street with this id.
+spec fn is_new_or_numbered(street: StreetNumber, id: StreetId, streets: Streets) -> Bool {
+  u32(street) >= streets.count() or streets.is_numbered(street, id)
+}
+
+// Whether a name is spelled by a record of this street that's dated no later, or else has a real
+// key.
+spec fn GivenName.is_from(self, id: StreetId, day: Day, batch: Batch, names: Names) -> Bool {
+  source = @source else return names.has_key(@key)
+  batch.records().get(source) is some((street, since)) and street == id and since <= day
+}
+
+// Whether a span starts on the day of its street's record, or later if it only continues a name,
+// and only opens a street or calls off a renaming if the batch does.
+spec fn NameSpan.is_from(self, batch: Batch, streets: Streets, names: Names) -> Bool {
+  batch.has_record_by(@id, @since)
+    and is_new_or_numbered(@street, @id, streets)
+    and @name.is_from(@id, @since, batch, names)
+    and (if @change.adds_name { batch.has_record_on(@id, @since) })
+    and (if @change == :opening { batch.opens(@id) })
+    and if @change.calls_off {
+      streets.is_numbered(@street, @id) and batch.cancels_any_name_on(@id, @since, streets, names)
     }
 }
 
-// Whether each step starts on its record's day, or later if it only continues a name, is of its
-// record's street unless it's of a new one, has a real key if it says that it's interned, and only
-// calls off a renaming that the batch does.
+// A step without its town.
+spec fn Step.name_span(self) -> NameSpan {
+  NameSpan { id: @id, street: @street, since: @since, until: @until, name: @name, change: @change }
+}
+
 spec fn are_from(steps: [Step], batch: Batch, streets: Streets, names: Names) -> Bool {
-  every step in steps {
-    batch.records().get(step.source) is some((id, since))
-      and (if step.is_named { step.since == since } else { step.since >= since })
-      and (u32(step.street) >= streets.count() or streets.is_numbered(step.street, id))
-      and (if step.is_interned { names.has_key(step.name) })
-      and if step.cancels {
-        streets.is_numbered(step.street, id)
-          and batch.cancels_any_name_on(id, step.since, streets, names)
-      }
+  every step in steps { step.name_span().is_from(batch, streets, names) }
+}
+
+spec fn Step.opened(self) -> StreetId? {
+  if @change == :opening { @id } else { none }
+}
+
+// Whether each street that the steps open is new, and is opened once.
+spec fn opens_new_streets(steps: [Step], streets: Streets) -> Bool {
+  every at, step in steps {
+    if step.opened() is some(id) {
+      not streets.has_id(id) and every earlier in 0..at { steps[earlier].opened() != id }
+    }
   }
 }
 
-// Whether the batch has a record of this street that's dated no later than a day.
-spec fn Batch.is_source(self, source: u32, street: StreetNumber, day: Day, index: Index) -> Bool {
-  @records().get(source) is some((id, since))
-    and since <= day
-    and (u32(street) >= index.streets.count() or index.streets.is_numbered(street, id))
+// Whether the steps each open a street for good, and number them on from the index's last.
+spec fn Index.are_openings(self, steps: [Step], batch: Batch) -> Bool {
+  opens_new_streets(steps, @streets)
+    and are_from(steps, batch, @streets, @names)
+    and every at, step in steps {
+      step.change == :opening
+        and step.since < step.until
+        and u32(step.street) == @streets.count() + at
+    }
 }
 
-spec fn MoveRecord.is_from(self, batch: Batch, index: Index) -> Bool {
-  @since < forever and batch.is_source(@source, @street, @since, index)
+spec fn Index.is_drafted(
+  self,
+  id: StreetId,
+  street: StreetNumber,
+  day: Day,
+  openings: [Step],
+) -> Bool {
+  openings.get(u32(street) - @streets.count()) is some(opening)
+    and opening.id == id
+    and opening.since == day
 }
 
-spec fn moves_are_sorted(moves: [MoveRecord]) -> Bool {
-  every at, move in moves {
-    every earlier in 0..at { moves[earlier].start() <= move.start() }
-  }
+spec fn Index.opens_as_drafted(self, span: NameSpan, openings: [Step]) -> Bool {
+  if span.change == :opening { @is_drafted(span.id, span.street, span.since, openings) }
+}
+
+spec fn Index.is_name_record(self, record: NameRecord, openings: [Step], batch: Batch) -> Bool {
+  NameRecord { id, street, since, kind } = record
+  since < forever
+    and batch.has_record_on(id, since)
+    and is_new_or_numbered(street, id, @streets)
+    and match kind {
+      :opening(name) => name.is_from(id, since, batch, @names)
+        and batch.opens(id)
+        and @is_drafted(id, street, since, openings)
+      :renaming(name) => name.is_from(id, since, batch, @names)
+      :cancellation =>
+        @streets.is_numbered(street, id) and batch.cancels_any_name_on(id, since, @streets, @names)
+    }
+}
+
+spec fn Index.is_move_record(self, move: MoveRecord, batch: Batch) -> Bool {
+  move.since < forever
+    and batch.has_record_by(move.id, move.since)
+    and is_new_or_numbered(move.street, move.id, @streets)
+}
+
+spec fn Draft.is_sound(self, index: Index, batch: Batch) -> Bool {
+  index.are_openings(@openings, batch)
+    and (every at, opening in @openings {
+      @opening_by_id.files(hash_number(opening.id), [u64(at)])
+    })
+    and (every record in @name_records {
+      record.kind is not :opening(_) and index.is_name_record(record, [], batch)
+    })
+    and every move in @moves { index.is_move_record(move, batch) }
 }
 
 // Some of one street's days.
 spec data Days { street: StreetNumber, since: Day, until: Day }
 
-spec fn Step.days(self) -> Days { Days { street: @street, since: @since, until: @until } }
+spec fn NameSpan.days(self) -> Days { Days { street: @street, since: @since, until: @until } }
 
 spec fn TownSpan.days(self) -> Days { Days { street: @street, since: @since, until: @until } }
 
@@ -101,46 +174,26 @@ spec fn Days.precedes(self, later: Days) -> Bool {
   u32(@street) < u32(later.street) or (@street == later.street and @until <= later.since)
 }
 
-spec fn Index.are_linked_towns(self, spans: [TownSpan], batch: Batch) -> Bool {
+// Whether the spans are the batch's, are in order, and overlap neither each other nor a name of the
+// index's.
+spec fn Index.are_name_spans(self, spans: [NameSpan], openings: [Step], batch: Batch) -> Bool {
   every at, span in spans {
     span.since < span.until
-      and batch.is_source(span.source, span.street, span.since, self)
-      and @passes_no_move(span)
+      and span.is_from(batch, @streets, @names)
+      and @opens_as_drafted(span, openings)
+      and @passes_no_naming(span)
       and every earlier in 0..at { spans[earlier].days().precedes(span.days()) }
   }
 }
 
-// Whether each step is a cancellation that's still to be named.
-spec fn are_cancellations(steps: [Step], batch: Batch) -> Bool {
-  every step in steps {
-    step.cancels and step.is_named and step.since < forever and step.source >= batch.openings.size
-  }
-}
-
-spec fn Draft.is_sound(self, index: Index, batch: Batch) -> Bool {
-  opens_new_streets(@steps, batch, index.streets)
-    and are_from(@steps, batch, index.streets, index.names)
-    and are_from(@cancellations, batch, index.streets, index.names)
-    and are_cancellations(@cancellations, batch)
-    and (every move in @moves { move.is_from(batch, index) })
-    and every at, step in @steps {
-      step.is_named
-        and step.since < step.until
-        and step.source < batch.size()
-        and if batch.opened_by(step) is some(id) {
-          @opening_steps.files(hash_number(id), [u64(at)])
-            and u32(step.street) == index.streets.count() + at
-        }
-    }
-}
-
-spec fn is_before(step: Step, other: Step) -> Bool {
-  u32(step.street) < u32(other.street) or (step.street == other.street and step.since < other.since)
-}
-
-spec fn is_by_street(steps: [Step]) -> Bool {
-  every at, step in steps {
-    every earlier in 0..at { not is_before(step, steps[earlier]) }
+// The same for towns.
+spec fn Index.are_town_spans(self, spans: [TownSpan], batch: Batch) -> Bool {
+  every at, span in spans {
+    span.since < span.until
+      and batch.has_record_by(span.id, span.since)
+      and is_new_or_numbered(span.street, span.id, @streets)
+      and @passes_no_move(span)
+      and every earlier in 0..at { spans[earlier].days().precedes(span.days()) }
   }
 }
 
@@ -155,26 +208,26 @@ spec fn is_linked(steps: [Step]) -> Bool {
   }
 }
 
-// Whether a step's days include none on which the index gives its street a name, except for
-// one that the step calls off.
-spec fn Index.passes_no_naming(self, step: Step) -> Bool {
+// Whether a span's days include none on which the index gives its street a name, except for
+// one that the span calls off.
+spec fn Index.passes_no_naming(self, span: NameSpan) -> Bool {
   opaque
 
-  u32(step.street) >= @streets.count()
-    or every naming in @streets.namings_in(@timeline_of(step.street)) {
-      naming.since < step.since
-        or step.until <= naming.since
-        or (naming.since == step.since and step.cancels)
+  u32(span.street) >= @streets.count()
+    or every naming in @streets.namings_in(@timeline_of(span.street)) {
+      naming.since < span.since
+        or span.until <= naming.since
+        or (naming.since == span.since and span.change.calls_off)
     }
 }
 
 // Whether they include none on which the index gives it a town.
-spec fn Index.passes_no_move(self, step: TownSpan) -> Bool {
+spec fn Index.passes_no_move(self, span: TownSpan) -> Bool {
   opaque
 
-  u32(step.street) >= @streets.count()
-    or every town in @streets.towns_in(@timeline_of(step.street)) {
-      town.since < step.since or step.until <= town.since
+  u32(span.street) >= @streets.count()
+    or every town in @streets.towns_in(@timeline_of(span.street)) {
+      town.since < span.since or span.until <= town.since
     }
 }
 
@@ -188,7 +241,8 @@ spec fn Index.agrees_with(self, step: Step) -> Bool {
       naming.since < step.since
         or step.until <= naming.since
         or (naming.since == step.since
-          and (step.cancels or (not step.is_named and @names.key(naming.spelling) == step.name)))
+          and (step.change.calls_off
+            or (not step.change.adds_name and @names.key(naming.spelling) == step.name.key)))
     })
       and every town in @streets.towns_in(@timeline_of(step.street)) {
         town.since < step.since
@@ -280,41 +334,36 @@ proof fn order_is_ignored(index: Index, steps: [Step], others: [Step]) {
 
 spec fn Step.end(self) -> Int { u32(@street) * (forever + 1) + @until }
 
-// Whether a step that's still to be combined has days left after the last that was made.
+// Whether a span that's still to be combined has days left after the last step.
 spec fn outlasts(next: Days?, last: Step?) -> Bool {
-  if next is some(step) and last is some(done) {
-    u32(done.street) < u32(step.street) or (done.street == step.street and done.until < step.until)
+  if next is some(span) and last is some(done) {
+    u32(done.street) < u32(span.street) or (done.street == span.street and done.until < span.until)
   }
 }
 
-// Whether a step is the first days of another, or ends before it.
+// Whether a step is the first days of a span, or ends before it.
 spec fn Step.leads(self, next: Days?) -> Bool {
-  if next is some(step) {
-    u32(@street) < u32(step.street)
-      or (@street == step.street
-        and (@until <= step.since or (@since == step.since and @until <= step.until)))
+  if next is some(span) {
+    u32(@street) < u32(span.street)
+      or (@street == span.street
+        and (@until <= span.since or (@since == span.since and @until <= span.until)))
   }
 }
 
-spec fn Step.begins(self, whole: Step) -> Bool {
-  (@source, @street, @since, @cancels) == (whole.source, whole.street, whole.since, whole.cancels)
-    and @until <= whole.until
-}
-
-// Whether a step gives a naming's street that name on each of its days before `until`.
-spec fn carries_name(steps: [Step], naming: Step, until: Day) -> Bool {
-  every day in naming.since..until {
+// Whether a step gives a span's street that name on each of its days before `until`.
+spec fn carries_name(steps: [Step], span: NameSpan, until: Day) -> Bool {
+  every day in span.since..until {
     any step in steps {
-      step.street == naming.street and step.name == naming.name and step.since <= day < step.until
+      step.street == span.street and step.name == span.name and step.since <= day < step.until
     }
   }
 }
 
-// The same for a move and its town.
-spec fn carries_town(steps: [Step], move: TownSpan, until: Day) -> Bool {
-  every day in move.since..until {
+// The same for a town.
+spec fn carries_town(steps: [Step], span: TownSpan, until: Day) -> Bool {
+  every day in span.since..until {
     any step in steps {
-      step.street == move.street and step.town == move.town and step.since <= day < step.until
+      step.street == span.street and step.town == span.town and step.since <= day < step.until
     }
   }
 }

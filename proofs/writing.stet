@@ -5,16 +5,16 @@ part of streetnames
 // Whether a step's town and name mean its street on all of its days.
 spec fn Index.has_written(self, step: Step, batch: Batch) -> Bool {
   any name: Spelling {
-    @spells(name, step, batch) and @means_throughout(step, name, batch.street(step.source))
+    @spells(name, step, batch) and @means_throughout(step, name, step.id)
   }
 }
 
 spec fn Index.spells(self, name: Spelling, step: Step, batch: Batch) -> Bool {
   @names.has(name)
-    and if step.is_interned {
-      name == usual(step.name)
+    and if step.name.source is some(source) {
+      @names.text_of(name) == unicode.trim(batch.name(source)).bytes
     } else {
-      @names.text_of(name) == unicode.trim(batch.name(step.source)).bytes
+      name == usual(step.name.key)
     }
 }
 
