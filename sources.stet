@@ -35,6 +35,15 @@ fn Batch.name(self, source: u32) -> Str {
   if @is_opening(source) { @openings[source].name } else { @renaming(source).name }
 }
 
+// Starts to load an opening or a renaming.
+inline fn Batch.prefetch_naming(self, source: u32) {
+  if @is_opening(source) {
+    @openings.prefetch(source)
+  } else {
+    @renamings.prefetch(source - @openings.size)
+  }
+}
+
 // For an opening or a move.
 fn Batch.town(self, source: u32) -> Str {
   if @is_opening(source) { @openings[source].town } else { @move(source).town }

@@ -5,6 +5,10 @@ part of streetnames
 // How many steps ahead their slots are prefetched.
 const lead = 12
 
+// A step with the spellings that the index has interned for it. It has a `town` if the street gets
+// that on the step's first day.
+data SpelledStep { step: read Step, name: Spelling, town: Spelling? }
+
 fn Index.write_plan(edit self, plan: Plan, batch: Batch) {
   proved require opens_new_streets(plan.steps, @streets)
     and are_from(plan.steps, batch, @streets, @names)
@@ -17,70 +21,142 @@ fn Index.write_plan(edit self, plan: Plan, batch: Batch) {
   @streets.reserve(plan.new_street_count)
   @meanings.reserve(plan.new_address_count)
 
-  // Names are given up before any is taken, so that histories don't overlap even midway in a swap.
+  // Addresses are given up before any is taken, so that histories don't overlap even midway in a
+  // swap.
+  @remove_superseded(plan.steps, batch)
+  spelled = @intern_spellings(plan.steps, batch)
+  @write_steps(spelled, batch)
+}
+
+// Removes what the steps take the place of: their streets' old addresses, and the renamings that
+// are called off. Only the claims use the batch.
+fn Index.remove_superseded(edit self, steps: [Step], batch: Batch) {
+  proved require are_from(steps, batch, @streets, @names)
+  claim identical(self, Index { ..old self, streets: @streets, meanings: @meanings })
+  claim @streets.has_ids_of(old @streets) and @differs_only_as(batch, old self)
+  claim @loses_only_cancelled(batch, old self)
+
   // The latest go first, so that each step still finds the meaning that it cuts into.
-  for step in reverse plan.steps {
+  for step in reverse steps {
     invariant @streets.has_ids_of(old @streets) and @differs_only_as(batch, old self)
     invariant @loses_only_cancelled(batch, old self)
 
-    if u32(step.street) < @streets.count() { @end_previous(step) }
-  }
-
-  // The steps aren't in the batch's order, so its records are gathered by a loop that does nothing
-  // else, and can wait for many at once.
-  records = plan.steps.map(step => (step.id, step.name.source.map(source => batch.name(source))))
-  var spellings = List<Spelling>()
-  spellings.reserve(records.size)
-  for at, step in plan.steps {
-    invariant spellings.size == at and every spelling in spellings { @names.has(spelling) }
-    invariant every done in 0..at { @spells(spellings[done], plan.steps[done], batch) }
-    invariant @names.keeps(old @names)
-
-    if records.get(at + lead) is some((_, some(later))) { later.bytes.prefetch(0) }
-    spellings.push(
-      if records[at].1 is some(name) { @names.intern(name) } else { usual(step.name.key) }
-    )
-  }
-
-  towns = @intern_towns(plan.steps, batch)
-  spec ended = @streets
-  for at, step in plan.steps {
-    invariant @streets.keeps_records(ended)
-    invariant @differs_only_as(batch, old self) and @gains_only_openings(batch, old self)
-    invariant every done in 0..at {
-      @means_throughout(plan.steps[done], spellings[done], records[done].0)
-    }
-
-    invariant every later in at..plan.steps.size {
-      if plan.steps[later].opened() is some(id) { not @streets.has_id(id) }
-    }
-
-    if plan.steps.get(at + lead) is some(later) {
-      @meanings.prefetch(Address { town: later.town, name: @names.key(spellings[at + lead]) })
-      @streets.prefetch_id(records[at + lead].0)
-    }
-
-    town = if step.town_source is some(source) { towns[source] } else { none }
-    @write(step, records[at].0, spellings[at], town, step.change == :opening)
+    if u32(step.street) >= @streets.count() { continue }
+    timeline = @end_old_address(step.street, step.since)
+    if step.change.calls_off { @streets.cancel(timeline, step.since) }
   }
 }
 
-// Returns the spelling of each record's town, if a step uses it.
-fn Index.intern_towns(edit self, steps: [Step], batch: Batch) -> List<Spelling?> {
-  claim identical(self, Index { ..old self, towns: @towns }) and @towns.keeps(old @towns)
-  claim every town in result {
-    if town is some(spelling) { @towns.has(spelling) }
+// Ends the meaning that a street in the index has on a day. If that was its first day too, nothing
+// is left of it. Returns the street's timeline, which it needs from then on.
+inline fn Index.end_old_address(edit self, street: StreetNumber, day: Day) -> TimelineNumber {
+  claim @streets.has_ids_of(old @streets)
+  claim every address: Address, other: Day, id: StreetId {
+    @meant(address, other, id) == (old self).meant(address, other, id)
+      or (day <= other and @streets.is_numbered(street, id) and not @meant(address, other, id))
   }
 
-  var towns: List<Spelling?> = List.filled(batch.size(), none)
-  for step in steps {
-    invariant @towns.keeps(old @towns)
+  claim @streets.keeps_records(old @streets)
+  claim @streets.has_timeline(result) and @streets.is_numbered(street, @streets.id_at(result))
 
-    source = step.town_source else continue
-    if towns[source] is none { towns[source] = @towns.intern(batch.town(source)) }
+  timeline = @timeline_of(street)
+  naming =
+    @streets.names_around(timeline, day).0 else panic("a street opens before its other steps")
+  town = @streets.towns_around(timeline, day).0
+  number = @streets.ensure_timeline(street, naming, timeline.first_town)
+  address = Address { town: @towns.key(town.spelling), name: @names.key(naming.spelling) }
+  if max(naming.since, town.since) < day {
+    @meanings.end(address, timeline.id, number, day)
+  } else {
+    @meanings.remove(address, timeline.id, number, day)
   }
 
-  towns
+  number
+}
+
+fn Index.intern_spellings(edit self, steps: [Step], batch: Batch) -> List<SpelledStep> {
+  from steps
+  proved require every step in steps {
+    step.name.source is not none or @names.has_key(step.name.key)
+  }
+
+  claim identical(self, Index { ..old self, names: @names, towns: @towns })
+  claim @names.keeps(old @names) and @towns.keeps(old @towns)
+  claim result.size == steps.size and every at, each in result {
+    each.step == steps[at] and @has_spellings(each) and @spells(each.name, each.step, batch)
+  }
+
+  var spelled = List<SpelledStep>()
+  spelled.reserve(steps.size)
+
+  // Many steps share the record that spells their town, which is only interned once.
+  var town_by_source: List<Spelling?> = List.filled(batch.size(), none)
+  for at, step in steps {
+    invariant @names.keeps(old @names) and @towns.keeps(old @towns)
+    invariant spelled.size == at and every done, each in spelled {
+      each.step == steps[done] and @has_spellings(each) and @spells(each.name, each.step, batch)
+    }
+
+    invariant every known in town_by_source {
+      if known is some(spelling) { @towns.has(spelling) }
+    }
+
+    // The steps aren't in the batch's order, so a record is loaded ahead, and then its text.
+    if steps.get(at + 2 * lead)?.name.source is some(source) { batch.prefetch_naming(source) }
+    if steps.get(at + lead)?.name.source is some(source) { batch.name(source).bytes.prefetch(0) }
+
+    name = if step.name.source is some(source) {
+      @names.intern(batch.name(source))
+    } else {
+      usual(step.name.key)
+    }
+
+    var town: Spelling? = none
+    if step.town_source is some(source) {
+      town = town_by_source[source] else @towns.intern(batch.town(source))
+      town_by_source[source] = town
+    }
+
+    spelled.push(SpelledStep { step, name, town })
+  }
+
+  spelled
+}
+
+// Only the claims use the batch.
+fn Index.write_steps(edit self, steps: [SpelledStep], batch: Batch) {
+  proved require every each in steps {
+    @has_spellings(each) and batch.has_record_by(each.step.id, each.step.since)
+  }
+
+  proved require every at, each in steps {
+    if each.step.opened() is some(id) {
+      batch.opens(id)
+        and not @streets.has_id(id)
+        and every earlier in 0..at { steps[earlier].step.opened() != id }
+    }
+  }
+
+  claim identical(self, Index { ..old self, streets: @streets, meanings: @meanings })
+  claim @streets.keeps_records(old @streets)
+  claim @differs_only_as(batch, old self) and @gains_only_openings(batch, old self)
+  claim every each in steps { @means_throughout(each.step, each.name) }
+
+  for at, each in steps {
+    invariant @streets.keeps_records(old @streets)
+    invariant @differs_only_as(batch, old self) and @gains_only_openings(batch, old self)
+    invariant every done in steps[..at] { @means_throughout(done.step, done.name) }
+    invariant every later in at..steps.size {
+      if steps[later].step.opened() is some(id) { not @streets.has_id(id) }
+    }
+
+    if steps.get(at + lead) is some(later) {
+      @meanings.prefetch(@final_address(later))
+      @streets.prefetch_id(later.step.id)
+    }
+
+    @write_step(each)
+  }
 }
 
 // With any other key, the town's streets would be lost, or filed under another town.
@@ -90,54 +166,65 @@ fn Index.add_town(edit self, town: NewTown) {
   if @towns.intern_key(town.name) != town.key { panic("a town gets the key that its steps use") }
 }
 
-// Gives a step's street its address for the step's days. It first opens the street, or records the
-// renaming and the move that the step starts with.
-inline fn Index.write(
-  edit self,
-  step: Step,
-  id: StreetId,
-  name: Spelling,
-  town: Spelling?,
-  is_opening: Bool,
-) {
-  proved require @names.has(name) and if town is some(spelling) { @towns.has(spelling) }
-  proved require not (is_opening and @streets.has_id(id))
+// Adds what a step starts with to its street, and has its address mean that street on its days.
+inline fn Index.write_step(edit self, spelled: SpelledStep) {
+  spec opened = spelled.step.opened()
+  proved require @has_spellings(spelled)
+  proved require if opened is some(id) { not @streets.has_id(id) }
   claim @streets.keeps_ids(old @streets) and @streets.keeps_records(old @streets)
   claim every other: StreetId {
-    @streets.has_id(other) == ((is_opening and other == id) or (old @streets).has_id(other))
+    @streets.has_id(other) == (opened == other or (old @streets).has_id(other))
   }
 
   claim every address: Address, day: Day, other: StreetId {
     @meant(address, day, other)
       == ((old self).meant(address, day, other)
-        or (address == Address { town: step.town, name: @names.key(name) }
-          and other == id
-          and step.since <= day < step.until))
+        or (address == @final_address(spelled)
+          and other == spelled.step.id
+          and spelled.step.since <= day < spelled.step.until))
   }
 
-  address = Address { town: step.town, name: @names.key(name) }
-  (street, (spelled_name, spelled_town)) = if is_opening {
+  step = spelled.step
+  address = @final_address(spelled)
+  (street, (name, town)) = if step.change == :opening {
     // allow(slow-guard): it reads the tags that adding the street is about to read anyway.
-    opened = @streets.open(id, address.town, address.name)
-    (opened, (name, town else panic("an opening has a town")))
+    new = @streets.open(step.id, address.town, address.name)
+    (new, (spelled.name, spelled.town else panic("an opening has a town")))
   } else {
-    known = @number_of(id)
-    (known, @extend_timeline(known, step, name, town))
+    known = @number_of(step.id)
+    (known, @extend_timeline(known, spelled))
   }
 
   // The rest adds no street.
   prove every other: StreetId {
-    @streets.has_id(other) == ((is_opening and other == id) or (old @streets).has_id(other))
+    @streets.has_id(other) == (opened == other or (old @streets).has_id(other))
   }
 
-  // A meaning only starts on the day of a record, which is where later batches will look for it.
-  if step.change.calls_off and not @has_record_on(street, step.since) {
+  if @starts_meaning(step, street) {
+    @add_meaning(
+      address,
+      street,
+      step.id,
+      Dated { spelling: name, since: step.since },
+      town,
+      step.until,
+    )
+  } else {
     @prolong_meaning(address, street, step)
-    return
   }
+}
 
-  naming = Dated { spelling: spelled_name, since: step.since }
-  @add_meaning(address, street, id, naming, spelled_town, step.until)
+// A step's own key for a new name was provisional.
+inline fn Index.final_address(self, spelled: SpelledStep) -> Address {
+  Address { town: spelled.step.town, name: @names.key(spelled.name) }
+}
+
+// A meaning only starts on a day when its street gets a name or a town, which is where later
+// batches will look for it. Every step starts on such a day, except where a cancellation has left
+// nothing.
+inline fn Index.starts_meaning(self, step: Step, street: StreetNumber) -> Bool {
+  step.change != :cancellation
+    or @streets.towns_around(@timeline_of(street), step.since).0.since == step.since
 }
 
 inline fn Index.add_meaning(
@@ -195,60 +282,18 @@ fn Index.link(edit self, address: Address, holder: Current) {
   @meanings.link(address, @streets.ensure_timeline(@number_of(holder.id), held, holder.town))
 }
 
-// Ends the meaning that a street in the index had on this step's first day. If that was its first
-// day too, nothing is left of it. A renaming that the step calls off goes with it.
-fn Index.end_previous(edit self, step: Step) {
-  claim @streets.has_ids_of(old @streets)
-  claim every address: Address, day: Day, id: StreetId {
-    @meant(address, day, id) == (old self).meant(address, day, id)
-      or (step.since <= day
-        and @streets.is_numbered(step.street, id)
-        and not @meant(address, day, id))
-  }
-
-  claim every number: TimelineNumber {
-    every naming in (old @streets).namings_at(number) {
-      @streets.namings_at(number).has(naming)
-        or (step.change.calls_off
-          and naming.since == step.since
-          and @streets.is_numbered(step.street, @streets.id_at(number)))
-    }
-  }
-
-  claim every number: TimelineNumber {
-    if (old @streets).has_timeline(number) {
-      @streets.towns_at(number) == (old @streets).towns_at(number)
-    }
-  }
-
-  timeline = @timeline_of(step.street)
-  naming = @streets.names_around(timeline, step.since).0
-    else panic("a street opens before its other steps")
-  town = @streets.towns_around(timeline, step.since).0
-  number = @streets.ensure_timeline(step.street, naming, timeline.first_town)
-  address = Address { town: @towns.key(town.spelling), name: @names.key(naming.spelling) }
-  if max(naming.since, town.since) < step.since {
-    @meanings.end(address, timeline.id, number, step.since)
-  } else {
-    @meanings.remove(address, timeline.id, number, step.since)
-  }
-
-  if step.change.calls_off { @streets.cancel(number, step.since) }
-}
-
 // Records the renaming and the move that a step starts with, if any. Returns how the street's name
 // and town are spelled from then on, which may be up to records that it had already.
 fn Index.extend_timeline(
   edit self,
   street: StreetNumber,
-  step: Step,
-  name: Spelling,
-  town: Spelling?,
+  spelled: SpelledStep,
 ) -> (Spelling, Spelling) {
-  proved require @names.has(name) and if town is some(spelling) { @towns.has(spelling) }
+  proved require @has_spellings(spelled)
   claim @names.has(result.0) and @towns.has(result.1) and @streets.has_ids_of(old @streets)
   claim @streets.keeps_records(old @streets)
 
+  SpelledStep { step, name, town } = spelled
   :timeline(number) =
     @streets.get(street).named else panic("a street gets a timeline when its address gets an end")
   if step.change.adds_name {
@@ -261,12 +306,6 @@ fn Index.extend_timeline(
 
   timeline = @streets.timeline(number)
   (@streets.name_on(timeline, step.since), @streets.town_on(timeline, step.since))
-}
-
-// Whether a street is renamed or moved on a day.
-fn Index.has_record_on(self, street: StreetNumber, day: Day) -> Bool {
-  timeline = @timeline_of(street)
-  @streets.is_renamed_on(timeline, day) or @streets.towns_around(timeline, day).0.since == day
 }
 
 // Adds a step's days to the meaning that its street had the day before.

@@ -4,9 +4,11 @@ part of streetnames
 
 // Whether a step's town and name mean its street on all of its days.
 spec fn Index.has_written(self, step: Step, batch: Batch) -> Bool {
-  any name: Spelling {
-    @spells(name, step, batch) and @means_throughout(step, name, step.id)
-  }
+  any name: Spelling { @spells(name, step, batch) and @means_throughout(step, name) }
+}
+
+spec fn Index.has_spellings(self, spelled: SpelledStep) -> Bool {
+  @names.has(spelled.name) and if spelled.town is some(town) { @towns.has(town) }
 }
 
 spec fn Index.spells(self, name: Spelling, step: Step, batch: Batch) -> Bool {
@@ -18,10 +20,10 @@ spec fn Index.spells(self, name: Spelling, step: Step, batch: Batch) -> Bool {
     }
 }
 
-spec fn Index.means_throughout(self, step: Step, name: Spelling, id: StreetId) -> Bool {
+spec fn Index.means_throughout(self, step: Step, name: Spelling) -> Bool {
   every day: Day {
     if step.since <= day < step.until {
-      @meant(Address { town: step.town, name: @names.key(name) }, day, id)
+      @meant(Address { town: step.town, name: @names.key(name) }, day, step.id)
     }
   }
 }
