@@ -67,7 +67,7 @@ fn Index.steps_of(
   batch: Batch,
 ) -> List<Step> fails Refusal {
   proved require @are_openings(openings, batch)
-  proved require every record in name_records { @is_name_record(record, openings, batch) }
+  proved require every record in name_records { @is_name_record(record, batch) }
   proved require every move in moves { @is_move_record(move, batch) }
   claim if succeeds {
     is_linked(result) and every step in result { @agrees_with(step) }

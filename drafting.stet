@@ -18,16 +18,16 @@ type Draft {
   moves: List<MoveRecord> = [],
   skipped: List<Cancellation> = [],
   towns: Names = Names(town_spacing),
-  names: Names = Names(),
+  names: Names,
   new_towns: List<NewTown> = [],
-  opening_by_id: Table<1> = Table<1>.new(),
+  opening_by_id: Table<1>,
   last_town: GivenTown? = none,
 }
 
-// A record that settles a street's name from the day `since`.
+// A record that changes a street's name from the day `since`.
 data NameRecord { id: StreetId, street: StreetNumber, since: Day, kind: NameRecordKind }
 
-type NameRecordKind = opening(GivenName) | renaming(GivenName) | cancellation
+type NameRecordKind = renaming(GivenName) | cancellation
 
 // A record that puts a street in a town from the day `since`.
 data MoveRecord { id: StreetId, street: StreetNumber, since: Day, town: GivenTown }
@@ -35,17 +35,23 @@ data MoveRecord { id: StreetId, street: StreetNumber, since: Day, town: GivenTow
 // A town's key, and the first of the records in a row that spell it alike.
 data GivenTown { key: NameKey, source: u32 }
 
+inline fn Draft.with_room(batch: Batch) -> Draft {
+  var draft = Draft {
+    names: Names.with_room(batch.naming_count()),
+    opening_by_id: Table<1>.with_room(batch.openings.size, [u64(batch.openings.size)]),
+  }
+
+  draft.openings.reserve(batch.openings.size)
+  draft.name_records.reserve(batch.renamings.size + batch.cancellations.size)
+  draft.moves.reserve(batch.moves.size)
+  draft
+}
+
 fn Index.draft(self, batch: Batch) -> Draft fails Refusal {
   claim if succeeds { result.is_sound(self, batch) }
   claim if succeeds { result.skipped == @skipped_among(batch.cancellations) }
 
-  var draft = Draft {}, names = List<Wanted>()
-  draft.openings.reserve(batch.openings.size)
-  draft.name_records.reserve(batch.renamings.size + batch.cancellations.size)
-  draft.moves.reserve(batch.moves.size)
-  draft.names = Names.with_room(batch.naming_count())
-  draft.opening_by_id = Table<1>.with_room(batch.openings.size, [u64(batch.openings.size)])
-
+  var draft = Draft.with_room(batch), names = List<Wanted>()
   for first in 0..batch.size() by block_size {
     invariant draft.is_sound(self, batch)
 

@@ -10,8 +10,8 @@ data NameSpan {
   street: StreetNumber,
   since: Day,
   until: Day,
-  name: GivenName,
   change: NameChange,
+  name: GivenName,
 }
 
 // A street is in this town from `since` until its next move. `source` is a record that spells the
@@ -25,7 +25,7 @@ data TownSpan {
   source: u32?,
 }
 
-// Returns the spans of the openings and the other records, in order of street and date.
+// Returns the spans of the openings and the records, in order of street and date.
 fn Index.link_names(
   self,
   openings: [Step],
@@ -33,73 +33,79 @@ fn Index.link_names(
   batch: Batch,
 ) -> List<NameSpan> fails Refusal {
   proved require @are_openings(openings, batch)
-  proved require every record in records { @is_name_record(record, openings, batch) }
+  proved require every record in records { @is_name_record(record, batch) }
   claim if succeeds { @are_name_spans(result, openings, batch) }
 
-  records.reserve(openings.size)
-  for Step { id, street, since, name, .. } in openings {
-    invariant every record in records { @is_name_record(record, openings, batch) }
-
-    records.push(NameRecord { id, street, since, kind: :opening(name) })
-  }
-
-  // A day's renamings come after the opening that they may repeat, or the cancellation that makes
-  // way for them. The sort is stable, so they stay in the order listed.
+  // A day's renamings come after the cancellation that makes way for them. The sort is stable, so
+  // they stay in the order listed.
   records.sort_by_int(record => 2 * record.start() + Int(record.kind is :renaming(_)))
 
-  var spans = List<NameSpan>()
-  spans.reserve(records.size)
-  for at, record in records {
+  var spans = List<NameSpan>(), next_opening: Size = 0, next_record: Size = 0
+  spans.reserve(openings.size + records.size)
+  while next_opening < openings.size or next_record < records.size {
     invariant @are_name_spans(spans, openings, batch)
     invariant if spans.last() is some(last) {
-      every later in at..records.size { last.start() <= records[later].start() }
+      (every later in next_opening..openings.size { last.start() < openings[later].start() })
+        and every later in next_record..records.size { last.start() <= records[later].start() }
     }
 
-    if edit spans.last() is some(last) and last.start() == record.start() {
-      @add_to_first_day(edit last, record, batch)
-      continue
-    }
+    decreases openings.size - next_opening + records.size - next_record
 
-    span = @name_span(record, spans.last(), batch) else continue
-    if edit spans.last() is some(last) and last.street == span.street {
-      last.until = min(last.until, span.since)
+    if openings.get(next_opening) is some(opening)
+        and (next_record >= records.size or opening.start() <= records[next_record].start()) {
+      push_name_span(edit spans, opening.name_span())
+      next_opening += 1
+    } else {
+      @link_name(edit spans, records[next_record], batch)
+      next_record += 1
     }
-
-    spans.push(span)
   }
 
   spans
 }
 
-// Returns the span that a record starts, which lasts until the index's next name, or none if it
-// only repeats what the index has. `last` is the span before it.
-inline fn Index.name_span(self, record: NameRecord, last: NameSpan?, batch: Batch) -> NameSpan?
+// Starts a span for a record, unless its street already gets a name on its day.
+inline fn Index.link_name(self, edit spans: List<NameSpan>, record: NameRecord, batch: Batch)
     fails Refusal {
+  if edit spans.last() is some(last) and last.start() == record.start() {
+    @add_to_first_day(edit last, record, batch)
+    return
+  }
+
   NameRecord { id, street, since, kind } = record
   (current, next) = @stored_names_around(street, since)
-  (name, change): (GivenName, NameChange) = match kind {
-    :opening(given) => (given, :opening)
+  (change, name): (NameChange, GivenName) = match kind {
     :renaming(given) => {
       if current is some(known) and known.since == since {
         record.check_same_name(@given_text(given, batch), @names.text(known.spelling))
-        return none
+        return
       }
 
-      (given, :renaming)
+      (:renaming, given)
     }
-    :cancellation => (@name_before(record, last), :cancellation)
+    :cancellation => (:cancellation, @name_before(record, spans.last()))
   }
 
-  NameSpan { id, street, since, until: next?.since else forever, name, change }
+  until = next?.since else forever
+  push_name_span(edit spans, NameSpan { id, street, since, until, change, name })
+}
+
+// Adds a span, which ends its street's last.
+inline fn push_name_span(edit spans: List<NameSpan>, span: NameSpan) {
+  if edit spans.last() is some(last) and last.street == span.street {
+    last.until = min(last.until, span.since)
+  }
+
+  spans.push(span)
 }
 
 // Takes in a further record of a span's first day. A renaming replaces the one that was called off,
-// or else has to repeat the span's name. Any other record is a repeated cancellation.
+// or else has to repeat the span's name. A cancellation can only be a repeat.
 inline fn Index.add_to_first_day(self, edit span: NameSpan, record: NameRecord, batch: Batch)
     fails Refusal {
   :renaming(name) = record.kind else return
   if span.change == :cancellation {
-    span = NameSpan { ..span, name, change: :replacement }
+    span = NameSpan { ..span, change: :replacement, name }
   } else {
     record.check_same_name(@given_text(name, batch), @given_text(span.name, batch))
   }
@@ -138,29 +144,22 @@ fn Index.link_moves(self, take moves: List<MoveRecord>, batch: Batch) -> List<To
       continue
     }
 
-    span = @town_span(move) else continue
-    if edit spans.last() is some(last) and last.street == span.street {
-      last.until = min(last.until, span.since)
+    MoveRecord { id, street, since, town } = move
+    (current, next) = @stored_towns_around(street, since)
+    if current is some(known) and known.since == since {
+      move.check_same_town(@towns.key(known.spelling))
+      continue
     }
 
-    spans.push(span)
+    if edit spans.last() is some(last) and last.street == street {
+      last.until = min(last.until, since)
+    }
+
+    until = next?.since else forever
+    spans.push(TownSpan { id, street, since, until, town: town.key, source: town.source })
   }
 
   spans
-}
-
-// Returns the span that a move starts, which lasts until the index's next move, or none if it only
-// repeats what the index has.
-inline fn Index.town_span(self, move: MoveRecord) -> TownSpan? fails Refusal {
-  MoveRecord { id, street, since, town } = move
-  (current, next) = @stored_towns_around(street, since)
-  if current is some(known) and known.since == since {
-    move.check_same_town(@towns.key(known.spelling))
-    return none
-  }
-
-  until = next?.since else forever
-  TownSpan { id, street, since, until, town: town.key, source: town.source }
 }
 
 // Returns the index's name that's in force on a day, and its next. A new street has neither.
@@ -188,6 +187,11 @@ fn MoveRecord.check_same_town(self, other: NameKey) fails Refusal {
   if @town.key != other {
     fail :two_towns(@id, date_of(@since) else panic("a move has a date"))
   }
+}
+
+// A step without its town.
+inline fn Step.name_span(self) -> NameSpan {
+  NameSpan { id: @id, street: @street, since: @since, until: @until, change: @change, name: @name }
 }
 
 fn NameRecord.start(self) -> Int { street_and_day(@street, @since) }

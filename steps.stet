@@ -6,14 +6,15 @@ part of streetnames
 // index has a provisional number, and gets its own when it's written.
 //
 // `change` says what happens to the street's name on the first day. If it also gets its town on
-// that day, by opening or moving, `town_source` is a record that spells the town.
+// that day, by opening or moving, `town_source` is a record that spells the town. The small fields
+// are together so that a step takes less memory.
 data Step {
   id: StreetId,
   street: StreetNumber,
   since: Day,
   until: Day,
-  name: GivenName,
   change: NameChange,
+  name: GivenName,
   town: NameKey,
   town_source: u32?,
 }

@@ -82,11 +82,6 @@ spec fn NameSpan.is_from(self, batch: Batch, streets: Streets, names: Names) -> 
     }
 }
 
-// A step without its town.
-spec fn Step.name_span(self) -> NameSpan {
-  NameSpan { id: @id, street: @street, since: @since, until: @until, name: @name, change: @change }
-}
-
 spec fn are_from(steps: [Step], batch: Batch, streets: Streets, names: Names) -> Bool {
   every step in steps { step.name_span().is_from(batch, streets, names) }
 }
@@ -115,31 +110,21 @@ spec fn Index.are_openings(self, steps: [Step], batch: Batch) -> Bool {
     }
 }
 
-spec fn Index.is_drafted(
-  self,
-  id: StreetId,
-  street: StreetNumber,
-  day: Day,
-  openings: [Step],
-) -> Bool {
-  openings.get(u32(street) - @streets.count()) is some(opening)
-    and opening.id == id
-    and opening.since == day
-}
-
+// Whether a span that opens a street is of the opening that has that street's number.
 spec fn Index.opens_as_drafted(self, span: NameSpan, openings: [Step]) -> Bool {
-  if span.change == :opening { @is_drafted(span.id, span.street, span.since, openings) }
+  if span.change == :opening {
+    openings.get(u32(span.street) - @streets.count()) is some(opening)
+      and opening.id == span.id
+      and opening.since == span.since
+  }
 }
 
-spec fn Index.is_name_record(self, record: NameRecord, openings: [Step], batch: Batch) -> Bool {
+spec fn Index.is_name_record(self, record: NameRecord, batch: Batch) -> Bool {
   NameRecord { id, street, since, kind } = record
   since < forever
     and batch.has_record_on(id, since)
     and is_new_or_numbered(street, id, @streets)
     and match kind {
-      :opening(name) => name.is_from(id, since, batch, @names)
-        and batch.opens(id)
-        and @is_drafted(id, street, since, openings)
       :renaming(name) => name.is_from(id, since, batch, @names)
       :cancellation =>
         @streets.is_numbered(street, id) and batch.cancels_any_name_on(id, since, @streets, @names)
@@ -157,9 +142,7 @@ spec fn Draft.is_sound(self, index: Index, batch: Batch) -> Bool {
     and (every at, opening in @openings {
       @opening_by_id.files(hash_number(opening.id), [u64(at)])
     })
-    and (every record in @name_records {
-      record.kind is not :opening(_) and index.is_name_record(record, [], batch)
-    })
+    and (every record in @name_records { index.is_name_record(record, batch) })
     and every move in @moves { index.is_move_record(move, batch) }
 }
 
