@@ -12,7 +12,8 @@ fn Index.combine(
   openings: [Step],
   batch: Batch,
 ) -> List<Step> {
-  proved require @are_name_spans(names, openings, batch) and @are_town_spans(towns, batch)
+  proved require @are_name_spans(names, batch) and @are_town_spans(towns, batch)
+  proved require every span in names { @opens_as_drafted(span, openings) }
   claim is_linked(result) and every step in result { @agrees_with(step) }
   claim are_from(result, batch, @streets, @names)
   claim every step in result { @opens_as_drafted(step.name_span(), openings) }

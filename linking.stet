@@ -34,7 +34,9 @@ fn Index.link_names(
 ) -> List<NameSpan> fails Refusal {
   proved require @are_openings(openings, batch)
   proved require every record in records { @is_name_record(record, batch) }
-  claim if succeeds { @are_name_spans(result, openings, batch) }
+  claim if succeeds {
+    @are_name_spans(result, batch) and every span in result { @opens_as_drafted(span, openings) }
+  }
 
   // A day's renamings come after the cancellation that makes way for them. The sort is stable, so
   // they stay in the order listed.
@@ -43,12 +45,14 @@ fn Index.link_names(
   var spans = List<NameSpan>(), next_opening: Size = 0, next_record: Size = 0
   spans.reserve(openings.size + records.size)
   while next_opening < openings.size or next_record < records.size {
-    invariant @are_name_spans(spans, openings, batch)
+    invariant @are_name_spans(spans, batch)
+      and every span in spans { @opens_as_drafted(span, openings) }
     invariant if spans.last() is some(last) {
       (every later in next_opening..openings.size { last.start() < openings[later].start() })
         and every later in next_record..records.size { last.start() <= records[later].start() }
     }
 
+    invariant next_opening <= openings.size and next_record <= records.size
     decreases openings.size - next_opening + records.size - next_record
 
     if openings.get(next_opening) is some(opening)
@@ -67,6 +71,16 @@ fn Index.link_names(
 // Starts a span for a record, unless its street already gets a name on its day.
 inline fn Index.link_name(self, edit spans: List<NameSpan>, record: NameRecord, batch: Batch)
     fails Refusal {
+  proved require @are_name_spans(spans, batch) and @is_name_record(record, batch)
+  proved require if spans.last() is some(last) { last.start() <= record.start() }
+  claim if succeeds { @are_name_spans(spans, batch) }
+  claim if succeeds and spans.last() is some(last) { last.start() <= record.start() }
+  claim every span in spans {
+    if span.change == :opening {
+      any was in old spans { was == NameSpan { ..span, until: was.until } }
+    }
+  }
+
   if edit spans.last() is some(last) and last.start() == record.start() {
     @add_to_first_day(edit last, record, batch)
     return
@@ -87,11 +101,21 @@ inline fn Index.link_name(self, edit spans: List<NameSpan>, record: NameRecord, 
   }
 
   until = next?.since else forever
-  push_name_span(edit spans, NameSpan { id, street, since, until, change, name })
+  span = NameSpan { id, street, since, until, change, name }
+  prove span.since < span.until
+  prove span.is_from(batch, @streets, @names)
+  prove @passes_no_naming(span)
+  push_name_span(edit spans, span)
 }
 
 // Adds a span, which ends its street's last.
 inline fn push_name_span(edit spans: List<NameSpan>, span: NameSpan) {
+  claim spans.size == old spans.size + 1 and spans.last() == span
+  claim every at, was in old spans {
+    is_ended = at == old spans.size - 1 and was.street == span.street
+    spans[at] == if is_ended { NameSpan { ..was, until: min(was.until, span.since) } } else { was }
+  }
+
   if edit spans.last() is some(last) and last.street == span.street {
     last.until = min(last.until, span.since)
   }
@@ -114,6 +138,9 @@ inline fn Index.add_to_first_day(self, edit span: NameSpan, record: NameRecord, 
 // Returns the name that a street has on the day before a record. That's the last span's if it lasts
 // until then, and otherwise the index's.
 inline fn Index.name_before(self, record: NameRecord, last: NameSpan?) -> GivenName {
+  claim (last is some(span) and span.street == record.street and result == span.name)
+    or (result.source is none and @names.has_key(result.key))
+
   if last is some(span) and span.street == record.street and span.until == record.since {
     return span.name
   }

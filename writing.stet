@@ -42,8 +42,24 @@ fn Index.remove_superseded(edit self, steps: [Step], batch: Batch) {
     invariant @loses_only_cancelled(batch, old self)
 
     if u32(step.street) >= @streets.count() { continue }
+    prove @streets.is_numbered(step.street, step.id)
+    prove any (street, since) in batch.records() { street == step.id and since <= step.since }
     timeline = @end_old_address(step.street, step.since)
-    if step.change.calls_off { @streets.cancel(timeline, step.since) }
+    prove @differs_only_as(batch, old self)
+    prove @loses_only_cancelled(batch, old self)
+    if step.change.calls_off {
+      prove every naming in (old @streets).namings_at(timeline) {
+        if naming.since == step.since {
+          batch.cancels_stored_name((old @streets).id_at(timeline), naming, old @names)
+        }
+      }
+
+      spec was = @streets.namings_at(timeline)
+      @streets.cancel(timeline, step.since)
+      prove every naming in was {
+        naming.since == step.since or @streets.namings_at(timeline).has(naming)
+      }
+    }
   }
 }
 
@@ -56,7 +72,13 @@ inline fn Index.end_old_address(edit self, street: StreetNumber, day: Day) -> Ti
       or (day <= other and @streets.is_numbered(street, id) and not @meant(address, other, id))
   }
 
-  claim @streets.keeps_records(old @streets)
+  claim every number: TimelineNumber {
+    if (old @streets).has_timeline(number) {
+      @streets.namings_at(number) == (old @streets).namings_at(number)
+        and @streets.towns_at(number) == (old @streets).towns_at(number)
+    }
+  }
+
   claim @streets.has_timeline(result) and @streets.is_numbered(street, @streets.id_at(result))
 
   timeline = @timeline_of(street)

@@ -159,11 +159,10 @@ spec fn Days.precedes(self, later: Days) -> Bool {
 
 // Whether the spans are the batch's, are in order, and overlap neither each other nor a name of the
 // index's.
-spec fn Index.are_name_spans(self, spans: [NameSpan], openings: [Step], batch: Batch) -> Bool {
+spec fn Index.are_name_spans(self, spans: [NameSpan], batch: Batch) -> Bool {
   every at, span in spans {
     span.since < span.until
       and span.is_from(batch, @streets, @names)
-      and @opens_as_drafted(span, openings)
       and @passes_no_naming(span)
       and every earlier in 0..at { spans[earlier].days().precedes(span.days()) }
   }
