@@ -19,8 +19,9 @@ data Step {
   town_source: u32?,
 }
 
-// `source` is the record whose spelling has to be interned, or none if the index has the spelling
-// already. If the name is new to the index, its key is provisional too.
+// `source` is the record whose spelling has to be interned, or none if the index has it already.
+// For an opening or a renaming, none means the key's usual spelling. If the name is new to the
+// index, its key is provisional too.
 data GivenName { key: NameKey, source: u32? }
 
 // A change may add a name to the street's timeline, and may call off the one that the index has for
@@ -44,7 +45,7 @@ fn street_and_day(street: StreetNumber, day: Day) -> Int {
   (Int(u32(street)) << day_bits) | Int(day)
 }
 
-// Returns how an opening or a renaming spells its name, apart from spaces at its ends.
+// Returns how an opening or a renaming spells its name, perhaps without the spaces at its ends.
 fn Index.given_text(self, name: GivenName, batch: Batch) -> Str {
   if name.source is some(source) { batch.name(source) } else { @names.text(usual(name.key)) }
 }

@@ -1,4 +1,5 @@
-// Writes the plan of a batch that has passed its check.
+// Writes the plan of a batch that has passed its check. It makes room, removes what the steps
+// supersede, interns their spellings, and then writes them.
 
 part of streetnames
 
@@ -20,6 +21,7 @@ fn Index.write_plan(edit self, plan: Plan, batch: Batch) {
   @names.reserve(plan.new_name_count)
   @streets.reserve(plan.new_street_count)
   @meanings.reserve(plan.new_address_count)
+  proof room_changes_no_record(self, old self, plan.steps, batch)
 
   // Addresses are given up before any is taken, so that histories don't overlap even midway in a
   // swap.
@@ -96,6 +98,7 @@ inline fn Index.end_old_address(edit self, street: StreetNumber, day: Day) -> Ti
   number
 }
 
+// Adds the names and towns that the steps take from the batch, as they're spelled there.
 fn Index.intern_spellings(edit self, steps: [Step], batch: Batch) -> List<SpelledStep> {
   from steps
   proved require every step in steps {
@@ -145,7 +148,7 @@ fn Index.intern_spellings(edit self, steps: [Step], batch: Batch) -> List<Spelle
   spelled
 }
 
-// Only the claims use the batch.
+// Gives each step's street its new address, earliest first. Only the claims use the batch.
 fn Index.write_steps(edit self, steps: [SpelledStep], batch: Batch) {
   proved require every each in steps {
     @has_spellings(each) and batch.has_record_by(each.step.id, each.step.since)
@@ -167,6 +170,8 @@ fn Index.write_steps(edit self, steps: [SpelledStep], batch: Batch) {
   for at, each in steps {
     invariant @streets.keeps_records(old @streets)
     invariant @differs_only_as(batch, old self) and @gains_only_openings(batch, old self)
+
+    // A later step takes nothing from an earlier one.
     invariant every done in steps[..at] { @means_throughout(done.step, done.name) }
     invariant every later in at..steps.size {
       if steps[later].step.opened() is some(id) { not @streets.has_id(id) }
@@ -223,14 +228,8 @@ inline fn Index.write_step(edit self, spelled: SpelledStep) {
   }
 
   if @starts_meaning(step, street) {
-    @add_meaning(
-      address,
-      street,
-      step.id,
-      Dated { spelling: name, since: step.since },
-      town,
-      step.until,
-    )
+    naming = Dated { spelling: name, since: step.since }
+    @add_meaning(address, street, step.id, naming, town, step.until)
   } else {
     @prolong_meaning(address, street, step)
   }
@@ -242,8 +241,8 @@ inline fn Index.final_address(self, spelled: SpelledStep) -> Address {
 }
 
 // A meaning only starts on a day when its street gets a name or a town, which is where later
-// batches will look for it. Every step starts on such a day, except where a cancellation has left
-// nothing.
+// batches will look for it. Every step starts on such a day, except for a cancellation that has no
+// move on its day.
 inline fn Index.starts_meaning(self, step: Step, street: StreetNumber) -> Bool {
   step.change != :cancellation
     or @streets.towns_around(@timeline_of(street), step.since).0.since == step.since
@@ -322,9 +321,7 @@ fn Index.extend_timeline(
     @streets.rename(number, Dated { spelling: name, since: step.since })
   }
 
-  if town is some(spelling) {
-    @streets.move(number, Dated { spelling: spelling, since: step.since })
-  }
+  if town is some(spelling) { @streets.move(number, Dated { spelling, since: step.since }) }
 
   timeline = @streets.timeline(number)
   (@streets.name_on(timeline, step.since), @streets.town_on(timeline, step.since))

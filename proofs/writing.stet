@@ -27,3 +27,29 @@ spec fn Index.means_throughout(self, step: Step, name: Spelling) -> Bool {
     }
   }
 }
+
+// Making room changes nothing that a step refers to.
+proof fn room_changes_no_record(index: Index, earlier: Index, steps: [Step], batch: Batch) {
+  require are_from(steps, batch, earlier.streets, earlier.names)
+  require index.streets.has_ids_of(earlier.streets) and index.names.keeps(earlier.names)
+  require every spelling: Spelling {
+    index.names.text_of(spelling) == earlier.names.text_of(spelling)
+  }
+
+  require every number: TimelineNumber {
+    index.streets.namings_at(number) == earlier.streets.namings_at(number)
+  }
+
+  claim are_from(steps, batch, index.streets, index.names)
+
+  prove every id: StreetId, naming: Dated {
+    batch.cancels_stored_name(id, naming, index.names)
+      == batch.cancels_stored_name(id, naming, earlier.names)
+  }
+
+  prove every id: StreetId, day: Day {
+    if batch.cancels_any_name_on(id, day, earlier.streets, earlier.names) {
+      batch.cancels_any_name_on(id, day, index.streets, index.names)
+    }
+  }
+}
