@@ -29,9 +29,6 @@ Batches:
 - After a cancellation, the street's name is spelled as it was the day before. If the same batch renames it earlier, that's the name that it keeps.
 - A cancellation on the opening day is skipped, even if a renaming repeated the opening. One that's listed twice is reported twice if it's skipped, and not at all if it isn't.
 - Every record of a batch counts when the batch is checked against the limit of 2^30, even a repeat that would be skipped.
-- Where a city has two streets of one name at once, give the district as the town.
-- Streets don't close, merge or split. A demolished street keeps its name, and a new one can't reuse it until the old one is renamed or moved.
-- A mistake in an accepted opening or move is corrected by building a new index from the corrected records.
 
 Spellings:
 - The Greek marks that are ignored are the acute (tonos), grave, perispomeni, diaeresis and both breathings, whether they're part of the letter or typed after it. Other marks on a Greek letter count, such as a macron, a breve or a Latin circumflex. An iota subscript matches a written iota, so "ᾳ" is "αι" and not "α". An accent that's a sign beside the letter, as in "΄Α", isn't on it, and counts.

@@ -120,11 +120,20 @@ Two spellings are the same name if they differ only in these ways, in any combin
 | Greek accents | Accents, diaereses and breathings on Greek letters are ignored, so "ΟΔΟΣ" is "Οδός". |
 | Turkish i | I, i, İ and ı are one letter, also when the dot above is typed as a character of its own. |
 
-Everything else counts: accents on Latin and Cyrillic letters, a missing apostrophe or space, a space for a hyphen, and "St" for "Street". So do differences that are easy to miss, such as ´ (U+00B4) for an apostrophe, Ş for Ș, е for ё, and １ for 1. A street's name and town are shown as its own records spelled them, without the spaces at their ends.
+Everything else counts: accents on Latin and Cyrillic letters, a missing apostrophe or space, a space for a hyphen, and "St" for "Street". So do differences that are easy to miss, such as ´ (U+00B4) for an apostrophe, Ş for Ș, е for ё, "΄Α" with its accent as a separate sign for "Ά", and １ for 1. A street's name and town are shown as its own records spelled them, without the spaces at their ends.
 
-**A town can't have two streets whose names differ only in these ways at once,** such as "Sıra" and "Sira", since a document in capitals can't tell them apart. Such a batch is refused as `name_taken`. Likewise, two towns whose names differ only in these ways are one town, so add a district or a code to tell them apart.
+**A town can't have two streets whose names differ only in these ways at once,** such as "Sıra" and "Sira", since a document in capitals can't tell them apart. Such a batch is refused as `name_taken`.
 
 A name or town is **blank** if it has nothing but white space, the invisible characters and these: U+0000–001F, U+007F–009F, U+034F, U+115F–1160, U+17B4–17B5, U+180B–180F, U+200C–200D, U+2061–206F, U+2800, U+3164, U+FE00–FE0F, U+FFA0, U+FFF0–FFF8, U+1BCA0–1BCA3, U+1D173–1D17A and U+E0000–E0FFF. In a name that isn't blank they count, unless they're white space or direction marks.
+
+## Limits
+- **A town can't have two streets of one name at once.** Where a city does, give the district as the town.
+- **A duplicate name can't outlast a merger.** If both towns have a High Street, and one of them is renamed only months after the towns merge, the batch is refused as `name_taken`. Either date the renaming on the day of the merger, or keep that street in a town such as "Eastwick (Westby)" until it's renamed, where it will only be found by that town's name.
+- **Two towns of one name are one town, and nothing warns you.** The streets of two Newports are accepted together unless their names clash, and an address in one then finds the other's street. That also goes for names that only match, such as "Άρτα" and "Αρτά". Add a district or a code to tell them apart.
+- **A planned street can't be given another name before it opens.** A renaming on its opening day is refused as `two_names`, even with a cancellation, and an earlier one as `renamed_before_opening`. Renaming it a day later leaves it the old name for that day.
+- **An opening or a move can't be called off or postponed.** A move back on the same day is refused as `two_towns`, and one on the next day leaves the street in the wrong town for a day. To correct either, build a new index from the corrected records.
+- **Streets don't close, merge or split.** A demolished street keeps its name, and a new one can't reuse it until the old one is renamed or moved.
+- **Take batches only from a source that you trust.** The hash has no secret key, so tens of thousands of names that were chosen to collide can take seconds to load. So can that many spellings of one name, or hundreds of thousands of renamings of one street that are sent newest first. Lookups store nothing, and can come from anyone.
 
 ## Size and speed
 Names are interned, and a town's key and a name's are hashed together into a flat table. A slot holds one dated meaning, or points to a sorted history if the name has had several. Its fields take only the bytes that the index's largest values need, which is 13 in all for the country below, and about two more if streets spell their town in different ways. The layout is in tables/slot.stet.
@@ -156,7 +165,7 @@ A late record or a cancellation rewrites each later address that it changes, and
 
 In a large index, most of a lookup is spent waiting for memory. A name takes longer if it has İ or ı, an invisible character, or a space, hyphen or apostrophe that isn't one plain one. It takes longer still if its accents were typed as separate characters, if it has Greek breathings, or if it has a capital that takes three bytes, as some in Vietnamese do.
 
-The benchmarks load 10,000 streets a batch, since a batch takes more memory than it does once it's in the index. The hash has no secret key, so take batches only from a source that you trust. Lookups store nothing, and can come from anyone.
+The benchmarks load 10,000 streets a batch, since a batch takes more memory than it does once it's in the index.
 
 package.counts tells the compiler which branches are busy, and affects only speed. After a large change, renew it with `stet build bench/national.stet --profile --for-package -o tmp/national -- tmp/national`.
 
