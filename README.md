@@ -1,11 +1,50 @@
 # streetnames
-Finds the street that an old address meant, even if names have since been changed, swapped or reused, or the street is now in another town. It's a compact hash index in memory, for apps that are given addresses from old documents. It reads no files, clock or network.
+People copy addresses from documents that were printed before their street was renamed. This package finds the street that such an address meant, even if names have since been changed, swapped or reused, or the street is now in another town. It's a compact index in memory, small enough for a phone. It reads no files, clock or network, so your program loads the records and tells it today's date.
 
-Add it to a Stet program with `stet add PATH/TO/THIS/FOLDER local/streetnames`.
+## Finding an old address
+Add the package to a Stet program with `stet add PATH/TO/THIS/FOLDER local/streetnames`. This program loads one street and its renaming, and then looks up the address on a letter from 1975.
 
 ```stet
 import time { Date }
-import local/streetnames { Batch, Cancellation, Index, Move, Opening, Renaming }
+import local/streetnames { Batch, Index, Opening, Renaming }
+
+fn main() {
+  renamed = Date { year: 1980, month: 6, day: 1 }
+  var index = Index.new()
+  index.apply(Batch {
+    openings: [Opening { street: 1, town: "Eastwick", name: "Mill Lane" }],
+    renamings: [Renaming { street: 1, name: "Station Road", on: renamed }],
+  })
+
+  printed = Date { year: 1975, month: 3, day: 14 }
+  today = Date { year: 2027, month: 1, day: 9 }
+  if index.resolve("Eastwick", "mill lane", on: printed, today: today) is some(street) {
+    Console.print("Street {street.id} is now {street.current_name}.")
+  }
+}
+```
+```text
+Street 1 is now Station Road.
+```
+
+You give each street an id, which is any u64 of yours, such as its number in a register. An *opening* gives the street its first town and name, and can have a date too. A *renaming* gives it a new name from some date. You send such records in a *batch*, which is either recorded whole or refused.
+
+| Call | What it does |
+|-|-|
+| `apply(batch)` | It records a batch, in any order, or fails with a `Refusal` and changes nothing. It skips what the index already has, so a batch can be sent twice in a row. It returns the cancellations that called nothing off, in the order listed. |
+| `resolve(town, name, on, today)` | It returns the street that had the name in that town on a date, with its id and the name and town that it has today, or none. On the day of a renaming or move, the new address counts. |
+| `candidates(town, name, today)` | It returns every street that has had the name in that town or is due to, each once, with its name and town today and the periods when it did. |
+| `address_of(street, on)` | It returns the town and name that the street with this id had on a date, or none if the id is unknown or the street hadn't opened. |
+| `street_count()`, `size_in_bytes()` | They say how much the index holds. |
+
+demo/main.stet shows how an app might answer its users. Build and run it with `stet build demo/main.stet -o tmp/demo && tmp/demo`.
+
+## Swapped names, and addresses with no date
+Two streets can swap names if both renamings are in one batch. When a document has no date, `candidates` gives every street that the address may mean, so that the person can choose.
+
+```stet
+import time { Date }
+import local/streetnames { Batch, Index, Opening, Renaming }
 
 fn main() {
   swapped = Date { year: 1998, month: 4, day: 1 }
@@ -21,78 +60,101 @@ fn main() {
     ],
   })
 
-  printed = Date { year: 1990, month: 6, day: 15 }
   today = Date { year: 2027, month: 1, day: 9 }
-  if index.resolve("Eastwick", "king street", on: printed, today: today) is some(street) {
-    Console.print("{street.id}, now {street.current_name}")  // 1, now Queen Street
-  }
-
   for candidate in index.candidates("Eastwick", "king street", today) {
-    Console.print("perhaps {candidate.id}")  // 1, and then 2
+    Console.print("It may be street {candidate.id}, now {candidate.current_name}.")
   }
+}
+```
+```text
+It may be street 1, now Queen Street.
+It may be street 2, now King Street.
+```
 
-  // Westby joins Eastwick. A merger is a move for each street, and a duplicate name has to change.
+## Streets that change towns
+A *move* puts a street in another town from some date. To rename a town or merge it into another, move each of its streets. Here Westby joins Eastwick, which has a King Street already, so Westby's is renamed on the same day.
+
+```stet
+import time { Date }
+import local/streetnames { Batch, Index, Move, Opening, Renaming }
+
+fn main() {
   merged = Date { year: 2007, month: 1, day: 1 }
+  var index = Index.new()
   index.apply(Batch {
     openings: [
-      Opening { street: 3, town: "Westby", name: "King Street" },
-      Opening { street: 4, town: "Westby", name: "Mill Lane" },
+      Opening { street: 1, town: "Eastwick", name: "King Street" },
+      Opening { street: 2, town: "Westby", name: "King Street" },
     ],
-    moves: [
-      Move { street: 3, town: "Eastwick", on: merged },
-      Move { street: 4, town: "Eastwick", on: merged },
-    ],
-    renamings: [Renaming { street: 3, name: "Abbey Lane", on: merged }],
+    moves: [Move { street: 2, town: "Eastwick", on: merged }],
+    renamings: [Renaming { street: 2, name: "Abbey Lane", on: merged }],
   })
 
+  printed = Date { year: 1990, month: 6, day: 15 }
+  today = Date { year: 2027, month: 1, day: 9 }
   if index.resolve("Westby", "king street", on: printed, today: today) is some(street) {
-    Console.print("now {street.current_name}, {street.current_town}")  // now Abbey Lane, Eastwick
+    Console.print("It's now {street.current_name}, {street.current_town}.")
   }
 
-  if index.address_of(4, on: printed) is some(address) {
-    Console.print("then {address.name}, {address.town}")  // then Mill Lane, Westby
+  if index.address_of(2, on: printed) is some(address) {
+    Console.print("It was then {address.name}, {address.town}.")
   }
+}
+```
+```text
+It's now Abbey Lane, Eastwick.
+It was then King Street, Westby.
+```
 
-  // A renaming is announced, and then postponed. One batch calls it off and gives its new date.
+A street has a name until its next renaming, and is in a town until its next move. Either can be recorded late or announced ahead, so a late move takes the street's later names along, and a late renaming lasts through later moves. A move and a renaming on one day take effect together, so the street never has its old name in its new town.
+
+## Calling off a renaming
+A *cancellation* gives the street, name and date of a renaming that the index had before the batch, whether past or still to come, and calls it off. One batch can thus postpone a renaming, as this one does, or replace it with another name or spelling.
+
+```stet
+import time { Date }
+import local/streetnames { Batch, Cancellation, Index, Opening, Renaming }
+
+fn main() {
   planned = Date { year: 2028, month: 1, day: 1 }
+  var index = Index.new()
+  index.apply(Batch {
+    openings: [Opening { street: 1, town: "Eastwick", name: "Mill Lane" }],
+    renamings: [Renaming { street: 1, name: "Station Road", on: planned }],
+  })
+
   postponed = Date { year: 2029, month: 7, day: 1 }
-  index.apply(Batch { renamings: [Renaming { street: 4, name: "Station Road", on: planned }] })
   skipped = index.apply(Batch {
-    cancellations: [Cancellation { street: 4, name: "Station Road", on: planned }],
-    renamings: [Renaming { street: 4, name: "Station Road", on: postponed }],
+    cancellations: [Cancellation { street: 1, name: "Station Road", on: planned }],
+    renamings: [Renaming { street: 1, name: "Station Road", on: postponed }],
   })
 
   // A mistyped name or date would show up here.
   for missed in skipped {
-    Console.print("street {missed.street} had no renaming to {missed.name} on {missed.on}")
+    Console.print("Street {missed.street} had no renaming to {missed.name} on {missed.on}.")
   }
 
   for date in [planned, postponed] {
-    address = index.address_of(4, on: date) else continue
-    Console.print("{date}: {address.name}")  // Mill Lane in 2028, and Station Road in 2029
+    address = index.address_of(1, on: date) else continue
+    Console.print("On {date} it's {address.name}.")
   }
 }
 ```
+```text
+On 2028-01-01 it's Mill Lane.
+On 2029-07-01 it's Station Road.
+```
 
-demo/main.stet is a longer example. Build and run it with `stet build demo/main.stet -o tmp/demo && tmp/demo`.
+A cancellation has to spell the name exactly as the renaming did, including its case and any invisible characters, apart from spaces at its ends. Otherwise it's skipped, and the batch is still accepted, so **check the list that `apply` returns.**
 
-| Call | What it does |
-|-|-|
-| `apply(batch)` | Records openings, renamings and moves, and calls off renamings, in any order, or fails with a `Refusal` and changes nothing. It skips what it already has, so a batch can be sent twice in a row. Returns the cancellations that matched no renaming, in the order listed. |
-| `resolve(town, name, on, today)` | Returns the street that had the name in that town on a date, with its id and the name and town that it has today, or none. On the day of a renaming or move, the new address counts. |
-| `candidates(town, name, today)` | Returns every street that has had the name in that town or is due to, each once, with its name and town today and the periods when it did. |
-| `address_of(street, on)` | Returns the town and name that the street with this id had on a date, or none if the id is unknown or the street hadn't opened. |
-| `street_count()`, `size_in_bytes()` | Say how much the index holds. |
-
-A street's id is any u64 of yours, such as its number in a register.
-
-A street has a name until its next renaming, and is in a town until its next move. Either can be recorded late or announced ahead, so a late move takes the street's later names along, and a late renaming lasts through later moves. A move and a renaming on one day take effect together. To rename a town or merge it into another, move each of its streets.
-
-A cancellation gives the street, name and date of a renaming that the index had before the batch, whether past or still to come, and calls it off. It has to spell the name exactly as the renaming did, apart from spaces at its ends. Otherwise it's skipped, and the batch is still accepted, so **check the list that `apply` returns.** Once a renaming is called off, lookups answer as if it had never been sent: the street keeps the name that it had the day before until its next renaming, and its moves stay. One batch can postpone a renaming, or replace it with another name or spelling. Openings and moves can't be called off.
+Once a renaming is called off, lookups answer as if it had never been sent. The street keeps the name that it had the day before until its next renaming, and its moves stay. The batch is refused if another street has that name on any of those days, so call off both halves of a swap together.
 
 A batch has no order, so one that has both a renaming and its cancellation is refused. Batches that are joined into one, as when a phone catches up, are thus either refused or give the same answers. If they're refused, send them one at a time.
 
 Nothing is remembered of a cancellation, or of the renaming that it called off. So **an old renaming that's sent again comes back, and an old cancellation still calls off the same name if that has been announced again for the same day.**
+
+## Why a batch is refused
+`apply` fails with one of these cases of `Refusal`, which prints as a message that says what's wrong.
 
 | Refusal | The batch |
 |-|-|
@@ -159,7 +221,7 @@ The next are for ASCII names, with a tenth of the streets renamed. `stet build b
 |-|-|-|-|
 | 60 ms, 2.0 MB more | 55 ms, 2.0 MB more | 65 ms, 3.3 MB more | 800 ns |
 
-Calling those renamings off takes about 1.6 times as long as making them, and postponing them about 2.9 times.
+Calling those renamings off takes about 1.6 times as long as making them, and postponing them about 2.6 times.
 
 A late record or a cancellation rewrites each later address that it changes, and the room that those took isn't given back. Each one also shifts the rest of its address's history. That only shows in histories far longer than real ones: if two streets have swapped names 100,000 times, a late move of one takes a second, and at 400,000 it takes 20. Calling off the first half of a street's renamings takes about as long, if it has that many.
 
@@ -229,4 +291,4 @@ Everything else, which includes:
 - the candidates' order and periods
 - the other reasons to refuse a batch, that one with no fault is accepted, and what a refusal says
 
-tests/compare_small_batches.tests compares all of those with a plain version on 36,000 random batches, with and without moves and cancellations, with short, long, irregular, pasted and blank names, and checks that each refusal's kind, streets and date are true, and which cancellations are reported as skipped. It also joins runs of accepted batches. tests/compare_registers.tests compares answers with another on small registers like the benchmark's, before and after mergers and cancellations. tests/plain_matching.tests compares the keys of names with a plain version of the rules, on every character below U+30000 and on mixes of awkward ones, and its blank names on every character. tests/spellings.tests tries lookups and batches with spellings that should and shouldn't match. test/folding.stet compares the quick folding of names with their keys on every character. test/largest.stet checks every answer for a million streets, the most towns, and two streets that swap names daily for 10,000 years, and test/long_names.stet tries names of several megabytes. test/largest_moves.stet moves a million streets in one batch, and two daily for 10,000 years. test/largest_cancellations.stet postpones a million renamings in one batch, and calls off 10,000 years of daily swaps in another. test/importing.sh runs the example above from another project. The limit of 2^30 records is tested with a smaller one.
+tests/compare_small_batches.tests compares all of those with a plain version on 36,000 random batches, with and without moves and cancellations, with short, long, irregular, pasted and blank names, and checks that each refusal's kind, streets and date are true, and which cancellations are reported as skipped. It also joins runs of accepted batches. tests/compare_registers.tests compares answers with another on small registers like the benchmark's, before and after mergers and cancellations. tests/plain_matching.tests compares the keys of names with a plain version of the rules, on every character below U+30000 and on mixes of awkward ones, and its blank names on every character. tests/spellings.tests tries lookups and batches with spellings that should and shouldn't match. test/folding.stet compares the quick folding of names with their keys on every character. test/largest.stet checks every answer for a million streets, the most towns, and two streets that swap names daily for 10,000 years, and test/long_names.stet tries names of several megabytes. test/largest_moves.stet moves a million streets in one batch, and two daily for 10,000 years. test/largest_cancellations.stet postpones a million renamings in one batch, and calls off 10,000 years of daily swaps in another. test/importing.sh runs the examples above from another project. The limit of 2^30 records is tested with a smaller one.
