@@ -229,66 +229,83 @@ In a large index, most of a lookup is spent waiting for memory. A name takes lon
 
 The benchmarks load 10,000 streets a batch, since a batch takes more memory than it does once it's in the index.
 
-package.counts tells the compiler which branches are busy, and affects only speed. After a large change, renew it with `stet build bench/national.stet --profile --for-package -o tmp/national -- tmp/national`.
-
-## What's proved, and what's tested
-The index keeps two things: which street each address meant on each day, which `resolve` and `candidates` read, and each street's *lists* of names and towns, which `address_of` reads. The proofs say that lookups read those rightly, and limit what a batch can change. **That they hold just what your records said, and agree with each other, is only tested.**
-
-Two gaps apply throughout:
-- An *address* here is a town and a name that have already been matched to the index's. Matching the text is only tested.
-- A street that has only had one name and town usually has no lists, and keeps both in its address's slot. Reading them from there, and copying them into lists when it first needs some, is only tested.
-
-`stet prove --list-claims` lists the claims. Proving them from scratch takes about five minutes on four cores, and a program that imports the package doesn't have to.
+## What's proved, and what's only tested
+You can rely on proofs that a refused batch changes nothing, that a street keeps its id, and that lookups by address report just what the index holds and always finish. **That the index holds just what your records said is only tested,** and so is the matching of spellings. A proof covers every input, and a test covers those that it tries.
 
 ### Proved
-Lookups:
-- `resolve` returns the street that the index says the address meant on that date, and none if there isn't one.
-- `candidates` returns every street that the index says the address means on any day, each once, and no other.
-- Whatever text and dates they're given, both come to an end, and neither panics unless memory runs out. `stet add` still counts the guards and loops on their path as unproved, since it doesn't use these claims.
-- `address_of` returns none if the id is unknown or the street hadn't opened, and otherwise the last name and the last town that the street's lists have by that date. So from its opening on, a street has exactly one of each a day. It comes to an end, but isn't proved never to panic.
-
-Batches:
-- A batch that's refused leaves the index exactly as it was, and `apply` never loops forever.
-- An accepted batch doesn't change which street an address means on the days before its earliest record. An address only comes to mean a street on a day if the batch has a record of that street, dated no later. That `address_of` keeps its answers for earlier days and other streets is only tested.
-- A street's lists never lose a move, and only lose a name if the batch has a cancellation with that street, date and spelling.
-- An accepted batch returns, in the order listed, exactly the cancellations whose street had no renaming of that date and spelling in its list. That each of the others is carried out is only tested.
-- A batch that has a renaming and a cancellation with the same street, date and spelling is refused, as `renamed_and_cancelled` or `full`. The check for that refuses no other batch.
+- A batch that's refused leaves the index exactly as it was.
 - No two streets ever have the same id. A street keeps its id through every batch, and only an opening adds one.
+- `resolve` returns the street that the index has for the address on that date, and none if there isn't one.
+- `candidates` returns every street that the index has for the address on any day, each once, and no other.
+- `address_of` returns none if the id is unknown or the street hadn't opened, and otherwise the last name and the last town that the index has for the street by that date.
+- Whatever text and dates they're given, `resolve` and `candidates` finish, and neither panics unless memory runs out. `address_of` and `apply` never loop forever, but aren't proved never to panic.
+- A batch only makes an address lead to a street on some day if it has a record of that street, dated no later.
+- The index never forgets a move. It only forgets a street's name if a cancellation gives that street, date and spelling.
+- An accepted batch returns, in the order listed, exactly the cancellations for which the index had no renaming of that street, date and spelling.
+- A batch that has a renaming and a cancellation with the same street, date and spelling is refused, as `renamed_and_cancelled` or `full`.
 - A batch is refused if its records, added to the index's count of openings, renamings and moves, come to more than 2^30.
 
-`apply` turns a batch's records into *steps*, each of which gives a street an address for some days. The next proofs are about those steps. It's only tested that every new record becomes a step, with the right street, town and name, and lasts until the street's next renaming or move.
+These proofs leave out two things, which are only tested. One is finding the index's town and name from the text that you give. The other is the short form in which the index keeps a street that has only had one name and town: reading such a street by its id, and carrying that name and town over when it gets another.
+
+### Checked on every write
+These hold of every index, but only because a write panics rather than break them. That no accepted batch reaches such a panic is only tested. Unlike a refusal, a panic could leave part of a batch written.
+- An address never leads to two streets on one day.
+- A street never has two names, or two moves, on one day.
+- An address only stops leading to a street on some day if the batch has a record of that street, dated no later. So a batch doesn't change which street an address leads to on the days before its earliest record.
+- A cancellation never removes a street's first name, or its name from another day.
+- A new town is stored under the number that its batch planned for it, so its streets aren't filed under another.
+
+For the first three, it's proved that no write gets round the check. Indexes and sums in `apply` that the compiler can't prove safe are checked at run time too.
+
+### Only tested
+Everything else is only tested, including these:
+- The right towns and names match, and the right ones are blank.
+- Every new record is written, with the right street, town and name, and lasts until the street's next renaming or move.
+- A renaming or move ends the street's old address, so that an address leads to a street exactly when `address_of` gives it that address.
+- A batch doesn't change what `address_of` says of earlier days or of other streets.
+- A cancellation that isn't skipped is carried out, so that lookups answer as if the renaming had never been sent.
+- A batch with no fault is accepted, one with any other fault in the table of refusals is refused, and the refusal names the right streets and date.
+- Sending a batch twice in a row gives the same answers as sending it once. The right records count as repeats, and the right spelling of a town stays.
+- Batches that are joined into one are refused or give the same answers.
+- A street is shown with the name and town that it has today.
+- The candidates have the right order and periods.
+
+The limit of 2^30 records is tested with a smaller one.
+
+## Working on the package
+streetnames.stet has the lookups, and batches.stet has the records and refusals. applying.stet has `apply` and its promises. It calls checking.stet, whose first lines list the stages of a check, and then writing.stet. The storage is in tables/, and the longer parts of the proofs are in proofs/. NOTES.md has the rules that must always hold.
+
+`stet prove --thorough` proves the claims, and `stet prove --list-claims` lists them. That takes about five minutes from scratch on four cores, and a program that imports the package doesn't have to do it. `stet add` doesn't use these claims, so it still counts the guards and loops of `resolve` and `candidates` as unproved.
+
+package.counts tells the compiler which branches are busy, and affects only speed. After a large change, renew it with `stet build bench/national.stet --profile --for-package -o tmp/national -- tmp/national`.
+
+### Proofs about the inside
+`apply` turns a batch's records into *steps*, each of which gives a street an address for some days. It's only tested that the records become the right steps. These are proved:
 - Combining a street's new names with its new moves loses no day of either.
 - An accepted batch's steps never give a street two names or two towns on one day, among themselves or with the index, apart from a renaming that the batch calls off. That a record which would do so is refused, and not just dropped, is only tested.
 - The check for shared names refuses a batch exactly when two of its steps give the same address on the same day, or one takes an address from a street that no step has renamed or moved by then.
+- The check for a renaming and its own cancellation refuses no other batch.
 - After an accepted batch, each step's address means its street on all of its days.
 
-Storage:
+So are these, about the tables:
 - A row reads back as it was written, and writing, adding or widening leaves the other rows alone. A change to one history leaves the other histories alone.
 - A table never takes a vacant row for a filled one, or the other way round. Growing loses no row and repeats none. That rows are still found after it grows is proved for addresses and street ids, and only tested for the names of towns and streets.
 - An address's slot gives back what was last stored for it, and a street is found by its id.
+- Today's name and town are picked rightly from a street's own lists of them. Most lookups take them from the slot instead, which is only tested.
 - An interned spelling gives back its text, without the spaces at its ends, however many more are added.
 - Every date from year 0 to 9999 is stored as a day number that gives that date back, and those numbers are in the dates' order.
 
-### Checked on every write
-These hold of every index, but only because a write panics rather than break them. That no accepted batch reaches such a panic is only tested. For the first three, it's proved that no write gets round the check.
-- An address's history is in date order and has no overlaps, so it never means two streets on one day.
-- A street's names are in date order, with at most one a day, and so are its moves.
-- A street only loses an address on a day if the batch has a record of that street, dated no later.
-- A cancellation never removes a street's first name, or the name of another day.
-- A new town is stored under the number that its batch planned for it.
+### Tests
+`stet test --thorough --scripts` runs them all. Most files in tests/ have plain cases for one feature, and these go further.
 
-Other indexes and sums in `apply` that the compiler can't prove safe are checked at run time too. It isn't proved that `apply` never panics. Unlike a refusal, a panic could leave part of a batch written.
-
-### Only tested
-Everything else, which includes:
-- which towns and names match, and which are blank
-- that a renaming or move ends the street's old address, so that an address leads to a street exactly when `address_of` gives it that address
-- that a cancellation that isn't skipped removes its renaming and leaves the street the name of the day before, so that lookups answer as if the renaming had never been sent
-- that batches which are joined into one are refused or give the same answers
-- that sending a batch twice in a row gives the same answers as sending it once
-- the current name and town. Picking them from the street's lists by date is proved, but most lookups take them from the slot
-- which records are repeats, and which spelling of a town stays
-- the candidates' order and periods
-- the other reasons to refuse a batch, that one with no fault is accepted, and what a refusal says
-
-tests/compare_small_batches.tests compares all of those with a plain version on 36,000 random batches, with and without moves and cancellations, with short, long, irregular, pasted and blank names, and checks that each refusal's kind, streets and date are true, and which cancellations are reported as skipped. It also joins runs of accepted batches. tests/compare_registers.tests compares answers with another on small registers like the benchmark's, before and after mergers and cancellations. tests/plain_matching.tests compares the keys of names with a plain version of the rules, on every character below U+30000 and on mixes of awkward ones, and its blank names on every character. tests/spellings.tests tries lookups and batches with spellings that should and shouldn't match. test/folding.stet compares the quick folding of names with their keys on every character. test/largest.stet checks every answer for a million streets, the most towns, and two streets that swap names daily for 10,000 years, and test/long_names.stet tries names of several megabytes. test/largest_moves.stet moves a million streets in one batch, and two daily for 10,000 years. test/largest_cancellations.stet postpones a million renamings in one batch, and calls off 10,000 years of daily swaps in another. test/importing.sh runs the examples above from another project. The limit of 2^30 records is tested with a smaller one.
+| File | What it does |
+|-|-|
+| tests/compare_small_batches.tests | It compares answers, refusals and skipped cancellations with the plain model in tests/model.tests, on 36,000 random batches about a few streets. It also sends them twice, and joins them. |
+| tests/compare_registers.tests | It compares answers with a second plain version, on small registers like the benchmark's, before and after mergers and cancellations. |
+| tests/plain_matching.tests | It compares matching with a plain version of the rules, on every character below U+30000 and on mixes of awkward ones, and checks which of all characters are blank. |
+| test/folding.stet | It compares the quick way of matching names with the full one, on every character. |
+| test/largest.stet | It checks every answer for a million streets, the most towns, and two streets that swap names daily for 10,000 years. |
+| test/largest_moves.stet | It moves a million streets in one batch, and two streets daily for 10,000 years. |
+| test/largest_cancellations.stet | It postpones a million renamings in one batch, and calls off 10,000 years of daily swaps in another. |
+| test/long_names.stet | It tries names of several megabytes. |
+| test/importing.sh | It runs this page's examples from another project, and compares what they print. |
