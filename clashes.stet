@@ -82,6 +82,7 @@ fn Index.contested_steps(self, steps: [Step]) -> (List<Step>, Size) {
   }
 
   var contested = List<Step>()
+  contested.reserve(is_contested.count(is_so => is_so))
   for at, step in steps {
     invariant is_distinct(contested) and every kept in contested { steps[..at].has(kept) }
     invariant every done in 0..at {

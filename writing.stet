@@ -6,9 +6,10 @@ part of streetnames
 // How many steps ahead their slots are prefetched.
 const lead = 12
 
-// A step with the spellings that the index has interned for it. It has a `town` if the street gets
-// that on the step's first day.
-data SpelledStep { step: read Step, name: Spelling, town: Spelling? }
+// The spellings that the index has interned for a step. There's a `town` if the street gets that on
+// the step's first day. They're kept beside the steps, since copying those slows a large batch
+// down.
+data Spellings { name: Spelling, town: Spelling? }
 
 fn Index.write_plan(edit self, plan: Plan, batch: Batch) {
   proved require opens_new_streets(plan.steps, @streets)
@@ -26,8 +27,8 @@ fn Index.write_plan(edit self, plan: Plan, batch: Batch) {
   // Addresses are given up before any is taken, so that histories don't overlap even midway in a
   // swap.
   @remove_superseded(plan.steps, batch)
-  spelled = @intern_spellings(plan.steps, batch)
-  @write_steps(spelled, batch)
+  spellings = @intern_spellings(plan.steps, batch)
+  @write_steps(plan.steps, spellings, batch)
 }
 
 // Removes what the steps take the place of: their streets' old addresses, and the renamings that
@@ -98,9 +99,9 @@ inline fn Index.end_old_address(edit self, street: StreetNumber, day: Day) -> Ti
   number
 }
 
-// Adds the names and towns that the steps take from the batch, as they're spelled there.
-fn Index.intern_spellings(edit self, steps: [Step], batch: Batch) -> List<SpelledStep> {
-  from steps
+// Adds the names and towns that the steps take from the batch, as they're spelled there, and
+// returns each step's spellings.
+fn Index.intern_spellings(edit self, steps: [Step], batch: Batch) -> List<Spellings> {
   proved require every step in steps {
     step.name.source is not none or @names.has_key(step.name.key)
   }
@@ -108,18 +109,18 @@ fn Index.intern_spellings(edit self, steps: [Step], batch: Batch) -> List<Spelle
   claim identical(self, Index { ..old self, names: @names, towns: @towns })
   claim @names.keeps(old @names) and @towns.keeps(old @towns)
   claim result.size == steps.size and every at, each in result {
-    each.step == steps[at] and @has_spellings(each) and @spells(each.name, each.step, batch)
+    @has_spellings(each) and @spells(each.name, steps[at], batch)
   }
 
-  var spelled = List<SpelledStep>()
-  spelled.reserve(steps.size)
+  var spellings = List<Spellings>()
+  spellings.reserve(steps.size)
 
   // Many steps share the record that spells their town, which is only interned once.
   var town_by_source: List<Spelling?> = List.filled(batch.size(), none)
   for at, step in steps {
     invariant @names.keeps(old @names) and @towns.keeps(old @towns)
-    invariant spelled.size == at and every done, each in spelled {
-      each.step == steps[done] and @has_spellings(each) and @spells(each.name, each.step, batch)
+    invariant spellings.size == at and every done, each in spellings {
+      @has_spellings(each) and @spells(each.name, steps[done], batch)
     }
 
     invariant every known in town_by_source {
@@ -142,47 +143,40 @@ fn Index.intern_spellings(edit self, steps: [Step], batch: Batch) -> List<Spelle
       town_by_source[source] = town
     }
 
-    spelled.push(SpelledStep { step, name, town })
+    spellings.push(Spellings { name, town })
   }
 
-  spelled
+  spellings
 }
 
 // Gives each step's street its new address, earliest first. Only the claims use the batch.
-fn Index.write_steps(edit self, steps: [SpelledStep], batch: Batch) {
-  proved require every each in steps {
-    @has_spellings(each) and batch.has_record_by(each.step.id, each.step.since)
-  }
-
-  proved require every at, each in steps {
-    if each.step.opened() is some(id) {
-      batch.opens(id)
-        and not @streets.has_id(id)
-        and every earlier in 0..at { steps[earlier].step.opened() != id }
-    }
+fn Index.write_steps(edit self, steps: [Step], spellings: [Spellings], batch: Batch) {
+  proved require spellings.size == steps.size and every each in spellings { @has_spellings(each) }
+  proved require opens_new_streets(steps, @streets) and every step in steps {
+    batch.has_record_by(step.id, step.since) and if step.change == :opening { batch.opens(step.id) }
   }
 
   claim identical(self, Index { ..old self, streets: @streets, meanings: @meanings })
   claim @streets.keeps_records(old @streets)
   claim @differs_only_as(batch, old self) and @gains_only_openings(batch, old self)
-  claim every each in steps { @means_throughout(each.step, each.name) }
+  claim every at, step in steps { @means_throughout(step, spellings[at].name) }
 
-  for at, each in steps {
+  for at, step in steps {
     invariant @streets.keeps_records(old @streets)
     invariant @differs_only_as(batch, old self) and @gains_only_openings(batch, old self)
 
     // A later step takes nothing from an earlier one.
-    invariant every done in steps[..at] { @means_throughout(done.step, done.name) }
+    invariant every done in 0..at { @means_throughout(steps[done], spellings[done].name) }
     invariant every later in at..steps.size {
-      if steps[later].step.opened() is some(id) { not @streets.has_id(id) }
+      if steps[later].opened() is some(id) { not @streets.has_id(id) }
     }
 
     if steps.get(at + lead) is some(later) {
-      @meanings.prefetch(@final_address(later))
-      @streets.prefetch_id(later.step.id)
+      @meanings.prefetch(@final_address(later, spellings[at + lead]))
+      @streets.prefetch_id(later.id)
     }
 
-    @write_step(each)
+    @write_step(step, spellings[at])
   }
 }
 
@@ -194,9 +188,9 @@ fn Index.add_town(edit self, town: NewTown) {
 }
 
 // Adds what a step starts with to its street, and has its address mean that street on its days.
-inline fn Index.write_step(edit self, spelled: SpelledStep) {
-  spec opened = spelled.step.opened()
-  proved require @has_spellings(spelled)
+inline fn Index.write_step(edit self, step: Step, spellings: Spellings) {
+  spec opened = step.opened()
+  proved require @has_spellings(spellings)
   proved require if opened is some(id) { not @streets.has_id(id) }
   claim @streets.keeps_ids(old @streets) and @streets.keeps_records(old @streets)
   claim every other: StreetId {
@@ -206,20 +200,19 @@ inline fn Index.write_step(edit self, spelled: SpelledStep) {
   claim every address: Address, day: Day, other: StreetId {
     @meant(address, day, other)
       == ((old self).meant(address, day, other)
-        or (address == @final_address(spelled)
-          and other == spelled.step.id
-          and spelled.step.since <= day < spelled.step.until))
+        or (address == @final_address(step, spellings)
+          and other == step.id
+          and step.since <= day < step.until))
   }
 
-  step = spelled.step
-  address = @final_address(spelled)
+  address = @final_address(step, spellings)
   (street, (name, town)) = if step.change == :opening {
     // allow(slow-guard): it reads the tags that adding the street is about to read anyway.
     new = @streets.open(step.id, address.town, address.name)
-    (new, (spelled.name, spelled.town else panic("an opening has a town")))
+    (new, (spellings.name, spellings.town else panic("an opening has a town")))
   } else {
     known = @number_of(step.id)
-    (known, @extend_timeline(known, spelled))
+    (known, @extend_timeline(known, step, spellings))
   }
 
   // The rest adds no street.
@@ -236,8 +229,8 @@ inline fn Index.write_step(edit self, spelled: SpelledStep) {
 }
 
 // A step's own key for a new name was provisional.
-inline fn Index.final_address(self, spelled: SpelledStep) -> Address {
-  Address { town: spelled.step.town, name: @names.key(spelled.name) }
+inline fn Index.final_address(self, step: Step, spellings: Spellings) -> Address {
+  Address { town: step.town, name: @names.key(spellings.name) }
 }
 
 // A meaning only starts on a day when its street gets a name or a town, which is where later
@@ -308,13 +301,14 @@ fn Index.link(edit self, address: Address, holder: Current) {
 fn Index.extend_timeline(
   edit self,
   street: StreetNumber,
-  spelled: SpelledStep,
+  step: Step,
+  spellings: Spellings,
 ) -> (Spelling, Spelling) {
-  proved require @has_spellings(spelled)
+  proved require @has_spellings(spellings)
   claim @names.has(result.0) and @towns.has(result.1) and @streets.has_ids_of(old @streets)
   claim @streets.keeps_records(old @streets)
 
-  SpelledStep { step, name, town } = spelled
+  Spellings { name, town } = spellings
   :timeline(number) =
     @streets.get(street).named else panic("a street gets a timeline when its address gets an end")
   if step.change.adds_name {

@@ -7,8 +7,8 @@ spec fn Index.has_written(self, step: Step, batch: Batch) -> Bool {
   any name: Spelling { @spells(name, step, batch) and @means_throughout(step, name) }
 }
 
-spec fn Index.has_spellings(self, spelled: SpelledStep) -> Bool {
-  @names.has(spelled.name) and if spelled.town is some(town) { @towns.has(town) }
+spec fn Index.has_spellings(self, spellings: Spellings) -> Bool {
+  @names.has(spellings.name) and if spellings.town is some(town) { @towns.has(town) }
 }
 
 spec fn Index.spells(self, name: Spelling, step: Step, batch: Batch) -> Bool {
